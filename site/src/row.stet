@@ -1,0 +1,134 @@
+// One row of plaiting. It holds every cord that's left, in order across the page, so a band is just
+// a stretch of the row, and bands divide or merge by where the row says that they end.
+import ./cord { Cord }
+
+// Where a cord enters a row. `x` is in cord spacings from the left of the page, and `drift` is how
+// far its band moves to the right in one row. `is_over` says that it lies on top of what it meets.
+pub data Place {
+  x: F64,
+  drift: F64 = 0.0,
+  heads_right: Bool = false,
+  ends_band: Bool = false,
+  is_over: Bool = false,
+}
+
+// The cords at the positions from `from` up to `to`, which isn't included.
+pub data Band { from: Size, to: Size } where from < to
+
+pub fn Band.size(self) -> Int { @to - @from }
+
+// `crosses[k]` says that the cords at k and k + 1 change places.
+pub type Row {
+  pub readonly cords: List<Cord>,
+  pub readonly places: List<Place>,
+  pub readonly crosses: List<Bool>,
+} where places.size == cords.size and crosses.size == cords.size
+  // A crossing is between two cords of one band, and no cord is in two crossings at once.
+  claim every k in 0..@cords.size {
+    if @crosses[k] {
+      k + 1 < @cords.size and not @places[k].ends_band and not @crosses[k + 1]
+    }
+  }
+
+// Makes each crossing that's wanted and allowed. Of two that share a cord, the left one is made.
+pub fn Row.new(take cords: List<Cord>, take places: List<Place>, wanted: [Bool]) -> Row {
+  require places.size == cords.size and wanted.size == cords.size
+  claim identical(result.cords, cords) and identical(result.places, places)
+  claim every k in 0..cords.size {
+    result.crosses[k]
+      == (wanted[k]
+        and k + 1 < cords.size
+        and not places[k].ends_band
+        and not (k > 0 and result.crosses[k - 1]))
+  }
+
+  var crosses = List<Bool>()
+  for k in 0..cords.size {
+    has_neighbor = k + 1 < cords.size and not places[k].ends_band
+    is_taken = k > 0 and crosses[k - 1]
+    crosses.push(wanted[k] and has_neighbor and not is_taken)
+  }
+
+  Row { cords, places, crosses }
+}
+
+// The position at which the cord that enters at `k` leaves.
+pub fn Row.exit(self, k: Int) -> Int {
+  require 0 <= k < @cords.size
+  claim 0 <= result < @cords.size and k - 1 <= result <= k + 1
+
+  if @crosses[k] { k + 1 } else if k > 0 and @crosses[k - 1] { k - 1 } else { k }
+}
+
+// The cords in the order in which they leave the row. A crossing undoes itself, so `exit` also says
+// where the cord that leaves at `k` came in.
+pub fn Row.leaving(self) -> List<Cord> {
+  claim is_permutation(result, @cords)
+  claim every k in 0..@cords.size {
+    result[@exit(k)] == @cords[k] and result[k] == @cords[@exit(k)]
+  }
+
+  @leaving_between(0, @cords.size)
+}
+
+fn Row.leaving_between(self, from: Size, to: Size) -> List<Cord> {
+  proved require from <= to <= @cords.size
+  proved require (from == 0 or not @crosses[from - 1]) and (to == 0 or not @crosses[to - 1])
+  claim is_permutation(result, @cords[from..to])
+  claim every j in 0..to - from { result[j] == @cords[@exit(from + j)] }
+
+  var leaving = @cords[from..to].list()
+  for k in 0..to - from {
+    invariant is_permutation(leaving, @cords[from..to])
+    invariant every j in 0..to - from {
+      leaving[j]
+        == @cords[
+          if min(from + j, @exit(from + j)) < from + k { @exit(from + j) } else { from + j }
+        ]
+    }
+
+    if @crosses[from + k] { leaving.swap(k, k + 1) }
+  }
+
+  leaving
+}
+
+// The cords that are long enough to go on into the next row, which has this number.
+pub fn Row.going_on(self, next: Int) -> List<Cord> { @leaving().filter(cord => cord.reaches(next)) }
+
+// The bands, from left to right. Every position is in exactly one of them.
+pub fn bands(places: [Place]) -> List<Band> {
+  claim result.is_empty() == places.is_empty()
+  claim if not result.is_empty() {
+    result[0].from == 0 and result[result.size - 1].to == places.size
+  }
+
+  claim every b in 1..result.size { result[b].from == result[b - 1].to }
+  claim every band in result { is_whole(band, places) }
+
+  var found = List<Band>(), from = 0
+  for k, place in places {
+    if place.ends_band or k + 1 == places.size {
+      found.push(Band { from, to: k + 1 })
+      from = k + 1
+    }
+  }
+
+  found
+}
+
+// Whether there's a gap, or the edge of the page, on both sides of these positions.
+spec fn is_whole(band: Band, places: [Place]) -> Bool {
+  band.to <= places.size
+    and (band.from == 0 or places[band.from - 1].ends_band)
+    and (band.to == places.size or places[band.to - 1].ends_band)
+}
+
+// The cords that leave a band are the ones that entered it. So are those of any run of bands, such
+// as the two sides of a split, or two bands that are about to merge.
+pub proof fn bands_keep_their_cords(row: Row, run: Band) {
+  require is_whole(run, row.places)
+  claim is_permutation(row.leaving()[run.from..run.to], row.cords[run.from..run.to])
+
+  prove row.leaving()[run.from..run.to] == row.leaving_between(run.from, run.to)
+}
