@@ -1,0 +1,140 @@
+// The rows that are plaited, the rows that are planned after them, and the colors that have been
+// promised. Other modules propose rows, and can't break the rules here whatever they propose.
+import ./cord { Cord, Dye }
+import ./row { Place, Row }
+
+// A cord is at a spot if it's no farther away than this, in cord spacings.
+pub const near_enough = 1.0
+
+// Asks for a cord of one color at a spot.
+pub data Request { dye: Dye, row: Size, x: F64 }
+
+// A proposal for a row. It can't say which cords are there, since that follows from the row above.
+pub data Design { places: List<Place>, crosses: List<Bool> }
+
+// The first `plaited` rows are done for good, and the rest are a plan. Rows are frozen so that a
+// new plan can share the old one's past.
+pub type Cloth {
+  pub readonly hung: List<Cord>,
+  pub readonly rows: List<Frozen<Row>>,
+  pub readonly plaited: Size,
+  pub readonly promises: List<Request>,
+} where 1 <= plaited <= rows.size
+  claim is_unbroken(@hung, @rows)
+  claim every request in @promises { is_met(request, @rows) }
+
+// The cords that enter each row are those that left the row above, in the same order, less those
+// that are used up.
+spec fn is_unbroken(hung: [Cord], rows: [Frozen<Row>]) -> Bool {
+  rows.size >= 1
+    and rows[0].cords == hung.filter(cord => cord.reaches(0))
+    and every r in 1..rows.size { rows[r].cords == rows[r - 1].going_on(r) }
+}
+
+// The position in a row of a cord that meets the request, if it were for that row.
+pub fn Request.met_at(self, row: Row) -> Size? {
+  claim if result is some(k) {
+    k < row.cords.size and row.cords[k].dye == @dye and @is_near(row.places[k])
+  }
+
+  claim (result is not none) == any k in 0..row.cords.size {
+    row.cords[k].dye == @dye and -1.0 <= row.places[k].x - @x <= 1.0
+  }
+
+  for k, cord in row.cords {
+    if cord.dye == @dye and @is_near(row.places[k]) { return k }
+  }
+
+  none
+}
+
+pub fn Request.is_near(self, place: Place) -> Bool { -near_enough <= place.x - @x <= near_enough }
+
+fn is_met(request: Request, rows: [Frozen<Row>]) -> Bool {
+  request.row < rows.size and request.met_at(rows[request.row]) is not none
+}
+
+// Hangs the cords from the bar. `first` has a place for each one that has any length.
+pub fn Cloth.new(take hung: List<Cord>, first: Design) -> Cloth {
+  claim result.hung == hung and result.plaited == 1 and result.promises.is_empty()
+
+  top = Row.new(hung.filter(cord => cord.reaches(0)), first.places, first.crosses)
+  Cloth { hung, rows: [Frozen.of(top)], plaited: 1, promises: [] }
+}
+
+// Plans one more row. The design needs a place for each cord that goes on.
+pub fn Cloth.extend(edit self, design: Design) {
+  claim identical(self, Cloth { ..old self, rows: @rows })
+  claim @rows.size == old @rows.size + 1
+  claim every r, before in old @rows { identical(@rows[r], before) }
+
+  add_row(edit @rows, design)
+}
+
+fn add_row(edit rows: List<Frozen<Row>>, design: Design) {
+  cords = rows[rows.size - 1].going_on(rows.size)
+  rows.push(Frozen.of(Row.new(cords, design.places, design.crosses)))
+}
+
+// Plaits the next row of the plan.
+pub fn Cloth.plait(edit self) {
+  require @plaited < @rows.size
+  claim identical(self, Cloth { ..old self, plaited: old @plaited + 1 })
+
+  @plaited += 1
+}
+
+// Replaces the plan, and promises the request if there is one. It refuses, and changes nothing,
+// unless the new plan meets that request in a row that's still to come, and keeps every promise.
+pub fn Cloth.replan(edit self, designs: [Design], request: Request?) -> Bool {
+  claim if not result { identical(self, old self) }
+  claim @hung == old @hung and @plaited == old @plaited
+  claim every r in 0..@plaited { identical(@rows[r], (old @rows)[r]) }
+  claim if result and request is some(asked) {
+    asked.row >= @plaited and identical(@promises, old @promises + [asked])
+  } else {
+    identical(@promises, old @promises)
+  }
+
+  var rows = @rows[..@plaited].list()
+  for design in designs {
+    invariant rows.size >= @plaited and is_unbroken(@hung, rows)
+    invariant every r in 0..@plaited { identical(rows[r], @rows[r]) }
+
+    add_row(edit rows, design)
+  }
+
+  if not @promises.all(promise => is_met(promise, rows)) { return false }
+  if request is some(asked) {
+    if asked.row < @plaited or not is_met(asked, rows) { return false }
+    @promises.push(asked)
+  }
+
+  @rows = rows
+  true
+}
+
+// No cord is lost, doubled or changed. Each is in as many rows as its length, and in no more.
+pub proof fn every_cord_is_accounted_for(cloth: Cloth, r: Int) {
+  require 0 <= r < cloth.rows.size
+  claim is_permutation(cloth.rows[r].cords, cloth.hung.filter(cord => cord.length > r))
+
+  if r > 0 { every_cord_is_accounted_for(cloth, r - 1) }
+}
+
+// A promise is never kept by conjuring a cord. Every row above it has one of that color that's long
+// enough to get there.
+pub proof fn promised_cords_come_from_above(cloth: Cloth, promise: Request, r: Int) {
+  require any kept in cloth.promises { identical(kept, promise) }
+  require 0 <= r <= promise.row
+  claim any cord in cloth.rows[r].cords { cord.dye == promise.dye and cord.length > promise.row }
+
+  every_cord_is_accounted_for(cloth, r)
+  every_cord_is_accounted_for(cloth, promise.row)
+  if promise.met_at(cloth.rows[promise.row]) is some(k) {
+    arrived = cloth.rows[promise.row].cords[k]
+    prove cloth.hung.filter(cord => cord.length > promise.row).has(arrived)
+    prove cloth.hung.filter(cord => cord.length > r).has(arrived)
+    prove cloth.rows[r].cords.has(arrived)
+  }
+}
