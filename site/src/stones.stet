@@ -1,0 +1,50 @@
+// The beads and pebbles that lie in the cords' way.
+import random
+import ./wall
+
+pub type Kind = pebble | bead
+
+// `grain` is any number, and settles the stone's color and markings.
+pub data Stone { kind: Kind, x: F64, y: F64, radius: F64, grain: u16 = 0 }
+
+// Cords keep their middles this far from a stone, so that their sides just touch it.
+const clearance = 0.9
+
+pub fn Stone.random(edit rng: random.Rng, kind: Kind, x: F64, y: F64) -> Stone {
+  radius = match kind {
+    :pebble => 8.0 + rng.float() * 9.0
+    :bead => 3.4 + rng.float() * 1.4
+  }
+
+  Stone { kind, x, y, radius, grain: u16.wrap(rng.next()) }
+}
+
+// Half the width of the opening that the stone needs.
+pub fn Stone.berth(self) -> F64 { @radius + clearance }
+
+pub fn Stone.left(self) -> F64 { @x - @berth() }
+pub fn Stone.right(self) -> F64 { @x + @berth() }
+
+// How far a point is from the stone's edge. It's negative inside.
+pub fn Stone.distance_to(self, x: F64, y: F64) -> F64 { (x - @x).hypot(y - @y) - @radius }
+
+// Whether it's on the wall, and at least `gap` from each of the others.
+pub fn Stone.fits_among(self, others: [Stone], gap: F64) -> Bool {
+  @left() >= 0.0
+    and @right() <= wall.width
+    and others.all(other => other.distance_to(@x, @y) >= @radius + gap)
+}
+
+// Strews stones between two heights. Pebbles go first, since beads can fill in around them.
+pub fn scatter(edit rng: random.Rng, top: F64, bottom: F64) -> List<Stone> {
+  var stones = List<Stone>()
+  for (kind, gap, spacing) in [(Kind.pebble, 44.0, 16.0), (Kind.bead, 24.0, 7.0)] {
+    for _ in 0..((bottom - top) / spacing).to_int_clamped(0, 1000) {
+      (x, y) = (wall.width * (0.1 + rng.float() * 0.8), top + rng.float() * (bottom - top))
+      stone = Stone.random(edit rng, kind, x, y)
+      if stone.fits_among(stones, gap) { stones.push(stone) }
+    }
+  }
+
+  stones
+}
