@@ -83,6 +83,11 @@ pub fn Parting.opening(self, y: F64) -> (F64, F64) {
   }
 }
 
+// The opening where it's widest between two heights.
+pub fn Parting.widest(self, top: F64, bottom: F64) -> (F64, F64) {
+  @opening(@stone.y.clamp(top, bottom))
+}
+
 pub fn Parting.is_over(self, y: F64) -> Bool { y > @stone.y + wake(@stone) }
 
 fn ease(t: F64) -> F64 {

@@ -1,0 +1,146 @@
+// Where the bands run. A course has a place for each cord of one row, and leads to the next row's.
+// It doesn't depend on which cord is in which place, except that a place goes when its cord ends.
+import ./parting { Parting }
+import ./row { Place }
+import ./steering { Outlook }
+import ./stones { Stone }
+import ./wall
+
+// Cords can be squeezed this close together, and bands merge when they're as close as `touching`.
+const tightest = 0.62
+const touching = 1.25
+
+// The cords hang straight for a few rows below the bar, while they gather into bands.
+const first_plaited_row = 12
+
+pub type Course {
+  pub readonly row: Size = 0,
+  pub readonly places: List<Place>,
+  partings: List<Parting> = [],
+  seed: u16,
+}
+
+// Spreads bands of these sizes along the bar.
+pub fn Course.new(band_sizes: [Size], seed: u16) -> Course {
+  spacing = (wall.width - 24.0) / F64(band_sizes.sum() + band_sizes.size - 2)
+  var places = List<Place>()
+  for b, size in band_sizes {
+    for k in 0..size {
+      x = 12.0 + F64(places.size + b) * spacing
+      places.push(Place { x, heads_right: k % 2 == 0, ends_band: k == size - 1 })
+    }
+  }
+
+  Course { places, seed }
+}
+
+// Whether the cords at k and k + 1 come together in this row, either to cross or to turn back.
+pub fn Course.meets(self, k: Int) -> Bool {
+  @row >= first_plaited_row
+    and 0 <= k < @places.size - 1
+    and @places[k].heads_right
+    and not @places[k + 1].heads_right
+    and not @places[k].ends_band
+}
+
+// The course of the next row. `goes_on[k]` is false if the cord that leaves this one at k has
+// ended.
+pub fn Course.next(self, goes_on: [Bool], stones: [Stone]) -> Course {
+  var next = Course { ..self, row: @row + 1, places: @turned() }
+  for k in reverse 0..goes_on.size {
+    if not goes_on[k] { next.close_up(k) }
+  }
+
+  next.divide(stones)
+  next.merge()
+  next.move()
+  next
+}
+
+// Cords that have met move apart, and one that has reached the edge of its band turns back.
+fn Course.turned(self) -> List<Place> {
+  if @row < first_plaited_row { return @places }
+  List.filled_by(@places.size, k => {
+    place = @places[k]
+    is_at_edge = if place.heads_right {
+      place.ends_band
+    } else {
+      k == 0 or @places[k - 1].ends_band
+    }
+
+    turns = is_at_edge or @meets(k) or @meets(k - 1)
+    Place { ..place, heads_right: place.heads_right != turns }
+  })
+}
+
+fn Course.close_up(edit self, k: Size) {
+  gone = @places.remove(k)
+  if gone.ends_band and k > 0 { @places[k - 1].ends_band = true }
+  for edit parting in @partings {
+    if parting.cut > k { parting.cut -= 1 }
+  }
+}
+
+// Begins a parting for each stone that has come into sight.
+fn Course.divide(edit self, stones: [Stone]) {
+  y = wall.y_of(@row)
+  @partings.retain(parting => not parting.is_over(y) and stones.has(parting.stone))
+  for stone in stones {
+    is_in_sight = stone.y - parting.lead(stone) <= y < stone.y
+    if not is_in_sight or @partings.any(other => other.stone == stone) { continue }
+
+    way = Parting(stone, y, @places, @partings)
+    if way.cut > 0 { @places[way.cut - 1].ends_band = true }
+    @partings.push(way)
+  }
+}
+
+// Bands that touch become one, unless they're about to pass on the two sides of a stone.
+fn Course.merge(edit self) {
+  if @row < first_plaited_row { return }
+  y = wall.y_of(@row)
+  for k in 1..@places.size {
+    if not @places[k - 1].ends_band or @places[k].x - @places[k - 1].x > touching { continue }
+    if @partings.any(parting => parting.cut == k and y < parting.stone.y) { continue }
+    @places[k - 1].ends_band = false
+  }
+}
+
+// Each cord eases toward its band's drift and its own spot in the band, and then gives way.
+fn Course.move(edit self) {
+  outlook = Outlook { y: wall.y_of(@row), places: @places, partings: @partings, seed: @seed }
+  var xs = List<F64>()
+  for band in row.bands(@places) {
+    drift = outlook.drift_for(band)
+    first_spot = steering.middle(band, @places) - F64(band.size() - 1) / 2.0
+    for k in band.from..band.to {
+      place = @places[k]
+      wanted = drift + (first_spot + F64(k - band.from) - place.x) * 0.07
+      xs.push(place.x + place.drift + (wanted - place.drift) * 0.2)
+    }
+  }
+
+  @give_way(edit xs)
+  for k, edit place in @places { (place.x, place.drift) = (xs[k], xs[k] - place.x) }
+}
+
+// Pushes cords out of the openings, and off each other.
+fn Course.give_way(self, edit xs: List<F64>) {
+  var least = List.filled(xs.size, 0.0), most = List.filled(xs.size, wall.width)
+  for parting in @partings {
+    (left, right) = parting.opening(wall.y_of(@row))
+    if parting.cut > 0 { most[parting.cut - 1] = min(most[parting.cut - 1], left) }
+    if parting.cut < xs.size { least[parting.cut] = max(least[parting.cut], right) }
+  }
+
+  // Where there isn't room for the usual squeeze, the second round packs them tighter still.
+  for gap in [tightest, 0.1] {
+    for k in 0..xs.size {
+      xs[k] = max(max(xs[k], least[k]), if k > 0 { xs[k - 1] + gap } else { 0.0 })
+    }
+
+    for k in reverse 0..xs.size {
+      xs[k] = min(min(xs[k], most[k]), if k + 1 < xs.size { xs[k + 1] - gap } else { wall.width })
+    }
+  }
+}
