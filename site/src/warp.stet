@@ -1,0 +1,33 @@
+// The cords as they're first cut, dyed and hung.
+import random
+import ./cord { Cord, Dye }
+
+// The lengths of the shortest and the longest cords, in rows.
+pub const shortest = 520
+pub const longest = 860
+
+pub const band_count = 9
+pub const band_size = 24
+
+// Each band has a stripe of one color down its middle, and two others on each side of that. The
+// colors change across the bar, so that some are a long way from any given spot.
+pub fn cut(edit rng: random.Rng) -> List<Cord> {
+  var cords = List<Cord>()
+  first_dye = rng.below(cord.dye_count)
+  for band in 0..band_count {
+    dye = first_dye + band * 2 / 3
+    (edge, side, middle) = (dye + 1, dye + 2 + rng.below(2), dye)
+    for stripe in [edge, side, middle, middle, side, edge] {
+      for _ in 0..band_size / 6 {
+        cords.push(Cord { id: cords.size, dye: stripe % cord.dye_count, length: length(edit rng) })
+      }
+    }
+  }
+
+  cords
+}
+
+// Fewer cords are long than short, so the hanging draws out to a point.
+fn length(edit rng: random.Rng) -> Size {
+  shortest + min(rng.between(0, longest - shortest), rng.between(60, longest - shortest))
+}
