@@ -1,7 +1,7 @@
 // Where the bands run. A course has a place for each cord of one row, and leads to the next row's.
 // It doesn't depend on which cord is in which place, except that a place goes when its cord ends.
 import ./parting { Parting }
-import ./row { Place }
+import ./row { Band, Place }
 import ./steering { Outlook }
 import ./stones { Stone }
 import ./wall
@@ -97,7 +97,7 @@ fn Course.divide(edit self, stones: [Stone]) {
 
 // Bands that touch become one, unless they're about to pass on the two sides of a stone.
 fn Course.merge(edit self) {
-  if @row < first_plaited_row { return }
+  if @row < 3 * first_plaited_row { return }
   y = wall.y_of(@row)
   for k in 1..@places.size {
     if not @places[k - 1].ends_band or @places[k].x - @places[k - 1].x > touching { continue }
@@ -116,12 +116,20 @@ fn Course.move(edit self) {
     for k in band.from..band.to {
       place = @places[k]
       wanted = drift + (first_spot + F64(k - band.from) - place.x) * 0.07
-      xs.push(place.x + place.drift + (wanted - place.drift) * 0.2)
+      xs.push(place.x + place.drift + (wanted - place.drift) * 0.2 + @unevenness(band, k) * 0.25)
     }
   }
 
   @give_way(edit xs)
-  for k, edit place in @places { (place.x, place.drift) = (xs[k], xs[k] - place.x) }
+  @places =
+    List.filled_by(xs.size, k => Place { ..@places[k], x: xs[k], drift: xs[k] - @places[k].x })
+}
+
+// How much wider the space on a cord's right is than the one on its left. Evening those out closes
+// the hole that's left where a cord ends.
+fn Course.unevenness(self, band: Band, k: Int) -> F64 {
+  if k == band.from or k == band.to - 1 { return 0.0 }
+  @places[k - 1].x + @places[k + 1].x - 2.0 * @places[k].x
 }
 
 // Pushes cords out of the openings, and off each other.

@@ -1,7 +1,5 @@
-import ./cord
-
 // The first plaited row of one band, whose cords have these dyes.
-fn first_design(dyes: [cord.Dye]) -> Design {
+fn first_design(dyes: [Dye]) -> Design {
   var course = Course([dyes.size], 1)
   while not course.meets(0) { course = course.next(List.filled(dyes.size, true), []) }
   design(course, List.filled_by(dyes.size, k => Cord { id: k, dye: dyes[k], length: 99 }))
@@ -10,7 +8,10 @@ fn first_design(dyes: [cord.Dye]) -> Design {
 test "cords that meet cross, with one over the other" {
   made = first_design([0, 1, 0, 1, 0, 1])
   expect made.crosses == [true, false, true, false, true, false]
-  expect [0, 2, 4].all(k => made.places[k].is_over != made.places[k + 1].is_over)
+  expect [0, 2, 4].all(
+    k => Int(made.places[k].layer) + Int(made.places[k + 1].layer) == 2
+      and made.places[k].layer != :level
+  )
 }
 
 test "two cords that are in each other's stripes turn back" {

@@ -2,14 +2,17 @@
 // a stretch of the row, and bands divide or merge by where the row says that they end.
 import ./cord { Cord }
 
+// How a cord lies against the one that it meets. It's level if it meets none.
+pub type Layer = under | level | over
+
 // Where a cord enters a row. `x` is in cord spacings from the left of the page, and `drift` is how
-// far its band moves to the right in one row. `is_over` says that it lies on top of what it meets.
+// far its band moves to the right in one row.
 pub data Place {
   x: F64,
   drift: F64 = 0.0,
   heads_right: Bool = false,
   ends_band: Bool = false,
-  is_over: Bool = false,
+  layer: Layer = :level,
 }
 
 // The cords at the positions from `from` up to `to`, which isn't included.

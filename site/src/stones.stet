@@ -38,7 +38,7 @@ pub fn Stone.fits_among(self, others: [Stone], gap: F64) -> Bool {
 // Strews stones between two heights. Pebbles go first, since beads can fill in around them.
 pub fn scatter(edit rng: random.Rng, top: F64, bottom: F64) -> List<Stone> {
   var stones = List<Stone>()
-  for (kind, gap, spacing) in [(Kind.pebble, 44.0, 16.0), (Kind.bead, 24.0, 7.0)] {
+  for (kind, gap, spacing) in [(Kind.pebble, 36.0, 10.0), (Kind.bead, 22.0, 3.0)] {
     for _ in 0..((bottom - top) / spacing).to_int_clamped(0, 1000) {
       (x, y) = (wall.width * (0.1 + rng.float() * 0.8), top + rng.float() * (bottom - top))
       stone = Stone.random(edit rng, kind, x, y)

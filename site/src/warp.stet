@@ -17,8 +17,8 @@ pub fn cut(edit rng: random.Rng) -> List<Cord> {
   for band in 0..band_count {
     dye = first_dye + band * 2 / 3
     (edge, side, middle) = (dye + 1, dye + 2 + rng.below(2), dye)
-    for stripe in [edge, side, middle, middle, side, edge] {
-      for _ in 0..band_size / 6 {
+    for (stripe, width) in [(edge, 4), (side, 4), (middle, 8), (side, 4), (edge, 4)] {
+      for _ in 0..width {
         cords.push(Cord { id: cords.size, dye: stripe % cord.dye_count, length: length(edit rng) })
       }
     }

@@ -1,0 +1,54 @@
+import test_tabs { css, open_tab, wait }
+import ./hanging { Hanging }
+import ./looking { draw, look, open }
+import ./palette
+import ./wall
+
+with test_tabs
+
+// The share of a row's crossings that show the color of the cord that's on top.
+fn share_drawn_right(tab: test_tabs.BrowserTab, hanging: Hanging, number: Int) -> F64 {
+  (row, below) = (hanging.cloth.rows[number], hanging.cloth.rows[number + 1])
+  on_top = List
+    .filled_by(row.cords.size, k => k)
+    .filter(
+      k => row.places[k].layer == :over and row.exit(k) != k and 100.0 < row.places[k].x < 280.0
+    )
+  right = on_top.count(k => {
+    x = (row.places[k].x + below.places[row.exit(k)].x) / 2.0
+    seen = look(tab, x, wall.y_of(number) + wall.row_height / 2.0)
+    seen.name(palette.all[0]) == palette.all[0].colors[row.cords[k].dye].name
+  })
+
+  F64(right) / F64(on_top.size)
+}
+
+test "each crossing shows the cord that's on top, and the linen shows between the bands" {
+  set_time_limit(120s)
+  tab = open()
+  draw(tab)
+  hanging = Hanging(1)
+  expect share_drawn_right(tab, hanging, 45) > 0.9
+
+  places = hanging.cloth.rows[45].places
+  gap = List
+      .filled_by(places.size - 1, k => (places[k].x, places[k + 1].x))
+      .first_where(((left, right)) => left > 95.0 and right - left > 8.0)
+    else panic("there's no gap")
+  expect look(tab, (gap.0 + gap.1) / 2.0, wall.y_of(45)).is_linen()
+}
+
+test "the cords are drawn again after the GPU is lost" {
+  set_time_limit(120s)
+  tab = open()
+  tab.lose_gpu(missing_for: 1s)
+  wait(2500ms)
+  draw(tab)
+  expect share_drawn_right(tab, Hanging(1), 30) > 0.9
+}
+
+test "a browser with no GPU is told so" {
+  tab = open_tab("/")
+  wait(1s)
+  expect tab.is_visible("This page needs WebGPU.")
+}
