@@ -6,6 +6,8 @@ import ./wall
 
 with test_tabs
 
+const carnival = palette.all[0]
+
 // The share of a row's crossings that show the color of the cord that's on top.
 fn share_drawn_right(tab: test_tabs.BrowserTab, hanging: Hanging, number: Int) -> F64 {
   (row, below) = (hanging.cloth.rows[number], hanging.cloth.rows[number + 1])
@@ -17,7 +19,7 @@ fn share_drawn_right(tab: test_tabs.BrowserTab, hanging: Hanging, number: Int) -
   right = on_top.count(k => {
     x = (row.places[k].x + below.places[row.exit(k)].x) / 2.0
     seen = look(tab, x, wall.y_of(number) + wall.row_height / 2.0)
-    seen.name(palette.all[0]) == palette.all[0].colors[row.cords[k].dye].name
+    seen.name(carnival) == carnival.colors[row.cords[k].dye].name
   })
 
   F64(right) / F64(on_top.size)
@@ -36,6 +38,30 @@ test "each crossing shows the cord that's on top, and the linen shows between th
       .first_where(((left, right)) => left > 95.0 and right - left > 8.0)
     else panic("there's no gap")
   expect look(tab, (gap.0 + gap.1) / 2.0, wall.y_of(45)).is_linen()
+}
+
+test "the bar, the pebbles and the beads are drawn where they lie" {
+  set_time_limit(120s)
+  tab = open()
+  draw(tab)
+  hanging = Hanging(1)
+  top = hanging.cloth.rows[0]
+
+  // The wood shows between the fourth band and the fifth.
+  wood = look(tab, (top.places[95].x + top.places[96].x) / 2.0, -4.0)
+  expect wood.r > wood.g > wood.b and wood.r > 130.0
+  expect look(tab, top.places[108].x, -4.0).name(carnival)
+    == carnival.colors[top.cords[108].dye].name
+
+  ahead = hanging.stones.filter(stone => 110.0 < stone.x < 270.0 and 140.0 < stone.y < 260.0)
+  expect ahead.any(stone => stone.kind == :bead) and ahead.any(stone => stone.kind == :pebble)
+  for stone in ahead {
+    seen = look(tab, stone.x + stone.radius * 0.45, stone.y + stone.radius * 0.5)
+    expect not seen.is_linen() and look(tab, stone.x - stone.radius - 1.0, stone.y).is_linen()
+    if stone.kind == :bead {
+      expect seen.name(carnival) == carnival.colors[stone.grain % 6].name
+    }
+  }
 }
 
 test "the cords are drawn again after the GPU is lost" {

@@ -22,11 +22,12 @@ pub type Course {
 
 // Spreads bands of these sizes along the bar.
 pub fn Course.new(band_sizes: [Size], seed: u16) -> Course {
-  spacing = (wall.width - 24.0) / F64(band_sizes.sum() + band_sizes.size - 2)
+  gap = 4
+  spacing = (wall.width - 24.0) / F64(band_sizes.sum() - 1 + (band_sizes.size - 1) * gap)
   var places = List<Place>()
   for b, size in band_sizes {
     for k in 0..size {
-      x = 12.0 + F64(places.size + b) * spacing
+      x = 12.0 + F64(places.size + b * gap) * spacing
       places.push(Place { x, heads_right: k % 2 == 0, ends_band: k == size - 1 })
     }
   }

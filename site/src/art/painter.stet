@@ -1,17 +1,24 @@
 // Draws a frame, from the linen up. All that's kept on the GPU is here, and can be made again from
 // the world.
 import browser
+import gpu
 import graphics as g
-import shading { Vec2 }
+import shading { Vec2, black, srgb, transparent }
 import ../world { World }
+import ./bar
 import ./fabric { Fabric }
 import ./light { Scene }
 import ./linen
-import ./yarn
+import ./rocks { Rock }
+import ./yarn { Piece }
 
-pub type Painter { mesh: g.Mesh<Vec2>, fabric: Fabric }
+// `turns` are the parts of the cords that go around the bar.
+pub type Painter { mesh: g.Mesh<Vec2>, turns: gpu.Buffer<Piece>, fabric: Fabric }
 
-pub fn Painter.new() -> Painter { Painter { mesh: yarn.mesh(), fabric: Fabric() } }
+pub fn Painter.new(world: World) -> Painter {
+  turns = gpu.Buffer.of(bar.turns(world.hanging.cloth, world.palette()))
+  Painter { mesh: yarn.mesh(), turns, fabric: Fabric() }
+}
 
 pub fn Painter.draw(edit self, world: World, canvas: HTMLCanvasElement) {
   @fabric.catch_up(world.hanging.cloth, world.palette())
@@ -19,23 +26,23 @@ pub fn Painter.draw(edit self, world: World, canvas: HTMLCanvasElement) {
   var frame = g.Frame.new(canvas)
   camera = world.camera.shown()
   scene = Scene { camera, pixel: camera.size.y / F32(frame.height), time: F32(world.time) }
+  stones = gpu.Buffer.of(world.hanging.stones.map(stone => Rock(stone, world.palette())))
 
   // Shadows are soft, so a small picture of them is enough.
   (width, height) = (frame.width.ceil_div(3), frame.height.ceil_div(3))
-  shadows = frame.render_to_texture(
-    width,
-    height,
-    shading.transparent,
-    format: :r16_float,
-    (edit pass) => {
-      pass.camera = camera
-      @fabric.each_shown(scene, strip => yarn.cast_shadows(edit pass, strip))
-    },
-  )
-
-  frame.render_to_screen(shading.black, (edit pass) => {
+  shadows = frame.render_to_texture(width, height, transparent, format: :r16_float, (edit pass) => {
     pass.camera = camera
-    linen.draw(edit pass, shading.srgb(world.palette().ground), shadows, scene)
+    bar.cast_shadow(edit pass)
+    rocks.cast_shadows(edit pass, stones)
+    @fabric.each_shown(scene, strip => yarn.cast_shadows(edit pass, strip))
+  })
+
+  frame.render_to_screen(black, (edit pass) => {
+    pass.camera = camera
+    linen.draw(edit pass, srgb(world.palette().ground), shadows, scene)
+    bar.draw(edit pass, scene)
+    rocks.draw(edit pass, stones, scene)
+    yarn.draw(edit pass, @mesh, @turns, scene)
     @fabric.each_shown(scene, strip => yarn.draw(edit pass, @mesh, strip, scene))
   })
 }
