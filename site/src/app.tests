@@ -64,6 +64,17 @@ test "the bar, the pebbles and the beads are drawn where they lie" {
   }
 }
 
+test "loose ends with brass tips hang below the plaiting" {
+  set_time_limit(120s)
+  tab = open()
+  draw(tab)
+
+  // The plaiting has reached y = 90, and the loose ends hang to somewhere from 105 to 116.
+  across = List.filled_by(360, k => 100.0 + F64(k) * 0.5)
+  expect across.count(x => not look(tab, x, 100.0).is_linen()) > 100
+  expect across.count(x => look(tab, x, 109.0).is_brass()) > 8
+}
+
 test "the cords are drawn again after the GPU is lost" {
   set_time_limit(120s)
   tab = open()

@@ -43,6 +43,11 @@ pub fn Seen.brightness(self) -> F64 { max(max(@r, @g), @b) }
 // The linen is the only thing that's this dark.
 pub fn Seen.is_linen(self) -> Bool { @brightness() < 80.0 }
 
+// Brass has more blue in it than a gold cord, and less than a cream one.
+pub fn Seen.is_brass(self) -> Bool {
+  @r > 150.0 and 0.72 < @g / @r < 0.88 and 0.33 < @b / @r < 0.6
+}
+
 // The name of the palette's color that this is most like, whether it's in light or in shade.
 pub fn Seen.name(self, palette: Palette) -> Text {
   if @is_linen() { return "linen" }

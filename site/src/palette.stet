@@ -32,3 +32,5 @@ pub const all: List<Palette> = [
 ]
 
 pub fn Palette.rgb(self, dye: Dye) -> Rgb { srgb(@colors[dye].hex) }
+
+pub fn Palette.rgbs(self) -> List<Rgb> { @colors.map(color => srgb(color.hex)) }

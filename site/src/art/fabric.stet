@@ -1,9 +1,8 @@
 // The plaited rows as pieces of yarn. A row never changes once it's plaited, so they're sent to the
 // GPU in strips, and only the newest strip is ever sent again.
 import gpu
-import shading { vec2, vec3, vec4 }
+import shading { Vec2, vec2, vec3, vec4 }
 import ../cloth { Cloth }
-import ../cord
 import ../palette { Palette }
 import ../wall
 import ./light { Scene }
@@ -12,7 +11,13 @@ import ./yarn { Piece }
 const strip_rows = 16
 
 // `newest` has the pieces of the last strip, and `rows` counts the rows in all of them.
-pub type Fabric { strips: List<gpu.Buffer<Piece>> = [], newest: List<Piece> = [], rows: Size = 0 }
+// `tips` has the ends of the cords that have run out.
+pub type Fabric {
+  strips: List<gpu.Buffer<Piece>> = [],
+  newest: List<Piece> = [],
+  pub readonly rows: Size = 0,
+  pub readonly tips: List<Vec2> = [],
+}
 
 pub fn Fabric.new() -> Fabric { Fabric {} }
 
@@ -20,6 +25,7 @@ pub fn Fabric.new() -> Fabric { Fabric {} }
 pub fn Fabric.catch_up(edit self, cloth: Cloth, palette: Palette) {
   while @rows + 2 < cloth.plaited {
     @newest.append(pieces_of(cloth, @rows, palette))
+    @tips.append(tips_of(cloth, @rows))
     @rows += 1
     is_full = @rows % strip_rows == 0
     if is_full or @rows + 2 == cloth.plaited {
@@ -39,6 +45,18 @@ pub fn Fabric.each_shown(self, scene: Scene, draw: fn(gpu.Buffer<Piece>)) {
   }
 }
 
+fn tips_of(cloth: Cloth, number: Int) -> List<Vec2> {
+  row = cloth.rows[number]
+  var tips = List<Vec2>()
+  for k, cord in row.cords {
+    if not cord.reaches(number + 1) {
+      tips.push(vec2(F32(row.places[k].x), F32(wall.y_of(number + 1))))
+    }
+  }
+
+  tips
+}
+
 // Where a cord enters a row, and how high it lies there.
 pub data Knot { x: F32, height: F32 }
 
@@ -54,8 +72,8 @@ pub fn knots(cloth: Cloth, number: Int) -> List<Knot?> {
   found
 }
 
-pub fn pieces_of(cloth: Cloth, number: Int, palette: Palette) -> List<Piece> {
-  colors = List.filled_by(cord.dye_count, dye => palette.rgb(dye))
+fn pieces_of(cloth: Cloth, number: Int, palette: Palette) -> List<Piece> {
+  colors = palette.rgbs()
   [above, here, below, beyond] = [-1, 0, 1, 2].map(offset => knots(cloth, number + offset))
     else panic("four offsets make four lists")
   cloth.rows[number].cords.filter_map(cord => {
@@ -68,7 +86,7 @@ pub fn pieces_of(cloth: Cloth, number: Int, palette: Palette) -> List<Piece> {
       top: F32(wall.y_of(number)),
       span: F32(wall.row_height),
       radii: vec2(yarn.radius, yarn.radius),
-      color: colors[cord.dye] * (0.9 + shading.random(cord.id) * 0.2),
+      color: yarn.color_of(cord, colors),
     }
   })
 }

@@ -7,9 +7,11 @@ import shading { Vec2, black, srgb, transparent }
 import ../world { World }
 import ./bar
 import ./fabric { Fabric }
+import ./fringe { Fringe }
 import ./light { Scene }
 import ./linen
 import ./rocks { Rock }
+import ./tips
 import ./yarn { Piece }
 
 // `turns` are the parts of the cords that go around the bar.
@@ -27,6 +29,8 @@ pub fn Painter.draw(edit self, world: World, canvas: HTMLCanvasElement) {
   camera = world.camera.shown()
   scene = Scene { camera, pixel: camera.size.y / F32(frame.height), time: F32(world.time) }
   stones = gpu.Buffer.of(world.hanging.stones.map(stone => Rock(stone, world.palette())))
+  fringe = Fringe(world, @fabric.rows)
+  loose = gpu.Buffer.of(fringe.pieces)
 
   // Shadows are soft, so a small picture of them is enough.
   (width, height) = (frame.width.ceil_div(3), frame.height.ceil_div(3))
@@ -35,6 +39,7 @@ pub fn Painter.draw(edit self, world: World, canvas: HTMLCanvasElement) {
     bar.cast_shadow(edit pass)
     rocks.cast_shadows(edit pass, stones)
     @fabric.each_shown(scene, strip => yarn.cast_shadows(edit pass, strip))
+    yarn.cast_shadows(edit pass, loose)
   })
 
   frame.render_to_screen(black, (edit pass) => {
@@ -44,5 +49,7 @@ pub fn Painter.draw(edit self, world: World, canvas: HTMLCanvasElement) {
     rocks.draw(edit pass, stones, scene)
     yarn.draw(edit pass, @mesh, @turns, scene)
     @fabric.each_shown(scene, strip => yarn.draw(edit pass, @mesh, strip, scene))
+    yarn.draw(edit pass, @mesh, loose, scene)
+    tips.draw(edit pass, gpu.Buffer.of(@fabric.tips + fringe.tips), scene)
   })
 }

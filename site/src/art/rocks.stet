@@ -9,14 +9,7 @@ import ../stones { Stone }
 import ./light { Scene }
 
 // `grain` is from 0.0 to 1.0. It settles a stone's shape and markings.
-pub data Rock {
-  at: Vec2,
-  radius: F32,
-  grain: F32,
-  color: Rgb,
-  is_bead: Bool,
-  opacity: F32 = 1.0,
-}
+pub data Rock { at: Vec2, radius: F32, grain: F32, color: Rgb, is_bead: Bool, opacity: F32 = 1.0 }
 
 const pebble_colors: [u32; 6] = [0x9aa0a6, 0xc9bfae, 0x77808c, 0xb79c88, 0xdcd7cc, 0x8c9a90]
 

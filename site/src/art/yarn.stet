@@ -5,6 +5,7 @@ import graphics as g
 import shading {
   Quad, Rgb, Vec2, Vec3, Vec4, Vertex, mix, noise, sin, smoothstep, vec2, vec3, vec4,
 }
+import ../cord { Cord }
 import ./light { Scene }
 
 // A cord from `top` down to `top + span`. It curves from the second of `xs` to the third, and the
@@ -16,6 +17,11 @@ pub data Piece { xs: Vec4, heights: Vec3, top: F32, span: F32, radii: Vec2, colo
 pub const radius: F32 = 0.76
 
 const segments = 3
+
+// No two cords take the dye quite alike.
+pub fn color_of(cord: Cord, dyes: [Rgb]) -> Rgb {
+  dyes[cord.dye] * (0.9 + shading.random(cord.id) * 0.2)
+}
 
 // The surface of one piece. A corner's x goes across from -1 to 1, and its y along from 0 to 1.
 pub fn mesh() -> g.Mesh<Vec2> {

@@ -1,0 +1,27 @@
+fn run(edit world: World, seconds: Int) {
+  for _ in 0..seconds * 10 { world.step(0.1) }
+}
+
+test "each loose end starts where its cord leaves the fabric, and no cord is left out" {
+  var world = World(1)
+  world.step(each(0.0, 0.1, 0.19))
+  first = world.hanging.front_row() - 1
+  row = world.hanging.cloth.rows[first]
+  fringe = Fringe(world, first)
+  starts =
+    fringe.pieces.filter(piece => piece.top == F32(wall.y_of(first))).map(piece => piece.xs.y)
+  expect starts == row.places.map(place => F32(place.x))
+  expect fringe.tips.size == 216
+}
+
+test "a loose end is never longer than what's left of its cord" {
+  var world = World(1)
+  run(edit world, 110)
+  first = world.hanging.front_row() - 1
+  cords = world.hanging.cloth.rows[first].cords
+  tips = Fringe(world, first).tips
+  expect cords.any(cord => cord.length < first + 10)
+  for k, cord in cords {
+    expect F32(wall.y_of(min(cord.length, first + 12))) <= tips[k].y <= F32(wall.y_of(cord.length))
+  }
+}
