@@ -53,7 +53,7 @@ test "the bar, the pebbles and the beads are drawn where they lie" {
   expect look(tab, top.places[108].x, -4.0).name(carnival)
     == carnival.colors[top.cords[108].dye].name
 
-  ahead = hanging.stones.filter(stone => 110.0 < stone.x < 270.0 and 140.0 < stone.y < 260.0)
+  ahead = hanging.draft.stones.filter(stone => 110.0 < stone.x < 270.0 and 140.0 < stone.y < 260.0)
   expect ahead.any(stone => stone.kind == :bead) and ahead.any(stone => stone.kind == :pebble)
   for stone in ahead {
     seen = look(tab, stone.x + stone.radius * 0.45, stone.y + stone.radius * 0.5)

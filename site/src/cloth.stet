@@ -2,6 +2,7 @@
 // promised. Other modules propose rows, and can't break the rules here whatever they propose.
 import ./cord { Cord, Dye }
 import ./row { Place, Row }
+import ./wall
 
 // A cord is at a spot if it's no farther away than this, in cord spacings.
 pub const near_enough = 1.0
@@ -47,6 +48,8 @@ pub fn Request.met_at(self, row: Row) -> Size? {
 
   none
 }
+
+pub fn Request.distance_to(self, x: F64, y: F64) -> F64 { (x - @x).hypot(y - wall.y_of(@row)) }
 
 pub fn Request.is_near(self, place: Place) -> Bool { -near_enough <= place.x - @x <= near_enough }
 

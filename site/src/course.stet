@@ -1,5 +1,6 @@
 // Where the bands run. A course has a place for each cord of one row, and leads to the next row's.
 // It doesn't depend on which cord is in which place, except that a place goes when its cord ends.
+import ./cloth { Request }
 import ./parting { Parting }
 import ./row { Band, Place }
 import ./steering { Outlook }
@@ -44,9 +45,14 @@ pub fn Course.meets(self, k: Int) -> Bool {
     and not @places[k].ends_band
 }
 
+// The position that k meets in this row, or k itself if it meets none.
+pub fn Course.partner(self, k: Int) -> Int {
+  if @meets(k) { k + 1 } else if @meets(k - 1) { k - 1 } else { k }
+}
+
 // The course of the next row. `goes_on[k]` is false if the cord that leaves this one at k has
 // ended.
-pub fn Course.next(self, goes_on: [Bool], stones: [Stone]) -> Course {
+pub fn Course.next(self, goes_on: [Bool], stones: [Stone], requests: [Request] = []) -> Course {
   var next = Course { ..self, row: @row + 1, places: @turned() }
   for k in reverse 0..goes_on.size {
     if not goes_on[k] { next.close_up(k) }
@@ -54,7 +60,7 @@ pub fn Course.next(self, goes_on: [Bool], stones: [Stone]) -> Course {
 
   next.divide(stones)
   next.merge()
-  next.move()
+  next.move(requests)
   next
 }
 
@@ -69,7 +75,7 @@ fn Course.turned(self) -> List<Place> {
       k == 0 or @places[k - 1].ends_band
     }
 
-    turns = is_at_edge or @meets(k) or @meets(k - 1)
+    turns = is_at_edge or @partner(k) != k
     Place { ..place, heads_right: place.heads_right != turns }
   })
 }
@@ -108,10 +114,19 @@ fn Course.merge(edit self) {
 }
 
 // Each cord eases toward its band's drift and its own spot in the band, and then gives way.
-fn Course.move(edit self) {
-  outlook = Outlook { y: wall.y_of(@row), places: @places, partings: @partings, seed: @seed }
+fn Course.move(edit self, requests: [Request]) {
+  bands = row.bands(@places)
+  outlook = Outlook {
+    y: wall.y_of(@row),
+    places: @places,
+    bands,
+    partings: @partings,
+    requests,
+    seed: @seed,
+  }
+
   var xs = List<F64>()
-  for band in row.bands(@places) {
+  for band in bands {
     drift = outlook.drift_for(band)
     first_spot = steering.middle(band, @places) - F64(band.size() - 1) / 2.0
     for k in band.from..band.to {

@@ -1,17 +1,84 @@
-// Works out rows, one after another, for the cloth to accept or refuse.
-import ./cloth { Design }
-import ./course { Course }
+// Works out the rows ahead, for the cloth to accept or refuse.
+import ./cloth { Design, Request }
 import ./pattern
+import ./route { Route, Step, Traffic }
 import ./row { Row }
 import ./stones { Stone }
 
-// A row as it's proposed, with the course that the next one goes on from.
-pub data Step { course: Course, design: Design }
+// What the rows ahead have to allow for. `requests` are those that haven't been met yet, oldest
+// first, and `routes` are the latest that were found for them.
+pub data Draft { stones: List<Stone>, requests: List<Request> = [], routes: List<Route> = [] }
 
-// The step after the one that made the row `above`.
-pub fn step_after(course: Course, above: Row, stones: [Stone]) -> Step {
-  number = course.row + 1
-  leaving = above.leaving()
-  next = course.next(leaving.map(cord => cord.reaches(number)), stones)
-  Step { course: next, design: pattern.design(next, above.going_on(number)) }
+// Why a plan couldn't be made for a request.
+pub type Obstacle = no_band | no_cord
+pub data Unmet { request: Request, obstacle: Obstacle }
+
+pub fn Draft.step_after(self, above: Step) -> Step {
+  number = above.course.row + 1
+  leaving = above.row.leaving()
+  course = above.course.next(leaving.map(cord => cord.reaches(number)), @stones, @requests)
+  cords = leaving.filter(cord => cord.reaches(number))
+  var design = pattern.design(course, cords)
+
+  // The oldest request has the last word.
+  for route in reverse @routes { route.guide(edit design, course, cords) }
+  Step { course, row: Row(cords, design.places, design.crosses) }
+}
+
+// The steps after `front` that meet every request. They go at least as far as the row `last`.
+pub fn Draft.plan(edit self, front: Step, last: Int) -> List<Step> {
+  end = max(last, @requests.map(request => request.row).max() else 0)
+  var steps = @steps_to(front, end)
+
+  // Sending a cord moves others. If one of them then ends in another place, the bands change under
+  // the route, and it has to be found again.
+  for _ in 0..4 {
+    if @requests.is_empty() { break }
+    @find_routes(steps)
+    steps = @steps_to(front, end)
+    if @first_missed(steps) is none { break }
+  }
+
+  if @first_missed(steps) is some(request) { fail Unmet { request, obstacle: :no_cord } }
+  steps
+}
+
+fn Draft.steps_to(self, front: Step, end: Int) -> List<Step> {
+  var steps = [@step_after(front)].list()
+  while front.course.row + steps.size < end { steps.push(@step_after(steps[steps.size - 1])) }
+
+  steps
+}
+
+fn Draft.find_routes(edit self, steps: [Step]) {
+  var traffic = Traffic(steps), routes = List<Route>()
+  for request in @requests {
+    if not row_of(request, steps).places.any(place => request.is_near(place)) {
+      fail Unmet { request, obstacle: :no_band }
+    }
+
+    courier = @routes.first_where(route => route.request == request)?.courier
+    routes.push(traffic.find(steps, request, courier)
+      else fail Unmet { request, obstacle: :no_cord })
+  }
+
+  @routes = routes
+}
+
+fn Draft.first_missed(self, steps: [Step]) -> Request? {
+  @requests.first_where(request => request.met_at(row_of(request, steps)) is none)
+}
+
+fn row_of(request: Request, steps: [Step]) -> read Row {
+  steps[request.row - steps[0].course.row].row
+}
+
+// Forgets the requests that have been met, now that the plaiting has reached this row.
+pub fn Draft.pass(edit self, row: Int) {
+  @requests.retain(request => request.row > row)
+  @routes.retain(route => route.request.row > row)
+}
+
+pub fn design_of(step: Step) -> Design {
+  Design { places: step.row.places, crosses: step.row.crosses }
 }

@@ -1,22 +1,29 @@
 // One hanging, from its bar to the end of its last cord: the stones, the cloth and the plan.
 import random
-import ./cloth { Cloth }
+import ./cloth { Cloth, Request }
 import ./course { Course }
-import ./draft
+import ./draft { Draft, Unmet }
 import ./pattern
+import ./route { Step }
 import ./row { Row }
-import ./stones { Stone }
+import ./stones
 import ./wall
 import ./warp
 
 // The plan always runs at least this many rows past the plaiting.
 const horizon = 150
 
+// Requests have to be this far from each other and from stones, to leave room for their flowers.
+const flower_room = 4.0
+
+// Why something that a person asked for can't be done.
+pub type Refusal = plaited | occupied | used_up | no_band | out_of_reach | promised
+
 // `courses` has one course for the last plaited row, and one for each planned row.
 pub type Hanging {
   pub readonly cloth: Cloth,
-  pub readonly stones: List<Stone>,
-  courses: List<Course>,
+  pub readonly draft: Draft,
+  pub readonly courses: List<Course>,
 }
 
 pub fn Hanging.new(seed: u16) -> Hanging {
@@ -25,7 +32,7 @@ pub fn Hanging.new(seed: u16) -> Hanging {
   top = Course(List.filled(warp.band_count, warp.band_size), seed)
   var hanging = Hanging {
     cloth: Cloth(cords, pattern.design(top, cords)),
-    stones: stones.scatter(edit rng, 75.0, wall.y_of(warp.longest - 120)),
+    draft: Draft { stones: stones.scatter(edit rng, 75.0, wall.y_of(warp.longest - 120)) },
     courses: [top],
   }
 
@@ -43,13 +50,50 @@ pub fn Hanging.is_finished(self) -> Bool { @front().cords.is_empty() }
 pub fn Hanging.plait(edit self) {
   @cloth.plait()
   _ = @courses.remove(0)
+  @draft.pass(@front_row())
   @plan_ahead()
 }
 
 fn Hanging.plan_ahead(edit self) {
   while @courses.size <= horizon {
-    step = draft.step_after(@courses[@courses.size - 1], @cloth.rows[@cloth.rows.size - 1], @stones)
-    @cloth.extend(step.design)
+    step = @draft.step_after(@step(@courses.size - 1))
+    @cloth.extend(draft.design_of(step))
     @courses.push(step.course)
   }
+}
+
+// The step that's this many rows past the front.
+fn Hanging.step(self, ahead: Int) -> Step {
+  Step { course: @courses[ahead], row: @cloth.rows[@front_row() + ahead] }
+}
+
+// Plans to bring a cord to the request, or fails with a Refusal and changes nothing.
+pub fn Hanging.ask(edit self, request: Request) {
+  (x, y) = (request.x, wall.y_of(request.row))
+  if request.row <= @front_row() { fail Refusal.plaited }
+  if @draft.stones.any(stone => stone.distance_to(x, y) < flower_room / 2.0)
+      or @cloth.promises.any(other => other.distance_to(x, y) < flower_room * 2.0) {
+    fail Refusal.occupied
+  }
+
+  if not @front().cords.any(cord => cord.dye == request.dye and cord.reaches(request.row)) {
+    fail Refusal.used_up
+  }
+
+  var wanted = Draft { ..@draft, requests: @draft.requests + [request] }
+  steps = wanted.plan(@step(0), request.row) catch Unmet(unmet) {
+    if unmet.request != request { fail Refusal.promised }
+    fail if unmet.obstacle == :no_band { Refusal.no_band } else { Refusal.out_of_reach }
+  }
+
+  @adopt(wanted, steps, request)
+}
+
+// The cloth has the last word on any plan.
+fn Hanging.adopt(edit self, take wanted: Draft, steps: [Step], request: Request?) {
+  if not @cloth.replan(steps.map(draft.design_of), request) { fail Refusal.promised }
+  @draft = wanted
+  @courses.truncate(1)
+  for step in steps { @courses.push(step.course) }
+  @plan_ahead()
 }

@@ -1,5 +1,6 @@
 // Which way each band wants to go.
 import shading { noise, vec2 }
+import ./cloth { Request }
 import ./parting { Parting }
 import ./row { Band, Place }
 import ./wall
@@ -10,13 +11,23 @@ const fastest_drift = 0.7
 // A band is drawn to a neighbor that's closer than this.
 const arms_length = 13.0
 
+// A band starts to make for a request when it's this far above it.
+const sight = 110.0
+
 // What a band can see as it steers. `seed` makes each hanging wander in its own way.
-pub type Outlook { pub y: F64, pub places: [Place], pub partings: [Parting], pub seed: u16 }
+pub data Outlook {
+  y: F64,
+  places: [Place],
+  bands: [Band],
+  partings: [Parting],
+  requests: [Request],
+  seed: u16,
+}
 
 // How far the band would like to move to the right in each row.
 pub fn Outlook.drift_for(self, band: Band) -> F64 {
   wish = @wander(band) + @toward_neighbor(band, band.to) - @toward_neighbor(band, band.from)
-  @clear_of_stones(band, wish).clamp(-fastest_drift, fastest_drift)
+  @clear_of_stones(band, @toward_requests(band, wish)).clamp(-fastest_drift, fastest_drift)
 }
 
 pub fn middle(band: Band, places: [Place]) -> F64 {
@@ -41,6 +52,25 @@ fn Outlook.toward_neighbor(self, band: Band, gap: Size) -> F64 {
   distance = @places[gap].x - @places[gap - 1].x
   closeness = ((arms_length - distance) / 4.0).clamp(0.0, 1.0)
   closeness * 0.5 * 24.0 / F64(24 + band.size())
+}
+
+// Limits a drift so that the band will pass over each request that no other band is nearer to. The
+// next one to come has the last word.
+fn Outlook.toward_requests(self, band: Band, wish: F64) -> F64 {
+  var drift = wish
+  for request in @requests.sorted_by(request => -request.row) {
+    to_go = wall.y_of(request.row) - @y
+    if not (0.0 <= to_go <= sight) { continue }
+    if @bands.min_by(other => parting.gap_to(other, @places, request.x)) != band { continue }
+
+    // It aims to be there early, with the spot a few cords in from its edge.
+    rows = max(to_go / wall.row_height * 0.6, 8.0)
+    offset = request.x - middle(band, @places)
+    leeway = max(F64(band.size()) / 2.0 - 5.0, 0.0)
+    drift = drift.clamp((offset - leeway) / rows, (offset + leeway) / rows)
+  }
+
+  drift
 }
 
 // Limits a drift so that the band, with any cords between it and a stone, will fit a few rows on.

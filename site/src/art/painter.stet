@@ -28,7 +28,7 @@ pub fn Painter.draw(edit self, world: World, canvas: HTMLCanvasElement) {
   var frame = g.Frame.new(canvas)
   camera = world.camera.shown()
   scene = Scene { camera, pixel: camera.size.y / F32(frame.height), time: F32(world.time) }
-  stones = gpu.Buffer.of(world.hanging.stones.map(stone => Rock(stone, world.palette())))
+  stones = gpu.Buffer.of(world.hanging.draft.stones.map(stone => Rock(stone, world.palette())))
   fringe = Fringe(world, @fabric.rows)
   loose = gpu.Buffer.of(fringe.pieces)
 

@@ -1,0 +1,96 @@
+// Finds a way for a cord to get to a request. Wherever two cords meet they can cross or turn back,
+// so the rows ahead are a maze of forks, and a route is a path through it.
+import ./cloth { Design, Request }
+import ./cord { Cord }
+import ./course { Course }
+import ./row { Row }
+
+// A row as it's proposed, with the course that it follows.
+pub data Step { course: Course, row: Row }
+
+// The `courier` is the id of the cord that's sent. `exits` has the x at which it should leave each
+// row from `first_row` on. Those stay right even if other cords end, which would shift positions.
+pub data Route { request: Request, courier: Size, first_row: Size, exits: List<F64> }
+
+// The positions that routes have already been given, row by row.
+pub type Traffic { taken: List<List<Bool>> }
+
+pub fn Traffic.new(steps: [Step]) -> Traffic {
+  Traffic { taken: steps.map(step => List.filled(step.row.cords.size, false)) }
+}
+
+// The best way to a position. It entered the row above at `from`, and left it at `exit`.
+data Way { cost: Int, from: Int = 0, exit: Int = 0 }
+
+// It would look odd to call off a cord that's on its way, so this outweighs any number of turns.
+const cost_of_changing = 10_000
+
+// The route with the fewest turns, which upsets the pattern least. It keeps clear of other routes,
+// and later ones will keep clear of it.
+pub fn Traffic.find(edit self, steps: [Step], request: Request, courier: Size?) -> Route? {
+  first = steps[0]
+  last = request.row - first.course.row
+  var ways: List<List<Way?>> = [
+    List.filled_by(first.row.cords.size, k => {
+      cord = first.row.cords[k]
+      if cord.dye != request.dye or not cord.reaches(request.row) or @taken[0][k] { return none }
+      Way { cost: if courier == cord.id { 0 } else { cost_of_changing } }
+    }),
+  ]
+  for r in 0..last { ways.push(spread(ways[r], steps[r], @taken[r + 1])) }
+
+  var k = try best_arrival(ways[last], steps[last].row, request), exits = List<F64>()
+  for r in reverse 0..last {
+    @taken[r + 1][k] = true
+    way = ways[r + 1][k] else panic("a way only leads back to another")
+    exits.push(steps[r].row.places[way.exit].x)
+    k = way.from
+  }
+
+  @taken[0][k] = true
+  Route {
+    request,
+    courier: first.row.cords[k].id,
+    first_row: first.course.row,
+    exits: exits.reversed(),
+  }
+}
+
+// The ways into the next row, from those into this one.
+fn spread(ways: [Way?], step: Step, taken: [Bool]) -> List<Way?> {
+  var next = List<Way?>()
+  for exit in 0..ways.size {
+    // A position is gone from the next row if the cord that leaves by it has ended.
+    if not step.row.cords[step.row.exit(exit)].reaches(step.course.row + 1) { continue }
+
+    partner = step.course.partner(exit)
+    var best = ways[partner].map(way => Way { cost: way.cost, from: partner, exit })
+    if partner != exit
+        and ways[exit] is some(way)
+        and way.cost + 1 < (best?.cost else Int.max_value()) {
+      best = Way { cost: way.cost + 1, from: exit, exit }
+    }
+
+    next.push(if taken[next.size] { none } else { best })
+  }
+
+  next
+}
+
+fn best_arrival(ways: [Way?], row: Row, request: Request) -> Size? {
+  List
+    .filled_by(ways.size, k => k)
+    .filter(k => ways[k] is not none and request.is_near(row.places[k]))
+    .min_by(k => ways[k]?.cost else 0)
+}
+
+// Changes a row's design so that the courier keeps to its route, on top of whatever it meets.
+pub fn Route.guide(self, edit design: Design, course: Course, cords: [Cord]) {
+  goal = @exits.get(course.row - @first_row) else return
+  k = cords.find_where(cord => cord.id == @courier) else return
+  partner = course.partner(k)
+  design.places[partner].layer = :under
+  design.places[k].layer = :over
+  design.crosses[min(k, partner)] =
+    (course.places[partner].x - goal).abs() < (course.places[k].x - goal).abs()
+}
