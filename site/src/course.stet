@@ -64,6 +64,15 @@ pub fn Course.next(self, goes_on: [Bool], stones: [Stone], requests: [Request] =
   next
 }
 
+// Whether cords are packed or bent more than looks right, on their way past this stone.
+pub fn Course.is_crushed_by(self, stone: Stone) -> Bool {
+  @partings.any(parting => parting.stone == stone)
+    and (@places.any(place => place.drift.abs() > 2.0)
+      or List
+        .filled_by(@places.size, k => k)
+        .any(k => k > 0 and @places[k].x - @places[k - 1].x < tightest * 0.9))
+}
+
 // Cords that have met move apart, and one that has reached the edge of its band turns back.
 fn Course.turned(self) -> List<Place> {
   if @row < first_plaited_row { return @places }
@@ -136,7 +145,9 @@ fn Course.move(edit self, requests: [Request]) {
     }
   }
 
-  @give_way(edit xs)
+  // Where the openings leave too little room, the cords at least have to keep off the stones.
+  @give_way(edit xs, tightest, parting => parting.opening(outlook.y))
+  @give_way(edit xs, 0.0, parting => parting.stone.sides_at(outlook.y))
   @places =
     List.filled_by(xs.size, k => Place { ..@places[k], x: xs[k], drift: xs[k] - @places[k].x })
 }
@@ -148,23 +159,24 @@ fn Course.unevenness(self, band: Band, k: Int) -> F64 {
   @places[k - 1].x + @places[k + 1].x - 2.0 * @places[k].x
 }
 
-// Pushes cords out of the openings, and off each other.
-fn Course.give_way(self, edit xs: List<F64>) {
+// Pushes cords to the sides of each parting, and at least `gap` from each other.
+fn Course.give_way(self, edit xs: List<F64>, gap: F64, sides: fn(Parting) -> (F64, F64)?) {
   var least = List.filled(xs.size, 0.0), most = List.filled(xs.size, wall.width)
   for parting in @partings {
-    (left, right) = parting.opening(wall.y_of(@row))
+    (left, right) = sides(parting) else continue
     if parting.cut > 0 { most[parting.cut - 1] = min(most[parting.cut - 1], left) }
     if parting.cut < xs.size { least[parting.cut] = max(least[parting.cut], right) }
   }
 
-  // Where there isn't room for the usual squeeze, the second round packs them tighter still.
-  for gap in [tightest, 0.1] {
-    for k in 0..xs.size {
-      xs[k] = max(max(xs[k], least[k]), if k > 0 { xs[k - 1] + gap } else { 0.0 })
-    }
+  var limit = 0.0
+  for k in 0..xs.size {
+    xs[k] = max(xs[k], max(least[k], limit))
+    limit = xs[k] + gap
+  }
 
-    for k in reverse 0..xs.size {
-      xs[k] = min(min(xs[k], most[k]), if k + 1 < xs.size { xs[k + 1] - gap } else { wall.width })
-    }
+  limit = wall.width
+  for k in reverse 0..xs.size {
+    xs[k] = min(xs[k], min(most[k], limit))
+    limit = xs[k] - gap
   }
 }

@@ -3,10 +3,11 @@ import random
 import ./cloth { Cloth, Request }
 import ./course { Course }
 import ./draft { Draft, Unmet }
+import ./parting
 import ./pattern
 import ./route { Step }
 import ./row { Row }
-import ./stones
+import ./stones { Stone }
 import ./wall
 import ./warp
 
@@ -17,7 +18,15 @@ const horizon = 150
 const flower_room = 4.0
 
 // Why something that a person asked for can't be done.
-pub type Refusal = plaited | occupied | used_up | no_band | out_of_reach | promised
+pub type Refusal =
+  | plaited
+  | occupied
+  | used_up
+  | no_band
+  | out_of_reach
+  | promised
+  | too_close
+  | no_room
 
 // `courses` has one course for the last plaited row, and one for each planned row.
 pub type Hanging {
@@ -87,6 +96,34 @@ pub fn Hanging.ask(edit self, request: Request) {
   }
 
   @adopt(wanted, steps, request)
+}
+
+// Puts a stone in the cords' way, or fails with a Refusal and changes nothing.
+pub fn Hanging.drop(edit self, stone: Stone) {
+  below_front = stone.y - wall.y_of(@front_row())
+  if below_front <= 0.0 { fail Refusal.plaited }
+  if below_front < parting.lead(stone) * 0.75 { fail Refusal.too_close }
+  if not stone.fits_among(@draft.stones, 2.0)
+      or @cloth.promises.any(
+        request => request.distance_to(stone.x, stone.y) < stone.radius + flower_room
+      ) {
+    fail Refusal.occupied
+  }
+
+  var wanted = Draft { ..@draft, stones: @draft.stones + [stone] }
+  passed = wall.row_at(stone.y + parting.wake(stone))
+  steps = wanted.plan(@step(0), passed) catch Unmet(_) { fail Refusal.promised }
+  if steps.any(step => step.course.is_crushed_by(stone)) { fail Refusal.no_room }
+  @adopt(wanted, steps, none)
+}
+
+// Takes a stone away, or fails with a Refusal and changes nothing.
+pub fn Hanging.lift(edit self, stone: Stone) {
+  if stone.y - stone.radius <= wall.y_of(@front_row()) { fail Refusal.plaited }
+
+  var wanted = Draft { ..@draft, stones: @draft.stones.filter(other => other != stone) }
+  steps = wanted.plan(@step(0), 0) catch Unmet(_) { fail Refusal.promised }
+  @adopt(wanted, steps, none)
 }
 
 // The cloth has the last word on any plan.

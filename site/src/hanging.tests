@@ -95,3 +95,77 @@ test "under a hail of requests, each one that's accepted arrives" {
   expect accepted.size > 25 and accepted.any(request => request.row > warp.shortest + 50)
   expect accepted.all(request => has_arrived(hanging, request))
 }
+
+// The plaiting has reached y = 87.5, and a band is planned to pass over this spot.
+const pebble = Stone { kind: :pebble, x: 320.0, y: 205.0, radius: 9.0 }
+
+fn is_clear_of(hanging: Hanging, stone: Stone) -> Bool {
+  (top, bottom) = (wall.row_at(stone.y - stone.radius), wall.row_at(stone.y + stone.radius))
+  List
+    .filled_by(bottom - top + 1, k => top + k)
+    .all(
+      r => hanging.cloth.rows[r].places.all(place => stone.distance_to(place.x, wall.y_of(r)) > 0.0)
+    )
+}
+
+test "the plan parts around a stone that's dropped, and closes again when it's lifted" {
+  var hanging = plaited_to(70)
+  before = hanging
+  expect not is_clear_of(hanging, pebble)
+  hanging.drop(pebble)
+  expect is_clear_of(hanging, pebble)
+  hanging.lift(pebble)
+  expect hanging == before
+}
+
+test "a stone can't be moved where it's too late, or dropped on something" {
+  var hanging = plaited_to(70)
+  hanging.ask(Request { dye: 3, row: 130, x: 190.0 })
+  before = hanging
+  passed = hanging.draft.stones.min_by(stone => stone.y) else panic("there's no stone")
+  expect hanging.drop(Stone { ..pebble, y: 80.0 }) fails Refusal.plaited
+  expect hanging.drop(Stone { ..pebble, y: 110.0 }) fails Refusal.too_close
+  expect hanging.drop(Stone { ..pebble, x: 190.0, y: 160.0 }) fails Refusal.occupied
+  expect hanging.drop(Stone { ..pebble, x: 2.0 }) fails Refusal.occupied
+  expect hanging.lift(passed) fails Refusal.plaited
+  expect hanging == before
+}
+
+test "a wall of pebbles is refused before it leaves the cords too little room" {
+  var hanging = plaited_to(70), refusals = List<Refusal>()
+  for stone in copy hanging.draft.stones {
+    if 120.0 < stone.y < 260.0 { hanging.lift(stone) }
+  }
+
+  for k in 0..13 {
+    hanging.drop(Stone { ..pebble, x: 20.0 + F64(k) * 28.0, radius: 12.0 }) catch refusal {
+      refusals.push(refusal)
+    }
+  }
+
+  expect 3 <= refusals.size <= 9 and refusals.all(refusal => refusal == :no_room)
+}
+
+test "under a hail of stones and requests, no cord runs through a stone and no promise is broken" {
+  set_time_limit(120s)
+  seed = each(1, 2, 3)
+  var hanging = Hanging(u16(seed)), rng = random.new(seed)
+  strewn = hanging.draft.stones.size
+  while not hanging.is_finished() {
+    (x, number) = (rng.float() * wall.width, hanging.front_row() + rng.between(10, 130))
+    {
+      match rng.below(6) {
+        0 => hanging.ask(Request { dye: rng.below(6), row: number, x })
+        1 => hanging.lift(rng.choice(hanging.draft.stones) else panic("there's no stone"))
+        2 => hanging.drop(Stone.random(edit rng, :bead, x, wall.y_of(number)))
+        else => hanging.drop(Stone.random(edit rng, :pebble, x, wall.y_of(number)))
+      }
+    } catch _ {}
+
+    for _ in 0..4 { hanging.plait() }
+  }
+
+  expect hanging.draft.stones.size > strewn + 20
+  expect hanging.draft.stones.all(stone => is_clear_of(hanging, stone))
+  expect hanging.cloth.promises.all(request => has_arrived(hanging, request))
+}

@@ -25,6 +25,13 @@ pub fn Stone.berth(self) -> F64 { @radius + clearance }
 pub fn Stone.left(self) -> F64 { @x - @berth() }
 pub fn Stone.right(self) -> F64 { @x + @berth() }
 
+// How near cords can come on the left and the right at this height, unless it's above or below.
+pub fn Stone.sides_at(self, y: F64) -> (F64, F64)? {
+  squared = @berth().powi(2) - (y - @y).powi(2)
+  if squared <= 0.0 { return none }
+  (@x - squared.sqrt(), @x + squared.sqrt())
+}
+
 // How far a point is from the stone's edge. It's negative inside.
 pub fn Stone.distance_to(self, x: F64, y: F64) -> F64 { (x - @x).hypot(y - @y) - @radius }
 
