@@ -2,15 +2,15 @@
 import browser
 import gpu
 import graphics
+import extra/gestures
 import ./art/painter { Painter }
-import ./world { World }
+import ./stage
 
 // A hidden tab gets no frames, so the time between two of them is limited to this many seconds.
 const longest_step = 0.25
 
 var screen: HTMLCanvasElement? = none
 var has_gpu: Bool? = none
-var world = World(1)
 
 // A browser may take its GPU away, as after a long sleep, and then have none for a while.
 task find_gpu {
@@ -28,25 +28,40 @@ task find_gpu {
 task play {
   run while @has_gpu == true and @screen is some(canvas)
 
-  var painter = Painter(@world)
+  var painter = Painter(stage.world)
   var last_frame = await Window.next_frame()
   loop {
     now = await Window.next_frame()
     graphics.resize_to_display(canvas)
-    @world.camera.resize(F64(canvas.client_width), F64(canvas.client_height))
-    @world.step(min((now - last_frame) / 1000.0, longest_step))
+    seconds = min((now - last_frame) / 1000.0, longest_step)
+    stage.step(seconds, F64(canvas.client_width), F64(canvas.client_height))
     last_frame = now
-    painter.draw(@world, canvas)
+    painter.draw(stage.world, canvas)
   }
 }
 
+fn pan_by_key(event: KeyEvent) {
+  canvas = @screen else return
+  stage.pan(gestures.key(event, F64(canvas.client_width), F64(canvas.client_height)) else return)
+}
+
 view Page() {
-  <main>
+  <main class="dark">
     <canvas
       role="img"
       aria-label="Colored cords plait themselves down from a bar, and divide around pebbles and beads."
       on.mount={@screen = element}
+      tabindex="0"
+      on.keydown={pan_by_key(event)}
+      on.pointerdown={stage.press(event)}
+      on.pointermove={stage.drag(event)}
+      on.pointerup={stage.release(event)}
+      on.pointercancel={stage.cancel(event)}
+      on.wheel.prevent={stage.pan(gestures.wheel(event))}
     ></canvas>
-    if @has_gpu == false { <p>"This page needs WebGPU."</p> }
+    if not stage.world.camera.is_following() {
+      <button class="go-back primary" on.click={stage.go_back()}>"Back to the plaiting"</button>
+    }
+    if @has_gpu == false { <p class="notice">"This page needs WebGPU."</p> }
   </main>
 }

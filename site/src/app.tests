@@ -84,6 +84,22 @@ test "the cords are drawn again after the GPU is lost" {
   expect share_drawn_right(tab, Hanging(1), 30) > 0.9
 }
 
+test "dragging looks ahead, and a button goes back to the plaiting" {
+  set_time_limit(120s)
+  tab = open()
+  expect not tab.is_visible("Back to the plaiting")
+  tab.point_at(css("canvas"), 240.0, 600.0)
+  tab.pointer_down()
+  tab.point_at(css("canvas"), 240.0, 120.0)
+  tab.pointer_up()
+  draw(tab)
+
+  // The wall has moved up by 200, so the pebble at (189, 221) is where (189, 21) was.
+  expect not look(tab, 189.0, 21.0).is_linen() and look(tab, 170.0, 21.0).is_linen()
+  tab.click("Back to the plaiting")
+  expect not tab.is_visible("Back to the plaiting")
+}
+
 test "a browser with no GPU is told so" {
   tab = open_tab("/")
   wait(1s)

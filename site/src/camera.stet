@@ -1,19 +1,30 @@
-// The part of the wall that the window shows.
+// The part of the wall that the window shows. It follows the plaiting, unless a person has moved it
+// to look at something else.
 import shading { Camera2d, vec2 }
+import extra/gestures { Motion }
 import ./wall
+import ./warp
 
-// The whole width of the wall is shown, with this much to spare, unless the cords would be too thin
-// to see.
+// At first the whole width of the wall is shown, with this much to spare, unless a cord spacing
+// would then be fewer pixels than `usual_scale`.
 const margin = 14.0
-const fewest_pixels = 2.4
+const usual_scale = 2.4
+const largest_scale = 24.0
 
-// How much of the wall shows above the bar.
-const headroom = 26.0
+// How far the camera can see above the bar, and below it.
+const top = -26.0
+const bottom = wall.y_of(warp.longest) + 130.0
+
+// The plaiting is held this far down the window, which leaves room to play below it.
+const usual_anchor = 0.42
 
 // (x, y) is the spot in the middle of the window, whose `width` and `height` are in CSS pixels.
+// `anchor` is how far down the window the plaiting is held, or none if it isn't being followed.
 pub type Camera {
   x: F64 = wall.width / 2.0,
   y: F64 = 0.0,
+  zoom: F64 = 1.0,
+  anchor: F64? = usual_anchor,
   width: F64 = 1000.0,
   height: F64 = 600.0,
 }
@@ -22,21 +33,62 @@ pub fn Camera.new() -> Camera { Camera {} }
 
 pub fn Camera.resize(edit self, width: F64, height: F64) {
   (@width, @height) = (max(width, 1.0), max(height, 1.0))
-  @keep_in_bounds()
 }
 
 // Pixels for each cord spacing.
-pub fn Camera.scale(self) -> F64 { max(@width / (wall.width + margin), fewest_pixels) }
+fn Camera.scale(self) -> F64 { max(@width / (wall.width + margin), usual_scale) * @zoom }
 
-// Glides so that the plaiting stays a little above the middle, with room to play below it.
+// The width and the height of what's shown, in the wall's units.
+fn Camera.size(self) -> (F64, F64) { (@width / @scale(), @height / @scale()) }
+
+// The spot on the wall that's under a pixel of the window.
+pub fn Camera.spot_under(self, x: F64, y: F64) -> (F64, F64) {
+  (@x + (x - @width / 2.0) / @scale(), @y + (y - @height / 2.0) / @scale())
+}
+
+pub fn Camera.shown(self) -> Camera2d {
+  size = vec2(F32(@size().0), F32(@size().1))
+  Camera2d { top_left: vec2(F32(@x), F32(@y)) - size / 2.0, size }
+}
+
+pub fn Camera.is_following(self) -> Bool { @anchor is not none }
+
+pub fn Camera.go_back(edit self) { @anchor = usual_anchor }
+
+// Pans and zooms. If the plaiting is still in view, it's followed from where it now is.
+pub fn Camera.move(edit self, motion: Motion, front: F64) {
+  held = @spot_under(motion.x - motion.dx, motion.y - motion.dy)
+  @zoom = (@zoom * motion.scale).clamp(@widest_zoom(), max(@zoom * largest_scale / @scale(), 1.0))
+  now_under = @spot_under(motion.x, motion.y)
+  (@x, @y) = (@x + held.0 - now_under.0, @y + held.1 - now_under.1)
+  @keep_in_bounds()
+
+  way_down = @way_down(front)
+  @anchor = if 0.05 < way_down < 0.9 { way_down } else { none }
+}
+
+// Glides after the plaiting. A camera that was sent on ahead waits for it.
 pub fn Camera.follow(edit self, front: F64, seconds: F64) {
-  @y += (front + 0.06 * @height / @scale() - @y) * min(seconds * 2.0, 1.0)
+  if @anchor is none and usual_anchor <= @way_down(front) < 0.9 { @go_back() }
+  if @anchor is some(anchor) {
+    @y += (front + (0.5 - anchor) * @size().1 - @y) * min(seconds * 2.0, 1.0)
+  }
+
   @keep_in_bounds()
 }
 
-fn Camera.keep_in_bounds(edit self) { @y = max(@y, @height / @scale() / 2.0 - headroom) }
+// How far down the window a height is, from 0.0 at its top to 1.0 at its bottom.
+fn Camera.way_down(self, y: F64) -> F64 { (y - @y) / @size().1 + 0.5 }
 
-pub fn Camera.shown(self) -> Camera2d {
-  size = vec2(F32(@width / @scale()), F32(@height / @scale()))
-  Camera2d { top_left: vec2(F32(@x), F32(@y)) - size / 2.0, size }
+// The zoom at which the whole hanging just fits.
+fn Camera.widest_zoom(self) -> F64 {
+  fitting = min(@height / (bottom - top), @width / (wall.width + margin))
+  min(fitting / @scale() * @zoom, 1.0)
+}
+
+fn Camera.keep_in_bounds(edit self) {
+  (width, height) = @size()
+  leeway = max((wall.width + margin - width) / 2.0, 0.0)
+  @x = @x.clamp(wall.width / 2.0 - leeway, wall.width / 2.0 + leeway)
+  @y = max(min(@y, bottom - height / 2.0), top + height / 2.0)
 }
