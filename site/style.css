@@ -8,3 +8,17 @@ canvas { position: fixed; inset: 0; width: 100%; height: 100%; touch-action: non
 
 .notice { position: fixed; inset: 40% 1rem auto; text-align: center; }
 .go-back { position: fixed; top: 1rem; left: 50%; translate: -50%; }
+
+/* Only the tray takes the pointer, so the wall can be tapped on either side of it. */
+.toolbar { position: fixed; inset: auto 0.5rem 0.9rem; display: grid; justify-items: center; gap: 0.45rem; pointer-events: none; }
+.hint { margin: 0; padding: 0.2rem 0.8rem; border-radius: 1rem; background: var(--glass); font-size: 0.875rem; text-align: center; }
+.tray { display: flex; flex-wrap: wrap; justify-content: center; gap: 0.4rem 1.2rem; padding: 0.55rem 1rem; border: 1px solid rgb(255 255 255 / 0.1); border-radius: 1.8rem; background: var(--glass); pointer-events: auto; }
+.tray > div { display: flex; align-items: center; gap: 0.3rem; }
+
+/* A swatch looks like a ball of the cord. */
+.swatch { width: 2rem; height: 2rem; min-height: 0; margin: 0.15rem; padding: 0; border-radius: 50%; cursor: pointer; box-shadow: inset -3px -4px 7px rgb(0 0 0 / 0.35); background-image: repeating-linear-gradient(55deg, transparent 0 3px, rgb(0 0 0 / 0.16) 3px 4.5px); transition: scale 0.15s; }
+.swatch:hover { scale: 1.1; }
+.swatch[aria-pressed="true"] { outline: 2px solid white; outline-offset: 2px; }
+.swatch:focus-visible { outline: 2px dashed white; outline-offset: 2px; }
+
+.toasts { --toasts-inset: 1rem 1rem auto auto; }

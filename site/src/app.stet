@@ -3,8 +3,10 @@ import browser
 import gpu
 import graphics
 import extra/gestures
+import widgets/toasts
 import ./art/painter { Painter }
 import ./stage
+import ./toolbar { Toolbar }
 
 // A hidden tab gets no frames, so the time between two of them is limited to this many seconds.
 const longest_step = 0.25
@@ -63,5 +65,7 @@ view Page() {
       <button class="go-back primary" on.click={stage.go_back()}>"Back to the plaiting"</button>
     }
     if @has_gpu == false { <p class="notice">"This page needs WebGPU."</p> }
+    <Toolbar/>
+    <toasts.ToastList/>
   </main>
 }

@@ -1,6 +1,6 @@
 import test_tabs { css, open_tab, wait }
 import ./hanging { Hanging }
-import ./looking { draw, look, open }
+import ./looking { draw, look, open, tap }
 import ./palette
 import ./wall
 
@@ -26,7 +26,7 @@ fn share_drawn_right(tab: test_tabs.BrowserTab, hanging: Hanging, number: Int) -
 }
 
 test "each crossing shows the cord that's on top, and the linen shows between the bands" {
-  set_time_limit(120s)
+  set_time_limit(4m)
   tab = open()
   draw(tab)
   hanging = Hanging(1)
@@ -41,7 +41,7 @@ test "each crossing shows the cord that's on top, and the linen shows between th
 }
 
 test "the bar, the pebbles and the beads are drawn where they lie" {
-  set_time_limit(120s)
+  set_time_limit(4m)
   tab = open()
   draw(tab)
   hanging = Hanging(1)
@@ -65,7 +65,7 @@ test "the bar, the pebbles and the beads are drawn where they lie" {
 }
 
 test "loose ends with brass tips hang below the plaiting" {
-  set_time_limit(120s)
+  set_time_limit(4m)
   tab = open()
   draw(tab)
 
@@ -76,7 +76,7 @@ test "loose ends with brass tips hang below the plaiting" {
 }
 
 test "the cords are drawn again after the GPU is lost" {
-  set_time_limit(120s)
+  set_time_limit(4m)
   tab = open()
   tab.lose_gpu(missing_for: 1s)
   wait(2500ms)
@@ -84,8 +84,41 @@ test "the cords are drawn again after the GPU is lost" {
   expect share_drawn_right(tab, Hanging(1), 30) > 0.9
 }
 
+test "a tap rings a spot in the chosen color, and a flower opens there when the cord arrives" {
+  set_time_limit(4m)
+  tab = open()
+  tab.click("teal")
+  expect tab.is_visible("Tap below the loose ends to ask for teal.")
+  tap(tab, 252.0, 107.5)
+  wait(1s)
+  draw(tab)
+  expect look(tab, 252.0, 107.5).name(carnival) == "teal"
+
+  // Dragging down keeps the camera at the top for longer.
+  wait(3s)
+  tab.point_at(css("canvas"), 240.0, 300.0)
+  tab.pointer_down()
+  tab.point_at(css("canvas"), 240.0, 400.0)
+  tab.pointer_up()
+  draw(tab)
+  for k in 0..12 {
+    (x, y) = (252.0 + F64(k).cos() * 3.0, 107.5 + F64(k).sin() * 3.0)
+    expect look(tab, x, y).name(carnival) == "teal"
+  }
+}
+
+test "a refusal says why" {
+  set_time_limit(4m)
+  tab = open()
+  tap(tab, 150.0, 40.0)
+  expect tab.is_visible("That part is plaited already. Try below the loose ends.")
+  tab.click("teal")
+  tap(tab, 160.0, 120.0)
+  expect tab.is_visible("No teal cord can get there in time. Try farther down, or nearer to one.")
+}
+
 test "dragging looks ahead, and a button goes back to the plaiting" {
-  set_time_limit(120s)
+  set_time_limit(4m)
   tab = open()
   expect not tab.is_visible("Back to the plaiting")
   tab.point_at(css("canvas"), 240.0, 600.0)

@@ -21,8 +21,16 @@ pub fn open(address: Str = "/") -> BrowserTab {
 
 pub fn draw(tab: BrowserTab) {
   tab.set_gpu_drawing(true)
-  wait(400ms)
+  wait(200ms)
   tab.set_gpu_drawing(false)
+}
+
+// Taps a spot on the wall, while the camera hasn't moved.
+pub fn tap(tab: BrowserTab, x: F64, y: F64) {
+  (across, down) = on_screen(x, y)
+  tab.point_at(css("canvas"), across, down)
+  tab.pointer_down()
+  tab.pointer_up()
 }
 
 pub data Seen { r: F64, g: F64, b: F64 }

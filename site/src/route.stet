@@ -90,7 +90,7 @@ pub fn Route.guide(self, edit design: Design, course: Course, cords: [Cord]) {
   k = cords.find_where(cord => cord.id == @courier) else return
   partner = course.partner(k)
   design.places[partner].layer = :under
-  design.places[k].layer = :over
+  design.places[k].layer = :raised
   design.crosses[min(k, partner)] =
     (course.places[partner].x - goal).abs() < (course.places[k].x - goal).abs()
 }

@@ -2,8 +2,9 @@
 // a stretch of the row, and bands divide or merge by where the row says that they end.
 import ./cord { Cord }
 
-// How a cord lies against the one that it meets. It's level if it meets none.
-pub type Layer = under | level | over
+// How a cord lies against the one that it meets. It's level if it meets none. A cord that's on its
+// way to a request is raised above all the rest.
+pub type Layer = under | level | over | raised
 
 // Where a cord enters a row. `x` is in cord spacings from the left of the page, and `drift` is how
 // far its band moves to the right in one row.

@@ -1,5 +1,7 @@
 // The hanging as it's watched: how far the plaiting has got, and where the camera is.
 import ./camera { Camera }
+import ./cloth { Request }
+import ./cord { Dye }
 import ./hanging { Hanging }
 import ./palette { Palette }
 import ./wall
@@ -9,12 +11,20 @@ const rows_a_second = 5.0
 // The page opens on a hanging that's already this many rows long.
 const head_start = 70
 
+pub const ripple_seconds = 0.8
+
+// A ring that answers a tap. It spreads out from `radius`, or shrinks to it if the tap was refused.
+pub data Ripple { x: F64, y: F64, radius: F64, is_refusal: Bool = false, age: F64 = 0.0 }
+
+// `dye` is the color that a tap asks for.
 // `progress` is the part of the next row that has been plaited, from 0.0 to 1.0.
 pub type World {
   pub readonly hanging: Hanging,
   pub camera: Camera = Camera(),
   pub readonly progress: F64 = 0.0,
   pub readonly time: F64 = 0.0,
+  pub dye: Dye = 2,
+  pub readonly ripples: List<Ripple> = [],
 }
 
 pub fn World.new(seed: u16) -> World {
@@ -38,5 +48,17 @@ pub fn World.step(edit self, seconds: F64) {
     @progress -= 1.0
   }
 
+  for edit ripple in @ripples { ripple.age += seconds }
+  @ripples.retain(ripple => ripple.age < ripple_seconds)
   @camera.follow(@front(), seconds)
+}
+
+// Asks for the chosen color at a spot on the wall, or fails with a Refusal.
+pub fn World.tap(edit self, x: F64, y: F64) {
+  @hanging.ask(Request { dye: @dye, row: max(wall.row_at(y), 0), x }) catch refusal {
+    @ripples.push(Ripple { x, y, radius: 0.5, is_refusal: true })
+    fail refusal
+  }
+
+  @ripples.push(Ripple { x, y, radius: 4.0 })
 }

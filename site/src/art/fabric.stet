@@ -60,6 +60,9 @@ fn tips_of(cloth: Cloth, number: Int) -> List<Vec2> {
 // Where a cord enters a row, and how high it lies there.
 pub data Knot { x: F32, height: F32 }
 
+// A raised cord is drawn thicker, so that it can be followed by eye.
+pub fn Knot.radius(self) -> F32 { yarn.radius * (1.0 + max(@height - 1.0, 0.0) * 0.45) }
+
 // The knots of a row, by each cord's id.
 pub fn knots(cloth: Cloth, number: Int) -> List<Knot?> {
   var found: List<Knot?> = List.filled(cloth.hung.size, none)
@@ -85,7 +88,7 @@ fn pieces_of(cloth: Cloth, number: Int, palette: Palette) -> List<Piece> {
       heights: vec3(first.height, second.height, third.height),
       top: F32(wall.y_of(number)),
       span: F32(wall.row_height),
-      radii: vec2(yarn.radius, yarn.radius),
+      radii: vec2(second.radius(), third.radius()),
       color: yarn.color_of(cord, colors),
     }
   })

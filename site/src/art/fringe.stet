@@ -80,8 +80,8 @@ fn Tail.joint(self, rows: F32) -> Joint {
   sway = sin(@time * 1.3 + knot.x * 0.05 - slack * 0.14 + @chance * 1.4) * slack * 0.09
   Joint {
     at: vec2(knot.x + sway, @top + rows * F32(wall.row_height)),
-    height: mix(knot.height, @chance * 1.6 - 0.3, looseness),
-    radius: mix(yarn.radius, 0.5, looseness),
+    height: mix(knot.height, @chance * 1.3 - 0.3, looseness * min(2.0 - knot.height, 1.0)),
+    radius: knot.radius() * (1.0 - looseness * 0.34),
   }
 }
 

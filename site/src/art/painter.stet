@@ -7,9 +7,11 @@ import shading { Vec2, black, srgb, transparent }
 import ../world { World }
 import ./bar
 import ./fabric { Fabric }
+import ./flowers
 import ./fringe { Fringe }
 import ./light { Scene }
 import ./linen
+import ./rings
 import ./rocks { Rock }
 import ./tips
 import ./yarn { Piece }
@@ -51,5 +53,7 @@ pub fn Painter.draw(edit self, world: World, canvas: HTMLCanvasElement) {
     @fabric.each_shown(scene, strip => yarn.draw(edit pass, @mesh, strip, scene))
     yarn.draw(edit pass, @mesh, loose, scene)
     tips.draw(edit pass, gpu.Buffer.of(@fabric.tips + fringe.tips), scene)
+    flowers.draw(edit pass, gpu.Buffer.of(flowers.of(world)), scene)
+    rings.draw(edit pass, gpu.Buffer.of(rings.of(world)), scene)
   })
 }

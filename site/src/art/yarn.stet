@@ -10,7 +10,8 @@ import ./light { Scene }
 
 // A cord from `top` down to `top + span`. It curves from the second of `xs` to the third, and the
 // other two say where it came from and where it's going. `heights` has the piece before, this one
-// and the piece after, where 1.0 is over and -1.0 is under. `radii` are those at its two ends.
+// and the piece after, where -1.0 is under, 1.0 is over and 2.0 is raised. `radii` are those at its
+// two ends.
 pub data Piece { xs: Vec4, heights: Vec3, top: F32, span: F32, radii: Vec2, color: Rgb }
 
 // At this radius, the cords of a band just touch.
@@ -75,14 +76,17 @@ fn Piece.vertex(self, corner: Vec2, scene: Scene) -> Vertex {
   }
 }
 
-// A cord is round, and twisted from finer threads. It's darker where it dips under another.
+// A cord is round, and twisted from finer threads. It's darker where it dips under another, and a
+// raised one is brighter, with dark edges.
 fn Piece.color_at(self, pixel: g.Fragment, scene: Scene) -> Rgb {
   (across, along, height, rise) = (pixel.uv.x, pixel.extra.xy(), pixel.extra.z, pixel.extra.w)
   twist = pixel.uv.y * 8.0 + across * 3.4
   ply = sin(twist) * scene.detail(0.7)
   fiber = (noise(vec2(twist * 1.6, across * 1.5 + @xs.y)) - 0.5) * scene.detail(0.25)
   normal = light.dome(along.perpendicular() * (across * 0.8) + along * (ply * 0.2 - rise * 0.3))
-  shade = (0.3 + 0.7 * smoothstep(-0.9, 0.6, height)) * (1.0 - across.powi(4) * 0.5)
+  raised = smoothstep(1.0, 2.0, height)
+  shade = (0.3 + 0.7 * smoothstep(-0.9, 0.6, height) + raised * 0.45)
+    * (1.0 - across.powi(4) * (0.5 + raised * 0.48))
   (light.matte(@color, normal) + @color.mix(shading.white, 0.5) * light.glint(normal, 14.0) * 0.16)
     * (shade * (1.0 + ply * 0.08 + fiber * 0.35))
 }
