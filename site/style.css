@@ -15,10 +15,13 @@ canvas { position: fixed; inset: 0; width: 100%; height: 100%; touch-action: non
 .tray { display: flex; flex-wrap: wrap; justify-content: center; gap: 0.4rem 1.2rem; padding: 0.55rem 1rem; border: 1px solid rgb(255 255 255 / 0.1); border-radius: 1.8rem; background: var(--glass); pointer-events: auto; }
 .tray > div { display: flex; align-items: center; gap: 0.3rem; }
 
-/* A swatch looks like a ball of the cord. */
-.swatch { width: 2rem; height: 2rem; min-height: 0; margin: 0.15rem; padding: 0; border-radius: 50%; cursor: pointer; box-shadow: inset -3px -4px 7px rgb(0 0 0 / 0.35); background-image: repeating-linear-gradient(55deg, transparent 0 3px, rgb(0 0 0 / 0.16) 3px 4.5px); transition: scale 0.15s; }
-.swatch:hover { scale: 1.1; }
-.swatch[aria-pressed="true"] { outline: 2px solid white; outline-offset: 2px; }
-.swatch:focus-visible { outline: 2px dashed white; outline-offset: 2px; }
+/* Each tool looks like the thing that it places. A swatch is a ball of the cord. */
+.tool { width: 2rem; height: 2rem; min-height: 0; margin: 0.15rem; padding: 0; border-radius: 50%; cursor: pointer; box-shadow: inset -3px -4px 7px rgb(0 0 0 / 0.35); transition: scale 0.15s; }
+.tool:hover { scale: 1.1; }
+.tool[aria-pressed="true"] { outline: 2px solid white; outline-offset: 2px; }
+.tool:focus-visible { outline: 2px dashed white; outline-offset: 2px; }
+.swatch { background-image: repeating-linear-gradient(55deg, transparent 0 3px, rgb(0 0 0 / 0.16) 3px 4.5px); }
+.pebble { width: 2.3rem; border-radius: 58% 42% 52% 48% / 54% 50% 50% 46%; background: linear-gradient(115deg, #a9adb1 52%, #eee 54% 58%, #8d9297 60%); }
+.bead { width: 1.4rem; height: 1.4rem; margin: 0.45rem; background: radial-gradient(circle at 32% 28%, white 8%, transparent 20%), radial-gradient(circle at 62% 62%, #111 15%, #6fd0e0 20%); }
 
 .toasts { --toasts-inset: 1rem 1rem auto auto; }

@@ -4,6 +4,7 @@ import gpu
 import graphics
 import extra/gestures
 import widgets/toasts
+import widgets/tooltips
 import ./art/painter { Painter }
 import ./stage
 import ./toolbar { Toolbar }
@@ -56,7 +57,8 @@ view Page() {
       tabindex="0"
       on.keydown={pan_by_key(event)}
       on.pointerdown={stage.press(event)}
-      on.pointermove={stage.drag(event)}
+      on.pointermove={stage.move(event)}
+      on.pointerleave={stage.leave()}
       on.pointerup={stage.release(event)}
       on.pointercancel={stage.cancel(event)}
       on.wheel.prevent={stage.pan(gestures.wheel(event))}
@@ -66,6 +68,7 @@ view Page() {
     }
     if @has_gpu == false { <p class="notice">"This page needs WebGPU."</p> }
     <Toolbar/>
+    <tooltips.Tooltips/>
     <toasts.ToastList/>
   </main>
 }

@@ -107,6 +107,26 @@ test "a tap rings a spot in the chosen color, and a flower opens there when the 
   }
 }
 
+test "a pebble is shown faintly under the mouse, is dropped by a click, and is lifted by another" {
+  set_time_limit(4m)
+  tab = open()
+  tab.click("Pebble")
+  (x, y) = looking.on_screen(125.0, 215.0)
+  tab.point_at(css("canvas"), x, y)
+  draw(tab)
+  faint = look(tab, 123.0, 213.0).brightness()
+  tap(tab, 125.0, 215.0)
+  wait(1s)
+  draw(tab)
+  solid = look(tab, 123.0, 213.0).brightness()
+  tap(tab, 125.0, 215.0)
+  tab.hover("Bead")
+  wait(1s)
+  draw(tab)
+  gone = look(tab, 123.0, 213.0)
+  expect gone.is_linen() and gone.brightness() + 10.0 < faint < solid - 10.0
+}
+
 test "a refusal says why" {
   set_time_limit(4m)
   tab = open()

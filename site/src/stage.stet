@@ -1,26 +1,36 @@
 // The world that the page shows, and the pointer's hold on it.
 import extra/gestures
 import widgets/toasts
-import ./cord { Dye }
+import ./hand { Tool }
 import ./wording
 import ./world { World }
 
 pub var world = World(1)
-pub live color_name = @world.palette().colors[@world.dye].name
+
+pub live color_name = if @world.hand.tool is :color(dye) {
+  @world.palette().colors[dye].name
+} else {
+  ""
+}
 
 var pointers = gestures.Pointers.new()
+
+// Where a mouse is in the window. The wall moves under it, so the spot is found on each frame.
+var mouse: (F64, F64)? = none
 
 // Moves the world on, for a window of this size.
 pub fn step(seconds: F64, width: F64, height: F64) {
   @world.camera.resize(width, height)
   @world.step(seconds)
+  @world.hand.hover = @mouse.map(((x, y)) => @world.camera.spot_under(x, y))
 }
 
 pub fn press(event: PointerEvent) {
   if event.button == 0 { @pointers.press(event) }
 }
 
-pub fn drag(event: PointerEvent) {
+pub fn move(event: PointerEvent) {
+  @mouse = if event.touch { none } else { (event.x, event.y) }
   if @pointers.move(event) is some(motion) { pan(motion) }
 }
 
@@ -32,6 +42,8 @@ pub fn release(event: PointerEvent) {
   }
 }
 
+pub fn leave() { @mouse = none }
+
 pub fn cancel(event: PointerEvent) { @pointers.cancel(event) }
 
 pub fn pan(motion: gestures.Motion) {
@@ -41,4 +53,4 @@ pub fn pan(motion: gestures.Motion) {
 
 pub fn go_back() { @world.camera.go_back() }
 
-pub fn choose(dye: Dye) { @world.dye = dye }
+pub fn choose(tool: Tool) { @world.hand.tool = tool }

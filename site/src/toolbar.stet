@@ -1,21 +1,39 @@
-// The tray of colors at the bottom of the window.
+// The tray at the bottom of the window.
+import ./hand { Tool }
 import ./stage
+
+live hint = match stage.world.hand.tool {
+  :color(_) => "Tap below the loose ends to ask for {stage.color_name}."
+  :stone(kind) => "Tap below the loose ends to drop a {kind.name}, or on one to pick it up."
+}
 
 pub view Toolbar() {
   <div class="toolbar">
-    <p class="hint">"Tap below the loose ends to ask for {stage.color_name}."</p>
+    <p class="hint">{@hint}</p>
     <div class="tray">
       <div role="group" aria-label="Ask for a color">
         for dye, color in stage.world.palette().colors key dye {
-          <button
-            class="swatch plain"
+          <ToolButton
+            tool={:color(dye)}
+            class="swatch"
             aria-label={color.name}
-            aria-pressed={stage.world.dye == dye}
             style.background-color="rgb({color.hex >> 16} {(color.hex >> 8) & 255} {color.hex & 255})"
-            on.click={stage.choose(dye)}
-          ></button>
+          />
         }
+      </div>
+      <div role="group" aria-label="Place a stone">
+        <ToolButton tool={:stone(:pebble)} class="pebble" aria-label="Pebble" data-tip="Pebble"/>
+        <ToolButton tool={:stone(:bead)} class="bead" aria-label="Bead" data-tip="Bead"/>
       </div>
     </div>
   </div>
+}
+
+view ToolButton(tool: Tool, ...button) {
+  <button
+    class="tool plain"
+    aria-pressed={stage.world.hand.tool == tool}
+    on.click={stage.choose(tool)}
+    ...
+  ></button>
 }

@@ -1,7 +1,6 @@
 // The hanging as it's watched: how far the plaiting has got, and where the camera is.
 import ./camera { Camera }
-import ./cloth { Request }
-import ./cord { Dye }
+import ./hand { Deed, Hand }
 import ./hanging { Hanging }
 import ./palette { Palette }
 import ./wall
@@ -16,14 +15,13 @@ pub const ripple_seconds = 0.8
 // A ring that answers a tap. It spreads out from `radius`, or shrinks to it if the tap was refused.
 pub data Ripple { x: F64, y: F64, radius: F64, is_refusal: Bool = false, age: F64 = 0.0 }
 
-// `dye` is the color that a tap asks for.
 // `progress` is the part of the next row that has been plaited, from 0.0 to 1.0.
 pub type World {
   pub readonly hanging: Hanging,
   pub camera: Camera = Camera(),
   pub readonly progress: F64 = 0.0,
   pub readonly time: F64 = 0.0,
-  pub dye: Dye = 2,
+  pub hand: Hand = Hand(),
   pub readonly ripples: List<Ripple> = [],
 }
 
@@ -53,12 +51,21 @@ pub fn World.step(edit self, seconds: F64) {
   @camera.follow(@front(), seconds)
 }
 
-// Asks for the chosen color at a spot on the wall, or fails with a Refusal.
+// Uses what's in the hand at a spot on the wall, or fails with a Refusal.
 pub fn World.tap(edit self, x: F64, y: F64) {
-  @hanging.ask(Request { dye: @dye, row: max(wall.row_at(y), 0), x }) catch refusal {
+  deed = @hand.deed_at(x, y, @hanging)
+  @hand.perform(deed, edit @hanging) catch refusal {
     @ripples.push(Ripple { x, y, radius: 0.5, is_refusal: true })
     fail refusal
   }
 
-  @ripples.push(Ripple { x, y, radius: 4.0 })
+  (middle_x, middle_y, radius) = deed.circle()
+  @ripples.push(Ripple { x: middle_x, y: middle_y, radius })
+}
+
+// What a click would try to do, if a mouse is over the part of the wall that isn't plaited.
+pub fn World.preview(self) -> Deed? {
+  (x, y) = try @hand.hover
+  if y < @front() { return none }
+  @hand.deed_at(x, y, @hanging)
 }

@@ -12,7 +12,7 @@ import ./fringe { Fringe }
 import ./light { Scene }
 import ./linen
 import ./rings
-import ./rocks { Rock }
+import ./rocks
 import ./tips
 import ./yarn { Piece }
 
@@ -30,7 +30,7 @@ pub fn Painter.draw(edit self, world: World, canvas: HTMLCanvasElement) {
   var frame = g.Frame.new(canvas)
   camera = world.camera.shown()
   scene = Scene { camera, pixel: camera.size.y / F32(frame.height), time: F32(world.time) }
-  stones = gpu.Buffer.of(world.hanging.draft.stones.map(stone => Rock(stone, world.palette())))
+  stones = gpu.Buffer.of(rocks.of(world))
   fringe = Fringe(world, @fabric.rows)
   loose = gpu.Buffer.of(fringe.pieces)
 

@@ -22,6 +22,12 @@ pub fn of(world: World) -> List<Ring> {
     })
   }
 
+  if world.preview() is some(deed) and deed is not :drop(_) {
+    (x, y, radius) = deed.circle()
+    color = if deed is :ask(request) { world.palette().rgb(request.dye) } else { gray(0.9) }
+    rings.push(Ring { at: vec2(F32(x), F32(y)), radius: F32(radius) + 0.5, color, opacity: 0.4 })
+  }
+
   for ripple in world.ripples {
     fading = 1.0 - F32(ripple.age / ripple_seconds)
     spread = if ripple.is_refusal { fading * 7.0 } else { (1.0 - fading * fading) * 12.0 }

@@ -6,6 +6,7 @@ import shading {
 }
 import ../palette { Palette }
 import ../stones { Stone }
+import ../world { World }
 import ./light { Scene }
 
 // `grain` is from 0.0 to 1.0. It settles a stone's shape and markings.
@@ -13,7 +14,17 @@ pub data Rock { at: Vec2, radius: F32, grain: F32, color: Rgb, is_bead: Bool, op
 
 const pebble_colors: [u32; 6] = [0x9aa0a6, 0xc9bfae, 0x77808c, 0xb79c88, 0xdcd7cc, 0x8c9a90]
 
-pub fn Rock.new(stone: Stone, palette: Palette) -> Rock {
+// The stones on the wall, and a faint one where a click would drop the next.
+pub fn of(world: World) -> List<Rock> {
+  var rocks = world.hanging.draft.stones.map(stone => Rock(stone, world.palette()))
+  if world.preview() is some(:drop(stone)) {
+    rocks.push(Rock { ..Rock(stone, world.palette()), opacity: 0.3 })
+  }
+
+  rocks
+}
+
+fn Rock.new(stone: Stone, palette: Palette) -> Rock {
   is_bead = stone.kind == :bead
   shade = Int(stone.grain) % 6
   Rock {

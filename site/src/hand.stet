@@ -1,0 +1,53 @@
+// What a person is holding, and what a tap does with it.
+import random
+import ./cloth { Request }
+import ./cord { Dye }
+import ./hanging { Hanging }
+import ./stones { Kind, Stone }
+import ./wall
+
+pub type Tool = color(Dye) | stone(Kind)
+
+// `hover` is the spot on the wall that a mouse is over. `seed` settles which stone comes next, so
+// that it can be shown before it's dropped.
+pub type Hand { pub tool: Tool = :color(2), pub hover: (F64, F64)? = none, seed: Int = 0 }
+
+pub fn Hand.new() -> Hand { Hand {} }
+
+pub type Deed = ask(Request) | drop(Stone) | lift(Stone)
+
+// What a tap at this spot would try to do. A tap on a stone picks it up, if stones are being
+// placed.
+pub fn Hand.deed_at(self, x: F64, y: F64, hanging: Hanging) -> Deed {
+  match @tool {
+    :color(dye) => :ask(Request { dye, row: max(wall.row_at(y), 0), x })
+    :stone(kind) => {
+      if hanging.draft.stones.first_where(stone => stone.distance_to(x, y) < 1.0) is some(stone) {
+        return :lift(stone)
+      }
+
+      var rng = random.new(@seed)
+      :drop(Stone.random(edit rng, kind, x, y))
+    }
+  }
+}
+
+// Does the deed, or fails with a Refusal.
+pub fn Hand.perform(edit self, deed: Deed, edit hanging: Hanging) {
+  match deed {
+    :ask(request) => hanging.ask(request)
+    :lift(stone) => hanging.lift(stone)
+    :drop(stone) => {
+      hanging.drop(stone)
+      @seed += 1
+    }
+  }
+}
+
+// The middle of what the deed touches, and its radius.
+pub fn Deed.circle(self) -> (F64, F64, F64) {
+  match self {
+    :ask(request) => (request.x, wall.y_of(request.row), 4.0)
+    :drop(stone) | :lift(stone) => (stone.x, stone.y, stone.radius)
+  }
+}
