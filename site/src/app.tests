@@ -1,4 +1,5 @@
 import test_tabs { css, open_tab, wait }
+import ./cloth { Request }
 import ./hanging { Hanging }
 import ./looking { draw, look, open, tap }
 import ./palette
@@ -57,7 +58,10 @@ test "the bar, the pebbles and the beads are drawn where they lie" {
   expect ahead.any(stone => stone.kind == :bead) and ahead.any(stone => stone.kind == :pebble)
   for stone in ahead {
     seen = look(tab, stone.x + stone.radius * 0.45, stone.y + stone.radius * 0.5)
-    expect not seen.is_linen() and look(tab, stone.x - stone.radius - 1.0, stone.y).is_linen()
+    expect not seen.is_linen()
+
+    // Chalk lines run along a stone's sides, but not over its top.
+    expect look(tab, stone.x, stone.y - stone.radius - 1.0).brightness() < 90.0
     if stone.kind == :bead {
       expect seen.name(carnival) == carnival.colors[stone.grain % 6].name
     }
@@ -88,7 +92,7 @@ test "a tap rings a spot in the chosen color, and a flower opens there when the 
   set_time_limit(4m)
   tab = open()
   tab.click("teal")
-  expect tab.is_visible("Tap below the loose ends to ask for teal.")
+  expect tab.is_visible("Tap among the teal dots to call a cord of that color there.")
   tap(tab, 252.0, 107.5)
   wait(1s)
   draw(tab)
@@ -125,6 +129,33 @@ test "a pebble is shown faintly under the mouse, is dropped by a click, and is l
   draw(tab)
   gone = look(tab, 123.0, 213.0)
   expect gone.is_linen() and gone.brightness() + 10.0 < faint < solid - 10.0
+}
+
+fn greenness(seen: looking.Seen) -> F64 { seen.g - seen.r }
+
+test "chalk shows where the bands will run, where a color can come, and each route" {
+  set_time_limit(4m)
+  tab = open()
+  tab.click("teal")
+  tap(tab, 262.0, 187.5)
+  draw(tab)
+  var hanging = Hanging(1)
+  for _ in 0..71 { hanging.plait() }
+  hanging.ask(Request { dye: 4, row: 150, x: 262.0 })
+
+  dots = hanging.cloth.rows[120].places.filter(place => place.heads_right)
+  (teal, plain) =
+    (dots.filter(dot => 250.0 < dot.x < 270.0), dots.filter(dot => 148.0 < dot.x < 170.0))
+  expect teal.size > 5 and teal.all(dot => greenness(look(tab, dot.x, 150.1)) > 30.0)
+  expect plain.size > 5 and plain.all(dot => greenness(look(tab, dot.x, 150.1)) < 15.0)
+  expect List.filled_by(16, k => plain[0].x - F64(k) / 2.0).any(x => look(tab, x, 150.0).r > 75.0)
+
+  for number in [110, 125, 140] {
+    row = hanging.cloth.rows[number]
+    k = row.cords.find_where(cord => cord.id == hanging.draft.routes[0].courier)
+      else panic("it's gone")
+    expect look(tab, row.places[k].x, wall.y_of(number)).name(carnival) == "teal"
+  }
 }
 
 test "a refusal says why" {

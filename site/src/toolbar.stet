@@ -3,7 +3,7 @@ import ./hand { Tool }
 import ./stage
 
 live hint = match stage.world.hand.tool {
-  :color(_) => "Tap below the loose ends to ask for {stage.color_name}."
+  :color(_) => "Tap among the {stage.color_name} dots to call a cord of that color there."
   :stone(kind) => "Tap below the loose ends to drop a {kind.name}, or on one to pick it up."
 }
 

@@ -15,12 +15,14 @@ pub const ripple_seconds = 0.8
 // A ring that answers a tap. It spreads out from `radius`, or shrinks to it if the tap was refused.
 pub data Ripple { x: F64, y: F64, radius: F64, is_refusal: Bool = false, age: F64 = 0.0 }
 
-// `progress` is the part of the next row that has been plaited, from 0.0 to 1.0.
+// `progress` is the part of the next row that has been plaited, from 0.0 to 1.0. `replans` counts
+// the changes to the plan.
 pub type World {
   pub readonly hanging: Hanging,
   pub camera: Camera = Camera(),
   pub readonly progress: F64 = 0.0,
   pub readonly time: F64 = 0.0,
+  pub readonly replans: Int = 0,
   pub hand: Hand = Hand(),
   pub readonly ripples: List<Ripple> = [],
 }
@@ -59,6 +61,7 @@ pub fn World.tap(edit self, x: F64, y: F64) {
     fail refusal
   }
 
+  @replans += 1
   (middle_x, middle_y, radius) = deed.circle()
   @ripples.push(Ripple { x: middle_x, y: middle_y, radius })
 }

@@ -6,6 +6,7 @@ import graphics as g
 import shading { Vec2, black, srgb, transparent }
 import ../world { World }
 import ./bar
+import ./chalk { Chalk }
 import ./fabric { Fabric }
 import ./flowers
 import ./fringe { Fringe }
@@ -17,19 +18,20 @@ import ./tips
 import ./yarn { Piece }
 
 // `turns` are the parts of the cords that go around the bar.
-pub type Painter { mesh: g.Mesh<Vec2>, turns: gpu.Buffer<Piece>, fabric: Fabric }
+pub type Painter { mesh: g.Mesh<Vec2>, turns: gpu.Buffer<Piece>, fabric: Fabric, chalk: Chalk }
 
 pub fn Painter.new(world: World) -> Painter {
   turns = gpu.Buffer.of(bar.turns(world.hanging.cloth, world.palette()))
-  Painter { mesh: yarn.mesh(), turns, fabric: Fabric() }
+  Painter { mesh: yarn.mesh(), turns, fabric: Fabric(), chalk: Chalk(world) }
 }
 
 pub fn Painter.draw(edit self, world: World, canvas: HTMLCanvasElement) {
   @fabric.catch_up(world.hanging.cloth, world.palette())
+  @chalk.catch_up(world)
 
   var frame = g.Frame.new(canvas)
   camera = world.camera.shown()
-  scene = Scene { camera, pixel: camera.size.y / F32(frame.height), time: F32(world.time) }
+  scene = Scene { camera, pixel: camera.size.y / F32(frame.height), time: F32(world.time % 3600.0) }
   stones = gpu.Buffer.of(rocks.of(world))
   fringe = Fringe(world, @fabric.rows)
   loose = gpu.Buffer.of(fringe.pieces)
@@ -47,6 +49,7 @@ pub fn Painter.draw(edit self, world: World, canvas: HTMLCanvasElement) {
   frame.render_to_screen(black, (edit pass) => {
     pass.camera = camera
     linen.draw(edit pass, srgb(world.palette().ground), shadows, scene)
+    @chalk.draw(edit pass, F32(world.front()), scene)
     bar.draw(edit pass, scene)
     rocks.draw(edit pass, stones, scene)
     yarn.draw(edit pass, @mesh, @turns, scene)

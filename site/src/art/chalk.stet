@@ -1,0 +1,129 @@
+// The plan, in tailor's chalk: the edges of the bands to come, dots wherever the chosen color could
+// be brought, and the route of each cord that's been sent for.
+import gpu
+import graphics as g
+import shading { Quad, Rgb, Vec2, fract, gray, mix, saturate, smoothstep, vec2 }
+import ../hand { Tool }
+import ../hanging { Hanging }
+import ../reach
+import ../route { Route }
+import ../row { Place }
+import ../wall
+import ../world { World }
+import ./light { Scene }
+
+// The chalk fades out over the last of this many rows.
+const rows_shown = 120
+
+// A route doesn't fade with distance, and has pulses that run along it.
+data Stroke { from: Vec2, to: Vec2, radius: F32, color: Rgb, opacity: F32, is_route: Bool = false }
+
+// The strokes only change with the front row, the plan or the tool, so they're kept until then.
+pub type Chalk { strokes: gpu.Buffer<Stroke>, drawn_for: (Size, Int, Tool) }
+
+pub fn Chalk.new(world: World) -> Chalk {
+  var strokes = edges(world.hanging)
+  strokes.append(dots(world))
+  for route in world.hanging.draft.routes {
+    strokes.append(trail(world.hanging, route, world.palette().rgb(route.request.dye)))
+  }
+
+  Chalk { strokes: gpu.Buffer.of(strokes), drawn_for: state_of(world) }
+}
+
+pub fn Chalk.catch_up(edit self, world: World) {
+  if @drawn_for != state_of(world) { self = Chalk(world) }
+}
+
+fn state_of(world: World) -> (Size, Int, Tool) {
+  (world.hanging.front_row(), world.replans, world.hand.tool)
+}
+
+fn spot(place: Place, number: Int) -> Vec2 { vec2(F32(place.x), F32(wall.y_of(number))) }
+
+fn edges(hanging: Hanging) -> List<Stroke> {
+  var strokes = List<Stroke>()
+  for number in hanging.front_row().ceil_div(3) * 3..hanging.front_row() + rows_shown by 3 {
+    places = hanging.cloth.rows[number].places
+    for band in row.bands(places) {
+      for (k, outward) in [(band.from, F32(-0.9)), (band.to - 1, F32(0.9))] {
+        middle = spot(places[k], number) + vec2(outward, 0.0)
+        half = vec2(F32(places[k].drift), F32(wall.row_height)) * 0.8
+        strokes.push(Stroke {
+          from: middle - half,
+          to: middle + half,
+          radius: 0.16,
+          color: gray(0.8),
+          opacity: 0.2,
+        })
+      }
+    }
+  }
+
+  strokes
+}
+
+// Each band is filled with dots, which are gray where the chosen color can't come.
+fn dots(world: World) -> List<Stroke> {
+  dye = if world.hand.tool is :color(chosen) { some(chosen) } else { none }
+  can_come = dye.map(chosen => reach.of(world.hanging, chosen, rows_shown))
+  lit = dye.map(chosen => world.palette().rgb(chosen)) else gray(0.8)
+  first = world.hanging.front_row() + 1
+  var strokes = List<Stroke>()
+  for number in first.ceil_div(3) * 3..first + rows_shown by 3 {
+    for k, place in world.hanging.cloth.rows[number].places {
+      if not place.heads_right { continue }
+      is_lit = can_come is some(rows) and rows[number - first][k]
+      at = spot(place, number)
+      strokes.push(Stroke {
+        from: at,
+        to: at + vec2(0.0, 0.3),
+        radius: if is_lit { 0.34 } else { 0.24 },
+        color: if is_lit { lit } else { gray(0.8) },
+        opacity: if is_lit { 0.42 } else { 0.07 },
+      })
+    }
+  }
+
+  strokes
+}
+
+fn trail(hanging: Hanging, route: Route, color: Rgb) -> List<Stroke> {
+  var spots = List<Vec2>()
+  for number in hanging.front_row()..=route.request.row {
+    row = hanging.cloth.rows[number]
+    k = row.cords.find_where(cord => cord.id == route.courier) else break
+    spots.push(spot(row.places[k], number))
+  }
+
+  List.filled_by(max(spots.size - 1, 0), k => Stroke {
+    from: spots[k],
+    to: spots[k + 1],
+    radius: 0.42,
+    color,
+    opacity: 1.0,
+    is_route: true,
+  })
+}
+
+pub fn Chalk.draw(self, edit pass: g.RenderPass, front: F32, scene: Scene) {
+  pass.draw_quads(
+    @strokes,
+    :alpha,
+    stroke => Quad.stroke(stroke.from, stroke.to, stroke.radius + scene.pixel),
+    (pixel, stroke) => {
+      at = pixel.position_2d()
+      along = stroke.to - stroke.from
+      nearest =
+        stroke.from + along * saturate((at - stroke.from).dot(along) / along.length_squared())
+      coverage = scene.coverage((at - nearest).length() - stroke.radius)
+      stroke.color.with_alpha(coverage * stroke.opacity * stroke.strength(at.y, front, scene.time))
+    },
+  )
+}
+
+fn Stroke.strength(self, y: F32, front: F32, time: F32) -> F32 {
+  if @is_route { return mix(0.25, 1.0, fract(y / 16.0 - time * 0.9).powi(2)) }
+  extent = F32(wall.y_of(rows_shown - 3))
+  smoothstep(0.0, 16.0, y - front) * smoothstep(extent, extent * 0.55, y - front)
+}
