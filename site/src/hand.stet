@@ -6,6 +6,8 @@ import ./hanging { Hanging }
 import ./stones { Kind, Stone }
 import ./wall
 
+const smallest_pebble = 5.5
+
 pub type Tool = color(Dye) | stone(Kind)
 
 // `hover` is the spot on the wall that a mouse is over. `seed` settles which stone comes next, so
@@ -27,9 +29,24 @@ pub fn Hand.deed_at(self, x: F64, y: F64, hanging: Hanging) -> Deed {
       }
 
       var rng = random.new(@seed)
-      :drop(Stone.random(edit rng, kind, x, y))
+      :drop(shrunk_to_fit(Stone.random(edit rng, kind, x, y), hanging))
     }
   }
+}
+
+// In a tight spot, a smaller pebble is chosen.
+fn shrunk_to_fit(stone: Stone, hanging: Hanging) -> Stone {
+  var smaller = stone
+  while smaller.radius - 0.5 >= smallest_pebble {
+    hanging.check_spot(smaller) catch _ {
+      smaller.radius -= 0.5
+      continue
+    }
+
+    break
+  }
+
+  smaller
 }
 
 // Does the deed, or fails with a Refusal.

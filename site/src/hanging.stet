@@ -100,6 +100,17 @@ pub fn Hanging.ask(edit self, request: Request) {
 
 // Puts a stone in the cords' way, or fails with a Refusal and changes nothing.
 pub fn Hanging.drop(edit self, stone: Stone) {
+  @check_spot(stone)
+
+  var wanted = Draft { ..@draft, stones: @draft.stones + [stone] }
+  passed = wall.row_at(stone.y + parting.wake(stone))
+  steps = wanted.plan(@step(0), passed) catch Unmet(_) { fail Refusal.promised }
+  if steps.any(step => step.course.is_crushed_by(stone)) { fail Refusal.no_room }
+  @adopt(wanted, steps, none)
+}
+
+// Fails with a Refusal if the stone can't lie there, whatever the cords might do. It's quick.
+pub fn Hanging.check_spot(self, stone: Stone) {
   below_front = stone.y - wall.y_of(@front_row())
   if below_front <= 0.0 { fail Refusal.plaited }
   if below_front < parting.lead(stone) * 0.75 { fail Refusal.too_close }
@@ -109,12 +120,6 @@ pub fn Hanging.drop(edit self, stone: Stone) {
       ) {
     fail Refusal.occupied
   }
-
-  var wanted = Draft { ..@draft, stones: @draft.stones + [stone] }
-  passed = wall.row_at(stone.y + parting.wake(stone))
-  steps = wanted.plan(@step(0), passed) catch Unmet(_) { fail Refusal.promised }
-  if steps.any(step => step.course.is_crushed_by(stone)) { fail Refusal.no_room }
-  @adopt(wanted, steps, none)
 }
 
 // Takes a stone away, or fails with a Refusal and changes nothing.
