@@ -7,10 +7,10 @@ html, body { margin: 0; height: 100%; overflow: hidden; background: #141828; }
 canvas { position: fixed; inset: 0; width: 100%; height: 100%; touch-action: none; cursor: crosshair; }
 
 .notice { position: fixed; inset: 40% 1rem auto; text-align: center; }
-.go-back { position: fixed; top: 1rem; left: 50%; translate: -50%; }
 
 /* Only the tray takes the pointer, so the wall can be tapped on either side of it. */
 .toolbar { position: fixed; inset: auto 0.5rem 0.9rem; display: grid; justify-items: center; gap: 0.45rem; pointer-events: none; }
+.toolbar > button { pointer-events: auto; }
 .hint { margin: 0; padding: 0.2rem 0.8rem; border-radius: 1rem; background: var(--glass); font-size: 0.875rem; text-align: center; }
 .tray { display: flex; flex-wrap: wrap; justify-content: center; gap: 0.4rem 1.2rem; padding: 0.55rem 1rem; border: 1px solid rgb(255 255 255 / 0.1); border-radius: 1.8rem; background: var(--glass); pointer-events: auto; }
 .tray > div { display: flex; align-items: center; gap: 0.3rem; }

@@ -63,9 +63,6 @@ view Page() {
       on.pointercancel={stage.cancel(event)}
       on.wheel.prevent={stage.pan(gestures.wheel(event))}
     ></canvas>
-    if not stage.world.camera.is_following() {
-      <button class="go-back primary" on.click={stage.go_back()}>"Back to the plaiting"</button>
-    }
     if @has_gpu == false { <p class="notice">"This page needs WebGPU."</p> }
     <Toolbar/>
     <tooltips.Tooltips/>

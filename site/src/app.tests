@@ -1,4 +1,4 @@
-import test_tabs { css, open_tab, wait }
+import test_tabs { becomes_true, css, open_tab, wait }
 import ./cloth { Request }
 import ./hanging { Hanging }
 import ./looking { draw, look, open, tap }
@@ -182,6 +182,27 @@ test "dragging looks ahead, and a button goes back to the plaiting" {
   expect not look(tab, 189.0, 21.0).is_linen() and look(tab, 170.0, 21.0).is_linen()
   tab.click("Back to the plaiting")
   expect not tab.is_visible("Back to the plaiting")
+}
+
+test "when the cords have run out, another hanging can be hung" {
+  set_time_limit(4m)
+  tab = open()
+  tab.set_frame_rate(4)
+  expect becomes_true(170s, () => tab.is_visible("Hang another"))
+  tab.click("Hang another")
+  wait(1500ms)
+  tab.set_frame_rate(5)
+  draw(tab)
+
+  // The new cords are on the bar, in the next palette, and the old braids are gone.
+  (orchard, top) = (palette.all[1], Hanging(2).cloth.rows[0])
+  expect tab.is_visible("apricot") and not tab.is_visible("gold")
+  for k in [74, 84, 102, 108, 132] {
+    expect look(tab, top.places[k].x, 0.8).name(orchard) == orchard.colors[top.cords[k].dye].name
+  }
+
+  expect List.filled_by(90, k => 100.0 + F64(k) * 2.0).count(x => look(tab, x, 58.0).is_linen())
+    > 60
 }
 
 test "a browser with no GPU is told so" {

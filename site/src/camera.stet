@@ -13,7 +13,7 @@ const largest_scale = 24.0
 
 // How far the camera can see above the bar, and below it.
 const top = -26.0
-const bottom = wall.y_of(warp.longest) + 130.0
+const bottom = wall.y_of(warp.longest) + 190.0
 
 // The plaiting is held this far down the window, which leaves room to play below it.
 const usual_anchor = 0.42
@@ -74,6 +74,12 @@ pub fn Camera.follow(edit self, front: F64, seconds: F64) {
     @y += (front + (0.5 - anchor) * @size().1 - @y) * min(seconds * 2.0, 1.0)
   }
 
+  @keep_in_bounds()
+}
+
+// Glides out until the whole hanging shows.
+pub fn Camera.stand_back(edit self, seconds: F64) {
+  @zoom *= (@widest_zoom() / @zoom).pow(min(seconds * 0.7, 1.0))
   @keep_in_bounds()
 }
 

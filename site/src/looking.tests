@@ -8,13 +8,13 @@ import ./palette { Palette }
 pub fn on_screen(x: F64, y: F64) -> (F64, F64) { ((x - 90.0) * 2.4, (y + 26.0) * 2.4) }
 
 // Drawing in software is slow, so nothing is drawn until `draw` asks for it.
-pub fn open(address: Str = "/") -> BrowserTab {
+pub fn open() -> BrowserTab {
   tab = open_blank_tab()
   tab.add_gpu()
   tab.resize(480, 800)
   tab.set_frame_rate(5)
   tab.set_gpu_drawing(false)
-  tab.visit(address)
+  tab.visit("/?seed=1")
   wait(200ms)
   tab
 }

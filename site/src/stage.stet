@@ -1,11 +1,12 @@
 // The world that the page shows, and the pointer's hold on it.
+import router
 import extra/gestures
 import widgets/toasts
 import ./hand { Tool }
 import ./wording
 import ./world { World }
 
-pub var world = World(1)
+pub var world = World(first_seed())
 
 pub live color_name = if @world.hand.tool is :color(dye) {
   @world.palette().colors[dye].name
@@ -17,6 +18,11 @@ var pointers = gestures.Pointers.new()
 
 // Where a mouse is in the window. The wall moves under it, so the spot is found on each frame.
 var mouse: (F64, F64)? = none
+
+// An address such as "/?seed=7" always begins with the same hanging.
+fn first_seed() -> u16 {
+  u16.wrap((router.query("seed") else "").to_int() else Random.below(65_536))
+}
 
 // Moves the world on, for a window of this size.
 pub fn step(seconds: F64, width: F64, height: F64) {
@@ -46,10 +52,9 @@ pub fn leave() { @mouse = none }
 
 pub fn cancel(event: PointerEvent) { @pointers.cancel(event) }
 
-pub fn pan(motion: gestures.Motion) {
-  front = @world.front()
-  @world.camera.move(motion, front)
-}
+pub fn pan(motion: gestures.Motion) { @world.pan(motion) }
+
+pub fn hang_another() { @world.hang_another() }
 
 pub fn go_back() { @world.camera.go_back() }
 

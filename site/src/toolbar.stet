@@ -9,7 +9,13 @@ live hint = match stage.world.hand.tool {
 
 pub view Toolbar() {
   <div class="toolbar">
-    <p class="hint">{@hint}</p>
+    if stage.world.phase != :plaiting {
+      <button class="primary" on.click={stage.hang_another()}>"Hang another"</button>
+    } else if not stage.world.camera.is_following() {
+      <button class="primary" on.click={stage.go_back()}>"Back to the plaiting"</button>
+    } else {
+      <p class="hint">{@hint}</p>
+    }
     <div class="tray">
       <div role="group" aria-label="Ask for a color">
         for dye, color in stage.world.palette().colors key dye {

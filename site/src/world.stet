@@ -1,4 +1,5 @@
-// The hanging as it's watched: how far the plaiting has got, and where the camera is.
+// One hanging after another, as they're watched and played with.
+import extra/gestures { Motion }
 import ./camera { Camera }
 import ./hand { Deed, Hand }
 import ./hanging { Hanging }
@@ -7,50 +8,109 @@ import ./wall
 
 const rows_a_second = 5.0
 
-// The page opens on a hanging that's already this many rows long.
-const head_start = 70
+// The page opens on a hanging that's already well begun. Later ones start near the bar.
+const first_head_start = 70
+const later_head_start = 10
+
+// The plaiting runs on for this many empty rows, so that the last flowers have time to open.
+const run_out = 10
+
+// A finished hanging is shown whole for this long, and then fades into the next.
+const admiring_seconds = 16.0
+const fade_seconds = 1.0
 
 pub const ripple_seconds = 0.8
 
 // A ring that answers a tap. It spreads out from `radius`, or shrinks to it if the tap was refused.
 pub data Ripple { x: F64, y: F64, radius: F64, is_refusal: Bool = false, age: F64 = 0.0 }
 
-// `progress` is the part of the next row that has been plaited, from 0.0 to 1.0. `replans` counts
-// the changes to the plan.
+// A finished hanging is `kept` once a person moves the camera, and stays until they ask for
+// another.
+pub type Phase = plaiting | admiring(seconds: F64) | kept
+
 pub type World {
   pub readonly hanging: Hanging,
-  pub camera: Camera = Camera(),
+  seed: u16,
+
+  // How many hangings came before this one.
+  pub readonly number: Size = 0,
+  pub readonly phase: Phase = :plaiting,
+
+  // The part of the next row that has been plaited, from 0.0 to 1.0.
   pub readonly progress: F64 = 0.0,
+
+  // How many seconds this hanging has been shown for, and how many times its plan has been changed.
   pub readonly time: F64 = 0.0,
   pub readonly replans: Int = 0,
-  pub hand: Hand = Hand(),
   pub readonly ripples: List<Ripple> = [],
+  pub camera: Camera = Camera(),
+  pub hand: Hand = Hand(),
 }
 
-pub fn World.new(seed: u16) -> World {
+pub fn World.new(seed: u16) -> World { World { hanging: begun(seed, first_head_start), seed } }
+
+fn begun(seed: u16, rows: Int) -> Hanging {
   var hanging = Hanging(seed)
-  for _ in 0..head_start { hanging.plait() }
-  World { hanging }
+  for _ in 0..rows { hanging.plait() }
+  hanging
 }
 
-pub fn World.palette(self) -> read Palette { palette.all[0] }
+pub fn World.hang_another(edit self) {
+  seed = @seed +% 1
+  self = World { hanging: begun(seed, later_head_start), seed, number: @number + 1, hand: @hand }
+}
+
+pub fn World.palette(self) -> read Palette { palette.all[@number % palette.all.size] }
 
 // The height that the plaiting has reached.
 pub fn World.front(self) -> F64 {
   wall.y_of(@hanging.front_row()) + @progress * wall.row_height
 }
 
+// How far the picture has faded, from 0.0 to 1.0, between one hanging and the next.
+pub fn World.fade(self) -> F64 {
+  out = if @phase is :admiring(seconds) {
+    1.0 - (admiring_seconds - seconds) / fade_seconds
+  } else {
+    0.0
+  }
+
+  max(out, if @number > 0 { 1.0 - @time / fade_seconds } else { 0.0 }).clamp(0.0, 1.0)
+}
+
 pub fn World.step(edit self, seconds: F64) {
   @time += seconds
-  if not @hanging.is_finished() { @progress += seconds * rows_a_second }
+  for edit ripple in @ripples { ripple.age += seconds }
+  @ripples.retain(ripple => ripple.age < ripple_seconds)
+  match copy @phase {
+    :plaiting => {
+      @plait(seconds * rows_a_second)
+      @camera.follow(@front(), seconds)
+    }
+    :admiring(so_far) if so_far >= admiring_seconds => @hang_another()
+    :admiring(so_far) => {
+      @phase = :admiring(so_far + seconds)
+      @camera.stand_back(seconds)
+    }
+    :kept => {}
+  }
+}
+
+fn World.plait(edit self, rows: F64) {
+  @progress += rows
   while @progress >= 1.0 {
     @hanging.plait()
     @progress -= 1.0
   }
 
-  for edit ripple in @ripples { ripple.age += seconds }
-  @ripples.retain(ripple => ripple.age < ripple_seconds)
-  @camera.follow(@front(), seconds)
+  if @hanging.cloth.rows[max(@hanging.front_row() - run_out, 0)].cords.is_empty() {
+    @phase = if @camera.is_following() { :admiring(0.0) } else { :kept }
+  }
+}
+
+pub fn World.pan(edit self, motion: Motion) {
+  @camera.move(motion, @front())
+  if @phase != :plaiting { @phase = :kept }
 }
 
 // Uses what's in the hand at a spot on the wall, or fails with a Refusal.

@@ -18,20 +18,34 @@ import ./tips
 import ./yarn { Piece }
 
 // `turns` are the parts of the cords that go around the bar.
-pub type Painter { mesh: g.Mesh<Vec2>, turns: gpu.Buffer<Piece>, fabric: Fabric, chalk: Chalk }
+pub type Painter {
+  hanging_number: Size,
+  mesh: g.Mesh<Vec2>,
+  turns: gpu.Buffer<Piece>,
+  fabric: Fabric,
+  chalk: Chalk,
+}
 
 pub fn Painter.new(world: World) -> Painter {
   turns = gpu.Buffer.of(bar.turns(world.hanging.cloth, world.palette()))
-  Painter { mesh: yarn.mesh(), turns, fabric: Fabric(), chalk: Chalk(world) }
+  Painter {
+    hanging_number: world.number,
+    mesh: yarn.mesh(),
+    turns,
+    fabric: Fabric(),
+    chalk: Chalk(world),
+  }
 }
 
 pub fn Painter.draw(edit self, world: World, canvas: HTMLCanvasElement) {
+  if @hanging_number != world.number { self = Painter(world) }
   @fabric.catch_up(world.hanging.cloth, world.palette())
   @chalk.catch_up(world)
 
   var frame = g.Frame.new(canvas)
   camera = world.camera.shown()
   scene = Scene { camera, pixel: camera.size.y / F32(frame.height), time: F32(world.time % 3600.0) }
+  ground = srgb(world.palette().ground)
   stones = gpu.Buffer.of(rocks.of(world))
   fringe = Fringe(world, @fabric.rows)
   loose = gpu.Buffer.of(fringe.pieces)
@@ -48,7 +62,7 @@ pub fn Painter.draw(edit self, world: World, canvas: HTMLCanvasElement) {
 
   frame.render_to_screen(black, (edit pass) => {
     pass.camera = camera
-    linen.draw(edit pass, srgb(world.palette().ground), shadows, scene)
+    linen.draw(edit pass, ground, shadows, scene)
     @chalk.draw(edit pass, F32(world.front()), scene)
     bar.draw(edit pass, scene)
     rocks.draw(edit pass, stones, scene)
@@ -58,5 +72,8 @@ pub fn Painter.draw(edit self, world: World, canvas: HTMLCanvasElement) {
     tips.draw(edit pass, gpu.Buffer.of(@fabric.tips + fringe.tips), scene)
     flowers.draw(edit pass, gpu.Buffer.of(flowers.of(world)), scene)
     rings.draw(edit pass, gpu.Buffer.of(rings.of(world)), scene)
+
+    veil = (ground * 0.5).with_alpha(F32(world.fade()))
+    if veil.a > 0.0 { pass.fill_with_alpha(:alpha, _ => veil) }
   })
 }

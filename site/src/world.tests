@@ -1,0 +1,37 @@
+fn World.run(edit self, seconds: Int) {
+  for _ in 0..seconds * 5 { @step(0.2) }
+}
+
+fn World.run_to_end(edit self) {
+  while @phase == :plaiting { @step(0.2) }
+}
+
+test "it plaits five rows a second" {
+  var world = World(1)
+  world.run(10)
+  expect world.hanging.front_row() == 120 and world.front() == 150.0
+}
+
+test "a finished hanging is shown whole, and then fades into one with other colors" {
+  var world = World(1)
+  world.run_to_end()
+  expect world.hanging.is_finished()
+  world.run(10)
+  expect world.camera.spot_under(0.0, 0.0).1 < -8.0
+    and world.camera.spot_under(0.0, 600.0).1 > 1075.0
+  expect world.fade() == 0.0
+  world.run(6)
+  expect world.fade() > 0.9
+  world.run(2)
+  expect world.palette().name == "Orchard" and world.fade() == 0.0
+  expect world.hanging.front().cords.size == 216
+    and world.hanging.cloth.hung != Hanging(1).cloth.hung
+}
+
+test "a finished hanging stays while someone is looking it over" {
+  var world = World(1)
+  world.run_to_end()
+  world.pan(Motion { x: 0.0, y: 0.0, dy: 5.0 })
+  world.run(60)
+  expect world.number == 0 and world.fade() == 0.0
+}
