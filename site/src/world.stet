@@ -3,6 +3,7 @@ import extra/gestures { Motion }
 import ./camera { Camera }
 import ./hand { Deed, Hand }
 import ./hanging { Hanging }
+import ./maker { Maker }
 import ./palette { Palette }
 import ./wall
 
@@ -31,6 +32,7 @@ pub type Phase = plaiting | admiring(seconds: F64) | kept
 pub type World {
   pub readonly hanging: Hanging,
   seed: u16,
+  maker: Maker,
 
   // How many hangings came before this one.
   pub readonly number: Size = 0,
@@ -47,7 +49,9 @@ pub type World {
   pub hand: Hand = Hand(),
 }
 
-pub fn World.new(seed: u16) -> World { World { hanging: begun(seed, first_head_start), seed } }
+pub fn World.new(seed: u16) -> World {
+  World { hanging: begun(seed, first_head_start), seed, maker: Maker(seed, first_head_start) }
+}
 
 fn begun(seed: u16, rows: Int) -> Hanging {
   var hanging = Hanging(seed)
@@ -57,7 +61,13 @@ fn begun(seed: u16, rows: Int) -> Hanging {
 
 pub fn World.hang_another(edit self) {
   seed = @seed +% 1
-  self = World { hanging: begun(seed, later_head_start), seed, number: @number + 1, hand: @hand }
+  self = World {
+    hanging: begun(seed, later_head_start),
+    seed,
+    maker: Maker(seed, later_head_start),
+    number: @number + 1,
+    hand: @hand,
+  }
 }
 
 pub fn World.palette(self) -> read Palette { palette.all[@number % palette.all.size] }
@@ -103,6 +113,7 @@ fn World.plait(edit self, rows: F64) {
     @progress -= 1.0
   }
 
+  if @maker.act(edit @hanging) is some(request) { @show(:ask(request)) }
   if @hanging.cloth.rows[max(@hanging.front_row() - run_out, 0)].cords.is_empty() {
     @phase = if @camera.is_following() { :admiring(0.0) } else { :kept }
   }
@@ -115,15 +126,20 @@ pub fn World.pan(edit self, motion: Motion) {
 
 // Uses what's in the hand at a spot on the wall, or fails with a Refusal.
 pub fn World.tap(edit self, x: F64, y: F64) {
+  @maker.stand_aside(@hanging.front_row())
   deed = @hand.deed_at(x, y, @hanging)
   @hand.perform(deed, edit @hanging) catch refusal {
     @ripples.push(Ripple { x, y, radius: 0.5, is_refusal: true })
     fail refusal
   }
 
+  @show(deed)
+}
+
+fn World.show(edit self, done: Deed) {
   @replans += 1
-  (middle_x, middle_y, radius) = deed.circle()
-  @ripples.push(Ripple { x: middle_x, y: middle_y, radius })
+  (x, y, radius) = done.circle()
+  @ripples.push(Ripple { x, y, radius })
 }
 
 // What a click would try to do, if a mouse is over the part of the wall that isn't plaited.

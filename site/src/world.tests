@@ -35,3 +35,20 @@ test "a finished hanging stays while someone is looking it over" {
   world.run(60)
   expect world.number == 0 and world.fade() == 0.0
 }
+
+test "left alone, the maker fills a hanging with flowers of several colors" {
+  var world = World(each(1, 2))
+  world.run_to_end()
+  promises = world.hanging.cloth.promises
+  expect 12 <= promises.size <= 22 and Set.of(promises.map(request => request.dye)).size >= 4
+}
+
+test "the maker stands aside while a person plays" {
+  var world = World(1)
+  for _ in 0..4 {
+    expect world.tap(100.0, 0.0) fails _
+    world.run(12)
+  }
+
+  expect world.hanging.cloth.promises.is_empty()
+}
