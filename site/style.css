@@ -25,3 +25,8 @@ canvas { position: fixed; inset: 0; width: 100%; height: 100%; touch-action: non
 .bead { width: 1.4rem; height: 1.4rem; margin: 0.45rem; background: radial-gradient(circle at 32% 28%, white 8%, transparent 20%), radial-gradient(circle at 62% 62%, #111 15%, #6fd0e0 20%); }
 
 .toasts { --toasts-inset: 1rem 1rem auto auto; }
+
+.tally { position: fixed; top: 0.55rem; left: 0.75rem; max-width: calc(100% - 1.5rem); display: flex; flex-wrap: wrap; align-items: baseline; gap: 0 0.9rem; padding: 0.2rem 0.9rem; border-radius: 1.1rem; background: var(--glass); pointer-events: none; }
+.tally h1 { margin: 0; font: italic 600 1.05rem/1.6 Georgia, serif; letter-spacing: 0; color: #f6e3b8; }
+.tally ul { display: flex; gap: 0.9rem; margin: 0; padding: 0; list-style: none; font-size: 0.85rem; font-variant-numeric: tabular-nums; color: var(--muted-foreground); }
+.tally li { margin: 0; }

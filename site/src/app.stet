@@ -6,7 +6,9 @@ import extra/gestures
 import widgets/toasts
 import widgets/tooltips
 import ./art/painter { Painter }
+import ./keys
 import ./stage
+import ./tally { Tally }
 import ./toolbar { Toolbar }
 
 // A hidden tab gets no frames, so the time between two of them is limited to this many seconds.
@@ -49,7 +51,7 @@ fn pan_by_key(event: KeyEvent) {
 }
 
 view Page() {
-  <main class="dark">
+  <main class="dark" on.keydown={keys.press(event)}>
     <canvas
       role="img"
       aria-label="Colored cords plait themselves down from a bar, and divide around pebbles and beads."
@@ -64,6 +66,7 @@ view Page() {
       on.wheel.prevent={stage.pan(gestures.wheel(event))}
     ></canvas>
     if @has_gpu == false { <p class="notice">"This page needs WebGPU."</p> }
+    <Tally/>
     <Toolbar/>
     <tooltips.Tooltips/>
     <toasts.ToastList/>

@@ -205,6 +205,38 @@ test "when the cords have run out, another hanging can be hung" {
     > 60
 }
 
+test "the tally counts cords, bands and flowers, and stands still while it's paused" {
+  set_time_limit(4m)
+  tab = open()
+  tab.click("Pause")
+  tap(tab, 160.0, 107.5)
+  wait(10s)
+  expect tab.texts(css(".tally li")) == ["216 cords in 9 bands"]
+
+  // At 20 rows a second, the cord arrives in under a second, where it would have taken three.
+  tab.click("Hurry")
+  wait(1s)
+  expect tab.texts(css(".tally li")).last() == "1 flower"
+  wait(26s)
+  [plaiting, ended, _] = tab.texts(css(".tally li")).map(text => text.cut(' ').0.to_int() else 0)
+    else panic("a figure is missing")
+  expect ended > 20 and plaiting > 100 and plaiting + ended == 216
+}
+
+test "keys choose a tool, set the pace and begin again" {
+  tab = open_tab("/")
+  for (key, label) in [
+    ("2", "red"), ("p", "Pebble"), ("b", "Bead"), ("k", "Pause"), ("f", "Hurry"),
+  ] {
+    expect tab.attribute(label, "aria-pressed") == "false"
+    tab.press(key)
+    expect tab.attribute(label, "aria-pressed") == "true"
+  }
+
+  tab.press("shift+n")
+  expect tab.is_visible("apricot")
+}
+
 test "a browser with no GPU is told so" {
   tab = open_tab("/")
   wait(1s)

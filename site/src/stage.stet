@@ -4,7 +4,7 @@ import extra/gestures
 import widgets/toasts
 import ./hand { Tool }
 import ./wording
-import ./world { World }
+import ./world { Pace, World }
 
 pub var world = World(first_seed())
 
@@ -59,3 +59,8 @@ pub fn hang_another() { @world.hang_another() }
 pub fn go_back() { @world.camera.go_back() }
 
 pub fn choose(tool: Tool) { @world.hand.tool = tool }
+
+// Switches to this pace, or back from it to the usual one.
+pub fn toggle(pace: Pace) {
+  @world.pace = if @world.pace == pace { :steady } else { pace }
+}

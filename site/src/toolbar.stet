@@ -1,6 +1,8 @@
 // The tray at the bottom of the window.
+import icons { Icon }
 import ./hand { Tool }
 import ./stage
+import ./world { Pace }
 
 live hint = match stage.world.hand.tool {
   :color(_) => "Tap among the {stage.color_name} dots to call a cord of that color there."
@@ -23,13 +25,44 @@ pub view Toolbar() {
             tool={:color(dye)}
             class="swatch"
             aria-label={color.name}
+            data-tip="Ask for {color.name}"
+            data-tip-keys="{dye + 1}"
             style.background-color="rgb({color.hex >> 16} {(color.hex >> 8) & 255} {color.hex & 255})"
           />
         }
       </div>
       <div role="group" aria-label="Place a stone">
-        <ToolButton tool={:stone(:pebble)} class="pebble" aria-label="Pebble" data-tip="Pebble"/>
-        <ToolButton tool={:stone(:bead)} class="bead" aria-label="Bead" data-tip="Bead"/>
+        <ToolButton
+          tool={:stone(:pebble)}
+          class="pebble"
+          aria-label="Pebble"
+          data-tip="Pebble"
+          data-tip-keys="P"
+        />
+        <ToolButton
+          tool={:stone(:bead)}
+          class="bead"
+          aria-label="Bead"
+          data-tip="Bead"
+          data-tip-keys="B"
+        />
+      </div>
+      <div role="group" aria-label="Plaiting">
+        <PaceButton pace={:paused} label="Pause" data-tip-keys="K">
+          <Icon name={icons.pause}/>
+        </PaceButton>
+        <PaceButton pace={:hurried} label="Hurry" data-tip-keys="F">
+          <Icon name={icons.fast_forward}/>
+        </PaceButton>
+        <button
+          class="icon ghost"
+          aria-label="New hanging"
+          data-tip="New hanging"
+          data-tip-keys="Shift+N"
+          on.click={stage.hang_another()}
+        >
+          <Icon name={icons.rotate_ccw}/>
+        </button>
       </div>
     </div>
   </div>
@@ -42,4 +75,17 @@ view ToolButton(tool: Tool, ...button) {
     on.click={stage.choose(tool)}
     ...
   ></button>
+}
+
+view PaceButton(pace: Pace, label: Str, children: view(), ...button) {
+  <button
+    class="icon ghost"
+    aria-label={label}
+    data-tip={label}
+    aria-pressed={stage.world.pace == pace}
+    on.click={stage.toggle(pace)}
+    ...
+  >
+    children()
+  </button>
 }

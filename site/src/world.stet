@@ -7,7 +7,11 @@ import ./maker { Maker }
 import ./palette { Palette }
 import ./wall
 
-const rows_a_second = 5.0
+pub table Pace | rows_a_second: F64 {
+  paused       | 0.0
+  steady       | 5.0
+  hurried      | 20.0
+}
 
 // The page opens on a hanging that's already well begun. Later ones start near the bar.
 const first_head_start = 70
@@ -47,6 +51,7 @@ pub type World {
   pub readonly ripples: List<Ripple> = [],
   pub camera: Camera = Camera(),
   pub hand: Hand = Hand(),
+  pub pace: Pace = :steady,
 }
 
 pub fn World.new(seed: u16) -> World {
@@ -67,6 +72,7 @@ pub fn World.hang_another(edit self) {
     maker: Maker(seed, later_head_start),
     number: @number + 1,
     hand: @hand,
+    pace: if @pace == :paused { :steady } else { @pace },
   }
 }
 
@@ -94,12 +100,13 @@ pub fn World.step(edit self, seconds: F64) {
   @ripples.retain(ripple => ripple.age < ripple_seconds)
   match copy @phase {
     :plaiting => {
-      @plait(seconds * rows_a_second)
+      @plait(seconds * @pace.rows_a_second)
       @camera.follow(@front(), seconds)
     }
     :admiring(so_far) if so_far >= admiring_seconds => @hang_another()
     :admiring(so_far) => {
-      @phase = :admiring(so_far + seconds)
+      is_held = @pace == :paused and @fade() == 0.0
+      if not is_held { @phase = :admiring(so_far + seconds) }
       @camera.stand_back(seconds)
     }
     :kept => {}

@@ -1,0 +1,32 @@
+// The keyboard's shortcuts.
+import widgets/shortcuts { Command }
+import ./cord
+import ./hand { Tool }
+import ./stage
+import ./world { Pace }
+
+type Action = choose(Tool) | toggle(Pace) | hang_another
+
+const commands: List<Command<Action>> = List.filled_by(cord.dye_count, dye => Command {
+  id: Action.choose(:color(dye)),
+  label: "Color",
+  keys: "{dye + 1}",
+})
+  + [
+    Command { id: :choose(:stone(:pebble)), label: "Pebble", keys: "p" },
+    Command { id: :choose(:stone(:bead)), label: "Bead", keys: "b" },
+    Command { id: :toggle(:paused), label: "Pause", keys: "k" },
+    Command { id: :toggle(:hurried), label: "Hurry", keys: "f" },
+    Command { id: :hang_another, label: "New hanging", keys: "shift+n" },
+  ]
+
+var listener = shortcuts.Listener()
+
+pub fn press(event: KeyEvent) {
+  chosen = @listener.press(event, commands) else return
+  match chosen {
+    :choose(tool) => stage.choose(tool)
+    :toggle(pace) => stage.toggle(pace)
+    :hang_another => stage.hang_another()
+  }
+}
