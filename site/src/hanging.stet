@@ -41,7 +41,7 @@ pub fn Hanging.new(seed: u16) -> Hanging {
   top = Course(List.filled(warp.band_count, warp.band_size), seed)
   var hanging = Hanging {
     cloth: Cloth(cords, pattern.design(top, cords)),
-    draft: Draft { stones: stones.scatter(edit rng, 75.0, wall.y_of(warp.longest - 120)) },
+    draft: Draft { stones: stones.scatter(edit rng, 75.0, wall.y_of(warp.longest - 80)) },
     courses: [top],
   }
 

@@ -17,7 +17,7 @@ pub const all: List<Palette> = [
     ("pink", 0xec5f9b), ("red", 0xe8402f), ("gold", 0xf9b120),
     ("cream", 0xf8eed6), ("teal", 0x1fb5a6), ("blue", 0x3a6fe0),
   ]),
-  palette("Orchard", 0x22301f, [
+  palette("Orchard", 0x142422, [
     ("plum", 0x93408f), ("cherry", 0xd7304a), ("apricot", 0xfa9448),
     ("blossom", 0xfde4dc), ("pear", 0xc9d64a), ("leaf", 0x3f9e5a),
   ]),

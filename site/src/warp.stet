@@ -3,8 +3,8 @@ import random
 import ./cord { Cord, Dye }
 
 // The lengths of the shortest and the longest cords, in rows.
-pub const shortest = 520
-pub const longest = 860
+pub const shortest = 540
+pub const longest = 820
 
 pub const band_count = 9
 pub const band_size = 24
@@ -27,7 +27,7 @@ pub fn cut(edit rng: random.Rng) -> List<Cord> {
   cords
 }
 
-// Fewer cords are long than short, so the hanging draws out to a point.
+// The cords run out at an even rate. Each length is the sum of a coarse choice and a fine one.
 fn length(edit rng: random.Rng) -> Size {
-  shortest + min(rng.between(0, longest - shortest), rng.between(60, longest - shortest))
+  shortest + rng.below((longest - shortest) / 10) * 10 + rng.below(10)
 }

@@ -79,7 +79,12 @@ fn Piece.vertex(self, corner: Vec2, scene: Scene) -> Vertex {
 // A cord is round, and twisted from finer threads. It's darker where it dips under another, and a
 // raised one is brighter, with dark edges.
 fn Piece.color_at(self, pixel: g.Fragment, scene: Scene) -> Rgb {
-  (across, along, height, rise) = (pixel.uv.x, pixel.extra.xy(), pixel.extra.z, pixel.extra.w)
+  (across, along, height, rise) = (
+    pixel.uv.x.clamp(-1.0, 1.0) * mix(0.6, 1.0, scene.detail(2.0)),
+    pixel.extra.xy(),
+    pixel.extra.z,
+    pixel.extra.w,
+  )
   twist = pixel.uv.y * 8.0 + across * 3.4
   ply = sin(twist) * scene.detail(0.7)
   fiber = (noise(vec2(twist * 1.6, across * 1.5 + @xs.y)) - 0.5) * scene.detail(0.25)
