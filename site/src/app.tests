@@ -150,6 +150,10 @@ test "chalk shows where the bands will run, where a color can come, and each rou
   expect plain.size > 5 and plain.all(dot => greenness(look(tab, dot.x, 150.1)) < 15.0)
   expect List.filled_by(16, k => plain[0].x - F64(k) / 2.0).any(x => look(tab, x, 150.0).r > 75.0)
 
+  // The bead at (228, 125) has a figure on its left, and only chalk is as white as that.
+  box = List.filled_by(150, k => look(tab, 215.0 + F64(k % 15) * 0.4, 123.0 + F64(k / 15) * 0.4))
+  expect 10 < box.count(seen => seen.r > 130.0 and seen.b > 130.0) < 80
+
   for number in [110, 125, 140] {
     row = hanging.cloth.rows[number]
     k = row.cords.find_where(cord => cord.id == hanging.draft.routes[0].courier)

@@ -17,7 +17,7 @@ const first_plaited_row = 12
 pub type Course {
   pub readonly row: Size = 0,
   pub readonly places: List<Place>,
-  partings: List<Parting> = [],
+  pub readonly partings: List<Parting> = [],
   seed: u16,
 }
 

@@ -8,8 +8,16 @@ import ./wall
 const easy_slope = 0.3
 
 // The cords before position `cut` pass on the left. The parting began at `top`, where the two
-// sides had at most `left_shift` and `right_shift` to move.
-pub data Parting { stone: Stone, cut: Size, top: F64, left_shift: F64, right_shift: F64 }
+// sides had at most `left_shift` and `right_shift` to move. If it divides a band, `shares` has the
+// number of cords that go each way.
+pub data Parting {
+  stone: Stone,
+  cut: Size,
+  top: F64,
+  left_shift: F64,
+  right_shift: F64,
+  shares: (Size, Size)?,
+}
 
 // Cords begin to part this far above a stone's middle, and can close as far below it as `wake`.
 pub fn lead(stone: Stone) -> F64 { 14.0 + stone.radius * 3.2 }
@@ -18,7 +26,8 @@ pub fn wake(stone: Stone) -> F64 { 4.0 + stone.radius * 2.4 }
 // Decides the way past a stone, for cords that have got to these places at height `y`.
 pub fn Parting.new(stone: Stone, y: F64, places: [Place], others: [Parting]) -> Parting {
   var cut = 0
-  if row.bands(places).min_by(band => gap_to(band, places, stone.x)) is some(band) {
+  bands = row.bands(places)
+  if bands.min_by(band => gap_to(band, places, stone.x)) is some(band) {
     (left_room, right_room) = room_beside(stone, y, band, places, others)
     cut = band.from + room.share(band.size(), left_room, right_room).0
   }
@@ -42,6 +51,9 @@ pub fn Parting.new(stone: Stone, y: F64, places: [Place], others: [Parting]) -> 
     top: y,
     left_shift: max(left_lip - stone.left(), stone.berth()),
     right_shift: max(stone.right() - right_lip, stone.berth()),
+    shares: bands
+      .first_where(band => band.from < cut < band.to)
+      .map(band => (cut - band.from, band.to - cut)),
   }
 }
 

@@ -6,12 +6,14 @@ fn band_at(left: F64, size: Size) -> List<Place> {
 fn pebble_at(x: F64, y: F64 = 50.0) -> Stone { Stone { kind: :pebble, x, y, radius: 9.1 } }
 
 test "a stone under the middle of a band halves it" {
-  expect Parting(pebble_at(120.5), 0.0, band_at(100.0, 42), []).cut == 21
+  parting = Parting(pebble_at(120.5), 0.0, band_at(10.0, 8) + band_at(100.0, 42), [])
+  expect parting.cut == 29 and parting.shares == (21, 21)
 }
 
 test "a band passes a stone that's well to one side" {
   expect Parting(pebble_at(60.0), 0.0, band_at(100.0, 42), []).cut == 0
   expect Parting(pebble_at(200.0), 0.0, band_at(100.0, 42), []).cut == 42
+  expect Parting(pebble_at(200.0), 0.0, band_at(100.0, 42), []).shares is none
 }
 
 // In each case there's room for about 13 cords on one side of the stone, and 26 on the other.

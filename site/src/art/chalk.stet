@@ -1,8 +1,8 @@
-// The plan, in tailor's chalk: the edges of the bands to come, dots wherever the chosen color could
-// be brought, and the route of each cord that's been sent for.
+// The plan, in tailor's chalk: the edges of the bands to come, the cords in each branch, dots
+// wherever the chosen color could be brought, and the route of each cord that's been sent for.
 import gpu
 import graphics as g
-import shading { Quad, Rgb, Vec2, fract, gray, mix, saturate, smoothstep, vec2 }
+import shading { Quad, Rgb, Vec2, clamp, fract, gray, mix, saturate, smoothstep, vec2 }
 import ../hand { Tool }
 import ../hanging { Hanging }
 import ../reach
@@ -11,6 +11,7 @@ import ../row { Place }
 import ../wall
 import ../world { World }
 import ./light { Scene }
+import ./numerals
 
 // The chalk fades out over the last of this many rows.
 const rows_shown = 120
@@ -24,6 +25,7 @@ pub type Chalk { strokes: gpu.Buffer<Stroke>, drawn_for: (Size, Int, Tool) }
 pub fn Chalk.new(world: World) -> Chalk {
   var strokes = edges(world.hanging)
   strokes.append(dots(world))
+  strokes.append(figures(world.hanging))
   for route in world.hanging.draft.routes {
     strokes.append(trail(world.hanging, route, world.palette().rgb(route.request.dye)))
   }
@@ -82,6 +84,32 @@ fn dots(world: World) -> List<Stroke> {
         color: if is_lit { lit } else { gray(0.8) },
         opacity: if is_lit { 0.42 } else { 0.07 },
       })
+    }
+  }
+
+  strokes
+}
+
+// Where a stone divides a band, each branch is marked with the number of cords that it takes.
+fn figures(hanging: Hanging) -> List<Stroke> {
+  var strokes = List<Stroke>()
+  for course in hanging.courses[..rows_shown] {
+    for parting in course.partings {
+      (left, right) = parting.shares else continue
+      if wall.row_at(parting.stone.y) != course.row or not (0 < parting.cut < course.places.size) {
+        continue
+      }
+
+      for (count, lip, outward) in [
+        (left, parting.cut - 1, F32(-1)),
+        (right, parting.cut, F32(1)),
+      ] {
+        center = spot(course.places[lip], course.row)
+          + vec2(outward * clamp(F32(count) / 2.0, 2.0, 5.0), 0.0)
+        for (from, to) in numerals.lines(count, center, 3.8) {
+          strokes.push(Stroke { from, to, radius: 0.22, color: gray(0.85), opacity: 0.75 })
+        }
+      }
     }
   }
 
