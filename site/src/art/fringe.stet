@@ -29,6 +29,7 @@ pub fn Fringe.new(world: World, first: Size) -> Fringe {
       progress: F32(world.progress),
       chance: shading.random(cord.id + 1000),
       time: F32(world.time % 3600.0),
+      pointer: world.hand.hover.map(((x, y)) => vec2(F32(x), F32(y))),
     }
 
     fringe.add(tail, F32(cord.length - first), yarn.color_of(cord, colors))
@@ -45,7 +46,7 @@ fn track_of(cord: Cord, rows: [List<Knot?>]) -> List<Knot> {
 }
 
 // One loose end. `chance` is from 0.0 to 1.0, and makes it differ from its neighbors.
-data Tail { track: List<Knot>, top: F32, progress: F32, chance: F32, time: F32 }
+data Tail { track: List<Knot>, top: F32, progress: F32, chance: F32, time: F32, pointer: Vec2? }
 
 fn Fringe.add(edit self, tail: Tail, rows_left: F32, color: Rgb) {
   rows = min(rows_left, tail.progress + mix(shortest, F32(longest), tail.chance))
@@ -79,10 +80,19 @@ fn Tail.joint(self, rows: F32) -> Joint {
   knot = @knot_at(rows - slack * 1.16 + 2.5 * (1.0 - exp(slack / -2.5)))
   sway = sin(@time * 1.3 + knot.x * 0.05 - slack * 0.14 + @chance * 1.4) * slack * 0.09
   Joint {
-    at: vec2(knot.x + sway, @top + rows * F32(wall.row_height)),
+    at: vec2(knot.x + sway + @brushed(knot.x) * slack, @top + rows * F32(wall.row_height)),
     height: mix(knot.height, @chance * 1.3 - 0.3, looseness * min(2.0 - knot.height, 1.0)),
     radius: knot.radius() * (1.0 - looseness * 0.34),
   }
+}
+
+// How far a tail that hangs at x leans away from the pointer, for each slack row.
+fn Tail.brushed(self, x: F32) -> F32 {
+  pointer = @pointer else return 0.0
+  nearness = smoothstep(18.0, 6.0, (pointer.y - @top - 17.0).abs())
+  if nearness == 0.0 { return 0.0 }
+  aside = x - pointer.x
+  aside / (aside.abs() + 1.0) * smoothstep(20.0, 0.0, aside.abs()) * nearness * 0.6
 }
 
 fn Tail.knot_at(self, rows: F32) -> Knot {

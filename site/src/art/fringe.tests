@@ -25,3 +25,14 @@ test "a loose end is never longer than what's left of its cord" {
     expect F32(wall.y_of(min(cord.length, first + 12))) <= tips[k].y <= F32(wall.y_of(cord.length))
   }
 }
+
+test "the pointer brushes the loose ends aside, and leaves far ones alone" {
+  var world = World(1)
+  first = world.hanging.front_row() - 1
+  before = Fringe(world, first).tips
+  world.hand.hover = (160.0, 104.0)
+  after = Fringe(world, first).tips
+  expect before.count(tip => 158.0 < tip.x < 162.0) >= 3
+    and after.count(tip => 158.0 < tip.x < 162.0) <= 1
+  expect after[..48] == before[..48]
+}
