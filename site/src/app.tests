@@ -98,12 +98,7 @@ test "a tap rings a spot in the chosen color, and a flower opens there when the 
   draw(tab)
   expect look(tab, 252.0, 107.5).name(carnival) == "teal"
 
-  // Dragging down keeps the camera at the top for longer.
   wait(3s)
-  tab.point_at(css("canvas"), 240.0, 300.0)
-  tab.pointer_down()
-  tab.point_at(css("canvas"), 240.0, 400.0)
-  tab.pointer_up()
   draw(tab)
   for k in 0..12 {
     (x, y) = (252.0 + F64(k).cos() * 3.0, 107.5 + F64(k).sin() * 3.0)

@@ -9,14 +9,17 @@ import ./warp
 // would then be fewer pixels than `usual_scale`.
 const margin = 14.0
 const usual_scale = 2.4
-const largest_scale = 24.0
+const largest_scale = 16.0
 
 // How far the camera can see above the bar, and below it.
 const top = -26.0
 const bottom = wall.y_of(warp.longest) + 190.0
 
-// The plaiting is held this far down the window, which leaves room to play below it.
+// The plaiting is held this far down the window, which leaves room to play below it. It starts
+// lower and creeps up, so that the bar stays in view for a while.
 const usual_anchor = 0.42
+const first_anchor = 0.56
+const anchor_speed = 0.01
 
 // (x, y) is the spot in the middle of the window, whose `width` and `height` are in CSS pixels.
 // `anchor` is how far down the window the plaiting is held, or none if it isn't being followed.
@@ -24,7 +27,7 @@ pub type Camera {
   x: F64 = wall.width / 2.0,
   y: F64 = 0.0,
   zoom: F64 = 1.0,
-  anchor: F64? = usual_anchor,
+  anchor: F64? = first_anchor,
   width: F64 = 1000.0,
   height: F64 = 600.0,
 }
@@ -71,7 +74,9 @@ pub fn Camera.move(edit self, motion: Motion, front: F64) {
 pub fn Camera.follow(edit self, front: F64, seconds: F64) {
   if @anchor is none and usual_anchor <= @way_down(front) < 0.9 { @go_back() }
   if @anchor is some(anchor) {
-    @y += (front + (0.5 - anchor) * @size().1 - @y) * min(seconds * 2.0, 1.0)
+    eased = anchor + (usual_anchor - anchor).clamp(-anchor_speed * seconds, anchor_speed * seconds)
+    @anchor = eased
+    @y += (front + (0.5 - eased) * @size().1 - @y) * min(seconds * 2.0, 1.0)
   }
 
   @keep_in_bounds()

@@ -2,7 +2,7 @@
 fn settled() -> Camera {
   var camera = Camera()
   camera.resize(1182.0, 600.0)
-  camera.follow(500.0, 9.0)
+  camera.follow(500.0, 20.0)
   camera
 }
 
@@ -11,6 +11,13 @@ fn is_close(a: (F64, F64), b: (F64, F64)) -> Bool { (a.0 - b.0).hypot(a.1 - b.1)
 test "it shows the whole width, with the plaiting a little above the middle" {
   expect is_close(settled().spot_under(0.0, 252.0), (-7.0, 500.0))
   expect is_close(settled().spot_under(1182.0, 552.0), (387.0, 600.0))
+}
+
+test "the bar is still in view a few seconds after the page opens" {
+  var camera = Camera()
+  camera.resize(1440.0, 800.0)
+  for tenth in 0..20 { camera.follow(87.5 + F64(tenth) * 0.625, 0.1) }
+  expect camera.spot_under(0.0, 0.0).1 < -12.0
 }
 
 test "what's under the fingers stays under them" {

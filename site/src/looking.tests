@@ -3,7 +3,7 @@ import test_tabs { BrowserTab, css, open_blank_tab, wait }
 import ./palette { Palette }
 
 // The window is 480 by 800 pixels. It starts out with 2.4 pixels for each cord spacing, and shows
-// the wall from x = 90 to 290, and from 26 above the bar to 307 below it. The camera is still for 5
+// the wall from x = 90 to 290, and from 26 above the bar to 307 below it. The camera is still for 8
 // seconds.
 pub fn on_screen(x: F64, y: F64) -> (F64, F64) { ((x - 90.0) * 2.4, (y + 26.0) * 2.4) }
 
