@@ -92,7 +92,7 @@ test "a tap rings a spot in the chosen color, and a flower opens there when the 
   set_time_limit(4m)
   tab = open()
   tab.click("teal")
-  expect tab.is_visible("Tap among the teal dots to call a cord of that color there.")
+  expect tab.is_visible("Tap the teal dots to call that color there.")
   tap(tab, 252.0, 107.5)
   wait(1s)
   draw(tab)

@@ -5,8 +5,8 @@ import ./stage
 import ./world { Pace }
 
 live hint = match stage.world.hand.tool {
-  :color(_) => "Tap among the {stage.color_name} dots to call a cord of that color there."
-  :stone(kind) => "Tap below the loose ends to drop a {kind.name}, or on one to pick it up."
+  :color(_) => "Tap the {stage.color_name} dots to call that color there."
+  :stone(kind) => "Tap ahead to drop a {kind.name}, or tap one to pick it up."
 }
 
 pub view Toolbar() {

@@ -96,24 +96,22 @@ fn figures(hanging: Hanging) -> List<Stroke> {
   for course in hanging.courses[..rows_shown] {
     for parting in course.partings {
       (left, right) = parting.shares else continue
-      if wall.row_at(parting.stone.y) != course.row or not (0 < parting.cut < course.places.size) {
-        continue
-      }
-
-      for (count, lip, outward) in [
-        (left, parting.cut - 1, F32(-1)),
-        (right, parting.cut, F32(1)),
-      ] {
-        center = spot(course.places[lip], course.row)
-          + vec2(outward * clamp(F32(count) / 2.0, 2.0, 5.0), 0.0)
-        for (from, to) in numerals.lines(count, center, 3.8) {
-          strokes.push(Stroke { from, to, radius: 0.22, color: gray(0.85), opacity: 0.75 })
-        }
-      }
+      is_abreast = wall.row_at(parting.stone.y) == course.row
+      if not is_abreast or parting.cut == 0 or parting.cut == course.places.size { continue }
+      strokes.append(figure(left, spot(course.places[parting.cut - 1], course.row), -1.0))
+      strokes.append(figure(right, spot(course.places[parting.cut], course.row), 1.0))
     }
   }
 
   strokes
+}
+
+// The figure is set in from the branch's edge, on a dark smudge that hides the dots behind it.
+fn figure(count: Size, edge: Vec2, inward: F32) -> List<Stroke> {
+  center = edge + vec2(inward * clamp(F32(count) / 2.0, 2.0, 5.0), 0.0)
+  lines = numerals.lines(count, center, 3.8)
+  lines.map(((from, to)) => Stroke { from, to, radius: 0.9, color: gray(0.012), opacity: 0.7 })
+    + lines.map(((from, to)) => Stroke { from, to, radius: 0.22, color: gray(0.85), opacity: 0.8 })
 }
 
 fn trail(hanging: Hanging, route: Route, color: Rgb) -> List<Stroke> {

@@ -79,9 +79,12 @@ fn Tail.joint(self, rows: F32) -> Joint {
   // A slack cord follows the plan for a little way, and then lags behind it.
   knot = @knot_at(rows - slack * 1.16 + 2.5 * (1.0 - exp(slack / -2.5)))
   sway = sin(@time * 1.3 + knot.x * 0.05 - slack * 0.14 + @chance * 1.4) * slack * 0.09
+
+  // Each tail soon settles at a height of its own, except that a raised cord stays on top.
+  settled = smoothstep(0.0, 2.0, slack) * min(2.0 - knot.height, 1.0)
   Joint {
     at: vec2(knot.x + sway + @brushed(knot.x) * slack, @top + rows * F32(wall.row_height)),
-    height: mix(knot.height, @chance * 1.3 - 0.3, looseness * min(2.0 - knot.height, 1.0)),
+    height: mix(knot.height, @chance * 1.3 - 0.3, settled),
     radius: knot.radius() * (1.0 - looseness * 0.34),
   }
 }
