@@ -4,6 +4,7 @@ import ./hanging { Hanging }
 import ./looking { draw, look, open, tap }
 import ./palette
 import ./wall
+import ./world { World }
 
 with test_tabs
 
@@ -53,6 +54,9 @@ test "the bar, the pebbles and the beads are drawn where they lie" {
   expect wood.r > wood.g > wood.b and wood.r > 130.0
   expect look(tab, top.places[108].x, -4.0).name(carnival)
     == carnival.colors[top.cords[108].dye].name
+
+  // The pebble at (189, 221) casts its shadow down and to the right.
+  expect look(tab, 197.0, 232.0).brightness() < look(tab, 181.0, 209.0).brightness() - 8.0
 
   ahead = hanging.draft.stones.filter(stone => 110.0 < stone.x < 270.0 and 140.0 < stone.y < 260.0)
   expect ahead.any(stone => stone.kind == :bead) and ahead.any(stone => stone.kind == :pebble)
@@ -234,6 +238,36 @@ test "keys choose a tool, set the pace and begin again" {
 
   tab.press("shift+n")
   expect tab.is_visible("apricot")
+}
+
+test "a brass tip stays in the braid wherever a cord has run out" {
+  set_time_limit(4m)
+  tab = open()
+  tab.click("Hurry")
+  wait(27s)
+  tab.click("Pause")
+  wait(5s)
+  draw(tab)
+  var world = World(1)
+  while world.hanging.front_row() < 610 { world.step(0.2) }
+
+  var ends = List<(F64, F64)>()
+  for number in 550..595 {
+    row = world.hanging.cloth.rows[number]
+    for k, cord in row.cords {
+      if cord.length == number + 1 and 95.0 < row.places[k].x < 285.0 {
+        ends.push((row.places[k].x, wall.y_of(number + 1) - world.front()))
+      }
+    }
+  }
+
+  // The plaiting is held 336 pixels down, and the page may have been paused a row earlier or later.
+  on_brass = [-3.0, 0.0, 3.0].map(
+    slip => ends.count(
+      ((x, y)) => looking.pixel(tab, (x - 90.0) * 2.4 + 0.6, 336.6 + y * 2.4 + slip).is_brass()
+    )
+  )
+  expect ends.size > 12 and on_brass.any(count => count >= ends.size * 3 / 4)
 }
 
 test "a browser with no GPU is told so" {

@@ -118,9 +118,9 @@ fn World.plait(edit self, rows: F64) {
   while @progress >= 1.0 {
     @hanging.plait()
     @progress -= 1.0
+    if @maker.act(edit @hanging) is some(request) { @show(:ask(request)) }
   }
 
-  if @maker.act(edit @hanging) is some(request) { @show(:ask(request)) }
   if @hanging.cloth.rows[max(@hanging.front_row() - run_out, 0)].cords.is_empty() {
     @phase = if @camera.is_following() { :admiring(0.0) } else { :kept }
   }

@@ -52,3 +52,11 @@ test "the maker stands aside while a person plays" {
 
   expect world.hanging.cloth.promises.is_empty()
 }
+
+test "a seed gives the same hanging at any pace and frame rate" {
+  var steady = World(3), hurried = World(3)
+  hurried.pace = :hurried
+  steady.run(40)
+  for _ in 0..40 { hurried.step(0.25) }
+  expect steady.hanging == hurried.hanging and not steady.hanging.cloth.promises.is_empty()
+}
