@@ -11,8 +11,13 @@ import ./wall
 const tightest = 0.62
 const touching = 1.25
 
-// The cords hang straight for a few rows below the bar, while they gather into bands.
+// A cord that's pushed sideways by more than this in one row looks kinked.
+const sharpest_drift = 2.0
+
+// The cords hang straight for a few rows below the bar, while they gather into bands. The bands
+// then keep to themselves for a while, so that each one's own pattern shows.
 const first_plaited_row = 12
+const first_merging_row = 36
 
 pub type Course {
   pub readonly row: Size = 0,
@@ -66,11 +71,13 @@ pub fn Course.next(self, goes_on: [Bool], stones: [Stone], requests: [Request] =
 
 // Whether cords are packed or bent more than looks right, on their way past this stone.
 pub fn Course.is_crushed_by(self, stone: Stone) -> Bool {
-  @partings.any(parting => parting.stone == stone)
-    and (@places.any(place => place.drift.abs() > 2.0)
-      or List
-        .filled_by(@places.size, k => k)
-        .any(k => k > 0 and @places[k].x - @places[k - 1].x < tightest * 0.9))
+  if not @partings.any(parting => parting.stone == stone) { return false }
+  for k, place in @places {
+    is_packed = k > 0 and place.x - @places[k - 1].x < tightest * 0.9
+    if is_packed or place.drift.abs() > sharpest_drift { return true }
+  }
+
+  false
 }
 
 // Cords that have met move apart, and one that has reached the edge of its band turns back.
@@ -113,7 +120,7 @@ fn Course.divide(edit self, stones: [Stone]) {
 
 // Bands that touch become one, unless they're about to pass on the two sides of a stone.
 fn Course.merge(edit self) {
-  if @row < 3 * first_plaited_row { return }
+  if @row < first_merging_row { return }
   y = wall.y_of(@row)
   for k in 1..@places.size {
     if not @places[k - 1].ends_band or @places[k].x - @places[k - 1].x > touching { continue }

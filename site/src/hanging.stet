@@ -14,7 +14,7 @@ import ./warp
 // The plan always runs at least this many rows past the plaiting.
 const horizon = 150
 
-// Requests have to be this far from each other and from stones, to leave room for their flowers.
+// Each request keeps this much room around it for its flower.
 const flower_room = 4.0
 
 // Why something that a person asked for can't be done.

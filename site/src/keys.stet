@@ -7,23 +7,24 @@ import ./world { Pace }
 
 type Action = choose(Tool) | toggle(Pace) | hang_another
 
-const commands: List<Command<Action>> = List.filled_by(cord.dye_count, dye => Command {
+const colors = List.filled_by(cord.dye_count, dye => Command {
   id: Action.choose(:color(dye)),
-  label: "Color",
+  label: "Color {dye + 1}",
   keys: "{dye + 1}",
 })
-  + [
-    Command { id: :choose(:stone(:pebble)), label: "Pebble", keys: "p" },
-    Command { id: :choose(:stone(:bead)), label: "Bead", keys: "b" },
-    Command { id: :toggle(:paused), label: "Pause", keys: "k" },
-    Command { id: :toggle(:hurried), label: "Hurry", keys: "f" },
-    Command { id: :hang_another, label: "New hanging", keys: "shift+n" },
-  ]
+
+const others: List<Command<Action>> = [
+  Command { id: :choose(:stone(:pebble)), label: "Pebble", keys: "p" },
+  Command { id: :choose(:stone(:bead)), label: "Bead", keys: "b" },
+  Command { id: :toggle(:paused), label: "Pause", keys: "k" },
+  Command { id: :toggle(:hurried), label: "Hurry", keys: "f" },
+  Command { id: :hang_another, label: "New hanging", keys: "shift+n" },
+]
 
 var listener = shortcuts.Listener()
 
 pub fn press(event: KeyEvent) {
-  chosen = @listener.press(event, commands) else return
+  chosen = @listener.press(event, colors + others) else return
   match chosen {
     :choose(tool) => stage.choose(tool)
     :toggle(pace) => stage.toggle(pace)

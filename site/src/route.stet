@@ -30,13 +30,7 @@ const cost_of_changing = 10_000
 pub fn Traffic.find(edit self, steps: [Step], request: Request, courier: Size?) -> Route? {
   first = steps[0]
   last = request.row - first.course.row
-  var ways: List<List<Way?>> = [
-    List.filled_by(first.row.cords.size, k => {
-      cord = first.row.cords[k]
-      if cord.dye != request.dye or not cord.reaches(request.row) or @taken[0][k] { return none }
-      Way { cost: if courier == cord.id { 0 } else { cost_of_changing } }
-    }),
-  ]
+  var ways: List<List<Way?>> = [starts(first.row.cords, request, courier, @taken[0])]
   for r in 0..last { ways.push(spread(ways[r], steps[r], @taken[r + 1])) }
 
   var k = try best_arrival(ways[last], steps[last].row, request), exits = List<F64>()
@@ -56,6 +50,15 @@ pub fn Traffic.find(edit self, steps: [Step], request: Request, courier: Size?) 
   }
 }
 
+// A way can start at any cord that's the right color, is long enough, and isn't spoken for.
+fn starts(cords: [Cord], request: Request, courier: Size?, taken: [Bool]) -> List<Way?> {
+  List.filled_by(cords.size, k => {
+    cord = cords[k]
+    if cord.dye != request.dye or not cord.reaches(request.row) or taken[k] { return none }
+    Way { cost: if courier == cord.id { 0 } else { cost_of_changing } }
+  })
+}
+
 // The ways into the next row, from those into this one.
 fn spread(ways: [Way?], step: Step, taken: [Bool]) -> List<Way?> {
   var next = List<Way?>()
@@ -65,10 +68,9 @@ fn spread(ways: [Way?], step: Step, taken: [Bool]) -> List<Way?> {
 
     partner = step.course.partner(exit)
     var best = ways[partner].map(way => Way { cost: way.cost, from: partner, exit })
-    if partner != exit
-        and ways[exit] is some(way)
-        and way.cost + 1 < (best?.cost else Int.max_value()) {
-      best = Way { cost: way.cost + 1, from: exit, exit }
+    if partner != exit and ways[exit] is some(way) {
+      turning_back = Way { cost: way.cost + 1, from: exit, exit }
+      if best is not some(crossing) or turning_back.cost < crossing.cost { best = turning_back }
     }
 
     next.push(if taken[next.size] { none } else { best })

@@ -27,7 +27,7 @@ pub fn cut(edit rng: random.Rng) -> List<Cord> {
   cords
 }
 
-// The cords run out at an even rate. Each length is the sum of a coarse choice and a fine one.
+// The cords run out at an even rate: each ends in some run of ten rows, and at some row in that.
 fn length(edit rng: random.Rng) -> Size {
   shortest + rng.below((longest - shortest) / 10) * 10 + rng.below(10)
 }
