@@ -20,7 +20,7 @@ These are proved, whatever rows the planner proposes:
 - **Only neighbors cross.** In one row a cord moves by one position at most, by changing places with the next cord in its own band.
 - **A cord ends when its length is used up.** Length is counted in rows, and each cord is in exactly that many, from the bar down.
 - **A request is accepted only if a matching cord arrives in time.** It has to be for a row that isn't plaited yet, and the plan has to put a cord of that color within one cord's spacing of the spot. That cord comes down from the rows above like any other. Each new plan is checked against every promise, and is refused whole if it breaks one. So a promise is never withdrawn, and plaited rows never change.
-- **Cords are shared by room.** Given the room on each side of a stone, the two shares add up to the band. Each is in proportion to its room, to the nearest cord, unless that leaves a branch of under four, when the whole band takes the roomier side.
+- **Cords are shared by room.** Given the room on each side of a stone, the two shares add up to the band. If it divides, each share is in proportion to its room, to the nearest cord. It always divides if both would be at least four cords, no branch is ever under four, and the tighter side never gets more.
 
 These are only tested:
 

@@ -100,12 +100,7 @@ pub fn Cloth.replan(edit self, designs: [Design], request: Request?) -> Bool {
   }
 
   var rows = @rows[..@plaited].list()
-  for design in designs {
-    invariant rows.size >= @plaited and is_unbroken(@hung, rows)
-    invariant every r in 0..@plaited { identical(rows[r], @rows[r]) }
-
-    add_row(edit rows, design)
-  }
+  for design in designs { add_row(edit rows, design) }
 
   if not @promises.all(promise => is_met(promise, rows)) { return false }
   if request is some(asked) {

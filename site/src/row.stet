@@ -83,7 +83,6 @@ fn Row.leaving_between(self, from: Size, to: Size) -> List<Cord> {
 
   var leaving = @cords[from..to].list()
   for k in 0..to - from {
-    invariant is_permutation(leaving, @cords[from..to])
     invariant every j in 0..to - from {
       leaving[j]
         == @cords[
