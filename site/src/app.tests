@@ -153,6 +153,12 @@ test "chalk shows where the bands will run, where a color can come, and each rou
   box = List.filled_by(150, k => look(tab, 215.0 + F64(k % 15) * 0.4, 123.0 + F64(k / 15) * 0.4))
   expect 10 < box.count(seen => seen.r > 130.0 and seen.b > 130.0) < 80
 
+  // The promised spot has a ring, which swells and shrinks a little.
+  for k in 0..6 {
+    (across, down) = (F64(k).cos(), F64(k).sin())
+    expect [3.5, 3.8, 4.1].any(out => look(tab, 262.0 + across * out, 187.5 + down * out).g > 150.0)
+  }
+
   for number in [110, 125, 140] {
     row = hanging.cloth.rows[number]
     k = row.cords.find_where(cord => cord.id == hanging.draft.routes[0].courier)
