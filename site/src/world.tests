@@ -1,3 +1,5 @@
+import random
+
 fn World.run(edit self, seconds: Int) {
   for _ in 0..seconds * 5 { @step(0.2) }
 }
@@ -59,4 +61,18 @@ test "a seed gives the same hanging at any pace and frame rate" {
   steady.run(40)
   for _ in 0..40 { hurried.step(0.25) }
   expect steady.hanging == hurried.hanging and not steady.hanging.cloth.promises.is_empty()
+}
+
+test "taps anywhere, even off the wall, never stop a hanging from being finished" {
+  set_time_limit(120s)
+  seed = each(0..3)
+  var world = World(u16(seed)), rng = random.new(seed)
+  while world.phase == :plaiting {
+    world.hand.tool = if rng.chance(0.6) { :color(rng.below(6)) } else { :stone(:pebble) }
+    world.tap(rng.float() * 500.0 - 60.0, world.front() + rng.float() * 260.0 - 30.0) catch _ {}
+    world.run(2)
+  }
+
+  expect world.hanging.is_finished() and world.hanging.draft.requests.is_empty()
+  expect world.hanging.cloth.promises.size >= 5
 }
