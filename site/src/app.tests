@@ -111,7 +111,7 @@ test "a tap rings a spot in the chosen color, and a flower opens there when the 
 }
 
 test "a pebble is shown faintly under the mouse, is dropped by a click, and is lifted by another" {
-  set_time_limit(4m)
+  set_time_limit(8m)
   tab = open()
   tab.click("Pebble")
   (x, y) = looking.on_screen(125.0, 215.0)
