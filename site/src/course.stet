@@ -1,18 +1,14 @@
 // Where the bands run. A course has a place for each cord of one row, and leads to the next row's.
 // It doesn't depend on which cord is in which place, except that a place goes when its cord ends.
 import ./cloth { Request }
-import ./parting { Parting }
+import ./parting { Parting, hardest_push, tightest }
 import ./row { Band, Place }
 import ./steering { Outlook }
 import ./stones { Stone }
 import ./wall
 
-// Cords can be squeezed this close together, and bands merge when they're as close as `touching`.
-const tightest = 0.62
+// Bands merge when they're this close together.
 const touching = 1.25
-
-// A cord that's pushed sideways by more than this in one row looks kinked.
-const sharpest_drift = 2.0
 
 // The cords hang straight for a few rows below the bar, while they gather into bands. The bands
 // then keep to themselves for a while, so that each one's own pattern shows.
@@ -69,17 +65,6 @@ pub fn Course.next(self, goes_on: [Bool], stones: [Stone], requests: [Request] =
   next
 }
 
-// Whether cords are packed or bent more than looks right, on their way past this stone.
-pub fn Course.is_crushed_by(self, stone: Stone) -> Bool {
-  if not @partings.any(parting => parting.stone == stone) { return false }
-  for k, place in @places {
-    is_packed = k > 0 and place.x - @places[k - 1].x < tightest * 0.9
-    if is_packed or place.drift.abs() > sharpest_drift { return true }
-  }
-
-  false
-}
-
 // Cords that have met move apart, and one that has reached the edge of its band turns back.
 fn Course.turned(self) -> List<Place> {
   if @row < first_plaited_row { return @places }
@@ -104,7 +89,7 @@ fn Course.close_up(edit self, k: Size) {
   }
 }
 
-// Begins a parting for each stone that has come into sight.
+// Begins a parting for each stone that has come into sight, once there's a way past it.
 fn Course.divide(edit self, stones: [Stone]) {
   y = wall.y_of(@row)
   @partings.retain(parting => not parting.is_over(y) and stones.has(parting.stone))
@@ -112,7 +97,7 @@ fn Course.divide(edit self, stones: [Stone]) {
     is_in_sight = stone.y - parting.lead(stone) <= y < stone.y
     if not is_in_sight or @partings.any(other => other.stone == stone) { continue }
 
-    way = Parting(stone, y, @places, @partings)
+    way = Parting(stone, y, @places, @partings) else continue
     if way.cut > 0 { @places[way.cut - 1].ends_band = true }
     @partings.push(way)
   }
@@ -148,13 +133,12 @@ fn Course.move(edit self, requests: [Request]) {
     for k in band.from..band.to {
       place = @places[k]
       wanted = drift + (first_spot + F64(k - band.from) - place.x) * 0.07
-      xs.push(place.x + place.drift + (wanted - place.drift) * 0.2 + @unevenness(band, k) * 0.25)
+      eased = place.drift + (wanted - place.drift) * 0.2 + @unevenness(band, k) * 0.25
+      xs.push(place.x + eased.clamp(-hardest_push, hardest_push))
     }
   }
 
-  // Where the openings leave too little room, the cords at least have to keep off the stones.
-  @give_way(edit xs, tightest, parting => parting.opening(outlook.y))
-  @give_way(edit xs, 0.0, parting => parting.stone.sides_at(outlook.y))
+  @give_way(edit xs)
   @places =
     List.filled_by(xs.size, k => Place { ..@places[k], x: xs[k], drift: xs[k] - @places[k].x })
 }
@@ -166,11 +150,12 @@ fn Course.unevenness(self, band: Band, k: Int) -> F64 {
   @places[k - 1].x + @places[k + 1].x - 2.0 * @places[k].x
 }
 
-// Pushes cords to the sides of each parting, and at least `gap` from each other.
-fn Course.give_way(self, edit xs: List<F64>, gap: F64, sides: fn(Parting) -> (F64, F64)?) {
+// Pushes cords to the sides of each parting, and away from each other. A parting is only begun if
+// it leaves room for that.
+fn Course.give_way(self, edit xs: List<F64>) {
   var least = List.filled(xs.size, 0.0), most = List.filled(xs.size, wall.width)
   for parting in @partings {
-    (left, right) = sides(parting) else continue
+    (left, right) = parting.opening(wall.y_of(@row))
     if parting.cut > 0 { most[parting.cut - 1] = min(most[parting.cut - 1], left) }
     if parting.cut < xs.size { least[parting.cut] = max(least[parting.cut], right) }
   }
@@ -178,12 +163,13 @@ fn Course.give_way(self, edit xs: List<F64>, gap: F64, sides: fn(Parting) -> (F6
   var limit = 0.0
   for k in 0..xs.size {
     xs[k] = max(xs[k], max(least[k], limit))
-    limit = xs[k] + gap
+    limit = xs[k] + tightest
   }
 
+  // Rounding could take the first cord just off the wall.
   limit = wall.width
   for k in reverse 0..xs.size {
-    xs[k] = min(xs[k], min(most[k], limit))
-    limit = xs[k] - gap
+    xs[k] = max(min(xs[k], min(most[k], limit)), 0.0)
+    limit = xs[k] - tightest
   }
 }

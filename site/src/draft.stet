@@ -45,9 +45,13 @@ pub fn Draft.plan(edit self, front: Step, last: Int) -> List<Step> {
 
 fn Draft.steps_to(self, front: Step, end: Int) -> List<Step> {
   var steps = [@step_after(front)].list()
-  while front.course.row + steps.size < end { steps.push(@step_after(steps[steps.size - 1])) }
-
+  @go_on(edit steps, end - front.course.row)
   steps
+}
+
+// Adds steps until there are at least this many.
+pub fn Draft.go_on(self, edit steps: List<Step>, count: Int) {
+  while steps.size < count { steps.push(@step_after(steps[steps.size - 1])) }
 }
 
 fn Draft.find_routes(edit self, steps: [Step]) {

@@ -63,9 +63,12 @@ pub fn Hanging.plait(edit self) {
   @plan_ahead()
 }
 
+// Plaiting can't be refused. So if the cords find no way past a stone, it's taken away as the plan
+// gets there, which is long before they do.
 fn Hanging.plan_ahead(edit self) {
   while @courses.size <= horizon {
     step = @draft.step_after(@step(@courses.size - 1))
+    @draft.stones.retain(stone => stone.is_clear_of(step.row.places, @cloth.rows.size))
     @cloth.extend(draft.design_of(step))
     @courses.push(step.course)
   }
@@ -105,7 +108,6 @@ pub fn Hanging.drop(edit self, stone: Stone) {
   var wanted = Draft { ..@draft, stones: @draft.stones + [stone] }
   passed = wall.row_at(stone.y + parting.wake(stone))
   steps = wanted.plan(@step(0), passed) catch Unmet(_) { fail Refusal.promised }
-  if steps.any(step => step.course.is_crushed_by(stone)) { fail Refusal.no_room }
   @adopt(wanted, steps, none)
 }
 
@@ -132,10 +134,22 @@ pub fn Hanging.lift(edit self, stone: Stone) {
 }
 
 // The cloth has the last word on any plan.
-fn Hanging.adopt(edit self, take wanted: Draft, steps: [Step], request: Request?) {
-  if not @cloth.replan(steps.map(draft.design_of), request) { fail Refusal.promised }
+fn Hanging.adopt(edit self, take wanted: Draft, take steps: List<Step>, request: Request?) {
+  wanted.go_on(edit steps, horizon)
+  var replanned = @cloth
+  if not replanned.replan(steps.map(draft.design_of), request) { fail Refusal.promised }
+  if not wanted.stones.all(stone => is_passed(stone, replanned)) { fail Refusal.no_room }
+
+  @cloth = replanned
   @draft = wanted
   @courses.truncate(1)
   for step in steps { @courses.push(step.course) }
-  @plan_ahead()
+}
+
+fn is_passed(stone: Stone, cloth: Cloth) -> Bool {
+  for number, row in cloth.rows {
+    if not stone.is_clear_of(row.places, number) { return false }
+  }
+
+  true
 }

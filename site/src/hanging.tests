@@ -27,6 +27,29 @@ test "bands go on dividing and merging, and never settle into one sheet or into 
   expect counts.all(count => 2 <= count <= 18)
 }
 
+// It follows each cord by its id, and takes nothing from what a place says of its own drift.
+fn expect_no_crush_or_kink(hanging: Hanging) {
+  var left_at: List<F64?> = List.filled(hanging.cloth.hung.size, none)
+  for one in hanging.cloth.rows {
+    for k, cord in one.cords {
+      x = one.places[k].x
+      expect 0.0 <= x <= wall.width and (k == 0 or x - one.places[k - 1].x > 0.6)
+      if left_at[cord.id] is some(above) { expect (x - above).abs() < 2.0 }
+      left_at[cord.id] = one.places[one.exit(k)].x
+    }
+  }
+}
+
+// Seed 46 once had cords less than 0.01 apart in row 440, and seed 70 a jump of 6 in row 129.
+test "left alone, cords are never crushed or kinked, and get past every stone that was strewn" {
+  set_time_limit(120s)
+  seed = u16(each(46, 70, 1, 2, 3, 4, 5, 6))
+  hanging = finished(seed)
+  expect_no_crush_or_kink(hanging)
+  expect hanging.draft.stones == Hanging(seed).draft.stones
+  expect hanging.draft.stones.all(stone => is_clear_of(hanging, stone))
+}
+
 fn plaited_to(number: Int, seed: u16 = 1) -> Hanging {
   var hanging = Hanging(seed)
   while hanging.front_row() < number { hanging.plait() }
@@ -94,6 +117,7 @@ test "under a hail of requests, each one that's accepted arrives" {
 
   expect accepted.size > 25 and accepted.any(request => request.row > warp.shortest + 50)
   expect accepted.all(request => has_arrived(hanging, request))
+  expect_no_crush_or_kink(hanging)
 }
 
 // The plaiting has reached y = 87.5, and a band is planned to pass over this spot.
@@ -146,6 +170,14 @@ test "a wall of pebbles is refused before it leaves the cords too little room" {
   expect 3 <= refusals.size <= 9 and refusals.all(refusal => refusal == :no_room)
 }
 
+test "a stone that there's no way past is taken away before the plan runs through it" {
+  var hanging = Hanging(1)
+  strewn = hanging.draft.stones
+  hanging.draft.stones.push(Stone { kind: :pebble, x: 190.0, y: 420.0, radius: 150.0 })
+  while hanging.front_row() < 70 { hanging.plait() }
+  expect hanging.draft.stones == strewn and hanging == plaited_to(70)
+}
+
 test "under a hail of stones and requests, no cord runs through a stone and no promise is broken" {
   set_time_limit(120s)
   seed = each(1, 2, 3)
@@ -168,4 +200,5 @@ test "under a hail of stones and requests, no cord runs through a stone and no p
   expect hanging.draft.stones.size > strewn + 20
   expect hanging.draft.stones.all(stone => is_clear_of(hanging, stone))
   expect hanging.cloth.promises.all(request => has_arrived(hanging, request))
+  expect_no_crush_or_kink(hanging)
 }

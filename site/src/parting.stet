@@ -7,6 +7,10 @@ import ./wall
 // How far a band can move sideways for each unit that it goes down, and still look at ease.
 const easy_slope = 0.3
 
+// Cords can be squeezed this close together, and pushed this far sideways in one row.
+pub const tightest = 0.62
+pub const hardest_push = 1.9
+
 // The cords before position `cut` pass on the left. The parting began at `top`, where the two
 // sides had at most `left_shift` and `right_shift` to move. If it divides a band, `shares` has the
 // number of cords that go each way.
@@ -23,38 +27,80 @@ pub data Parting {
 pub fn lead(stone: Stone) -> F64 { 14.0 + stone.radius * 3.2 }
 pub fn wake(stone: Stone) -> F64 { 4.0 + stone.radius * 2.4 }
 
-// Decides the way past a stone, for cords that have got to these places at height `y`.
-pub fn Parting.new(stone: Stone, y: F64, places: [Place], others: [Parting]) -> Parting {
-  var cut = 0
+// Decides the way past a stone, for cords that have got to these places at height `y`. If they
+// can't get by where the room would divide them, they part at the nearest position where they can.
+// It's none if there's no such position.
+pub fn Parting.new(stone: Stone, y: F64, places: [Place], others: [Parting]) -> Parting? {
   bands = row.bands(places)
-  if bands.min_by(band => gap_to(band, places, stone.x)) is some(band) {
-    (left_room, right_room) = room_beside(stone, y, band, places, others)
-    cut = band.from + room.share(band.size(), left_room, right_room).0
-  }
-
-  // A cord can't pass to the right of one stone and then to the left of another that's farther
-  // left.
-  for other in others {
-    slack = (other.stone.y - stone.y).abs() * easy_slope
-    if other.stone.x > stone.x and other.stone.right() - slack > stone.left() {
-      cut = min(cut, other.cut)
-    } else if other.stone.x < stone.x and other.stone.left() + slack < stone.right() {
-      cut = max(cut, other.cut)
+  fair = fair_cut(stone, y, places, others)
+  for distance in 0..=places.size {
+    for cut in [fair - distance, fair + distance] {
+      if not (0 <= cut <= places.size) or bands.any(band => leaves_a_wisp(band, cut)) { continue }
+      way = Parting.at(cut, stone, y, places)
+      if way.fits(places, others) { return way }
     }
   }
 
-  left_lip = if cut > 0 { places[cut - 1].x } else { 0.0 }
-  right_lip = if cut < places.size { places[cut].x } else { wall.width }
+  none
+}
+
+// Where the band that's nearest to the stone divides, if it's shared by the room on each side.
+fn fair_cut(stone: Stone, y: F64, places: [Place], others: [Parting]) -> Size {
+  band = row.bands(places).min_by(band => gap_to(band, places, stone.x)) else return 0
+  (left_room, right_room) = room_beside(stone, y, band, places, others)
+  band.from + room.share(band.size(), left_room, right_room).0
+}
+
+fn leaves_a_wisp(band: Band, cut: Int) -> Bool {
+  band.from < cut < band.to and min(cut - band.from, band.to - cut) < room.thinnest_branch
+}
+
+// The cords on the two sides of a cut, or the edge of the wall where there's none.
+fn lips(cut: Size, places: [Place]) -> (F64, F64) {
+  (places.get(cut - 1)?.x else 0.0, places.get(cut)?.x else wall.width)
+}
+
+fn Parting.at(cut: Size, stone: Stone, y: F64, places: [Place]) -> Parting {
+  (left_lip, right_lip) = lips(cut, places)
   Parting {
     stone,
     cut,
     top: y,
     left_shift: max(left_lip - stone.left(), stone.berth()),
     right_shift: max(stone.right() - right_lip, stone.berth()),
-    shares: bands
+    shares: row.bands(places)
       .first_where(band => band.from < cut < band.to)
       .map(band => (cut - band.from, band.to - cut)),
   }
+}
+
+// Whether the cords can keep out of this opening and the others all the way down, without being
+// crushed against one of them or the edge of the wall, or shoved aside too fast.
+fn Parting.fits(self, places: [Place], others: [Parting]) -> Bool {
+  var (left_lip, right_lip) = lips(@cut, places)
+  for number in wall.row_at(@top)..=wall.row_at(@stone.y + wake(@stone)) {
+    y = wall.y_of(number)
+    (left, right) = @opening(y)
+    if @cut > 0 and left_lip - left > hardest_push { return false }
+    if @cut < places.size and right - right_lip > hardest_push { return false }
+    (left_lip, right_lip) = (left, right)
+
+    if not can_pass(@cut, 0.0, left) { return false }
+    if not can_pass(places.size - @cut, right, wall.width) { return false }
+    for other in others {
+      if other.is_over(y) { continue }
+      (other_left, other_right) = other.opening(y)
+      if not can_pass(@cut - other.cut, other_right, left) { return false }
+      if not can_pass(other.cut - @cut, right, other_left) { return false }
+    }
+  }
+
+  true
+}
+
+// Whether this many cords, if there are any, can be squeezed between two sides.
+fn can_pass(cords: Int, left: F64, right: F64) -> Bool {
+  cords <= 0 or right - left >= F64(cords - 1) * tightest
 }
 
 // How far x is outside a band, or zero if it's inside.
@@ -84,8 +130,15 @@ fn room_beside(stone: Stone, y: F64, band: Band, places: [Place], others: [Parti
 fn in_cords(distance: F64) -> u16 { u16(distance.round().to_int_clamped(0, 1000)) }
 
 // The opening at height `y`, from its left side to its right. It's shaped like an onion, and its
-// sides start out crossed if the cut isn't straight above the stone.
+// sides start out crossed if the cut isn't straight above the stone. It bulges wherever the stone
+// wouldn't be inside that shape.
 pub fn Parting.opening(self, y: F64) -> (F64, F64) {
+  (left, right) = @onion(y)
+  (stone_left, stone_right) = @stone.sides_at(y) else return (left, right)
+  (min(left, stone_left), max(right, stone_right))
+}
+
+fn Parting.onion(self, y: F64) -> (F64, F64) {
   if y < @stone.y {
     to_go = ease((@stone.y - y) / (@stone.y - @top))
     (@stone.left() + @left_shift * to_go, @stone.right() - @right_shift * to_go)

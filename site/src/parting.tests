@@ -5,29 +5,51 @@ fn band_at(left: F64, size: Size) -> List<Place> {
 
 fn pebble_at(x: F64, y: F64 = 50.0) -> Stone { Stone { kind: :pebble, x, y, radius: 9.1 } }
 
+fn parted(stone: Stone, y: F64, places: [Place], others: [Parting]) -> Parting {
+  Parting(stone, y, places, others) else panic("there's no way past it")
+}
+
 test "a stone under the middle of a band halves it" {
-  parting = Parting(pebble_at(120.5), 0.0, band_at(10.0, 8) + band_at(100.0, 42), [])
+  parting = parted(pebble_at(120.5), 0.0, band_at(10.0, 8) + band_at(100.0, 42), [])
   expect parting.cut == 29 and parting.shares == (21, 21)
 }
 
 test "a band passes a stone that's well to one side" {
-  expect Parting(pebble_at(60.0), 0.0, band_at(100.0, 42), []).cut == 0
-  expect Parting(pebble_at(200.0), 0.0, band_at(100.0, 42), []).cut == 42
-  expect Parting(pebble_at(200.0), 0.0, band_at(100.0, 42), []).shares is none
+  expect parted(pebble_at(60.0), 0.0, band_at(100.0, 42), []).cut == 0
+  expect parted(pebble_at(200.0), 0.0, band_at(100.0, 42), []).cut == 42
+  expect parted(pebble_at(200.0), 0.0, band_at(100.0, 42), []).shares is none
 }
 
 // In each case there's room for about 13 cords on one side of the stone, and 26 on the other.
 test "fewer cords go to the side that's hemmed in by the wall, a band or a stone" {
-  expect Parting(pebble_at(23.0), 0.0, band_at(2.0, 43), []).cut == 14
-  expect Parting(pebble_at(121.0), 0.0, band_at(100.0, 43) + band_at(144.0, 9), []).cut == 29
+  expect parted(pebble_at(23.0), 0.0, band_at(2.0, 43), []).cut == 14
+  expect parted(pebble_at(121.0), 0.0, band_at(100.0, 43) + band_at(144.0, 9), []).cut == 29
 
-  beside = Parting(pebble_at(88.0), 0.0, band_at(100.0, 43), [])
-  expect Parting(pebble_at(121.0), 0.0, band_at(100.0, 43), [beside]).cut == 14
+  beside = parted(pebble_at(88.0), 0.0, band_at(100.0, 43), [])
+  expect parted(pebble_at(121.0), 0.0, band_at(100.0, 43), [beside]).cut == 14
+}
+
+// The first bead sends every cord to its left. The room would send 43 to the right of the second,
+// but the two openings are only 20.2 apart, which is enough for 33.
+test "no more cords go between two stones than can be squeezed through" {
+  places = band_at(95.0, 4) + band_at(100.0, 100)
+  first = Parting.at(104, Stone { kind: :bead, x: 160.0, y: 200.0, radius: 4.0 }, 0.0, places)
+  second = Stone { ..first.stone, x: 130.0 }
+  expect fair_cut(second, 0.0, places, [first]) == 104 - 43
+  expect parted(second, 0.0, places, [first]).cut == 104 - 33
+}
+
+test "there's no way past a stone that's too wide, or that's seen too late" {
+  places = band_at(90.0, 200)
+  expect Parting(Stone { ..pebble_at(190.0, 500.0), radius: 120.0 }, 0.0, places, []) is not none
+  expect Parting(Stone { ..pebble_at(190.0, 500.0), radius: 130.0 }, 0.0, places, []) is none
+  expect Parting(pebble_at(190.0), 30.0, places, []) is not none
+  expect Parting(pebble_at(190.0), 44.0, places, []) is none
 }
 
 test "the opening starts shut, clears the whole stone, and shuts again" {
   stone = pebble_at(120.5)
-  parting = Parting(stone, 0.0, band_at(100.0, 42), [])
+  parting = parted(stone, 0.0, band_at(100.0, 42), [])
   expect parting.opening(0.0) == (120.5, 120.5) and parting.opening(99.0) == (120.5, 120.5)
   for y in 35..65 {
     (left, right) = parting.opening(F64(y))

@@ -1,5 +1,6 @@
 // The beads and pebbles that lie in the cords' way.
 import random
+import ./row { Place }
 import ./wall
 
 pub type Kind = pebble | bead
@@ -9,6 +10,9 @@ pub data Stone { kind: Kind, x: F64, y: F64, radius: F64, grain: u16 = 0 }
 
 // Cords keep their middles this far from a stone, so that their sides just touch it.
 const clearance = 0.9
+
+// A cord whose middle is any nearer than this would be seen to lie on the stone.
+const half_a_cord = 0.5
 
 pub fn Stone.random(edit rng: random.Rng, kind: Kind, x: F64, y: F64) -> Stone {
   radius = match kind {
@@ -34,6 +38,12 @@ pub fn Stone.sides_at(self, y: F64) -> (F64, F64)? {
 
 // How far a point is from the stone's edge. It's negative inside.
 pub fn Stone.distance_to(self, x: F64, y: F64) -> F64 { (x - @x).hypot(y - @y) - @radius }
+
+// Whether every cord of the row that has this number passes clear of the stone.
+pub fn Stone.is_clear_of(self, places: [Place], number: Int) -> Bool {
+  (reach, down) = (@radius + half_a_cord, wall.y_of(number) - @y)
+  down.abs() >= reach or places.all(place => (place.x - @x).hypot(down) >= reach)
+}
 
 // Whether it's on the wall, and at least `gap` from each of the others.
 pub fn Stone.fits_among(self, others: [Stone], gap: F64) -> Bool {
