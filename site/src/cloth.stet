@@ -1,6 +1,7 @@
 // The rows that are plaited, the rows that are planned after them, and the colors that have been
 // promised. Other modules propose rows, and can't break the rules here whatever they propose.
 import ./cord { Cord, Dye }
+import ./lay
 import ./row { Place, Row }
 import ./wall
 
@@ -22,6 +23,7 @@ pub type Cloth {
   pub readonly promises: List<Request>,
 } where 1 <= plaited <= rows.size
   claim is_unbroken(@hung, @rows)
+  claim is_well_laid(@rows)
   claim every request in @promises { is_met(request, @rows) }
 
 // The cords that enter each row are those that left the row above, in the same order, less those
@@ -30,6 +32,11 @@ spec fn is_unbroken(hung: [Cord], rows: [Frozen<Row>]) -> Bool {
   rows.size >= 1
     and rows[0].cords == hung.filter(cord => cord.reaches(0))
     and every r in 1..rows.size { rows[r].cords == rows[r - 1].going_on(r) }
+}
+
+spec fn is_well_laid(rows: [Frozen<Row>]) -> Bool {
+  (every row in rows { lay.is_flat(row) })
+    and every r in 1..rows.size { lay.follows(rows[r - 1].exits(r), rows[r].places) }
 }
 
 // The position in a row of a cord that meets the request, if it were for that row.
@@ -62,21 +69,27 @@ pub fn Cloth.new(take hung: List<Cord>, first: Design) -> Cloth {
   claim result.hung == hung and result.plaited == 1 and result.promises.is_empty()
 
   top = Row.new(hung.filter(cord => cord.reaches(0)), first.places, first.crosses)
+  if not lay.is_flat(top) { panic("the cords don't hang flat from the bar") }
   Cloth { hung, rows: [Frozen.of(top)], plaited: 1, promises: [] }
 }
 
-// Plans one more row. The design needs a place for each cord that goes on.
-pub fn Cloth.extend(edit self, design: Design) {
+// Plans one more row. It refuses, and changes nothing, unless the row would be well laid.
+pub fn Cloth.extend(edit self, design: Design) -> Bool {
   claim identical(self, Cloth { ..old self, rows: @rows })
-  claim @rows.size == old @rows.size + 1
+  claim @rows.size == old @rows.size + if result { 1 } else { 0 }
   claim every r, before in old @rows { identical(@rows[r], before) }
 
   add_row(edit @rows, design)
 }
 
-fn add_row(edit rows: List<Frozen<Row>>, design: Design) {
-  cords = rows[rows.size - 1].going_on(rows.size)
-  rows.push(Frozen.of(Row.new(cords, design.places, design.crosses)))
+fn add_row(edit rows: List<Frozen<Row>>, design: Design) -> Bool {
+  above = rows[rows.size - 1]
+  if not lay.follows(above.exits(rows.size), design.places) { return false }
+  row = Row.new(above.going_on(rows.size), design.places, design.crosses)
+  if not lay.is_flat(row) { return false }
+
+  rows.push(Frozen.of(row))
+  true
 }
 
 // Plaits the next row of the plan.
@@ -88,7 +101,8 @@ pub fn Cloth.plait(edit self) {
 }
 
 // Replaces the plan, and promises the request if there is one. It refuses, and changes nothing,
-// unless the new plan meets that request in a row that's still to come, and keeps every promise.
+// unless the new plan is well laid, meets that request in a row that's still to come, and keeps
+// every promise.
 pub fn Cloth.replan(edit self, designs: [Design], request: Request?) -> Bool {
   claim if not result { identical(self, old self) }
   claim @hung == old @hung and @plaited == old @plaited
@@ -100,7 +114,9 @@ pub fn Cloth.replan(edit self, designs: [Design], request: Request?) -> Bool {
   }
 
   var rows = @rows[..@plaited].list()
-  for design in designs { add_row(edit rows, design) }
+  for design in designs {
+    if not add_row(edit rows, design) { return false }
+  }
 
   if not @promises.all(promise => is_met(promise, rows)) { return false }
   if request is some(asked) {
@@ -134,5 +150,49 @@ pub proof fn promised_cords_come_from_above(cloth: Cloth, promise: Request, r: I
     prove cloth.hung.filter(cord => cord.length > promise.row).has(arrived)
     prove cloth.hung.filter(cord => cord.length > r).has(arrived)
     prove cloth.rows[r].cords.has(arrived)
+  }
+}
+
+// Where the cord that enters row r at position k enters the next row.
+spec fn Cloth.below(self, r: Int, k: Int) -> Int {
+  @rows[r].position_below(@rows[r].exit(k), r + 1)
+}
+
+// No cord leaps to a spot. It gets there a few spacings at a time, by a crossing and a drift.
+pub proof fn no_cord_leaps(cloth: Cloth, r: Int, k: Int) {
+  require 0 <= r < cloth.rows.size - 1
+  require 0 <= k < cloth.rows[r].cords.size and cloth.rows[r].cords[k].length > r + 1
+  claim cloth.rows[r + 1].cords[cloth.below(r, k)] == cloth.rows[r].cords[k]
+  claim (cloth.rows[r + 1].places[cloth.below(r, k)].x - cloth.rows[r].places[k].x).abs() <= 5.001
+
+  spec (above, below) = (cloth.rows[r], cloth.rows[r + 1])
+  prove lay.is_flat(above) and lay.is_flat(below) and lay.follows(above.exits(r + 1), below.places)
+  prove above.leaving()[above.exit(k)].reaches(r + 1)
+  spec (from, via, to) =
+    (above.places[k].x, above.places[above.exit(k)].x, below.places[cloth.below(r, k)].x)
+  prove 0.0 <= from <= 380.0 and 0.0 <= via <= 380.0 and 0.0 <= to <= 380.0
+  prove -2.0 <= to - via <= 2.0
+  prove -3.0001 <= via - from <= 3.0001
+}
+
+// On the wall, one cord only gets past another by crossing it, when there's no cord between them.
+pub proof fn only_neighbors_pass(cloth: Cloth, r: Int, left: Int, right: Int) {
+  require 0 <= r < cloth.rows.size - 1 and 0 <= left < right < cloth.rows[r].cords.size
+  require cloth.rows[r].cords[left].length > r + 1 and cloth.rows[r].cords[right].length > r + 1
+
+  spec (above, below) = (cloth.rows[r], cloth.rows[r + 1])
+  claim above.places[left].x < above.places[right].x
+  claim (below.places[cloth.below(r, left)].x >= below.places[cloth.below(r, right)].x)
+    == (right == left + 1 and above.crosses[left])
+
+  no_cord_leaps(cloth, r, left)
+  no_cord_leaps(cloth, r, right)
+  lay.positions_are_in_order(above, left, right)
+  if above.exit(left) < above.exit(right) {
+    row.order_is_kept(above, above.exit(left), above.exit(right), r + 1)
+    lay.positions_are_in_order(below, cloth.below(r, left), cloth.below(r, right))
+  } else {
+    row.order_is_kept(above, above.exit(right), above.exit(left), r + 1)
+    lay.positions_are_in_order(below, cloth.below(r, right), cloth.below(r, left))
   }
 }

@@ -49,8 +49,45 @@ test "a plan that would break a promise is refused" {
 
 test "a cord ends when its length is used up" {
   var cloth = five_cords(first_length: 2)
-  cloth.extend(design("x...."))
-  cloth.extend(design("...."))
+  expect cloth.extend(design("x...."))
+  expect cloth.extend(design("...."))
   expect cloth.rows.map(row => row.cords.map(cord => cord.id))
     == [[0, 1, 2, 3, 4], [0, 1, 2, 3, 4], [1, 2, 3, 4]]
+}
+
+// A row with no crossings, whose cords are at these places.
+fn laid_at(xs: [F64]) -> Design {
+  Design { places: xs.map(x => Place { x }), crosses: List.filled(xs.size, false) }
+}
+
+test "a row is refused if a cord is out of order, crushed, kinked, off the wall or has no place" {
+  var cloth = five_cords()
+  before = cloth
+  bad = laid_at(
+    each(
+      [0.0, 2.0, 1.0, 3.0, 4.0],
+      [0.0, 1.0, 1.59, 3.0, 4.0],
+      [0.0, 1.0, 2.0, 3.0, 6.01],
+      [-0.01, 1.0, 2.0, 3.0, 4.0],
+      [0.0, 1.0, 2.0, 3.0, F64.nan()],
+    )
+  )
+  expect not cloth.extend(bad) and not cloth.replan([design("....."), bad], none)
+  expect not cloth.extend(design("....")) and not cloth.extend(design("......"))
+  expect cloth == before
+  expect cloth.extend(laid_at([0.0, 1.0, 1.61, 3.0, 6.0]))
+}
+
+test "cords can't cross from far apart" {
+  var cloth = five_cords()
+  expect cloth.extend(laid_at([0.0, 1.0, 2.0, 3.0, 6.0]))
+  crosses = design("...x.").crosses
+  expect not cloth.extend(Design { ..laid_at([0.0, 1.0, 2.0, 3.0, 6.1]), crosses })
+  expect cloth.extend(Design { ..laid_at([0.0, 1.0, 2.0, 3.0, 6.0]), crosses })
+}
+
+test "where a cord has ended, each of the others is held to its own place" {
+  var cloth = five_cords(first_length: 1)
+  expect not cloth.extend(laid_at([0.0, 0.7, 1.3, 1.95]))
+  expect cloth.extend(laid_at([3.0, 4.0, 5.0, 6.0]))
 }

@@ -1,6 +1,7 @@
 // Where the bands run. A course has a place for each cord of one row, and leads to the next row's.
 // It doesn't depend on which cord is in which place, except that a place goes when its cord ends.
 import ./cloth { Request }
+import ./lay
 import ./parting { Parting, hardest_push, tightest }
 import ./row { Band, Place }
 import ./steering { Outlook }
@@ -22,14 +23,17 @@ pub type Course {
   seed: u16,
 }
 
-// Spreads bands of these sizes along the bar.
+// Spreads bands of these sizes along the bar, or along its middle if they'd be too far apart to
+// cross.
 pub fn Course.new(band_sizes: [Size], seed: u16) -> Course {
   gap = 4
-  spacing = (wall.width - 24.0) / F64(band_sizes.sum() - 1 + (band_sizes.size - 1) * gap)
+  spaces = F64(band_sizes.sum() - 1 + (band_sizes.size - 1) * gap)
+  margin = max((wall.width - spaces * 1.5) / 2.0, 12.0)
+  spacing = (wall.width - 2.0 * margin) / spaces
   var places = List<Place>()
   for b, size in band_sizes {
     for k in 0..size {
-      x = 12.0 + F64(places.size + b * gap) * spacing
+      x = margin + F64(places.size + b * gap) * spacing
       places.push(Place { x, heads_right: k % 2 == 0, ends_band: k == size - 1 })
     }
   }
@@ -44,6 +48,7 @@ pub fn Course.meets(self, k: Int) -> Bool {
     and @places[k].heads_right
     and not @places[k + 1].heads_right
     and not @places[k].ends_band
+    and @places[k + 1].x - @places[k].x <= lay.widest_crossing
 }
 
 // The position that k meets in this row, or k itself if it meets none.

@@ -69,7 +69,7 @@ fn Hanging.plan_ahead(edit self) {
   while @courses.size <= horizon {
     step = @draft.step_after(@step(@courses.size - 1))
     @draft.stones.retain(stone => stone.is_clear_of(step.row.places, @cloth.rows.size))
-    @cloth.extend(draft.design_of(step))
+    if not @cloth.extend(draft.design_of(step)) { panic("the planner's row isn't well laid") }
     @courses.push(step.course)
   }
 }

@@ -1,3 +1,4 @@
+import ./cloth { Design }
 import ./row
 
 fn finished(seed: u16) -> Hanging {
@@ -100,6 +101,18 @@ test "each refusal has its reason, and changes nothing" {
   // The nearest cream cord is a third of the way across the wall.
   expect hanging.ask(Request { dye: 3, row: 90, x: 20.0 }) fails Refusal.out_of_reach
   expect hanging == before
+}
+
+test "the cloth refuses a plan that just puts a cord at the spot, past dozens of others" {
+  hanging = plaited_to(70)
+  next = hanging.cloth.rows[71]
+  var woven = hanging.cloth
+  var design = Design { places: next.places, crosses: next.crosses }
+  expect woven.replan([design], none)
+
+  k = next.cords.find_where(cord => cord.dye == 3) else panic("no cord is cream")
+  design.places[k].x = 5.0
+  expect not woven.replan([design], Request { dye: 3, row: 71, x: 5.0 })
 }
 
 test "under a hail of requests, each one that's accepted arrives" {

@@ -99,6 +99,67 @@ fn Row.leaving_between(self, from: Size, to: Size) -> List<Cord> {
 // The cords that are long enough to go on into the next row, which has this number.
 pub fn Row.going_on(self, next: Int) -> List<Cord> { @leaving().filter(cord => cord.reaches(next)) }
 
+// The position in the next row of the cord that leaves this one at `k`, if it goes on.
+pub spec fn Row.position_below(self, k: Int, next: Int) -> Int {
+  @leaving()[..k].count(cord => cord.reaches(next))
+}
+
+// The places by which those cords leave.
+pub fn Row.exits(self, next: Int) -> List<Place> {
+  claim result.size == @going_on(next).size
+  claim every k, cord in @leaving() {
+    if cord.reaches(next) {
+      @position_below(k, next) < result.size
+        and @going_on(next)[@position_below(k, next)] == cord
+        and identical(result[@position_below(k, next)].x, @places[k].x)
+    }
+  }
+
+  prove every k in 0..@cords.size {
+    if @leaving()[k].reaches(next) {
+      @position_below(k, next) < @going_on(next).size
+        and @going_on(next)[@position_below(k, next)] == @leaving()[k]
+    }
+  } by {
+    keeps_its_rank(@leaving(), k, next)
+  }
+
+  var exits = List<Place>()
+  for k, cord in @leaving() {
+    invariant exits.size == @position_below(k, next)
+    invariant every j in 0..k {
+      if @leaving()[j].reaches(next) {
+        @position_below(j, next) < exits.size
+          and identical(exits[@position_below(j, next)].x, @places[j].x)
+      }
+    }
+
+    if cord.reaches(next) { exits.push(@places[k]) }
+  }
+
+  exits
+}
+
+proof fn keeps_its_rank(cords: [Cord], k: Int, next: Int) {
+  require 0 <= k < cords.size
+
+  spec kept = cords.filter(cord => cord.reaches(next))
+  spec rank = cords[..k].count(cord => cord.reaches(next))
+  claim if cords[k].reaches(next) { rank < kept.size and kept[rank] == cords[k] }
+
+  prove cords == cords[..k] + [cords[k]] + cords[k + 1..]
+  filter_join(cords[..k] + [cords[k]], cords[k + 1..], cord => cord.reaches(next))
+  filter_join(cords[..k], [cords[k]], cord => cord.reaches(next))
+}
+
+// Cords that go on keep their order.
+pub proof fn order_is_kept(row: Row, left: Int, right: Int, next: Int) {
+  require 0 <= left < right < row.cords.size and row.leaving()[left].reaches(next)
+  claim row.position_below(left, next) < row.position_below(right, next)
+
+  if left + 1 < right { order_is_kept(row, left, right - 1, next) }
+}
+
 // The bands, from left to right. Every position is in exactly one of them.
 pub fn bands(places: [Place]) -> List<Band> {
   claim result.is_empty() == places.is_empty()
