@@ -106,6 +106,7 @@ pub fn Cloth.plait(edit self) {
 pub fn Cloth.replan(edit self, designs: [Design], request: Request?) -> Bool {
   claim if not result { identical(self, old self) }
   claim @hung == old @hung and @plaited == old @plaited
+  claim if result { @rows.size == @plaited + designs.size }
   claim every r in 0..@plaited { identical(@rows[r], (old @rows)[r]) }
   claim if result and request is some(asked) {
     asked.row >= @plaited and identical(@promises, old @promises + [asked])

@@ -27,6 +27,8 @@ pub fn Draft.step_after(self, above: Step) -> Step {
 
 // The steps after `front` that meet every request. They go at least as far as the row `last`.
 pub fn Draft.plan(edit self, front: Step, last: Int) -> List<Step> {
+  claim identical(@stones, old @stones)
+
   end = max(last, @requests.map(request => request.row).max() else 0)
   var steps = @steps_to(front, end)
 

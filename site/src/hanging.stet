@@ -34,18 +34,34 @@ pub type Hanging {
   pub readonly draft: Draft,
   pub readonly courses: List<Course>,
 }
+  claim @courses.size == @cloth.rows.size - @cloth.plaited + 1
+
+  // No cord lies on a stone, in any row that's plaited or planned.
+  claim every stone in @draft.stones { is_passed(stone, @cloth) }
+
+// Nothing has been undone since `before`. The cords and the rows that were plaited are the same,
+// and every promise that had been made still stands.
+pub spec fn Hanging.carries_on_from(self, before: Hanging) -> Bool {
+  @cloth.hung == before.cloth.hung
+    and @cloth.plaited >= before.cloth.plaited
+    and (every r in 0..before.cloth.plaited { identical(@cloth.rows[r], before.cloth.rows[r]) })
+    and @cloth.promises.size >= before.cloth.promises.size
+    and every p, promise in before.cloth.promises { identical(@cloth.promises[p], promise) }
+}
 
 pub fn Hanging.new(seed: u16) -> Hanging {
   var rng = random.new(seed)
   cords = warp.cut(edit rng)
   top = Course(List.filled(warp.band_count, warp.band_size), seed)
+  hung = Cloth(cords, pattern.design(top, cords))
+  strewn = stones.scatter(edit rng, 75.0, wall.y_of(warp.longest - 80))
   var hanging = Hanging {
-    cloth: Cloth(cords, pattern.design(top, cords)),
-    draft: Draft { stones: stones.scatter(edit rng, 75.0, wall.y_of(warp.longest - 80)) },
+    cloth: hung,
+    draft: Draft { stones: strewn.filter(stone => is_passed(stone, hung)) },
     courses: [top],
   }
 
-  hanging.plan_ahead()
+  for _ in 0..horizon { hanging.plan_a_row() }
   hanging
 }
 
@@ -55,23 +71,41 @@ pub fn Hanging.front_row(self) -> Size { @cloth.plaited - 1 }
 
 pub fn Hanging.is_finished(self) -> Bool { @front().cords.is_empty() }
 
-// Plaits one more row.
+// Plaits one more row, just as it was planned.
 pub fn Hanging.plait(edit self) {
+  claim @carries_on_from(old self) and @cloth.plaited == old @cloth.plaited + 1
+  claim @plans_on_from(old self)
+
   @cloth.plait()
   _ = @courses.remove(0)
   @draft.pass(@front_row())
-  @plan_ahead()
+  if @courses.size <= horizon { @plan_a_row() }
 }
 
 // Plaiting can't be refused. So if the cords find no way past a stone, it's taken away as the plan
 // gets there, which is long before they do.
-fn Hanging.plan_ahead(edit self) {
-  while @courses.size <= horizon {
-    step = @draft.step_after(@step(@courses.size - 1))
-    @draft.stones.retain(stone => stone.is_clear_of(step.row.places, @cloth.rows.size))
-    if not @cloth.extend(draft.design_of(step)) { panic("the planner's row isn't well laid") }
-    @courses.push(step.course)
-  }
+fn Hanging.plan_a_row(edit self) {
+  claim @cloth.hung == old @cloth.hung and @cloth.plaited == old @cloth.plaited
+  claim @cloth.rows.size == old @cloth.rows.size + 1 and @plans_on_from(old self)
+
+  step = @draft.step_after(@step(@courses.size - 1))
+  if not @cloth.extend(draft.design_of(step)) { panic("the planner's row isn't well laid") }
+  @courses.push(step.course)
+  last = @cloth.rows.size - 1
+  @draft.stones.retain(stone => stone.is_clear_of(@cloth.rows[last].places, last))
+}
+
+// The plan has only been added to. No stone is new, and none has gone unless the plan's last row
+// would run through it.
+spec fn Hanging.plans_on_from(self, before: Hanging) -> Bool {
+  last = @cloth.rows.size - 1
+  identical(@cloth.promises, before.cloth.promises)
+    and @cloth.rows.size >= before.cloth.rows.size
+    and (every r, planned in before.cloth.rows { identical(@cloth.rows[r], planned) })
+    and identical(
+      @draft.stones,
+      before.draft.stones.filter(stone => stone.is_clear_of(@cloth.rows[last].places, last)),
+    )
 }
 
 // The step that's this many rows past the front.
@@ -81,6 +115,15 @@ fn Hanging.step(self, ahead: Int) -> Step {
 
 // Plans to bring a cord to the request, or fails with a Refusal and changes nothing.
 pub fn Hanging.ask(edit self, request: Request) {
+  claim if fails { identical(self, old self) }
+  claim @carries_on_from(old self) and @cloth.plaited == old @cloth.plaited
+  claim identical(@draft.stones, old @draft.stones)
+  claim if succeeds { identical(@cloth.promises, old @cloth.promises + [request]) }
+  claim if succeeds {
+    @cloth.plaited <= request.row < @cloth.rows.size
+      and request.met_at(@cloth.rows[request.row]) is not none
+  }
+
   (x, y) = (request.x, wall.y_of(request.row))
   if request.row <= @front_row() { fail Refusal.plaited }
   if @draft.stones.any(stone => stone.distance_to(x, y) < flower_room / 2.0)
@@ -103,6 +146,11 @@ pub fn Hanging.ask(edit self, request: Request) {
 
 // Puts a stone in the cords' way, or fails with a Refusal and changes nothing.
 pub fn Hanging.drop(edit self, stone: Stone) {
+  claim if fails { identical(self, old self) }
+  claim @carries_on_from(old self) and @cloth.plaited == old @cloth.plaited
+  claim identical(@cloth.promises, old @cloth.promises)
+  claim if succeeds { identical(@draft.stones, old @draft.stones + [stone]) }
+
   @check_spot(stone)
 
   var wanted = Draft { ..@draft, stones: @draft.stones + [stone] }
@@ -126,6 +174,13 @@ pub fn Hanging.check_spot(self, stone: Stone) {
 
 // Takes a stone away, or fails with a Refusal and changes nothing.
 pub fn Hanging.lift(edit self, stone: Stone) {
+  claim if fails { identical(self, old self) }
+  claim @carries_on_from(old self) and @cloth.plaited == old @cloth.plaited
+  claim identical(@cloth.promises, old @cloth.promises)
+  claim if succeeds {
+    identical(@draft.stones, (old @draft.stones).filter(other => other != stone))
+  }
+
   if stone.y - stone.radius <= wall.y_of(@front_row()) { fail Refusal.plaited }
 
   var wanted = Draft { ..@draft, stones: @draft.stones.filter(other => other != stone) }
@@ -135,6 +190,15 @@ pub fn Hanging.lift(edit self, stone: Stone) {
 
 // The cloth has the last word on any plan.
 fn Hanging.adopt(edit self, take wanted: Draft, take steps: List<Step>, request: Request?) {
+  claim if fails { identical(self, old self) }
+  claim @carries_on_from(old self) and @cloth.plaited == old @cloth.plaited
+  claim if succeeds { identical(@draft.stones, wanted.stones) }
+  claim if succeeds and request is some(asked) {
+    asked.row >= @cloth.plaited and identical(@cloth.promises, old @cloth.promises + [asked])
+  } else {
+    identical(@cloth.promises, old @cloth.promises)
+  }
+
   wanted.go_on(edit steps, horizon)
   var replanned = @cloth
   if not replanned.replan(steps.map(draft.design_of), request) { fail Refusal.promised }
@@ -147,6 +211,8 @@ fn Hanging.adopt(edit self, take wanted: Draft, take steps: List<Step>, request:
 }
 
 fn is_passed(stone: Stone, cloth: Cloth) -> Bool {
+  claim result == every number, row in cloth.rows { stone.is_clear_of(row.places, number) }
+
   for number, row in cloth.rows {
     if not stone.is_clear_of(row.places, number) { return false }
   }

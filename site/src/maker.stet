@@ -19,6 +19,13 @@ pub fn Maker.stand_aside(edit self, front_row: Int) { @next_row = front_row + ro
 
 // Takes her turn if it has come. Returns the request, if she made one and it was accepted.
 pub fn Maker.act(edit self, edit hanging: Hanging) -> Request? {
+  claim hanging.carries_on_from(old hanging)
+  claim if result is some(request) {
+    identical(hanging.cloth.promises, old hanging.cloth.promises + [request])
+  } else {
+    identical(hanging, old hanging)
+  }
+
   if hanging.front_row() < @next_row { return none }
 
   // If this try comes to nothing, she has another soon.

@@ -41,6 +41,11 @@ pub fn Stone.distance_to(self, x: F64, y: F64) -> F64 { (x - @x).hypot(y - @y) -
 
 // Whether every cord of the row that has this number passes clear of the stone.
 pub fn Stone.is_clear_of(self, places: [Place], number: Int) -> Bool {
+  spec least = @radius + 0.5
+  spec below = F64(number) * 1.25 - @y
+  claim result
+    == (below.abs() >= least or every place in places { (place.x - @x).hypot(below) >= least })
+
   (reach, down) = (@radius + half_a_cord, wall.y_of(number) - @y)
   down.abs() >= reach or places.all(place => (place.x - @x).hypot(down) >= reach)
 }

@@ -1,6 +1,7 @@
 // One hanging after another, as they're watched and played with.
 import extra/gestures { Motion }
 import ./camera { Camera }
+import ./cloth { Request }
 import ./hand { Deed, Hand }
 import ./hanging { Hanging }
 import ./maker { Maker }
@@ -95,6 +96,9 @@ pub fn World.fade(self) -> F64 {
 }
 
 pub fn World.step(edit self, seconds: F64) {
+  claim @number != old @number or @hanging.carries_on_from(old @hanging)
+  claim @number == old @number or old @phase is :admiring(_)
+
   @time += seconds
   for edit ripple in @ripples { ripple.age += seconds }
   @ripples.retain(ripple => ripple.age < ripple_seconds)
@@ -114,6 +118,8 @@ pub fn World.step(edit self, seconds: F64) {
 }
 
 fn World.plait(edit self, rows: F64) {
+  claim @number == old @number and @hanging.carries_on_from(old @hanging)
+
   @progress += rows
   while @progress >= 1.0 {
     @hanging.plait()
@@ -127,12 +133,23 @@ fn World.plait(edit self, rows: F64) {
 }
 
 pub fn World.pan(edit self, motion: Motion) {
+  claim identical(@hanging, old @hanging)
+
   @camera.move(motion, @front())
   if @phase != :plaiting { @phase = :kept }
 }
 
 // Uses what's in the hand at a spot on the wall, or fails with a Refusal.
 pub fn World.tap(edit self, x: F64, y: F64) {
+  claim if fails { identical(@hanging, old @hanging) }
+  claim @hanging.carries_on_from(old @hanging)
+  claim if succeeds and old @hand.tool is :color(dye) {
+    identical(
+      @hanging.cloth.promises,
+      old @hanging.cloth.promises + [Request { dye, row: max(wall.row_at(y), 0), x }],
+    )
+  }
+
   @maker.stand_aside(@hanging.front_row())
   deed = @hand.deed_at(x, y, @hanging)
   @hand.perform(deed, edit @hanging) catch refusal {
