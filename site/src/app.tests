@@ -1,4 +1,6 @@
+import shading { vec2 }
 import test_tabs { becomes_true, css, open_tab, wait }
+import ./art/numerals
 import ./cloth { Request }
 import ./hanging { Hanging }
 import ./looking { draw, look, open, tap }
@@ -165,6 +167,28 @@ test "chalk shows where the bands will run, where a color can come, and each rou
       else panic("it's gone")
     expect look(tab, row.places[k].x, wall.y_of(number)).name(carnival) == "teal"
   }
+}
+
+// Whether chalk shows all along the strokes of a number that has its middle at this spot.
+fn is_chalked(tab: test_tabs.BrowserTab, number: Size, x: F64, y: F64) -> Bool {
+  numerals.lines(number, vec2(F32(x), F32(y)), 3.8).all(((from, to)) => {
+    middle = (from + to) * 0.5
+    look(tab, F64(middle.x), F64(middle.y)).b > 110.0
+  })
+}
+
+test "the figures beside a bead count the cords that pass it" {
+  set_time_limit(4m)
+  tab = open()
+  draw(tab)
+
+  // The band above the bead at (228, 125) divides into 22 and 8, and the 8 then join 24 others.
+  places = Hanging(1).cloth.rows[100].places
+  cut = places.count(place => place.x < 228.0)
+  (left, right) = (places[cut - 1].x - 5.0, places[cut].x + 5.0)
+  expect is_chalked(tab, 22, left, 125.0) and is_chalked(tab, 32, right, 125.0)
+  expect not is_chalked(tab, 32, left, 125.0) and not is_chalked(tab, 22, right, 125.0)
+  expect not is_chalked(tab, 8, right - 1.0, 125.0)
 }
 
 test "a refusal says why" {

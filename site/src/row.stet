@@ -168,7 +168,9 @@ pub fn bands(places: [Place]) -> List<Band> {
   }
 
   claim every b in 1..result.size { result[b].from == result[b - 1].to }
-  claim every band in result { is_whole(band, places) }
+  claim every band in result {
+    is_whole(band, places) and is_band(band.from, band.to, places)
+  }
 
   var found = List<Band>(), from = 0
   for k, place in places {
@@ -186,6 +188,14 @@ spec fn is_whole(band: Band, places: [Place]) -> Bool {
   band.to <= places.size
     and (band.from == 0 or places[band.from - 1].ends_band)
     and (band.to == places.size or places[band.to - 1].ends_band)
+}
+
+// Whether these positions are one band, with a gap or an edge on each side and no gap inside.
+pub spec fn is_band(from: Int, to: Int, places: [Place]) -> Bool {
+  0 <= from < to <= places.size
+    and (from == 0 or places[from - 1].ends_band)
+    and (to == places.size or places[to - 1].ends_band)
+    and every k in from..to - 1 { not places[k].ends_band }
 }
 
 // The cords that leave a band are the ones that entered it. So are those of any run of bands, such

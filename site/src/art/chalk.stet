@@ -1,8 +1,9 @@
-// The plan, in tailor's chalk: the edges of the bands to come, the cords in each branch, dots
+// The plan, in tailor's chalk: the edges of the bands to come, the cords beside each stone, dots
 // wherever the chosen color could be brought, and the route of each cord that's been sent for.
 import gpu
 import graphics as g
 import shading { Quad, Rgb, Vec2, clamp, fract, gray, mix, saturate, smoothstep, vec2 }
+import ../figures { Figure }
 import ../hand { Tool }
 import ../hanging { Hanging }
 import ../reach
@@ -25,7 +26,10 @@ pub type Chalk { strokes: gpu.Buffer<Stroke>, drawn_for: (Size, Int, Tool) }
 pub fn Chalk.new(world: World) -> Chalk {
   var strokes = edges(world.hanging)
   strokes.append(dots(world))
-  strokes.append(figures(world.hanging))
+  for figure in figures.of(world.hanging, rows_shown) {
+    strokes.append(written(figure, world.hanging))
+  }
+
   for route in world.hanging.draft.routes {
     strokes.append(trail(world.hanging, route, world.palette().rgb(route.request.dye)))
   }
@@ -90,26 +94,12 @@ fn dots(world: World) -> List<Stroke> {
   strokes
 }
 
-// Where a stone divides a band, each branch is marked with the number of cords that it takes.
-fn figures(hanging: Hanging) -> List<Stroke> {
-  var strokes = List<Stroke>()
-  for course in hanging.courses[..rows_shown] {
-    for parting in course.partings {
-      (left, right) = parting.shares else continue
-      is_abreast = wall.row_at(parting.stone.y) == course.row
-      if not is_abreast or parting.cut == 0 or parting.cut == course.places.size { continue }
-      strokes.append(figure(left, spot(course.places[parting.cut - 1], course.row), -1.0))
-      strokes.append(figure(right, spot(course.places[parting.cut], course.row), 1.0))
-    }
-  }
-
-  strokes
-}
-
-// The figure is set in from the branch's edge, on a dark smudge that hides the dots behind it.
-fn figure(count: Size, edge: Vec2, inward: F32) -> List<Stroke> {
-  center = edge + vec2(inward * clamp(F32(count) / 2.0, 2.0, 5.0), 0.0)
-  lines = numerals.lines(count, center, 3.8)
+// A figure is set in from its band's edge, on a dark smudge that hides the dots behind it.
+fn written(figure: Figure, hanging: Hanging) -> List<Stroke> {
+  edge = spot(hanging.cloth.rows[figure.row].places[figure.position], figure.row)
+  inset = clamp(F32(figure.count) / 2.0, 2.0, 5.0)
+  center = edge + vec2(if figure.side == :left { -inset } else { inset }, 0.0)
+  lines = numerals.lines(figure.count, center, 3.8)
   lines.map(((from, to)) => Stroke { from, to, radius: 0.9, color: gray(0.012), opacity: 0.7 })
     + lines.map(((from, to)) => Stroke { from, to, radius: 0.22, color: gray(0.85), opacity: 0.8 })
 }
