@@ -35,8 +35,10 @@ spec fn is_unbroken(hung: [Cord], rows: [Frozen<Row>]) -> Bool {
 }
 
 spec fn is_well_laid(rows: [Frozen<Row>]) -> Bool {
-  (every row in rows { lay.is_flat(row) })
-    and every r in 1..rows.size { lay.follows(rows[r - 1].exits(r), rows[r].places) }
+  (every row in rows { lay.is_flat(row) }) and every r in 1..rows.size {
+    lay.follows(rows[r - 1].exits(r), rows[r].places)
+      and lay.leaves_no_wisp(rows[r - 1].exits(r), rows[r].places)
+  }
 }
 
 // The position in a row of a cord that meets the request, if it were for that row.
@@ -84,7 +86,10 @@ pub fn Cloth.extend(edit self, design: Design) -> Bool {
 
 fn add_row(edit rows: List<Frozen<Row>>, design: Design) -> Bool {
   above = rows[rows.size - 1]
-  if not lay.follows(above.exits(rows.size), design.places) { return false }
+  exits = above.exits(rows.size)
+  if not lay.follows(exits, design.places) { return false }
+  if not lay.leaves_no_wisp(exits, design.places) { return false }
+
   row = Row.new(above.going_on(rows.size), design.places, design.crosses)
   if not lay.is_flat(row) { return false }
 

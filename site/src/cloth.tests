@@ -91,3 +91,23 @@ test "where a cord has ended, each of the others is held to its own place" {
   expect not cloth.extend(laid_at([0.0, 0.7, 1.3, 1.95]))
   expect cloth.extend(laid_at([3.0, 4.0, 5.0, 6.0]))
 }
+
+// A row with no crossings, in which a "|" is a cord that ends a band.
+fn divided(ends: Str) -> Design {
+  Design {
+    places: List.filled_by(ends.size, k => Place { x: F64(k), ends_band: ends[k] == '|' }),
+    crosses: List.filled(ends.size, false),
+  }
+}
+
+test "a branch of under four cords is refused, but a band may dwindle as its cords end" {
+  cords = List.filled_by(9, k => Cord { id: k, dye: 0, length: if k == 3 { 2 } else { 9 } })
+  var cloth = Cloth.new(cords, divided("........|"))
+  for ends in ["..|.....|", ".....|..|", "|.......|", "...||...|"] {
+    expect not cloth.extend(divided(ends))
+  }
+
+  expect cloth.extend(divided("...|....|"))
+  expect not cloth.extend(divided(".|.....|"))
+  expect cloth.extend(divided("..|....|"))
+}

@@ -41,12 +41,20 @@ fn expect_no_crush_or_kink(hanging: Hanging) {
   }
 }
 
+// Until the first cord ends, only a split could make a band this thin.
+fn expect_no_wisp(hanging: Hanging) {
+  for one in hanging.cloth.rows[..warp.shortest] {
+    expect row.bands(one.places).all(band => band.size() >= 4)
+  }
+}
+
 // Seed 46 once had cords less than 0.01 apart in row 440, and seed 70 a jump of 6 in row 129.
 test "left alone, cords are never crushed or kinked, and get past every stone that was strewn" {
   set_time_limit(120s)
   seed = u16(each(46, 70, 1, 2, 3, 4, 5, 6))
   hanging = finished(seed)
   expect_no_crush_or_kink(hanging)
+  expect_no_wisp(hanging)
   expect hanging.draft.stones == Hanging(seed).draft.stones
   expect hanging.draft.stones.all(stone => is_clear_of(hanging, stone))
 }
@@ -131,6 +139,7 @@ test "under a hail of requests, each one that's accepted arrives" {
   expect accepted.size > 25 and accepted.any(request => request.row > warp.shortest + 50)
   expect accepted.all(request => has_arrived(hanging, request))
   expect_no_crush_or_kink(hanging)
+  expect_no_wisp(hanging)
 }
 
 // The plaiting has reached y = 87.5, and a band is planned to pass over this spot.
@@ -214,4 +223,5 @@ test "under a hail of stones and requests, no cord runs through a stone and no p
   expect hanging.draft.stones.all(stone => is_clear_of(hanging, stone))
   expect hanging.cloth.promises.all(request => has_arrived(hanging, request))
   expect_no_crush_or_kink(hanging)
+  expect_no_wisp(hanging)
 }

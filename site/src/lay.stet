@@ -1,6 +1,7 @@
 // How rows have to lie on the wall. Without these rules, a cord's position in its row would say
 // nothing about where it is. The claims spell out the limits, so that a constant can't loosen them.
-import ./row { Place, Row }
+import ./room { thinnest_branch }
+import ./row { Place, Row, is_band }
 import ./wall
 
 // Cords that are any closer look crushed, and one that drifts farther in a row looks kinked.
@@ -39,6 +40,40 @@ pub fn follows(exits: [Place], places: [Place]) -> Bool {
   }
 
   true
+}
+
+// Wherever a band divides, both branches have at least four cords. So a band that's thinner than
+// that had a gap or an edge on both sides already.
+pub fn leaves_no_wisp(exits: [Place], places: [Place]) -> Bool {
+  require places.size == exits.size
+  claim result == every from in 0..places.size {
+    every to in from + 1..from + 4 {
+      if is_band(from, to, places) { was_apart(from, to, exits) }
+    }
+  }
+
+  var from = 0
+  for k, place in places {
+    invariant 0 <= from <= k and (from == 0 or from == places.size or places[from - 1].ends_band)
+    invariant k < places.size or from == k
+    invariant every j in from..k { not places[j].ends_band }
+    invariant every start in 0..from {
+      every end in start + 1..start + 4 {
+        if is_band(start, end, places) { was_apart(start, end, exits) }
+      }
+    }
+
+    if not place.ends_band and k + 1 < places.size { continue }
+    prove is_band(from, k + 1, places)
+    if k + 1 - from < thinnest_branch and not was_apart(from, k + 1, exits) { return false }
+    from = k + 1
+  }
+
+  true
+}
+
+fn was_apart(from: Int, to: Int, exits: [Place]) -> Bool {
+  (from == 0 or exits[from - 1].ends_band) and (to == exits.size or exits[to - 1].ends_band)
 }
 
 pub proof fn positions_are_in_order(row: Row, left: Int, right: Int) {

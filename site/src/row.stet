@@ -104,7 +104,8 @@ pub spec fn Row.position_below(self, k: Int, next: Int) -> Int {
   @leaving()[..k].count(cord => cord.reaches(next))
 }
 
-// The places by which those cords leave.
+// The places by which the cords that go on leave. If a band's last cord has ended, the one before
+// it ends the band.
 pub fn Row.exits(self, next: Int) -> List<Place> {
   claim result.size == @going_on(next).size
   claim every k, cord in @leaving() {
@@ -112,6 +113,12 @@ pub fn Row.exits(self, next: Int) -> List<Place> {
       @position_below(k, next) < result.size
         and @going_on(next)[@position_below(k, next)] == cord
         and identical(result[@position_below(k, next)].x, @places[k].x)
+    }
+  }
+
+  claim every k, cord in @leaving() {
+    if cord.reaches(next) and k + 1 < @cords.size and @leaving()[k + 1].reaches(next) {
+      result[@position_below(k, next)].ends_band == @places[k].ends_band
     }
   }
 
@@ -134,7 +141,18 @@ pub fn Row.exits(self, next: Int) -> List<Place> {
       }
     }
 
-    if cord.reaches(next) { exits.push(@places[k]) }
+    invariant every j in 0..k {
+      if @leaving()[j].reaches(next) and (j + 1 == k or @leaving()[j + 1].reaches(next)) {
+        exits[@position_below(j, next)].ends_band == @places[j].ends_band
+          and (j + 1 == k or @position_below(j, next) + 1 < exits.size)
+      }
+    }
+
+    if cord.reaches(next) {
+      exits.push(@places[k])
+    } else if @places[k].ends_band and not exits.is_empty() {
+      exits[exits.size - 1].ends_band = true
+    }
   }
 
   exits
