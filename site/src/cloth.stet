@@ -69,6 +69,7 @@ fn is_met(request: Request, rows: [Frozen<Row>]) -> Bool {
 // Hangs the cords from the bar. `first` has a place for each one that has any length.
 pub fn Cloth.new(take hung: List<Cord>, first: Design) -> Cloth {
   claim result.hung == hung and result.plaited == 1 and result.promises.is_empty()
+  claim result.rows.size == 1 and identical(result.rows[0].places, first.places)
 
   top = Row.new(hung.filter(cord => cord.reaches(0)), first.places, first.crosses)
   if not lay.is_flat(top) { panic("the cords don't hang flat from the bar") }
@@ -79,6 +80,7 @@ pub fn Cloth.new(take hung: List<Cord>, first: Design) -> Cloth {
 pub fn Cloth.extend(edit self, design: Design) -> Bool {
   claim identical(self, Cloth { ..old self, rows: @rows })
   claim @rows.size == old @rows.size + if result { 1 } else { 0 }
+  claim if result { identical(@rows[@rows.size - 1].places, design.places) }
   claim every r, before in old @rows { identical(@rows[r], before) }
 
   add_row(edit @rows, design)
@@ -111,7 +113,11 @@ pub fn Cloth.plait(edit self) {
 pub fn Cloth.replan(edit self, designs: [Design], request: Request?) -> Bool {
   claim if not result { identical(self, old self) }
   claim @hung == old @hung and @plaited == old @plaited
-  claim if result { @rows.size == @plaited + designs.size }
+  claim if result {
+    @rows.size == @plaited + designs.size
+      and every d, design in designs { identical(@rows[@plaited + d].places, design.places) }
+  }
+
   claim every r in 0..@plaited { identical(@rows[r], (old @rows)[r]) }
   claim if result and request is some(asked) {
     asked.row >= @plaited and identical(@promises, old @promises + [asked])

@@ -3,7 +3,7 @@
 import ./cloth { Request }
 import ./lay
 import ./parting { Parting, hardest_push, tightest }
-import ./row { Band, Place }
+import ./row { Band, Place, is_band }
 import ./steering { Outlook }
 import ./stones { Stone }
 import ./wall
@@ -22,6 +22,13 @@ pub type Course {
   pub readonly partings: List<Parting> = [],
   seed: u16,
 }
+  // The two sides of a parting stay apart until they're level with its stone.
+  claim every parting in @partings {
+    parting.cut <= @places.size
+      and if parting.cut > 0 and wall.y_of(@row) < parting.stone.y {
+        @places[parting.cut - 1].ends_band
+      }
+  }
 
 // Spreads bands of these sizes along the bar, or along its middle if they'd be too far apart to
 // cross.
@@ -39,6 +46,13 @@ pub fn Course.new(band_sizes: [Size], seed: u16) -> Course {
   }
 
   Course { places, seed }
+}
+
+// Whether these places are the course's own, whichever cords lie on top.
+pub spec fn Course.is_followed_by(self, places: [Place]) -> Bool {
+  places.size == @places.size and every k, place in places {
+    identical(place.x, @places[k].x) and place.ends_band == @places[k].ends_band
+  }
 }
 
 // Whether the cords at k and k + 1 come together in this row, either to cross or to turn back.
@@ -59,6 +73,8 @@ pub fn Course.partner(self, k: Int) -> Int {
 // The course of the next row. `goes_on[k]` is false if the cord that leaves this one at k has
 // ended.
 pub fn Course.next(self, goes_on: [Bool], stones: [Stone], requests: [Request] = []) -> Course {
+  claim result.row == @row + 1
+
   var next = Course { ..self, row: @row + 1, places: @turned() }
   for k in reverse 0..goes_on.size {
     if not goes_on[k] { next.close_up(k) }
@@ -100,12 +116,26 @@ fn Course.divide(edit self, stones: [Stone]) {
   @partings.retain(parting => not parting.is_over(y) and stones.has(parting.stone))
   for stone in stones {
     is_in_sight = stone.y - parting.lead(stone) <= y < stone.y
-    if not is_in_sight or @partings.any(other => other.stone == stone) { continue }
-
-    way = Parting(stone, y, @places, @partings) else continue
-    if way.cut > 0 { @places[way.cut - 1].ends_band = true }
-    @partings.push(way)
+    if is_in_sight and not @partings.any(other => other.stone == stone) { @part_for(stone) }
   }
+}
+
+fn Course.part_for(edit self, stone: Stone) {
+  spec chosen = old Parting(stone, wall.y_of(@row), @places, @partings)
+  claim if chosen is some(way) {
+    identical(@partings, old @partings + [way])
+  } else {
+    identical(self, old self)
+  }
+
+  // The band becomes two, of the sizes that were chosen.
+  claim if chosen is some(way) and way.shares is some((left, right)) {
+    is_band(way.cut - left, way.cut, @places) and is_band(way.cut, way.cut + right, @places)
+  }
+
+  way = Parting(stone, wall.y_of(@row), @places, @partings) else return
+  if way.cut > 0 { @places[way.cut - 1].ends_band = true }
+  @partings.push(way)
 }
 
 // Bands that touch become one, unless they're about to pass on the two sides of a stone.
@@ -132,10 +162,14 @@ fn Course.move(edit self, requests: [Request]) {
   }
 
   var xs = List<F64>()
-  for band in bands {
+  for b, band in bands {
+    invariant xs.size == if b == 0 { 0 } else { bands[b - 1].to }
+
     drift = outlook.drift_for(band)
     first_spot = steering.middle(band, @places) - F64(band.size() - 1) / 2.0
     for k in band.from..band.to {
+      invariant xs.size == k
+
       place = @places[k]
       wanted = drift + (first_spot + F64(k - band.from) - place.x) * 0.07
       eased = place.drift + (wanted - place.drift) * 0.2 + @unevenness(band, k) * 0.25
@@ -158,6 +192,8 @@ fn Course.unevenness(self, band: Band, k: Int) -> F64 {
 // Pushes cords to the sides of each parting, and away from each other. A parting is only begun if
 // it leaves room for that.
 fn Course.give_way(self, edit xs: List<F64>) {
+  claim xs.size == old xs.size
+
   var least = List.filled(xs.size, 0.0), most = List.filled(xs.size, wall.width)
   for parting in @partings {
     (left, right) = parting.opening(wall.y_of(@row))

@@ -22,7 +22,7 @@ pub fn Draft.step_after(self, above: Step) -> Step {
 
   // The oldest request has the last word.
   for route in reverse @routes { route.guide(edit design, course, cords) }
-  Step { course, row: Row(cords, design.places, design.crosses) }
+  Step(course, Row(cords, design.places, design.crosses))
 }
 
 // The steps after `front` that meet every request. They go at least as far as the row `last`.

@@ -36,6 +36,11 @@ pub type Hanging {
 }
   claim @courses.size == @cloth.rows.size - @cloth.plaited + 1
 
+  // The bands that are plaited are the ones that the courses chose.
+  claim every ahead, course in @courses {
+    course.is_followed_by(@cloth.rows[@cloth.plaited - 1 + ahead].places)
+  }
+
   // No cord lies on a stone, in any row that's plaited or planned.
   claim every stone in @draft.stones { is_passed(stone, @cloth) }
 
@@ -110,7 +115,7 @@ spec fn Hanging.plans_on_from(self, before: Hanging) -> Bool {
 
 // The step that's this many rows past the front.
 fn Hanging.step(self, ahead: Int) -> Step {
-  Step { course: @courses[ahead], row: @cloth.rows[@front_row() + ahead] }
+  Step(@courses[ahead], @cloth.rows[@front_row() + ahead])
 }
 
 // Plans to bring a cord to the request, or fails with a Refusal and changes nothing.

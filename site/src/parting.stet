@@ -1,6 +1,6 @@
 // A parting is the way past one stone: which cords go to each side, and how they ease apart.
 import ./room
-import ./row { Band, Place }
+import ./row { Band, Place, is_band }
 import ./stones { Stone }
 import ./wall
 
@@ -31,9 +31,32 @@ pub fn wake(stone: Stone) -> F64 { 4.0 + stone.radius * 2.4 }
 // can't get by where the room would divide them, they part at the nearest position where they can.
 // It's none if there's no such position.
 pub fn Parting.new(stone: Stone, y: F64, places: [Place], others: [Parting]) -> Parting? {
+  claim if result is some(way) {
+    identical(way.stone, stone) and way.cut <= places.size and way.fits(places, others)
+  }
+
+  // `shares` are the two branches of one band, and neither is a wisp.
+  claim if result is some(way) and way.shares is some((left, right)) {
+    is_band(way.cut - left, way.cut + right, places) and left >= 4 and right >= 4
+  }
+
+  // The nearest band is shared just as `room.share` says, whenever the cords can get by that way.
+  claim if nearest_band(stone, places) is some(band) {
+    (left_room, right_room) = room_beside(stone, y, band, places, others)
+    (left, right) = room.share(band.size(), left_room, right_room)
+    if Parting.at(band.from + left, stone, y, places).fits(places, others) {
+      result is some(way)
+        and way.cut == band.from + left
+        and way.shares == if left > 0 and right > 0 { some((left, right)) } else { none }
+    }
+  }
+
   bands = row.bands(places)
   fair = fair_cut(stone, y, places, others)
-  for distance in 0..=places.size {
+  fair_way = Parting.at(fair, stone, y, places)
+  if fair_way.fits(places, others) { return fair_way }
+
+  for distance in 1..=places.size {
     for cut in [fair - distance, fair + distance] {
       if not (0 <= cut <= places.size) or bands.any(band => leaves_a_wisp(band, cut)) { continue }
       way = Parting.at(cut, stone, y, places)
@@ -46,9 +69,13 @@ pub fn Parting.new(stone: Stone, y: F64, places: [Place], others: [Parting]) -> 
 
 // Where the band that's nearest to the stone divides, if it's shared by the room on each side.
 fn fair_cut(stone: Stone, y: F64, places: [Place], others: [Parting]) -> Size {
-  band = row.bands(places).min_by(band => gap_to(band, places, stone.x)) else return 0
+  band = nearest_band(stone, places) else return 0
   (left_room, right_room) = room_beside(stone, y, band, places, others)
   band.from + room.share(band.size(), left_room, right_room).0
+}
+
+fn nearest_band(stone: Stone, places: [Place]) -> Band? {
+  row.bands(places).min_by(band => gap_to(band, places, stone.x))
 }
 
 fn leaves_a_wisp(band: Band, cut: Int) -> Bool {
@@ -61,6 +88,16 @@ fn lips(cut: Size, places: [Place]) -> (F64, F64) {
 }
 
 fn Parting.at(cut: Size, stone: Stone, y: F64, places: [Place]) -> Parting {
+  claim result.cut == cut and identical(result.stone, stone)
+  claim if result.shares is some((left, right)) {
+    left > 0 and right > 0 and row.bands(places).has(Band { from: cut - left, to: cut + right })
+  }
+
+  claim every band in row.bands(places) {
+    (if band.from < cut < band.to { result.shares == some((cut - band.from, band.to - cut)) })
+      and (if cut == band.from or cut == band.to { result.shares is none })
+  }
+
   (left_lip, right_lip) = lips(cut, places)
   Parting {
     stone,

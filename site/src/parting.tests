@@ -1,3 +1,6 @@
+import ./hanging { Hanging }
+import ./warp
+
 // A band of `size` cords, whose first is at `left`.
 fn band_at(left: F64, size: Size) -> List<Place> {
   List.filled_by(size, k => Place { x: left + F64(k), ends_band: k == size - 1 })
@@ -55,4 +58,30 @@ test "the opening starts shut, clears the whole stone, and shuts again" {
     (left, right) = parting.opening(F64(y))
     expect min(stone.distance_to(left, F64(y)), stone.distance_to(right, F64(y))) > 0.8
   }
+}
+
+// The claims allow another cut wherever the fair one doesn't fit, so this sees that it mostly does.
+test "in a whole hanging, bands are plaited into the branches that the room gives them" {
+  set_time_limit(120s)
+  var hanging = Hanging(u16(each(1, 46, 70))), splits = 0, fair_splits = 0
+  while hanging.front_row() + 1 < warp.shortest {
+    above = copy hanging.front().places
+    hanging.plait()
+    (y, partings) = (wall.y_of(hanging.front_row()), hanging.courses[0].partings)
+    [way] = partings.filter(parting => parting.top == y) else continue
+
+    // The only new gap is the one between this parting's branches.
+    below = hanging.front().places
+    gaps = List.filled_by(216, k => k).filter(k => below[k].ends_band and not above[k].ends_band)
+    expect gaps == if way.shares is none { [] } else { [way.cut - 1] }
+    (left, right) = way.shares else continue
+    band = Band { from: way.cut - left, to: way.cut + right }
+    expect row.bands(above).has(band)
+
+    (left_room, right_room) = room_beside(way.stone, y, band, above, partings[..partings.size - 1])
+    splits += 1
+    if (left, right) == room.share(band.size(), left_room, right_room) { fair_splits += 1 }
+  }
+
+  expect splits >= 20 and fair_splits >= splits - 2
 }

@@ -6,6 +6,9 @@ import ./row { Band, Layer, Place }
 
 // The row that the plaiter makes when nobody has asked for anything.
 pub fn design(course: Course, cords: [Cord]) -> Design {
+  require cords.size == course.places.size
+  claim course.is_followed_by(result.places)
+
   var crosses = List.filled(cords.size, false), layers = List.filled(cords.size, Layer.level)
   for band in row.bands(course.places) {
     var last_turn = -9

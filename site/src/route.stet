@@ -6,7 +6,14 @@ import ./course { Course }
 import ./row { Row }
 
 // A row as it's proposed, with the course that it follows.
-pub data Step { course: Course, row: Row }
+pub type Step { pub readonly course: Course, pub readonly row: Row }
+  claim @course.is_followed_by(@row.places)
+
+pub fn Step.new(take course: Course, take row: Row) -> Step {
+  proved require course.is_followed_by(row.places)
+
+  Step { course, row }
+}
 
 // The `courier` is the id of the cord that's sent. `exits` has the x at which it should leave each
 // row from `first_row` on. Those stay right even if other cords end, which would shift positions.
@@ -88,6 +95,8 @@ fn best_arrival(ways: [Way?], row: Row, request: Request) -> Size? {
 
 // Changes a row's design so that the courier keeps to its route, on top of whatever it meets.
 pub fn Route.guide(self, edit design: Design, course: Course, cords: [Cord]) {
+  claim if course.is_followed_by(old design.places) { course.is_followed_by(design.places) }
+
   goal = @exits.get(course.row - @first_row) else return
   k = cords.find_where(cord => cord.id == @courier) else return
   partner = course.partner(k)
