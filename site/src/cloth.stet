@@ -120,7 +120,7 @@ pub fn Cloth.replan(edit self, designs: [Design], request: Request?) -> Bool {
 
   claim every r in 0..@plaited { identical(@rows[r], (old @rows)[r]) }
   claim if result and request is some(asked) {
-    asked.row >= @plaited and identical(@promises, old @promises + [asked])
+    asked.row >= @plaited and is_met(asked, @rows) and identical(@promises, old @promises + [asked])
   } else {
     identical(@promises, old @promises)
   }

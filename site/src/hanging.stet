@@ -129,6 +129,13 @@ pub fn Hanging.ask(edit self, request: Request) {
       and request.met_at(@cloth.rows[request.row]) is not none
   }
 
+  // Two of the reasons that a person is given say what can never be, and they're true.
+  claim if fails Refusal.plaited { request.row < @cloth.plaited }
+  claim if fails Refusal.used_up {
+    every cord in @cloth.hung { cord.dye != request.dye or cord.length <= request.row }
+  }
+
+  proof cloth.every_cord_is_accounted_for(@cloth, @front_row())
   (x, y) = (request.x, wall.y_of(request.row))
   if request.row <= @front_row() { fail Refusal.plaited }
   if @draft.stones.any(stone => stone.distance_to(x, y) < flower_room / 2.0)
@@ -199,7 +206,9 @@ fn Hanging.adopt(edit self, take wanted: Draft, take steps: List<Step>, request:
   claim @carries_on_from(old self) and @cloth.plaited == old @cloth.plaited
   claim if succeeds { identical(@draft.stones, wanted.stones) }
   claim if succeeds and request is some(asked) {
-    asked.row >= @cloth.plaited and identical(@cloth.promises, old @cloth.promises + [asked])
+    @cloth.plaited <= asked.row < @cloth.rows.size
+      and asked.met_at(@cloth.rows[asked.row]) is not none
+      and identical(@cloth.promises, old @cloth.promises + [asked])
   } else {
     identical(@cloth.promises, old @cloth.promises)
   }

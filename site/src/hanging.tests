@@ -48,6 +48,17 @@ fn expect_no_wisp(hanging: Hanging) {
   }
 }
 
+// One cord of each crossing is on top, so neither is drawn through the other.
+fn expect_over_and_under(hanging: Hanging) {
+  for one in hanging.cloth.rows {
+    for k, place in one.places {
+      if one.crosses[k] {
+        expect (place.layer == :under) != (one.places[k + 1].layer == :under)
+      }
+    }
+  }
+}
+
 // Seed 46 once had cords less than 0.01 apart in row 440, and seed 70 a jump of 6 in row 129.
 test "left alone, cords are never crushed or kinked, and get past every stone that was strewn" {
   set_time_limit(120s)
@@ -55,8 +66,47 @@ test "left alone, cords are never crushed or kinked, and get past every stone th
   hanging = finished(seed)
   expect_no_crush_or_kink(hanging)
   expect_no_wisp(hanging)
+  expect_over_and_under(hanging)
   expect hanging.draft.stones == Hanging(seed).draft.stones
   expect hanging.draft.stones.all(stone => is_clear_of(hanging, stone))
+}
+
+// Plaiting panics if the cloth refuses the planner's row, and no claim says that it won't.
+test "whatever the seed, the hanging is plaited to its end" (seed: u16) {
+  set_time_limit(120s)
+  expect finished(seed).front_row() <= warp.longest
+}
+
+test "the rare stone that's strewn where there's no way past it is the only one to go" {
+  strewn = Hanging(1597).draft.stones
+  hanging = finished(1597)
+  expect hanging.draft.stones.size == strewn.size - 1
+  expect hanging.draft.stones.all(stone => strewn.has(stone) and is_clear_of(hanging, stone))
+  expect_no_crush_or_kink(hanging)
+}
+
+test "bands that touch are interlaced, unless they're about to pass a stone on its two sides" {
+  set_time_limit(120s)
+  var hanging = plaited_to(36, seed: u16(each(1, 46))), merges = 0
+  while hanging.front_row() + 12 < warp.shortest {
+    hanging.plait()
+    number = hanging.front_row()
+    (here, next) = (hanging.front(), hanging.cloth.rows[number + 1])
+    for k in 0..215 {
+      if not here.places[k].ends_band { continue }
+      gap = here.places[k + 1].x - here.places[k].x
+      is_parting = hanging.courses[1].partings.any(
+        way => way.cut == k + 1 and way.stone.y > wall.y_of(number + 1)
+      )
+      expect next.places[k].ends_band == (gap > 1.25 or is_parting)
+      if next.places[k].ends_band { continue }
+
+      merges += 1
+      expect hanging.cloth.rows[number + 1..number + 12].any(one => one.crosses[k])
+    }
+  }
+
+  expect merges >= 15
 }
 
 fn plaited_to(number: Int, seed: u16 = 1) -> Hanging {
@@ -140,6 +190,7 @@ test "under a hail of requests, each one that's accepted arrives" {
   expect accepted.all(request => has_arrived(hanging, request))
   expect_no_crush_or_kink(hanging)
   expect_no_wisp(hanging)
+  expect_over_and_under(hanging)
 }
 
 // The plaiting has reached y = 87.5, and a band is planned to pass over this spot.
@@ -224,4 +275,5 @@ test "under a hail of stones and requests, no cord runs through a stone and no p
   expect hanging.cloth.promises.all(request => has_arrived(hanging, request))
   expect_no_crush_or_kink(hanging)
   expect_no_wisp(hanging)
+  expect_over_and_under(hanging)
 }

@@ -12,6 +12,9 @@ pub const band_size = 24
 // Each band has a stripe of one color down its middle, and two others on each side of that. The
 // colors change across the bar, so that some are a long way from any given spot.
 pub fn cut(edit rng: random.Rng) -> List<Cord> {
+  // Routes and drawing know a cord by its id.
+  claim every k, cord in result { cord.id == k }
+
   var cords = List<Cord>()
   first_dye = rng.below(cord.dye_count)
   for band in 0..band_count {
