@@ -1,6 +1,6 @@
 # Braids That Branch
 
-216 colored cords hang from a bar and plait themselves down a linen wall. Their bands divide around pebbles and beads, and interlace again where they meet. Chalk shows the plan ahead, with the number of cords that will go to each side of a stone. After about two and a half minutes the cords have run out, the camera stands back, and another hanging begins in new colors.
+216 colored cords hang from a bar and plait themselves down a linen wall. Their bands divide around pebbles and beads, and interlace again where they meet. Chalk shows the plan ahead, and where a stone divides a band, the number of cords in the band that will pass on each side. After about two and a half minutes the cords have run out, the camera stands back, and another hanging begins in new colors.
 
 - **Call a color.** Choose one (keys 1 to 6), and tap below the loose ends. Dots of that color show roughly where it can come, and a band will bend to reach a spot nearby. One cord rises out of the braid and crosses toward the spot, and a flower opens when it arrives. If none can get there, the page says why.
 - **Drop a pebble or a bead** (P, B), or tap one to pick it up, and watch the chalk change.
@@ -14,28 +14,54 @@ If you leave it alone, the maker calls colors herself. An address such as `/?see
 
 ## The rules
 
-These are proved, whatever rows the planner proposes:
+Distances are in cord spacings, and are measured where a cord enters a row. The curve that's drawn between two rows isn't covered.
+
+### Proved
+
+These hold of every row that's plaited or planned, whatever the planner proposes:
 
 - **Every strand is accounted for.** The cords that leave any band, or any run of bands, are the ones that entered it. The next row takes them in the same order, less those that are used up, so no split or merge can lose, double or reorder one. Every cord is in exactly one band.
-- **Only neighbors cross.** In one row a cord moves by one position at most, by changing places with the next cord in its own band.
+- **Only neighbors cross.** On the wall, one cord gets past another only by crossing it. They have to be in one band, at most 3 apart, with no cord between them.
+- **No cord leaps, kinks or is crushed.** Cords are on the wall, in order, and at least 0.6 apart. Apart from a crossing, a cord moves sideways by at most 2 in a row.
+- **No cord lies on a stone.** Its middle is at least 0.5 from the edge of every stone that's on the wall.
+- **No branch is under four cords** as it splits off. A band can dwindle below that as its cords end.
 - **A cord ends when its length is used up.** Length is counted in rows, and each cord is in exactly that many, from the bar down.
-- **A request is accepted only if a matching cord arrives in time.** It has to be for a row that isn't plaited yet, and the plan has to put a cord of that color within one cord's spacing of the spot. That cord comes down from the rows above like any other. Each new plan is checked against every promise, and is refused whole if it breaks one. So a promise is never withdrawn, and plaited rows never change.
-- **Cords are shared by room.** Given the room on each side of a stone, the two shares add up to the band. If it divides, each share is in proportion to its room, to the nearest cord. It always divides if both would be at least four cords, no branch is ever under four, and the tighter side never gets more.
 
-These are only tested:
+These hold of what a person or the maker does:
 
-- **That a request is accepted when it could be.** The search agrees with an exhaustive one for a single request in one band. It can miss a way that would need an earlier promise to take another route, or one that depends on where other cords end.
-- **Measuring the room,** and using the shares. They're overridden where they would send a cord to the right of one stone and the left of another that's too close.
-- **Where cords lie on the wall:** that they stay in order from left to right, keep off the stones, and merge when their bands touch.
-- **All that's drawn or written.** The page's tests look in the picture for crossings, the bar, stones, shadows, loose ends, tips, chalk, rings and flowers. They use a software GPU, and it hasn't been run on a real one.
+- **A request is accepted only if a matching cord arrives in time.** It has to be for a row that isn't plaited yet, and the plan has to put a cord of that color within 1 of the spot. That cord comes down from the rows above, within the limits on any other. If a tap with a color is accepted, that color, x and row are added to the promises.
+- **Nothing is undone.** Until another hanging begins, no tap, frame or turn of the maker's withdraws a promise or changes a plaited row. Plaiting takes the next row just as it was planned.
+- **A refusal leaves the hanging as it was.** If a request is refused because its row is plaited, or because no cord is long enough, that's so.
+- **Stones stay put.** A drop or a lift adds or removes just that stone, and a request moves none. Plaiting takes one away only if the last row of the plan would run through it.
+
+And these are proved as far as they say:
+
+- **Cords are shared by room.** Given the room on each side of a stone, the two shares add up to the band. If it divides, each share is in proportion to its room, to the nearest cord. It always divides if both would be at least four cords, and the tighter side never gets more.
+- **Those shares are the ones that are plaited,** whenever the planner judges that the cords can get by that way. The band is divided into exactly those branches, the gap between them stays open until they're level with the stone, and the cloth's rows have the planner's places and gaps. On the way, a branch may merge on its other side, divide again or lose cords. Finding the nearest band, measuring the room and that judgment are only tested.
+- **A chalk figure counts the band that passes the stone** on that side, in the planned row that's level with it. Which stones get figures, and drawing them, are only tested.
+
+### Checked as it runs
+
+The rules about rows hold because each proposal is checked on every call. That a proposal passes is only tested.
+
+- A request, a drop or a lift whose plan would break a rule or a promise is refused whole.
+- Plaiting can't be refused. If the cords find no way past a stone, it's taken away as the plan reaches it, 150 rows ahead. That happened in one of 3,000 hangings that were left alone (`/?seed=1597`). If the planner's row broke another rule, the page would panic, which no test has seen.
+
+### Only tested
+
+- **That a request or a stone is accepted when it could be.** The search for a route agrees with an exhaustive one for a single request in one band. It can miss a way that would need an earlier promise to take another route, or one that depends on where other cords end.
+- **Measuring the room, and overriding the shares.** Where they would crush cords against another stone's opening or the edge of the wall, or shove them aside too fast, the cords part at the nearest position that doesn't. In the hangings that are tested, that's at most two splits in each.
+- **That a stone in sight is parted for, that bands merge when they touch,** and that one cord of each crossing is on top.
+- **Turning a click into a spot on the wall,** and the other reasons that are given for a refusal.
+- **All that's drawn or written.** The page's tests look in the picture for crossings, the bar, stones, shadows, loose ends, tips, chalk and its figures, rings and flowers. They use a software GPU, and it hasn't been run on a real one.
 
 ## The code
 
-It's in site/src. A planner proposes rows, and a small proved core decides.
+It's in site/src. A planner proposes rows, and a small proved core decides. The claims in `hanging` and `world` carry its rules up to what the page calls.
 
 | | |
 |-|-|
-| The proved rules | `cord`, `row`, `cloth` and `room` |
+| The proved rules | `cord`, `row`, `lay`, `cloth`, `room` and `figures` |
 | Where bands run | `course`, `steering` and `parting`, among the `stones` |
 | Which cords cross | `pattern`, `route` and `draft`, which `hanging` puts together |
 | Play | `world`, `hand`, `maker` and `camera` |
