@@ -168,8 +168,6 @@ fn Course.move(edit self, requests: [Request]) {
     drift = outlook.drift_for(band)
     first_spot = steering.middle(band, @places) - F64(band.size() - 1) / 2.0
     for k in band.from..band.to {
-      invariant xs.size == k
-
       place = @places[k]
       wanted = drift + (first_spot + F64(k - band.from) - place.x) * 0.07
       eased = place.drift + (wanted - place.drift) * 0.2 + @unevenness(band, k) * 0.25

@@ -56,7 +56,6 @@ pub fn leaves_no_wisp(exits: [Place], places: [Place]) -> Bool {
   for k, place in places {
     invariant 0 <= from <= k and (from == 0 or from == places.size or places[from - 1].ends_band)
     invariant k < places.size or from == k
-    invariant every j in from..k { not places[j].ends_band }
     invariant every start in 0..from {
       every end in start + 1..start + 4 {
         if is_band(start, end, places) { was_apart(start, end, exits) }

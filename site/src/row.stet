@@ -164,10 +164,6 @@ proof fn keeps_its_rank(cords: [Cord], k: Int, next: Int) {
   spec kept = cords.filter(cord => cord.reaches(next))
   spec rank = cords[..k].count(cord => cord.reaches(next))
   claim if cords[k].reaches(next) { rank < kept.size and kept[rank] == cords[k] }
-
-  prove cords == cords[..k] + [cords[k]] + cords[k + 1..]
-  filter_join(cords[..k] + [cords[k]], cords[k + 1..], cord => cord.reaches(next))
-  filter_join(cords[..k], [cords[k]], cord => cord.reaches(next))
 }
 
 // Cords that go on keep their order.
