@@ -37,7 +37,7 @@ These hold of what a person or the maker does:
 And these are proved as far as they say:
 
 - **Cords are shared by room.** Given the room on each side of a stone, the two shares add up to the band. If it divides, each share is in proportion to its room, to the nearest cord. It always divides if both would be at least four cords, and the tighter side never gets more.
-- **Those shares are the ones that are plaited,** whenever the planner judges that the cords can get by that way. The band is divided into exactly those branches, the gap between them stays open until they're level with the stone, and the cloth's rows have the planner's places and gaps. On the way, a branch may merge on its other side, divide again or lose cords. Finding the nearest band, measuring the room and that judgment are only tested.
+- **Those shares are the ones that are plaited,** whenever the planner judges that the cords can get by that way. The band is divided into exactly those branches, the gap between them stays open until they're level with the stone, and the cloth's rows have the planner's places and gaps. On the way, a branch may merge on its other side, divide again or lose cords. Each of those steps is proved by itself. That the planner takes them for every stone, and keeps to its choice, is only tested, as are finding the nearest band, measuring the room and that judgment.
 - **A chalk figure counts the band that passes the stone** on that side, in the planned row that's level with it. Which stones get figures, and drawing them, are only tested.
 
 ### Checked as it runs
@@ -51,7 +51,7 @@ The rules about rows hold because each proposal is checked on every call. That a
 
 - **That a request or a stone is accepted when it could be.** The search for a route agrees with an exhaustive one for a single request in one band. It can miss a way that would need an earlier promise to take another route, or one that depends on where other cords end.
 - **Measuring the room, and overriding the shares.** Where they would crush cords against another stone's opening or the edge of the wall, or shove them aside too fast, the cords part at the nearest position that doesn't. In the hangings that are tested, that's at most two splits in each.
-- **That a stone in sight is parted for, that bands merge when they touch,** and that one cord of each crossing is on top.
+- **That bands merge when they touch,** and that one cord of each crossing is on top.
 - **Turning a click into a spot on the wall,** and the other reasons that are given for a refusal.
 - **All that's drawn or written.** The page's tests look in the picture for crossings, the bar, stones, shadows, loose ends, tips, chalk and its figures, rings and flowers. They use a software GPU, and it hasn't been run on a real one.
 

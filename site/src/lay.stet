@@ -48,7 +48,9 @@ pub fn leaves_no_wisp(exits: [Place], places: [Place]) -> Bool {
   require places.size == exits.size
   claim result == every from in 0..places.size {
     every to in from + 1..from + 4 {
-      if is_band(from, to, places) { was_apart(from, to, exits) }
+      if is_band(from, to, places) {
+        (from == 0 or exits[from - 1].ends_band) and (to == exits.size or exits[to - 1].ends_band)
+      }
     }
   }
 

@@ -116,11 +116,8 @@ pub fn Row.exits(self, next: Int) -> List<Place> {
     }
   }
 
-  claim every k, cord in @leaving() {
-    if cord.reaches(next) and k + 1 < @cords.size and @leaving()[k + 1].reaches(next) {
-      result[@position_below(k, next)].ends_band == @places[k].ends_band
-    }
-  }
+  // A cord has a gap after it just if there was one anywhere before the next cord that goes on.
+  claim every j, place in result { place.ends_band == @has_gap_after(j, @cords.size, next) }
 
   prove every k in 0..@cords.size {
     if @leaving()[k].reaches(next) {
@@ -141,12 +138,8 @@ pub fn Row.exits(self, next: Int) -> List<Place> {
       }
     }
 
-    invariant every j in 0..k {
-      if @leaving()[j].reaches(next) and (j + 1 == k or @leaving()[j + 1].reaches(next)) {
-        exits[@position_below(j, next)].ends_band == @places[j].ends_band
-          and (j + 1 == k or @position_below(j, next) + 1 < exits.size)
-      }
-    }
+    invariant every j, place in exits { place.ends_band == @has_gap_after(j, k, next) }
+    invariant every m in 0..k { @position_below(m + 1, next) <= exits.size }
 
     if cord.reaches(next) {
       exits.push(@places[k])
@@ -156,6 +149,14 @@ pub fn Row.exits(self, next: Int) -> List<Place> {
   }
 
   exits
+}
+
+// Whether one of the first `count` places ends a band, and `j` is the position below of the last
+// cord up to there that goes on.
+spec fn Row.has_gap_after(self, j: Int, count: Int, next: Int) -> Bool {
+  any m in 0..count {
+    @places[m].ends_band and @position_below(m + 1, next) == j + 1
+  }
 }
 
 proof fn keeps_its_rank(cords: [Cord], k: Int, next: Int) {
