@@ -211,8 +211,10 @@ test "dragging looks ahead, and a button goes back to the plaiting" {
   tab.pointer_up()
   draw(tab)
 
-  // The wall has moved up by 200, so the pebble at (189, 221) is where (189, 21) was.
-  expect not look(tab, 189.0, 21.0).is_linen() and look(tab, 170.0, 21.0).is_linen()
+  // The wall has moved up by 200, so the pebble at (189, 221) is where (189, 21) was. A braid
+  // was at (170, 26), and now there's linen, just below the pebble's chalk figure.
+  expect Hanging(1).cloth.rows[21].places.any(place => (place.x - 170.0).abs() < 0.6)
+  expect not look(tab, 189.0, 21.0).is_linen() and look(tab, 170.0, 26.0).is_linen()
   tab.click("Back to the plaiting")
   expect not tab.is_visible("Back to the plaiting")
 }
