@@ -76,3 +76,13 @@ test "taps anywhere, even off the wall, never stop a hanging from being finished
   expect world.hanging.is_finished() and world.hanging.draft.requests.is_empty()
   expect world.hanging.cloth.promises.size >= 5
 }
+
+test "a pebble that's dropped far ahead is still there after another is dropped above it" {
+  var world = World(2)
+  world.hand.tool = :stone(:pebble)
+  world.tap(120.0, 355.0)
+  world.tap(135.0, 250.0) catch _ {}
+  world.run(50)
+  expect world.front() > 380.0
+  expect world.hanging.draft.stones.any(stone => stone.x == 120.0 and stone.y == 355.0)
+}
