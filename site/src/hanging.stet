@@ -54,6 +54,21 @@ pub spec fn Hanging.carries_on_from(self, before: Hanging) -> Bool {
     and every p, promise in before.cloth.promises { identical(@cloth.promises[p], promise) }
 }
 
+// The plan runs past the stone, so no row that's added to it can come near.
+pub spec fn Hanging.plans_past(self, stone: Stone) -> Bool { stone.is_above(@cloth.rows.size) }
+
+// The stone is on the wall, and the cords have a way past it.
+pub spec fn Hanging.has_settled(self, stone: Stone) -> Bool {
+  @plans_past(stone) and any kept in @draft.stones { identical(kept, stone) }
+}
+
+// Every stone that was settled still is.
+pub spec fn Hanging.keeps_stones_of(self, before: Hanging) -> Bool {
+  every stone in before.draft.stones {
+    if before.plans_past(stone) { @has_settled(stone) }
+  }
+}
+
 pub fn Hanging.new(seed: u16) -> Hanging {
   var rng = random.new(seed)
   cords = warp.cut(edit rng)
@@ -79,7 +94,7 @@ pub fn Hanging.is_finished(self) -> Bool { @front().cords.is_empty() }
 // Plaits one more row, just as it was planned.
 pub fn Hanging.plait(edit self) {
   claim @carries_on_from(old self) and @cloth.plaited == old @cloth.plaited + 1
-  claim @plans_on_from(old self)
+  claim @plans_on_from(old self) and @keeps_stones_of(old self)
 
   @cloth.plait()
   _ = @courses.remove(0)
@@ -92,11 +107,18 @@ pub fn Hanging.plait(edit self) {
 fn Hanging.plan_a_row(edit self) {
   claim @cloth.hung == old @cloth.hung and @cloth.plaited == old @cloth.plaited
   claim @cloth.rows.size == old @cloth.rows.size + 1 and @plans_on_from(old self)
+  claim @keeps_stones_of(old self)
 
   step = @draft.step_after(@step(@courses.size - 1))
   if not @cloth.extend(draft.design_of(step)) { panic("the planner's row isn't well laid") }
   @courses.push(step.course)
   last = @cloth.rows.size - 1
+  prove every stone in @draft.stones {
+    if stone.is_above(last) { @plans_past(stone) }
+  } by {
+    stones.stays_above(stone, last, last + 1)
+  }
+
   @draft.stones.retain(stone => stone.is_clear_of(@cloth.rows[last].places, last))
 }
 
@@ -122,7 +144,7 @@ fn Hanging.step(self, ahead: Int) -> Step {
 pub fn Hanging.ask(edit self, request: Request) {
   claim if fails { identical(self, old self) }
   claim @carries_on_from(old self) and @cloth.plaited == old @cloth.plaited
-  claim identical(@draft.stones, old @draft.stones)
+  claim identical(@draft.stones, old @draft.stones) and @keeps_stones_of(old self)
   claim if succeeds { identical(@cloth.promises, old @cloth.promises + [request]) }
   claim if succeeds {
     @cloth.plaited <= request.row < @cloth.rows.size
@@ -162,6 +184,12 @@ pub fn Hanging.drop(edit self, stone: Stone) {
   claim @carries_on_from(old self) and @cloth.plaited == old @cloth.plaited
   claim identical(@cloth.promises, old @cloth.promises)
   claim if succeeds { identical(@draft.stones, old @draft.stones + [stone]) }
+  claim @keeps_stones_of(old self)
+
+  // The limits are far beyond any stone that a window can show.
+  claim if succeeds and 0.0 <= stone.y <= 100_000.0 and 0.0 <= stone.radius <= 1000.0 {
+    @has_settled(stone)
+  }
 
   @check_spot(stone)
 
@@ -193,6 +221,10 @@ pub fn Hanging.lift(edit self, stone: Stone) {
     identical(@draft.stones, (old @draft.stones).filter(other => other != stone))
   }
 
+  claim every other in old @draft.stones {
+    if other != stone and (old self).plans_past(other) { @has_settled(other) }
+  }
+
   if stone.y - stone.radius <= wall.y_of(@front_row()) { fail Refusal.plaited }
 
   var wanted = Draft { ..@draft, stones: @draft.stones.filter(other => other != stone) }
@@ -204,7 +236,14 @@ pub fn Hanging.lift(edit self, stone: Stone) {
 fn Hanging.adopt(edit self, take wanted: Draft, take steps: List<Step>, request: Request?) {
   claim if fails { identical(self, old self) }
   claim @carries_on_from(old self) and @cloth.plaited == old @cloth.plaited
-  claim if succeeds { identical(@draft.stones, wanted.stones) }
+  claim if succeeds {
+    identical(@draft.stones, wanted.stones)
+  }
+
+  claim every stone in old @draft.stones {
+    if (old self).plans_past(stone) { @plans_past(stone) }
+  }
+
   claim if succeeds and request is some(asked) {
     @cloth.plaited <= asked.row < @cloth.rows.size
       and asked.met_at(@cloth.rows[asked.row]) is not none

@@ -50,6 +50,13 @@ pub fn Stone.is_clear_of(self, places: [Place], number: Int) -> Bool {
   down.abs() >= reach or places.all(place => (place.x - @x).hypot(down) >= reach)
 }
 
+// Whether the row that has this number is too far down for any of its cords to lie on the stone.
+pub spec fn Stone.is_above(self, number: Int) -> Bool { F64(number) * 1.25 - @y >= @radius + 0.5 }
+
+pub proof fn stays_above(stone: Stone, number: Size, later: Size) {
+  claim if number <= later and stone.is_above(number) { stone.is_above(later) }
+}
+
 // Whether it's on the wall, and at least `gap` from each of the others.
 pub fn Stone.fits_among(self, others: [Stone], gap: F64) -> Bool {
   @left() >= 0.0

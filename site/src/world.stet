@@ -97,6 +97,7 @@ pub fn World.fade(self) -> F64 {
 
 pub fn World.step(edit self, seconds: F64) {
   claim @number != old @number or @hanging.carries_on_from(old @hanging)
+  claim @number != old @number or @hanging.keeps_stones_of(old @hanging)
   claim @number == old @number or old @phase is :admiring(_)
 
   @time += seconds
@@ -119,6 +120,7 @@ pub fn World.step(edit self, seconds: F64) {
 
 fn World.plait(edit self, rows: F64) {
   claim @number == old @number and @hanging.carries_on_from(old @hanging)
+  claim @hanging.keeps_stones_of(old @hanging)
 
   @progress += rows
   while @progress >= 1.0 {
@@ -148,6 +150,12 @@ pub fn World.tap(edit self, x: F64, y: F64) {
       @hanging.cloth.promises,
       old @hanging.cloth.promises + [Request { dye, row: max(wall.row_at(y), 0), x }],
     )
+  }
+
+  // No settled stone goes, unless it's the one that a stone's tool picks up.
+  claim every stone in old @hanging.draft.stones {
+    is_picked_up = old @hand.deed_at(x, y, @hanging) == :lift(stone)
+    if (old @hanging).plans_past(stone) and not is_picked_up { @hanging.has_settled(stone) }
   }
 
   @maker.stand_aside(@hanging.front_row())
