@@ -32,7 +32,7 @@ These hold of what a person or the maker does:
 - **A request is accepted only if a matching cord arrives in time.** It has to be for a row that isn't plaited yet, and the plan has to put a cord of that color within 1 of the spot. That cord comes down from the rows above, within the limits on any other. If a tap with a color is accepted, that color, x and row are added to the promises.
 - **Nothing is undone.** Until another hanging begins, no tap, frame or turn of the maker's withdraws a promise or changes a plaited row. Plaiting takes the next row just as it was planned.
 - **A refusal leaves the hanging as it was.** If a request is refused because its row is plaited, or because no cord is long enough, that's so.
-- **Stones stay put.** A drop or a lift adds or removes just that stone, and a request moves none. Plaiting takes one away only if the last row of the plan would run through it.
+- **Stones stay put.** A drop or a lift adds or removes just that stone, and a request moves none. Once the plan runs past a stone, as it does for any that's dropped, only a tap that picks it up takes it away. Plaiting takes away a strewn stone that the plan hasn't passed only if the plan's last row would run through it.
 
 And these are proved as far as they say:
 
@@ -45,7 +45,7 @@ And these are proved as far as they say:
 The rules about rows hold because each proposal is checked on every call. That a proposal passes is only tested.
 
 - A request, a drop or a lift whose plan would break a rule or a promise is refused whole.
-- Plaiting can't be refused. If the cords find no way past a stone, it's taken away as the plan reaches it, 150 rows ahead. That happened in one of 3,000 hangings that were left alone (`/?seed=1597`). If the planner's row broke another rule, the page would panic, which no test has seen.
+- Plaiting can't be refused. If the cords find no way past a strewn stone, it's taken away as the plan reaches it, 150 rows ahead. That happened in one of 3,000 hangings that were left alone (`/?seed=1597`), and is likelier just below a heap of dropped stones. If the planner's row broke another rule, the page would panic, which no test has seen.
 
 ### Only tested
 

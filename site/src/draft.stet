@@ -25,11 +25,11 @@ pub fn Draft.step_after(self, above: Step) -> Step {
   Step(course, Row(cords, design.places, design.crosses))
 }
 
-// The steps after `front` that meet every request. They go at least as far as the row `last`.
-pub fn Draft.plan(edit self, front: Step, last: Int) -> List<Step> {
+// The steps after `front` that meet every request. They go as far as the last of those.
+pub fn Draft.plan(edit self, front: Step) -> List<Step> {
   claim identical(@stones, old @stones)
 
-  end = max(last, @requests.map(request => request.row).max() else 0)
+  end = @requests.map(request => request.row).max() else 0
   var steps = @steps_to(front, end)
 
   // Sending a cord moves others. If one of them then ends in another place, the bands change under
@@ -53,6 +53,8 @@ fn Draft.steps_to(self, front: Step, end: Int) -> List<Step> {
 
 // Adds steps until there are at least this many.
 pub fn Draft.go_on(self, edit steps: List<Step>, count: Int) {
+  claim steps.size == max(old steps.size, count)
+
   while steps.size < count { steps.push(@step_after(steps[steps.size - 1])) }
 }
 

@@ -170,7 +170,7 @@ pub fn Hanging.ask(edit self, request: Request) {
   }
 
   var wanted = Draft { ..@draft, requests: @draft.requests + [request] }
-  steps = wanted.plan(@step(0), request.row) catch Unmet(unmet) {
+  steps = wanted.plan(@step(0)) catch Unmet(unmet) {
     if unmet.request != request { fail Refusal.promised }
     fail if unmet.obstacle == :no_band { Refusal.no_band } else { Refusal.out_of_reach }
   }
@@ -194,9 +194,9 @@ pub fn Hanging.drop(edit self, stone: Stone) {
   @check_spot(stone)
 
   var wanted = Draft { ..@draft, stones: @draft.stones + [stone] }
-  passed = wall.row_at(stone.y + parting.wake(stone))
-  steps = wanted.plan(@step(0), passed) catch Unmet(_) { fail Refusal.promised }
-  @adopt(wanted, steps, none)
+  steps = wanted.plan(@step(0)) catch Unmet(_) { fail Refusal.promised }
+  @adopt(wanted, steps, none, through: wall.row_at(stone.y + parting.wake(stone)))
+  proof parting.wake_ends_below(stone, @cloth.rows.size)
 }
 
 // Fails with a Refusal if the stone can't lie there, whatever the cords might do. It's quick.
@@ -228,16 +228,23 @@ pub fn Hanging.lift(edit self, stone: Stone) {
   if stone.y - stone.radius <= wall.y_of(@front_row()) { fail Refusal.plaited }
 
   var wanted = Draft { ..@draft, stones: @draft.stones.filter(other => other != stone) }
-  steps = wanted.plan(@step(0), 0) catch Unmet(_) { fail Refusal.promised }
+  steps = wanted.plan(@step(0)) catch Unmet(_) { fail Refusal.promised }
   @adopt(wanted, steps, none)
 }
 
-// The cloth has the last word on any plan.
-fn Hanging.adopt(edit self, take wanted: Draft, take steps: List<Step>, request: Request?) {
+// Carries the steps on at least as far as the row `through`. The cloth has the last word on any
+// plan.
+fn Hanging.adopt(
+  edit self,
+  take wanted: Draft,
+  take steps: List<Step>,
+  request: Request?,
+  through: Int = 0,
+) {
   claim if fails { identical(self, old self) }
   claim @carries_on_from(old self) and @cloth.plaited == old @cloth.plaited
   claim if succeeds {
-    identical(@draft.stones, wanted.stones)
+    identical(@draft.stones, wanted.stones) and @cloth.rows.size > through
   }
 
   claim every stone in old @draft.stones {
@@ -252,10 +259,18 @@ fn Hanging.adopt(edit self, take wanted: Draft, take steps: List<Step>, request:
     identical(@cloth.promises, old @cloth.promises)
   }
 
-  wanted.go_on(edit steps, horizon)
+  // The plan is never cut short, or a stone that it had found a way past might be left with none.
+  last = max(@cloth.rows.size - 1, through)
+  wanted.go_on(edit steps, max(last - @front_row(), horizon))
   var replanned = @cloth
   if not replanned.replan(steps.map(draft.design_of), request) { fail Refusal.promised }
   if not wanted.stones.all(stone => is_passed(stone, replanned)) { fail Refusal.no_room }
+
+  prove every stone in @draft.stones {
+    if @plans_past(stone) { stone.is_above(replanned.rows.size) }
+  } by {
+    stones.stays_above(stone, @cloth.rows.size, replanned.rows.size)
+  }
 
   @cloth = replanned
   @draft = wanted

@@ -196,3 +196,11 @@ fn ease(t: F64) -> F64 {
   bounded = t.clamp(0.0, 1.0)
   bounded * bounded * (3.0 - 2.0 * bounded)
 }
+
+pub proof fn wake_ends_below(stone: Stone, number: Size) {
+  claim if 0.0 <= stone.y <= 100_000.0 and 0.0 <= stone.radius <= 1000.0 {
+    number < wall.row_at(stone.y + wake(stone)) or stone.is_above(number)
+  }
+
+  stones.stays_above(stone, max(wall.row_at(stone.y + wake(stone)), 0), number)
+}
