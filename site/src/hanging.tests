@@ -277,3 +277,9 @@ test "under a hail of stones and requests, no cord runs through a stone and no p
   expect_no_wisp(hanging)
   expect_over_and_under(hanging)
 }
+
+test "a bead that's dropped well below the only promise isn't blamed for breaking it" {
+  var hanging = plaited_to(600, seed: 2)
+  hanging.ask(Request { dye: 4, row: 693, x: 123.0 })
+  expect hanging.drop(Stone { kind: :bead, x: 20.0, y: 940.0, radius: 4.0 }) succeeds
+}
