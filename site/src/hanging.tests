@@ -283,3 +283,36 @@ test "a bead that's dropped well below the only promise isn't blamed for breakin
   hanging.ask(Request { dye: 4, row: 693, x: 123.0 })
   expect hanging.drop(Stone { kind: :bead, x: 20.0, y: 940.0, radius: 4.0 }) succeeds
 }
+
+// Tries a few requests at random, each for a spot that the plan has some cord at.
+fn ask_around(edit hanging: Hanging, edit rng: random.Rng) {
+  for _ in 0..4 {
+    number = hanging.front_row() + rng.between(20, 90)
+    x = rng.choice(hanging.cloth.rows[number].places)?.x else continue
+    hanging.ask(Request { dye: rng.below(6), row: number, x }) catch _ {}
+  }
+}
+
+test "a stone that's moved below every promise changes nothing on the way to them" {
+  set_time_limit(120s)
+  seed = each(1..=4)
+  var hanging = plaited_to(500, seed: u16(seed)), rng = random.new(seed), moved = 0
+  while hanging.front_row() < 700 {
+    ask_around(edit hanging, edit rng)
+    for _ in 0..15 { hanging.plait() }
+    last = hanging.draft.requests.map(request => request.row).max() else continue
+    bead = Stone.random(edit rng, :bead, rng.float() * wall.width, wall.y_of(last) + 40.0)
+    var changed = copy hanging
+    changed.drop(bead) catch refusal {
+      expect refusal != :promised
+      continue
+    }
+
+    expect changed.cloth.rows[..=last] == hanging.cloth.rows[..=last]
+    changed.lift(bead)
+    expect changed.cloth.rows[..=last] == hanging.cloth.rows[..=last]
+    moved += 1
+  }
+
+  expect moved >= 5
+}
