@@ -35,10 +35,9 @@ pub fn Draft.plan(edit self, front: Step) -> List<Step> {
   // Sending a cord moves others. If one of them then ends in another place, the bands change under
   // the route, and it has to be found again.
   for _ in 0..4 {
-    if @requests.is_empty() { break }
+    if @first_missed(steps) is none { break }
     @find_routes(steps)
     steps = @steps_to(front, end)
-    if @first_missed(steps) is none { break }
   }
 
   if @first_missed(steps) is some(request) { fail Unmet { request, obstacle: :no_cord } }
@@ -58,23 +57,40 @@ pub fn Draft.go_on(self, edit steps: List<Step>, count: Int) {
   while steps.size < count { steps.push(@step_after(steps[steps.size - 1])) }
 }
 
+// A cord that already arrives keeps to its way, and the other routes are found around those.
 fn Draft.find_routes(edit self, steps: [Step]) {
-  var traffic = Traffic(steps), routes = List<Route>()
+  var traffic = Traffic(steps), kept = List<Route?>(), routes = List<Route>()
   for request in @requests {
+    kept.push(@arrival(request, steps).map(courier => traffic.follow(steps, request, courier)))
+  }
+
+  for k, request in @requests {
     if not row_of(request, steps).places.any(place => request.is_near(place)) {
       fail Unmet { request, obstacle: :no_band }
     }
 
-    courier = @routes.first_where(route => route.request == request)?.courier
-    routes.push(traffic.find(steps, request, courier)
-      else fail Unmet { request, obstacle: :no_cord })
+    found = kept[k] else traffic.find(steps, request, @courier_for(request))
+    routes.push(found else fail Unmet { request, obstacle: :no_cord })
   }
 
   @routes = routes
 }
 
+fn Draft.courier_for(self, request: Request) -> Size? {
+  @routes.first_where(route => route.request == request)?.courier
+}
+
+// The id of the cord that these steps bring to the request. Once one has been sent, no other counts.
+fn Draft.arrival(self, request: Request, steps: [Step]) -> Size? {
+  there = row_of(request, steps)
+  courier = @courier_for(request) else return request.met_at(there).map(k => there.cords[k].id)
+  k = try there.cords.find_where(cord => cord.id == courier)
+  if request.is_near(there.places[k]) { courier } else { none }
+}
+
+// The first request that no cord has been sent for, or whose cord doesn't arrive.
 fn Draft.first_missed(self, steps: [Step]) -> Request? {
-  @requests.first_where(request => request.met_at(row_of(request, steps)) is none)
+  @requests.first_where(request => @courier_for(request) is none or @arrival(request, steps) is none)
 }
 
 fn row_of(request: Request, steps: [Step]) -> read Row {

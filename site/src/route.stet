@@ -57,6 +57,19 @@ pub fn Traffic.find(edit self, steps: [Step], request: Request, courier: Size?) 
   }
 }
 
+// The route that the courier already takes in these steps. Later routes will keep clear of it.
+pub fn Traffic.follow(edit self, steps: [Step], request: Request, courier: Size) -> Route {
+  first_row = steps[0].course.row
+  var exits = List<F64>()
+  for r, step in steps[..=request.row - first_row] {
+    k = step.row.cords.find_where(cord => cord.id == courier) else panic("the courier has ended")
+    @taken[r][k] = true
+    if step.course.row < request.row { exits.push(step.row.places[step.row.exit(k)].x) }
+  }
+
+  Route { request, courier, first_row, exits }
+}
+
 // A way can start at any cord that's the right color, is long enough, and isn't spoken for.
 fn starts(cords: [Cord], request: Request, courier: Size?, taken: [Bool]) -> List<Way?> {
   List.filled_by(cords.size, k => {
