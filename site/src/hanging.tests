@@ -316,3 +316,10 @@ test "a stone that's moved below every promise changes nothing on the way to the
 
   expect moved >= 5
 }
+
+test "a color can be called to a spot at a band's edge that it was coming to anyway" {
+  var hanging = plaited_to(235, seed: 28)
+  request = Request { dye: 5, row: 286, x: 366.4 }
+  expect has_arrived(plaited_to(286, seed: 28), request)
+  expect hanging.ask(request) succeeds
+}
