@@ -1,4 +1,8 @@
+import random
 import ./cloth { Request }
+import ./maker { Maker }
+import ./row { Place }
+import ./warp
 
 test "a color's reach holds every cord of that color, and widens by a place in each row at most" {
   var hanging = Hanging(1)
@@ -21,4 +25,52 @@ test "a request is accepted where the guide says so, and refused far outside it"
   expect k > 40 and there.cords[k + 2].dye != 3
   expect hanging.ask(Request { dye: 3, row: 140, x: there.places[k - 30].x }) fails _
   expect hanging.ask(Request { dye: 3, row: 140, x: there.places[k + 2].x }) succeeds
+}
+
+// Asks in a copy of the hanging. The only excuse for a refusal is that there's no room for a
+// flower.
+fn expect_granted(hanging: Hanging, request: Request) {
+  var asked = copy hanging
+  asked.ask(request) catch refusal { expect refusal == :occupied }
+}
+
+// The ends of a band are where a color is most easily missed.
+fn an_edge(places: [Place], edit rng: random.Rng) -> Size? {
+  band = try rng.choice(row.bands(places))
+  if rng.chance(0.5) { band.from } else { band.to - 1 }
+}
+
+test "a color is granted wherever the plan already has it, whatever else has been promised" {
+  set_time_limit(120s)
+  seed = each(1..=3)
+  var hanging = Hanging(u16(seed)), rng = random.new(seed), maker = Maker(u16(seed), 0)
+  while not hanging.is_finished() {
+    hanging.plait()
+    _ = maker.act(edit hanging)
+    if hanging.front_row() % 25 != 0 { continue }
+
+    number = hanging.front_row() + rng.between(1, 120)
+    there = hanging.cloth.rows[number]
+    k = an_edge(there.places, edit rng) else continue
+    expect_granted(hanging, Request { dye: there.cords[k].dye, row: number, x: there.places[k].x })
+  }
+}
+
+// The guide leaves out other promises, and a route may change where other cords end.
+test "before any cord ends, a first request is granted wherever the guide says so" {
+  set_time_limit(120s)
+  seed = each(1..=3)
+  var hanging = Hanging(u16(seed)), rng = random.new(seed)
+  while hanging.front_row() + 120 < warp.shortest {
+    ahead = rng.between(1, 120)
+    number = hanging.front_row() + ahead
+    places = hanging.cloth.rows[number].places
+    k = an_edge(places, edit rng) else panic("no cord has ended")
+    dyes = List
+      .filled_by(cord.dye_count, dye => dye)
+      .filter(dye => of(hanging, dye, ahead)[ahead - 1][k])
+    dye = rng.choice(dyes) else panic("some cord is there")
+    expect_granted(hanging, Request { dye, row: number, x: places[k].x })
+    for _ in 0..15 { hanging.plait() }
+  }
 }
