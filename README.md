@@ -49,7 +49,7 @@ The rules about rows hold because each proposal is checked on every call. That a
 
 ### Only tested
 
-- **That a request or a stone is accepted when it could be.** The search for a route agrees with an exhaustive one for a single request in one band. It can miss a way that would need an earlier promise to take another route, or one that depends on where other cords end.
+- **That a request or a stone is accepted when it could be.** A color is granted wherever the plan already has it, and before any cord ends, a first request is granted wherever the dots say so. A stone that's moved below every promise changes nothing on the way to them. The search for a route agrees with an exhaustive one for a single request in one band. It can miss a way that would need an earlier promise to take another route, or one that depends on where other cords end, so about one tap in a hundred on a lit dot is refused. The way past each stone is chosen once, as it comes into sight, so a stone may be refused that other choices would have left room for.
 - **Measuring the room, and overriding the shares.** Where they would crush cords against another stone's opening or the edge of the wall, or shove them aside too fast, the cords part at the nearest position that doesn't. In the hangings that are tested, that's at most two splits in each.
 - **That bands merge when they touch,** and that one cord of each crossing is on top.
 - **Turning a click into a spot on the wall,** and the other reasons that are given for a refusal.

@@ -6,8 +6,9 @@ import ./row { Row }
 import ./stones { Stone }
 
 // What the rows ahead have to allow for. `requests` are those that haven't been met yet, oldest
-// first, and `routes` are the latest that were found for them.
-pub data Draft { stones: List<Stone>, requests: List<Request> = [], routes: List<Route> = [] }
+// first, and `routes` are the latest that were found for them. Bands bend toward the `lures`, which
+// are most of the requests.
+pub data Draft { stones: List<Stone>, requests: List<Request> = [], lures: List<Request> = [], routes: List<Route> = [] }
 
 // Why a plan couldn't be made for a request.
 pub type Obstacle = no_band | no_cord
@@ -16,7 +17,7 @@ pub data Unmet { request: Request, obstacle: Obstacle }
 pub fn Draft.step_after(self, above: Step) -> Step {
   number = above.course.row + 1
   leaving = above.row.leaving()
-  course = above.course.next(leaving.map(cord => cord.reaches(number)), @stones, @requests)
+  course = above.course.next(leaving.map(cord => cord.reaches(number)), @stones, @lures)
   cords = leaving.filter(cord => cord.reaches(number))
   var design = pattern.design(course, cords)
 
@@ -100,6 +101,7 @@ fn row_of(request: Request, steps: [Step]) -> read Row {
 // Forgets the requests that have been met, now that the plaiting has reached this row.
 pub fn Draft.pass(edit self, row: Int) {
   @requests.retain(request => request.row > row)
+  @lures.retain(request => request.row > row)
   @routes.retain(route => route.request.row > row)
 }
 

@@ -169,7 +169,15 @@ pub fn Hanging.ask(edit self, request: Request) {
     fail Refusal.used_up
   }
 
+  // A band that bends toward the spot usually helps, but may carry the color away from it.
+  @send_for(request, bends: true) catch refusal {
+    @send_for(request, bends: false) catch _ { fail refusal }
+  }
+}
+
+fn Hanging.send_for(edit self, request: Request, bends: Bool) {
   var wanted = Draft { ..@draft, requests: @draft.requests + [request] }
+  if bends { wanted.lures.push(request) }
   steps = wanted.plan(@step(0)) catch Unmet(unmet) {
     if unmet.request != request { fail Refusal.promised }
     fail if unmet.obstacle == :no_band { Refusal.no_band } else { Refusal.out_of_reach }
