@@ -307,3 +307,10 @@ test "a browser with no GPU is told so" {
   wait(1s)
   expect tab.is_visible("This page needs WebGPU.")
 }
+
+test "the arrows look ahead as soon as the page opens" {
+  set_time_limit(4m)
+  tab = open()
+  for _ in 0..6 { tab.press("down") }
+  expect tab.is_visible("Back to the plaiting")
+}
