@@ -314,3 +314,25 @@ test "the arrows look ahead as soon as the page opens" {
   for _ in 0..6 { tab.press("down") }
   expect tab.is_visible("Back to the plaiting")
 }
+
+test "the keys for looking around work whichever control has the focus" {
+  set_time_limit(4m)
+  tab = open()
+  for control in [
+    "pink", "red", "gold", "cream", "teal", "blue", "Pebble", "Bead", "Pause", "Hurry",
+    "New hanging",
+  ] {
+    tab.focus(control)
+    for _ in 0..6 { tab.press("down") }
+    expect tab.is_visible("Back to the plaiting")
+    for _ in 0..6 { tab.press("up") }
+    expect not tab.is_visible("Back to the plaiting")
+  }
+
+  // The plaiting is above the middle of the window, so zooming in takes it off the top.
+  tab.focus("Pause")
+  for _ in 0..6 { tab.press("+") }
+  expect tab.is_visible("Back to the plaiting")
+  for _ in 0..6 { tab.press("-") }
+  expect not tab.is_visible("Back to the plaiting")
+}
