@@ -47,17 +47,25 @@ task play {
 
 fn pan_by_key(event: KeyEvent) {
   canvas = @screen else return
-  stage.pan(gestures.key(event, F64(canvas.client_width), F64(canvas.client_height)) else return)
+
+  // `gestures.key` leaves a control its own keys, but none of ours has a use for these.
+  key = KeyEvent { ..event, target_is_self: true }
+  stage.pan(gestures.key(key, F64(canvas.client_width), F64(canvas.client_height)) else return)
 }
 
 view Page() {
-  <main class="dark" on.keydown={keys.press(event)}>
+  <main
+    class="dark"
+    on.keydown={
+      keys.press(event)
+      pan_by_key(event)
+    }
+  >
     <canvas
       role="img"
       aria-label="Colored cords plait themselves down from a bar, and divide around pebbles and beads."
       on.mount={@screen = element}
       tabindex="0"
-      on.keydown={pan_by_key(event)}
       on.pointerdown={stage.press(event)}
       on.pointermove={stage.move(event)}
       on.pointerleave={stage.leave()}
