@@ -336,3 +336,19 @@ test "the keys for looking around work whichever control has the focus" {
   for _ in 0..6 { tab.press("-") }
   expect not tab.is_visible("Back to the plaiting")
 }
+
+fn press(tab: test_tabs.BrowserTab, key: Str, times: Int) {
+  for _ in 0..times { tab.press(key) }
+}
+
+test "a color can be called with the keyboard alone" {
+  set_time_limit(4m)
+  tab = open()
+
+  // That's row 121, and the maker's first flower can't open before row 151.
+  press(tab, "w", 17)
+  tab.press("enter")
+  tab.press("f")
+  wait(3s)
+  expect tab.texts(css(".tally li")).last() == "1 flower"
+}
