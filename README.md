@@ -4,6 +4,7 @@
 
 - **Call a color.** Choose one (keys 1 to 6), and tap below the loose ends. Dots of that color show roughly where it can come, and a band will bend to reach a spot nearby. One cord rises out of the braid and crosses toward the spot, and a flower opens when it arrives. If none can get there, the page says why.
 - **Drop a pebble or a bead** (P, B), or tap one to pick it up, and watch the chalk change.
+- **Without a mouse,** aim the cross with W, A, S and D, and press Enter to tap.
 - **Look around** by dragging, scrolling or pinching, or with the arrows, + and -. K pauses, F hurries, and Shift+N starts a new hanging.
 
 If you leave it alone, the maker calls colors herself. An address such as `/?seed=7` always starts with the same hanging.

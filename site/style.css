@@ -8,10 +8,15 @@ canvas { position: fixed; inset: 0; width: 100%; height: 100%; touch-action: non
 
 .notice { position: fixed; inset: 40% 1rem auto; text-align: center; }
 
+/* The cross that the keys aim. */
+.aim { position: fixed; width: 21px; height: 21px; translate: -50% -50%; background: linear-gradient(white 0 0) center / 100% 3px no-repeat, linear-gradient(white 0 0) center / 3px 100% no-repeat; filter: drop-shadow(0 0 2px black); pointer-events: none; }
+
 /* Only the tray takes the pointer, so the wall can be tapped on either side of it. */
 .toolbar { position: fixed; inset: auto 0.5rem 0.9rem; display: grid; justify-items: center; gap: 0.45rem; pointer-events: none; }
 .toolbar > button { pointer-events: auto; }
 .hint { margin: 0; padding: 0.2rem 0.8rem; border-radius: 1rem; background: var(--glass); font-size: 0.875rem; text-align: center; }
+.hint.keys { display: none; }
+main:has(:focus-visible) .hint.keys { display: block; }
 .tray { display: flex; flex-wrap: wrap; justify-content: center; gap: 0.4rem 1.2rem; padding: 0.55rem 1rem; border: 1px solid rgb(255 255 255 / 0.1); border-radius: 1.8rem; background: var(--glass); pointer-events: auto; }
 .tray > div { display: flex; align-items: center; gap: 0.3rem; }
 

@@ -62,10 +62,12 @@ view Page() {
     }
   >
     <canvas
+      id="wall"
       role="img"
       aria-label="Colored cords plait themselves down from a bar, and divide around pebbles and beads."
       on.mount={@screen = element}
       tabindex="0"
+      on.keydown.enter={if not event.repeat { stage.tap_at_aim() }}
       on.pointerdown={stage.press(event)}
       on.pointermove={stage.move(event)}
       on.pointerleave={stage.leave()}
@@ -73,6 +75,9 @@ view Page() {
       on.pointercancel={stage.cancel(event)}
       on.wheel.prevent={stage.pan(gestures.wheel(event))}
     ></canvas>
+    if stage.is_aiming {
+      <div class="aim" style.left="{stage.aim.0 * 100.0}%" style.top="{stage.aim.1 * 100.0}%"></div>
+    }
     if @has_gpu == false { <p class="notice">"This page needs WebGPU."</p> }
     <Tally/>
     <Toolbar/>

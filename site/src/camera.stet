@@ -38,6 +38,8 @@ pub fn Camera.resize(edit self, width: F64, height: F64) {
   (@width, @height) = (max(width, 1.0), max(height, 1.0))
 }
 
+pub fn Camera.window(self) -> (F64, F64) { (@width, @height) }
+
 // Pixels for each cord spacing.
 fn Camera.scale(self) -> F64 { max(@width / (wall.width + margin), usual_scale) * @zoom }
 

@@ -5,7 +5,10 @@ import ./hand { Tool }
 import ./stage
 import ./world { Pace }
 
-type Action = choose(Tool) | toggle(Pace) | hang_another
+type Action = choose(Tool) | toggle(Pace) | hang_another | nudge(F64, F64)
+
+// The aim moves this many pixels at a time.
+const stride = 8.0
 
 const colors = List.filled_by(cord.dye_count, dye => Command {
   id: Action.choose(:color(dye)),
@@ -19,6 +22,10 @@ const others: List<Command<Action>> = [
   Command { id: :toggle(:paused), label: "Pause", keys: "k" },
   Command { id: :toggle(:hurried), label: "Hurry", keys: "f" },
   Command { id: :hang_another, label: "New hanging", keys: "shift+n" },
+  Command { id: :nudge(0.0, -stride), label: "Aim up", keys: "w" },
+  Command { id: :nudge(-stride, 0.0), label: "Aim left", keys: "a" },
+  Command { id: :nudge(0.0, stride), label: "Aim down", keys: "s" },
+  Command { id: :nudge(stride, 0.0), label: "Aim right", keys: "d" },
 ]
 
 var listener = shortcuts.Listener()
@@ -29,5 +36,11 @@ pub fn press(event: KeyEvent) {
     :choose(tool) => stage.choose(tool)
     :toggle(pace) => stage.toggle(pace)
     :hang_another => stage.hang_another()
+    :nudge(across, down) => {
+      stage.nudge(across, down)
+
+      // Enter should now tap the wall, and not press a button.
+      Window.focus("wall")
+    }
   }
 }

@@ -19,6 +19,11 @@ var pointers = gestures.Pointers.new()
 // Where a mouse is in the window. The wall moves under it, so the spot is found on each frame.
 var mouse: (F64, F64)? = none
 
+// Where the keys last aimed, as a share of the window's width and height. It stands in for the
+// mouse until that moves.
+pub var aim = (0.5, 0.7)
+pub var is_aiming = false
+
 // An address such as "/?seed=7" always begins with the same hanging.
 fn first_seed() -> u16 {
   u16.wrap((router.query("seed") else "").to_int() else Random.below(65_536))
@@ -28,7 +33,8 @@ fn first_seed() -> u16 {
 pub fn step(seconds: F64, width: F64, height: F64) {
   @world.camera.resize(width, height)
   @world.step(seconds)
-  @world.hand.hover = @mouse.map(((x, y)) => @world.camera.spot_under(x, y))
+  pointer = if @is_aiming { some((@aim.0 * width, @aim.1 * height)) } else { @mouse }
+  @world.hand.hover = pointer.map(((x, y)) => @world.camera.spot_under(x, y))
 }
 
 pub fn press(event: PointerEvent) {
@@ -36,13 +42,32 @@ pub fn press(event: PointerEvent) {
 }
 
 pub fn move(event: PointerEvent) {
+  @is_aiming = false
   @mouse = if event.touch { none } else { (event.x, event.y) }
   if @pointers.move(event) is some(motion) { pan(motion) }
 }
 
 pub fn release(event: PointerEvent) {
-  if not @pointers.lift(event) { return }
-  (x, y) = @world.camera.spot_under(event.x, event.y)
+  if @pointers.lift(event) { tap(event.x, event.y) }
+}
+
+// Moves the aim by this many pixels.
+pub fn nudge(across: F64, down: F64) {
+  (width, height) = @world.camera.window()
+  @aim = ((@aim.0 + across / width).clamp(0.0, 1.0), (@aim.1 + down / height).clamp(0.0, 1.0))
+  @is_aiming = true
+}
+
+// If the aim isn't showing, this only shows it, so that nobody taps blind.
+pub fn tap_at_aim() {
+  (width, height) = @world.camera.window()
+  if @is_aiming { tap(@aim.0 * width, @aim.1 * height) }
+  @is_aiming = true
+}
+
+// Uses what's in the hand at a pixel of the window.
+fn tap(across: F64, down: F64) {
+  (x, y) = @world.camera.spot_under(across, down)
   @world.tap(x, y) catch refusal {
     toasts.show(wording.explain(refusal, @color_name), duration: 3s)
   }

@@ -18,6 +18,7 @@ pub view Toolbar() {
     } else {
       <p class="hint">{@hint}</p>
     }
+    <p class="hint keys">"Aim with W, A, S and D, and press Enter to tap."</p>
     <div class="tray">
       <div role="group" aria-label="Ask for a color">
         for dye, color in stage.world.palette().colors key dye {
