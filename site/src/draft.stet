@@ -8,7 +8,12 @@ import ./stones { Stone }
 // What the rows ahead have to allow for. `requests` are those that haven't been met yet, oldest
 // first, and `routes` are the latest that were found for them. Bands bend toward the `lures`, which
 // are most of the requests.
-pub data Draft { stones: List<Stone>, requests: List<Request> = [], lures: List<Request> = [], routes: List<Route> = [] }
+pub data Draft {
+  stones: List<Stone>,
+  requests: List<Request> = [],
+  lures: List<Request> = [],
+  routes: List<Route> = [],
+}
 
 // Why a plan couldn't be made for a request.
 pub type Obstacle = no_band | no_cord
@@ -81,7 +86,8 @@ fn Draft.courier_for(self, request: Request) -> Size? {
   @routes.first_where(route => route.request == request)?.courier
 }
 
-// The id of the cord that these steps bring to the request. Once one has been sent, no other counts.
+// The id of the cord that these steps bring to the request. Once one has been sent, no other
+// counts.
 fn Draft.arrival(self, request: Request, steps: [Step]) -> Size? {
   there = row_of(request, steps)
   courier = @courier_for(request) else return request.met_at(there).map(k => there.cords[k].id)
@@ -91,7 +97,9 @@ fn Draft.arrival(self, request: Request, steps: [Step]) -> Size? {
 
 // The first request that no cord has been sent for, or whose cord doesn't arrive.
 fn Draft.first_missed(self, steps: [Step]) -> Request? {
-  @requests.first_where(request => @courier_for(request) is none or @arrival(request, steps) is none)
+  @requests.first_where(
+    request => @courier_for(request) is none or @arrival(request, steps) is none
+  )
 }
 
 fn row_of(request: Request, steps: [Step]) -> read Row {

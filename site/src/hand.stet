@@ -21,6 +21,12 @@ pub type Deed = ask(Request) | drop(Stone) | lift(Stone)
 // What a tap at this spot would try to do. A tap on a stone picks it up, if stones are being
 // placed.
 pub fn Hand.deed_at(self, x: F64, y: F64, hanging: Hanging) -> Deed {
+  claim match result {
+    :ask(request) => @tool == :color(request.dye)
+    :drop(stone) => @tool == :stone(stone.kind) and identical((stone.x, stone.y), (x, y))
+    :lift(stone) => @tool is :stone(_) and stone.distance_to(x, y) < 1.0
+  }
+
   match @tool {
     :color(dye) => :ask(Request { dye, row: max(wall.row_at(y), 0), x })
     :stone(kind) => {

@@ -193,11 +193,7 @@ pub fn Hanging.drop(edit self, stone: Stone) {
   claim identical(@cloth.promises, old @cloth.promises)
   claim if succeeds { identical(@draft.stones, old @draft.stones + [stone]) }
   claim @keeps_stones_of(old self)
-
-  // The limits are far beyond any stone that a window can show.
-  claim if succeeds and 0.0 <= stone.y <= 100_000.0 and 0.0 <= stone.radius <= 1000.0 {
-    @has_settled(stone)
-  }
+  claim if succeeds and stone.is_sensible() { @has_settled(stone) }
 
   @check_spot(stone)
 

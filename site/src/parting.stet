@@ -198,7 +198,7 @@ fn ease(t: F64) -> F64 {
 }
 
 pub proof fn wake_ends_below(stone: Stone, number: Size) {
-  claim if 0.0 <= stone.y <= 100_000.0 and 0.0 <= stone.radius <= 1000.0 {
+  claim if stone.is_sensible() {
     number < wall.row_at(stone.y + wake(stone)) or stone.is_above(number)
   }
 

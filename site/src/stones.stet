@@ -50,6 +50,9 @@ pub fn Stone.is_clear_of(self, places: [Place], number: Int) -> Bool {
   down.abs() >= reach or places.all(place => (place.x - @x).hypot(down) >= reach)
 }
 
+// These limits are far beyond any stone that a window can show.
+pub spec fn Stone.is_sensible(self) -> Bool { 0.0 <= @y <= 100_000.0 and 0.0 <= @radius <= 1000.0 }
+
 // Whether the row that has this number is too far down for any of its cords to lie on the stone.
 pub spec fn Stone.is_above(self, number: Int) -> Bool { F64(number) * 1.25 - @y >= @radius + 0.5 }
 

@@ -152,10 +152,24 @@ pub fn World.tap(edit self, x: F64, y: F64) {
     )
   }
 
-  // No settled stone goes, unless it's the one that a stone's tool picks up.
-  claim every stone in old @hanging.draft.stones {
-    is_picked_up = old @hand.deed_at(x, y, @hanging) == :lift(stone)
-    if (old @hanging).plans_past(stone) and not is_picked_up { @hanging.has_settled(stone) }
+  // A color moves no stone. A stone's tool adds one at the spot, or picks up one that's there.
+  spec before = old @hanging.draft.stones
+  spec chosen = old @hand.deed_at(x, y, @hanging)
+  claim if succeeds {
+    match chosen {
+      :ask(_) => identical(@hanging.draft.stones, before)
+      :drop(stone) => identical(@hanging.draft.stones, before + [stone])
+      :lift(stone) => identical(@hanging.draft.stones, before.filter(other => other != stone))
+    }
+  }
+
+  // The stone that's dropped is settled, and so are any others that were.
+  claim if succeeds and chosen is :drop(stone) and stone.is_sensible() {
+    @hanging.has_settled(stone)
+  }
+
+  claim every stone in before {
+    if (old @hanging).plans_past(stone) and chosen != :lift(stone) { @hanging.has_settled(stone) }
   }
 
   @maker.stand_aside(@hanging.front_row())
