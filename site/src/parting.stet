@@ -201,6 +201,4 @@ pub proof fn wake_ends_below(stone: Stone, number: Size) {
   claim if stone.is_sensible() {
     number < wall.row_at(stone.y + wake(stone)) or stone.is_above(number)
   }
-
-  stones.stays_above(stone, max(wall.row_at(stone.y + wake(stone)), 0), number)
 }
