@@ -13,6 +13,12 @@ If you leave it alone, the maker calls colors herself. An address such as `/?see
     stet prove
     stet test
 
+## Questions for the owner
+
+- **Should a hanging be kept?** Nothing is saved. A reload or "New hanging" discards it at once, and 16 seconds after it's finished the next takes its place, unless it's paused or the camera is moved.
+- **May a strewn stone be taken away** when there's no way past it? Planning the whole hanging at every request would prevent that, but costs about 130 ms more each time, the maker's included.
+- **Should crossing use up more cord?** Length is counted in rows, so a cord that's sent across the wall ends in the same row as if it had hung straight.
+
 ## The rules
 
 Distances are in cord spacings, and are measured where a cord enters a row. The curve that's drawn between two rows isn't covered.
@@ -46,14 +52,14 @@ And these are proved as far as they say:
 The rules about rows hold because each proposal is checked on every call. That a proposal passes is only tested.
 
 - A request, a drop or a lift whose plan would break a rule or a promise is refused whole.
-- Plaiting can't be refused. If the cords find no way past a strewn stone, it's taken away as the plan reaches it, 150 rows ahead. That happened in one of 3,000 hangings that were left alone (`/?seed=1597`), and is likelier just below a heap of dropped stones. If the planner's row broke another rule, the page would panic, which no test has seen.
+- Plaiting can't be refused. If the cords find no way past a strewn stone, it's taken away as the plan reaches it, 150 rows ahead. That happened in one of 3,000 hangings that were left alone (`/?seed=1597`), and in one of 460 where stones were dropped in heaps. If the planner's row broke another rule, the page would panic, which no test has seen.
 
 ### Only tested
 
 - **That a request or a stone is accepted when it could be.** A color is granted wherever the plan already has it, and before any cord ends, a first request is granted wherever the dots say so. A stone that's moved below every promise changes nothing on the way to them. The search for a route agrees with an exhaustive one for a single request in one band. It can miss a way that would need an earlier promise to take another route, or one that depends on where other cords end, so about one tap in a hundred on a lit dot is refused. The way past each stone is chosen once, as it comes into sight, so a stone may be refused that other choices would have left room for.
 - **Measuring the room, and overriding the shares.** Where they would crush cords against another stone's opening or the edge of the wall, or shove them aside too fast, the cords part at the nearest position that doesn't. In the hangings that are tested, that's at most two splits in each.
 - **That bands merge when they touch,** and that one cord of each crossing is on top.
-- **Turning a click into a spot on the wall,** and the other reasons that are given for a refusal.
+- **Turning a click or a key into a spot on the wall,** and the other reasons that are given for a refusal.
 - **All that's drawn or written.** The page's tests look in the picture for crossings, the bar, stones, shadows, loose ends, tips, chalk and its figures, rings and flowers. They use a software GPU, and it hasn't been run on a real one.
 
 ## The code
