@@ -1,8 +1,8 @@
 # Braids That Branch
 
-216 colored cords hang from a bar and plait themselves down a linen wall. Their bands divide around pebbles and beads, and interlace again where they meet. Chalk shows the plan ahead, and where a stone divides a band, the number of cords in the band that will pass on each side. After about two and a half minutes the cords have run out, the camera stands back, and another hanging begins in new colors.
+216 colored cords hang from a bar and plait themselves down a linen wall. Their bands divide around pebbles and beads, and interlace again where they meet. Chalk shows the plan ahead, and where a stone divides a band, the number of cords in the band that will pass on each side. Those figures fade before the loose ends reach them. After about two and a half minutes the cords have run out and the camera stands back. Unless you've worked on the hanging, another then begins in new colors.
 
-- **Call a color.** Choose one (keys 1 to 6), and tap below the loose ends. Dots of that color show roughly where it can come, and a band will bend to reach a spot nearby. One cord rises out of the braid and crosses toward the spot, and a flower opens when it arrives. If none can get there, the page says why.
+- **Call a color.** Choose one (keys 1 to 6), and tap below the loose ends. Dots of that color show roughly where it can come, and a band will bend to reach a spot nearby. One cord rises out of the braid and crosses toward the spot, and a flower opens when it arrives. If none can get there, the page says why beside your tap, for three seconds or until you tap again.
 - **Drop a pebble or a bead** (P, B), or tap one to pick it up, and watch the chalk change.
 - **Without a mouse,** aim the cross with W, A, S and D, and press Enter to tap.
 - **Look around** by dragging, scrolling or pinching, or with the arrows, + and -. K pauses, F hurries, and Shift+N starts a new hanging.
@@ -13,15 +13,19 @@ If you leave it alone, the maker calls colors herself. An address such as `/?see
     stet prove
     stet test
 
-## Questions for the owner
+## Keeping a hanging
 
-- **Should a hanging be kept?** Nothing is saved. A reload or "New hanging" discards it at once, and 16 seconds after it's finished the next takes its place, unless it's paused or the camera is moved.
-- **May a strewn stone be taken away** when there's no way past it? Planning the whole hanging at every request would prevent that, but costs about 130 ms more each time, the maker's included.
-- **Should crossing use up more cord?** Length is counted in rows, so a cord that's sent across the wall ends in the same row as if it had hung straight.
+A hanging is **worked on** once a request, a drop or a lift of yours has been accepted in it, even after it has finished. Refused taps and the maker's requests don't count, and each new hanging starts afresh.
+
+- One that's worked on stays, unfaded, when it's finished. Any other gives way to the next after 16 seconds, unless it's paused or the camera is moved.
+- On one that's worked on, "New hanging" and Shift+N first ask "Discard this hanging?". The plaiting, taps and the other keys wait for the answer, and Escape keeps it. "Hang another", under a finished hanging, doesn't ask.
+- Nothing is saved, so a reload discards any hanging.
 
 ## The rules
 
 Distances are in cord spacings, and are measured where a cord enters a row. The curve that's drawn between two rows isn't covered.
+
+Length is counted in rows, so crossing the wall uses no extra cord. A strewn stone may be taken away when there's no way past it, but one that you dropped never is.
 
 ### Proved
 
