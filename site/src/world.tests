@@ -86,3 +86,37 @@ test "a pebble that's dropped far ahead is still there after another is dropped 
   expect world.front() > 380.0
   expect world.hanging.draft.stones.any(stone => stone.x == 120.0 and stone.y == 355.0)
 }
+
+// A number that changes if any cord of any row has another place or crossing, or a stone has moved.
+fn fingerprint(hanging: Hanging) -> Int {
+  var numbers = hanging.draft.stones.flat_map(stone => [stone.x, stone.y, stone.radius].list())
+  for row in hanging.cloth.rows[..hanging.cloth.plaited] {
+    for k, cord in row.cords {
+      numbers.extend([F64(cord.id), row.places[k].x, F64(row.exit(k))])
+    }
+  }
+
+  var sum = 0
+  for number in numbers {
+    sum = (sum * 31 + (number * 100.0).round().to_int_clamped(-999_999, 999_999)) % 1_000_000_007
+  }
+
+  sum
+}
+
+// The figures were recorded from the program, and should only change if the plaiting is meant to.
+test "a seed and the same taps at the same rows plait the hanging that they always have" {
+  set_time_limit(120s)
+  (seed, accepted, recorded) = each((1, 25, 173_550_279), (70, 29, 853_696_503))
+  var world = World(u16(seed)), rng = random.new(seed), count = 0
+  while world.phase == :plaiting {
+    world.hand.tool = if rng.chance(0.7) { :color(rng.below(6)) } else { :stone(:bead) }
+    count += 1
+    world.tap(rng.float() * 380.0, world.front() + rng.float() * 140.0) catch _ { count -= 1 }
+
+    // The long waits give the maker her turns.
+    world.run(if rng.chance(0.1) { 20 } else { 2 })
+  }
+
+  expect (count, fingerprint(world.hanging)) == (accepted, recorded)
+}
