@@ -8,13 +8,13 @@ import ./palette { Palette }
 pub fn on_screen(x: F64, y: F64) -> (F64, F64) { ((x - 90.0) * 2.4, (y + 26.0) * 2.4) }
 
 // Drawing in software is slow, so nothing is drawn until `draw` asks for it.
-pub fn open() -> BrowserTab {
+pub fn open(seed: Int = 1, width: Int = 480, height: Int = 800) -> BrowserTab {
   tab = open_blank_tab()
   tab.add_gpu()
-  tab.resize(480, 800)
+  tab.resize(width, height)
   tab.set_frame_rate(5)
   tab.set_gpu_drawing(false)
-  tab.visit("/?seed=1")
+  tab.visit("/?seed={seed}")
   wait(200ms)
   tab
 }
@@ -28,6 +28,10 @@ pub fn draw(tab: BrowserTab) {
 // Taps a spot on the wall, while the camera hasn't moved.
 pub fn tap(tab: BrowserTab, x: F64, y: F64) {
   (across, down) = on_screen(x, y)
+  tap_pixel(tab, across, down)
+}
+
+pub fn tap_pixel(tab: BrowserTab, across: F64, down: F64) {
   tab.point_at(css("canvas"), across, down)
   tab.pointer_down()
   tab.pointer_up()

@@ -1,0 +1,56 @@
+import test_tabs { wait }
+import ../cloth
+import ../looking { draw }
+import ../wide
+
+// The hanging that the page opens on.
+fn begun() -> Hanging {
+  var hanging = Hanging(70)
+  for _ in 0..70 { hanging.plait() }
+  hanging
+}
+
+fn dots_in(hanging: Hanging, number: Int) -> List<F64> {
+  hanging.cloth.rows[number].places.filter(place => place.heads_right).map(place => place.x)
+}
+
+fn redness(tab: test_tabs.BrowserTab, x: F64, y: F64) -> F64 {
+  seen = wide.look(tab, x, y + 0.15)
+  seen.r - seen.g
+}
+
+test "a dot that's too near a pebble isn't lit, and the next one out is" with test_tabs {
+  set_time_limit(4m)
+  tab = wide.open()
+  tab.click("red")
+  draw(tab)
+  xs = dots_in(begun(), 153)
+  k = xs.find_where(x => (x - 214.85).abs() < 0.01) else panic("there's no dot there")
+  expect redness(tab, xs[k - 1], 191.25) > 30.0
+  expect redness(tab, xs[k], 191.25) < 10.0
+  wide.tap(tab, 214.85, 191.25)
+  expect tab.is_visible("Something is in the way there.")
+}
+
+test "the dots around a promised spot go out, whichever color is chosen" with test_tabs {
+  set_time_limit(4m)
+  tab = wide.open()
+  tab.click("Pause")
+  wide.tap(tab, 20.0, 175.0)
+  tab.hover("Pause")
+  wait(1s)
+  var hanging = begun()
+  hanging.ask(cloth.Request { dye: 2, row: 140, x: 20.0 })
+
+  // This row is just below the ring and its glow.
+  xs = dots_in(hanging, 144)
+  (near, far) =
+    (xs.filter(x => 3.5 < (x - 20.0).abs() < 6.2), xs.filter(x => 6.3 < (x - 20.0).abs() < 10.0))
+  expect near.size >= 2 and far.size >= 2
+  for color in ["gold", "cream", "blue"] {
+    tab.click(color)
+    draw(tab)
+    expect far.all(x => wide.look(tab, x, 180.15).brightness() > 120.0)
+    expect near.all(x => wide.look(tab, x, 180.15).brightness() < 110.0)
+  }
+}
