@@ -3,10 +3,10 @@
 import gpu
 import graphics as g
 import shading { Quad, Rgb, Vec2, clamp, fract, gray, mix, saturate, smoothstep, vec2 }
+import ../dots
 import ../figures { Figure }
 import ../hand { Tool }
 import ../hanging { Hanging }
-import ../reach
 import ../route { Route }
 import ../row { Place }
 import ../wall
@@ -15,7 +15,7 @@ import ./light { Scene }
 import ./numerals
 
 // The chalk fades out over the last of this many rows.
-const rows_shown = 120
+const rows_shown = dots.rows_shown
 
 // A route doesn't fade with distance, and has pulses that run along it.
 data Stroke { from: Vec2, to: Vec2, radius: F32, color: Rgb, opacity: F32, is_route: Bool = false }
@@ -25,7 +25,7 @@ pub type Chalk { strokes: gpu.Buffer<Stroke>, drawn_for: (Size, Int, Tool) }
 
 pub fn Chalk.new(world: World) -> Chalk {
   var strokes = edges(world.hanging)
-  strokes.append(dots(world))
+  strokes.append(dotted(world))
   for figure in figures.of(world.hanging, rows_shown) {
     strokes.append(written(figure, world.hanging))
   }
@@ -69,29 +69,20 @@ fn edges(hanging: Hanging) -> List<Stroke> {
   strokes
 }
 
-// Each band is filled with dots, which are gray where the chosen color can't come.
-fn dots(world: World) -> List<Stroke> {
+// Each band is filled with dots, which are gray unless they're lit.
+fn dotted(world: World) -> List<Stroke> {
   dye = if world.hand.tool is :color(chosen) { some(chosen) } else { none }
-  can_come = dye.map(chosen => reach.of(world.hanging, chosen, rows_shown))
   lit = dye.map(chosen => world.palette().rgb(chosen)) else gray(0.8)
-  first = world.hanging.front_row() + 1
-  var strokes = List<Stroke>()
-  for number in first.ceil_div(3) * 3..first + rows_shown by 3 {
-    for k, place in world.hanging.cloth.rows[number].places {
-      if not place.heads_right { continue }
-      is_lit = can_come is some(rows) and rows[number - first][k]
-      at = spot(place, number)
-      strokes.push(Stroke {
-        from: at,
-        to: at + vec2(0.0, 0.3),
-        radius: if is_lit { 0.34 } else { 0.24 },
-        color: if is_lit { lit } else { gray(0.8) },
-        opacity: if is_lit { 0.42 } else { 0.07 },
-      })
+  dots.of(world.hanging, dye).map(dot => {
+    at = vec2(F32(dot.x), F32(wall.y_of(dot.row)))
+    Stroke {
+      from: at,
+      to: at + vec2(0.0, 0.3),
+      radius: if dot.is_lit { 0.34 } else { 0.24 },
+      color: if dot.is_lit { lit } else { gray(0.8) },
+      opacity: if dot.is_lit { 0.42 } else { 0.07 },
     }
-  }
-
-  strokes
+  })
 }
 
 // A figure is set in from its band's edge, on a dark smudge that hides the dots behind it.
