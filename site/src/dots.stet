@@ -10,6 +10,10 @@ pub data Dot { row: Size, x: F64, is_lit: Bool }
 
 // None is lit unless a dye is chosen.
 pub fn of(hanging: Hanging, dye: Dye?) -> List<Dot> {
+  claim every dot in result {
+    if dot.is_lit { not hanging.is_occupied(dot.x, dot.row) }
+  }
+
   can_come = dye.map(chosen => reach.of(hanging, chosen, rows_shown))
   first = hanging.front_row() + 1
   var dots = List<Dot>()

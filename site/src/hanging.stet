@@ -140,6 +140,13 @@ fn Hanging.step(self, ahead: Int) -> Step {
   Step(@courses[ahead], @cloth.rows[@front_row() + ahead])
 }
 
+// Whether a stone or a promise leaves no room for a flower at this spot.
+pub fn Hanging.is_occupied(self, x: F64, row: Int) -> Bool {
+  y = wall.y_of(row)
+  @draft.stones.any(stone => stone.distance_to(x, y) < flower_room / 2.0)
+    or @cloth.promises.any(other => other.distance_to(x, y) < flower_room * 2.0)
+}
+
 // Plans to bring a cord to the request, or fails with a Refusal and changes nothing.
 pub fn Hanging.ask(edit self, request: Request) {
   claim if fails { identical(self, old self) }
@@ -151,6 +158,9 @@ pub fn Hanging.ask(edit self, request: Request) {
       and request.met_at(@cloth.rows[request.row]) is not none
   }
 
+  claim fails Refusal.occupied
+    == (request.row >= old @cloth.plaited and old @is_occupied(request.x, request.row))
+
   // Two of the reasons that a person is given say what can never be, and they're true.
   claim if fails Refusal.plaited { request.row < @cloth.plaited }
   claim if fails Refusal.used_up {
@@ -158,13 +168,8 @@ pub fn Hanging.ask(edit self, request: Request) {
   }
 
   proof cloth.every_cord_is_accounted_for(@cloth, @front_row())
-  (x, y) = (request.x, wall.y_of(request.row))
   if request.row <= @front_row() { fail Refusal.plaited }
-  if @draft.stones.any(stone => stone.distance_to(x, y) < flower_room / 2.0)
-      or @cloth.promises.any(other => other.distance_to(x, y) < flower_room * 2.0) {
-    fail Refusal.occupied
-  }
-
+  if @is_occupied(request.x, request.row) { fail Refusal.occupied }
   if not @front().cords.any(cord => cord.dye == request.dye and cord.reaches(request.row)) {
     fail Refusal.used_up
   }

@@ -2,8 +2,9 @@
 import extra/gestures { Motion }
 import ./camera { Camera }
 import ./cloth { Request }
+import ./dots
 import ./hand { Deed, Hand }
-import ./hanging { Hanging }
+import ./hanging { Hanging, Refusal }
 import ./maker { Maker }
 import ./palette { Palette }
 import ./wall
@@ -150,6 +151,13 @@ pub fn World.tap(edit self, x: F64, y: F64) {
       @hanging.cloth.promises,
       old @hanging.cloth.promises + [Request { dye, row: max(wall.row_at(y), 0), x }],
     )
+  }
+
+  // A tap on a lit dot is never told that something is in the way.
+  claim if fails Refusal.occupied and old @hand.tool is :color(dye) {
+    every dot in dots.of(old @hanging, dye) {
+      if identical(dot.x, x) and dot.row == wall.row_at(y) { not dot.is_lit }
+    }
   }
 
   // A color moves no stone. A stone's tool adds one at the spot, or picks up one that's there.
