@@ -20,7 +20,9 @@ pub fn of(hanging: Hanging, dye: Dye?) -> List<Dot> {
   for number in first.ceil_div(3) * 3..first + rows_shown by 3 {
     for k, place in hanging.cloth.rows[number].places {
       if not place.heads_right { continue }
-      is_lit = can_come is some(rows) and rows[number - first][k]
+      is_lit = can_come is some(rows)
+        and rows[number - first][k]
+        and not hanging.is_occupied(place.x, number)
       dots.push(Dot { row: number, x: place.x, is_lit })
     }
   }

@@ -142,9 +142,12 @@ fn Hanging.step(self, ahead: Int) -> Step {
 
 // Whether a stone or a promise leaves no room for a flower at this spot.
 pub fn Hanging.is_occupied(self, x: F64, row: Int) -> Bool {
-  y = wall.y_of(row)
-  @draft.stones.any(stone => stone.distance_to(x, y) < flower_room / 2.0)
-    or @cloth.promises.any(other => other.distance_to(x, y) < flower_room * 2.0)
+  (y, gap) = (wall.y_of(row), flower_room / 2.0)
+
+  // It's asked of thousands of dots, so most stones are ruled out by their height alone.
+  @draft.stones.any(
+    stone => (y - stone.y).abs() - stone.radius < gap and stone.distance_to(x, y) < gap
+  ) or @cloth.promises.any(other => other.distance_to(x, y) < flower_room * 2.0)
 }
 
 // Plans to bring a cord to the request, or fails with a Refusal and changes nothing.
