@@ -2,12 +2,10 @@
 import icons { Icon }
 import ./hand { Tool }
 import ./stage
+import ./wording
 import ./world { Pace }
 
-live hint = match stage.world.hand.tool {
-  :color(_) => "Tap the {stage.color_name} dots to call that color there."
-  :stone(kind) => "Tap ahead to drop a {kind.name}, or tap one to pick it up."
-}
+live hint = wording.hint(stage.world.hand.tool, stage.color_name, stage.world.hanging)
 
 pub view Toolbar() {
   <div class="toolbar">

@@ -1,5 +1,21 @@
-// What the page says when something can't be done.
-import ./hanging { Refusal }
+// What the page says can be done, and why something can't.
+import ./dots
+import ./hand { Tool }
+import ./hanging { Hanging, Refusal }
+
+// `color` is the name of the tool's color, if it has one.
+pub fn hint(tool: Tool, color: Str, hanging: Hanging) -> Text {
+  // It invites a tap on the dots just when one is lit.
+  claim if tool is :color(dye) {
+    (result == "Tap the {color} dots to call that color there.")
+      == dots.of(hanging, dye).any(dot => dot.is_lit)
+  }
+
+  match tool {
+    :color(_) => "Tap the {color} dots to call that color there."
+    :stone(kind) => "Tap ahead to drop a {kind.name}, or tap one to pick it up."
+  }
+}
 
 // `color` is the name of the color that was asked for, if any was.
 pub fn explain(refusal: Refusal, color: Str) -> Text {
