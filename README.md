@@ -2,7 +2,7 @@
 
 216 colored cords hang from a bar and plait themselves down a linen wall. Their bands divide around pebbles and beads, and interlace again where they meet. Chalk shows the plan ahead, and where a stone divides a band, the number of cords in the band that will pass on each side. Those figures fade before the loose ends reach them. After about two and a half minutes the cords have run out and the camera stands back. Unless you've worked on the hanging, another then begins in new colors.
 
-- **Call a color.** Choose one (keys 1 to 6), and tap below the loose ends. Dots of that color show roughly where it can come, except beside a stone or a promised spot, and a band will bend to reach a spot nearby. One cord rises out of the braid and crosses toward the spot, and a flower opens when it arrives. If none can get there, the page says why beside your tap, for three seconds or until you tap again.
+- **Call a color.** Choose one (keys 1 to 6), and tap below the loose ends. Dots of that color show roughly where it can come, except beside a stone or a promised spot, and a band will bend to reach a spot nearby. If no dot is lit anywhere on the wall, the hint says whether that color is used up or just has none for now. One cord rises out of the braid and crosses toward the spot, and a flower opens when it arrives. If none can get there, the page says why beside your tap, for three seconds or until you tap again.
 - **Drop a pebble or a bead** (P, B), or tap one to pick it up, and watch the chalk change.
 - **Without a mouse,** aim the cross with W, A, S and D, and press Enter to tap.
 - **Look around** by dragging, scrolling or pinching, or with the arrows, + and -. K pauses, F hurries, and Shift+N starts a new hanging.
@@ -44,6 +44,7 @@ These hold of what a person or the maker does:
 - **Nothing is undone.** Until another hanging begins, no tap, frame or turn of the maker's withdraws a promise or changes a plaited row. Plaiting takes the next row just as it was planned.
 - **A refusal leaves the hanging as it was.** If a request is refused because its row is plaited, or because no cord is long enough, that's so.
 - **A tap on a lit dot is never told that something is in the way.** That's for the dot's own x and row. That the other dots that a color can reach are lit is only tested.
+- **The hint says to tap a color's dots just when one is lit.** What it says otherwise is only tested.
 - **Stones stay put.** A drop or a lift adds or removes just that stone, and a request moves none. Once the plan runs past a stone, as it does for any that's dropped, only a tap that picks it up takes it away. Plaiting takes away a strewn stone that the plan hasn't passed only if the plan's last row would run through it.
 
 And these are proved as far as they say:

@@ -1,6 +1,7 @@
 // One hanging, from its bar to the end of its last cord: the stones, the cloth and the plan.
 import random
 import ./cloth { Cloth, Request }
+import ./cord { Dye }
 import ./course { Course }
 import ./draft { Draft, Unmet }
 import ./parting
@@ -90,6 +91,11 @@ pub fn Hanging.front(self) -> read Row { @cloth.rows[@front_row()] }
 pub fn Hanging.front_row(self) -> Size { @cloth.plaited - 1 }
 
 pub fn Hanging.is_finished(self) -> Bool { @front().cords.is_empty() }
+
+// Whether no cord of this dye reaches past the plaited rows.
+pub fn Hanging.has_used_up(self, dye: Dye) -> Bool {
+  @cloth.hung.all(cord => cord.dye != dye or not cord.reaches(@cloth.plaited))
+}
 
 // Plaits one more row, just as it was planned.
 pub fn Hanging.plait(edit self) {

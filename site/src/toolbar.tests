@@ -9,7 +9,18 @@ test "the hint says when the chosen color is used up, and invites a tap for one 
   set_time_limit(4m)
   tab = wide.open()
   expect hint_in(tab) == "Tap the gold dots to call that color there."
-  wait(148_800ms)
+
+  // The last gold cord ends in row 812, which has no dots.
+  wait(148s)
+  expect hint_in(tab) == "No gold dots just now. Choose another color."
+  wait(800ms)
   expect tab.has_text(css(".tally"), "4 cords in") and tab.is_visible("212 used up")
   expect hint_in(tab) == "Gold is used up. Choose another color."
+  tab.click("cream")
+  expect hint_in(tab) == "Tap the cream dots to call that color there."
+
+  // The same dye has dots again in the next hanging.
+  tab.click("gold")
+  tab.click("New hanging")
+  expect hint_in(tab) == "Tap the apricot dots to call that color there."
 }

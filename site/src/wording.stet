@@ -12,7 +12,11 @@ pub fn hint(tool: Tool, color: Str, hanging: Hanging) -> Text {
   }
 
   match tool {
-    :color(_) => "Tap the {color} dots to call that color there."
+    :color(dye) if dots.of(hanging, dye).any(dot => dot.is_lit) =>
+      "Tap the {color} dots to call that color there."
+    :color(dye) if hanging.has_used_up(dye) =>
+      "{color[..1].upper_ascii()}{color[1..]} is used up. Choose another color."
+    :color(_) => "No {color} dots just now. Choose another color."
     :stone(kind) => "Tap ahead to drop a {kind.name}, or tap one to pick it up."
   }
 }
