@@ -22,7 +22,8 @@ const later_head_start = 10
 // The plaiting runs on for this many empty rows, so that the last flowers have time to open.
 const run_out = 10
 
-// A finished hanging is shown whole for this long, and then fades into the next.
+// A finished hanging is shown whole for this long, and then fades into the next, unless it's been
+// worked on.
 const admiring_seconds = 16.0
 const fade_seconds = 1.0
 
@@ -43,6 +44,9 @@ pub type World {
   // How many hangings came before this one.
   pub readonly number: Size = 0,
   pub readonly phase: Phase = :plaiting,
+
+  // Whether a person's request, drop or lift has been accepted in this hanging.
+  pub readonly is_worked_on: Bool = false,
 
   // The part of the next row that has been plaited, from 0.0 to 1.0.
   pub readonly progress: F64 = 0.0,
@@ -67,6 +71,8 @@ fn begun(seed: u16, rows: Int) -> Hanging {
 }
 
 pub fn World.hang_another(edit self) {
+  claim not @is_worked_on
+
   seed = @seed +% 1
   self = World {
     hanging: begun(seed, later_head_start),
@@ -87,7 +93,10 @@ pub fn World.front(self) -> F64 {
 
 // How far the picture has faded, from 0.0 to 1.0, between one hanging and the next.
 pub fn World.fade(self) -> F64 {
-  out = if @phase is :admiring(seconds) {
+  // A hanging that's been worked on never fades out.
+  claim if @is_worked_on and @time >= 1.0 { result == 0.0 }
+
+  out = if @phase is :admiring(seconds) and not @is_worked_on {
     1.0 - (admiring_seconds - seconds) / fade_seconds
   } else {
     0.0
@@ -101,6 +110,10 @@ pub fn World.step(edit self, seconds: F64) {
   claim @number != old @number or @hanging.keeps_stones_of(old @hanging)
   claim @number == old @number or old @phase is :admiring(_)
 
+  // Neither time nor the maker replaces a hanging that's been worked on, or makes it so.
+  claim @is_worked_on == old @is_worked_on
+  claim if @is_worked_on { @number == old @number }
+
   @time += seconds
   for edit ripple in @ripples { ripple.age += seconds }
   @ripples.retain(ripple => ripple.age < ripple_seconds)
@@ -109,6 +122,7 @@ pub fn World.step(edit self, seconds: F64) {
       @plait(seconds * @pace.rows_a_second)
       @camera.follow(@front(), seconds)
     }
+    :admiring(_) if @is_worked_on => @camera.stand_back(seconds)
     :admiring(so_far) if so_far >= admiring_seconds => @hang_another()
     :admiring(so_far) => {
       is_held = @pace == :paused and @fade() == 0.0
@@ -136,7 +150,7 @@ fn World.plait(edit self, rows: F64) {
 }
 
 pub fn World.pan(edit self, motion: Motion) {
-  claim identical(@hanging, old @hanging)
+  claim identical(@hanging, old @hanging) and @is_worked_on == old @is_worked_on
 
   @camera.move(motion, @front())
   if @phase != :plaiting { @phase = :kept }
@@ -145,6 +159,7 @@ pub fn World.pan(edit self, motion: Motion) {
 // Uses what's in the hand at a spot on the wall, or fails with a Refusal.
 pub fn World.tap(edit self, x: F64, y: F64) {
   claim if fails { identical(@hanging, old @hanging) }
+  claim @number == old @number and @is_worked_on == (succeeds or old @is_worked_on)
   claim @hanging.carries_on_from(old @hanging)
   claim if succeeds and old @hand.tool is :color(dye) {
     identical(
@@ -187,6 +202,7 @@ pub fn World.tap(edit self, x: F64, y: F64) {
     fail refusal
   }
 
+  @is_worked_on = true
   @show(deed)
 }
 

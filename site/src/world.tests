@@ -38,6 +38,49 @@ test "a finished hanging stays while someone is looking it over" {
   expect world.number == 0 and world.fade() == 0.0
 }
 
+fn World.shows_it_all(self) -> Bool {
+  @camera.spot_under(0.0, 0.0).1 < -8.0 and @camera.spot_under(0.0, 600.0).1 > 1075.0
+}
+
+test "after a request, a drop or a lift, the camera stands back and the hanging stays" {
+  set_time_limit(120s)
+  var world = World(1)
+  (tool, x, y) = each(
+    (hand.Tool.color(4), 252.0, 107.5),
+    (hand.Tool.stone(:pebble), 125.0, 215.0),
+    (hand.Tool.stone(:bead), 113.0, 185.0),
+  )
+  world.hand.tool = tool
+  world.tap(x, y)
+  world.run_to_end()
+  for _ in 0..60 {
+    world.run(1)
+    expect world.number == 0 and world.fade() == 0.0
+  }
+
+  expect world.shows_it_all()
+}
+
+test "a stone that's dropped while a finished hanging is fading brings it back for good" {
+  var world = World(1)
+  world.run_to_end()
+  while world.fade() < 0.5 { world.step(0.2) }
+  world.hand.tool = :stone(:bead)
+  world.tap(190.0, 1150.0)
+  expect world.fade() == 0.0
+  world.run(60)
+  expect world.number == 0 and world.fade() == 0.0 and world.shows_it_all()
+}
+
+test "a refused tap and the maker's flowers don't keep a hanging" {
+  var world = World(70)
+  expect world.tap(100.0, 20.0) fails Refusal.plaited
+  world.run(160)
+  expect world.number == 0 and not world.hanging.cloth.promises.is_empty()
+  world.run(15)
+  expect world.number == 1
+}
+
 test "left alone, the maker fills a hanging with flowers of several colors" {
   var world = World(each(1, 2))
   world.run_to_end()
