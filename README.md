@@ -42,7 +42,7 @@ These hold of what a person or the maker does:
 
 - **A request is accepted only if a matching cord arrives in time.** It has to be for a row that isn't plaited yet, and the plan has to put a cord of that color within 1 of the spot. That cord comes down from the rows above, within the limits on any other. If a tap with a color is accepted, that color, x and row are added to the promises.
 - **Nothing is undone.** Until another hanging begins, no tap, frame or turn of the maker's withdraws a promise or changes a plaited row. Plaiting takes the next row just as it was planned.
-- **A hanging that you've worked on stays.** It's worked on from the first tap that's accepted in it, and by nothing else. No frame, tap or move of the camera then replaces it, or fades it out.
+- **A hanging that you've worked on stays.** It's worked on from the first tap that's accepted in it, and by nothing else. No frame, tap or move of the camera then replaces it, or fades it out. The page replaces it only after a yes to its question, or by the function that "Hang another" calls. That nothing else calls that one, that its button shows only under a finished hanging, and that everything waits for the answer, are only tested.
 - **A refusal leaves the hanging as it was.** If a request is refused because its row is plaited, or because no cord is long enough, that's so.
 - **A tap on a lit dot is never told that something is in the way.** That's for the dot's own x and row. That the other dots that a color can reach are lit is only tested.
 - **The hint says to tap a color's dots just when one is lit.** What it says otherwise is only tested.
@@ -82,4 +82,4 @@ It's in site/src. A planner proposes rows, and a small proved core decides. The 
 | The page | `app`, `stage`, `toolbar`, `tally` and `keys` |
 | Drawing | art/, starting from `painter` |
 
-The page uses Stet's look, icons, toasts, tooltips, shortcuts and extra/gestures. It leaves extra/zoomable, which scales a finished picture, since here the camera follows the plaiting and the cords are redrawn at each zoom.
+The page uses Stet's look, icons, dialog, toasts, tooltips, shortcuts and extra/gestures. It leaves extra/zoomable, which scales a finished picture, since here the camera follows the plaiting and the cords are redrawn at each zoom.

@@ -3,6 +3,7 @@ import browser
 import gpu
 import graphics
 import extra/gestures
+import widgets/dialog
 import widgets/toasts
 import widgets/tooltips
 import ./art/painter { Painter }
@@ -10,6 +11,18 @@ import ./keys
 import ./stage
 import ./tally { Tally }
 import ./toolbar { Toolbar }
+import ./world { World }
+
+// A hanging that's been worked on is only replaced by "Discard" or "Hang another". `step` and
+// `give_way` claim that they leave such a hanging alone.
+claim before stage.discard() { dialog.confirm returned true }
+
+claim never uses World.hang_another except [
+  World.step,
+  World.give_way,
+  stage.discard,
+  stage.hang_another,
+]
 
 // A hidden tab gets no frames, so the time between two of them is limited to this many seconds.
 const longest_step = 0.25
@@ -57,6 +70,7 @@ view Page() {
   <main
     class="dark"
     on.keydown={
+      if stage.is_asking { return }
       keys.press(event)
       pan_by_key(event)
     }
@@ -81,6 +95,7 @@ view Page() {
     if @has_gpu == false { <p class="notice">"This page needs WebGPU."</p> }
     <Tally/>
     <Toolbar/>
+    <dialog.ConfirmDialog/>
     <tooltips.Tooltips/>
     <toasts.ToastList/>
   </main>

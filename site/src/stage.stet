@@ -1,6 +1,7 @@
 // The world that the page shows, and the pointer's hold on it.
 import router
 import extra/gestures
+import widgets/dialog
 import widgets/toasts
 import ./hand { Tool }
 import ./wording
@@ -13,6 +14,9 @@ pub live color_name = if @world.hand.tool is :color(dye) {
 } else {
   ""
 }
+
+// Everything waits while the page asks whether to discard the hanging.
+pub live is_asking = start_over.running
 
 var pointers = gestures.Pointers.new()
 
@@ -32,7 +36,7 @@ fn first_seed() -> u16 {
 // Moves the world on, for a window of this size.
 pub fn step(seconds: F64, width: F64, height: F64) {
   @world.camera.resize(width, height)
-  @world.step(seconds)
+  @world.step(if @is_asking { 0.0 } else { seconds })
   pointer = if @is_aiming { some((@aim.0 * width, @aim.1 * height)) } else { @mouse }
   @world.hand.hover = pointer.map(((x, y)) => @world.camera.spot_under(x, y))
 }
@@ -79,6 +83,27 @@ pub fn cancel(event: PointerEvent) { @pointers.cancel(event) }
 
 pub fn pan(motion: gestures.Motion) { @world.pan(motion) }
 
+// Begins another hanging, but asks first if this one has been worked on.
+pub action start_over() {
+  skip if running
+
+  if @world.give_way() { return }
+
+  // A finger that's on the wall mustn't tap or drag while the question shows.
+  @pointers = gestures.Pointers.new()
+  if await dialog.confirm(
+    "Discard this hanging?",
+    accept: "Discard",
+    decline: "Keep it",
+    is_destructive: true,
+  ) {
+    discard()
+  }
+}
+
+fn discard() { @world.hang_another() }
+
+// Follows a finished hanging with another, which needs no question.
 pub fn hang_another() { @world.hang_another() }
 
 pub fn go_back() { @world.camera.go_back() }

@@ -58,7 +58,7 @@ pub view Toolbar() {
           aria-label="New hanging"
           data-tip="New hanging"
           data-tip-keys="Shift+N"
-          on.click={stage.hang_another()}
+          on.click={stage.start_over()}
         >
           <Icon name={icons.rotate_ccw}/>
         </button>

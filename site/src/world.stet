@@ -71,7 +71,7 @@ fn begun(seed: u16, rows: Int) -> Hanging {
 }
 
 pub fn World.hang_another(edit self) {
-  claim not @is_worked_on
+  claim @number == old @number + 1 and not @is_worked_on
 
   seed = @seed +% 1
   self = World {
@@ -82,6 +82,16 @@ pub fn World.hang_another(edit self) {
     hand: @hand,
     pace: if @pace == :paused { :steady } else { @pace },
   }
+}
+
+// Hangs another if that would lose no work, and returns whether it did.
+pub fn World.give_way(edit self) -> Bool {
+  claim result == not old @is_worked_on
+  claim if result { @number == old @number + 1 } else { identical(self, old self) }
+
+  if @is_worked_on { return false }
+  @hang_another()
+  true
 }
 
 pub fn World.palette(self) -> read Palette { palette.all[@number % palette.all.size] }
