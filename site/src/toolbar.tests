@@ -24,3 +24,16 @@ test "the hint says when the chosen color is used up, and invites a tap for one 
   tab.click("New hanging")
   expect hint_in(tab) == "Tap the apricot dots to call that color there."
 }
+
+fn look_ahead(tab: test_tabs.BrowserTab) {
+  for _ in 0..6 { tab.press("down") }
+}
+
+test "the button above the tray takes a click after the keys have been used" {
+  set_time_limit(4m)
+  tab = wide.open()
+  tab.press("tab")
+  look_ahead(tab)
+  tab.click("Back to the plaiting")
+  expect not tab.is_visible("Back to the plaiting")
+}
