@@ -1,4 +1,5 @@
 import test_tabs { css, wait }
+import ./looking
 import ./wide
 
 with test_tabs
@@ -36,4 +37,16 @@ test "the button above the tray takes a click after the keys have been used" {
   look_ahead(tab)
   tab.click("Back to the plaiting")
   expect not tab.is_visible("Back to the plaiting")
+}
+
+test "no button moves when the hint about the keys comes or goes" {
+  set_time_limit(4m)
+  tab = looking.open(width: each(390, 1200))
+  look_ahead(tab)
+  tab.click("Pause")
+  expect tab.texts(css(".hint")).is_empty()
+  before = tab.bounding_boxes(css(".toolbar button"))
+  tab.press("tab")
+  expect tab.texts(css(".hint")) == ["Aim with W, A, S and D, and press Enter to tap."]
+  expect tab.bounding_boxes(css(".toolbar button")) == before
 }
