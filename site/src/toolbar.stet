@@ -9,6 +9,8 @@ live hint = wording.hint(stage.world.hand.tool, stage.color_name, stage.world.ha
 
 pub view Toolbar() {
   <div class="toolbar">
+    // This comes and goes with the focus, so it's on top, where it moves nothing else.
+    <p class="hint keys">"Aim with W, A, S and D, and press Enter to tap."</p>
     if stage.world.phase != :plaiting {
       <button class="primary" on.click={stage.hang_another()}>"Hang another"</button>
     } else if not stage.world.camera.is_following() {
@@ -16,7 +18,6 @@ pub view Toolbar() {
     } else {
       <p class="hint">{@hint}</p>
     }
-    <p class="hint keys">"Aim with W, A, S and D, and press Enter to tap."</p>
     <div class="tray">
       <div role="group" aria-label="Ask for a color">
         for dye, color in stage.world.palette().colors key dye {

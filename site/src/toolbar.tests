@@ -4,7 +4,7 @@ import ./wide
 
 with test_tabs
 
-fn hint_in(tab: test_tabs.BrowserTab) -> Text { tab.texts(css(".hint"))[0] }
+fn hint_in(tab: test_tabs.BrowserTab) -> Text { tab.texts(css(".hint:not(.keys)"))[0] }
 
 test "the hint says when the chosen color is used up, and invites a tap for one that isn't" {
   set_time_limit(4m)
