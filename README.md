@@ -79,7 +79,7 @@ It's in site/src. A planner proposes rows, and a small proved core decides. The 
 | Where bands run | `course`, `steering` and `parting`, among the `stones` |
 | Which cords cross | `pattern`, `route` and `draft`, which `hanging` puts together |
 | Play | `world`, `hand`, `dots`, `maker` and `camera` |
-| The page | `app`, `stage`, `toolbar`, `tally` and `keys` |
+| The page | `app`, `stage`, `toolbar`, `callout`, `tally` and `keys` |
 | Drawing | art/, starting from `painter` |
 
-The page uses Stet's look, icons, dialog, toasts, tooltips, shortcuts and extra/gestures. It leaves extra/zoomable, which scales a finished picture, since here the camera follows the plaiting and the cords are redrawn at each zoom.
+The page uses Stet's look, icons, dialog, floating, tooltips, shortcuts and extra/gestures. It leaves extra/zoomable, which scales a finished picture, since here the camera follows the plaiting and the cords are redrawn at each zoom. It leaves toasts, which pile up in a corner and take the pointer, since a refusal belongs beside its tap.

@@ -29,7 +29,9 @@ main:has(:focus-visible) .hint.keys { display: block; }
 .pebble { width: 2.3rem; border-radius: 58% 42% 52% 48% / 54% 50% 50% 46%; background: linear-gradient(115deg, #a9adb1 52%, #eee 54% 58%, #8d9297 60%); }
 .bead { width: 1.4rem; height: 1.4rem; margin: 0.45rem; background: radial-gradient(circle at 32% 28%, white 8%, transparent 20%), radial-gradient(circle at 62% 62%, #111 15%, #6fd0e0 20%); }
 
-.toasts { --toasts-inset: 1rem 1rem auto auto; }
+/* Why a tap was refused. The next tap goes through it. */
+.callout { min-width: 0; padding: 0; border: 0; border-radius: var(--radius); background: none; pointer-events: none; }
+.callout p { box-sizing: border-box; margin: 0; padding: 0.4rem 0.8rem; border: 1px solid rgb(255 255 255 / 0.25); border-radius: var(--radius); background: rgb(14 16 26); font-size: 0.875rem; text-align: center; text-wrap: balance; }
 
 .tally { position: fixed; top: 0.55rem; left: 0.75rem; max-width: calc(100% - 1.5rem); display: flex; flex-wrap: wrap; align-items: baseline; gap: 0 0.9rem; padding: 0.2rem 0.9rem; border-radius: 1.1rem; background: var(--glass); pointer-events: none; }
 .tally h1 { margin: 0; font: italic 600 1.05rem/1.6 Georgia, serif; letter-spacing: 0; color: #f6e3b8; }

@@ -4,9 +4,9 @@ import gpu
 import graphics
 import extra/gestures
 import widgets/dialog
-import widgets/toasts
 import widgets/tooltips
 import ./art/painter { Painter }
+import ./callout { Callout }
 import ./keys
 import ./stage
 import ./tally { Tally }
@@ -95,8 +95,8 @@ view Page() {
     if @has_gpu == false { <p class="notice">"This page needs WebGPU."</p> }
     <Tally/>
     <Toolbar/>
+    <Callout/>
     <dialog.ConfirmDialog/>
     <tooltips.Tooltips/>
-    <toasts.ToastList/>
   </main>
 }

@@ -2,7 +2,7 @@
 import router
 import extra/gestures
 import widgets/dialog
-import widgets/toasts
+import ./callout
 import ./hand { Tool }
 import ./wording
 import ./world { Pace, World }
@@ -71,9 +71,10 @@ pub fn tap_at_aim() {
 
 // Uses what's in the hand at a pixel of the window.
 fn tap(across: F64, down: F64) {
+  callout.hide()
   (x, y) = @world.camera.spot_under(across, down)
   @world.tap(x, y) catch refusal {
-    toasts.show(wording.explain(refusal, @color_name), duration: 3s)
+    callout.show(wording.explain(refusal, @color_name), across, down)
   }
 }
 
