@@ -11,14 +11,31 @@ import ../route { Route }
 import ../row { Place }
 import ../wall
 import ../world { World }
+import ./fringe
 import ./light { Scene }
 import ./numerals
 
 // The chalk fades out over the last of this many rows.
 const rows_shown = dots.rows_shown
 
-// A route doesn't fade with distance, and has pulses that run along it.
-data Stroke { from: Vec2, to: Vec2, radius: F32, color: Rgb, opacity: F32, is_route: Bool = false }
+const figure_height: F32 = 3.8
+const smudge_radius: F32 = 0.9
+
+// A figure fades as a whole while the loose ends come this much nearer, and is gone before they
+// touch it.
+const figure_fade: F32 = 7.0
+
+// A route doesn't fade with distance, and has pulses that run along it. `figure_top` is the height
+// of the top of the figure that the stroke is part of.
+data Stroke {
+  from: Vec2,
+  to: Vec2,
+  radius: F32,
+  color: Rgb,
+  opacity: F32,
+  is_route: Bool = false,
+  figure_top: F32? = none,
+}
 
 // The strokes only change with the front row, the plan or the tool, so they're kept until then.
 pub type Chalk { strokes: gpu.Buffer<Stroke>, drawn_for: (Size, Int, Tool) }
@@ -90,9 +107,24 @@ fn written(figure: Figure, hanging: Hanging) -> List<Stroke> {
   edge = spot(hanging.cloth.rows[figure.row].places[figure.position], figure.row)
   inset = clamp(F32(figure.count) / 2.0, 2.0, 5.0)
   center = edge + vec2(if figure.side == :left { -inset } else { inset }, 0.0)
-  lines = numerals.lines(figure.count, center, 3.8)
-  lines.map(((from, to)) => Stroke { from, to, radius: 0.9, color: gray(0.012), opacity: 0.7 })
-    + lines.map(((from, to)) => Stroke { from, to, radius: 0.22, color: gray(0.85), opacity: 0.8 })
+  lines = numerals.lines(figure.count, center, figure_height)
+  figure_top = center.y - figure_height / 2.0 - smudge_radius
+  lines.map(((from, to)) => Stroke {
+    from,
+    to,
+    radius: smudge_radius,
+    color: gray(0.012),
+    opacity: 0.7,
+    figure_top,
+  })
+    + lines.map(((from, to)) => Stroke {
+      from,
+      to,
+      radius: 0.22,
+      color: gray(0.85),
+      opacity: 0.8,
+      figure_top,
+    })
 }
 
 fn trail(hanging: Hanging, route: Route, color: Rgb) -> List<Stroke> {
@@ -132,5 +164,11 @@ pub fn Chalk.draw(self, edit pass: g.RenderPass, front: F32, scene: Scene) {
 fn Stroke.strength(self, y: F32, front: F32, time: F32) -> F32 {
   if @is_route { return mix(0.25, 1.0, fract(y / 16.0 - time * 0.9).powi(2)) }
   extent = F32(wall.y_of(rows_shown - 3))
-  smoothstep(0.0, 16.0, y - front) * smoothstep(extent, extent * 0.55, y - front)
+  near = if @figure_top is some(top) {
+    smoothstep(0.0, figure_fade, top - front - F32(fringe.depth))
+  } else {
+    smoothstep(0.0, 16.0, y - front)
+  }
+
+  near * smoothstep(extent, extent * 0.55, y - front)
 }

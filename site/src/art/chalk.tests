@@ -54,3 +54,51 @@ test "the dots around a promised spot go out, whichever color is chosen" with te
     expect near.all(x => wide.look(tab, x, 180.15).brightness() < 110.0)
   }
 }
+
+// The share of each figure's strokes that show as chalk, beside the gray pebble at (42, 219).
+fn shares_chalked(tab: test_tabs.BrowserTab, world: World) -> List<F64> {
+  beside = figures.of(world.hanging, rows_shown)
+    .filter(figure => figure.stone.distance_to(42.0, 219.0) < 0.0)
+  beside.map(figure => {
+    seen = written(figure, world.hanging).map(line => {
+      at = ((line.from + line.to) * 0.5 - world.camera.shown().top_left) * F32(wide.scale)
+      looking.pixel(tab, F64(at.x), F64(at.y))
+    })
+
+    // A cord or a tip that's this light has far less blue in it than red, or far more.
+    F64(seen.count(pixel => pixel.r > 110.0 and (pixel.r - pixel.b).abs() < 20.0)) / F64(seen.size)
+  })
+}
+
+test "a pebble's figures are whole, and are gone when the loose ends are over them" with test_tabs {
+  set_time_limit(4m)
+  tab = wide.open()
+
+  // This world keeps step with the page's, to say where its camera is.
+  var world = World(70)
+  world.camera.resize(1200.0, 750.0)
+  world.step(0.2)
+  for (frames, share) in [(74, 1.0), (15, 0.0)] {
+    wait(200ms * (frames - 1))
+    draw(tab)
+    for _ in 0..frames { world.step(0.2) }
+    expect shares_chalked(tab, world) == [share, share]
+  }
+}
+
+test "every figure fades evenly, and none of it is left where a loose end can hang" {
+  hanging = begun()
+  shown = figures.of(hanging, rows_shown)
+  expect shown.size > 10
+  for figure in shown {
+    strokes = written(figure, hanging)
+    top = strokes.map(stroke => min(stroke.from.y, stroke.to.y) - stroke.radius).min()
+      else panic("it's blank")
+    for (gap, strength) in [(-9.0, 0.0), (0.0, 0.0), (3.5, 0.5), (7.0, 1.0)] {
+      front = top - F32(fringe.depth + gap)
+      expect strokes.all(
+        stroke => (F64(stroke.strength(stroke.to.y, front, 0.0)) - strength).abs() < 0.001
+      )
+    }
+  }
+}

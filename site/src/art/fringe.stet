@@ -11,6 +11,9 @@ import ./yarn { Piece }
 const shortest = 12.0
 const longest = 20
 
+// No loose end hangs farther below the plaiting than this, even with its tip.
+pub const depth = wall.y_of(longest)
+
 // How many rows of the plan a loose end can follow, counting the one above its top.
 const track_rows = 8
 

@@ -36,3 +36,12 @@ test "the pointer brushes the loose ends aside, and leaves far ones alone" {
     and after.count(tip => 158.0 < tip.x < 162.0) <= 1
   expect after[..48] == before[..48]
 }
+
+test "no loose end hangs below the depth at which the chalk figures have gone" {
+  var world = World(1)
+  world.step(each(0.0, 0.1, 0.19))
+  lowest = Fringe(world, world.hanging.front_row() - 1).tips.map(tip => F64(tip.y)).max() else 0.0
+
+  // A brass tip's radius is 1.05.
+  expect depth - 1.0 < lowest + 1.05 - world.front() <= depth
+}
