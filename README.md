@@ -2,7 +2,7 @@
 
 216 colored cords hang from a bar and plait themselves down a linen wall. Their bands divide around pebbles and beads, and interlace again where they meet. Chalk shows the plan ahead, and where a stone divides a band, the number of cords in the band that will pass on each side. Those figures fade before the loose ends reach them. After about two and a half minutes the cords have run out and the camera stands back. Unless you've worked on the hanging, another then begins in new colors.
 
-- **Call a color.** Choose one (keys 1 to 6), and tap below the loose ends. Dots of that color show roughly where it can come, except beside a stone or a promised spot, and a band will bend to reach a spot nearby. If no dot is lit anywhere on the wall, the hint says whether that color is used up or just has none for now. One cord rises out of the braid and crosses toward the spot, and a flower opens when it arrives. If none can get there, the page says why beside your tap, for three seconds or until you tap again.
+- **Call a color.** Choose one (keys 1 to 6), and tap below the loose ends. Dots of that color show roughly where it can come, and a band will bend to reach a spot nearby. None is lit within 2 cord spacings of a stone, or 8 of a promised spot. One cord rises out of the braid and crosses toward the spot, and a flower opens when it arrives. If none can get there, the page says why beside your tap, for three seconds or until you tap the wall again. If no dot is lit anywhere on the wall, the hint says whether that color is used up or just has none for now.
 - **Drop a pebble or a bead** (P, B), or tap one to pick it up, and watch the chalk change.
 - **Without a mouse,** aim the cross with W, A, S and D, and press Enter to tap.
 - **Look around** by dragging, scrolling or pinching, or with the arrows, + and -. K pauses, F hurries, and Shift+N starts a new hanging.
@@ -42,9 +42,9 @@ These hold of what a person or the maker does:
 
 - **A request is accepted only if a matching cord arrives in time.** It has to be for a row that isn't plaited yet, and the plan has to put a cord of that color within 1 of the spot. That cord comes down from the rows above, within the limits on any other. If a tap with a color is accepted, that color, x and row are added to the promises.
 - **Nothing is undone.** Until another hanging begins, no tap, frame or turn of the maker's withdraws a promise or changes a plaited row. Plaiting takes the next row just as it was planned.
-- **A hanging that you've worked on stays.** It's worked on from the first tap that's accepted in it, and by nothing else. No frame, tap or move of the camera then replaces it, or fades it out. The page replaces it only after a yes to its question, or by the function that "Hang another" calls. That nothing else calls that one, that its button shows only under a finished hanging, and that everything waits for the answer, are only tested.
+- **A hanging that you've worked on stays.** It's worked on from the first tap that's accepted in it, and by nothing else. No frame, tap or move of the camera then replaces it, or fades it out. The page replaces it only after a yes to its question, or by the function that "Hang another" calls. Which button or key calls what, when "Hang another" shows, and that everything waits for the answer, are only tested.
 - **A refusal leaves the hanging as it was.** If a request is refused because its row is plaited, or because no cord is long enough, that's so.
-- **A tap on a lit dot is never told that something is in the way.** That's for the dot's own x and row. That the other dots that a color can reach are lit is only tested.
+- **A tap on a lit dot is never told that something is in the way.** That's for a tap at the dot's middle. That the other dots that a color can reach are lit, and that they're drawn so, is only tested.
 - **The hint says to tap a color's dots just when one is lit.** What it says otherwise is only tested.
 - **Stones stay put.** A drop or a lift adds or removes just that stone, and a request moves none. Once the plan runs past a stone, as it does for any that's dropped, only a tap that picks it up takes it away. Plaiting takes away a strewn stone that the plan hasn't passed only if the plan's last row would run through it.
 
@@ -63,11 +63,12 @@ The rules about rows hold because each proposal is checked on every call. That a
 
 ### Only tested
 
-- **That a request or a stone is accepted when it could be.** A color is granted wherever the plan already has it, and before any cord ends, a first request is granted wherever the dots say so. A stone that's moved below every promise changes nothing on the way to them. The search for a route agrees with an exhaustive one for a single request in one band. It can miss a way that would need an earlier promise to take another route, or one that depends on where other cords end, so about one tap in a hundred on a lit dot is refused. The way past each stone is chosen once, as it comes into sight, so a stone may be refused that other choices would have left room for.
+- **That a request or a stone is accepted when it could be.** A color is granted wherever the plan already has it, and before any cord ends, a first request is granted wherever the dots say so. A stone that's moved below every promise changes nothing on the way to them. The search for a route agrees with an exhaustive one for a single request in one band. It can miss a way that would need an earlier promise to take another route, or one that depends on where other cords end, so up to about one tap in a hundred on a lit dot is refused (21 of 2,931 in 40 hangings). The way past each stone is chosen once, as it comes into sight, so a stone may be refused that other choices would have left room for. Up to about one bead in a hundred is refused for too little room (15 of 2,590 that had a free spot).
 - **Measuring the room, and overriding the shares.** Where they would crush cords against another stone's opening or the edge of the wall, or shove them aside too fast, the cords part at the nearest position that doesn't. In the hangings that are tested, that's at most two splits in each.
+- **That a seed and the same taps at the same rows plait the same hanging,** against a record of two.
 - **That bands merge when they touch,** and that one cord of each crossing is on top.
 - **Turning a click or a key into a spot on the wall,** and the other reasons that are given for a refusal.
-- **All that's drawn or written.** The page's tests look in the picture for crossings, the bar, stones, shadows, loose ends, tips, chalk and its figures, rings and flowers. They use a software GPU, and it hasn't been run on a real one.
+- **All that's drawn or written.** The page's tests look in the picture for crossings, the bar, stones, shadows, loose ends, tips, chalk and its figures, rings and flowers, and measure where a refusal's reason stands. They use a software GPU, and it hasn't been run on a real one, or with a real screen reader.
 
 ## The code
 
