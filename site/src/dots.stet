@@ -18,11 +18,10 @@ pub fn of(hanging: Hanging, dye: Dye?) -> List<Dot> {
   first = hanging.front_row() + 1
   var dots = List<Dot>()
   for number in first.ceil_div(3) * 3..first + rows_shown by 3 {
+    crowd = hanging.crowd_at(number)
     for k, place in hanging.cloth.rows[number].places {
       if not place.heads_right { continue }
-      is_lit = can_come is some(rows)
-        and rows[number - first][k]
-        and not hanging.is_occupied(place.x, number)
+      is_lit = can_come is some(rows) and rows[number - first][k] and not crowd.occupies(place.x)
       dots.push(Dot { row: number, x: place.x, is_lit })
     }
   }

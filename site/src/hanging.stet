@@ -147,13 +147,23 @@ fn Hanging.step(self, ahead: Int) -> Step {
 }
 
 // Whether a stone or a promise leaves no room for a flower at this spot.
-pub fn Hanging.is_occupied(self, x: F64, row: Int) -> Bool {
-  (y, gap) = (wall.y_of(row), flower_room / 2.0)
+pub fn Hanging.is_occupied(self, x: F64, row: Int) -> Bool { @crowd_at(row).occupies(x) }
 
-  // It's asked of thousands of dots, so most stones are ruled out by their height alone.
-  @draft.stones.any(
-    stone => (y - stone.y).abs() - stone.radius < gap and stone.distance_to(x, y) < gap
-  ) or @cloth.promises.any(other => other.distance_to(x, y) < flower_room * 2.0)
+// The few stones and promises that are near enough to a height to be in a flower's way there.
+pub type Crowd { y: F64, stones: List<Stone>, promises: List<Request> }
+
+pub fn Hanging.crowd_at(self, row: Int) -> Crowd {
+  y = wall.y_of(row)
+  Crowd {
+    y,
+    stones: @draft.stones.filter(stone => stone.distance_to(stone.x, y) < flower_room / 2.0),
+    promises: @cloth.promises.filter(other => other.distance_to(other.x, y) < flower_room * 2.0),
+  }
+}
+
+pub fn Crowd.occupies(self, x: F64) -> Bool {
+  @stones.any(stone => stone.distance_to(x, @y) < flower_room / 2.0)
+    or @promises.any(other => other.distance_to(x, @y) < flower_room * 2.0)
 }
 
 // Plans to bring a cord to the request, or fails with a Refusal and changes nothing.
