@@ -6,6 +6,7 @@
 - **Drop a pebble or a bead** (P, B), or tap one to pick it up, and watch the chalk change.
 - **Without a mouse,** aim the cross with W, A, S and D, and press Enter to tap.
 - **Look around** by dragging, scrolling or pinching, or with the arrows, + and -. K pauses, F hurries, and Shift+N starts a new hanging.
+- **Thread your own** (T), and **copy a link** to any hanging, as below.
 
 If you leave it alone, the maker calls colors herself. An address such as `/?seed=7` always starts with the same hanging.
 
@@ -13,13 +14,33 @@ If you leave it alone, the maker calls colors herself. An address such as `/?see
     stet prove
     stet test
 
+## Threading your own
+
+"Thread my own" opens a panel on the cords of the current hanging, as it was hung. Bands that were drawn by lot start at 600 rows, with "Strew stones" on. The plaiting and the other shortcuts wait, and "Cancel" or Escape changes nothing.
+
+- Choose a palette and a color (keys 1 to 6), and tap cords or drag along a band. Without a mouse, the arrows go from cord to cord, and Space colors one.
+- "Mirror" reflects a band's left half onto its right. A band is moved by its handle, and a copy goes just to its right, which is next in the panel's list. Resizing adds or removes cords on the right, and new ones take the last cord's color.
+- There are 1 to 12 bands of 4 to 40 cords, and at most 240 cords. Each band has one length, a whole number from 200 to 820 rows. You can edit past a limit, but can't hang the result, and the panel names the limit.
+- With "Strew stones" on, you get the seed's strewn stones, less those whose middle is below the longest cord's end. Otherwise the wall is bare.
+- The cutting list has the number of cords and the total rows of each color in use.
+
+"Hang it" keeps the seed, and none of the earlier taps. The hanging waits near the bar until "Plait on", the maker never calls colors in it, and the camera fits it when it's finished. A color that you left out is said not to be threaded. "New hanging" and "Hang another" still draw by lot, with the next seed and the next palette.
+
+## Links
+
+"Copy link" copies an address that holds the whole hanging as it stands, after its `#`. It opens paused at that row, with "Plait on", or whole if it had finished. A hanging of 100 taps takes under 8,000 characters, and there's no limit on taps.
+
+- The page's own address holds a hanging that's been worked on. It's rewritten, adding nothing to Back, when you hang it, at each accepted tap, on pausing and on finishing. It becomes `/` when a hanging that's drawn by lot takes its place.
+- A link that's cut short, or holds something that you couldn't have made, is refused whole. A fresh hanging starts, and the page says "That link can't be opened."
+- A link that's pasted over a hanging that's been worked on asks "Discard this hanging?" first. If it can't be opened, that hanging stays.
+
 ## Keeping a hanging
 
-A hanging is **worked on** once a request, a drop or a lift of yours has been accepted in it, even after it has finished. Refused taps and the maker's requests don't count, and each new hanging starts afresh.
+A hanging is **worked on** if you threaded it or opened it from a link, or once a request, a drop or a lift of yours has been accepted in it, even after it has finished. Refused taps and the maker's requests don't count, and each hanging that's drawn by lot starts afresh.
 
 - One that's worked on stays, unfaded, when it's finished. Any other gives way to the next after 16 seconds, unless it's paused or the camera is moved.
-- On one that's worked on, "New hanging" and Shift+N first ask "Discard this hanging?". The plaiting, taps and the other keys wait for the answer, and Escape keeps it. "Hang another", under a finished hanging, doesn't ask.
-- Nothing is saved, so a reload discards any hanging.
+- On one that's worked on, "New hanging", Shift+N and "Hang it" first ask "Discard this hanging?". The plaiting, taps and the other keys wait for the answer, and Escape keeps it. "Hang another", under a finished hanging, doesn't ask.
+- A reload brings back one that's worked on, as it was when the address was last rewritten.
 
 ## The rules
 
