@@ -1,7 +1,7 @@
 // One hanging, from its bar to the end of its last cord: the stones, the cloth and the plan.
 import random
 import ./cloth { Cloth, Request }
-import ./cord { Dye }
+import ./cord { Cord, Dye }
 import ./course { Course }
 import ./draft { Draft, Unmet }
 import ./parting
@@ -9,6 +9,7 @@ import ./pattern
 import ./route { Step }
 import ./row { Row }
 import ./stones { Stone }
+import ./threading { Threading }
 import ./wall
 import ./warp
 
@@ -71,11 +72,32 @@ pub spec fn Hanging.keeps_stones_of(self, before: Hanging) -> Bool {
 }
 
 pub fn Hanging.new(seed: u16) -> Hanging {
+  (cords, strewn) = drawn_by_lot(seed)
+  Hanging.of(cords, Course(List.filled(warp.band_count, warp.band_size), seed), strewn)
+}
+
+// Hangs a person's cords in place of the seed's.
+pub fn Hanging.threaded(seed: u16, threading: Threading) -> Hanging {
+  claim result.cloth.hung.map(cord => (Int(cord.dye), Int(cord.length))) == threading.order()
+  claim result.cloth.plaited == 1 and result.cloth.promises.is_empty()
+  claim every stone in result.draft.stones {
+    threading.is_strewn and any cord in result.cloth.hung { stone.y <= wall.y_of(cord.length) }
+  }
+
+  cords = threading.cut()
+  strewn = drawn_by_lot(seed).1
+    .filter(stone => threading.is_strewn and cords.any(cord => stone.y <= wall.y_of(cord.length)))
+  Hanging.of(cords, Course(threading.bands.map(band => band.dyes.size), seed), strewn)
+}
+
+fn drawn_by_lot(seed: u16) -> (List<Cord>, List<Stone>) {
   var rng = random.new(seed)
   cords = warp.cut(edit rng)
-  top = Course(List.filled(warp.band_count, warp.band_size), seed)
+  (cords, stones.scatter(edit rng, 75.0, wall.y_of(warp.longest - 80)))
+}
+
+fn Hanging.of(cords: List<Cord>, top: Course, strewn: [Stone]) -> Hanging {
   hung = Cloth(cords, pattern.design(top, cords))
-  strewn = stones.scatter(edit rng, 75.0, wall.y_of(warp.longest - 80))
   var hanging = Hanging {
     cloth: hung,
     draft: Draft { stones: strewn.filter(stone => is_passed(stone, hung)) },

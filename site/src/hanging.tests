@@ -1,5 +1,6 @@
 import ./cloth { Design }
 import ./row
+import ./samples
 
 fn finished(seed: u16) -> Hanging {
   var hanging = Hanging(seed)
@@ -322,4 +323,75 @@ test "a color can be called to a spot at a band's edge that it was coming to any
   request = Request { dye: 5, row: 286, x: 366.4 }
   expect has_arrived(plaited_to(286, seed: 28), request)
   expect hanging.ask(request) succeeds
+}
+
+fn threaded_to_end(seed: u16, threaded: Threading) -> Hanging {
+  var hanging = Hanging.threaded(seed, threaded)
+  while not hanging.is_finished() { hanging.plait() }
+  hanging
+}
+
+// It counts the rows that each cord is in, and reads the bands off the first.
+fn expect_hung_as(hanging: Hanging, threaded: Threading) {
+  var rows_of = List.filled(hanging.cloth.hung.size, 0)
+  for one in hanging.cloth.rows {
+    for cord in one.cords { rows_of[cord.id] += 1 }
+  }
+
+  top = hanging.cloth.rows[0]
+  expect row.bands(top.places).size == threaded.bands.size
+  for b, band in row.bands(top.places) {
+    cords = top.cords[band.from..band.to]
+    expect cords.map(cord => cord.dye) == threaded.bands[b].dyes
+    expect cords.all(cord => rows_of[cord.id] == threaded.bands[b].length)
+  }
+}
+
+test "threadings at the limits hang as they were threaded, and plait to their ends" {
+  set_time_limit(120s)
+  threaded = each(
+    samples.two_bands,
+    samples.even(1, 4, 200),
+    samples.even(1, 5, 820),
+    samples.even(6, 40, 820),
+    samples.even(12, 4, 820),
+    samples.even(12, 20, 200),
+  )
+  hanging = threaded_to_end(70, threaded)
+  expect_hung_as(hanging, threaded)
+  expect_no_crush_or_kink(hanging)
+  expect_over_and_under(hanging)
+}
+
+test "a threaded wall is bare, or has the seed's stones down to the longest cord's end" {
+  expect Hanging.threaded(70, samples.two_bands).draft.stones.is_empty()
+  strewn = Hanging.threaded(70, Threading { ..samples.two_bands, is_strewn: true }).draft.stones
+  expect strewn == Hanging(70).draft.stones.filter(stone => stone.y <= 375.0)
+  expect strewn.any(stone => stone.y > 250.0) and strewn.size < Hanging(70).draft.stones.size
+}
+
+// Whole bands end at once here, which never happens among cords that are drawn by lot.
+test "any threading is plaited to its end, with stones and requests in its way" (seed: u16) {
+  set_time_limit(120s)
+  var rng = random.new(seed)
+  threaded = samples.at_random(edit rng)
+  var hanging = Hanging.threaded(seed, threaded)
+  while not hanging.is_finished() {
+    number = hanging.front_row() + rng.between(20, 130)
+    x = (rng.choice(hanging.cloth.rows[number].places)?.x else 190.0) + rng.float() * 8.0 - 4.0
+    {
+      match rng.below(3) {
+        0 => hanging.ask(Request { dye: rng.below(6), row: number, x })
+        1 => hanging.drop(Stone.random(edit rng, :bead, x, wall.y_of(number)))
+        else => hanging.drop(Stone.random(edit rng, :pebble, x, wall.y_of(number)))
+      }
+    } catch _ {}
+
+    for _ in 0..40 { hanging.plait() }
+  }
+
+  expect_hung_as(hanging, threaded)
+  expect hanging.draft.stones.all(stone => is_clear_of(hanging, stone))
+  expect hanging.cloth.promises.all(request => has_arrived(hanging, request))
+  expect_no_crush_or_kink(hanging)
 }
