@@ -11,9 +11,9 @@ const margin = 14.0
 const usual_scale = 2.4
 const largest_scale = 16.0
 
-// How far the camera can see above the bar, and below it.
+// How far the camera can see above the bar, and below the cords' end.
 const top = -26.0
-const bottom = wall.y_of(warp.longest) + 190.0
+const room_below = 190.0
 
 // The plaiting is held this far down the window, which leaves room to play below it. It starts
 // lower and creeps up, so that the bar stays in view for a while.
@@ -22,8 +22,11 @@ const first_anchor = 0.56
 const anchor_speed = 0.01
 
 // (x, y) is the spot in the middle of the window, whose `width` and `height` are in CSS pixels.
-// `anchor` is how far down the window the plaiting is held, or none if it isn't being followed.
+// `anchor` is how far down the window the plaiting is held, or none if it isn't being followed. The
+// longest cord may hang to `end`, and the camera can see `below` that far past it.
 pub type Camera {
+  end: F64,
+  below: F64 = room_below,
   x: F64 = wall.width / 2.0,
   y: F64 = 0.0,
   zoom: F64 = 1.0,
@@ -32,7 +35,9 @@ pub type Camera {
   height: F64 = 600.0,
 }
 
-pub fn Camera.new() -> Camera { Camera {} }
+pub fn Camera.new(rows: Int = warp.longest) -> Camera { Camera { end: wall.y_of(rows) } }
+
+fn Camera.bottom(self) -> F64 { @end + @below }
 
 pub fn Camera.resize(edit self, width: F64, height: F64) {
   (@width, @height) = (max(width, 1.0), max(height, 1.0))
@@ -84,9 +89,11 @@ pub fn Camera.follow(edit self, front: F64, seconds: F64) {
   @keep_in_bounds()
 }
 
-// Glides out until the whole hanging shows.
+// Glides out until the whole hanging shows. A short one fills as much of the window as a long one.
 pub fn Camera.stand_back(edit self, seconds: F64) {
-  @zoom *= (@widest_zoom() / @zoom).pow(min(seconds * 0.7, 1.0))
+  share = min(seconds * 0.7, 1.0)
+  @below += (room_below * (@end - top) / (wall.y_of(warp.longest) - top) - @below) * share
+  @zoom *= (@widest_zoom() / @zoom).pow(share)
   @keep_in_bounds()
 }
 
@@ -95,7 +102,7 @@ fn Camera.way_down(self, y: F64) -> F64 { (y - @y) / @size().1 + 0.5 }
 
 // The zoom at which the whole hanging just fits.
 fn Camera.widest_zoom(self) -> F64 {
-  fitting = min(@height / (bottom - top), @width / (wall.width + margin))
+  fitting = min(@height / (@bottom() - top), @width / (wall.width + margin))
   min(fitting / @scale() * @zoom, 1.0)
 }
 
@@ -103,5 +110,5 @@ fn Camera.keep_in_bounds(edit self) {
   (width, height) = @size()
   leeway = max((wall.width + margin - width) / 2.0, 0.0)
   @x = @x.clamp(wall.width / 2.0 - leeway, wall.width / 2.0 + leeway)
-  @y = max(min(@y, bottom - height / 2.0), top + height / 2.0)
+  @y = max(min(@y, @bottom() - height / 2.0), top + height / 2.0)
 }

@@ -52,6 +52,15 @@ test "no gesture loses the hanging" (moves: List<(i16, i16, u8)>) {
     motion = Motion { x: 50.0, y: 50.0, dx: F64(dx), dy: F64(dy), scale: 0.01 + F64(scale) / 50.0 }
     camera.move(motion, 500.0)
     (x, y) = camera.spot_under(591.0, 300.0)
-    expect -7.0 <= x <= 387.0 and top <= y <= bottom
+    expect -7.0 <= x <= 387.0 and top <= y <= camera.bottom()
   }
+}
+
+test "standing back, it fits a hanging of any length, and leaves room for the tray" {
+  rows = each(200, 300, 820)
+  var camera = Camera(rows)
+  camera.resize(1200.0, 750.0)
+  camera.follow(wall.y_of(rows), 20.0)
+  for _ in 0..100 { camera.stand_back(0.2) }
+  expect 0.0 < camera.way_down(-8.0) < 0.06 and 0.84 < camera.way_down(wall.y_of(rows)) < 0.85
 }

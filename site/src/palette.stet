@@ -1,4 +1,4 @@
-// What the six dyes look like. Each hanging has the next palette.
+// What the six dyes look like. Each hanging that's drawn by lot has the next palette.
 import shading { Rgb, srgb }
 import ./cord { Dye }
 
@@ -30,6 +30,9 @@ pub const all: List<Palette> = [
     ("amber", 0xfcc04c), ("moon", 0xf6f0e4), ("ice", 0x8fc8f2),
   ]),
 ]
+
+// A position in `all`.
+pub type PaletteNumber = Int where 0 <= it < all.size
 
 pub fn Palette.rgb(self, dye: Dye) -> Rgb { srgb(@colors[dye].hex) }
 

@@ -111,7 +111,4 @@ pub fn go_back() { @world.camera.go_back() }
 
 pub fn choose(tool: Tool) { @world.hand.tool = tool }
 
-// Switches to this pace, or back from it to the usual one.
-pub fn toggle(pace: Pace) {
-  @world.pace = if @world.pace == pace { :steady } else { pace }
-}
+pub fn toggle(pace: Pace) { @world.toggle(pace) }

@@ -6,6 +6,7 @@ import ./dots
 import ./hand { Deed, Hand }
 import ./hanging { Hanging, Refusal }
 import ./maker { Maker }
+import ./origin { Origin }
 import ./palette { Palette }
 import ./wall
 
@@ -14,10 +15,6 @@ pub table Pace | rows_a_second: F64 {
   steady       | 5.0
   hurried      | 20.0
 }
-
-// The page opens on a hanging that's already well begun. Later ones start near the bar.
-const first_head_start = 70
-const later_head_start = 10
 
 // The plaiting runs on for this many empty rows, so that the last flowers have time to open.
 const run_out = 10
@@ -38,15 +35,15 @@ pub type Phase = plaiting | admiring(seconds: F64) | kept
 
 pub type World {
   pub readonly hanging: Hanging,
-  seed: u16,
+  pub readonly origin: Origin,
   maker: Maker,
 
   // How many hangings came before this one.
   pub readonly number: Size = 0,
   pub readonly phase: Phase = :plaiting,
 
-  // Whether a person's request, drop or lift has been accepted in this hanging.
-  pub readonly is_worked_on: Bool = false,
+  // Whether a person threaded this hanging, or has had a request, drop or lift accepted in it.
+  pub readonly is_worked_on: Bool,
 
   // The part of the next row that has been plaited, from 0.0 to 1.0.
   pub readonly progress: F64 = 0.0,
@@ -55,33 +52,51 @@ pub type World {
   pub readonly time: F64 = 0.0,
   pub readonly replans: Int = 0,
   pub readonly ripples: List<Ripple> = [],
-  pub camera: Camera = Camera(),
-  pub hand: Hand = Hand(),
-  pub pace: Pace = :steady,
+  pub camera: Camera,
+  pub hand: Hand,
+  pub readonly pace: Pace,
+
+  // Whether it has been paused ever since it was first shown.
+  pub readonly is_waiting: Bool,
 }
+  // What hangs is what was threaded, for as long as it hangs, and counts as a person's work.
+  claim @origin.is_kept_by(@hanging)
+  claim if @origin.is_threaded() { @is_worked_on }
 
 pub fn World.new(seed: u16) -> World {
-  World { hanging: begun(seed, first_head_start), seed, maker: Maker(seed, first_head_start) }
+  World.at(Origin { seed, palette: 0, cords: :first_lot }, Hand())
 }
 
-fn begun(seed: u16, rows: Int) -> Hanging {
-  var hanging = Hanging(seed)
-  for _ in 0..rows { hanging.plait() }
-  hanging
+// A hanging that a person has threaded waits for them to place stones.
+pub fn World.at(origin: Origin, hand: Hand) -> World {
+  claim result.origin == origin and result.is_worked_on == origin.is_threaded()
+  claim result.hanging.cloth.promises.is_empty()
+
+  hanging = origin.begun()
+  World {
+    maker: Maker(origin.seed, hanging.front_row()),
+    hanging,
+    origin,
+    is_worked_on: origin.is_threaded(),
+    camera: Camera(origin.longest()),
+    hand,
+    pace: if origin.is_threaded() { :paused } else { :steady },
+    is_waiting: origin.is_threaded(),
+  }
+}
+
+// Puts the next hanging in this one's place, whatever work that loses.
+pub fn World.replace(edit self, take next: World) {
+  claim identical(self, World { ..next, number: old @number + 1 })
+
+  self = World { ..next, number: @number + 1 }
 }
 
 pub fn World.hang_another(edit self) {
   claim @number == old @number + 1 and not @is_worked_on
 
-  seed = @seed +% 1
-  self = World {
-    hanging: begun(seed, later_head_start),
-    seed,
-    maker: Maker(seed, later_head_start),
-    number: @number + 1,
-    hand: @hand,
-    pace: if @pace == :paused { :steady } else { @pace },
-  }
+  pace = if @pace == :paused { Pace.steady } else { @pace }
+  @replace(World { ..World.at(@origin.next(), @hand), pace })
 }
 
 // Hangs another if that would lose no work, and returns whether it did.
@@ -94,7 +109,13 @@ pub fn World.give_way(edit self) -> Bool {
   true
 }
 
-pub fn World.palette(self) -> read Palette { palette.all[@number % palette.all.size] }
+pub fn World.palette(self) -> read Palette { palette.all[@origin.palette] }
+
+// Switches to this pace, or back from it to the usual one.
+pub fn World.toggle(edit self, pace: Pace) {
+  @pace = if @pace == pace { :steady } else { pace }
+  @is_waiting = false
+}
 
 // The height that the plaiting has reached.
 pub fn World.front(self) -> F64 {
@@ -124,6 +145,11 @@ pub fn World.step(edit self, seconds: F64) {
   claim @is_worked_on == old @is_worked_on
   claim if @is_worked_on { @number == old @number }
 
+  // The maker calls no color in a hanging that a person has threaded.
+  claim if old @origin.is_threaded() {
+    identical(@hanging.cloth.promises, old @hanging.cloth.promises)
+  }
+
   @time += seconds
   for edit ripple in @ripples { ripple.age += seconds }
   @ripples.retain(ripple => ripple.age < ripple_seconds)
@@ -146,11 +172,15 @@ pub fn World.step(edit self, seconds: F64) {
 fn World.plait(edit self, rows: F64) {
   claim @number == old @number and @hanging.carries_on_from(old @hanging)
   claim @hanging.keeps_stones_of(old @hanging)
+  claim if @origin.is_threaded() {
+    identical(@hanging.cloth.promises, old @hanging.cloth.promises)
+  }
 
   @progress += rows
   while @progress >= 1.0 {
     @hanging.plait()
     @progress -= 1.0
+    if @origin.is_threaded() { continue }
     if @maker.act(edit @hanging) is some(request) { @show(:ask(request)) }
   }
 

@@ -1,4 +1,6 @@
 import random
+import ./samples
+import ./threading
 
 fn World.run(edit self, seconds: Int) {
   for _ in 0..seconds * 5 { @step(0.2) }
@@ -162,4 +164,27 @@ test "a seed and the same taps at the same rows plait the hanging that they alwa
   }
 
   expect (count, fingerprint(world.hanging)) == (accepted, recorded)
+}
+
+fn threaded(cords: threading.Threading) -> World {
+  World.at(Origin { seed: 70, palette: 2, cords: :threaded(cords) }, Hand())
+}
+
+test "a threaded hanging waits near the bar, is left alone by the maker, and stays" {
+  var world = threaded(samples.even(9, 24, 300))
+  world.run(10)
+  expect world.is_worked_on and world.is_waiting and world.hanging.front_row() == 10
+  world.toggle(:paused)
+  expect not world.is_waiting
+  world.run_to_end()
+  world.run(300)
+  expect world.number == 0 and world.fade() == 0.0 and world.palette().name == "Harbor"
+  expect world.hanging.cloth.promises.is_empty()
+}
+
+test "after a threaded hanging, the next is drawn by lot in the next palette" {
+  var world = threaded(samples.two_bands)
+  world.hang_another()
+  expect world.hanging.cloth.hung == Hanging(71).cloth.hung and world.palette().name == "Dusk"
+  expect world.pace == :steady and not world.is_waiting and not world.is_worked_on
 }
