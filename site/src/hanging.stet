@@ -23,6 +23,7 @@ const flower_room = 4.0
 pub type Refusal =
   | plaited
   | occupied
+  | not_threaded
   | used_up
   | no_band
   | out_of_reach
@@ -114,6 +115,8 @@ pub fn Hanging.front_row(self) -> Size { @cloth.plaited - 1 }
 
 pub fn Hanging.is_finished(self) -> Bool { @front().cords.is_empty() }
 
+pub fn Hanging.has_threaded(self, dye: Dye) -> Bool { @cloth.hung.any(cord => cord.dye == dye) }
+
 // Whether no cord of this dye reaches past the plaited rows.
 pub fn Hanging.has_used_up(self, dye: Dye) -> Bool {
   @cloth.hung.all(cord => cord.dye != dye or not cord.reaches(@cloth.plaited))
@@ -202,8 +205,10 @@ pub fn Hanging.ask(edit self, request: Request) {
   claim fails Refusal.occupied
     == (request.row >= old @cloth.plaited and old @is_occupied(request.x, request.row))
 
-  // Two of the reasons that a person is given say what can never be, and they're true.
+  // Three of the reasons that a person is given say what can never be, and they're true.
   claim if fails Refusal.plaited { request.row < @cloth.plaited }
+  claim if fails Refusal.not_threaded { every cord in @cloth.hung { cord.dye != request.dye } }
+  claim if fails Refusal.used_up { any cord in @cloth.hung { cord.dye == request.dye } }
   claim if fails Refusal.used_up {
     every cord in @cloth.hung { cord.dye != request.dye or cord.length <= request.row }
   }
@@ -211,6 +216,7 @@ pub fn Hanging.ask(edit self, request: Request) {
   proof cloth.every_cord_is_accounted_for(@cloth, @front_row())
   if request.row <= @front_row() { fail Refusal.plaited }
   if @is_occupied(request.x, request.row) { fail Refusal.occupied }
+  if not @has_threaded(request.dye) { fail Refusal.not_threaded }
   if not @front().cords.any(cord => cord.dye == request.dye and cord.reaches(request.row)) {
     fail Refusal.used_up
   }

@@ -14,6 +14,8 @@ pub fn hint(tool: Tool, color: Str, hanging: Hanging) -> Text {
   match tool {
     :color(dye) if dots.of(hanging, dye).any(dot => dot.is_lit) =>
       "Tap the {color} dots to call that color there."
+    :color(dye) if not hanging.has_threaded(dye) =>
+      "No {color} cord is threaded. Choose another color."
     :color(dye) if hanging.has_used_up(dye) =>
       "{color[..1].upper_ascii()}{color[1..]} is used up. Choose another color."
     :color(_) => "No {color} dots just now. Choose another color."
@@ -26,6 +28,7 @@ pub fn explain(refusal: Refusal, color: Str) -> Text {
   match refusal {
     :plaited => "That part is plaited already. Try below the loose ends."
     :occupied => "Something is in the way there."
+    :not_threaded => "No {color} cord is threaded."
     :used_up => "No {color} cord is long enough to get there."
     :no_band => "No braid can bend that far in time."
     :out_of_reach => "No {color} cord can get there in time. Try farther down, or nearer to one."

@@ -1,4 +1,6 @@
+import ./cloth { Request }
 import ./cord
+import ./samples
 
 const invitation = "Tap the gold dots to call that color there."
 const none_now = "No gold dots just now. Choose another color."
@@ -26,4 +28,13 @@ test "to the end of a hanging, the hint goes by the lit dots and then by the cor
   }
 
   expect said.size == 3
+}
+
+test "a color that was left out is said not to be threaded, and one that has ended is used up" {
+  var hanging = Hanging.threaded(70, samples.two_bands)
+  expect hanging.ask(Request { dye: 0, row: 100, x: 190.0 }) fails Refusal.not_threaded
+  expect hanging.ask(Request { dye: 5, row: 220, x: 190.0 }) fails Refusal.used_up
+  for _ in 0..200 { hanging.plait() }
+  expect hint(:color(0), "pink", hanging) == "No pink cord is threaded. Choose another color."
+  expect hint(:color(5), "blue", hanging) == "Blue is used up. Choose another color."
 }
