@@ -37,3 +37,41 @@ main:has(:focus-visible) .hint.keys { display: block; }
 .tally h1 { margin: 0; font: italic 600 1.05rem/1.6 Georgia, serif; letter-spacing: 0; color: #f6e3b8; }
 .tally ul { display: flex; gap: 0.9rem; margin: 0; padding: 0; list-style: none; font-size: 0.85rem; font-variant-numeric: tabular-nums; color: var(--muted-foreground); }
 .tally li { margin: 0; }
+
+/* A length of twisted cord. */
+.yarn { display: inline-block; background-image: linear-gradient(90deg, rgb(0 0 0 / 0.4), transparent 35% 60%, rgb(0 0 0 / 0.45)), repeating-linear-gradient(145deg, transparent 0 4px, rgb(0 0 0 / 0.16) 4px 6px); }
+
+/* The threading panel. Only its body scrolls, so the limits and the buttons stay in view. */
+.panel { display: grid; grid-template: auto minmax(0, 1fr) auto / minmax(0, 1fr); gap: 0; width: min(70rem, 100% - 2rem); max-width: none; height: min(52rem, 100% - 2rem); max-height: none; margin: auto; padding: 0; overflow: hidden; --oak: linear-gradient(#d9a56c, #a9733d 70%, #6d4823); }
+.panel > header, .panel > footer { display: flex; flex-wrap: wrap; gap: 0.4rem 0.75rem; margin: 0; padding: 0.7rem 1.25rem; }
+.panel > header { align-items: baseline; justify-content: space-between; border-bottom: 1px solid var(--border); }
+.panel > footer { align-items: center; justify-content: end; border-top: 1px solid var(--border); }
+.panel > footer p { flex: 1 1 16rem; color: #ffb4a4; }
+.panel p { margin: 0; }
+.panel h2 { margin: 0; font: italic 600 1.3rem/1.4 Georgia, serif; letter-spacing: 0; color: #f6e3b8; }
+.panel h3, .panel legend { margin: 0; font-size: 0.875rem; font-weight: 600; }
+.panel .body { display: grid; grid-template-columns: minmax(0, 1fr) 18rem; gap: 1.5rem; margin: 0; padding: 0 1.25rem; overflow-y: auto; }
+.panel .body > * { display: grid; grid-template-columns: minmax(0, 1fr); gap: 0.75rem; align-self: start; padding-block: 1rem; }
+@media (min-width: 801px) and (min-height: 720px) { .panel aside { position: sticky; top: 0; } }
+
+.palettes { display: grid; grid-template-columns: repeat(auto-fit, minmax(8.5rem, 1fr)); gap: 0.5rem; margin: 0; padding: 0; border: 0; }
+.palettes legend { margin-bottom: 0.4rem; padding: 0; }
+.palettes label { display: flex; align-items: center; gap: 0.45rem; margin: 0; padding: 0.5rem 0.6rem; border: 1px solid var(--border); border-radius: var(--radius); cursor: pointer; }
+.palettes label:has(:checked) { border-color: var(--primary); background: var(--ground); }
+.sample { display: flex; margin-left: auto; }
+.sample .yarn { width: 6px; height: 1.5rem; border-radius: 3px; }
+
+.preview { position: relative; display: flex; justify-content: center; gap: min(3px, 1%); height: 9rem; padding: 0.6rem 0.9rem; border-radius: var(--radius); background: var(--ground); overflow: hidden; }
+.preview::before { content: ""; position: absolute; inset: 0.75rem 0.4rem auto; height: 6px; border-radius: 3px; background: var(--oak); }
+.preview > div { position: relative; display: flex; flex-basis: 0; min-width: 0; border-bottom: 2px solid #e9b85a; }
+.preview .yarn { flex: 1; background-image: repeating-linear-gradient(transparent 0 3px, rgb(0 0 0 / 0.14) 3px 4px); }
+.cuts .yarn { width: 0.6rem; height: 1.1rem; margin-right: 0.5rem; border-radius: 0.3rem; vertical-align: middle; }
+
+@media (max-width: 800px) {
+  .panel .body { display: block; padding-inline: 0.75rem; }
+  .panel > header, .panel > footer { padding-inline: 0.75rem; }
+}
+
+@media (max-width: 600px), (max-height: 500px) {
+  .panel { width: 100%; height: 100%; border: 0; border-radius: 0; }
+}

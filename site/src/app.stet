@@ -8,14 +8,17 @@ import widgets/tooltips
 import ./art/painter { Painter }
 import ./callout { Callout }
 import ./keys
+import ./panel { Panel }
 import ./stage
 import ./tally { Tally }
 import ./toolbar { Toolbar }
 import ./world { World }
 
-// A hanging that's been worked on is only replaced by "Discard" or "Hang another". `step` and
-// `give_way` claim that they leave such a hanging alone.
+// A hanging that's been worked on is only replaced by "Discard" or "Hang another". `step`,
+// `give_way` and `give_way_to` claim that they leave such a hanging alone.
 claim before stage.discard() { dialog.confirm returned true }
+claim before stage.discard_for(_) { dialog.confirm returned true }
+claim never uses World.replace except [World.hang_another, World.give_way_to, stage.discard_for]
 
 claim never uses World.hang_another except [
   World.step,
@@ -70,7 +73,7 @@ view Page() {
   <main
     class="dark"
     on.keydown={
-      if stage.is_asking { return }
+      if stage.is_held { return }
       keys.press(event)
       pan_by_key(event)
     }
@@ -96,6 +99,7 @@ view Page() {
     <Tally/>
     <Toolbar/>
     <Callout/>
+    if stage.is_threading { <Panel/> }
     <dialog.ConfirmDialog/>
     <tooltips.Tooltips/>
   </main>

@@ -9,7 +9,7 @@ const gap = 16
 const padding = 6
 
 // What a callout has to keep clear of, from the bottom of the window up.
-const toolbar_parts: List<Text> = [".tray", ".toolbar > :has(+ .tray)", ".hint.keys"]
+const toolbar_parts: List<Text> = [".tray", ".toolbar > :has(+ .tray)", ".plait-on", ".hint.keys"]
 
 // Each has a new `number`, so that a screen reader hears the same words again.
 data Message { number: Int, text: Text, x: F64, y: F64 }

@@ -5,7 +5,7 @@ import ./hand { Tool }
 import ./stage
 import ./world { Pace }
 
-type Action = choose(Tool) | toggle(Pace) | start_over | nudge(F64, F64)
+type Action = choose(Tool) | toggle(Pace) | start_over | thread | nudge(F64, F64)
 
 // The aim moves this many pixels at a time.
 const stride = 8.0
@@ -22,6 +22,7 @@ const others: List<Command<Action>> = [
   Command { id: :toggle(:paused), label: "Pause", keys: "k" },
   Command { id: :toggle(:hurried), label: "Hurry", keys: "f" },
   Command { id: :start_over, label: "New hanging", keys: "shift+n" },
+  Command { id: :thread, label: "Thread my own", keys: "t" },
   Command { id: :nudge(0.0, -stride), label: "Aim up", keys: "w" },
   Command { id: :nudge(-stride, 0.0), label: "Aim left", keys: "a" },
   Command { id: :nudge(0.0, stride), label: "Aim down", keys: "s" },
@@ -36,6 +37,7 @@ pub fn press(event: KeyEvent) {
     :choose(tool) => stage.choose(tool)
     :toggle(pace) => stage.toggle(pace)
     :start_over => stage.start_over()
+    :thread => stage.open_panel()
     :nudge(across, down) => {
       stage.nudge(across, down)
 

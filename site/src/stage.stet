@@ -4,6 +4,9 @@ import extra/gestures
 import widgets/dialog
 import ./callout
 import ./hand { Tool }
+import ./origin { Origin }
+import ./palette { PaletteNumber }
+import ./threading { Threading }
 import ./wording
 import ./world { Pace, World }
 
@@ -15,8 +18,10 @@ pub live color_name = if @world.hand.tool is :color(dye) {
   ""
 }
 
-// Everything waits while the page asks whether to discard the hanging.
-pub live is_asking = start_over.running
+pub var is_threading = false
+
+// Everything waits while the panel is open, or the page asks whether to discard the hanging.
+pub live is_held = @is_threading or start_over.running
 
 var pointers = gestures.Pointers.new()
 
@@ -36,7 +41,7 @@ fn first_seed() -> u16 {
 // Moves the world on, for a window of this size.
 pub fn step(seconds: F64, width: F64, height: F64) {
   @world.camera.resize(width, height)
-  @world.step(if @is_asking { 0.0 } else { seconds })
+  @world.step(if @is_held { 0.0 } else { seconds })
   pointer = if @is_aiming { some((@aim.0 * width, @aim.1 * height)) } else { @mouse }
   @world.hand.hover = pointer.map(((x, y)) => @world.camera.spot_under(x, y))
 }
@@ -89,20 +94,48 @@ pub action start_over() {
   skip if running
 
   if @world.give_way() { return }
+  if await is_discard_agreed() { discard() }
+}
 
-  // A finger that's on the wall mustn't tap or drag while the question shows.
-  @pointers = gestures.Pointers.new()
-  if await dialog.confirm(
+fn is_discard_agreed() -> Bool {
+  let_go()
+  await dialog.confirm(
     "Discard this hanging?",
     accept: "Discard",
     decline: "Keep it",
     is_destructive: true,
-  ) {
-    discard()
-  }
+  )
 }
 
+// A finger that's on the wall mustn't tap or drag while a dialog shows.
+fn let_go() { @pointers = gestures.Pointers.new() }
+
 fn discard() { @world.hang_another() }
+
+// Shows the next hanging, but asks first if this one has been worked on. Returns whether it did.
+fn offer(next: World) -> Bool {
+  if @world.give_way_to(next) { return true }
+  if not await is_discard_agreed() { return false }
+  discard_for(next)
+  true
+}
+
+fn discard_for(next: World) { @world.replace(next) }
+
+pub fn open_panel() {
+  let_go()
+  @is_threading = true
+}
+
+pub fn close_panel() { @is_threading = false }
+
+// Hangs a person's own cords. The panel stays open if they keep the old hanging instead.
+pub action hang(palette: PaletteNumber, threading: Threading) {
+  skip if running
+
+  origin = Origin { seed: @world.origin.seed, palette, cords: :threaded(threading) }
+  if await offer(World.at(origin, @world.hand)) { close_panel() }
+}
 
 // Follows a finished hanging with another, which needs no question.
 pub fn hang_another() { @world.hang_another() }

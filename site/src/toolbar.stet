@@ -11,6 +11,9 @@ pub view Toolbar() {
   <div class="toolbar">
     // This comes and goes with the focus, so it's on top, where it moves nothing else.
     <p class="hint keys">"Aim with W, A, S and D, and press Enter to tap."</p>
+    if stage.world.is_waiting {
+      <button class="primary plait-on" on.click={stage.toggle(:paused)}>"Plait on"</button>
+    }
     if stage.world.phase != :plaiting {
       <button class="primary" on.click={stage.hang_another()}>"Hang another"</button>
     } else if not stage.world.camera.is_following() {
@@ -62,6 +65,15 @@ pub view Toolbar() {
           on.click={stage.start_over()}
         >
           <Icon name={icons.rotate_ccw}/>
+        </button>
+        <button
+          class="icon ghost"
+          aria-label="Thread my own"
+          data-tip="Thread my own"
+          data-tip-keys="T"
+          on.click={stage.open_panel()}
+        >
+          <Icon name={icons.spool}/>
         </button>
       </div>
     </div>

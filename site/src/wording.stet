@@ -2,6 +2,8 @@
 import ./dots
 import ./hand { Tool }
 import ./hanging { Hanging, Refusal }
+import ./sketch { Limit, Sketch }
+import ./threading
 
 // `color` is the name of the tool's color, if it has one.
 pub fn hint(tool: Tool, color: Str, hanging: Hanging) -> Text {
@@ -35,5 +37,14 @@ pub fn explain(refusal: Refusal, color: Str) -> Text {
     :promised => "That would keep a promised color from its spot."
     :too_close => "The cords couldn't part in time. Try farther down."
     :no_room => "That would leave the cords too little room."
+  }
+}
+
+pub fn explain_limit(limit: Limit, sketch: Sketch) -> Text {
+  match limit {
+    :band_count => "A hanging has 1 to {threading.most_bands} bands, and this has {sketch.strips.size}."
+    :width(b) => "Band {b + 1} needs a whole number of cords, from {threading.narrowest} to {threading.widest}."
+    :length(b) => "Band {b + 1} needs a whole number of rows, from {threading.shortest} to {threading.longest}."
+    :cord_count => "A hanging has at most {threading.most_cords} cords, and this has {sketch.cord_count()}."
   }
 }

@@ -109,6 +109,16 @@ pub fn World.give_way(edit self) -> Bool {
   true
 }
 
+// The same, for a hanging that has been made ready.
+pub fn World.give_way_to(edit self, next: World) -> Bool {
+  claim result == not old @is_worked_on
+  claim identical(self, if result { World { ..next, number: old @number + 1 } } else { old self })
+
+  if @is_worked_on { return false }
+  @replace(next)
+  true
+}
+
 pub fn World.palette(self) -> read Palette { palette.all[@origin.palette] }
 
 // Switches to this pace, or back from it to the usual one.
@@ -159,7 +169,7 @@ pub fn World.step(edit self, seconds: F64) {
       @camera.follow(@front(), seconds)
     }
     :admiring(_) if @is_worked_on => @camera.stand_back(seconds)
-    :admiring(so_far) if so_far >= admiring_seconds => @hang_another()
+    :admiring(so_far) if so_far >= admiring_seconds and seconds > 0.0 => @hang_another()
     :admiring(so_far) => {
       is_held = @pace == :paused and @fade() == 0.0
       if not is_held { @phase = :admiring(so_far + seconds) }
