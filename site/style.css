@@ -50,7 +50,7 @@ main:has(:focus-visible) .hint.keys { display: block; }
 .panel p { margin: 0; }
 .panel h2 { margin: 0; font: italic 600 1.3rem/1.4 Georgia, serif; letter-spacing: 0; color: #f6e3b8; }
 .panel h3, .panel legend { margin: 0; font-size: 0.875rem; font-weight: 600; }
-.panel .body { display: grid; grid-template-columns: minmax(0, 1fr) 18rem; gap: 1.5rem; margin: 0; padding: 0 1.25rem; overflow-y: auto; }
+.panel .body { display: grid; grid-template-columns: minmax(0, 1fr) 18rem; gap: 1.5rem; margin: 0; padding: 0 1.25rem; overflow-y: auto; scroll-padding-block: 6rem 1rem; }
 .panel .body > * { display: grid; grid-template-columns: minmax(0, 1fr); gap: 0.75rem; align-self: start; padding-block: 1rem; }
 @media (min-width: 801px) and (min-height: 720px) { .panel aside { position: sticky; top: 0; } }
 
@@ -60,6 +60,24 @@ main:has(:focus-visible) .hint.keys { display: block; }
 .palettes label:has(:checked) { border-color: var(--primary); background: var(--ground); }
 .sample { display: flex; margin-left: auto; }
 .sample .yarn { width: 6px; height: 1.5rem; border-radius: 3px; }
+
+.by-keys { display: none; }
+@media (hover: hover) { .by-keys { display: inline; } }
+.panel .body p { font-size: 0.875rem; }
+
+/* The colors stay at hand while the bands scroll under them. */
+.brushes { position: sticky; top: 0; z-index: 2; display: grid; grid-template-columns: repeat(6, minmax(0, 1fr)); gap: 0.25rem; padding-block: 0.4rem; background: var(--popover); }
+.brushes button { display: flex; flex-wrap: wrap; align-items: center; justify-content: center; gap: 0.1rem 0.45rem; padding: 0.35rem 0; border: 2px solid transparent; border-radius: var(--radius); font-size: 0.8rem; cursor: pointer; }
+.brushes [aria-pressed="true"] { border-color: white; background: var(--ground); }
+.brushes .yarn { width: 1.7rem; height: 1.7rem; border-radius: 50%; }
+
+/* Each cord hangs from its own stretch of the bar, so a wide band can wrap. A finger that moves up or down scrolls. */
+.cords { display: grid; grid-template-columns: repeat(auto-fill, 1.75rem); row-gap: 0.4rem; touch-action: pan-y pinch-zoom; user-select: none; cursor: crosshair; }
+.cords button { display: grid; justify-items: center; height: 3.5rem; min-width: 0; min-height: 0; padding: 0; border-radius: 0; background: var(--oak) 0 4px / 100% 9px no-repeat; cursor: inherit; }
+.cords button:focus-visible { outline: 2px solid white; outline-offset: -1px; border-radius: 6px; }
+.cords .yarn { position: relative; width: 1.1rem; height: 3rem; border-radius: 0.55rem; box-shadow: 2px 3px 4px rgb(0 0 0 / 0.5); }
+.cords .yarn::after { content: ""; position: absolute; inset: auto 3px -6px; height: 10px; border-radius: 2px 2px 6px 6px; background: linear-gradient(90deg, #8a6424, #ffe2a0 40%, #a97c2c); }
+.cords button:hover .yarn { filter: brightness(1.2); }
 
 .preview { position: relative; display: flex; justify-content: center; gap: min(3px, 1%); height: 9rem; padding: 0.6rem 0.9rem; border-radius: var(--radius); background: var(--ground); overflow: hidden; }
 .preview::before { content: ""; position: absolute; inset: 0.75rem 0.4rem auto; height: 6px; border-radius: 3px; background: var(--oak); }

@@ -2,6 +2,8 @@
 import fields
 import extra/data_table
 import widgets/dialog
+import ./bands { Brushes, Cords }
+import ./cord { Dye }
 import ./palette
 import ./sketch { Limit, Sketch }
 import ./stage
@@ -11,11 +13,18 @@ import ./wording
 
 pub view Panel() {
   var sketch = Sketch(stage.world.origin, stage.world.hanging.cloth.hung)
+  var brush: Dye = if stage.world.hand.tool is :color(dye) { dye } else { 0 }
   live colors = palette.all[@sketch.palette]
   live limit = broken_limit(@sketch)
 
   fn hang() {
     stage.hang(@sketch.palette, @sketch.threading() catch _ { return })
+  }
+
+  fn choose_by_key(event: KeyEvent) {
+    if event.in_text_field or event.ctrl or event.meta or event.alt { return }
+    number = event.key.to_int() else return
+    @brush = Dye.of(number - 1) else return
   }
 
   // A click outside mustn't lose the edits.
@@ -24,6 +33,7 @@ pub view Panel() {
     role="dialog"
     aria-label="Thread my own"
     on.close={stage.close_panel()}
+    on.keydown={choose_by_key(event)}
   >
     <header>
       <h2>"Thread my own"</h2>
@@ -53,6 +63,21 @@ pub view Panel() {
             </label>
           }
         </fieldset>
+        <p class="muted">
+          "Choose a color, and tap the cords or drag along them. The bands hang from left to right in this order."
+          <span class="by-keys">
+            " Keys 1 to 6 choose a color, the arrows choose a cord, and Space colors it."
+          </span>
+        </p>
+        <Brushes colors={@colors.colors} brush={edit @brush}/>
+        for b, strip in @sketch.strips {
+          <Cords
+            strip={edit @sketch.strips[b]}
+            number={b + 1}
+            colors={@colors.colors}
+            brush={@brush}
+          />
+        }
       </section>
       <aside>
         <Preview sketch={@sketch}/>
