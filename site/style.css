@@ -43,10 +43,10 @@ main:has(:focus-visible) .hint.keys { display: block; }
 
 /* The threading panel. Only its body scrolls, so the limits and the buttons stay in view. */
 .panel { display: grid; grid-template: auto minmax(0, 1fr) auto / minmax(0, 1fr); gap: 0; width: min(70rem, 100% - 2rem); max-width: none; height: min(52rem, 100% - 2rem); max-height: none; margin: auto; padding: 0; overflow: hidden; --oak: linear-gradient(#d9a56c, #a9733d 70%, #6d4823); }
-.panel > header, .panel > footer { display: flex; flex-wrap: wrap; gap: 0.4rem 0.75rem; margin: 0; padding: 0.7rem 1.25rem; }
+.panel > header, .panel > footer { display: flex; flex-flow: row wrap; gap: 0.4rem 0.75rem; margin: 0; padding: 0.7rem 1.25rem; }
 .panel > header { align-items: baseline; justify-content: space-between; border-bottom: 1px solid var(--border); }
 .panel > footer { align-items: center; justify-content: end; border-top: 1px solid var(--border); }
-.panel > footer p { flex: 1 1 16rem; color: #ffb4a4; }
+.panel > footer p { flex: 1 1 0; font-size: 0.875rem; color: #ffb4a4; }
 .panel p { margin: 0; }
 .panel h2 { margin: 0; font: italic 600 1.3rem/1.4 Georgia, serif; letter-spacing: 0; color: #f6e3b8; }
 .panel h3, .panel legend { margin: 0; font-size: 0.875rem; font-weight: 600; }
@@ -67,9 +67,18 @@ main:has(:focus-visible) .hint.keys { display: block; }
 
 /* The colors stay at hand while the bands scroll under them. */
 .brushes { position: sticky; top: 0; z-index: 2; display: grid; grid-template-columns: repeat(6, minmax(0, 1fr)); gap: 0.25rem; padding-block: 0.4rem; background: var(--popover); }
-.brushes button { display: flex; flex-wrap: wrap; align-items: center; justify-content: center; gap: 0.1rem 0.45rem; padding: 0.35rem 0; border: 2px solid transparent; border-radius: var(--radius); font-size: 0.8rem; cursor: pointer; }
+.brushes button { display: flex; align-items: center; justify-content: center; gap: 0.1rem 0.45rem; padding: 0.35rem 0; border: 2px solid transparent; border-radius: var(--radius); font-size: 0.8rem; cursor: pointer; }
 .brushes [aria-pressed="true"] { border-color: white; background: var(--ground); }
 .brushes .yarn { width: 1.7rem; height: 1.7rem; border-radius: 50%; }
+
+.bands > li { position: relative; display: block; padding: 0.5rem 0.7rem 0.6rem; border: 1px solid var(--border); border-radius: var(--radius); background: var(--ground); }
+.bands > li > button { position: absolute; top: 0.5rem; left: 0.25rem; }
+.controls, .controls > div, .controls label { display: flex; align-items: center; gap: 0.3rem 0.6rem; margin: 0; }
+.controls { flex-wrap: wrap; justify-content: space-between; margin-bottom: 0.4rem; }
+.controls h3 { padding-left: 1.75rem; line-height: 2rem; }
+.controls label { gap: 0.35rem; font-size: 0.875rem; font-weight: 400; }
+.controls input { width: 4.2rem; padding-inline: 0.55rem 0.3rem; }
+.controls .deeds { gap: 0; }
 
 /* Each cord hangs from its own stretch of the bar, so a wide band can wrap. A finger that moves up or down scrolls. */
 .cords { display: grid; grid-template-columns: repeat(auto-fill, 1.75rem); row-gap: 0.4rem; touch-action: pan-y pinch-zoom; user-select: none; cursor: crosshair; }
@@ -88,6 +97,7 @@ main:has(:focus-visible) .hint.keys { display: block; }
 @media (max-width: 800px) {
   .panel .body { display: block; padding-inline: 0.75rem; }
   .panel > header, .panel > footer { padding-inline: 0.75rem; }
+  .brushes button { flex-direction: column; }
 }
 
 @media (max-width: 600px), (max-height: 500px) {

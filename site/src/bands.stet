@@ -1,10 +1,13 @@
-// The panel's bands, whose cords can be colored.
+// The panel's bands, and all that can be done to one.
+import icons { Icon }
 import page
+import extra/sortable { Sortable }
 import widgets/list_keys
 import ./cord { Dye }
 import ./palette { Color }
-import ./sketch { Strip }
+import ./sketch { Sketch, Strip }
 import ./swatch { Yarn }
+import ./threading
 
 // A finger that has moved this many pixels sideways is coloring, and not scrolling.
 const least_stroke = 6.0
@@ -27,11 +30,108 @@ pub view Brushes(colors: List<Color>, edit brush: Dye) {
   </div>
 }
 
+pub view Bands(edit sketch: Sketch, brush: Dye) {
+  live ids = @sketch.strips.map(strip => strip.id)
+
+  // The focus goes to the band that takes its place, so that the keys carry on from there.
+  fn remove(position: Size) {
+    _ = @sketch.strips.remove(position)
+    next = @ids.get(position) else @ids.last() else return
+    Window.focus("remove-{next}")
+  }
+
+  <Sortable
+    class="bands"
+    label="Bands"
+    items={@ids}
+    id={id => id}
+    name={id => "Band {(@ids.find(id) else 0) + 1}"}
+    by_handle_only
+    on.move={value.apply(edit @sketch.strips, strip => strip.id)}
+  >
+    view row(id) {
+      position = @ids.find(id) else return
+      <Band
+        strip={edit @sketch.strips[position]}
+        number={position + 1}
+        colors={palette.all[@sketch.palette].colors}
+        brush={brush}
+        on.duplicate={@sketch.duplicate(position)}
+        on.remove={remove(position)}
+      />
+    }
+  </Sortable>
+  if @ids.is_empty() {
+    <button autofocus on.click={@sketch.add(brush)}>"Add a band"</button>
+  }
+}
+
+// `number` counts the bands from 1.
+view Band(
+  edit strip: Strip,
+  number: Int,
+  colors: List<Color>,
+  brush: Dye,
+  on.duplicate,
+  on.remove,
+) {
+  <div class="controls">
+    <h3>"Band {number}"</h3>
+    <div class="sizes">
+      <label>
+        <input
+          type="number"
+          inputmode="numeric"
+          min={threading.narrowest}
+          max={threading.widest}
+          aria-label="Cords in band {number}"
+          aria-invalid={@strip.valid_width() is none}
+          value={edit @strip.width}
+          on.change={@strip.settle()}
+        />
+        "cords"
+      </label>
+      <label>
+        <input
+          type="number"
+          inputmode="numeric"
+          min={threading.shortest}
+          max={threading.longest}
+          aria-label="Rows in band {number}"
+          aria-invalid={@strip.valid_length() is none}
+          value={edit @strip.length}
+        />
+        "rows"
+      </label>
+    </div>
+    <div class="deeds">
+      <button class="ghost small" aria-label="Mirror band {number}" on.click={@strip.mirror()}>
+        <Icon name={icons.flip_horizontal}/>
+        "Mirror"
+      </button>
+      <button class="ghost small" aria-label="Copy band {number}" on.click={on.duplicate()}>
+        <Icon name={icons.copy_plus}/>
+        "Copy"
+      </button>
+      <button
+        id="remove-{@strip.id}"
+        class="ghost small"
+        aria-label="Remove band {number}"
+        on.click={on.remove()}
+      >
+        <Icon name={icons.trash_2}/>
+        "Remove"
+      </button>
+    </div>
+  </div>
+  <Cords strip={edit @strip} number={number} colors={colors} brush={brush}/>
+}
+
 // A pointer that's down on the cords. It was last at (x, y) in the window.
 data Stroke { pointer: Int, x: F64, y: F64, is_coloring: Bool }
 
-// One band's cords, which are one stop for Tab. `number` counts the bands from 1.
-pub view Cords(edit strip: Strip, number: Int, colors: List<Color>, brush: Dye) {
+// One band's cords, which are one stop for Tab.
+view Cords(edit strip: Strip, number: Int, colors: List<Color>, brush: Dye) {
   var focused = 0
   var stroke: Stroke? = none
   live dyes = @strip.dyes()
@@ -42,7 +142,9 @@ pub view Cords(edit strip: Strip, number: Int, colors: List<Color>, brush: Dye) 
     (left, right) = (min(from, event.client_x), max(from, event.client_x))
     for k in 0..@dyes.size {
       box = page.rect("#cord-{@strip.id}-{k}") else continue
-      if left < box.x + box.width and box.x <= right and 0.0 <= event.client_y - box.y < box.height {
+      if left < box.x + box.width
+          and box.x <= right
+          and 0.0 <= event.client_y - box.y < box.height {
         @strip.color(k, brush)
       }
     }

@@ -207,8 +207,14 @@ pub fn Hanging.ask(edit self, request: Request) {
 
   // Three of the reasons that a person is given say what can never be, and they're true.
   claim if fails Refusal.plaited { request.row < @cloth.plaited }
-  claim if fails Refusal.not_threaded { every cord in @cloth.hung { cord.dye != request.dye } }
-  claim if fails Refusal.used_up { any cord in @cloth.hung { cord.dye == request.dye } }
+  claim if fails Refusal.not_threaded {
+    every cord in @cloth.hung { cord.dye != request.dye }
+  }
+
+  claim if fails Refusal.used_up {
+    any cord in @cloth.hung { cord.dye == request.dye }
+  }
+
   claim if fails Refusal.used_up {
     every cord in @cloth.hung { cord.dye != request.dye or cord.length <= request.row }
   }

@@ -2,7 +2,7 @@
 import fields
 import extra/data_table
 import widgets/dialog
-import ./bands { Brushes, Cords }
+import ./bands { Bands, Brushes }
 import ./cord { Dye }
 import ./palette
 import ./sketch { Limit, Sketch }
@@ -54,6 +54,7 @@ pub view Panel() {
                 type="radio"
                 name="palette"
                 checked={@sketch.palette == number}
+                autofocus={@sketch.palette == number}
                 on.change={@sketch.palette = number}
               />
               {choice.name}
@@ -70,14 +71,7 @@ pub view Panel() {
           </span>
         </p>
         <Brushes colors={@colors.colors} brush={edit @brush}/>
-        for b, strip in @sketch.strips {
-          <Cords
-            strip={edit @sketch.strips[b]}
-            number={b + 1}
-            colors={@colors.colors}
-            brush={@brush}
-          />
-        }
+        <Bands sketch={edit @sketch} brush={@brush}/>
       </section>
       <aside>
         <Preview sketch={@sketch}/>
@@ -140,6 +134,7 @@ view CuttingList(sketch: Sketch) {
   <h3>"Cutting list"</h3>
   <data_table.Table
     class="cuts"
+    tabindex="0"
     table={@table}
     label="Cutting list"
     empty="No cords."

@@ -1,4 +1,4 @@
-import test_tabs { BrowserTab, css, role, wait }
+import test_tabs { BrowserTab, css, open_blank_tab, open_tab, role, wait }
 import ./looking
 import ./wide
 
@@ -130,4 +130,151 @@ test "a finger colors by sliding sideways, and scrolls by sliding up" {
   tab.finger_up()
   expect tab.bounding_box(cord_at(1, 1)).y < before - 50.0
   expect colors_of(tab, 1) == stripes([(1, "cream"), (5, "red")]) + first_band()[6..]
+}
+
+fn expect_stopped(tab: BrowserTab, why: Str) {
+  expect tab.texts(css(".panel > footer p")) == [why] and tab.is_disabled("Hang it")
+}
+
+fn keep_bands(tab: BrowserTab, count: Int) {
+  while tab.count(role(:toolbar)) > count { tab.click("Remove band {count + 1}") }
+}
+
+test "nothing outside the limits can be hung, and the panel names the limit" {
+  set_time_limit(4m)
+  tab = open_tab("/?seed=70")
+  tab.press("t")
+  tab.click("Copy band 1")
+  expect tab.is_visible("240 cords in 10 bands") and tab.is_enabled("Hang it")
+  expect cutting_list(tab) == [
+    "pink 24 14,400", "red 40 24,000", "gold 40 24,000",
+    "cream 56 33,600", "teal 24 14,400", "blue 56 33,600",
+  ]
+  tab.click("Copy band 1")
+  expect_stopped(tab, "A hanging has at most 240 cords, and this has 264.")
+  keep_bands(tab, 0)
+  expect_stopped(tab, "A hanging has 1 to 12 bands, and this has 0.")
+  expect tab.is_focused("Add a band")
+  tab.press("enter")
+  for cords in ["3", "41"] {
+    tab.type("Cords in band 1", cords)
+    expect_stopped(tab, "Band 1 needs a whole number of cords, from 4 to 40.")
+  }
+
+  tab.type("Cords in band 1", "4")
+  for rows in ["199", "821", "250.5", ""] {
+    tab.type("Rows in band 1", rows)
+    tab.press("tab")
+    expect_stopped(tab, "Band 1 needs a whole number of rows, from 200 to 820.")
+    expect cutting_list(tab) == ["gold 4 –"]
+  }
+
+  tab.type("Rows in band 1", "200")
+  for _ in 0..12 {
+    expect tab.is_enabled("Hang it")
+    tab.click("Copy band 1")
+  }
+
+  expect_stopped(tab, "A hanging has 1 to 12 bands, and this has 13.")
+}
+
+test "the smallest and the largest threadings plait to their ends" {
+  set_time_limit(4m)
+  (bands, cords, rows) = each((1, 4, 200), (6, 40, 820))
+  tab = wide.open()
+  tab.press("t")
+  keep_bands(tab, 1)
+  tab.type("Cords in band 1", "{cords}")
+  tab.type("Rows in band 1", "{rows}")
+  for _ in 1..bands { tab.click("Copy band 1") }
+  tab.click("Hang it")
+  tab.click("Hurry")
+  wait(1s * (rows / 20 + 1))
+  expect tally(tab) == ["{bands * cords} used up"] and tab.is_visible("Hang another")
+}
+
+test "a band is moved by its handle, with the mouse or the keys" {
+  set_time_limit(4m)
+  tab = wide.open()
+  tab.press("t")
+  tab.type("Rows in band 1", "201")
+  tab.type("Cords in band 2", "6")
+  second = colors_of(tab, 2)
+  tab.drag("Move Band 1", cord_at(2, 1))
+  wait(1s)
+  expect colors_of(tab, 1) == second and colors_of(tab, 2) == first_band()
+
+  // Escape puts a band back, and leaves the panel open.
+  for last_key in ["escape", "space"] {
+    expect tab.value("Rows in band 2") == "201"
+    tab.focus("Move Band 2")
+    for key in ["space", "down", last_key] { tab.press(key) }
+    wait(1s)
+  }
+
+  expect tab.value("Rows in band 3") == "201" and colors_of(tab, 3) == first_band()
+}
+
+fn is_inside(box: test_tabs.BoundingBox, width: F64, height: F64) -> Bool {
+  box.x >= 0.0 and box.y >= 0.0 and box.x + box.width <= width and box.y + box.height <= height
+}
+
+fn on_a_phone() -> BrowserTab {
+  tab = open_blank_tab()
+  tab.add_touch_screen()
+  tab.resize(390, 800)
+  tab.visit("/?seed=70")
+  tab
+}
+
+fn ends_in_red() -> List<Text> { first_band() + stripes([(15, "cream"), (1, "red")]) }
+
+test "on a phone, the last of 40 cords is colored by touch, and everything is in reach" {
+  set_time_limit(4m)
+  tab = on_a_phone()
+  expect tab.bounding_boxes(css(".tray, .tray button")).all(box => is_inside(box, 390.0, 800.0))
+  tab.tap("Thread my own")
+  tab.type("Cords in band 1", "40")
+  tab.tap("Color with red")
+  tab.tap(cord_at(1, 40))
+  expect colors_of(tab, 1) == ends_in_red()
+  expect tab.bounding_boxes(css(".cords button")).all(box => box.width >= 24.0)
+  expect not tab.overflows_horizontally(css(".panel, .panel .body, .bands > li, .cuts"))
+
+  tab.tap("Strew stones")
+  tab.scroll_by(css(".preview"), 0.0, 900.0)
+  footer = tab.bounding_box(css(".panel > footer"))
+  expect tab.bounding_boxes(css(".cuts tr")).all(box => is_inside(box, 390.0, footer.y))
+  tab.tap("Hang it")
+  expect tally(tab) == ["232 cords in 9 bands"]
+}
+
+fn tab_to(tab: BrowserTab, target: Str, key: Str = "tab") {
+  for _ in 0..20 {
+    if not tab.is_focused(target) { tab.press(key) }
+  }
+
+  expect tab.is_focused(target) and is_inside(tab.bounding_box(target), 390.0, 800.0)
+}
+
+test "the last of 40 cords is colored by the keys alone" {
+  set_time_limit(4m)
+  tab = on_a_phone()
+  tab.press("t")
+  expect tab.is_focused("Carnival")
+  tab_to(tab, "Cords in band 1")
+  for _ in 0..16 { tab.press("up") }
+  tab_to(tab, cord_at(1, 1))
+  for key in ["end", "left", "right", "right", "2", "space"] { tab.press(key) }
+  expect colors_of(tab, 1) == ends_in_red() and tab.is_focused("Band 1, cord 40 of 40, red")
+
+  // Each band that's removed hands the focus to the next.
+  tab_to(tab, "Remove band 2")
+  for _ in 0..8 { tab.press("enter") }
+  expect tab.is_focused("Remove band 1")
+  tab_to(tab, css(".cuts"))
+  tab_to(tab, "Hang it")
+  tab.press("enter")
+  expect tally(tab) == ["40 cords in 1 band"]
+  tab_to(tab, "Plait on", key: "shift+tab")
 }

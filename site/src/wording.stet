@@ -42,9 +42,12 @@ pub fn explain(refusal: Refusal, color: Str) -> Text {
 
 pub fn explain_limit(limit: Limit, sketch: Sketch) -> Text {
   match limit {
-    :band_count => "A hanging has 1 to {threading.most_bands} bands, and this has {sketch.strips.size}."
+    :band_count =>
+      "A hanging has 1 to {threading.most_bands} bands, and this has {sketch.strips.size}."
     :width(b) => "Band {b + 1} needs a whole number of cords, from {threading.narrowest} to {threading.widest}."
-    :length(b) => "Band {b + 1} needs a whole number of rows, from {threading.shortest} to {threading.longest}."
-    :cord_count => "A hanging has at most {threading.most_cords} cords, and this has {sketch.cord_count()}."
+    :length(b) =>
+      "Band {b + 1} needs a whole number of rows, from {threading.shortest} to {threading.longest}."
+    :cord_count =>
+      "A hanging has at most {threading.most_cords} cords, and this has {sketch.cord_count()}."
   }
 }
