@@ -12,9 +12,13 @@ pub type Tool = color(Dye) | stone(Kind)
 
 // `hover` is the spot on the wall that a mouse is over. `seed` settles which stone comes next, so
 // that it can be shown before it's dropped.
-pub type Hand { pub tool: Tool = :color(2), pub hover: (F64, F64)? = none, seed: Int = 0 }
+pub type Hand {
+  pub tool: Tool = :color(2),
+  pub hover: (F64, F64)? = none,
+  pub readonly seed: u32 = 0,
+}
 
-pub fn Hand.new() -> Hand { Hand {} }
+pub fn Hand.new(seed: u32 = 0) -> Hand { Hand { seed } }
 
 pub type Deed = ask(Request) | drop(Stone) | lift(Stone)
 
@@ -62,7 +66,7 @@ pub fn Hand.perform(edit self, deed: Deed, edit hanging: Hanging) {
     :lift(stone) => hanging.lift(stone)
     :drop(stone) => {
       hanging.drop(stone)
-      @seed += 1
+      @seed = @seed +% 1
     }
   }
 }

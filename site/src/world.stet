@@ -8,6 +8,7 @@ import ./hanging { Hanging, Refusal }
 import ./maker { Maker }
 import ./origin { Origin }
 import ./palette { Palette }
+import ./record { Record, Tap }
 import ./wall
 
 pub table Pace | rows_a_second: F64 {
@@ -38,11 +39,15 @@ pub type World {
   pub readonly origin: Origin,
   maker: Maker,
 
+  // The hand's seed as this hanging began, and a person's taps in it.
+  first_stone: u32,
+  pub readonly taps: List<Tap> = [],
+
   // How many hangings came before this one.
   pub readonly number: Size = 0,
   pub readonly phase: Phase = :plaiting,
 
-  // Whether a person threaded this hanging, or has had a request, drop or lift accepted in it.
+  // Whether a person threaded or reopened this hanging, or has had a tap accepted in it.
   pub readonly is_worked_on: Bool,
 
   // The part of the next row that has been plaited, from 0.0 to 1.0.
@@ -77,6 +82,7 @@ pub fn World.at(origin: Origin, hand: Hand) -> World {
     maker: Maker(origin.seed, hanging.front_row()),
     hanging,
     origin,
+    first_stone: hand.seed,
     is_worked_on: origin.is_threaded(),
     camera: Camera(origin.longest()),
     hand,
@@ -187,15 +193,51 @@ fn World.plait(edit self, rows: F64) {
   }
 
   @progress += rows
-  while @progress >= 1.0 {
-    @hanging.plait()
+  while @progress >= 1.0 and not @has_run_out() {
+    @plait_row()
     @progress -= 1.0
-    if @origin.is_threaded() { continue }
-    if @maker.act(edit @hanging) is some(request) { @show(:ask(request)) }
   }
 
-  if @hanging.cloth.rows[max(@hanging.front_row() - run_out, 0)].cords.is_empty() {
+  if @has_run_out() {
+    @progress = 0.0
     @phase = if @camera.is_following() { :admiring(0.0) } else { :kept }
+  }
+}
+
+pub fn World.plait_row(edit self) {
+  @hanging.plait()
+  if @origin.is_threaded() { return }
+  if @maker.act(edit @hanging) is some(request) { @show(:ask(request)) }
+}
+
+pub fn World.has_run_out(self) -> Bool {
+  @hanging.cloth.rows[max(@hanging.front_row() - run_out, 0)].cords.is_empty()
+}
+
+pub fn World.record(self) -> Record {
+  Record {
+    origin: @origin,
+    first_stone: @first_stone,
+    taps: @taps,
+    row: @hanging.front_row(),
+    progress: @progress,
+    tool: @hand.tool,
+    fingerprint: record.fingerprint(@hanging),
+  }
+}
+
+// Makes a hanging that has been plaited again ready to show: paused, or else finished.
+pub fn World.reopen(edit self, progress: F64) {
+  claim @is_worked_on and identical(@hanging, old @hanging)
+
+  @is_worked_on = true
+  @time = fade_seconds
+  @ripples.clear()
+  @is_waiting = not @has_run_out()
+  if @is_waiting {
+    (@pace, @progress) = (:paused, progress)
+  } else {
+    (@pace, @phase) = (:steady, :admiring(0.0))
   }
 }
 
@@ -245,15 +287,24 @@ pub fn World.tap(edit self, x: F64, y: F64) {
     if (old @hanging).plans_past(stone) and chosen != :lift(stone) { @hanging.has_settled(stone) }
   }
 
-  @maker.stand_aside(@hanging.front_row())
   deed = @hand.deed_at(x, y, @hanging)
   @hand.perform(deed, edit @hanging) catch refusal {
     @ripples.push(Ripple { x, y, radius: 0.5, is_refusal: true })
+    @note_refusal()
     fail refusal
   }
 
+  @maker.stand_aside(@hanging.front_row())
+  @taps.push(Tap { row: @hanging.front_row(), used: (@hand.tool, x, y) })
   @is_worked_on = true
   @show(deed)
+}
+
+// The maker stands aside for a refused tap too. A second in the same row makes no difference.
+pub fn World.note_refusal(edit self) {
+  row = @hanging.front_row()
+  @maker.stand_aside(row)
+  if @taps.last()?.row != row { @taps.push(Tap { row, used: none }) }
 }
 
 fn World.show(edit self, done: Deed) {
