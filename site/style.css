@@ -33,6 +33,9 @@ main:has(:focus-visible) .hint.keys { display: block; }
 .callout { min-width: 0; padding: 0; border: 0; border-radius: var(--radius); background: none; pointer-events: none; }
 .callout p { box-sizing: border-box; margin: 0; padding: 0.4rem 0.8rem; border: 1px solid rgb(255 255 255 / 0.25); border-radius: var(--radius); background: rgb(14 16 26); font-size: 0.875rem; text-align: center; text-wrap: balance; }
 
+/* News of a link shows at the top, clear of the tray. */
+.toasts { --toasts-inset: 4.5rem 0.75rem auto auto; }
+
 .tally { position: fixed; top: 0.55rem; left: 0.75rem; max-width: calc(100% - 1.5rem); display: flex; flex-wrap: wrap; align-items: baseline; gap: 0 0.9rem; padding: 0.2rem 0.9rem; border-radius: 1.1rem; background: var(--glass); pointer-events: none; }
 .tally h1 { margin: 0; font: italic 600 1.05rem/1.6 Georgia, serif; letter-spacing: 0; color: #f6e3b8; }
 .tally ul { display: flex; gap: 0.9rem; margin: 0; padding: 0; list-style: none; font-size: 0.85rem; font-variant-numeric: tabular-nums; color: var(--muted-foreground); }

@@ -4,15 +4,19 @@ import gpu
 import graphics
 import extra/gestures
 import widgets/dialog
+import widgets/toasts
 import widgets/tooltips
 import ./art/painter { Painter }
 import ./callout { Callout }
+import ./copier { BrowserCopier, Copier }
 import ./keys
 import ./panel { Panel }
 import ./stage
 import ./tally { Tally }
 import ./toolbar { Toolbar }
 import ./world { World }
+
+with Copier = BrowserCopier {}
 
 // A hanging that's been worked on is only replaced by "Discard" or "Hang another". `step`,
 // `give_way` and `give_way_to` claim that they leave such a hanging alone.
@@ -101,6 +105,7 @@ view Page() {
     <Callout/>
     if stage.is_threading { <Panel/> }
     <dialog.ConfirmDialog/>
+    <toasts.ToastList/>
     <tooltips.Tooltips/>
   </main>
 }

@@ -1,5 +1,7 @@
 import test_tabs { BrowserTab, css, open_blank_tab, open_tab, role, wait }
+import ./link
 import ./looking
+import ./replay
 import ./wide
 
 with test_tabs
@@ -55,6 +57,10 @@ test "hanging over work asks first, and keeping it returns to the edits" {
   expect tab.count(css("dialog")) == 0 and tab.is_visible("foam")
   expect tally(tab) == ["216 cords in 9 bands"] and tab.attribute("Pause", "aria-pressed") == "true"
 
+  hung = link.read(tab.address()[2..]) else panic("the address holds no hanging")
+  expect hung.origin.seed == 70 and hung.taps.is_empty()
+  expect replay.replayed(hung).hanging.draft.stones.is_empty()
+
   // The gold would have arrived in row 140, and the maker would have had flowers by now.
   tab.click("Plait on")
   expect not tab.is_visible("Plait on")
@@ -63,7 +69,7 @@ test "hanging over work asks first, and keeping it returns to the edits" {
   expect tally(tab).size == 1
   tab.press("shift+n")
   tab.click("Discard")
-  expect tab.is_visible("flame")
+  expect tab.is_visible("flame") and tab.address() == "/"
 }
 
 // The colors of a band's cords, as a screen reader is told them.

@@ -1,9 +1,13 @@
 // The world that the page shows, and the pointer's hold on it.
+import browser { window }
 import router
 import extra/gestures
 import widgets/dialog
+import widgets/toasts
 import ./callout
+import ./copier { Copier }
 import ./hand { Tool }
+import ./link
 import ./origin { Origin }
 import ./palette { PaletteNumber }
 import ./threading { Threading }
@@ -38,10 +42,31 @@ fn first_seed() -> u16 {
   u16.wrap((router.query("seed") else "").to_int() else Random.below(65_536))
 }
 
+// The address holds a hanging that's been worked on, so that a reload keeps it.
+fn rewrite_address() {
+  if @world.is_worked_on {
+    router.replace("/#{link.write(@world.record())}")
+  } else if not router.fragment().is_empty() {
+    router.replace("/")
+  }
+}
+
+pub action copy_link() {
+  skip if running
+
+  if await Copier.write("{window.origin}/#{link.write(@world.record())}") is :copied {
+    toasts.show("Link copied.", kind: :success)
+  } else {
+    toasts.show("The link couldn't be copied.", kind: :error)
+  }
+}
+
 // Moves the world on, for a window of this size.
 pub fn step(seconds: F64, width: F64, height: F64) {
   @world.camera.resize(width, height)
+  was_plaiting = @world.phase == :plaiting
   @world.step(if @is_held { 0.0 } else { seconds })
+  if was_plaiting and @world.phase != :plaiting { rewrite_address() }
   pointer = if @is_aiming { some((@aim.0 * width, @aim.1 * height)) } else { @mouse }
   @world.hand.hover = pointer.map(((x, y)) => @world.camera.spot_under(x, y))
 }
@@ -80,7 +105,10 @@ fn tap(across: F64, down: F64) {
   (x, y) = @world.camera.spot_under(across, down)
   @world.tap(x, y) catch refusal {
     callout.show(wording.explain(refusal, @color_name), across, down)
+    return
   }
+
+  rewrite_address()
 }
 
 pub fn leave() { @mouse = none }
@@ -110,7 +138,10 @@ fn is_discard_agreed() -> Bool {
 // A finger that's on the wall mustn't tap or drag while a dialog shows.
 fn let_go() { @pointers = gestures.Pointers.new() }
 
-fn discard() { @world.hang_another() }
+fn discard() {
+  @world.hang_another()
+  rewrite_address()
+}
 
 // Shows the next hanging, but asks first if this one has been worked on. Returns whether it did.
 fn offer(next: World) -> Bool {
@@ -134,14 +165,22 @@ pub action hang(palette: PaletteNumber, threading: Threading) {
   skip if running
 
   origin = Origin { seed: @world.origin.seed, palette, cords: :threaded(threading) }
-  if await offer(World.at(origin, @world.hand)) { close_panel() }
+  if not await offer(World.at(origin, @world.hand)) { return }
+  close_panel()
+  rewrite_address()
 }
 
 // Follows a finished hanging with another, which needs no question.
-pub fn hang_another() { @world.hang_another() }
+pub fn hang_another() {
+  @world.hang_another()
+  rewrite_address()
+}
 
 pub fn go_back() { @world.camera.go_back() }
 
 pub fn choose(tool: Tool) { @world.hand.tool = tool }
 
-pub fn toggle(pace: Pace) { @world.toggle(pace) }
+pub fn toggle(pace: Pace) {
+  @world.toggle(pace)
+  if @world.pace == :paused { rewrite_address() }
+}
