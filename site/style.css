@@ -36,6 +36,11 @@ main:has(:focus-visible) .hint.keys { display: block; }
 /* News of a link shows at the top, clear of the tray. */
 .toasts { --toasts-inset: 4.5rem 0.75rem auto auto; }
 
+/* Most links open before this has faded in. */
+.opening { width: 18rem; text-align: center; animation: appear 0.2s 0.3s both; }
+.opening::backdrop { background: #141828; animation: none; transition: none; }
+@keyframes appear { from { opacity: 0; } }
+
 .tally { position: fixed; top: 0.55rem; left: 0.75rem; max-width: calc(100% - 1.5rem); display: flex; flex-wrap: wrap; align-items: baseline; gap: 0 0.9rem; padding: 0.2rem 0.9rem; border-radius: 1.1rem; background: var(--glass); pointer-events: none; }
 .tally h1 { margin: 0; font: italic 600 1.05rem/1.6 Georgia, serif; letter-spacing: 0; color: #f6e3b8; }
 .tally ul { display: flex; gap: 0.9rem; margin: 0; padding: 0; list-style: none; font-size: 0.85rem; font-variant-numeric: tabular-nums; color: var(--muted-foreground); }

@@ -1,9 +1,15 @@
 // Tests the page's address, and the links that it copies and opens.
-import test_tabs { BrowserTab, open_tab, wait }
+import test_tabs { BrowserTab, becomes_true, css, open_tab, wait }
 import ./copier { Copier }
 import ./link
-import ./record { Record }
+import ./looking { draw }
+import ./palette
+import ./record { Record, Tap }
+import ./replay { replayed }
+import ./wall
 import ./wide
+import ./world { World }
+import ./hanging
 
 with test_tabs
 
@@ -54,4 +60,154 @@ test "the page says so if the browser won't copy" with Copier = Refusing {} {
   tab = open_tab("/?seed=70")
   tab.click("Copy link")
   expect tab.is_visible("The link couldn't be copied.") and not tab.is_visible("Link copied.")
+}
+
+const question = "Discard this hanging?"
+const refusal = "That link can't be opened."
+
+fn tally(tab: BrowserTab) -> List<Text> { tab.texts(css(".tally li")) }
+
+fn flowers(tab: BrowserTab) -> Int {
+  tally(tab).first_where(line => line.contains("flower"))?.cut(' ').0.to_int() else 0
+}
+
+fn on_a_phone(record: Record, browser: Str) -> BrowserTab {
+  tab = looking.open_at("/#{link.write(record)}", 390, 800, browser: browser)
+  wait(400ms)
+  tab
+}
+
+// How many pixels of a line across a phone are as bright as an unfaded cord.
+fn bright_pixels(tab: BrowserTab, down: F64) -> Int {
+  List
+    .filled_by(130, k => F64(k) * 3.0)
+    .count(across => looking.pixel(tab, across, down).brightness() > 150.0)
+}
+
+test "a link opens the same hanging in another browser, paused or finished" {
+  set_time_limit(8m)
+  tab = wide.open()
+  tab.press("shift+n")
+  wait(200ms)
+  strewn = hanging.Hanging(71).draft.stones.first_where(stone => 100.0 < stone.y < 170.0)
+    else panic("there's no stone")
+  wide.tap(tab, 190.0, 125.0)
+  tab.press("p")
+  for (x, y) in [(20.0, 200.0), (strewn.x, strewn.y), (190.0, 5.0)] { wide.tap(tab, x, y) }
+  expect tab.has_text(css(".callout"), "plaited already")
+  wait(60s)
+  tab.press("3")
+  looking.tap_pixel(tab, 600.0, 600.0)
+  copied = held_in(copied_link(tab))
+  expect copied.taps.count(tap => tap.used is not none) == 4
+
+  // The link that the browser wrote is plaited here, as native code, to the same fingerprint.
+  world = replayed(copied)
+  (before, promises) = (flowers(tab), world.hanging.cloth.promises)
+  expect before >= 3 and promises.size > before and not world.hanging.draft.stones.has(strewn)
+
+  phone = on_a_phone(copied, "phone")
+  wait(5s)
+  expect phone.is_visible("apricot") and flowers(phone) == before
+  expect held_in(copied_link(phone)) == copied
+
+  // The plaiting is held 336 pixels down, and the promised spot is ringed below it.
+  draw(phone)
+  last = promises[promises.size - 1]
+  (x, y) = (195.0 + (last.x - 190.0) * 2.4, 336.0 + (wall.y_of(last.row) - world.front()) * 2.4)
+  expect looking.pixel(phone, x, y).name(palette.all[1]) == "apricot"
+  expect bright_pixels(phone, 300.0) > 20
+  tab.close()
+
+  phone.click("Plait on")
+  phone.click("Hurry")
+  wait(4s)
+  expect flowers(phone) >= promises.size
+  expect becomes_true(30s, () => phone.is_visible("Hang another"))
+  finished = held_in(copied_link(phone))
+  ending = tally(phone)
+  phone.close()
+
+  third = on_a_phone(finished, "third")
+  for pause in [0s, 30s] {
+    wait(pause)
+    draw(third)
+    expect tally(third) == ending and not third.is_visible("Plait on")
+    expect bright_pixels(third, 30.0) > 30 and bright_pixels(third, 580.0) > 3
+    expect bright_pixels(third, 700.0) == 0
+  }
+}
+
+fn worked_on() -> Record {
+  var world = World(70)
+  world.hang_another()
+  world.tap(190.0, 125.0)
+  world.record()
+}
+
+test "a link that's cut short or couldn't have been made starts a fresh hanging" {
+  set_time_limit(4m)
+  good = worked_on()
+  text = link.write(good)
+  for bad in [
+    Text(text[..text.size - 1]),
+    Text(text[..text.size / 2]),
+    link.with_a_band_of(41),
+    link.write(Record { ..good, row: 1_000_000_000 }),
+    link.write(Record {
+      ..good,
+      taps: good.taps + [Tap { row: 10, used: (:color(2), 190.0, 125.0) }],
+    }),
+  ] {
+    tab = open_tab("/#{bad}")
+    wait(1s)
+    expect tab.is_visible(refusal) and tab.address() == "/" and tab.is_visible("gold")
+    expect not tab.is_visible("Plait on")
+    tab.press("shift+n")
+    expect not tab.is_visible(question) and tab.is_visible("apricot")
+    tab.close()
+  }
+}
+
+test "a link that's pasted over work asks first, and a bad one leaves the work" {
+  set_time_limit(4m)
+  other = "/#{link.write(worked_on())}"
+  tab = open_tab("/")
+  tab.press("t")
+  tab.click("Harbor")
+  tab.click("Hang it")
+  own = tab.address()
+  tab.visit(other[..other.size - 1])
+  wait(1s)
+  expect tab.is_visible(refusal) and tab.is_visible("foam") and tab.address() == own
+  tab.visit(other)
+  wait(1s)
+  tab.click("Keep it")
+  expect tab.is_visible("foam") and tab.address() == own
+  tab.visit(other)
+  wait(1s)
+  tab.click("Discard")
+  expect tab.is_visible("apricot") and tab.is_visible("Plait on") and tab.address() == other
+  tab.press("shift+n")
+  expect tab.is_visible(question)
+}
+
+test "the page answers while a link is opening, and it can be left unopened" {
+  set_time_limit(4m)
+  var world = World(70)
+  for _ in 0..300 {
+    world.note_refusal()
+    world.plait_row()
+  }
+
+  address = "/#{link.write(world.record())}"
+  tab = open_tab(address)
+  tab.press("escape")
+  expect tab.is_visible("Opening the link…")
+  tab.click("Don't open it")
+  wait(2s)
+  expect tab.count(css("dialog")) == 0 and tab.address() == "/" and not tab.is_visible("Plait on")
+  tab.back()
+  wait(2s)
+  expect tab.is_visible("Plait on") and tab.address() == address
 }

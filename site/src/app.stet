@@ -10,6 +10,7 @@ import ./art/painter { Painter }
 import ./callout { Callout }
 import ./copier { BrowserCopier, Copier }
 import ./keys
+import ./opening { Opening }
 import ./panel { Panel }
 import ./stage
 import ./tally { Tally }
@@ -61,7 +62,7 @@ task play {
     seconds = min((now - last_frame) / 1000.0, longest_step)
     stage.step(seconds, F64(canvas.client_width), F64(canvas.client_height))
     last_frame = now
-    painter.draw(stage.world, canvas)
+    if stage.opening is none { painter.draw(stage.world, canvas) }
   }
 }
 
@@ -104,6 +105,7 @@ view Page() {
     <Toolbar/>
     <Callout/>
     if stage.is_threading { <Panel/> }
+    if stage.opening is some(share_done) { <Opening share_done={share_done}/> }
     <dialog.ConfirmDialog/>
     <toasts.ToastList/>
     <tooltips.Tooltips/>

@@ -9,12 +9,16 @@ pub fn on_screen(x: F64, y: F64) -> (F64, F64) { ((x - 90.0) * 2.4, (y + 26.0) *
 
 // Drawing in software is slow, so nothing is drawn until `draw` asks for it.
 pub fn open(seed: Int = 1, width: Int = 480, height: Int = 800) -> BrowserTab {
-  tab = open_blank_tab()
+  open_at("/?seed={seed}", width, height)
+}
+
+pub fn open_at(address: Str, width: Int, height: Int, browser: Str = "tab") -> BrowserTab {
+  tab = open_blank_tab(browser: browser)
   tab.add_gpu()
   tab.resize(width, height)
   tab.set_frame_rate(5)
   tab.set_gpu_drawing(false)
-  tab.visit("/?seed={seed}")
+  tab.visit(address)
   wait(200ms)
   tab
 }

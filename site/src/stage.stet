@@ -10,6 +10,7 @@ import ./hand { Tool }
 import ./link
 import ./origin { Origin }
 import ./palette { PaletteNumber }
+import ./replay { Replay }
 import ./threading { Threading }
 import ./wording
 import ./world { Pace, World }
@@ -24,8 +25,11 @@ pub live color_name = if @world.hand.tool is :color(dye) {
 
 pub var is_threading = false
 
-// Everything waits while the panel is open, or the page asks whether to discard the hanging.
-pub live is_held = @is_threading or start_over.running
+// How much of a link has been plaited again, from 0.0 to 1.0, while one is being opened.
+pub var opening: F64? = none
+
+// Everything waits for the panel, a link, or the question whether to discard the hanging.
+pub live is_held = @is_threading or open_link.running or start_over.running
 
 var pointers = gestures.Pointers.new()
 
@@ -48,6 +52,43 @@ fn rewrite_address() {
     router.replace("/#{link.write(@world.record())}")
   } else if not router.fragment().is_empty() {
     router.replace("/")
+  }
+}
+
+// A link that's pasted over this page's own address doesn't load the page again.
+task follow_address {
+  restart on router.fragment()
+
+  if router.arrival != :replaced { open_link(router.fragment()) }
+}
+
+action open_link(text: Text) {
+  restart if running
+
+  if not text.is_empty() {
+    if await reopened(text) is some(next) {
+      _ = await offer(next)
+    } else {
+      // A page that has just loaded has a fresh hanging already.
+      if router.arrival != :loaded { _ = @world.give_way() }
+      toasts.show("That link can't be opened.", kind: :error, duration: 15s)
+    }
+  }
+
+  rewrite_address()
+}
+
+// The hanging that a link holds. The page has a turn between each part of the work and the next.
+fn reopened(text: Str) -> World? {
+  var replay = Replay(try link.read(text))
+  let_go()
+  on_exit(() => @opening = none)
+  loop {
+    @opening = replay.share_done()
+    await sleep(1ms)
+    var next = (replay.advance() catch _ { return none }) else continue
+    next.frame(F64(Window.size().0), F64(Window.size().1))
+    return next
   }
 }
 

@@ -241,6 +241,13 @@ pub fn World.reopen(edit self, progress: F64) {
   }
 }
 
+// Puts the camera where it would glide to, in a window of this size.
+pub fn World.frame(edit self, width: F64, height: F64) {
+  long_enough = 60.0
+  @camera.resize(width, height)
+  if @phase == :plaiting { @camera.follow(@front(), long_enough) } else { @camera.stand_back(long_enough) }
+}
+
 pub fn World.pan(edit self, motion: Motion) {
   claim identical(@hanging, old @hanging) and @is_worked_on == old @is_worked_on
 
