@@ -2,7 +2,9 @@ import test_tabs { BrowserTab, css, open_blank_tab, open_tab, role, wait }
 import ./link
 import ./looking
 import ./replay
+import ./samples
 import ./wide
+import ./world { World }
 
 with test_tabs
 
@@ -57,9 +59,8 @@ test "hanging over work asks first, and keeping it returns to the edits" {
   expect tab.count(css("dialog")) == 0 and tab.is_visible("foam")
   expect tally(tab) == ["216 cords in 9 bands"] and tab.attribute("Pause", "aria-pressed") == "true"
 
-  hung = link.read(tab.address()[2..]) else panic("the address holds no hanging")
-  expect hung.origin.seed == 70 and hung.taps.is_empty()
-  expect replay.replayed(hung).hanging.draft.stones.is_empty()
+  hung = held(tab)
+  expect hung.origin.seed == 70 and hung.taps.is_empty() and hung.hanging.draft.stones.is_empty()
 
   // The gold would have arrived in row 140, and the maker would have had flowers by now.
   tab.click("Plait on")
@@ -283,4 +284,102 @@ test "the last of 40 cords is colored by the keys alone" {
   tab.press("enter")
   expect tally(tab) == ["40 cords in 1 band"]
   tab_to(tab, "Plait on", key: "shift+tab")
+}
+
+// Threads the two bands of `samples.two_bands`.
+fn thread_two_bands(tab: BrowserTab) {
+  tab.press("t")
+  keep_bands(tab, 2)
+  tab.click("Strew stones")
+  for (band, cords, rows, colors) in [
+    (1, 12, 300, ["red", "gold", "cream"].list()),
+    (2, 8, 200, ["blue", "teal"].list()),
+  ] {
+    tab.type("Cords in band {band}", "{cords}")
+    tab.type("Rows in band {band}", "{rows}")
+    for k, color in colors {
+      tab.click("Color with {color}")
+      tab.drag(cord_at(band, 2 * k + 1), cord_at(band, 2 * k + 2))
+    }
+
+    tab.click("Mirror band {band}")
+  }
+}
+
+fn held(tab: BrowserTab) -> World {
+  replay.replayed(link.read(tab.address()[2..]) else panic("the address holds no hanging"))
+}
+
+test "two bands hang as they were threaded, fill the window when they're finished, and stay" {
+  set_time_limit(8m)
+  tab = wide.open()
+  thread_two_bands(tab)
+  expect cutting_list(tab)
+    == ["red 4 1,200", "gold 4 1,200", "cream 4 1,200", "teal 4 800", "blue 4 800"]
+  tab.click("Hang it")
+  expect tab.count(css("dialog")) == 0 and held(tab).origin.cords == :threaded(samples.two_bands)
+  wait(20s)
+  expect tally(tab) == ["20 cords in 2 bands"]
+
+  // It began in row 10, and plaits a row in each frame.
+  tab.click("Plait on")
+  wait(200ms * 189)
+  expect tally(tab).size == 1
+  wait(200ms)
+  expect tally(tab)[1] == "8 used up"
+  wait(200ms * 99)
+  expect tally(tab)[1] == "8 used up"
+  wait(200ms)
+  expect tally(tab) == ["20 used up"]
+
+  wait(300s)
+  looking.draw(tab)
+  has_cords = [(30.0, true), (620.0, true), (650.0, false)].all(
+    ((down, expected)) => List
+        .filled_by(100, k => looking.pixel(tab, 500.0 + F64(k) * 2.0, down))
+        .any(seen => seen.brightness() > 150.0)
+      == expected
+  )
+  expect has_cords and tally(tab) == ["20 used up"]
+  tab.press("t")
+  expect colors_of(tab, 1)
+    == stripes([(2, "red"), (2, "gold"), (4, "cream"), (2, "gold"), (2, "red")])
+  expect colors_of(tab, 2) == stripes([(2, "blue"), (4, "teal"), (2, "blue")])
+  expect tab.value("Rows in band 1") == "300" and tab.value("Rows in band 2") == "200"
+  expect tab.count(role(:toolbar)) == 2 and not tab.is_checked("Strew stones")
+}
+
+test "a waiting hanging says which color isn't threaded, and a reload keeps it with its bead" {
+  set_time_limit(4m)
+  tab = wide.open()
+  thread_two_bands(tab)
+  tab.click("Hang it")
+  wait(200ms)
+  tab.click("pink")
+  expect tab.is_visible("No pink cord is threaded. Choose another color.")
+  wide.tap(tab, 190.0, 125.0)
+  expect tab.is_visible("No pink cord is threaded.")
+  tab.click("Bead")
+  wide.tap(tab, 190.0, 100.0)
+
+  // This brings (190, 275) up to where (190, 165) was.
+  tab.point_at(css("canvas"), 100.0, 500.0)
+  tab.pointer_down()
+  tab.point_at(css("canvas"), 100.0, 500.0 - 110.0 * wide.scale)
+  tab.pointer_up()
+  tab.click("blue")
+  wide.tap(tab, 190.0, 165.0)
+  expect tab.is_visible("No blue cord is long enough to get there.")
+  reason = tab.bounding_box(css(".callout"))
+  expect not tab.bounding_boxes(css(".toolbar > *")).any(part => part.overlaps(reason))
+
+  address = tab.address()
+  tab.reload()
+  wait(5s)
+  expect tally(tab) == ["20 cords in 2 bands"] and tab.is_visible("Plait on")
+  tab.click("Copy link")
+  expect tab.copied()?.ends_with(address) == true
+  expect held(tab).hanging.front_row() == 10 and held(tab).hanging.draft.stones.size == 1
+  looking.draw(tab)
+  expect not wide.look(tab, 191.5, 101.5).is_linen()
 }
