@@ -18,6 +18,7 @@ canvas { position: fixed; inset: 0; width: 100%; height: 100%; touch-action: non
 .hint.keys { display: none; }
 main:has(:focus-visible) .hint.keys { display: block; }
 .tray { display: flex; flex-wrap: wrap; justify-content: center; gap: 0.4rem 1.2rem; padding: 0.55rem 1rem; border: 1px solid rgb(255 255 255 / 0.1); border-radius: 1.8rem; background: var(--glass); pointer-events: auto; }
+@media (max-width: 420px) { .tray { column-gap: 0.6rem; padding-inline: 0.5rem; } }
 .tray > div { display: flex; align-items: center; gap: 0.3rem; }
 
 /* Each tool looks like the thing that it places. A swatch is a ball of the cord. */
