@@ -98,6 +98,11 @@ fn drawn_by_lot(seed: u16) -> (List<Cord>, List<Stone>) {
 }
 
 fn Hanging.of(cords: List<Cord>, top: Course, strewn: [Stone]) -> Hanging {
+  claim result.cloth.hung == cords
+  claim every stone in result.draft.stones {
+    any given in strewn { identical(given, stone) }
+  }
+
   hung = Cloth(cords, pattern.design(top, cords))
   var hanging = Hanging {
     cloth: hung,

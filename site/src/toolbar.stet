@@ -75,7 +75,12 @@ pub view Toolbar() {
         >
           <Icon name={icons.spool}/>
         </button>
-        <button class="icon ghost" aria-label="Copy link" data-tip="Copy link" on.click={stage.copy_link()}>
+        <button
+          class="icon ghost"
+          aria-label="Copy link"
+          data-tip="Copy link"
+          on.click={stage.copy_link()}
+        >
           <Icon name={icons.link}/>
         </button>
       </div>

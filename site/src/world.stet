@@ -245,7 +245,11 @@ pub fn World.reopen(edit self, progress: F64) {
 pub fn World.frame(edit self, width: F64, height: F64) {
   long_enough = 60.0
   @camera.resize(width, height)
-  if @phase == :plaiting { @camera.follow(@front(), long_enough) } else { @camera.stand_back(long_enough) }
+  if @phase == :plaiting {
+    @camera.follow(@front(), long_enough)
+  } else {
+    @camera.stand_back(long_enough)
+  }
 }
 
 pub fn World.pan(edit self, motion: Motion) {
