@@ -52,3 +52,20 @@ test "a link with a band of 41 can't be read" {
     and own.bands[0].dyes.size == 39
   expect read(with_a_band_of(41)) is none
 }
+
+fn opened(text: Str) -> World { replayed(read(text) else panic("it can't be read")) }
+
+// The program wrote these. If they stop opening, so have the links that people have kept.
+test "links that have been copied still open" {
+  set_time_limit(120s)
+  left_alone = opened("O0pOu4fEFEkzMEN1WbJfToX3_gBgg0wW0pDp7ADA5-QYRhk9A8EmXwLiAAAAAAAAAAAbExB8Hw")
+  expect left_alone.has_run_out() and left_alone.hanging.cloth.promises.size == 18
+
+  own = opened(
+    "VcJwJ4fEFEkzMEN1WbJfToX3_gCjAsgEdVljwSZfAuIAAAAAAMBnQOIAAAAAAAA0QApjweOQwJf54gAAAAAAwGdA"
+      + "4gAAAAAAAFlAC2PBJl8C4j-lUNJ1AWhA4gAAAAAAcGdAC4NMFtKQ6ewAwQA_gtNVEL-iAjMrxbVMAQECAgMDAwMC"
+      + "AgEBGSwBSAUFBAQEBAUFGMgAGEYLwSZfAuIAAAAAAAAAABu7UHNO"
+  )
+  expect own.origin.cords == :threaded(samples.two_bands)
+  expect own.hanging.draft.stones.size == 1 and own.hanging.cloth.promises.size == 2
+}
