@@ -39,6 +39,7 @@ main:has(:focus-visible) .hint.keys { display: block; }
 
 /* Most links open before this has faded in. */
 .opening { width: 18rem; text-align: center; animation: appear 0.2s 0.3s both; }
+.opening label { outline: none; }
 .opening::backdrop { background: #141828; animation: none; transition: none; }
 @keyframes appear { from { opacity: 0; } }
 
@@ -95,7 +96,7 @@ main:has(:focus-visible) .hint.keys { display: block; }
 .cords button:focus-visible { outline: 2px solid white; outline-offset: -1px; border-radius: 6px; }
 .cords .yarn { position: relative; width: 1.1rem; height: 3rem; border-radius: 0.55rem; box-shadow: 2px 3px 4px rgb(0 0 0 / 0.5); }
 .cords .yarn::after { content: ""; position: absolute; inset: auto 3px -6px; height: 10px; border-radius: 2px 2px 6px 6px; background: linear-gradient(90deg, #8a6424, #ffe2a0 40%, #a97c2c); }
-.cords button:hover .yarn { filter: brightness(1.2); }
+@media (hover: hover) { .cords button:hover .yarn { filter: brightness(1.2); } }
 
 .preview { position: relative; display: flex; justify-content: center; gap: min(3px, 1%); height: 9rem; padding: 0.6rem 0.9rem; border-radius: var(--radius); background: var(--ground); overflow: hidden; }
 .preview::before { content: ""; position: absolute; inset: 0.75rem 0.4rem auto; height: 6px; border-radius: 3px; background: var(--oak); }

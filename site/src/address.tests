@@ -182,6 +182,7 @@ test "a link that's pasted over work asks first, and a bad one leaves the work" 
   expect tab.is_visible(refusal) and tab.is_visible("foam") and tab.address() == own
   tab.visit(other)
   wait(1s)
+  expect not tab.is_visible("Opening the link…")
   tab.click("Keep it")
   expect tab.is_visible("foam") and tab.address() == own
   tab.visit(other)
@@ -202,7 +203,7 @@ test "the page answers while a link is opening, and it can be left unopened" {
 
   address = "/#{link.write(world.record())}"
   tab = open_tab(address)
-  tab.press("escape")
+  for key in ["escape", "escape", "enter"] { tab.press(key) }
   expect tab.is_visible("Opening the link…")
   tab.click("Don't open it")
   wait(2s)
