@@ -2,7 +2,7 @@
 
 216 colored cords hang from a bar and plait themselves down a linen wall. Their bands divide around pebbles and beads, and interlace again where they meet. Chalk shows the plan ahead, and where a stone divides a band, the number of cords in the band that will pass on each side. Those figures fade before the loose ends reach them. After about two and a half minutes the cords have run out and the camera stands back. Unless you've worked on the hanging, another then begins in new colors.
 
-- **Call a color.** Choose one (keys 1 to 6), and tap below the loose ends. Dots of that color show roughly where it can come, and a band will bend to reach a spot nearby. None is lit within 2 cord spacings of a stone, or 8 of a promised spot. One cord rises out of the braid and crosses toward the spot, and a flower opens when it arrives. If none can get there, the page says why beside your tap, for three seconds or until you tap the wall again. If no dot is lit anywhere on the wall, the hint says whether that color is used up or just has none for now.
+- **Call a color.** Choose one (keys 1 to 6), and tap below the loose ends. Dots of that color show roughly where it can come, and a band will bend to reach a spot nearby. None is lit within 2 cord spacings of a stone, or 8 of a promised spot. One cord rises out of the braid and crosses toward the spot, and a flower opens when it arrives. If none can get there, the page says why beside your tap, for three seconds or until you tap the wall again. If no dot is lit anywhere on the wall, the hint says whether that color is used up, isn't threaded or just has none for now.
 - **Drop a pebble or a bead** (P, B), or tap one to pick it up, and watch the chalk change.
 - **Without a mouse,** aim the cross with W, A, S and D, and press Enter to tap.
 - **Look around** by dragging, scrolling or pinching, or with the arrows, + and -. K pauses, F hurries, and Shift+N starts a new hanging.
@@ -22,16 +22,18 @@ If you leave it alone, the maker calls colors herself. An address such as `/?see
 - "Mirror" reflects a band's left half onto its right. A band is moved by its handle, and a copy goes just to its right, which is next in the panel's list. Resizing adds or removes cords on the right, and new ones take the last cord's color.
 - There are 1 to 12 bands of 4 to 40 cords, and at most 240 cords. Each band has one length, a whole number from 200 to 820 rows. You can edit past a limit, but can't hang the result, and the panel names the limit.
 - With "Strew stones" on, you get the seed's strewn stones, less those whose middle is below the longest cord's end. Otherwise the wall is bare.
-- The cutting list has the number of cords and the total rows of each color in use.
+- The cutting list has the number of cords and the total rows of each color in use. A total is left as a dash while one of its bands has no valid length.
 
 "Hang it" keeps the seed, and none of the earlier taps. The hanging waits near the bar until "Plait on", the maker never calls colors in it, and the camera fits it when it's finished. A color that you left out is said not to be threaded. "New hanging" and "Hang another" still draw by lot, with the next seed and the next palette.
 
 ## Links
 
-"Copy link" copies an address that holds the whole hanging as it stands, after its `#`. It opens paused at that row, with "Plait on", or whole if it had finished. A hanging of 100 taps takes under 8,000 characters, and there's no limit on taps.
+"Copy link" copies an address that holds the whole hanging as it stands, after its `#`. It opens paused at that row, with "Plait on", or whole if it had finished. A hanging of 100 taps takes about 4,000 characters, and there's no limit on taps.
+
+A link holds how the hanging began and each tap, and opening it makes those taps again, while the page shows its progress. That takes about a second for a hanging that was left alone, and took 4 to 19 seconds for 100 taps among 240 cords. The chosen color comes with it, and the maker carries on as she would have.
 
 - The page's own address holds a hanging that's been worked on. It's rewritten, adding nothing to Back, when you hang it, at each accepted tap, on pausing and on finishing. It becomes `/` when a hanging that's drawn by lot takes its place.
-- A link that's cut short, or holds something that you couldn't have made, is refused whole. A fresh hanging starts, and the page says "That link can't be opened."
+- A link that's cut short, or holds something that you couldn't have made, is refused whole. So is one with a tap more than 5,000 cord spacings below the bar, which only a window over twelve times as tall as it's wide could show. A fresh hanging starts, and the page says "That link can't be opened."
 - A link that's pasted over a hanging that's been worked on asks "Discard this hanging?" first. If it can't be opened, that hanging stays.
 
 ## Keeping a hanging
@@ -63,11 +65,19 @@ These hold of what a person or the maker does:
 
 - **A request is accepted only if a matching cord arrives in time.** It has to be for a row that isn't plaited yet, and the plan has to put a cord of that color within 1 of the spot. That cord comes down from the rows above, within the limits on any other. If a tap with a color is accepted, that color, x and row are added to the promises.
 - **Nothing is undone.** Until another hanging begins, no tap, frame or turn of the maker's withdraws a promise or changes a plaited row. Plaiting takes the next row just as it was planned.
-- **A hanging that you've worked on stays.** It's worked on from the first tap that's accepted in it, and by nothing else. No frame, tap or move of the camera then replaces it, or fades it out. The page replaces it only after a yes to its question, or by the function that "Hang another" calls. Which button or key calls what, when "Hang another" shows, and that everything waits for the answer, are only tested.
-- **A refusal leaves the hanging as it was.** If a request is refused because its row is plaited, or because no cord is long enough, that's so.
+- **A hanging that you've worked on stays.** It's worked on if it's threaded or opened from a link, or from the first tap that's accepted in it. No refused tap, frame or move of the camera makes it so. No frame, tap or move of the camera then replaces it, or fades it out. The page replaces it only after a yes to its question, or by the function that "Hang another" calls. Which button or key calls what, when "Hang another" shows, and that everything waits for the answer, are only tested.
+- **A refusal leaves the hanging as it was.** If a request is refused because its row is plaited, because no cord of that color is threaded, or because none is long enough, that's so.
 - **A tap on a lit dot is never told that something is in the way.** That's for a tap at the dot's middle. That the other dots that a color can reach are lit, and that they're drawn so, is only tested.
 - **The hint says to tap a color's dots just when one is lit.** What it says otherwise is only tested.
 - **Stones stay put.** A drop or a lift adds or removes just that stone, and a request moves none. Once the plan runs past a stone, as it does for any that's dropped, only a tap that picks it up takes it away. Plaiting takes away a strewn stone that the plan hasn't passed only if the plan's last row would run through it.
+
+These hold of threading and links:
+
+- **What hangs is what you threaded.** The cords have your colors and lengths, in your order, for as long as the hanging is shown, and no frame adds a promise to it. That they're gathered into your bands at the bar is only tested.
+- **The panel's edits can be hung just when they're within the limits,** and then with the colors and lengths that were entered. A limit that stops them is one that's broken. No link can hold a threading that's outside the limits.
+- **Coloring a cord changes no other,** and "Mirror" and resizing do as they say above. Which cord a pointer or a key is on, moving, copying, removing and the cutting list are only tested.
+- **A bare wall starts with no stone,** and a strewn one with none whose middle is below the longest cord's end. That it has the rest of the seed's is only tested.
+- **A link reads back as the record that was written into it.** That the record has every tap, so that a link that you copied will open, is only tested.
 
 And these are proved as far as they say:
 
@@ -80,13 +90,16 @@ And these are proved as far as they say:
 The rules about rows hold because each proposal is checked on every call. That a proposal passes is only tested.
 
 - A request, a drop or a lift whose plan would break a rule or a promise is refused whole.
-- Plaiting can't be refused. If the cords find no way past a strewn stone, it's taken away as the plan reaches it, 150 rows ahead. That happened in one of 3,000 hangings that were left alone (`/?seed=1597`), and in one of 460 where stones were dropped in heaps. If the planner's row broke another rule, the page would panic, which no test has seen.
+- Plaiting can't be refused. If the cords find no way past a strewn stone, it's taken away as the plan reaches it, 150 rows ahead. That happened in one of 3,000 hangings that were left alone (`/?seed=1597`), and in one of 460 where stones were dropped in heaps. It happened in 4 of 10,000 random threadings. If the planner's row broke another rule, the page would panic, which no test has seen, nor 20,000 random threadings, most of them with stones and requests in their way.
+
+A link is checked each time that it's opened. Its checksum has to match, and each of its taps has to be accepted again, by the code that takes yours. Then a 32-bit fingerprint of every plaited and planned row, the stones and the promises has to match the link's. So if a later planner would plait it in another way, it's refused.
 
 ### Only tested
 
 - **That a request or a stone is accepted when it could be.** A color is granted wherever the plan already has it, and before any cord ends, a first request is granted wherever the dots say so. A stone that's moved below every promise changes nothing on the way to them. The search for a route agrees with an exhaustive one for a single request in one band. It can miss a way that would need an earlier promise to take another route, or one that depends on where other cords end, so up to about one tap in a hundred on a lit dot is refused (21 of 2,931 in 40 hangings). The way past each stone is chosen once, as it comes into sight, so a stone may be refused that other choices would have left room for. Up to about one bead in a hundred is refused for too little room (15 of 2,590 that had a free spot).
 - **Measuring the room, and overriding the shares.** Where they would crush cords against another stone's opening or the edge of the wall, or shove them aside too fast, the cords part at the nearest position that doesn't. In the hangings that are tested, that's at most two splits in each.
 - **That a seed and the same taps at the same rows plait the same hanging,** against a record of two.
+- **When the address is rewritten,** a link's length, that the page answers while one opens, and that the camera fits a finished hanging. Links have been tried only in Chromium, and between that and native code.
 - **That bands merge when they touch,** and that one cord of each crossing is on top.
 - **Turning a click or a key into a spot on the wall,** and the other reasons that are given for a refusal.
 - **All that's drawn or written.** The page's tests look in the picture for crossings, the bar, stones, shadows, loose ends, tips, chalk and its figures, rings and flowers, and measure where a refusal's reason stands. They use a software GPU, and it hasn't been run on a real one, or with a real screen reader.
@@ -100,8 +113,10 @@ It's in site/src. A planner proposes rows, and a small proved core decides. The 
 | The proved rules | `cord`, `row`, `lay`, `cloth`, `room` and `figures` |
 | Where bands run | `course`, `steering` and `parting`, among the `stones` |
 | Which cords cross | `pattern`, `route` and `draft`, which `hanging` puts together |
-| Play | `world`, `hand`, `dots`, `maker` and `camera` |
-| The page | `app`, `stage`, `toolbar`, `callout`, `tally` and `keys` |
+| Play | `world`, `origin`, `hand`, `dots`, `maker` and `camera` |
+| Threading | `threading` and `sketch`, which `panel`, `bands` and `swatch` show |
+| Links | `record`, `link` and `replay`. saved/ has the layout that old links rely on |
+| The page | `app`, `stage`, `toolbar`, `callout`, `tally`, `keys`, `opening` and `copier` |
 | Drawing | art/, starting from `painter` |
 
-The page uses Stet's look, icons, dialog, floating, tooltips, shortcuts and extra/gestures. It leaves extra/zoomable, which scales a finished picture, since here the camera follows the plaiting and the cords are redrawn at each zoom. It leaves toasts, which pile up in a corner and take the pointer, since a refusal belongs beside its tap.
+The page uses Stet's look, icons, dialog, floating, toasts, tooltips, shortcuts, list_keys, extra/gestures, extra/sortable and extra/data_table. It leaves extra/zoomable, which scales a finished picture, since here the camera follows the plaiting and the cords are redrawn at each zoom. Toasts are only for news of a link. They pile up in a corner and take the pointer, and a refusal belongs beside its tap.
