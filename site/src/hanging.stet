@@ -73,6 +73,8 @@ pub spec fn Hanging.keeps_stones_of(self, before: Hanging) -> Bool {
 }
 
 pub fn Hanging.new(seed: u16) -> Hanging {
+  claim result.cloth.promises.is_empty()
+
   (cords, strewn) = drawn_by_lot(seed)
   Hanging.of(cords, Course(List.filled(warp.band_count, warp.band_size), seed), strewn)
 }
@@ -98,7 +100,8 @@ fn drawn_by_lot(seed: u16) -> (List<Cord>, List<Stone>) {
 }
 
 fn Hanging.of(cords: List<Cord>, top: Course, strewn: [Stone]) -> Hanging {
-  claim result.cloth.hung == cords
+  claim result.cloth.hung == cords and result.cloth.plaited == 1
+  claim result.cloth.promises.is_empty()
   claim every stone in result.draft.stones {
     any given in strewn { identical(given, stone) }
   }

@@ -5,7 +5,9 @@ import widgets/dialog
 // leaves this address for Back to return to.
 pub view Opening(share_done: F64) {
   <dialog.AlertDialog class="opening" aria-label="Opening the link" on.close={}>
-    <label tabindex="-1" autofocus>"Opening the link…" <progress value={share_done}></progress></label>
+    <label tabindex="-1" autofocus>
+      "Opening the link…" <progress value={share_done}></progress>
+    </label>
     <a href="/">"Don't open it"</a>
   </dialog.AlertDialog>
 }
