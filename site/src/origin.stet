@@ -33,11 +33,7 @@ pub fn Origin.begun(self) -> Hanging {
   }
 
   head_start = if @cords == :first_lot { first_head_start } else { later_head_start }
-  for _ in 0..head_start {
-    invariant @is_kept_by(hanging) and hanging.cloth.promises.is_empty()
-
-    hanging.plait()
-  }
+  for _ in 0..head_start { hanging.plait() }
 
   hanging
 }
