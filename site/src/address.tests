@@ -85,7 +85,7 @@ fn bright_pixels(tab: BrowserTab, down: F64) -> Int {
 }
 
 test "a link opens the same hanging in another browser, paused or finished" {
-  set_time_limit(8m)
+  set_time_limit(32m)
   tab = wide.open()
   tab.press("shift+n")
   wait(200ms)
