@@ -4,6 +4,7 @@
 
 - **Call a color.** Choose one (keys 1 to 6), and tap below the loose ends. Dots of that color show roughly where it can come, and a band will bend to reach a spot nearby. None is lit within 2 cord spacings of a stone, or 8 of a promised spot. One cord rises out of the braid and crosses toward the spot, and a flower opens when it arrives. If none can get there, the page says why beside your tap, for three seconds or until you tap the wall again. If no dot is lit anywhere on the wall, the hint says whether that color is used up, isn't threaded or just has none for now.
 - **Drop a pebble or a bead** (P, B), or tap one to pick it up, and watch the chalk change.
+- **Undo a tap** (Z, Ctrl+Z or Cmd+Z), as below.
 - **Without a mouse,** aim the cross with W, A, S and D, and press Enter to tap.
 - **Look around** by dragging, scrolling or pinching, or with the arrows, + and -. K pauses, F hurries, and Shift+N starts a new hanging.
 - **Thread your own** (T), and **copy a link** to any hanging, as below.
@@ -13,6 +14,17 @@ If you leave it alone, the maker calls colors herself. An address such as `/?see
     stet run      # serves it at http://127.0.0.1:8080, for a browser that has WebGPU
     stet prove
     stet test
+
+## Undoing a tap
+
+"Undo" takes back your newest accepted tap that isn't undone yet, paused or not, and says "Undone." above the tray. A color that you called is no longer promised, a stone that you dropped is picked up, and one that you picked up returns. The pace and your hand don't change, the hanging stays worked on, and there's no redo. With no tap left, the button is disabled and the keys do nothing. Holding a key down undoes just one.
+
+- Until another row is plaited, undoing a tap leaves the stones, promises and planned rows as they were just before it. After that, the rows ahead are planned again from where the cords now are.
+- Once the plaiting has reached the called spot, or the top of the stone, it says "Too late to undo that."
+- Before then, it's refused if it would keep another promised color from its spot or leave the cords too little room, or if they couldn't part in time for a stone that returns. It says which.
+- An undo that's refused changes nothing, and never skips to an earlier tap.
+- The maker's calls are never undone. She stands aside after an undo, as she does after a tap.
+- The taps in a link count as yours, so they can still be undone after a reload.
 
 ## Threading your own
 
@@ -24,15 +36,15 @@ If you leave it alone, the maker calls colors herself. An address such as `/?see
 - With "Strew stones" on, you get the seed's strewn stones, less those whose middle is below the longest cord's end. Otherwise the wall is bare.
 - The cutting list has the number of cords and the total rows of each color in use. A total is left as a dash while one of its bands has no valid length.
 
-"Hang it" keeps the seed, and none of the earlier taps. The hanging waits near the bar until "Plait on", the maker never calls colors in it, and the camera fits it when it's finished. A color that you left out is said not to be threaded. "New hanging" and "Hang another" still draw by lot, with the next seed and the next palette.
+"Hang it" keeps the seed, and none of the earlier taps. The hanging waits near the bar until "Plait on", the maker never calls colors in it, and the camera fits it when it's finished. If you were holding a color that you left out, the tray's first that you threaded is chosen. Choose one that you left out, and it's said not to be threaded. "New hanging" and "Hang another" still draw by lot, with the next seed and the next palette.
 
 ## Links
 
 "Copy link" copies an address that holds the whole hanging as it stands, after its `#`. It opens paused at that row, with "Plait on", or whole if it had finished. A hanging of 100 taps takes about 4,000 characters, and there's no limit on taps.
 
-A link holds how the hanging began and each tap, and opening it makes those taps again, while the page shows its progress. That takes about a second for a hanging that was left alone, and took 4 to 19 seconds for 100 taps among 240 cords. The chosen color comes with it, and the maker carries on as she would have.
+A link holds how the hanging began and each tap and undo, and opening it makes those again, while the page shows its progress. That takes about a second for a hanging that was left alone, and took 4 to 19 seconds for 100 taps among 240 cords. The chosen color comes with it, and the maker carries on as she would have.
 
-- The page's own address holds a hanging that's been worked on. It's rewritten, adding nothing to Back, when you hang it, at each accepted tap, on pausing and on finishing. It becomes `/` when a hanging that's drawn by lot takes its place.
+- The page's own address holds a hanging that's been worked on. It's rewritten, adding nothing to Back, when you hang it, at each accepted tap or undo, on pausing and on finishing. It becomes `/` when a hanging that's drawn by lot takes its place.
 - A link that's cut short, or holds something that you couldn't have made, is refused whole. So is one with a tap more than 5,000 cord spacings below the bar, which only a window over twelve times as tall as it's wide could show. A fresh hanging starts, and the page says "That link can't be opened."
 - A link that's pasted over a hanging that's been worked on asks "Discard this hanging?" first. If it can't be opened, that hanging stays.
 
@@ -41,7 +53,7 @@ A link holds how the hanging began and each tap, and opening it makes those taps
 A hanging is **worked on** if you threaded it or opened it from a link, or once a request, a drop or a lift of yours has been accepted in it, even after it has finished. Refused taps and the maker's requests don't count, and each hanging that's drawn by lot starts afresh.
 
 - One that's worked on stays, unfaded, when it's finished. Any other gives way to the next after 16 seconds, unless it's paused or the camera is moved.
-- On one that's worked on, "New hanging", Shift+N and "Hang it" first ask "Discard this hanging?". The plaiting, taps and the other keys wait for the answer, and Escape keeps it. "Hang another", under a finished hanging, doesn't ask.
+- On one that's worked on, "New hanging", Shift+N, "Hang another" and "Hang it" first ask "Discard this hanging?". The plaiting, taps and the other keys wait for the answer, and Escape keeps it.
 - A reload brings back one that's worked on, as it was when the address was last rewritten.
 
 ## The rules
