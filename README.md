@@ -77,7 +77,7 @@ These hold of what a person or the maker does:
 
 - **A request is accepted only if a matching cord arrives in time.** It has to be for a row that isn't plaited yet, and the plan has to put a cord of that color within 1 of the spot. That cord comes down from the rows above, within the limits on any other. If a tap with a color is accepted, that color, x and row are added to the promises.
 - **Nothing is undone.** Until another hanging begins, no tap, frame or turn of the maker's withdraws a promise or changes a plaited row. Plaiting takes the next row just as it was planned.
-- **A hanging that you've worked on stays.** It's worked on if it's threaded or opened from a link, or from the first tap that's accepted in it. No refused tap, frame or move of the camera makes it so. No frame, tap or move of the camera then replaces it, or fades it out. The page replaces it only after a yes to its question, or by the function that "Hang another" calls. Which button or key calls what, when "Hang another" shows, and that everything waits for the answer, are only tested.
+- **A hanging that you've worked on stays.** It's worked on if it's threaded or opened from a link, or from the first tap that's accepted in it. No refused tap, frame or move of the camera makes it so. No frame, tap or move of the camera then replaces it, or fades it out. The page replaces it only after a yes to its question. Which button or key calls what, when "Hang another" shows, and that everything waits for the answer, are only tested.
 - **A refusal leaves the hanging as it was.** If a request is refused because its row is plaited, because no cord of that color is threaded, or because none is long enough, that's so.
 - **A tap on a lit dot is never told that something is in the way.** That's for a tap at the dot's middle. That the other dots that a color can reach are lit, and that they're drawn so, is only tested.
 - **The hint says to tap a color's dots just when one is lit.** What it says otherwise is only tested.

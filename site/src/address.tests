@@ -45,6 +45,7 @@ test "the address follows a hanging once it's worked on, and adds nothing to Bac
   wait(38s)
   expect tab.is_visible("Hang another") and held_in(tab.address()).row > 820
   tab.click("Hang another")
+  tab.click("Discard")
   expect tab.address() == "/"
   tab.back()
   expect tab.address() == "/?seed=70"

@@ -19,18 +19,13 @@ import ./world { World }
 
 with Copier = BrowserCopier {}
 
-// A hanging that's been worked on is only replaced by "Discard" or "Hang another". `step`,
-// `give_way` and `give_way_to` claim that they leave such a hanging alone.
+// A hanging that's been worked on is only replaced by "Discard". `step`, `give_way` and
+// `give_way_to` claim that they leave such a hanging alone.
 claim before stage.discard() { dialog.confirm returned true }
 claim before stage.discard_for(_) { dialog.confirm returned true }
 claim never uses World.replace except [World.hang_another, World.give_way_to, stage.discard_for]
 
-claim never uses World.hang_another except [
-  World.step,
-  World.give_way,
-  stage.discard,
-  stage.hang_another,
-]
+claim never uses World.hang_another except [World.step, World.give_way, stage.discard]
 
 // A hidden tab gets no frames, so the time between two of them is limited to this many seconds.
 const longest_step = 0.25

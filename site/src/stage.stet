@@ -211,12 +211,6 @@ pub action hang(palette: PaletteNumber, threading: Threading) {
   rewrite_address()
 }
 
-// Follows a finished hanging with another, which needs no question.
-pub fn hang_another() {
-  @world.hang_another()
-  rewrite_address()
-}
-
 pub fn go_back() { @world.camera.go_back() }
 
 pub fn choose(tool: Tool) { @world.hand.tool = tool }

@@ -31,6 +31,8 @@ test "a hanging that's been worked on stays until another is asked for, and that
   tab.click("New hanging")
   tab.click("Keep it")
   tab.click("Hang another")
+  expect tab.is_visible(question) and third_color(tab) == "gold"
+  tab.click("Discard")
   expect third_color(tab) == "apricot"
   tab.click("Hurry")
   wait(60s)

@@ -15,7 +15,7 @@ pub view Toolbar() {
       <button class="primary plait-on" on.click={stage.toggle(:paused)}>"Plait on"</button>
     }
     if stage.world.phase != :plaiting {
-      <button class="primary" on.click={stage.hang_another()}>"Hang another"</button>
+      <button class="primary" on.click={stage.start_over()}>"Hang another"</button>
     } else if not stage.world.camera.is_following() {
       <button class="primary" on.click={stage.go_back()}>"Back to the plaiting"</button>
     } else {
