@@ -20,6 +20,13 @@ pub type Hand {
 
 pub fn Hand.new(seed: u32 = 0) -> Hand { Hand { seed } }
 
+// Swaps a color that isn't threaded for the first that is.
+pub fn Hand.keep_to_colors_of(edit self, hanging: Hanging) {
+  if @tool is :color(held) and not hanging.has_threaded(held) {
+    @tool = :color(hanging.cloth.hung.map(cord => cord.dye).min() else panic("no cord is hung"))
+  }
+}
+
 pub type Deed = ask(Request) | drop(Stone) | lift(Stone)
 
 // What a tap at this spot would try to do. A tap on a stone picks it up, if stones are being

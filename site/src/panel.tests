@@ -383,3 +383,30 @@ test "a waiting hanging says which color isn't threaded, and a reload keeps it w
   looking.draw(tab)
   expect not wide.look(tab, 191.5, 101.5).is_linen()
 }
+
+test "a threaded color is chosen for me, and only a design of mine makes Hang another ask" {
+  set_time_limit(8m)
+  tab = wide.open()
+  expect tab.attribute("gold", "aria-pressed") == "true"
+  tab.press("t")
+  keep_bands(tab, 3)
+  for _ in 0..2 { tab.click("Remove band 1") }
+  expect cutting_list(tab).map(line => Text(line.cut(' ').0)) == ["cream", "teal", "blue"]
+  tab.type("Rows in band 1", "200")
+  tab.click("Hang it")
+  expect tab.attribute("cream", "aria-pressed") == "true"
+
+  tab.click("Hurry")
+  wait(11s)
+  tab.click("Hang another")
+  expect tab.is_visible(question)
+  tab.click("Keep it")
+  expect tally(tab) == ["24 used up"] and tab.is_visible("cream")
+  tab.click("Hang another")
+  tab.click("Discard")
+  expect tally(tab) == ["216 cords in 9 bands"] and tab.is_visible("apricot")
+
+  wait(42s)
+  tab.click("Hang another")
+  expect not tab.is_visible(question) and tab.is_visible("foam")
+}

@@ -73,11 +73,22 @@ pub fn World.new(seed: u16) -> World {
 }
 
 // A hanging that a person has threaded waits for them to place stones.
-pub fn World.at(origin: Origin, hand: Hand) -> World {
+pub fn World.at(origin: Origin, take hand: Hand) -> World {
   claim result.origin == origin and result.is_worked_on == origin.is_threaded()
   claim result.hanging.cloth.promises.is_empty()
 
+  // A color that wasn't threaded gives way to the first that was. Any other tool stays in the hand.
+  claim match hand.tool {
+    :color(held)
+      if origin.is_threaded() and not result.hanging.has_threaded(held) => result.hand.tool
+          is :color(chosen)
+        and result.hanging.has_threaded(chosen)
+        and every cord in result.hanging.cloth.hung { chosen <= cord.dye }
+    else => result.hand.tool == hand.tool
+  }
+
   hanging = origin.begun()
+  if origin.is_threaded() { hand.keep_to_colors_of(hanging) }
   World {
     maker: Maker(origin.seed, hanging.front_row()),
     hanging,

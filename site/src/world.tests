@@ -188,3 +188,17 @@ test "after a threaded hanging, the next is drawn by lot in the next palette" {
   expect world.hanging.cloth.hung == Hanging(71).cloth.hung and world.palette().name == "Dusk"
   expect world.pace == :steady and not world.is_waiting and not world.is_worked_on
 }
+
+test "threading swaps a color that was left out for the tray's first that wasn't, and no other tool" {
+  band = threading.Bundle { dyes: [5, 5, 3, 4], length: 200 }
+  cords = threading.Threading { bands: [band], is_strewn: false }
+  (held, chosen) = each(
+    (hand.Tool.color(2), hand.Tool.color(3)),
+    (hand.Tool.color(5), hand.Tool.color(5)),
+    (hand.Tool.stone(:bead), hand.Tool.stone(:bead)),
+  )
+  var holding = Hand()
+  holding.tool = held
+  expect World.at(Origin { seed: 70, palette: 0, cords: :threaded(cords) }, holding).hand.tool
+    == chosen
+}
