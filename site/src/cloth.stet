@@ -140,6 +140,15 @@ pub fn Cloth.replan(edit self, designs: [Design], request: Request?) -> Bool {
   true
 }
 
+// Takes back the promise at this position. The rows still keep the others.
+pub fn Cloth.withdraw(edit self, position: Size) {
+  require position < @promises.size
+  claim identical(self, Cloth { ..old self, promises: @promises })
+  claim identical(@promises, (old @promises)[..position] + (old @promises)[position + 1..])
+
+  _ = @promises.remove(position)
+}
+
 // No cord is lost, doubled or changed. Each is in as many rows as its length, and in no more.
 pub proof fn every_cord_is_accounted_for(cloth: Cloth, r: Int) {
   require 0 <= r < cloth.rows.size

@@ -113,6 +113,15 @@ pub fn Draft.pass(edit self, row: Int) {
   @routes.retain(route => route.request.row > row)
 }
 
+// No band bends toward the request in the result, and no cord is sent to it.
+pub fn Draft.without_way_to(self, request: Request) -> Draft {
+  Draft {
+    ..self,
+    lures: @lures.filter(other => other != request),
+    routes: @routes.filter(route => route.request != request),
+  }
+}
+
 pub fn design_of(step: Step) -> Design {
   Design { places: step.row.places, crosses: step.row.crosses }
 }

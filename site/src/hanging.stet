@@ -189,15 +189,18 @@ pub fn Hanging.crowd_at(self, row: Int) -> Crowd {
   y = wall.y_of(row)
   Crowd {
     y,
-    stones: @draft.stones.filter(stone => stone.distance_to(stone.x, y) < flower_room / 2.0),
+    stones: @draft.stones.filter(stone => crowds(stone, stone.x, y)),
     promises: @cloth.promises.filter(other => other.distance_to(other.x, y) < flower_room * 2.0),
   }
 }
 
 pub fn Crowd.occupies(self, x: F64) -> Bool {
-  @stones.any(stone => stone.distance_to(x, @y) < flower_room / 2.0)
+  @stones.any(stone => crowds(stone, x, @y))
     or @promises.any(other => other.distance_to(x, @y) < flower_room * 2.0)
 }
+
+// Whether the stone leaves no room for a flower at this spot.
+fn crowds(stone: Stone, x: F64, y: F64) -> Bool { stone.distance_to(x, y) < flower_room / 2.0 }
 
 // Plans to bring a cord to the request, or fails with a Refusal and changes nothing.
 pub fn Hanging.ask(edit self, request: Request) {
@@ -271,15 +274,23 @@ pub fn Hanging.drop(edit self, stone: Stone) {
 
 // Fails with a Refusal if the stone can't lie there, whatever the cords might do. It's quick.
 pub fn Hanging.check_spot(self, stone: Stone) {
-  below_front = stone.y - wall.y_of(@front_row())
-  if below_front <= 0.0 { fail Refusal.plaited }
-  if below_front < parting.lead(stone) * 0.75 { fail Refusal.too_close }
+  if stone.y <= wall.y_of(@front_row()) { fail Refusal.plaited }
+  if @is_close_to(stone) { fail Refusal.too_close }
   if not stone.fits_among(@draft.stones, 2.0)
       or @cloth.promises.any(
         request => request.distance_to(stone.x, stone.y) < stone.radius + flower_room
       ) {
     fail Refusal.occupied
   }
+}
+
+// Whether the cords would have to hurry to part for the stone.
+fn Hanging.is_close_to(self, stone: Stone) -> Bool {
+  stone.y - wall.y_of(@front_row()) < parting.lead(stone) * 0.75
+}
+
+fn Hanging.has_reached(self, stone: Stone) -> Bool {
+  stone.y - stone.radius <= wall.y_of(@front_row())
 }
 
 // Takes a stone away, or fails with a Refusal and changes nothing.
@@ -295,11 +306,56 @@ pub fn Hanging.lift(edit self, stone: Stone) {
     if other != stone and (old self).plans_past(other) { @has_settled(other) }
   }
 
-  if stone.y - stone.radius <= wall.y_of(@front_row()) { fail Refusal.plaited }
+  if @has_reached(stone) { fail Refusal.plaited }
 
   var wanted = Draft { ..@draft, stones: @draft.stones.filter(other => other != stone) }
   steps = wanted.plan(@step(0)) catch Unmet(_) { fail Refusal.promised }
   @adopt(wanted, steps, none)
+}
+
+// Takes back the promise at this position, or fails and changes nothing if its row is plaited.
+pub fn Hanging.withdraw(edit self, position: Size) {
+  require position < @cloth.promises.size
+  spec before = old @cloth.promises
+  claim fails == (before[position].row < old @cloth.plaited)
+  claim if fails { identical(self, old self) }
+  claim if succeeds {
+    identical(@cloth.promises, before[..position] + before[position + 1..])
+  }
+
+  claim identical(@draft.stones, old @draft.stones)
+
+  request = @cloth.promises[position]
+  if request.row <= @front_row() { fail Refusal.plaited }
+  @cloth.withdraw(position)
+  @draft.requests.retain(other => other != request)
+
+  // If another promise now depends on the way that was made for this one, the rows stay as they
+  // are.
+  var wanted = @draft.without_way_to(request)
+  steps = wanted.plan(@step(0)) catch Unmet(_) { return }
+  @adopt(wanted, steps, none) catch _ {}
+}
+
+// Puts back a stone that was lifted, or fails with a Refusal and changes nothing. It has lain there
+// before, so it isn't asked for the margins that a new one has to leave.
+pub fn Hanging.put_back(edit self, stone: Stone) {
+  claim if fails { identical(self, old self) }
+  claim @carries_on_from(old self) and @cloth.plaited == old @cloth.plaited
+  claim identical(@cloth.promises, old @cloth.promises)
+  claim if succeeds { identical(@draft.stones, old @draft.stones + [stone]) }
+  claim @keeps_stones_of(old self)
+
+  if @has_reached(stone) { fail Refusal.plaited }
+  if @cloth.promises.any(request => crowds(stone, request.x, wall.y_of(request.row))) {
+    fail Refusal.promised
+  }
+
+  var wanted = Draft { ..@draft, stones: @draft.stones + [stone] }
+  steps = wanted.plan(@step(0)) catch Unmet(_) { fail Refusal.promised }
+  @adopt(wanted, steps, none) catch refusal {
+    fail if refusal == :no_room and @is_close_to(stone) { Refusal.too_close } else { refusal }
+  }
 }
 
 // Carries the steps on at least as far as the row `through`. The cloth has the last word on any

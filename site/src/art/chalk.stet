@@ -47,7 +47,9 @@ pub fn Chalk.new(world: World) -> Chalk {
     strokes.append(written(figure, world.hanging))
   }
 
+  // A route can outlast its request, if that was undone.
   for route in world.hanging.draft.routes {
+    if not world.hanging.draft.requests.has(route.request) { continue }
     strokes.append(trail(world.hanging, route, world.palette().rgb(route.request.dye)))
   }
 
