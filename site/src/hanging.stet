@@ -358,6 +358,34 @@ pub fn Hanging.put_back(edit self, stone: Stone) {
   }
 }
 
+// All that a plan follows from. Its rows take megabytes, so they're worked out again when needed.
+pub data Bookmark { front_row: Size, planned: Size, draft: Draft, promises: List<Request> }
+
+pub fn Hanging.bookmark(self) -> Bookmark {
+  Bookmark {
+    front_row: @front_row(),
+    planned: @cloth.rows.size,
+    draft: @draft,
+    promises: @cloth.promises,
+  }
+}
+
+// Goes back to a plan that it had in this row, when it had at most one promise less.
+pub fn Hanging.return_to(edit self, mark: Bookmark) {
+  steps = mark.draft.steps_to(@step(0), mark.planned - 1)
+  var earlier = @cloth
+  if earlier.promises.size > mark.promises.size { earlier.withdraw(mark.promises.size) }
+  if not earlier.replan(steps.map(draft.design_of), none)
+      or not mark.draft.stones.all(stone => is_passed(stone, earlier)) {
+    panic("a draft doesn't give the plan that it gave before")
+  }
+
+  @cloth = earlier
+  @draft = mark.draft
+  @courses.truncate(1)
+  for step in steps { @courses.push(step.course) }
+}
+
 // Carries the steps on at least as far as the row `through`. The cloth has the last word on any
 // plan.
 fn Hanging.adopt(
