@@ -68,4 +68,12 @@ test "links that have been copied still open" {
   )
   expect own.origin.cords == :threaded(samples.two_bands)
   expect own.hanging.draft.stones.size == 1 and own.hanging.cloth.promises.size == 2
+
+  // Of two beads, one's drop was undone at once, and the other's lift a row later.
+  undone = opened(
+    "0p_jnIfEFEkzMEN1WbJfToX3_gClA8gEiDd1WWPB45DAp87iAAAAAADAZ0DiAAAAAAAAWUAACmPB45DAp87iAAAA"
+      + "AAAAWUDiAAAAAAAAXkAACuABCmPB45DAp87iAAAAAADAZ0DiAAAAAAAAWUAACuABC4NMFtKQ6ewAwQA_gtNVEL-i"
+      + "AjMrxbVMAQECAgMDAwMCAgEBGSwBSAUFBAQEBAUFGMgAGEYLweOQwKfO4gAAAAAAAAAAG5quBtM"
+  )
+  expect undone.hanging.draft.stones.map(stone => stone.x) == [190.0] and undone.moves.size == 1
 }

@@ -5,9 +5,9 @@ import ./hand { Tool }
 import ./hanging { Hanging }
 import ./origin { Origin }
 
-// `used` is the tool and its spot, or none if the tap was refused and only made the maker stand
-// aside. `row` is the last that had been plaited.
-pub data Tap { row: Size, used: (Tool, F64, F64)? }
+// `used` is the tool and its spot. It's none for an undo, or if the tap was refused and only made
+// the maker stand aside. `row` is the last that had been plaited.
+pub data Tap { row: Size, used: (Tool, F64, F64)?, is_undo: Bool = false }
 
 // `first_stone` is the hand's seed as the hanging began. The plaiting has gone `progress` past
 // `row`, and `tool` is in the hand, which settles the dots that are lit.

@@ -47,6 +47,12 @@ pub fn Replay.advance(edit self) -> World? {
 }
 
 fn Replay.repeat(edit self, tap: Tap) {
+  if tap.is_undo {
+    if not @world.can_undo() { fail Flaw.impossible }
+    @world.undo() catch _ { fail Flaw.impossible }
+    return
+  }
+
   (tool, x, y) = tap.used else {
     if @world.taps.last()?.row == tap.row { fail Flaw.impossible }
     @world.note_refusal()

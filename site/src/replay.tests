@@ -32,7 +32,7 @@ pub fn tap_at_random(edit world: World, edit rng: random.Rng) {
   world.tap(x, y) catch _ {}
 }
 
-fn world_at_random(seed: u16, edit rng: random.Rng) -> World {
+pub fn world_at_random(seed: u16, edit rng: random.Rng) -> World {
   match seed % 3 {
     0 => World(seed)
     1 => World.at(Origin { seed, palette: 1, cords: :later_lot }, Hand(7))
@@ -121,6 +121,14 @@ test "a record that nobody could have made is refused" {
   ] {
     expect replayed(bad) fails Flaw.impossible
   }
+}
+
+test "a record is refused if it has an undo with no tap left, or one that's too late" {
+  good = with_a_request()
+  undo = Tap { row: 70, used: none, is_undo: true }
+  expect replayed(Record { ..good, taps: good.taps + [undo, undo] }) fails Flaw.impossible
+  late = Record { ..good, taps: good.taps + [Tap { ..undo, row: 140 }], row: 140 }
+  expect replayed(late) fails Flaw.impossible
 }
 
 test "a record is refused if it's plaited into another hanging than it was" {

@@ -5,6 +5,7 @@ import ./cloth { Request }
 import ./dots
 import ./hand { Deed, Hand }
 import ./hanging { Hanging, Refusal }
+import ./history { Move }
 import ./maker { Maker }
 import ./origin { Origin }
 import ./palette { Palette }
@@ -42,6 +43,9 @@ pub type World {
   // The hand's seed as this hanging began, and a person's taps in it.
   first_stone: u32,
   pub readonly taps: List<Tap> = [],
+
+  // The taps that were accepted and haven't been undone, oldest first.
+  pub readonly moves: List<Move> = [],
 
   // How many hangings came before this one.
   pub readonly number: Size = 0,
@@ -310,6 +314,7 @@ pub fn World.tap(edit self, x: F64, y: F64) {
   }
 
   deed = @hand.deed_at(x, y, @hanging)
+  move = Move { deed, before: @hanging.bookmark() }
   @hand.perform(deed, edit @hanging) catch refusal {
     @ripples.push(Ripple { x, y, radius: 0.5, is_refusal: true })
     @note_refusal()
@@ -318,8 +323,22 @@ pub fn World.tap(edit self, x: F64, y: F64) {
 
   @maker.stand_aside(@hanging.front_row())
   @taps.push(Tap { row: @hanging.front_row(), used: (@hand.tool, x, y) })
+  @moves.push(move)
   @is_worked_on = true
   @show(deed)
+}
+
+pub fn World.can_undo(self) -> Bool { not @moves.is_empty() }
+
+// Takes back the newest tap that isn't undone yet, or fails with a Refusal.
+pub fn World.undo(edit self) {
+  require @can_undo()
+
+  @moves[@moves.size - 1].take_back(edit @hanging)
+  _ = @moves.pop()
+  @maker.stand_aside(@hanging.front_row())
+  @taps.push(Tap { row: @hanging.front_row(), used: none, is_undo: true })
+  @replans += 1
 }
 
 // The maker stands aside for a refused tap too. A second in the same row makes no difference.

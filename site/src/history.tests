@@ -1,0 +1,157 @@
+import random
+import ./cloth { Request }
+import ./figures
+import ./hand { Tool }
+import ./hanging { Refusal }
+import ./replay { replayed, tap_at_random, world_at_random }
+import ./stones { Stone }
+import ./world { World }
+
+fn World.use(edit self, tool: Tool, x: F64, y: F64) {
+  @hand.tool = tool
+  @tap(x, y)
+}
+
+fn World.plait_rows(edit self, count: Int) {
+  for _ in 0..count { @plait_row() }
+}
+
+fn World.figures_at(self, x: F64, y: F64) -> List<Size> {
+  figures.of(@hanging, 120)
+    .filter(figure => figure.stone.distance_to(x, y) < 0.0)
+    .map(figure => figure.count)
+}
+
+fn World.is_same_as(self, other: World) -> Bool {
+  @hanging == other.hanging and @moves == other.moves and @record() == other.record()
+}
+
+const gold = Tool.color(2)
+const bead = Tool.stone(:bead)
+
+test "a bead that's undone takes its figures with it, and gives another's back" {
+  var world = World(70)
+  expect world.figures_at(190.0, 209.0) == [17, 25]
+  world.use(bead, 190.0, 160.0)
+  expect world.figures_at(190.0, 160.0) == [5, 37] and world.figures_at(190.0, 209.0) == [12, 30]
+  world.plait_rows(each(0, 5))
+  world.undo()
+  expect world.figures_at(190.0, 160.0) == [] and world.figures_at(190.0, 209.0) == [17, 25]
+  expect world.hanging.draft.stones == World(70).hanging.draft.stones
+}
+
+test "the very same pebble comes back, with its figures, and the hand and the pace don't change" {
+  var world = World(70)
+  strewn = world.hanging.draft.stones
+  world.use(bead, 100.0, 172.0)
+  world.plait_rows(each(0, 5))
+  world.hand.tool = :color(0)
+  world.toggle(:hurried)
+  held = world.hand
+  world.undo()
+  expect world.hanging.draft.stones.sorted_by(stone => stone.y)
+    == strewn.sorted_by(stone => stone.y)
+  expect world.figures_at(100.0, 172.0) == [24, 40]
+  expect world.hand == held and world.pace == :hurried and world.is_worked_on
+}
+
+test "taps are undone newest first, past a refused one, until the plan is as it began" {
+  var world = World(70), stages = List<Hanging>()
+  for (tool, x, y) in [(gold, 20.0, 175.0), (bead, 150.0, 170.0), (bead, 100.0, 172.0)] {
+    stages.push(world.hanging)
+    world.use(tool, x, y)
+  }
+
+  expect world.tap(100.0, 20.0) fails Refusal.plaited
+  for stage in reverse stages {
+    world.undo()
+    expect world.hanging == stage
+  }
+
+  expect not world.can_undo() and world.hanging == World(70).hanging
+}
+
+test "a tap that it's too late for is never skipped, and its refusal changes nothing" {
+  var world = World(70)
+  world.use(bead, 190.0, 235.0)
+  world.use(gold, 20.0, 175.0)
+  world.plait_rows(75)
+  before = world
+  for _ in 0..2 { expect world.undo() fails Refusal.plaited }
+  expect world.is_same_as(before)
+}
+
+test "the maker's call stays when an earlier one of mine is undone" {
+  var world = World(70)
+  world.use(gold, 20.0, 300.0)
+  while world.hanging.cloth.promises.size < 2 { world.plait_row() }
+  hers = world.hanging.cloth.promises[1]
+  world.undo()
+  expect world.hanging.cloth.promises == [hers] and not world.can_undo()
+}
+
+test "the next hanging has nothing to undo" {
+  var world = World(70)
+  world.use(gold, 20.0, 175.0)
+  world.hang_another()
+  expect not world.can_undo()
+}
+
+// What an accepted tap was seen to do, from the whole hanging before and after it.
+data Seen { before: Hanging, after: Hanging }
+
+fn less<T: Equal + Copy>(items: [T], others: [T]) -> List<T> {
+  items.filter(item => not others.has(item))
+}
+
+fn Seen.called(self) -> List<Request> { less(@after.cloth.promises, @before.cloth.promises) }
+fn Seen.dropped(self) -> List<Stone> { less(@after.draft.stones, @before.draft.stones) }
+fn Seen.lifted(self) -> List<Stone> { less(@before.draft.stones, @after.draft.stones) }
+
+fn Seen.is_reached(self, row: Int) -> Bool {
+  @called().any(request => request.row <= row)
+    or (@dropped() + @lifted()).any(stone => stone.y - stone.radius <= F64(row) * 1.25)
+}
+
+// Undoes a tap, and returns whether that was accepted.
+fn expect_undo(edit world: World, newest: Seen) -> Bool {
+  was = world
+  row = was.hanging.front_row()
+  world.undo() catch refusal {
+    expect world.is_same_as(was) and row > newest.before.front_row()
+    expect (refusal == :plaited) == newest.is_reached(row)
+    expect refusal == :plaited or newest.called().is_empty()
+    return false
+  }
+
+  expect not newest.is_reached(row) and world.hand == was.hand
+  expect row > newest.before.front_row() or world.hanging == newest.before
+  expect world.hanging.cloth.rows[..=row] == was.hanging.cloth.rows[..=row]
+  expect world.hanging.cloth.promises == less(was.hanging.cloth.promises, newest.called())
+  expect less(was.hanging.draft.stones, world.hanging.draft.stones) == newest.dropped()
+  expect less(world.hanging.draft.stones, was.hanging.draft.stones) == newest.lifted()
+  true
+}
+
+test "any taps, rows and undos agree with a plain stack of whole hangings, and reopen" (seed: u16) {
+  set_time_limit(120s)
+  var rng = random.new(seed), stack = List<Seen>()
+  var world = world_at_random(seed, edit rng)
+  for _ in 0..24 {
+    expect world.can_undo() == not stack.is_empty()
+    match rng.below(10) {
+      0..=4 => {
+        before = world.hanging
+        tap_at_random(edit world, edit rng)
+        if world.hanging != before { stack.push(Seen { before, after: world.hanging }) }
+      }
+      5..=7 => if expect_undo(edit world, stack.last() else continue) { _ = stack.pop() }
+      else => for _ in 0..[1, 1, 5, 30, 100][rng.below(5)] {
+        if not world.has_run_out() { world.plait_row() }
+      }
+    }
+  }
+
+  opened = replayed(world.record())
+  expect opened.is_same_as(world)
+}
