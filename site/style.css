@@ -20,6 +20,7 @@ main:has(:focus-visible) .hint.keys { display: block; }
 .tray { display: flex; flex-wrap: wrap; justify-content: center; gap: 0.4rem 1.2rem; padding: 0.55rem 1rem; border: 1px solid rgb(255 255 255 / 0.1); border-radius: 1.8rem; background: var(--glass); pointer-events: auto; }
 @media (max-width: 420px) { .tray { column-gap: 0.6rem; padding-inline: 0.5rem; } }
 .tray > div { display: flex; align-items: center; gap: 0.3rem; }
+@media (max-width: 370px) { .tray > div { gap: 0; } }
 
 /* Each tool looks like the thing that it places. A swatch is a ball of the cord. */
 .tool { width: 2rem; height: 2rem; min-height: 0; margin: 0.15rem; padding: 0; border-radius: 50%; cursor: pointer; box-shadow: inset -3px -4px 7px rgb(0 0 0 / 0.35); transition: scale 0.15s; }

@@ -5,7 +5,7 @@ import ./hand { Tool }
 import ./stage
 import ./world { Pace }
 
-type Action = choose(Tool) | toggle(Pace) | start_over | thread | nudge(F64, F64)
+type Action = choose(Tool) | undo | toggle(Pace) | start_over | thread | nudge(F64, F64)
 
 // The aim moves this many pixels at a time.
 const stride = 8.0
@@ -19,6 +19,8 @@ const colors = List.filled_by(cord.dye_count, dye => Command {
 const others: List<Command<Action>> = [
   Command { id: :choose(:stone(:pebble)), label: "Pebble", keys: "p" },
   Command { id: :choose(:stone(:bead)), label: "Bead", keys: "b" },
+  Command { id: :undo, label: "Undo", keys: "z" },
+  Command { id: :undo, label: "Undo", keys: "mod+z" },
   Command { id: :toggle(:paused), label: "Pause", keys: "k" },
   Command { id: :toggle(:hurried), label: "Hurry", keys: "f" },
   Command { id: :start_over, label: "New hanging", keys: "shift+n" },
@@ -35,6 +37,9 @@ pub fn press(event: KeyEvent) {
   chosen = @listener.press(event, colors + others) else return
   match chosen {
     :choose(tool) => stage.choose(tool)
+
+    // There's no redo, so a key that's held too long mustn't undo one tap after another.
+    :undo => if not event.repeat { stage.undo() }
     :toggle(pace) => stage.toggle(pace)
     :start_over => stage.start_over()
     :thread => stage.open_panel()

@@ -14,13 +14,17 @@ pub fn open(seed: Int = 1, width: Int = 480, height: Int = 800) -> BrowserTab {
 
 pub fn open_at(address: Str, width: Int, height: Int, browser: Str = "tab") -> BrowserTab {
   tab = open_blank_tab(browser: browser)
+  load(tab, address, width, height)
+  tab
+}
+
+pub fn load(tab: BrowserTab, address: Str, width: Int, height: Int) {
   tab.add_gpu()
   tab.resize(width, height)
   tab.set_frame_rate(5)
   tab.set_gpu_drawing(false)
   tab.visit(address)
   wait(200ms)
-  tab
 }
 
 pub fn draw(tab: BrowserTab) {

@@ -1,5 +1,6 @@
 // The world that the page shows, and the pointer's hold on it.
 import browser { window }
+import page
 import router
 import extra/gestures
 import widgets/dialog
@@ -150,6 +151,24 @@ fn tap(across: F64, down: F64) {
   }
 
   rewrite_address()
+}
+
+// Takes back the newest tap, if there's one left.
+pub fn undo() {
+  if not @world.can_undo() { return }
+  @world.undo() catch refusal {
+    say_above_undo(wording.explain_undo(refusal))
+    return
+  }
+
+  say_above_undo("Undone.")
+  rewrite_address()
+}
+
+// The tap's own spot may be out of view by now.
+fn say_above_undo(text: Str) {
+  button = page.rect("#undo") else panic("the tray has no Undo")
+  callout.show(text, button.x + button.width / 2.0, button.y)
 }
 
 pub fn leave() { @mouse = none }

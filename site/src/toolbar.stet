@@ -51,6 +51,17 @@ pub view Toolbar() {
         />
       </div>
       <div role="group" aria-label="Plaiting">
+        <button
+          id="undo"
+          class="icon ghost"
+          aria-label="Undo"
+          data-tip="Undo"
+          data-tip-keys="Z"
+          disabled={not stage.world.can_undo()}
+          on.click={stage.undo()}
+        >
+          <Icon name={icons.undo_2}/>
+        </button>
         <PaceButton pace={:paused} label="Pause" data-tip-keys="K">
           <Icon name={icons.pause}/>
         </PaceButton>

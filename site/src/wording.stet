@@ -40,6 +40,16 @@ pub fn explain(refusal: Refusal, color: Str) -> Text {
   }
 }
 
+pub fn explain_undo(refusal: Refusal) -> Text {
+  match refusal {
+    :plaited => "Too late to undo that."
+    :too_close => "The cords couldn't part in time to put that back."
+    :promised => "Undoing that would keep a promised color from its spot."
+    :no_room => "Undoing that would leave the cords too little room."
+    else => panic("only a tap is refused for that")
+  }
+}
+
 pub fn explain_limit(limit: Limit, sketch: Sketch) -> Text {
   match limit {
     :band_count =>

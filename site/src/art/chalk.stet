@@ -47,12 +47,7 @@ pub fn Chalk.new(world: World) -> Chalk {
     strokes.append(written(figure, world.hanging))
   }
 
-  // A route can outlast its request, if that was undone.
-  for route in world.hanging.draft.routes {
-    if not world.hanging.draft.requests.has(route.request) { continue }
-    strokes.append(trail(world.hanging, route, world.palette().rgb(route.request.dye)))
-  }
-
+  for line in trails(world) { strokes.extend(line) }
   Chalk { strokes: gpu.Buffer.of(strokes), drawn_for: state_of(world) }
 }
 
@@ -127,6 +122,13 @@ fn written(figure: Figure, hanging: Hanging) -> List<Stroke> {
       opacity: 0.8,
       figure_top,
     })
+}
+
+// A route can outlast a request that's been undone, and then isn't shown.
+fn trails(world: World) -> List<List<Stroke>> {
+  world.hanging.draft.routes
+    .filter(route => world.hanging.draft.requests.has(route.request))
+    .map(route => trail(world.hanging, route, world.palette().rgb(route.request.dye)))
 }
 
 fn trail(hanging: Hanging, route: Route, color: Rgb) -> List<Stroke> {

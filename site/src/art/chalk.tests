@@ -102,3 +102,14 @@ test "every figure fades evenly, and none of it is left where a loose end can ha
     }
   }
 }
+
+test "a route isn't chalked once its call is undone, even if the cord keeps to it" {
+  var world = World(15)
+  world.tap(175.0, wall.y_of(139))
+  world.hand.tool = :color(0)
+  world.tap(166.0, wall.y_of(149))
+  for _ in 0..25 { world.plait_row() }
+  expect trails(world).size == 2
+  world.undo()
+  expect world.hanging.draft.routes.size == 2 and trails(world).size == 1
+}
