@@ -50,7 +50,7 @@ pub fn Draft.plan(edit self, front: Step) -> List<Step> {
   steps
 }
 
-pub fn Draft.steps_to(self, front: Step, end: Int) -> List<Step> {
+fn Draft.steps_to(self, front: Step, end: Int) -> List<Step> {
   var steps = [@step_after(front)].list()
   @go_on(edit steps, end - front.course.row)
   steps

@@ -57,6 +57,13 @@ pub spec fn Hanging.carries_on_from(self, before: Hanging) -> Bool {
     and every p, promise in before.cloth.promises { identical(@cloth.promises[p], promise) }
 }
 
+// The cords and the plaited rows are just those of `before`, whatever has become of the plan.
+pub spec fn Hanging.is_plaited_as(self, before: Hanging) -> Bool {
+  @cloth.hung == before.cloth.hung
+    and @cloth.plaited == before.cloth.plaited
+    and every r in 0..@cloth.plaited { identical(@cloth.rows[r], before.cloth.rows[r]) }
+}
+
 // The plan runs past the stone, so no row that's added to it can come near.
 pub spec fn Hanging.plans_past(self, stone: Stone) -> Bool { stone.is_above(@cloth.rows.size) }
 
@@ -289,7 +296,7 @@ fn Hanging.is_close_to(self, stone: Stone) -> Bool {
   stone.y - wall.y_of(@front_row()) < parting.lead(stone) * 0.75
 }
 
-fn Hanging.has_reached(self, stone: Stone) -> Bool {
+pub fn Hanging.has_reached(self, stone: Stone) -> Bool {
   stone.y - stone.radius <= wall.y_of(@front_row())
 }
 
@@ -305,6 +312,8 @@ pub fn Hanging.lift(edit self, stone: Stone) {
   claim every other in old @draft.stones {
     if other != stone and (old self).plans_past(other) { @has_settled(other) }
   }
+
+  claim fails Refusal.plaited == (old self).has_reached(stone)
 
   if @has_reached(stone) { fail Refusal.plaited }
 
@@ -323,7 +332,8 @@ pub fn Hanging.withdraw(edit self, position: Size) {
     identical(@cloth.promises, before[..position] + before[position + 1..])
   }
 
-  claim identical(@draft.stones, old @draft.stones)
+  claim identical(@draft.stones, old @draft.stones) and @keeps_stones_of(old self)
+  claim @is_plaited_as(old self)
 
   request = @cloth.promises[position]
   if request.row <= @front_row() { fail Refusal.plaited }
@@ -345,6 +355,7 @@ pub fn Hanging.put_back(edit self, stone: Stone) {
   claim identical(@cloth.promises, old @cloth.promises)
   claim if succeeds { identical(@draft.stones, old @draft.stones + [stone]) }
   claim @keeps_stones_of(old self)
+  claim fails Refusal.plaited == (old self).has_reached(stone)
 
   if @has_reached(stone) { fail Refusal.plaited }
   if @cloth.promises.any(request => crowds(stone, request.x, wall.y_of(request.row))) {
@@ -359,12 +370,12 @@ pub fn Hanging.put_back(edit self, stone: Stone) {
 }
 
 // All that a plan follows from. Its rows take megabytes, so they're worked out again when needed.
-pub data Bookmark { front_row: Size, planned: Size, draft: Draft, promises: List<Request> }
+pub data Bookmark { front_row: Size, rows_ahead: Size, draft: Draft, promises: List<Request> }
 
 pub fn Hanging.bookmark(self) -> Bookmark {
   Bookmark {
     front_row: @front_row(),
-    planned: @cloth.rows.size,
+    rows_ahead: @cloth.rows.size - @cloth.plaited,
     draft: @draft,
     promises: @cloth.promises,
   }
@@ -372,7 +383,14 @@ pub fn Hanging.bookmark(self) -> Bookmark {
 
 // Goes back to a plan that it had in this row, when it had at most one promise less.
 pub fn Hanging.return_to(edit self, mark: Bookmark) {
-  steps = mark.draft.steps_to(@step(0), mark.planned - 1)
+  spec kept = mark.promises.size
+  proved require mark.front_row == @front_row() and kept <= @cloth.promises.size <= kept + 1
+  proved require identical(@cloth.promises[..kept], mark.promises)
+  claim identical(@bookmark(), mark) and @is_plaited_as(old self)
+
+  var steps = [@step(0)].list()
+  mark.draft.go_on(edit steps, mark.rows_ahead + 1)
+  _ = steps.remove(0)
   var earlier = @cloth
   if earlier.promises.size > mark.promises.size { earlier.withdraw(mark.promises.size) }
   if not earlier.replan(steps.map(draft.design_of), none)
@@ -397,6 +415,7 @@ fn Hanging.adopt(
 ) {
   claim if fails { identical(self, old self) }
   claim @carries_on_from(old self) and @cloth.plaited == old @cloth.plaited
+  claim succeeds or fails Refusal.promised or fails Refusal.no_room
   claim if succeeds {
     identical(@draft.stones, wanted.stones) and @cloth.rows.size > through
   }

@@ -72,6 +72,10 @@ pub type World {
   claim @origin.is_kept_by(@hanging)
   claim if @origin.is_threaded() { @is_worked_on }
 
+  // Whatever can be undone was done in this hanging, and still stands.
+  claim history.lead_to(@moves, @hanging.bookmark())
+  claim if not @moves.is_empty() { @is_worked_on }
+
 pub fn World.new(seed: u16) -> World {
   World.at(Origin { seed, palette: 0, cords: :first_lot }, Hand())
 }
@@ -79,7 +83,7 @@ pub fn World.new(seed: u16) -> World {
 // A hanging that a person has threaded waits for them to place stones.
 pub fn World.at(origin: Origin, take hand: Hand) -> World {
   claim result.origin == origin and result.is_worked_on == origin.is_threaded()
-  claim result.hanging.cloth.promises.is_empty()
+  claim result.hanging.cloth.promises.is_empty() and result.moves.is_empty()
 
   // A color that wasn't threaded gives way to the first that was. Any other tool stays in the hand.
   claim match hand.tool {
@@ -175,6 +179,9 @@ pub fn World.step(edit self, seconds: F64) {
   // Neither time nor the maker replaces a hanging that's been worked on, or makes it so.
   claim @is_worked_on == old @is_worked_on
   claim if @is_worked_on { @number == old @number }
+
+  // Nothing that the maker calls can be undone, and no tap of a person's is forgotten.
+  claim identical(@moves, old @moves)
 
   // The maker calls no color in a hanging that a person has threaded.
   claim if old @origin.is_threaded() {
@@ -304,6 +311,13 @@ pub fn World.tap(edit self, x: F64, y: F64) {
     }
   }
 
+  // An accepted tap is the next to be undone, and a refused one never is.
+  claim if succeeds {
+    identical(@moves, old @moves + [Move { deed: chosen, before: old @hanging.bookmark() }])
+  } else {
+    identical(@moves, old @moves)
+  }
+
   // The stone that's dropped is settled, and so are any others that were.
   claim if succeeds and chosen is :drop(stone) and stone.is_sensible() {
     @hanging.has_settled(stone)
@@ -333,6 +347,28 @@ pub fn World.can_undo(self) -> Bool { not @moves.is_empty() }
 // Takes back the newest tap that isn't undone yet, or fails with a Refusal.
 pub fn World.undo(edit self) {
   require @can_undo()
+  spec newest = (old @moves)[old @moves.size - 1]
+  claim if fails { identical(self, old self) }
+  claim if succeeds {
+    identical(old @moves, @moves + [newest]) and newest.is_undone_in(@hanging, old @hanging)
+  }
+
+  // It's said to be too late just when it is. Until then, only a stone can be refused, and only
+  // once another row has been plaited.
+  claim fails Refusal.plaited == newest.is_overtaken_in(old @hanging)
+  claim if fails and not newest.is_overtaken_in(old @hanging) {
+    newest.deed is not :ask(_) and @hanging.front_row() > newest.before.front_row
+  }
+
+  // The page has words for each of these.
+  claim succeeds
+    or fails Refusal.plaited
+    or fails Refusal.too_close
+    or fails Refusal.promised
+    or fails Refusal.no_room
+
+  claim identical(@hand, old @hand) and @pace == old @pace
+  claim @number == old @number and @is_worked_on
 
   @moves[@moves.size - 1].take_back(edit @hanging)
   _ = @moves.pop()
