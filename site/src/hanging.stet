@@ -48,10 +48,11 @@ pub type Hanging {
   claim every stone in @draft.stones { is_passed(stone, @cloth) }
 
 // Nothing has been undone since `before`. The cords and the rows that were plaited are the same,
-// and every promise that had been made still stands.
+// the plan is no shorter, and every promise that had been made still stands.
 pub spec fn Hanging.carries_on_from(self, before: Hanging) -> Bool {
   @cloth.hung == before.cloth.hung
     and @cloth.plaited >= before.cloth.plaited
+    and @cloth.rows.size >= before.cloth.rows.size
     and (every r in 0..before.cloth.plaited { identical(@cloth.rows[r], before.cloth.rows[r]) })
     and @cloth.promises.size >= before.cloth.promises.size
     and every p, promise in before.cloth.promises { identical(@cloth.promises[p], promise) }
@@ -371,6 +372,9 @@ pub fn Hanging.put_back(edit self, stone: Stone) {
 
 // All that a plan follows from. Its rows take megabytes, so they're worked out again when needed.
 pub data Bookmark { front_row: Size, rows_ahead: Size, draft: Draft, promises: List<Request> }
+
+// How many rows were plaited or planned.
+pub spec fn Bookmark.planned(self) -> Int { @front_row + 1 + @rows_ahead }
 
 pub fn Hanging.bookmark(self) -> Bookmark {
   Bookmark {

@@ -1,16 +1,18 @@
 // A person's accepted taps, and how each is taken back.
 import ./hand { Deed }
 import ./hanging { Bookmark, Hanging, Refusal }
+import ./stones
 
 // What a tap did, and how the hanging stood just before it.
 pub data Move { deed: Deed, before: Bookmark }
 
 // A call's promise comes just after those that were made before it, and all of them still stand.
-// Any more, such as the maker's, were made in a later row.
+// Any more, such as the maker's, were made in a later row. The plan is no shorter.
 pub spec fn Move.leads_to(self, later: Bookmark) -> Bool {
   position = @before.promises.size
   count = position + if @deed is :ask(_) { 1 } else { 0 }
   later.front_row >= @before.front_row
+    and later.planned() >= @before.planned()
     and later.promises.size >= count
     and (every p in 0..position { identical(later.promises[p], @before.promises[p]) })
     and (if @deed is :ask(request) { identical(later.promises[position], request) })
@@ -41,13 +43,14 @@ pub spec fn Move.is_undone_in(self, now: Hanging, was: Hanging) -> Bool {
 }
 
 spec fn Move.has_its_stone_undone_in(self, now: Hanging, was: Hanging) -> Bool {
-  stones = was.draft.stones
+  lying = was.draft.stones
   (match @deed {
-    :ask(_) => identical(now.draft.stones, stones)
-    :drop(stone) => identical(now.draft.stones, stones.filter(other => other != stone))
-    :lift(stone) => identical(now.draft.stones, stones + [stone])
+    :ask(_) => identical(now.draft.stones, lying)
+    :drop(stone) => identical(now.draft.stones, lying.filter(other => other != stone))
+    :lift(stone) => identical(now.draft.stones, lying + [stone])
+      and if stone.is_above(@before.planned()) { now.has_settled(stone) }
   })
-    and every stone in stones {
+    and every stone in lying {
       if was.plans_past(stone) and @deed != :drop(stone) { now.has_settled(stone) }
     }
 }
@@ -79,6 +82,9 @@ pub fn Move.take_back(self, edit hanging: Hanging) {
   match @deed {
     :ask(_) => hanging.withdraw(@before.promises.size)
     :drop(stone) => hanging.lift(stone)
-    :lift(stone) => hanging.put_back(stone)
+    :lift(stone) => {
+      hanging.put_back(stone)
+      proof stones.stays_above(stone, @before.planned(), hanging.cloth.rows.size)
+    }
   }
 }
