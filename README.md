@@ -21,7 +21,8 @@ If you leave it alone, the maker calls colors herself. An address such as `/?see
 
 - Until another row is plaited, undoing a tap leaves the stones, promises and planned rows as they were just before it. After that, the rows ahead are planned again from where the cords now are.
 - Once the plaiting has reached the called spot, or the top of the stone, it says "Too late to undo that."
-- Before then, it's refused if it would keep another promised color from its spot or leave the cords too little room, or if they couldn't part in time for a stone that returns. It says which.
+- Before then, a call can always be undone. If another promise has come to depend on the way that was made for it, as about one in 300 had among crowded calls, the rows stay as planned, and only its ring, route and flower go.
+- A stone's undo is refused if it would keep a promised color from its spot or leave the cords too little room, or if they couldn't part in time for its return. It says which. A stone can return nearer to the loose ends than a new one can be dropped.
 - An undo that's refused changes nothing, and never skips to an earlier tap.
 - The maker's calls are never undone. She stands aside after an undo, as she does after a tap.
 - The taps in a link count as yours, so they can still be undone after a reload.
@@ -76,16 +77,24 @@ These hold of every row that's plaited or planned, whatever the planner proposes
 These hold of what a person or the maker does:
 
 - **A request is accepted only if a matching cord arrives in time.** It has to be for a row that isn't plaited yet, and the plan has to put a cord of that color within 1 of the spot. That cord comes down from the rows above, within the limits on any other. If a tap with a color is accepted, that color, x and row are added to the promises.
-- **Nothing is undone.** Until another hanging begins, no tap, frame or turn of the maker's withdraws a promise or changes a plaited row. Plaiting takes the next row just as it was planned.
+- **Nothing is undone.** Until another hanging begins, no tap, frame or turn of the maker's withdraws a promise or changes a plaited row. The one exception, "Undo", is below. Plaiting takes the next row just as it was planned.
 - **A hanging that you've worked on stays.** It's worked on if it's threaded or opened from a link, or from the first tap that's accepted in it. No refused tap, frame or move of the camera makes it so. No frame, tap or move of the camera then replaces it, or fades it out. The page replaces it only after a yes to its question. Which button or key calls what, when "Hang another" shows, and that everything waits for the answer, are only tested.
 - **A refusal leaves the hanging as it was.** If a request is refused because its row is plaited, because no cord of that color is threaded, or because none is long enough, that's so.
 - **A tap on a lit dot is never told that something is in the way.** That's for a tap at the dot's middle. That the other dots that a color can reach are lit, and that they're drawn so, is only tested.
 - **The hint says to tap a color's dots just when one is lit.** What it says otherwise is only tested.
-- **Stones stay put.** A drop or a lift adds or removes just that stone, and a request moves none. Once the plan runs past a stone, as it does for any that's dropped, only a tap that picks it up takes it away. Plaiting takes away a strewn stone that the plan hasn't passed only if the plan's last row would run through it.
+- **Stones stay put.** A drop or a lift adds or removes just that stone, and a request moves none. Once the plan runs past a stone, as it does for any that's dropped, only a tap that picks it up takes it away, or undoing its drop. Undoing a tap in its own row also takes back any rows that it added to the plan. Plaiting takes away a strewn stone that the plan hasn't passed only if the plan's last row would run through it.
+
+These hold of "Undo":
+
+- **It takes back only your own accepted taps, newest first.** Each accepted tap goes on top of a list, which no refused tap, frame or turn of the maker's changes. An undo takes off just the newest. If that was a call, it withdraws that one promise, and otherwise none. It changes no plaited row, and neither your hand nor the pace, and the hanging stays worked on.
+- **Before another row is plaited, the stones and the promises go back to just what they were,** as do the routes and the length of the plan. That those give the same planned rows again is only tested.
+- **After that, it picks up or puts back just that stone,** and undoing a call moves none.
+- **An undo that's refused changes nothing.** It's refused as too late just when a later row has reached the called spot or the top of the stone. Only a stone's undo is refused for anything else, and only after another row. Which of the other reasons is given, and the button and its keys, are only tested.
 
 These hold of threading and links:
 
 - **What hangs is what you threaded.** The cords have your colors and lengths, in your order, for as long as the hanging is shown, and no frame adds a promise to it. That they're gathered into your bands at the bar is only tested.
+- **A color that you left out gives way to the first that you threaded,** as the hanging begins. Any other tool stays in your hand.
 - **The panel's edits can be hung just when they're within the limits,** and then with the colors and lengths that were entered. A limit that stops them is one that's broken. No link can hold a threading that's outside the limits.
 - **Coloring a cord changes no other,** and "Mirror" and resizing do as they say above. Which cord a pointer or a key is on, moving, copying, removing and the cutting list are only tested.
 - **A bare wall starts with no stone,** and a strewn one with none whose middle is below the longest cord's end. That it has the rest of the seed's is only tested.
@@ -101,10 +110,11 @@ And these are proved as far as they say:
 
 The rules about rows hold because each proposal is checked on every call. That a proposal passes is only tested.
 
-- A request, a drop or a lift whose plan would break a rule or a promise is refused whole.
+- A request, a drop, a lift or a stone's undo whose plan would break a rule or a promise is refused whole.
+- An undo in the tap's own row works the old plan out again, since keeping its rows would take megabytes for each tap. If that broke a rule, the page would panic. In some 28,000 such undos, in 600 hangings, every row came back exactly.
 - Plaiting can't be refused. If the cords find no way past a strewn stone, it's taken away as the plan reaches it, 150 rows ahead. That happened in one of 3,000 hangings that were left alone (`/?seed=1597`), and in one of 460 where stones were dropped in heaps. It happened in 4 of 10,000 random threadings. If the planner's row broke another rule, the page would panic, which no test has seen, nor 20,000 random threadings, most of them with stones and requests in their way.
 
-A link is checked each time that it's opened. Its checksum has to match, and each of its taps has to be accepted again, by the code that takes yours. Then a 32-bit fingerprint of every plaited and planned row, the stones and the promises has to match the link's. So if a later planner would plait it in another way, it's refused.
+A link is checked each time that it's opened. Its checksum has to match, and each of its taps and undos has to be accepted again, by the code that takes yours. Then a 32-bit fingerprint of every plaited and planned row, the stones and the promises has to match the link's. So if a later planner would plait it in another way, it's refused.
 
 ### Only tested
 
@@ -125,10 +135,10 @@ It's in site/src. A planner proposes rows, and a small proved core decides. The 
 | The proved rules | `cord`, `row`, `lay`, `cloth`, `room` and `figures` |
 | Where bands run | `course`, `steering` and `parting`, among the `stones` |
 | Which cords cross | `pattern`, `route` and `draft`, which `hanging` puts together |
-| Play | `world`, `origin`, `hand`, `dots`, `maker` and `camera` |
+| Play | `world`, `origin`, `hand`, `history`, `dots`, `maker` and `camera` |
 | Threading | `threading` and `sketch`, which `panel`, `bands` and `swatch` show |
 | Links | `record`, `link` and `replay`. saved/ has the layout that old links rely on |
 | The page | `app`, `stage`, `toolbar`, `callout`, `tally`, `keys`, `opening` and `copier` |
 | Drawing | art/, starting from `painter` |
 
-The page uses Stet's look, icons, dialog, floating, toasts, tooltips, shortcuts, list_keys, extra/gestures, extra/sortable and extra/data_table. It leaves extra/zoomable, which scales a finished picture, since here the camera follows the plaiting and the cords are redrawn at each zoom. Toasts are only for news of a link. They pile up in a corner and take the pointer, and a refusal belongs beside its tap.
+The page uses Stet's look, icons, dialog, floating, toasts, tooltips, shortcuts, list_keys, extra/gestures, extra/sortable and extra/data_table. It leaves extra/zoomable, which scales a finished picture, since here the camera follows the plaiting and the cords are redrawn at each zoom. Toasts are only for news of a link. They pile up in a corner and take the pointer, and a refusal belongs beside its tap, as an undo's answer does above its button.
