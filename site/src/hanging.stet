@@ -377,6 +377,9 @@ pub data Bookmark { front_row: Size, rows_ahead: Size, draft: Draft, promises: L
 pub spec fn Bookmark.planned(self) -> Int { @front_row + 1 + @rows_ahead }
 
 pub fn Hanging.bookmark(self) -> Bookmark {
+  claim identical(result.draft, @draft) and identical(result.promises, @cloth.promises)
+  claim result.front_row == @cloth.plaited - 1 and result.planned() == @cloth.rows.size
+
   Bookmark {
     front_row: @front_row(),
     rows_ahead: @cloth.rows.size - @cloth.plaited,
