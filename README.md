@@ -111,7 +111,7 @@ And these are proved as far as they say:
 The rules about rows hold because each proposal is checked on every call. That a proposal passes is only tested.
 
 - A request, a drop, a lift or a stone's undo whose plan would break a rule or a promise is refused whole.
-- An undo in the tap's own row works the old plan out again, since keeping its rows would take megabytes for each tap. If that broke a rule, the page would panic. In some 28,000 such undos, in 600 hangings, every row came back exactly.
+- An undo in the tap's own row works the old plan out again, since keeping its rows would take megabytes for each tap. If that broke a rule, the page would panic. In thousands of such undos, in 600 hangings, every row came back exactly.
 - Plaiting can't be refused. If the cords find no way past a strewn stone, it's taken away as the plan reaches it, 150 rows ahead. That happened in one of 3,000 hangings that were left alone (`/?seed=1597`), and in one of 460 where stones were dropped in heaps. It happened in 4 of 10,000 random threadings. If the planner's row broke another rule, the page would panic, which no test has seen, nor 20,000 random threadings, most of them with stones and requests in their way.
 
 A link is checked each time that it's opened. Its checksum has to match, and each of its taps and undos has to be accepted again, by the code that takes yours. Then a 32-bit fingerprint of every plaited and planned row, the stones and the promises has to match the link's. So if a later planner would plait it in another way, it's refused.
