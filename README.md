@@ -65,6 +65,8 @@ Length is counted in rows, so crossing the wall uses no extra cord. A strewn sto
 
 ### Proved
 
+For all of these, which button or key does what, and how the result is drawn, are only tested.
+
 These hold of every row that's plaited or planned, whatever the planner proposes:
 
 - **Every strand is accounted for.** The cords that leave any band, or any run of bands, are the ones that entered it. The next row takes them in the same order, less those that are used up, so no split or merge can lose, double or reorder one. Every cord is in exactly one band.
@@ -76,26 +78,26 @@ These hold of every row that's plaited or planned, whatever the planner proposes
 
 These hold of what a person or the maker does:
 
-- **A request is accepted only if a matching cord arrives in time.** It has to be for a row that isn't plaited yet, and the plan has to put a cord of that color within 1 of the spot. That cord comes down from the rows above, within the limits on any other. If a tap with a color is accepted, that color, x and row are added to the promises.
+- **A request is accepted only if a matching cord arrives in time.** It has to be for a row that isn't plaited yet, and the plan has to put a cord of that color within 1 of the spot. That cord comes down from the rows above, within the limits on any other. An accepted tap promises just the color and the spot that were tapped. A request that could be met may still be refused, as "Only tested" says.
 - **Nothing is undone.** Until another hanging begins, no tap, frame or turn of the maker's withdraws a promise or changes a plaited row. The one exception, "Undo", is below. Plaiting takes the next row just as it was planned.
-- **A hanging that you've worked on stays.** It's worked on if it's threaded or opened from a link, or from the first tap that's accepted in it. No refused tap, frame or move of the camera makes it so. No frame, tap or move of the camera then replaces it, or fades it out. The page replaces it only after a yes to its question. Which button or key calls what, when "Hang another" shows, and that everything waits for the answer, are only tested.
-- **A refusal leaves the hanging as it was.** If a request is refused because its row is plaited, because no cord of that color is threaded, or because none is long enough, that's so.
-- **A tap on a lit dot is never told that something is in the way.** That's for a tap at the dot's middle. That the other dots that a color can reach are lit, and that they're drawn so, is only tested.
+- **A hanging that you've worked on stays.** It's worked on once you've threaded it, opened it from a link or had a tap accepted in it. A refused tap, a frame or a move of the camera doesn't count. From then on it never fades out, and the page replaces it only after a yes to its question. That everything waits for the answer is only tested.
+- **A refusal leaves the hanging as it was.** Three of the reasons for refusing a color are always true: that the row is plaited already, that no such cord is threaded, and that none is long enough. That no cord "can get there in time" isn't proved, and can be false.
+- **A tap on a lit dot is never told that something is in the way.** That's for a tap at the dot's middle, and it can still be refused for another reason. That the right dots are lit is only tested.
 - **The hint says to tap a color's dots just when one is lit.** What it says otherwise is only tested.
-- **Stones stay put.** A drop or a lift adds or removes just that stone, and a request moves none. Once the plan runs past a stone, as it does for any that's dropped, only a tap that picks it up takes it away, or undoing its drop. Undoing a tap in its own row also takes back any rows that it added to the plan. Plaiting takes away a strewn stone that the plan hasn't passed only if the plan's last row would run through it.
+- **Stones stay put.** A drop or a lift adds or removes just that stone, and a request moves none. A stone that you dropped stays until you pick it up or undo its drop. A strewn one goes by itself only if the plan, as it first gets there, would run a cord through it.
 
 These hold of "Undo":
 
 - **It takes back only your own accepted taps, newest first.** Each accepted tap goes on top of a list, which no refused tap, frame or turn of the maker's changes. An undo takes off just the newest. If that was a call, it withdraws that one promise, and otherwise none. It changes no plaited row, and neither your hand nor the pace, and the hanging stays worked on.
-- **Before another row is plaited, the stones and the promises go back to just what they were,** as do the routes and the length of the plan. That those give the same planned rows again is only tested.
-- **After that, it picks up or puts back just that stone,** and undoing a call moves none.
-- **An undo that's refused changes nothing.** It's refused as too late just when a later row has reached the called spot or the top of the stone. Only a stone's undo is refused for anything else, and only after another row. Which of the other reasons is given, and the button and its keys, are only tested.
+- **Before another row is plaited, the stones and the promises go back to just what they were,** as do the routes and the number of planned rows. That each of those rows comes back exactly is only tested.
+- **After another row, undoing a drop or a lift moves just that stone,** and undoing a call moves none.
+- **An undo that's refused changes nothing.** It's "too late" exactly when the plaiting has since reached the called spot or the top of the stone. Until then, a call can always be undone, and so can a stone before another row is plaited. That a stone's later undo is accepted when it could be, and the reason that's given if it isn't, are only tested.
 
 These hold of threading and links:
 
-- **What hangs is what you threaded.** The cords have your colors and lengths, in your order, for as long as the hanging is shown, and no frame adds a promise to it. That they're gathered into your bands at the bar is only tested.
-- **A color that you left out gives way to the first that you threaded,** as the hanging begins. Any other tool stays in your hand.
-- **The panel's edits can be hung just when they're within the limits,** and then with the colors and lengths that were entered. A limit that stops them is one that's broken. No link can hold a threading that's outside the limits.
+- **What hangs is what you threaded.** The cords have your colors and lengths, in your order, for as long as the hanging is shown, and the maker calls no color in it. That they're gathered into your bands at the bar is only tested.
+- **A color that you left out gives way to the tray's first that you threaded,** as the hanging begins. Any other tool stays in your hand.
+- **The panel's edits can be hung exactly when they're within the limits,** and then with the colors and lengths that were entered. Any limit that the panel names really is broken. No link can hold a threading that's outside the limits.
 - **Coloring a cord changes no other,** and "Mirror" and resizing do as they say above. Which cord a pointer or a key is on, moving, copying, removing and the cutting list are only tested.
 - **A bare wall starts with no stone,** and a strewn one with none whose middle is below the longest cord's end. That it has the rest of the seed's is only tested.
 - **A link reads back as the record that was written into it.** That the record has every tap, so that a link that you copied will open, is only tested.
@@ -104,7 +106,7 @@ And these are proved as far as they say:
 
 - **Cords are shared by room.** Given the room on each side of a stone, the two shares add up to the band. If it divides, each share is in proportion to its room, to the nearest cord. It always divides if both would be at least four cords, and the tighter side never gets more.
 - **Those shares are the ones that are plaited,** whenever the planner judges that the cords can get by that way. The band is divided into exactly those branches, the gap between them stays open until they're level with the stone, and the cloth's rows have the planner's places and gaps. On the way, a branch may merge on its other side, divide again or lose cords. Each of those steps is proved by itself. That the planner takes them for every stone, and keeps to its choice, is only tested, as are finding the nearest band, measuring the room and that judgment.
-- **A chalk figure counts the band that passes the stone** on that side, in the planned row that's level with it. Which stones get figures, and drawing them, are only tested.
+- **A chalk figure counts the band that passes the stone** on that side, in the planned row that's level with it. Which stones get figures is only tested.
 
 ### Checked as it runs
 
@@ -118,7 +120,7 @@ A link is checked each time that it's opened. Its checksum has to match, and eac
 
 ### Only tested
 
-- **That a request or a stone is accepted when it could be.** A color is granted wherever the plan already has it, and before any cord ends, a first request is granted wherever the dots say so. A stone that's moved below every promise changes nothing on the way to them. The search for a route agrees with an exhaustive one for a single request in one band. It can miss a way that would need an earlier promise to take another route, or one that depends on where other cords end, so up to about one tap in a hundred on a lit dot is refused (21 of 2,931 in 40 hangings). The way past each stone is chosen once, as it comes into sight, so a stone may be refused that other choices would have left room for. Up to about one bead in a hundred is refused for too little room (15 of 2,590 that had a free spot).
+- **That a request or a stone is accepted when it could be.** A color is granted wherever the plan already has it, and before any cord ends, a first request is granted wherever the dots say so. A stone that's moved below every promise changes nothing on the way to them. The search for a route agrees with an exhaustive one for a single request in one band. It can miss a way that would need an earlier promise to take another route, one that depends on where other cords end, or one in which a promised cord goes on to a second spot. Usually, up to about one tap in a hundred on a lit dot is refused (21 of 2,931 in 40 hangings). But once every cord of a color is on its way to a promise, most of its lit dots can be refused (366 of 422, with one gold cord, as REVIEWS.md tells). The way past each stone is chosen once, as it comes into sight, so a stone may be refused that other choices would have left room for. Up to about one bead in a hundred is refused for too little room (15 of 2,590 that had a free spot).
 - **Measuring the room, and overriding the shares.** Where they would crush cords against another stone's opening or the edge of the wall, or shove them aside too fast, the cords part at the nearest position that doesn't. In the hangings that are tested, that's at most two splits in each.
 - **That a seed and the same taps at the same rows plait the same hanging,** against a record of two.
 - **When the address is rewritten,** a link's length, that the page answers while one opens, and that the camera fits a finished hanging. Links have been tried only in Chromium, and between that and native code.
