@@ -5,6 +5,7 @@ import ./replay { replayed, tap_at_random }
 import ./samples
 import ./threading { Threading }
 import ./world { World }
+import ./cloth
 
 fn threaded(cords: Threading) -> World {
   World.at(Origin { seed: 70, palette: 0, cords: :threaded(cords) }, Hand())
@@ -76,4 +77,17 @@ test "links that have been copied still open" {
       + "AjMrxbVMAQECAgMDAwMCAgEBGSwBSAUFBAQEBAUFGMgAGEYLweOQwKfO4gAAAAAAAAAAG5quBtM"
   )
   expect undone.hanging.draft.stones.map(stone => stone.x) == [190.0] and undone.moves.size == 1
+}
+
+test "a link still opens with its pebble as small as the loose ends made it" {
+  world = opened(
+    "rwY3QofEFEkzMEN1WbJfToX3_gCiA8gEiDd1WWPB45DAl_niAAAAAAAATkDiAAAAAAAAREAACmPBJl8C4gAAAAAAwGdA"
+      + "4gAAAAAAAE5AAAqDTBbSkOnsAMEAP4LTVRC_oQIzK8W1WBgFBQUFBQUFBQUFBQIFBQUFBQUFBQUFBQUZWAIAGEYKwSZf"
+      + "AuIAAAAAAAAAABvlHUwl"
+  )
+  expect world.origin.cords == :threaded(samples.accent_band)
+  [pebble] = world.hanging.draft.stones else panic("it hasn't just one stone")
+  expect (pebble.kind, pebble.x, pebble.y) == (:pebble, 60.0, 40.0)
+  expect pebble.radius.to_fixed(1) == "6.9"
+  expect world.hanging.draft.requests == [cloth.Request { dye: 2, row: 48, x: 190.0 }]
 }

@@ -2,6 +2,9 @@
 import random
 import ./threading { Bundle, Threading }
 import ./cord
+import ./hand { Hand }
+import ./origin { Origin }
+import ./world { World }
 
 // Red, gold and cream, and then blue and teal, on a bare wall. It has no pink.
 pub const two_bands = Threading {
@@ -37,4 +40,21 @@ fn near_ends(edit rng: random.Rng, low: Int, high: Int) -> Int {
     1 | 2 => high
     else => rng.between(low, high)
   }
+}
+
+// The first band of seed 70, by itself on a bare wall.
+pub const plain_band = lone_band(
+  [3, 3, 3, 3, 5, 5, 5, 5, 2, 2, 2, 2, 2, 2, 2, 2, 5, 5, 5, 5, 3, 3, 3, 3]
+)
+
+// The same in blue, but for its twelfth cord, which is gold.
+pub const accent_band = lone_band(List.filled_by(24, k => if k == 11 { 2 } else { 5 }))
+
+pub fn lone_band(dyes: List<cord.Dye>) -> Threading {
+  Threading { bands: [Bundle { dyes, length: 600 }], is_strewn: false }
+}
+
+// A threading as the page hangs it in seed 70, with gold in the hand.
+pub fn hung(cords: Threading, seed: u16 = 70) -> World {
+  World.at(Origin { seed, palette: 0, cords: :threaded(cords) }, Hand())
 }
