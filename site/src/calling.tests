@@ -1,0 +1,70 @@
+// Tests calls that ask a lot of the planner. hanging.tests has the everyday ones.
+import ./cloth { Request }
+import ./dots
+import ./replay { replayed }
+import ./samples
+import ./wall
+import ./world { World }
+import ./cord
+
+fn gold_at(x: F64, y: F64) -> Request { Request { dye: 2, row: wall.row_at(y), x } }
+
+// Plaits past the last promise, and gives the id of the cord that's in the middle of each flower.
+fn World.flowers(edit self) -> List<Size> {
+  while not @hanging.draft.requests.is_empty() { @plait_row() }
+  @hanging.cloth.promises.map(promise => {
+    there = @hanging.cloth.rows[promise.row]
+    k = List
+        .filled_by(there.cords.size, k => k)
+        .first_where(
+          k => there.cords[k].dye == promise.dye and (there.places[k].x - promise.x).abs() <= 1.0
+        )
+      else panic("no cord of that color has come")
+    there.cords[k].id
+  })
+}
+
+test "one gold cord keeps two promises, whichever is called first, but not one that clashes" {
+  (first, second) = each((60.0, 150.0), (150.0, 60.0))
+  var world = samples.hung(samples.accent_band)
+  world.tap(190.0, first)
+  world.tap(190.0, second)
+  before = world.hanging
+  expect world.tap(178.0, 61.0) fails _
+  expect world.hanging == before
+
+  world.undo()
+  expect world.hanging.cloth.promises == [gold_at(190.0, first)]
+  world.tap(190.0, second)
+  expect world.flowers() == [11, 11]
+}
+
+test "one gold cord opens a line of eight flowers, and a link keeps them" {
+  var world = samples.hung(samples.accent_band)
+  for k in 0..8 { world.tap(190.0, 60.0 + F64(k) * 20.0) }
+  var opened = replayed(world.record())
+  expect opened.hanging == world.hanging and opened.flowers() == List.filled(8, Size(11))
+}
+
+// The lit dots, and those of them at which a call is refused.
+fn World.try_dots(self, dye: cord.Dye, every_nth: Int = 1) -> (List<Request>, List<Request>) {
+  lit = dots.of(@hanging, dye)
+    .filter(dot => dot.is_lit)
+    .map(dot => Request { dye, row: dot.row, x: dot.x })
+  var refused = List<Request>()
+  for k in 0..lit.size by every_nth {
+    var asked = copy @hanging
+    asked.ask(lit[k]) catch _ { refused.push(lit[k]) }
+  }
+
+  (lit, refused)
+}
+
+test "after a call for the only gold cord, the dots that stay lit can be called" {
+  set_time_limit(120s)
+  var world = samples.hung(samples.accent_band)
+  world.tap(190.0, 60.0)
+  (lit, refused) = world.try_dots(2)
+  expect lit.count(dot => dot.distance_to(190.0, 150.0) < 6.0) >= 6
+  expect refused == []
+}
