@@ -1,6 +1,8 @@
 // Tests calls that ask a lot of the planner. hanging.tests has the everyday ones.
+import random
 import ./cloth { Request }
 import ./dots
+import ./hanging { Hanging }
 import ./replay { replayed }
 import ./samples
 import ./wall
@@ -67,4 +69,61 @@ test "after a call for the only gold cord, the dots that stay lit can be called"
   (lit, refused) = world.try_dots(2)
   expect lit.count(dot => dot.distance_to(190.0, 150.0) < 6.0) >= 6
   expect refused == []
+}
+
+// A blue band with up to three cords of other colors, which may be alike.
+fn with_accents(seed: u16, edit rng: random.Rng) -> World {
+  var dyes = List.filled(rng.between(8, 40), cord.Dye(5))
+  for _ in 0..rng.between(1, 3) {
+    dyes[rng.below(dyes.size)] = if rng.chance(0.7) { 2 } else { 1 }
+  }
+
+  samples.hung(samples.lone_band(dyes), seed)
+}
+
+// Spots that can all be served, since they lie along one way that the cords could go. It's made by
+// tossing a coin at each meeting, and owes nothing to the planner's search.
+fn spots_along_a_way(hanging: Hanging, edit rng: random.Rng) -> List<Request> {
+  first = hanging.front_row() + 1
+  var cords = copy hanging.cloth.rows[first].cords, spots = List<Request>()
+  for course in hanging.courses[1..] {
+    for k, cord in cords {
+      spot = Request { dye: cord.dye, row: course.row, x: course.places[k].x }
+      has_room = spots.all(other => other.distance_to(spot.x, wall.y_of(spot.row)) > 8.0)
+      if has_room and rng.chance(if cord.dye == 5 { 0.001 } else { 0.05 }) { spots.push(spot) }
+    }
+
+    for k in 0..cords.size {
+      if course.meets(k) and rng.chance(0.85) { cords.swap(k, k + 1) }
+    }
+  }
+
+  spots
+}
+
+test "calls that the cords could all keep are all accepted, in any order" (seed: u16) {
+  set_time_limit(120s)
+  var rng = random.new(seed)
+  var world = with_accents(seed, edit rng)
+  var spots = spots_along_a_way(world.hanging, edit rng)
+  rng.shuffle(edit spots)
+  for spot in spots {
+    world.hand.tool = :color(spot.dye)
+    world.tap(spot.x, wall.y_of(spot.row))
+  }
+
+  expect world.flowers().size == spots.size
+}
+
+test "whatever has been promised of a scarce color, its lit dots can be called" (seed: u16) {
+  set_time_limit(120s)
+  var rng = random.new(seed)
+  var world = with_accents(seed, edit rng)
+  dye = world.hanging.cloth.hung.map(cord => cord.dye).min() else panic("no cord is hung")
+  world.hand.tool = :color(dye)
+  for _ in 0..rng.between(1, 5) {
+    world.tap(175.0 + rng.float() * 30.0, 30.0 + rng.float() * 200.0) catch _ {}
+  }
+
+  expect world.try_dots(dye, every_nth: 37).1 == []
 }
