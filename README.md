@@ -2,7 +2,7 @@
 
 216 colored cords hang from a bar and plait themselves down a linen wall. Their bands divide around pebbles and beads, and interlace again where they meet. Chalk shows the plan ahead, and where a stone divides a band, the number of cords in the band that will pass on each side. Those figures fade before the loose ends reach them. After about two and a half minutes the cords have run out and the camera stands back. Unless you've worked on the hanging, another then begins in new colors.
 
-- **Call a color.** Choose one (keys 1 to 6), and tap below the loose ends. Dots of that color show roughly where it can come, and a band will bend to reach a spot nearby. None is lit within 2 cord spacings of a stone, or 8 of a promised spot. One cord rises out of the braid and crosses toward the spot, and a flower opens when it arrives. If none can get there, the page says why beside your tap, for three seconds or until you tap the wall again. If no dot is lit anywhere on the wall, the hint says whether that color is used up, isn't threaded or just has none for now.
+- **Call a color.** Choose one (keys 1 to 6), and tap below the loose ends. Dots of that color show roughly where it can come, and a band will bend to reach a spot nearby. None is lit within 2 cord spacings of a stone or 8 of a promised spot, or where going there would cost a cord its promises. One cord rises out of the braid and crosses toward the spot, and a flower opens when it arrives. A cord can keep several promises, in whatever order they were called. If none can get there, the page says why beside your tap, for three seconds or until you tap the wall again. If no dot is lit anywhere on the wall, the hint says whether that color is used up, isn't threaded or just has none for now.
 - **Drop a pebble or a bead** (P, B), or tap one to pick it up, and watch the chalk change.
 - **Undo a tap** (Z, Ctrl+Z or Cmd+Z), as below.
 - **Without a mouse,** aim the cross with W, A, S and D, and press Enter to tap.
@@ -116,11 +116,11 @@ The rules about rows hold because each proposal is checked on every call. That a
 - An undo in the tap's own row works the old plan out again, since keeping its rows would take megabytes for each tap. If that broke a rule, the page would panic. In thousands of such undos, in 600 hangings, every row came back exactly.
 - Plaiting can't be refused. If the cords find no way past a strewn stone, it's taken away as the plan reaches it, 150 rows ahead. That happened in one of 3,000 hangings that were left alone (`/?seed=1597`), and in one of 460 where stones were dropped in heaps. It happened in 4 of 10,000 random threadings. If the planner's row broke another rule, the page would panic, which no test has seen, nor 20,000 random threadings, most of them with stones and requests in their way.
 
-A link is checked each time that it's opened. Its checksum has to match, and each of its taps and undos has to be accepted again, by the code that takes yours. Then a 32-bit fingerprint of every plaited and planned row, the stones and the promises has to match the link's. So if a later planner would plait it in another way, it's refused.
+A link is checked each time that it's opened. Its checksum has to match, and each of its taps and undos has to be accepted again, by the code that takes yours. Then a 32-bit fingerprint of every plaited and planned row, the stones and the promises has to match the link's. So if a later planner would plait it in another way, it's refused. That's why each tap gets the planner's plain search first, which never changes, and the fuller ones only if that refuses it. The maker uses only the plain one.
 
 ### Only tested
 
-- **That a request or a stone is accepted when it could be.** A color is granted wherever the plan already has it, and before any cord ends, a first request is granted wherever the dots say so. A stone that's moved below every promise changes nothing on the way to them. The search for a route agrees with an exhaustive one for a single request in one band. It can miss a way that would need an earlier promise to take another route, one that depends on where other cords end, or one in which a promised cord goes on to a second spot. Usually, up to about one tap in a hundred on a lit dot is refused (21 of 2,931 in 40 hangings). But once every cord of a color is on its way to a promise, most of its lit dots can be refused (366 of 422, with one gold cord, as REVIEWS.md tells). The way past each stone is chosen once, as it comes into sight, so a stone may be refused that other choices would have left room for. Up to about one bead in a hundred is refused for too little room (15 of 2,590 that had a free spot).
+- **That a request or a stone is accepted when it could be.** A color is granted wherever the plan already has it, and before any cord ends, a first request is granted wherever the dots say so. A stone that's moved below every promise changes nothing on the way to them. The search for a route agrees with an exhaustive one for a single request in one band. One accent cord keeps any calls that lie along a way it could go, in any order. With up to three such cords, 1 of 25,107 such calls was refused, where two cords each had to give way to the other. The search can also miss a way that depends on where cords end. Usually, up to about one tap in a hundred on a lit dot is refused (21 of 2,931 in 40 hangings). A dark dot may be accepted, if the band bends or two promised cords trade their promises. The way past each stone is chosen once, as it comes into sight, so a stone may be refused that other choices would have left room for. Up to about one bead in a hundred is refused for too little room (15 of 2,590 that had a free spot).
 - **Measuring the room, and overriding the shares.** Where they would crush cords against another stone's opening or the edge of the wall, or shove them aside too fast, the cords part at the nearest position that doesn't. In the hangings that are tested, that's at most two splits in each.
 - **That a seed and the same taps at the same rows plait the same hanging,** against a record of two.
 - **When the address is rewritten,** a link's length, that the page answers while one opens, and that the camera fits a finished hanging. Links have been tried only in Chromium, and between that and native code.
@@ -136,7 +136,7 @@ It's in site/src. A planner proposes rows, and a small proved core decides. The 
 |-|-|
 | The proved rules | `cord`, `row`, `lay`, `cloth`, `room` and `figures` |
 | Where bands run | `course`, `steering` and `parting`, among the `stones` |
-| Which cords cross | `pattern`, `route` and `draft`, which `hanging` puts together |
+| Which cords cross | `pattern`, `route`, `maze`, `rota` and `draft`, which `hanging` puts together |
 | Play | `world`, `origin`, `hand`, `history`, `dots`, `maker` and `camera` |
 | Threading | `threading` and `sketch`, which `panel`, `bands` and `swatch` show |
 | Links | `record`, `link` and `replay`. saved/ has the layout that old links rely on |

@@ -14,7 +14,7 @@ pub fn of(hanging: Hanging, dye: Dye?) -> List<Dot> {
     if dot.is_lit { not hanging.is_occupied(dot.x, dot.row) }
   }
 
-  can_come = dye.map(chosen => reach.of(hanging, chosen, rows_shown))
+  can_come = dye.map(chosen => reach.keeping_promises(hanging, chosen, rows_shown))
   first = hanging.front_row() + 1
   var dots = List<Dot>()
   for number in first.ceil_div(3) * 3..first + rows_shown by 3 {

@@ -31,7 +31,7 @@ test "a dot is lit just if its color can come and nothing is in the way" {
     if hanging.front_row() % 61 != 0 { continue }
 
     dye = rng.below(cord.dye_count)
-    (shown, can_come) = (of(hanging, dye), reach.of(hanging, dye, rows_shown))
+    (shown, can_come) = (of(hanging, dye), reach.keeping_promises(hanging, dye, rows_shown))
     for dot in shown {
       k = hanging.cloth.rows[dot.row].places.find_where(place => place.x == dot.x)
         else panic("a dot is where no cord is")

@@ -3,7 +3,7 @@ import random
 import ./cloth { Cloth, Request }
 import ./cord { Cord, Dye }
 import ./course { Course }
-import ./draft { Draft, Unmet }
+import ./draft { Bend, Draft, Search, Unmet }
 import ./parting
 import ./pattern
 import ./route { Step }
@@ -211,7 +211,7 @@ pub fn Crowd.occupies(self, x: F64) -> Bool {
 fn crowds(stone: Stone, x: F64, y: F64) -> Bool { stone.distance_to(x, y) < flower_room / 2.0 }
 
 // Plans to bring a cord to the request, or fails with a Refusal and changes nothing.
-pub fn Hanging.ask(edit self, request: Request) {
+pub fn Hanging.ask(edit self, request: Request, search: Search = :full) {
   claim if fails { identical(self, old self) }
   claim @carries_on_from(old self) and @cloth.plaited == old @cloth.plaited
   claim identical(@draft.stones, old @draft.stones) and @keeps_stones_of(old self)
@@ -247,15 +247,30 @@ pub fn Hanging.ask(edit self, request: Request) {
   }
 
   // A band that bends toward the spot usually helps, but may carry the color away from it.
-  @send_for(request, bends: true) catch refusal {
-    @send_for(request, bends: false) catch _ { fail refusal }
+  @send_for(request, :plain, [:toward_it, :as_before]) catch refusal {
+    if search == :plain { fail refusal }
+    @send_for(request, :full, [:toward_it, :as_before, :not_at_all])
   }
 }
 
-fn Hanging.send_for(edit self, request: Request, bends: Bool) {
-  var wanted = Draft { ..@draft, requests: @draft.requests + [request] }
-  if bends { wanted.lures.push(request) }
-  steps = wanted.plan(@step(0)) catch Unmet(unmet) {
+// Takes the first of these bends that will do, or fails with the reason why the very first won't.
+fn Hanging.send_for(edit self, request: Request, search: Search, bends: [Bend]) {
+  var refusals = List<Refusal>()
+  for bend in bends {
+    @plan_for(request, search, bend) catch refusal {
+      refusals.push(refusal)
+      continue
+    }
+
+    return
+  }
+
+  fail refusals[0]
+}
+
+fn Hanging.plan_for(edit self, request: Request, search: Search, bend: Bend) {
+  var wanted = @draft.with_request(request, bend)
+  steps = wanted.plan(@step(0), search) catch Unmet(unmet) {
     if unmet.request != request { fail Refusal.promised }
     fail if unmet.obstacle == :no_band { Refusal.no_band } else { Refusal.out_of_reach }
   }
@@ -275,7 +290,7 @@ pub fn Hanging.drop(edit self, stone: Stone) {
   @check_spot(stone)
 
   var wanted = Draft { ..@draft, stones: @draft.stones + [stone] }
-  steps = wanted.plan(@step(0)) catch Unmet(_) { fail Refusal.promised }
+  steps = wanted.plan(@step(0), :full) catch Unmet(_) { fail Refusal.promised }
   @adopt(wanted, steps, none, through: wall.row_at(stone.y + parting.wake(stone)))
   proof parting.wake_ends_below(stone, @cloth.rows.size)
 }
@@ -319,7 +334,7 @@ pub fn Hanging.lift(edit self, stone: Stone) {
   if @has_reached(stone) { fail Refusal.plaited }
 
   var wanted = Draft { ..@draft, stones: @draft.stones.filter(other => other != stone) }
-  steps = wanted.plan(@step(0)) catch Unmet(_) { fail Refusal.promised }
+  steps = wanted.plan(@step(0), :full) catch Unmet(_) { fail Refusal.promised }
   @adopt(wanted, steps, none)
 }
 
@@ -342,9 +357,12 @@ pub fn Hanging.withdraw(edit self, position: Size) {
   @draft.requests.retain(other => other != request)
 
   // If another promise now depends on the way that was made for this one, the rows stay as they
-  // are.
+  // are. Links rely on that, so a plan that only ever needed the plain search gets no other.
   var wanted = @draft.without_way_to(request)
-  steps = wanted.plan(@step(0)) catch Unmet(_) { return }
+  steps = wanted.plan(@step(0), if wanted.has_shared { :full } else { :plain }) catch Unmet(_) {
+    return
+  }
+
   @adopt(wanted, steps, none) catch _ {}
 }
 
@@ -364,7 +382,7 @@ pub fn Hanging.put_back(edit self, stone: Stone) {
   }
 
   var wanted = Draft { ..@draft, stones: @draft.stones + [stone] }
-  steps = wanted.plan(@step(0)) catch Unmet(_) { fail Refusal.promised }
+  steps = wanted.plan(@step(0), :full) catch Unmet(_) { fail Refusal.promised }
   @adopt(wanted, steps, none) catch refusal {
     fail if refusal == :no_room and @is_close_to(stone) { Refusal.too_close } else { refusal }
   }

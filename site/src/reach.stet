@@ -1,15 +1,19 @@
 // Where a color could be brought. It's a guide for the eye, and takes the plan as it stands, so it
-// leaves out the bending of bands and the cords that are already promised.
+// leaves out the bending of bands.
 import ./cord { Dye }
 import ./hanging { Hanging }
+import ./maze { Level, Maze }
+import ./rota { Round }
 
-// For each of the next `count` planned rows, whether a cord of this dye could be at each position.
-pub fn of(hanging: Hanging, dye: Dye, count: Size) -> List<List<Bool>> {
+// For each of the next `count` planned rows, whether a cord of this dye could be at each position,
+// if it had no promise to keep. The cords with the ids in `left_out` don't count.
+pub fn of(hanging: Hanging, dye: Dye, count: Size, left_out: [Size] = []) -> List<List<Bool>> {
   first = hanging.front_row() + 1
 
   // The length of the longest such cord that could be there.
-  var longest: List<Int> =
-    hanging.cloth.rows[first].cords.map(cord => if cord.dye == dye { cord.length } else { 0 })
+  var longest: List<Int> = hanging.cloth.rows[first].cords.map(
+    cord => if cord.dye == dye and not left_out.has(cord.id) { cord.length } else { 0 }
+  )
   var reach = List<List<Bool>>()
   for number in first..first + count {
     reach.push(longest.map(length => length > number))
@@ -25,4 +29,37 @@ pub fn of(hanging: Hanging, dye: Dye, count: Size) -> List<List<Bool>> {
   }
 
   reach
+}
+
+// The same, for cords that still keep their promises, unless an idle one could take those over.
+pub fn keeping_promises(hanging: Hanging, dye: Dye, count: Size) -> List<List<Bool>> {
+  first = hanging.front_row() + 1
+  ahead = Maze {
+    levels: List.filled_by(hanging.courses.size - 1, r => Level {
+      course: hanging.courses[r + 1],
+      row: hanging.cloth.rows[first + r],
+    }),
+  }
+
+  rounds = hanging.draft.rounds().filter(round => round.last().dye == dye)
+  bound = rounds.filter(round => not has_stand_in(round, rounds, ahead))
+  var reach = of(hanging, dye, count, left_out: bound.map(round => round.courier))
+  for round in bound {
+    courier = ahead.cords()[ahead.position_of(round.courier)]
+    for r, span in ahead.ways_of(courier.id, round.requests, min(count, courier.length - first)) {
+      for k in span.from..span.to { reach[r][k] = true }
+    }
+  }
+
+  reach
+}
+
+fn has_stand_in(round: Round, rounds: [Round], ahead: Maze) -> Bool {
+  start = ahead.ways_to(round.requests)[0]
+  not start.is_empty()
+    and ahead.cords()[start.from..start.to].any(
+      cord => cord.dye == round.last().dye
+        and cord.reaches(round.last().row)
+        and rounds.all(other => other.courier != cord.id)
+    )
 }

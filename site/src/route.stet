@@ -3,6 +3,7 @@
 import ./cloth { Design, Request }
 import ./cord { Cord }
 import ./course { Course }
+import ./maze { Span }
 import ./row { Row }
 
 // A row as it's proposed, with the course that it follows.
@@ -19,11 +20,22 @@ pub fn Step.new(take course: Course, take row: Row) -> Step {
 // row from `first_row` on. Those stay right even if other cords end, which would shift positions.
 pub data Route { request: Request, courier: Size, first_row: Size, exits: List<F64> }
 
-// The positions that routes have already been given, row by row.
-pub type Traffic { taken: List<List<Bool>> }
+// The positions that routes have already been given, row by row. Those that a route is likely to
+// need are `straits`, which cost the others a toll.
+pub type Traffic { taken: List<List<Bool>>, straits: List<List<Span>> }
 
 pub fn Traffic.new(steps: [Step]) -> Traffic {
-  Traffic { taken: steps.map(step => List.filled(step.row.cords.size, false)) }
+  Traffic {
+    taken: steps.map(step => List.filled(step.row.cords.size, false)),
+    straits: List.filled(steps.size, []),
+  }
+}
+
+// Notes that some cord will have to keep within these spans, row by row.
+pub fn Traffic.expect_one_in(edit self, spans: [Span]) {
+  for r, span in spans {
+    if span.size() <= 4 { @straits[r].push(span) }
+  }
 }
 
 // The best way to a position. It entered the row above at `from`, and left it at `exit`.
@@ -33,12 +45,25 @@ data Way { cost: Int, from: Int = 0, exit: Int = 0 }
 const cost_of_changing = 10_000
 
 // The route with the fewest turns, which upsets the pattern least. It keeps clear of other routes,
-// and later ones will keep clear of it.
-pub fn Traffic.find(edit self, steps: [Step], request: Request, courier: Size?) -> Route? {
+// and later ones will keep clear of it. On its way, it meets each of the `stops` that's above it.
+pub fn Traffic.find(
+  edit self,
+  steps: [Step],
+  request: Request,
+  courier: Size?,
+  stops: [Request] = [],
+) -> Route? {
   first = steps[0]
   last = request.row - first.course.row
   var ways: List<List<Way?>> = [starts(first.row.cords, request, courier, @taken[0])]
-  for r in 0..last { ways.push(spread(ways[r], steps[r], @taken[r + 1])) }
+  for r in 0..last {
+    for stop in stops {
+      if stop.row == steps[r].course.row { keep_near(edit ways[r], steps[r].row, stop) }
+    }
+
+    ways.push(spread(ways[r], steps[r], @taken[r + 1]))
+    for strait in @straits[r + 1] { charge_toll(edit ways[r + 1], strait) }
+  }
 
   var k = try best_arrival(ways[last], steps[last].row, request), exits = List<F64>()
   for r in reverse 0..last {
@@ -70,6 +95,16 @@ pub fn Traffic.follow(edit self, steps: [Step], request: Request, courier: Size)
   Route { request, courier, first_row, exits }
 }
 
+// Whether no other route has been given any of the way that the courier takes in these steps.
+pub fn Traffic.is_clear_for(self, steps: [Step], request: Request, courier: Size) -> Bool {
+  for r, step in steps[..=request.row - steps[0].course.row] {
+    k = step.row.cords.find_where(cord => cord.id == courier) else return false
+    if @taken[r][k] { return false }
+  }
+
+  true
+}
+
 // A way can start at any cord that's the right color, is long enough, and isn't spoken for.
 fn starts(cords: [Cord], request: Request, courier: Size?, taken: [Bool]) -> List<Way?> {
   List.filled_by(cords.size, k => {
@@ -99,11 +134,29 @@ fn spread(ways: [Way?], step: Step, taken: [Bool]) -> List<Way?> {
   next
 }
 
+fn keep_near(edit ways: List<Way?>, row: Row, stop: Request) {
+  for k, place in row.places {
+    if not stop.is_near(place) { ways[k] = none }
+  }
+}
+
+// The narrower the strait, the more turns it's worth making to stay out of it.
+fn charge_toll(edit ways: List<Way?>, strait: Span) {
+  for k in strait.from..strait.to {
+    if edit ways[k] is some(way) { way.cost += 256 >> (2 * strait.size()) }
+  }
+}
+
 fn best_arrival(ways: [Way?], row: Row, request: Request) -> Size? {
   List
     .filled_by(ways.size, k => k)
     .filter(k => ways[k] is not none and request.is_near(row.places[k]))
     .min_by(k => ways[k]?.cost else 0)
+}
+
+// The part of the route that leads to one of its stops.
+pub fn Route.as_far_as(self, stop: Request) -> Route {
+  Route { ..self, request: stop, exits: @exits[..stop.row - @first_row].list() }
 }
 
 // Changes a row's design so that the courier keeps to its route, on top of whatever it meets.

@@ -43,9 +43,8 @@ fn near_ends(edit rng: random.Rng, low: Int, high: Int) -> Int {
 }
 
 // The first band of seed 70, by itself on a bare wall.
-pub const plain_band = lone_band(
-  [3, 3, 3, 3, 5, 5, 5, 5, 2, 2, 2, 2, 2, 2, 2, 2, 5, 5, 5, 5, 3, 3, 3, 3]
-)
+pub const plain_band =
+  lone_band([3, 3, 3, 3, 5, 5, 5, 5, 2, 2, 2, 2, 2, 2, 2, 2, 5, 5, 5, 5, 3, 3, 3, 3])
 
 // The same in blue, but for its twelfth cord, which is gold.
 pub const accent_band = lone_band(List.filled_by(24, k => if k == 11 { 2 } else { 5 }))

@@ -7,7 +7,7 @@ import ../dots
 import ../figures { Figure }
 import ../hand { Tool }
 import ../hanging { Hanging }
-import ../route { Route }
+import ../rota { Round }
 import ../row { Place }
 import ../wall
 import ../world { World }
@@ -124,18 +124,17 @@ fn written(figure: Figure, hanging: Hanging) -> List<Stroke> {
     })
 }
 
-// A route can outlast a request that's been undone, and then isn't shown.
+// A cord that has several promises to keep has one trail, to the last of them.
 fn trails(world: World) -> List<List<Stroke>> {
-  world.hanging.draft.routes
-    .filter(route => world.hanging.draft.requests.has(route.request))
-    .map(route => trail(world.hanging, route, world.palette().rgb(route.request.dye)))
+  world.hanging.draft.rounds()
+    .map(round => trail(world.hanging, round, world.palette().rgb(round.last().dye)))
 }
 
-fn trail(hanging: Hanging, route: Route, color: Rgb) -> List<Stroke> {
+fn trail(hanging: Hanging, round: Round, color: Rgb) -> List<Stroke> {
   var spots = List<Vec2>()
-  for number in hanging.front_row()..=route.request.row {
+  for number in hanging.front_row()..=round.last().row {
     row = hanging.cloth.rows[number]
-    k = row.cords.find_where(cord => cord.id == route.courier) else break
+    k = row.cords.find_where(cord => cord.id == round.courier) else break
     spots.push(spot(row.places[k], number))
   }
 

@@ -1,0 +1,99 @@
+// Where one cord could be in each of the rows ahead. At each meeting it can cross or turn back, so
+// that's always a run of neighbors, and it's quick to follow up or down the wall.
+import ./cloth { Request }
+import ./cord { Cord }
+import ./course { Course }
+import ./row { Row }
+
+// The positions from `from` up to `to`, which isn't included. There may be none.
+pub data Span { from: Int, to: Int }
+
+pub fn Span.size(self) -> Int { max(@to - @from, 0) }
+
+pub fn Span.is_empty(self) -> Bool { @to <= @from }
+
+pub fn Span.within(self, other: Span) -> Span {
+  Span { from: max(@from, other.from), to: min(@to, other.to) }
+}
+
+pub data Level { course: read Course, row: read Row }
+
+// The planned rows, from the first on.
+pub data Maze { levels: List<Level> }
+
+// The cords as they enter the first level.
+pub fn Maze.cords(self) -> [Cord] { @levels[0].row.cords }
+
+pub fn Maze.position_of(self, id: Size) -> Size {
+  @cords().find_where(cord => cord.id == id) else panic("the cord has ended")
+}
+
+pub fn Maze.level_of(self, request: Request) -> Int { request.row - @levels[0].course.row }
+
+// The positions in its level at which a cord would meet the request.
+pub fn Maze.near(self, request: Request) -> Span {
+  places = @levels[@level_of(request)].row.places
+  from = places.find_where(place => request.is_near(place)) else 0
+  Span { from, to: from + places.count(place => request.is_near(place)) }
+}
+
+// For each level down to the last request, the positions from which one cord could meet all that
+// are still to come. The requests are in order from the top down.
+pub fn Maze.ways_to(self, requests: [Request]) -> List<Span> {
+  var spans = List<Span>(), left = requests.size - 1, span = @near(requests[left])
+  for r in reverse 0..=@level_of(requests[left]) {
+    while left > 0 and @level_of(requests[left - 1]) == r {
+      left -= 1
+      span = span.within(@near(requests[left]))
+    }
+
+    spans.push(span)
+    if r > 0 { span = @above(span, r) }
+  }
+
+  spans.reversed()
+}
+
+// For each of the first `count` levels, where the cord could be and still meet all the requests.
+pub fn Maze.ways_of(self, id: Size, requests: [Request], count: Int) -> List<Span> {
+  (needed, start) = (@ways_to(requests), @position_of(id))
+  var spans = List<Span>(), span = Span { from: start, to: start + 1 }
+  for r in 0..count {
+    if r > 0 { span = @below(span, r - 1) }
+    if r < needed.size { span = span.within(needed[r]) }
+    spans.push(span)
+  }
+
+  spans
+}
+
+// Where a cord that enters level r in this span could enter the next.
+fn Maze.below(self, span: Span, r: Int) -> Span {
+  left_by = @levels[r].across(span)
+  exits = @lasting_exits(r) else return left_by
+  Span { from: exits.count(k => k < left_by.from), to: exits.count(k => k < left_by.to) }
+}
+
+// Where a cord could enter the level above r, and go on to enter r in this span.
+fn Maze.above(self, span: Span, r: Int) -> Span {
+  if span.is_empty() { return span }
+  exits = @lasting_exits(r - 1) else return @levels[r - 1].across(span)
+  @levels[r - 1].across(Span { from: exits[span.from], to: exits[span.to - 1] + 1 })
+}
+
+fn Level.across(self, span: Span) -> Span {
+  if span.is_empty() { return span }
+  Span {
+    from: min(span.from, @course.partner(span.from)),
+    to: max(span.to, @course.partner(span.to - 1) + 1),
+  }
+}
+
+// If any cord ends in level r, these are the positions by which the others leave it.
+fn Maze.lasting_exits(self, r: Int) -> List<Int>? {
+  (here, next) = (@levels[r].row, @levels[r + 1])
+  if next.row.cords.size == here.cords.size { return none }
+  List
+    .filled_by(here.cords.size, k => k)
+    .filter(k => here.cords[here.exit(k)].reaches(next.course.row))
+}
