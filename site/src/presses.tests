@@ -46,3 +46,115 @@ test "holding Escape at the question closes only the question" {
   tab.press("escape")
   expect tab.count(css("dialog")) == 0
 }
+
+test "holding Escape as a band is moved only puts the band back" {
+  set_time_limit(4m)
+  tab = wide.open()
+  tab.press("t")
+  tab.type("Rows in band 1", "200")
+  tab.focus("Move Band 1")
+  for key in ["space", "down"] { tab.press(key) }
+  hold_escape(tab)
+  wait(1s)
+  expect tab.count(css(".panel")) == 1 and tab.value("Rows in band 1") == "200"
+}
+
+// A page on which this button shows, and will leave the wall bare when it's pressed.
+fn showing(button: Str) -> BrowserTab {
+  tab = if button is "Plait on" | "Keep it" | "Discard" { threaded() } else { wide.open() }
+  match button {
+    "Hang it" | "Cancel" => tab.press("t")
+    "Keep it" | "Discard" => tab.press("shift+n")
+    "Back to the plaiting" => for _ in 0..6 { tab.press("down") }
+    "Hang another" => {
+      tab.press("f")
+      wait(39s)
+    }
+    else => {}
+  }
+
+  wait(1s)
+  tab
+}
+
+fn press_at(tab: BrowserTab, target: Str, x: F64, y: F64, is_finger: Bool) {
+  if is_finger {
+    tab.finger_down(target, x, y)
+    tab.finger_up()
+  } else {
+    tab.point_at(target, x, y)
+    tab.pointer_down()
+    tab.pointer_up()
+  }
+}
+
+// Presses the middle of a button, and returns where in the window that was.
+fn press_button(tab: BrowserTab, button: Str, is_finger: Bool) -> (F64, F64) {
+  box = tab.bounding_box(button)
+  press_at(tab, button, box.width / 2.0, box.height / 2.0, is_finger)
+  (box.x + box.width / 2.0, box.y + box.height / 2.0)
+}
+
+// The presses are as slow and as far apart as a person's may be. The last shows that the wall was
+// there to be tapped.
+test "whichever button uncovers the wall, the rest of a double or triple press doesn't tap it" {
+  set_time_limit(8m)
+  button = each(
+    "Plait on",
+    "Hang it",
+    "Cancel",
+    "Keep it",
+    "Discard",
+    "Back to the plaiting",
+    "Hang another",
+  )
+  is_finger = each(false, true)
+  tab = showing(button)
+  (x, y) = press_button(tab, button, is_finger)
+  for _ in 0..2 {
+    wait(450ms)
+    press_at(tab, css("canvas"), x + if is_finger { 20.0 } else { 3.0 }, y, is_finger)
+    expect not has_tapped(tab)
+  }
+
+  wait(1s)
+  press_at(tab, css("canvas"), x, y, is_finger)
+  expect has_tapped(tab)
+}
+
+test "a press somewhere else right after a button's is a tap, and so is each of two on the wall" {
+  set_time_limit(4m)
+  is_finger = each(false, true)
+  tab = threaded()
+  (x, y) = press_button(tab, "Plait on", is_finger)
+  tab.press("b")
+  for _ in 0..2 {
+    press_at(tab, css("canvas"), x - 70.0, y - 60.0, is_finger)
+    expect tab.is_enabled("Undo") and tab.count(css(".callout")) == 0
+  }
+
+  // The bead was dropped and picked up again.
+  tab.press("z")
+  expect tab.is_enabled("Undo")
+}
+
+test "a double press on Keep it doesn't color the cord that it uncovers" {
+  set_time_limit(4m)
+  is_finger = each(false, true)
+  tab = threaded()
+  tab.press("t")
+  before = tab.texts(css(".cuts tbody tr"))
+  cord = "Band 1, cord 22 of 24, cream"
+  under = tab.bounding_box(cord)
+  tab.click("Hang it")
+  wait(1s)
+  over = tab.bounding_box("Keep it")
+  (x, y) = (under.x + under.width / 2.0, over.y + 4.0)
+  press_at(tab, "Keep it", x - over.x, y - over.y, is_finger)
+  wait(200ms)
+  press_at(tab, cord, x - under.x, y - under.y, is_finger)
+  expect tab.texts(css(".cuts tbody tr")) == before
+  wait(1s)
+  press_at(tab, cord, x - under.x, y - under.y, is_finger)
+  expect tab.texts(css(".cuts tbody tr")) != before
+}
