@@ -9,6 +9,8 @@
 - **Look around** by dragging, scrolling or pinching, or with the arrows, + and -. K pauses, F hurries, and Shift+N starts a new hanging.
 - **Thread your own** (T), and **copy a link** to any hanging, as below.
 
+One press does one thing. The rest of a double click or tap on a button neither taps the wall nor colors a cord. That's a press that begins within 0.6 seconds of the last, and within 10 pixels of it, or 40 for a finger or a pen. A held Escape closes just one thing.
+
 If you leave it alone, the maker calls colors herself. An address such as `/?seed=7` always starts with the same hanging.
 
     stet run      # serves it at http://127.0.0.1:8080, for a browser that has WebGPU
@@ -125,7 +127,7 @@ A link is checked each time that it's opened. Its checksum has to match, and eac
 - **That a seed and the same taps at the same rows plait the same hanging,** against a record of two.
 - **When the address is rewritten,** a link's length, that the page answers while one opens, and that the camera fits a finished hanging. Links have been tried only in Chromium, and between that and native code.
 - **That bands merge when they touch,** and that one cord of each crossing is on top.
-- **Turning a click or a key into a spot on the wall,** and the other reasons that are given for a refusal.
+- **Turning a click or a key into a spot on the wall,** telling a double press from two, and the other reasons that are given for a refusal.
 - **All that's drawn or written.** The page's tests look in the picture for crossings, the bar, stones, shadows, loose ends, tips, chalk and its figures, rings and flowers, and measure where a refusal's reason stands. They use a software GPU, and it hasn't been run on a real one, or with a real screen reader.
 
 ## The code
@@ -140,7 +142,7 @@ It's in site/src. A planner proposes rows, and a small proved core decides. The 
 | Play | `world`, `origin`, `hand`, `history`, `dots`, `maker` and `camera` |
 | Threading | `threading` and `sketch`, which `panel`, `bands` and `swatch` show |
 | Links | `record`, `link` and `replay`. saved/ has the layout that old links rely on |
-| The page | `app`, `stage`, `toolbar`, `callout`, `tally`, `keys`, `opening` and `copier` |
+| The page | `app`, `stage`, `toolbar`, `callout`, `tally`, `keys`, `presses`, `opening` and `copier` |
 | Drawing | art/, starting from `painter` |
 
-The page uses Stet's look, icons, dialog, floating, toasts, tooltips, shortcuts, list_keys, extra/gestures, extra/sortable and extra/data_table. It leaves extra/zoomable, which scales a finished picture, since here the camera follows the plaiting and the cords are redrawn at each zoom. Toasts are only for news of a link. They pile up in a corner and take the pointer, and a refusal belongs beside its tap, as an undo's answer does above its button.
+The page uses Stet's look, icons, dialog, floating, toasts, tooltips, shortcuts, list_keys, extra/gestures, extra/sortable and extra/data_table. It leaves extra/zoomable, which scales a finished picture, since here the camera follows the plaiting and the cords are redrawn at each zoom. It leaves `gestures.Taps`, which allows a double click less time than a desktop does. Toasts are only for news of a link. They pile up in a corner and take the pointer, and a refusal belongs beside its tap, as an undo's answer does above its button.

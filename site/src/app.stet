@@ -12,6 +12,7 @@ import ./copier { BrowserCopier, Copier }
 import ./keys
 import ./opening { Opening }
 import ./panel { Panel }
+import ./presses
 import ./stage
 import ./tally { Tally }
 import ./toolbar { Toolbar }
@@ -72,7 +73,9 @@ fn pan_by_key(event: KeyEvent) {
 view Page() {
   <main
     class="dark"
+    on.pointerdown={presses.note(event)}
     on.keydown={
+      presses.ignore_held_escape(event)
       if stage.is_held { return }
       keys.press(event)
       pan_by_key(event)

@@ -5,6 +5,7 @@ import extra/sortable { Sortable }
 import widgets/list_keys
 import ./cord { Dye }
 import ./palette { Color }
+import ./presses
 import ./sketch { Sketch, Strip }
 import ./swatch { Yarn }
 import ./threading
@@ -153,7 +154,7 @@ view Cords(edit strip: Strip, number: Int, colors: List<Color>, brush: Dye) {
   }
 
   fn press(event: PointerEvent) {
-    if event.button != 0 { return }
+    if event.button != 0 or not presses.accept(event) { return }
     @stroke = Stroke { pointer: event.id, x: event.client_x, y: event.client_y, is_coloring: false }
     if not event.touch and not event.pen { sweep(event.client_x, event) }
   }

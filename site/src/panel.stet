@@ -5,6 +5,7 @@ import widgets/dialog
 import ./bands { Bands, Brushes }
 import ./cord { Dye }
 import ./palette
+import ./presses
 import ./sketch { Limit, Sketch }
 import ./stage
 import ./swatch { Yarn }
@@ -33,7 +34,10 @@ pub view Panel() {
     role="dialog"
     aria-label="Thread my own"
     on.close={stage.close_panel()}
-    on.keydown={choose_by_key(event)}
+    on.keydown={
+      presses.ignore_held_escape(event)
+      choose_by_key(event)
+    }
   >
     <header>
       <h2>"Thread my own"</h2>

@@ -59,9 +59,8 @@ test "holding Escape as a band is moved only puts the band back" {
   expect tab.count(css(".panel")) == 1 and tab.value("Rows in band 1") == "200"
 }
 
-// A page on which this button shows, and will leave the wall bare when it's pressed.
-fn showing(button: Str) -> BrowserTab {
-  tab = if button is "Plait on" | "Keep it" | "Discard" { threaded() } else { wide.open() }
+// Brings a button into view, which will leave the wall bare when it's pressed.
+fn show(tab: BrowserTab, button: Str) {
   match button {
     "Hang it" | "Cancel" => tab.press("t")
     "Keep it" | "Discard" => tab.press("shift+n")
@@ -74,7 +73,6 @@ fn showing(button: Str) -> BrowserTab {
   }
 
   wait(1s)
-  tab
 }
 
 fn press_at(tab: BrowserTab, target: Str, x: F64, y: F64, is_finger: Bool) {
@@ -95,28 +93,36 @@ fn press_button(tab: BrowserTab, button: Str, is_finger: Bool) -> (F64, F64) {
   (box.x + box.width / 2.0, box.y + box.height / 2.0)
 }
 
-// The presses are as slow and as far apart as a person's may be. The last shows that the wall was
-// there to be tapped.
+// The presses are as slow and as far apart as a person's may be. A press on the wall fails the test
+// if anything covers it there.
 test "whichever button uncovers the wall, the rest of a double or triple press doesn't tap it" {
   set_time_limit(8m)
-  button = each(
-    "Plait on",
-    "Hang it",
+  is_finger = each(false, true)
+  tab = wide.open()
+  for button in [
+    "Back to the plaiting",
     "Cancel",
+    "Hang another",
+    "Hang it",
+    "Plait on",
     "Keep it",
     "Discard",
-    "Back to the plaiting",
-    "Hang another",
-  )
-  is_finger = each(false, true)
-  tab = showing(button)
-  (x, y) = press_button(tab, button, is_finger)
-  for _ in 0..2 {
-    wait(450ms)
-    press_at(tab, css("canvas"), x + if is_finger { 20.0 } else { 3.0 }, y, is_finger)
-    expect not has_tapped(tab)
+  ] {
+    show(tab, button)
+    (x, y) = press_button(tab, button, is_finger)
+    for _ in 0..2 {
+      wait(450ms)
+      press_at(tab, css("canvas"), x + if is_finger { 20.0 } else { 3.0 }, y, is_finger)
+      expect not has_tapped(tab)
+    }
   }
+}
 
+test "a press in the same place a second after a button's is a tap" {
+  set_time_limit(4m)
+  is_finger = each(false, true)
+  tab = threaded()
+  (x, y) = press_button(tab, "Plait on", is_finger)
   wait(1s)
   press_at(tab, css("canvas"), x, y, is_finger)
   expect has_tapped(tab)
@@ -150,9 +156,15 @@ test "a double press on Keep it doesn't color the cord that it uncovers" {
   wait(1s)
   over = tab.bounding_box("Keep it")
   (x, y) = (under.x + under.width / 2.0, over.y + 4.0)
-  press_at(tab, "Keep it", x - over.x, y - over.y, is_finger)
-  wait(200ms)
-  press_at(tab, cord, x - under.x, y - under.y, is_finger)
+  if is_finger {
+    press_at(tab, "Keep it", x - over.x, y - over.y, is_finger)
+    wait(200ms)
+    press_at(tab, cord, x - under.x, y - under.y, is_finger)
+  } else {
+    tab.point_at("Keep it", x - over.x, y - over.y)
+    tab.double_click("Keep it")
+  }
+
   expect tab.texts(css(".cuts tbody tr")) == before
   wait(1s)
   press_at(tab, cord, x - under.x, y - under.y, is_finger)

@@ -11,6 +11,7 @@ import ./hand { Tool }
 import ./link
 import ./origin { Origin }
 import ./palette { PaletteNumber }
+import ./presses
 import ./replay { Replay }
 import ./threading { Threading }
 import ./wording
@@ -33,6 +34,9 @@ pub var opening: F64? = none
 pub live is_held = @is_threading or open_link.running or start_over.running
 
 var pointers = gestures.Pointers.new()
+
+// The latest press is no tap if it's the rest of a double press on a button, but it can still drag.
+var may_tap = true
 
 // Where a mouse is in the window. The wall moves under it, so the spot is found on each frame.
 var mouse: (F64, F64)? = none
@@ -114,7 +118,9 @@ pub fn step(seconds: F64, width: F64, height: F64) {
 }
 
 pub fn press(event: PointerEvent) {
-  if event.button == 0 { @pointers.press(event) }
+  if event.button != 0 { return }
+  @may_tap = presses.accept(event)
+  @pointers.press(event)
 }
 
 pub fn move(event: PointerEvent) {
@@ -124,7 +130,7 @@ pub fn move(event: PointerEvent) {
 }
 
 pub fn release(event: PointerEvent) {
-  if @pointers.lift(event) { tap(event.x, event.y) }
+  if @pointers.lift(event) and @may_tap { tap(event.x, event.y) }
 }
 
 // Moves the aim by this many pixels.
