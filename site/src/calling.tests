@@ -2,7 +2,7 @@
 import random
 import ./cloth { Request }
 import ./dots
-import ./hanging { Hanging }
+import ./hanging { Hanging, Refusal }
 import ./replay { replayed }
 import ./samples
 import ./wall
@@ -193,4 +193,11 @@ test "a stone can be dropped and lifted on the way to a line of flowers" {
   }
 
   expect world.flowers() == [11, 11, 11]
+}
+
+test "a lone band bends right across the wall if it has the time, and says so if it hasn't" {
+  var world = samples.hung(samples.plain_band)
+  expect world.tap(350.0, 60.0) fails Refusal.no_band
+  world.tap(each(280.0, 350.0, 30.0), 600.0)
+  expect world.flowers().size == 1
 }
