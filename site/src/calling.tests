@@ -5,6 +5,7 @@ import ./dots
 import ./hanging { Hanging, Refusal }
 import ./replay { replayed }
 import ./samples
+import ./threading { Bundle, Threading }
 import ./wall
 import ./world { World }
 import ./cord
@@ -200,4 +201,27 @@ test "a lone band bends right across the wall if it has the time, and says so if
   expect world.tap(350.0, 60.0) fails Refusal.no_band
   world.tap(each(280.0, 350.0, 30.0), 600.0)
   expect world.flowers().size == 1
+}
+
+// A band can move 0.7 in a row, so these leave it some to spare. Each call is measured from the one
+// above it, and the first from where the band hangs.
+test "any lone band on a bare wall keeps calls that are 0.4 aside for each row, in any order" (
+  seed: u16,
+) {
+  set_time_limit(120s)
+  var rng = random.new(seed), spots = List<(F64, Int)>(), x = wall.width / 2.0, number = 10
+  dyes = List.filled_by(rng.between(4, 40), k => cord.Dye(if k == 2 { 2 } else { 5 }))
+  var world =
+    samples.hung(Threading { bands: [Bundle { dyes, length: 820 }], is_strewn: false }, seed)
+  loop {
+    rows = rng.between(100, 470)
+    number += rows
+    if number >= 820 { break }
+    x = (x + F64(rows) * if rng.chance(0.5) { 0.4 } else { -0.4 }).clamp(30.0, 350.0)
+    spots.push((x, number))
+  }
+
+  rng.shuffle(edit spots)
+  for (across, down) in spots { world.tap(across, wall.y_of(down)) }
+  expect world.flowers() == List.filled(spots.size, Size(2))
 }
