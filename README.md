@@ -2,7 +2,7 @@
 
 216 colored cords hang from a bar and plait themselves down a linen wall. Their bands divide around pebbles and beads, and interlace again where they meet. Chalk shows the plan ahead, and where a stone divides a band, the number of cords in the band that will pass on each side. Those figures fade before the loose ends reach them. After about two and a half minutes the cords have run out and the camera stands back. Unless you've worked on the hanging, another then begins in new colors.
 
-- **Call a color.** Choose one (keys 1 to 6), and tap below the loose ends. Dots of that color show roughly where it can come, and a band will bend to reach a spot nearby. None is lit within 2 cord spacings of a stone or 8 of a promised spot, or where going there would cost a cord its promises. One cord rises out of the braid and crosses toward the spot, and a flower opens when it arrives. A cord can keep several promises, in whatever order they were called. If none can get there, the page says why beside your tap, for three seconds or until you tap the wall again. If no dot is lit anywhere on the wall, the hint says whether that color is used up, isn't threaded or just has none for now.
+- **Call a color.** Choose one (keys 1 to 6), and tap below the loose ends. Dots of that color show roughly where it can come, and a band will bend to reach a spot, the farther the more time it has. None is lit within 2 cord spacings of a stone or 8 of a promised spot, or where going there would cost a cord its promises. One cord rises out of the braid and crosses toward the spot, and a flower opens when it arrives. A cord can keep several promises, in whatever order they were called. If none can get there, the page says why beside your tap, for three seconds or until you tap the wall again. If no dot is lit anywhere on the wall, the hint says whether that color is used up, isn't threaded or just has none for now.
 - **Drop a pebble or a bead** (P, B), or tap one to pick it up, and watch the chalk change.
 - **Undo a tap** (Z, Ctrl+Z or Cmd+Z), as below.
 - **Without a mouse,** aim the cross with W, A, S and D, and press Enter to tap.
@@ -123,6 +123,7 @@ A link is checked each time that it's opened. Its checksum has to match, and eac
 ### Only tested
 
 - **That a request or a stone is accepted when it could be.** A color is granted wherever the plan already has it, and before any cord ends, a first request is granted wherever the dots say so. A stone that's moved below every promise changes nothing on the way to them. The search for a route agrees with an exhaustive one for a single request in one band. One accent cord keeps any calls that lie along a way it could go, in any order. With up to three such cords, 1 of 25,107 such calls was refused, where two cords each had to give way to the other. The search can also miss a way that depends on where cords end. Usually, up to about one tap in a hundred on a lit dot is refused (21 of 2,931 in 40 hangings). A dark dot may be accepted, if the band bends or two promised cords trade their promises. The way past each stone is chosen once, as it comes into sight, so a stone may be refused that other choices would have left room for. Up to about one bead in a hundred is refused for too little room (15 of 2,590 that had a free spot).
+- **How far a band bends.** It moves at most 0.7 sideways in a row. A lone band of 24 on a bare wall reaches about 35 to either side in 40 rows, 90 in 120 rows, and anywhere from x = 30 to 350 in 250. With 470 rows to go, every band that was tried reached all of that range. Only the band that's nearest to a spot makes for it, whatever its colors. It doesn't look for a way around stones or other bands, or make room by moving them, so among those a call can be refused that some other bend would have met.
 - **Measuring the room, and overriding the shares.** Where they would crush cords against another stone's opening or the edge of the wall, or shove them aside too fast, the cords part at the nearest position that doesn't. In the hangings that are tested, that's at most two splits in each.
 - **That a seed and the same taps at the same rows plait the same hanging,** against a record of two.
 - **When the address is rewritten,** a link's length, that the page answers while one opens, and that the camera fits a finished hanging. Links have been tried only in Chromium, and between that and native code.

@@ -71,8 +71,14 @@ pub fn Course.partner(self, k: Int) -> Int {
 }
 
 // The course of the next row. `goes_on[k]` is false if the cord that leaves this one at k has
-// ended.
-pub fn Course.next(self, goes_on: [Bool], stones: [Stone], requests: [Request] = []) -> Course {
+// ended. Bands make for the `requests`, and for the `far_requests` among them from any distance.
+pub fn Course.next(
+  self,
+  goes_on: [Bool],
+  stones: [Stone],
+  requests: [Request] = [],
+  far_requests: [Request] = [],
+) -> Course {
   claim result.row == @row + 1
 
   var next = Course { ..self, row: @row + 1, places: @turned() }
@@ -82,7 +88,7 @@ pub fn Course.next(self, goes_on: [Bool], stones: [Stone], requests: [Request] =
 
   next.divide(stones)
   next.merge()
-  next.move(requests)
+  next.move(requests, far_requests)
   next
 }
 
@@ -150,7 +156,7 @@ fn Course.merge(edit self) {
 }
 
 // Each cord eases toward its band's drift and its own spot in the band, and then gives way.
-fn Course.move(edit self, requests: [Request]) {
+fn Course.move(edit self, requests: [Request], far_requests: [Request]) {
   bands = row.bands(@places)
   outlook = Outlook {
     y: wall.y_of(@row),
@@ -158,6 +164,7 @@ fn Course.move(edit self, requests: [Request]) {
     bands,
     partings: @partings,
     requests,
+    far_requests,
     seed: @seed,
   }
 

@@ -9,11 +9,13 @@ import ./stones { Stone }
 
 // What the rows ahead have to allow for. `requests` are those that haven't been met yet, oldest
 // first, and `routes` are the latest that were found for them. Bands bend toward the `lures`, which
-// are most of the requests. `has_shared` is whether the cords have ever had to be shared out.
+// are most of the requests, and set out at once for those that are also `far_lures`. `has_shared` is
+// whether the cords have ever had to be shared out.
 pub data Draft {
   stones: List<Stone>,
   requests: List<Request> = [],
   lures: List<Request> = [],
+  far_lures: List<Request> = [],
   routes: List<Route> = [],
   has_shared: Bool = false,
 }
@@ -30,7 +32,7 @@ pub data Unmet { request: Request, obstacle: Obstacle }
 pub fn Draft.step_after(self, above: Step) -> Step {
   number = above.course.row + 1
   leaving = above.row.leaving()
-  course = above.course.next(leaving.map(cord => cord.reaches(number)), @stones, @lures)
+  course = above.course.next(leaving.map(cord => cord.reaches(number)), @stones, @lures, @far_lures)
   cords = leaving.filter(cord => cord.reaches(number))
   var design = pattern.design(course, cords)
 
@@ -189,19 +191,28 @@ pub fn Draft.rounds(self) -> List<Round> {
 pub fn Draft.pass(edit self, row: Int) {
   @requests.retain(request => request.row > row)
   @lures.retain(request => request.row > row)
+  @far_lures.retain(request => request.row > row)
   @routes.retain(route => route.request.row > row)
 }
 
-// How the bands bend for a new request: toward it too, just as they did before, or toward no
-// request at all, since a bend for one may be what keeps them from another.
-pub type Bend = toward_it | as_before | not_at_all
+// How the bands bend for a new request.
+pub type Bend =
+  | toward_it
+  | as_before
+
+  // A bend for one request may be what keeps them from another.
+  | not_at_all
+
+  // They go from each request straight on to the next, however far that is.
+  | from_afar
 
 pub fn Draft.with_request(self, request: Request, bend: Bend) -> Draft {
   var wanted = Draft { ..self, requests: @requests + [request] }
   match bend {
     :toward_it => wanted.lures.push(request)
     :as_before => {}
-    :not_at_all => wanted.lures.clear()
+    :not_at_all => (wanted.lures, wanted.far_lures) = ([], [])
+    :from_afar => (wanted.lures, wanted.far_lures) = (wanted.requests, wanted.requests)
   }
 
   wanted
@@ -212,6 +223,7 @@ pub fn Draft.without_way_to(self, request: Request) -> Draft {
   Draft {
     ..self,
     lures: @lures.filter(other => other != request),
+    far_lures: @far_lures.filter(other => other != request),
     routes: @routes.filter(route => route.request != request),
   }
 }

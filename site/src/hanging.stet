@@ -8,6 +8,7 @@ import ./parting
 import ./pattern
 import ./route { Step }
 import ./row { Row }
+import ./steering
 import ./stones { Stone }
 import ./threading { Threading }
 import ./wall
@@ -249,7 +250,17 @@ pub fn Hanging.ask(edit self, request: Request, search: Search = :full) {
   // A band that bends toward the spot usually helps, but may carry the color away from it.
   @send_for(request, :plain, [:toward_it, :as_before]) catch refusal {
     if search == :plain { fail refusal }
-    @send_for(request, :full, [:toward_it, :as_before, :not_at_all])
+    @search_fully_for(request)
+  }
+}
+
+fn Hanging.search_fully_for(edit self, request: Request) {
+  @send_for(request, :full, [:toward_it, :as_before, :not_at_all]) catch refusal {
+    @send_for(request, :full, [:from_afar]) catch from_afar {
+      // A spot isn't too far to bend to until the bands have had all the time that there is.
+      is_far = wall.y_of(request.row - @front_row()) > steering.sight
+      fail if refusal == :no_band and is_far { from_afar } else { refusal }
+    }
   }
 }
 

@@ -11,8 +11,8 @@ const fastest_drift = 0.7
 // A band is drawn to a neighbor that's closer than this.
 const arms_length = 13.0
 
-// A band starts to make for a request when it's this far above it.
-const sight = 110.0
+// A band starts to make for a request when it's this far above it, unless that's a far one.
+pub const sight = 110.0
 
 // What a band can see as it steers. `seed` makes each hanging wander in its own way.
 pub data Outlook {
@@ -21,6 +21,7 @@ pub data Outlook {
   bands: [Band],
   partings: [Parting],
   requests: [Request],
+  far_requests: [Request],
   seed: u16,
 }
 
@@ -60,7 +61,7 @@ fn Outlook.toward_requests(self, band: Band, wish: F64) -> F64 {
   var drift = wish
   for request in @requests.sorted_by(request => -request.row) {
     to_go = wall.y_of(request.row) - @y
-    if not (0.0 <= to_go <= sight) { continue }
+    if to_go < 0.0 or (to_go > sight and not @far_requests.has(request)) { continue }
     if @bands.min_by(other => parting.gap_to(other, @places, request.x)) != band { continue }
 
     // It aims to be there early, with the spot a few cords in from its edge.
