@@ -513,3 +513,51 @@ test "a bookmark gives the plan again after a strewn stone has been taken away" 
   hanging.return_to(before.bookmark())
   expect hanging == before
 }
+
+// Calls for a color, or drops a bead, and returns whether that was accepted.
+fn Hanging.takes(edit self, dye: Dye?, x: F64, number: Int) -> Bool {
+  {
+    match dye {
+      some(called) => @ask(Request { dye: called, row: number, x })
+      none => @drop(Stone { kind: :bead, x, y: wall.y_of(number), radius: 4.0 })
+    }
+  } catch _ {
+    return false
+  }
+
+  true
+}
+
+test "a stone that will go by itself refuses no tap below it, and no other stone goes" (seed: u16) {
+  set_time_limit(120s)
+  var rng = random.new(seed)
+  var without = Hanging.threaded(seed, samples.even(rng.between(2, 6), 24, 820))
+  var hanging = copy without
+  boulder = Stone { kind: :pebble, x: 190.0, y: 390.0 + rng.float() * 50.0, radius: 185.0 }
+  hanging.draft.stones.push(boulder)
+  (dye, x, number) = (
+    if rng.chance(0.5) { some(Dye(rng.below(6))) } else { none },
+    100.0 + rng.float() * 180.0,
+    rng.between(510, 560),
+  )
+  before = hanging
+  is_taken = hanging.takes(dye, x, number)
+  expect is_taken == without.takes(dye, x, number)
+  expect if is_taken { hanging.draft.stones == without.draft.stones } else { hanging == before }
+}
+
+test "a stone that would stay is never taken away to make room for a tap" {
+  set_time_limit(120s)
+  var hanging = plaited_to(70, seed: 1597), rng = random.new(1), taken = 0
+  lasting = finished(1597).draft.stones
+  for _ in 0..40 {
+    var changed = copy hanging
+    pebble_at =
+      Stone.random(edit rng, :pebble, rng.float() * wall.width, 600.0 + rng.float() * 300.0)
+    changed.drop(pebble_at) catch _ { continue }
+    expect lasting.all(stone => changed.draft.stones.has(stone))
+    taken += 1
+  }
+
+  expect taken >= 20
+}
