@@ -63,7 +63,7 @@ A hanging is **worked on** if you threaded it or opened it from a link, or once 
 
 Distances are in cord spacings, and are measured where a cord enters a row. The curve that's drawn between two rows isn't covered.
 
-Length is counted in rows, so crossing the wall uses no extra cord. A strewn stone may be taken away when there's no way past it, but one that you dropped never is.
+Length is counted in rows, so crossing the wall uses no extra cord. A strewn stone may be taken away when there's no way past it, but one that you dropped never is. That happens as the plan reaches it, so a call or a drop below it may take it away early. An undo in that row brings it back.
 
 ### Proved
 
@@ -86,7 +86,7 @@ These hold of what a person or the maker does:
 - **A refusal leaves the hanging as it was.** Three of the reasons for refusing a color are always true: that the row is plaited already, that no such cord is threaded, and that none is long enough. That no cord "can get there in time" isn't proved, and can be false.
 - **A tap on a lit dot is never told that something is in the way.** That's for a tap at the dot's middle, and it can still be refused for another reason. That the right dots are lit is only tested.
 - **The hint says to tap a color's dots just when one is lit.** What it says otherwise is only tested.
-- **Stones stay put.** A drop or a lift adds or removes just that stone, and a request moves none. A stone that you dropped stays until you pick it up or undo its drop. A strewn one goes by itself only if the plan, as it first gets there, would run a cord through it.
+- **Stones stay put.** A stone that you dropped stays until you pick it up or undo its drop. A strewn one goes by itself only if the plan, as it first gets there, would run a cord through it. A drop adds its stone, and a drop or a call takes away none but those that the plan without it would lose in that way, by the time that it got to the tap. A lift removes just that stone, and the maker moves none.
 
 These hold of "Undo":
 
@@ -116,7 +116,7 @@ The rules about rows hold because each proposal is checked on every call. That a
 
 - A request, a drop, a lift or a stone's undo whose plan would break a rule or a promise is refused whole.
 - An undo in the tap's own row works the old plan out again, since keeping its rows would take megabytes for each tap. If that broke a rule, the page would panic. In thousands of such undos, in 600 hangings, every row came back exactly.
-- Plaiting can't be refused. If the cords find no way past a strewn stone, it's taken away as the plan reaches it, 150 rows ahead. That happened in one of 3,000 hangings that were left alone (`/?seed=1597`), and in one of 460 where stones were dropped in heaps. It happened in 4 of 10,000 random threadings. If the planner's row broke another rule, the page would panic, which no test has seen, nor 20,000 random threadings, most of them with stones and requests in their way.
+- Plaiting can't be refused. If the cords find no way past a strewn stone, it's taken away as the plan reaches it, 150 rows ahead or at a tap below it. That happened in one of 3,000 hangings that were left alone (`/?seed=1597`), and in one of 460 where stones were dropped in heaps. It happened in 4 of 10,000 random threadings. If the planner's row broke another rule, the page would panic, which no test has seen, nor 20,000 random threadings, most of them with stones and requests in their way.
 
 A link is checked each time that it's opened. Its checksum has to match, and each of its taps and undos has to be accepted again, by the code that takes yours. Then a 32-bit fingerprint of every plaited and planned row, the stones and the promises has to match the link's. So if a later planner would plait it in another way, it's refused. That's why each tap gets the planner's plain search first, which never changes, and the fuller ones only if that refuses it. The maker uses only the plain one.
 

@@ -183,6 +183,33 @@ spec fn Hanging.plans_on_from(self, before: Hanging) -> Bool {
     )
 }
 
+// The hanging with its plan run on through this row, just as plaiting would run it on. So the
+// stones that it has lost would have gone anyway.
+fn Hanging.planned_through(self, row: Int) -> Hanging {
+  claim result.carries_on_from(self) and result.cloth.plaited == @cloth.plaited
+  claim identical(result.cloth.promises, @cloth.promises) and result.keeps_stones_of(self)
+  claim every r, planned in @cloth.rows { identical(result.cloth.rows[r], planned) }
+  claim identical(
+    result.draft.stones,
+    @draft.stones.filter(stone => is_passed(stone, result.cloth)),
+  )
+
+  var ahead = copy self
+  while ahead.cloth.rows.size <= row { ahead.plan_a_row() }
+  ahead
+}
+
+// These are the stones that are on the wall, less at most those that would have gone by this row.
+pub spec fn Hanging.leaves(self, lying: [Stone], row: Int) -> Bool {
+  identical(lying, @draft.stones) or identical(lying, @planned_through(row).draft.stones)
+}
+
+// The same, with a stone that's been dropped as the last.
+pub spec fn Hanging.leaves_and_gains(self, lying: [Stone], dropped: Stone) -> Bool {
+  identical(lying, @draft.stones + [dropped])
+    or identical(lying, @planned_through(parting.last_row(dropped)).draft.stones + [dropped])
+}
+
 // The step that's this many rows past the front.
 fn Hanging.step(self, ahead: Int) -> Step {
   Step(@courses[ahead], @cloth.rows[@front_row() + ahead])
@@ -215,7 +242,8 @@ fn crowds(stone: Stone, x: F64, y: F64) -> Bool { stone.distance_to(x, y) < flow
 pub fn Hanging.ask(edit self, request: Request, search: Search = :full) {
   claim if fails { identical(self, old self) }
   claim @carries_on_from(old self) and @cloth.plaited == old @cloth.plaited
-  claim identical(@draft.stones, old @draft.stones) and @keeps_stones_of(old self)
+  claim (old self).leaves(@draft.stones, request.row) and @keeps_stones_of(old self)
+  claim if search == :plain { identical(@draft.stones, old @draft.stones) }
   claim if succeeds { identical(@cloth.promises, old @cloth.promises + [request]) }
   claim if succeeds {
     @cloth.plaited <= request.row < @cloth.rows.size
@@ -250,7 +278,9 @@ pub fn Hanging.ask(edit self, request: Request, search: Search = :full) {
   // A band that bends toward the spot usually helps, but may carry the color away from it.
   @send_for(request, :plain, [:toward_it, :as_before]) catch refusal {
     if search == :plain { fail refusal }
-    @search_fully_for(request)
+    var ahead = @planned_through(request.row)
+    ahead.search_fully_for(request)
+    self = ahead
   }
 }
 
@@ -294,15 +324,23 @@ pub fn Hanging.drop(edit self, stone: Stone) {
   claim if fails { identical(self, old self) }
   claim @carries_on_from(old self) and @cloth.plaited == old @cloth.plaited
   claim identical(@cloth.promises, old @cloth.promises)
-  claim if succeeds { identical(@draft.stones, old @draft.stones + [stone]) }
+  claim if succeeds { (old self).leaves_and_gains(@draft.stones, stone) }
   claim @keeps_stones_of(old self)
   claim if succeeds and stone.is_sensible() { @has_settled(stone) }
 
   @check_spot(stone)
+  @part_for(stone) catch :no_room {
+    var ahead = @planned_through(parting.last_row(stone))
+    if ahead.draft.stones.size == @draft.stones.size { fail Refusal.no_room }
+    ahead.part_for(stone)
+    self = ahead
+  }
+}
 
+fn Hanging.part_for(edit self, stone: Stone) {
   var wanted = Draft { ..@draft, stones: @draft.stones + [stone] }
   steps = wanted.plan(@step(0), :full) catch Unmet(_) { fail Refusal.promised }
-  @adopt(wanted, steps, none, through: wall.row_at(stone.y + parting.wake(stone)))
+  @adopt(wanted, steps, none, through: parting.last_row(stone))
   proof parting.wake_ends_below(stone, @cloth.rows.size)
 }
 

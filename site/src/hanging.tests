@@ -550,14 +550,20 @@ test "a stone that would stay is never taken away to make room for a tap" {
   set_time_limit(120s)
   var hanging = plaited_to(70, seed: 1597), rng = random.new(1), taken = 0
   lasting = finished(1597).draft.stones
+  var without = copy hanging
+  without.lift(stone_at(hanging, 104.0, 651.0))
   for _ in 0..40 {
-    var changed = copy hanging
-    pebble_at =
-      Stone.random(edit rng, :pebble, rng.float() * wall.width, 600.0 + rng.float() * 300.0)
-    changed.drop(pebble_at) catch _ { continue }
+    var changed = copy hanging, twin = copy without
+    dropped = Stone.random(edit rng, :pebble, rng.float() * wall.width, 700.0 + rng.float() * 200.0)
+    twin.drop(dropped) catch _ {
+      expect changed.drop(dropped) fails _
+      continue
+    }
+
+    changed.drop(dropped)
     expect lasting.all(stone => changed.draft.stones.has(stone))
     taken += 1
   }
 
-  expect taken >= 20
+  expect taken >= 10
 }

@@ -106,7 +106,12 @@ fn less<T: Equal + Copy>(items: [T], others: [T]) -> List<T> {
 
 fn Seen.called(self) -> List<Request> { less(@after.cloth.promises, @before.cloth.promises) }
 fn Seen.dropped(self) -> List<Stone> { less(@after.draft.stones, @before.draft.stones) }
-fn Seen.lifted(self) -> List<Stone> { less(@before.draft.stones, @after.draft.stones) }
+fn Seen.gone(self) -> List<Stone> { less(@before.draft.stones, @after.draft.stones) }
+
+// A stone that went with a call or a drop would have gone anyway, and only returns in that row.
+fn Seen.lifted(self) -> List<Stone> {
+  if @called().is_empty() and @dropped().is_empty() { @gone() } else { [] }
+}
 
 fn Seen.is_reached(self, row: Int) -> Bool {
   @called().any(request => request.row <= row)
@@ -129,7 +134,8 @@ fn expect_undo(edit world: World, newest: Seen) -> Bool {
   expect world.hanging.cloth.rows[..=row] == was.hanging.cloth.rows[..=row]
   expect world.hanging.cloth.promises == less(was.hanging.cloth.promises, newest.called())
   expect less(was.hanging.draft.stones, world.hanging.draft.stones) == newest.dropped()
-  expect less(world.hanging.draft.stones, was.hanging.draft.stones) == newest.lifted()
+  expect less(world.hanging.draft.stones, was.hanging.draft.stones)
+    == if row > newest.before.front_row() { newest.lifted() } else { newest.gone() }
   true
 }
 

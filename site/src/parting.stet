@@ -27,6 +27,8 @@ pub data Parting {
 pub fn lead(stone: Stone) -> F64 { 14.0 + stone.radius * 3.2 }
 pub fn wake(stone: Stone) -> F64 { 4.0 + stone.radius * 2.4 }
 
+pub fn last_row(stone: Stone) -> Int { wall.row_at(stone.y + wake(stone)) }
+
 // Decides the way past a stone, for cords that have got to these places at height `y`. If they
 // can't get by where the room would divide them, they part at the nearest position where they can.
 // It's none if there's no such position.
@@ -115,7 +117,7 @@ fn Parting.at(cut: Size, stone: Stone, y: F64, places: [Place]) -> Parting {
 // crushed against one of them or the edge of the wall, or shoved aside too fast.
 fn Parting.fits(self, places: [Place], others: [Parting]) -> Bool {
   var (left_lip, right_lip) = lips(@cut, places)
-  for number in wall.row_at(@top)..=wall.row_at(@stone.y + wake(@stone)) {
+  for number in wall.row_at(@top)..=last_row(@stone) {
     y = wall.y_of(number)
     (left, right) = @opening(y)
     if @cut > 0 and left_lip - left > hardest_push { return false }
@@ -199,6 +201,6 @@ fn ease(t: F64) -> F64 {
 
 pub proof fn wake_ends_below(stone: Stone, number: Size) {
   claim if stone.is_sensible() {
-    number < wall.row_at(stone.y + wake(stone)) or stone.is_above(number)
+    number < last_row(stone) or stone.is_above(number)
   }
 }
