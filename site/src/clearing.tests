@@ -1,5 +1,6 @@
 // Tests that a stone is no reason to refuse a tap, unless it's really in the way.
 import ./hand { Tool }
+import ./hanging { Refusal }
 import ./replay { replayed }
 import ./samples
 import ./world { World }
@@ -28,4 +29,16 @@ test "a tap below a strewn bead that has no way past takes that away, and an und
 test "a bead can be dropped below six wide bands, whatever was strewn in their way" {
   var world = samples.hung(samples.even(6, 40, 820), each(446, 623))
   expect world.use(bead, 190.0, 1060.0) succeeds
+}
+
+test "a bead can be dropped just below the plaiting, but only where no cord has to part" {
+  var world = samples.hung(samples.accent_band)
+  before = world.hanging
+  expect world.use(bead, 190.0, 30.0) fails Refusal.too_close
+  world.use(bead, 30.0, 30.0)
+  expect world.hanging.draft.stones.size == 1 and world.hanging.cloth == before.cloth
+  expect replayed(world.record()).hanging == world.hanging
+  for _ in 0..each(0, 3) { world.plait_row() }
+  world.undo()
+  expect world.hanging.draft == before.draft
 }
