@@ -328,6 +328,11 @@ pub fn Hanging.drop(edit self, stone: Stone) {
   claim @keeps_stones_of(old self)
   claim if succeeds and stone.is_sensible() { @has_settled(stone) }
 
+  // Where no cord has to move, only another stone, a promise or the wall's edge can be in the way.
+  claim if stone.is_sensible() and (old self).goes_by(stone) {
+    succeeds == (old self).has_room_for(stone)
+  }
+
   @check_spot(stone)
   @part_for(stone) catch :no_room {
     var ahead = @planned_through(parting.last_row(stone))
@@ -348,12 +353,22 @@ fn Hanging.part_for(edit self, stone: Stone) {
 pub fn Hanging.check_spot(self, stone: Stone) {
   if stone.y <= wall.y_of(@front_row()) { fail Refusal.plaited }
   if @is_close_to(stone) { fail Refusal.too_close }
-  if not stone.fits_among(@draft.stones, 2.0)
-      or @cloth.promises.any(
-        request => request.distance_to(stone.x, stone.y) < stone.radius + flower_room
-      ) {
-    fail Refusal.occupied
-  }
+  if not @has_room_for(stone) { fail Refusal.occupied }
+}
+
+fn Hanging.has_room_for(self, stone: Stone) -> Bool {
+  stone.fits_among(@draft.stones, 2.0)
+    and not @cloth.promises.any(
+      request => request.distance_to(stone.x, stone.y) < stone.radius + flower_room
+    )
+}
+
+// Whether the stone is wholly below the plaiting, and the plan already runs past it without a
+// touch.
+fn Hanging.goes_by(self, stone: Stone) -> Bool {
+  not @has_reached(stone)
+    and parting.last_row(stone) < @cloth.rows.size
+    and is_passed(stone, @cloth)
 }
 
 // Whether the cords would have to hurry to part for the stone.

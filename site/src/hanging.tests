@@ -567,3 +567,28 @@ test "a stone that would stay is never taken away to make room for a tap" {
 
   expect taken >= 10
 }
+
+test "any stone that's ahead of the plaiting and clear of the plan is accepted, and stays" (
+  seed: u16,
+) {
+  set_time_limit(120s)
+  var rng = random.new(seed)
+  var hanging = Hanging.threaded(seed, samples.at_random(edit rng)), dropped = List<Stone>()
+  for _ in 0..8 {
+    ask_around(edit hanging, edit rng)
+    front = wall.y_of(hanging.front_row())
+    kind = if rng.chance(0.5) { stones.Kind.bead } else { stones.Kind.pebble }
+    stone = Stone.random(edit rng, kind, rng.float() * wall.width, front + rng.float() * 60.0)
+    is_aside = stone.y - stone.radius > front
+      and is_clear_of(hanging, Stone { ..stone, radius: stone.radius + 0.5 })
+    if is_aside and hanging.has_room_for(stone) {
+      hanging.drop(stone)
+      dropped.push(stone)
+    }
+
+    hanging.plait_to(hanging.front_row() + rng.below(6))
+  }
+
+  hanging.plait_to(hanging.front_row() + 70)
+  expect dropped.all(stone => hanging.draft.stones.has(stone) and is_clear_of(hanging, stone))
+}
