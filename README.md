@@ -3,7 +3,7 @@
 216 colored cords hang from a bar and plait themselves down a linen wall. Their bands divide around pebbles and beads, and interlace again where they meet. Chalk shows the plan ahead, and where a stone divides a band, the number of cords in the band that will pass on each side. Those figures fade before the loose ends reach them. After about two and a half minutes the cords have run out and the camera stands back. Unless you've worked on the hanging, another then begins in new colors.
 
 - **Call a color.** Choose one (keys 1 to 6), and tap below the loose ends. Dots of that color show roughly where it can come, and a band will bend to reach a spot, the farther the more time it has. None is lit within 2 cord spacings of a stone or 8 of a promised spot, or where going there would cost a cord its promises. One cord rises out of the braid and crosses toward the spot, and a flower opens when it arrives. A cord can keep several promises, in whatever order they were called. If none can get there, the page says why beside your tap, for three seconds or until you tap the wall again. If no dot is lit anywhere on the wall, the hint says whether that color is used up, isn't threaded or just has none for now.
-- **Drop a pebble or a bead** (P, B), or tap one to pick it up, and watch the chalk change.
+- **Drop a pebble or a bead** (P, B), or tap one to pick it up, and watch the chalk change. A pebble is smaller in a tight spot, or close to the plaiting. A stone that no cord has to move for can lie anywhere below the plaiting. If the cords couldn't have parted for it, they go by as planned, and a later tap that would take them through it is refused.
 - **Undo a tap** (Z, Ctrl+Z or Cmd+Z), as below.
 - **Without a mouse,** aim the cross with W, A, S and D, and press Enter to tap.
 - **Look around** by dragging, scrolling or pinching, or with the arrows, + and -. K pauses, F hurries, and Shift+N starts a new hanging.
@@ -86,6 +86,7 @@ These hold of what a person or the maker does:
 - **A refusal leaves the hanging as it was.** Three of the reasons for refusing a color are always true: that the row is plaited already, that no such cord is threaded, and that none is long enough. That no cord "can get there in time" isn't proved, and can be false.
 - **A tap on a lit dot is never told that something is in the way.** That's for a tap at the dot's middle, and it can still be refused for another reason. That the right dots are lit is only tested.
 - **The hint says to tap a color's dots just when one is lit.** What it says otherwise is only tested.
+- **A stone that no cord has to move for is accepted,** unless a stone, a promise or the wall's edge is in its way. That's for one that's wholly below the plaiting, and that the planned rows already run past. Farther down, it's only tested.
 - **Stones stay put.** A stone that you dropped stays until you pick it up or undo its drop. A strewn one goes by itself only if the plan, as it first gets there, would run a cord through it. A drop adds its stone, and a drop or a call takes away none but those that the plan without it would lose in that way, by the time that it got to the tap. A lift removes just that stone, and the maker moves none.
 
 These hold of "Undo":

@@ -9,10 +9,13 @@ import ./stones { Stone }
 
 // What the rows ahead have to allow for. `requests` are those that haven't been met yet, oldest
 // first, and `routes` are the latest that were found for them. Bands bend toward the `lures`, which
-// are most of the requests, and set out at once for those that are also `far_lures`. `has_shared` is
-// whether the cords have ever had to be shared out.
+// are most of the requests, and set out at once for those that are also `far_lures`. `has_shared`
+// is whether the cords have ever had to be shared out.
 pub data Draft {
   stones: List<Stone>,
+
+  // No band parts for these of the stones, since the plan already went by them.
+  aside: List<Stone> = [],
   requests: List<Request> = [],
   lures: List<Request> = [],
   far_lures: List<Request> = [],
@@ -32,7 +35,8 @@ pub data Unmet { request: Request, obstacle: Obstacle }
 pub fn Draft.step_after(self, above: Step) -> Step {
   number = above.course.row + 1
   leaving = above.row.leaving()
-  course = above.course.next(leaving.map(cord => cord.reaches(number)), @stones, @lures, @far_lures)
+  heeded = @stones.filter(stone => not @aside.has(stone))
+  course = above.course.next(leaving.map(cord => cord.reaches(number)), heeded, @lures, @far_lures)
   cords = leaving.filter(cord => cord.reaches(number))
   var design = pattern.design(course, cords)
 

@@ -188,15 +188,30 @@ spec fn Hanging.plans_on_from(self, before: Hanging) -> Bool {
 fn Hanging.planned_through(self, row: Int) -> Hanging {
   claim result.carries_on_from(self) and result.cloth.plaited == @cloth.plaited
   claim identical(result.cloth.promises, @cloth.promises) and result.keeps_stones_of(self)
-  claim every r, planned in @cloth.rows { identical(result.cloth.rows[r], planned) }
-  claim identical(
-    result.draft.stones,
-    @draft.stones.filter(stone => is_passed(stone, result.cloth)),
-  )
+  claim result.cloth.rows.size == max(@cloth.rows.size, row + 1)
+  claim result.has_lost_only_blockers_of(self)
 
   var ahead = copy self
-  while ahead.cloth.rows.size <= row { ahead.plan_a_row() }
+  while ahead.cloth.rows.size <= row {
+    invariant ahead.has_lost_only_blockers_of(self)
+
+    ahead.plan_a_row()
+  }
+
   ahead
+}
+
+// No stone is new, and none has gone unless one of the rows that were added would run through it.
+spec fn Hanging.has_lost_only_blockers_of(self, before: Hanging) -> Bool {
+  (every stone in @draft.stones {
+    any was in before.draft.stones { identical(was, stone) }
+  })
+    and every stone in before.draft.stones {
+      (any kept in @draft.stones { identical(kept, stone) })
+        or any r in before.cloth.rows.size..@cloth.rows.size {
+          not stone.is_clear_of(@cloth.rows[r].places, r)
+        }
+    }
 }
 
 // These are the stones that are on the wall, less at most those that would have gone by this row.
@@ -329,27 +344,56 @@ pub fn Hanging.drop(edit self, stone: Stone) {
   claim if succeeds and stone.is_sensible() { @has_settled(stone) }
 
   // Where no cord has to move, only another stone, a promise or the wall's edge can be in the way.
-  claim if stone.is_sensible() and (old self).goes_by(stone) {
-    succeeds == (old self).has_room_for(stone)
-  }
+  claim if (old self).goes_by(stone) { succeeds == (old self).has_room_for(stone) }
 
-  @check_spot(stone)
-  @part_for(stone) catch :no_room {
-    var ahead = @planned_through(parting.last_row(stone))
-    if ahead.draft.stones.size == @draft.stones.size { fail Refusal.no_room }
-    ahead.part_for(stone)
+  @place(stone) catch refusal {
+    last = parting.last_row(stone)
+    if refusal == :occupied or last < @cloth.rows.size { fail refusal }
+    var ahead = @planned_through(last)
+    ahead.place(stone)
     self = ahead
   }
 }
 
-fn Hanging.part_for(edit self, stone: Stone) {
-  var wanted = Draft { ..@draft, stones: @draft.stones + [stone] }
-  steps = wanted.plan(@step(0), :full) catch Unmet(_) { fail Refusal.promised }
-  @adopt(wanted, steps, none, through: parting.last_row(stone))
+// Drops a stone among all those that are on the wall.
+fn Hanging.place(edit self, stone: Stone) {
+  claim if fails { identical(self, old self) }
+  claim @carries_on_from(old self) and @cloth.plaited == old @cloth.plaited
+  claim identical(@cloth.promises, old @cloth.promises) and @keeps_stones_of(old self)
+  claim if succeeds { identical(@draft.stones, old @draft.stones + [stone]) }
+  claim if succeeds and stone.is_sensible() { @has_settled(stone) }
+  claim if (old self).goes_by(stone) { succeeds == (old self).has_room_for(stone) }
+
+  {
+    @check_spot(stone)
+    @part_for(stone, through: parting.last_row(stone))
+  } catch refusal {
+    if not @goes_by(stone) { fail refusal }
+    if not @has_room_for(stone) { fail Refusal.occupied }
+    @lay_aside(stone)
+  }
+
   proof parting.wake_ends_below(stone, @cloth.rows.size)
 }
 
-// Fails with a Refusal if the stone can't lie there, whatever the cords might do. It's quick.
+// Adds a stone that the plan already goes by, and leaves the plan as it is.
+fn Hanging.lay_aside(edit self, stone: Stone) {
+  proved require @goes_by(stone)
+  claim identical(@cloth, old @cloth) and identical(@draft.stones, old @draft.stones + [stone])
+
+  @draft.stones.push(stone)
+  @draft.aside.push(stone)
+}
+
+// Adds a stone and plans again, at least as far as the row `through`.
+fn Hanging.part_for(edit self, stone: Stone, through: Int) {
+  var wanted = Draft { ..@draft, stones: @draft.stones + [stone] }
+  steps = wanted.plan(@step(0), :full) catch Unmet(_) { fail Refusal.promised }
+  @adopt(wanted, steps, none, through: through)
+}
+
+// Fails with a Refusal if the cords couldn't be asked to part for a stone there. It's quick, and it
+// settles the size of a pebble, so links rely on it.
 pub fn Hanging.check_spot(self, stone: Stone) {
   if stone.y <= wall.y_of(@front_row()) { fail Refusal.plaited }
   if @is_close_to(stone) { fail Refusal.too_close }
@@ -397,7 +441,12 @@ pub fn Hanging.lift(edit self, stone: Stone) {
 
   if @has_reached(stone) { fail Refusal.plaited }
 
-  var wanted = Draft { ..@draft, stones: @draft.stones.filter(other => other != stone) }
+  var wanted = Draft {
+    ..@draft,
+    stones: @draft.stones.filter(other => other != stone),
+    aside: @draft.aside.filter(other => other != stone),
+  }
+
   steps = wanted.plan(@step(0), :full) catch Unmet(_) { fail Refusal.promised }
   @adopt(wanted, steps, none)
 }
@@ -439,16 +488,19 @@ pub fn Hanging.put_back(edit self, stone: Stone) {
   claim if succeeds { identical(@draft.stones, old @draft.stones + [stone]) }
   claim @keeps_stones_of(old self)
   claim fails Refusal.plaited == (old self).has_reached(stone)
+  claim if (old self).goes_by(stone) { succeeds or fails Refusal.promised }
 
   if @has_reached(stone) { fail Refusal.plaited }
   if @cloth.promises.any(request => crowds(stone, request.x, wall.y_of(request.row))) {
     fail Refusal.promised
   }
 
-  var wanted = Draft { ..@draft, stones: @draft.stones + [stone] }
-  steps = wanted.plan(@step(0), :full) catch Unmet(_) { fail Refusal.promised }
-  @adopt(wanted, steps, none) catch refusal {
-    fail if refusal == :no_room and @is_close_to(stone) { Refusal.too_close } else { refusal }
+  @part_for(stone, through: 0) catch refusal {
+    if not @goes_by(stone) {
+      fail if refusal == :no_room and @is_close_to(stone) { Refusal.too_close } else { refusal }
+    }
+
+    @lay_aside(stone)
   }
 }
 

@@ -200,7 +200,5 @@ fn ease(t: F64) -> F64 {
 }
 
 pub proof fn wake_ends_below(stone: Stone, number: Size) {
-  claim if stone.is_sensible() {
-    number < last_row(stone) or stone.is_above(number)
-  }
+  claim if stone.is_sensible() { number < last_row(stone) or stone.is_above(number) }
 }
