@@ -50,7 +50,9 @@ pub fn Draft.plan(edit self, front: Step, search: Search) -> List<Step> {
   claim identical(@stones, old @stones)
 
   end = @requests.map(request => request.row).max() else 0
-  var steps = @steps_to(front, end)
+  var steps = @steps_to(front, @requests.last()?.row else 0)
+  if search == :full and @requests.last() is some(newest) { check_reach(newest, steps) }
+  @go_on(edit steps, end - front.course.row)
 
   // Sending a cord moves others. If one of them then ends in another place, the bands change under
   // the route, and it has to be found again.
@@ -67,6 +69,18 @@ pub fn Draft.plan(edit self, front: Step, search: Search) -> List<Step> {
 
   if @first_missed(steps) is some(request) { fail Unmet { request, obstacle: :no_cord } }
   steps
+}
+
+// Fails if no cord could get to the request even with no promise to keep. That's the usual reason
+// for a refusal, and finding it out first saves planning the rest of the wall for each bend.
+fn check_reach(request: Request, steps: [Step]) {
+  ahead = maze_of(steps)
+  if ahead.near(request).is_empty() { fail Unmet { request, obstacle: :no_band } }
+  if ahead.cords_for([request]).is_empty() { fail Unmet { request, obstacle: :no_cord } }
+}
+
+fn maze_of(steps: [Step]) -> Maze {
+  Maze { levels: steps.map(step => Level { course: step.course, row: step.row }) }
 }
 
 fn Draft.steps_to(self, front: Step, end: Int) -> List<Step> {
@@ -103,7 +117,7 @@ fn Draft.find_routes(edit self, steps: [Step]) {
 
 // Routes in which a cord may serve several requests, and an earlier promise may go another way.
 fn Draft.shared_routes(self, steps: [Step]) -> List<Route>? {
-  ahead = Maze { levels: steps.map(step => Level { course: step.course, row: step.row }) }
+  ahead = maze_of(steps)
   couriers = @requests.map(request => @arrival(request, steps))
   var rounds =
     (try rota.draw_up(ahead, @requests, couriers)).sorted_by(round => not is_made(round, steps))

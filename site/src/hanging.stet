@@ -8,7 +8,6 @@ import ./parting
 import ./pattern
 import ./route { Step }
 import ./row { Row }
-import ./steering
 import ./stones { Stone }
 import ./threading { Threading }
 import ./wall
@@ -303,8 +302,7 @@ fn Hanging.search_fully_for(edit self, request: Request) {
   @send_for(request, :full, [:toward_it, :as_before, :not_at_all]) catch refusal {
     @send_for(request, :full, [:from_afar]) catch from_afar {
       // A spot isn't too far to bend to until the bands have had all the time that there is.
-      is_far = wall.y_of(request.row - @front_row()) > steering.sight
-      fail if refusal == :no_band and is_far { from_afar } else { refusal }
+      fail if refusal == :no_band { from_afar } else { refusal }
     }
   }
 }

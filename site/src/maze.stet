@@ -54,6 +54,14 @@ pub fn Maze.ways_to(self, requests: [Request]) -> List<Span> {
   spans.reversed()
 }
 
+// The cords that could each meet all the requests, which are of one color.
+pub fn Maze.cords_for(self, requests: [Request]) -> List<Cord> {
+  (start, last) = (@ways_to(requests)[0], requests[requests.size - 1])
+  List
+    .filled_by(start.size(), k => @cords()[start.from + k])
+    .filter(cord => cord.dye == last.dye and cord.reaches(last.row))
+}
+
 // For each of the first `count` levels, where the cord could be and still meet all the requests.
 pub fn Maze.ways_of(self, id: Size, requests: [Request], count: Int) -> List<Span> {
   (needed, start) = (@ways_to(requests), @position_of(id))

@@ -3,7 +3,6 @@
 import ./cord { Dye }
 import ./hanging { Hanging }
 import ./maze { Level, Maze }
-import ./rota { Round }
 
 // For each of the next `count` planned rows, whether a cord of this dye could be at each position,
 // if it had no promise to keep. The cords with the ids in `left_out` don't count.
@@ -42,7 +41,8 @@ pub fn keeping_promises(hanging: Hanging, dye: Dye, count: Size) -> List<List<Bo
   }
 
   rounds = hanging.draft.rounds().filter(round => round.last().dye == dye)
-  bound = rounds.filter(round => not has_stand_in(round, rounds, ahead))
+  couriers = rounds.map(round => round.courier)
+  bound = rounds.filter(round => ahead.cords_for(round.requests).all(cord => couriers.has(cord.id)))
   var reach = of(hanging, dye, count, left_out: bound.map(round => round.courier))
   for round in bound {
     courier = ahead.cords()[ahead.position_of(round.courier)]
@@ -52,14 +52,4 @@ pub fn keeping_promises(hanging: Hanging, dye: Dye, count: Size) -> List<List<Bo
   }
 
   reach
-}
-
-fn has_stand_in(round: Round, rounds: [Round], ahead: Maze) -> Bool {
-  start = ahead.ways_to(round.requests)[0]
-  not start.is_empty()
-    and ahead.cords()[start.from..start.to].any(
-      cord => cord.dye == round.last().dye
-        and cord.reaches(round.last().row)
-        and rounds.all(other => other.courier != cord.id)
-    )
 }

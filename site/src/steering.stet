@@ -12,7 +12,7 @@ const fastest_drift = 0.7
 const arms_length = 13.0
 
 // A band starts to make for a request when it's this far above it, unless that's a far one.
-pub const sight = 110.0
+const sight = 110.0
 
 // What a band can see as it steers. `seed` makes each hanging wander in its own way.
 pub data Outlook {
