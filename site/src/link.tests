@@ -91,3 +91,45 @@ test "a link still opens with its pebble as small as the loose ends made it" {
   expect pebble.radius.to_fixed(1) == "6.9"
   expect world.hanging.draft.requests == [cloth.Request { dye: 2, row: 48, x: 190.0 }]
 }
+
+// The first three were copied when the plain search was the only one.
+test "links still open that a fuller search would have plaited in another way" {
+  set_time_limit(120s)
+
+  // The maker was refused a call.
+  expect opened(
+    "ia6zjYfEFEkzMEN1WbJfToX3_gCiA8gEiDd1WeAAGEZjwSZfAuJWlJF_QE9qQOIAAAAAALhgQAAYRoNMFtKQ6ewA"
+      + "wOfkGT0GGTkDwSZfAuIAAAAAAAAAABt2hPUy"
+  ) succeeds
+
+  // A call was met without a bend, where sharing a cord would have allowed one.
+  expect opened(
+    "w29yjofEFEkzMEN1WbJfToX3_gCiA8gEiDd1WWPBJl8F4gAAAAAA4GhA4gAAAAAA4EVAAApjwSZfAuIAAAAAAOBn"
+      + "QOIAAAAAAAA5QAAKg0wW0pDp7ADBAD-C01UQv6ECMyvFtUcFBQUFBQIFGMgAGbYVFcEmXwLiAAAAAAAAAAAbqyRi"
+      + "Ew"
+  ) succeeds
+
+  // A later undo left the rows as they were planned.
+  expect opened(
+    "cI9ahIfEFEkzMEN1WbJfToX3_gCkA8gEiDd1WWPBJl8C4gAAAAAA4GdA4gAAAAAA4FVAAApjwSZfAuIAAAAAAKBn"
+      + "QOIAAAAAAPBZQAAKY8EmXwHiAAAAAADgZkDiAAAAAABAT0AACuABEoNMFtKQ6ewAwQA_gtNVEL-hAjMrxbVSBQUF"
+      + "BQUFAQUCBQEFBQUFBQUFGMgAGcIQEsEmXwXiAAAAAAAAAAAb4bw3PA"
+  ) succeeds
+
+  // One cord has three promises, the last far to one side, and a bead is laid aside.
+  expect opened(
+    "iXOs1ofEFEkzMEN1WbJfToX3_gCkA8gEiDd1WWPBJl8C4gAAAAAAwGdA4gAAAAAAAE5AAApjwSZfAuIAAAAAAMBn"
+      + "QOIAAAAAAMBiQAAKY8EmXwLiAAAAAADgdUDiAAAAAADAgkAACmPB45DAp87iAAAAAAAAPkDiAAAAAAAAPkAACoNM"
+      + "FtKQ6ewAwQA_gtNVEL-hAjMrxbVYGAUFBQUFBQUFBQUFAgUFBQUFBQUFBQUFBRlYAgAYRgrB45DAp87iAAAAAAAA"
+      + "AAAbvVf_hw"
+  ).hanging.draft
+      .rounds()
+      .map(round => round.requests.size)
+    == [3]
+
+  // A call took a strewn bead away early.
+  expect opened(
+    "5dNeoofEFEkzMEN1WbJfToX3_gChA8gEiDd1WWPBJl8C4gAAAAAAwGxA4gAAAAAAcIdAABhGg0wW0pDp7ADA5-QZ"
+      + "PQYYRsEmXwLiAAAAAAAAAAAbFU6apA"
+  ).hanging.draft.stones.size == World(1597).hanging.draft.stones.size - 1
+}
