@@ -123,7 +123,8 @@ A link is checked each time that it's opened. Its checksum has to match, and eac
 
 ### Only tested
 
-- **That a request or a stone is accepted when it could be.** A color is granted wherever the plan already has it, and before any cord ends, a first request is granted wherever the dots say so. A stone that's moved below every promise changes nothing on the way to them. The search for a route agrees with an exhaustive one for a single request in one band. One accent cord keeps any calls that lie along a way it could go, in any order. With up to three such cords, 1 of 25,107 such calls was refused, where two cords each had to give way to the other. The search can also miss a way that depends on where cords end. Usually, up to about one tap in a hundred on a lit dot is refused (21 of 2,931 in 40 hangings). A dark dot may be accepted, if the band bends or two promised cords trade their promises. The way past each stone is chosen once, as it comes into sight, so a stone may be refused that other choices would have left room for. Up to about one bead in a hundred is refused for too little room (15 of 2,590 that had a free spot).
+- **That a request or a stone is accepted when it could be.** A color is granted wherever the plan already has it, and before any cord ends, a first request is granted wherever the dots say so. A stone that's moved below every promise changes nothing on the way to them. The search for a route agrees with an exhaustive one for a single request in one band. One accent cord keeps any calls that lie along a way it could go, in any order. With up to three such cords, 1 of 25,107 such calls was refused, where two cords each had to give way to the other. The search can also miss a way that depends on where cords end. A tap on a lit dot is seldom refused (4 of 2,921 in 40 hangings, and none of 391 after a call for the only gold cord). A dark dot may be accepted, if the band bends or two promised cords trade their promises. A refusal waits for every search, and among 100 waiting promises that can take six times as long as the first alone.
+- **How often a stone finds room.** The way past each stone is chosen once, as it comes into sight, so a stone may be refused that other choices would have left room for. In 200 hangings drawn by lot, about 2 in 100 beads and 6 in 100 pebbles were refused for too little room (41 of 2,423 and 138 of 2,273 that had a free spot). At the start of seed 70, on a grid from y = 150 to 290, it's 16 of 493 beads and 49 of 464 pebbles.
 - **How far a band bends.** It moves at most 0.7 sideways in a row. A lone band of 24 on a bare wall reaches about 35 to either side in 40 rows, 90 in 120 rows, and anywhere from x = 30 to 350 in 250. With 470 rows to go, every band that was tried reached all of that range. Only the band that's nearest to a spot makes for it, whatever its colors. It doesn't look for a way around stones or other bands, or make room by moving them, so among those a call can be refused that some other bend would have met.
 - **Measuring the room, and overriding the shares.** Where they would crush cords against another stone's opening or the edge of the wall, or shove them aside too fast, the cords part at the nearest position that doesn't. In the hangings that are tested, that's at most two splits in each.
 - **That a seed and the same taps at the same rows plait the same hanging,** against a record of two.

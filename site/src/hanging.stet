@@ -398,7 +398,7 @@ pub fn Hanging.check_spot(self, stone: Stone) {
   if not @has_room_for(stone) { fail Refusal.occupied }
 }
 
-fn Hanging.has_room_for(self, stone: Stone) -> Bool {
+pub fn Hanging.has_room_for(self, stone: Stone) -> Bool {
   stone.fits_among(@draft.stones, 2.0)
     and not @cloth.promises.any(
       request => request.distance_to(stone.x, stone.y) < stone.radius + flower_room
@@ -407,7 +407,7 @@ fn Hanging.has_room_for(self, stone: Stone) -> Bool {
 
 // Whether the stone is wholly below the plaiting, and the plan already runs past it without a
 // touch.
-fn Hanging.goes_by(self, stone: Stone) -> Bool {
+pub fn Hanging.goes_by(self, stone: Stone) -> Bool {
   not @has_reached(stone)
     and parting.last_row(stone) < @cloth.rows.size
     and is_passed(stone, @cloth)

@@ -312,6 +312,11 @@ pub fn World.tap(edit self, x: F64, y: F64) {
     }
   }
 
+  // A stone that no cord has to move for is accepted, if nothing is in its way.
+  claim if chosen is :drop(stone) and (old @hanging).goes_by(stone) {
+    succeeds == (old @hanging).has_room_for(stone)
+  }
+
   // An accepted tap is the next to be undone, and a refused one never is.
   claim if succeeds {
     identical(@moves, old @moves + [Move { deed: chosen, before: old @hanging.bookmark() }])
