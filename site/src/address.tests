@@ -1,15 +1,16 @@
 // Tests the page's address, and the links that it copies and opens.
 import test_tabs { BrowserTab, becomes_true, css, open_tab, wait }
 import ./copier { Copier }
+import ./hanging
 import ./link
 import ./looking { draw }
 import ./palette
+import ./playing { replayed }
 import ./record { Record, Tap }
-import ./replay { replayed }
+import ./samples
 import ./wall
 import ./wide
 import ./world { World }
-import ./hanging
 
 with test_tabs
 
@@ -153,7 +154,7 @@ test "a link that's cut short or couldn't have been made starts a fresh hanging"
   for bad in [
     Text(text[..text.size - 1]),
     Text(text[..text.size / 2]),
-    link.with_a_band_of(41),
+    samples.link_with_a_band_of(41),
     link.write(Record { ..good, row: 1_000_000_000 }),
     link.write(Record {
       ..good,

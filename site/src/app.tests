@@ -5,6 +5,7 @@ import ./cloth { Request }
 import ./hanging { Hanging }
 import ./looking { draw, look, open, tap }
 import ./palette
+import ./playing { plaited }
 import ./wall
 import ./world { World }
 
@@ -140,8 +141,7 @@ test "chalk shows where the bands will run, where a color can come, and each rou
   tab.click("teal")
   tap(tab, 262.0, 187.5)
   draw(tab)
-  var hanging = Hanging(1)
-  for _ in 0..71 { hanging.plait() }
+  var hanging = plaited(Hanging(1), to: 71)
   hanging.ask(Request { dye: 4, row: 150, x: 262.0 })
 
   dots = hanging.cloth.rows[120].places.filter(place => place.heads_right)

@@ -1,15 +1,15 @@
 // Tests calls that ask a lot of the planner. hanging.tests has the everyday ones.
 import random
 import ./cloth { Request }
+import ./cord
 import ./dots
 import ./hanging { Hanging, Refusal }
-import ./replay { replayed }
+import ./playing { plait_rows, replayed, use }
+import ./reach
 import ./samples
 import ./threading { Bundle, Threading }
 import ./wall
 import ./world { World }
-import ./cord
-import ./reach
 
 fn gold_at(x: F64, y: F64) -> Request { Request { dye: 2, row: wall.row_at(y), x } }
 
@@ -109,8 +109,7 @@ fn expect_all_accepted(seed: u16, accents: Int) {
   var spots = spots_along_a_way(world.hanging, edit rng)
   rng.shuffle(edit spots)
   for spot in spots {
-    world.hand.tool = :color(spot.dye)
-    world.tap(spot.x, wall.y_of(spot.row))
+    use(edit world, :color(spot.dye), spot.x, wall.y_of(spot.row))
   }
 
   expect world.flowers().size == spots.size
@@ -162,7 +161,7 @@ test "the dots that go dark are just those that the only gold cord's promises ru
   set_time_limit(120s)
   var world = samples.hung(samples.accent_band)
   for (x, y) in [(190.0, 60.0), (184.0, 130.0), (196.0, 170.0)][..each(1, 3)] { world.tap(x, y) }
-  for _ in 0..each(0, 25) { world.plait_row() }
+  plait_rows(edit world, each(0, 25))
   for dot in dots.of(world.hanging, 2) {
     expect dot.is_lit
       == (can_also_pass(world.hanging, dot) and not world.hanging.is_occupied(dot.x, dot.row))

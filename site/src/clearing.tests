@@ -1,23 +1,14 @@
 // Tests that a stone is no reason to refuse a tap, unless it's really in the way.
-import ./hand { Tool }
 import ./hanging { Refusal }
-import ./replay { replayed }
+import ./playing { bead, gold, plait_rows, replayed, use }
 import ./samples
 import ./world { World }
-
-const gold = Tool.color(2)
-const bead = Tool.stone(:bead)
-
-fn World.use(edit self, tool: Tool, x: F64, y: F64) {
-  @hand.tool = tool
-  @tap(x, y)
-}
 
 test "a tap below a strewn bead that has no way past takes that away, and an undo brings it back" {
   (tool, x, y) = each((gold, 230.0, 750.0), (bead, 190.0, 1060.0))
   var world = World(1597)
   before = world.hanging
-  world.use(tool, x, y)
+  use(edit world, tool, x, y)
   [gone] = before.draft.stones.filter(stone => not world.hanging.draft.stones.has(stone))
     else panic("just one stone should have gone")
   expect gone.kind == :bead and (gone.x.round(), gone.y.round()) == (104.0, 651.0)
@@ -28,17 +19,17 @@ test "a tap below a strewn bead that has no way past takes that away, and an und
 
 test "a bead can be dropped below six wide bands, whatever was strewn in their way" {
   var world = samples.hung(samples.even(6, 40, 820), each(446, 623))
-  expect world.use(bead, 190.0, 1060.0) succeeds
+  expect use(edit world, bead, 190.0, 1060.0) succeeds
 }
 
 test "a bead can be dropped just below the plaiting, but only where no cord has to part" {
   var world = samples.hung(samples.accent_band)
   before = world.hanging
-  expect world.use(bead, 190.0, 30.0) fails Refusal.too_close
-  world.use(bead, 30.0, 30.0)
+  expect use(edit world, bead, 190.0, 30.0) fails Refusal.too_close
+  use(edit world, bead, 30.0, 30.0)
   expect world.hanging.draft.stones.size == 1 and world.hanging.cloth == before.cloth
   expect replayed(world.record()).hanging == world.hanging
-  for _ in 0..each(0, 3) { world.plait_row() }
+  plait_rows(edit world, each(0, 3))
   world.undo()
   expect world.hanging.draft == before.draft
 }

@@ -1,3 +1,5 @@
+import ./playing { plaited }
+
 fn counts_at(hanging: Hanging, x: F64, y: F64) -> List<(Side, Size)> {
   of(hanging, 120)
     .filter(figure => figure.stone.distance_to(x, y) < 0.0)
@@ -5,8 +7,7 @@ fn counts_at(hanging: Hanging, x: F64, y: F64) -> List<(Side, Size)> {
 }
 
 test "a branch that has merged on its way to a stone is counted with the band that it joined" {
-  var hanging = Hanging(1)
-  for _ in 0..70 { hanging.plait() }
+  hanging = plaited(Hanging(1), to: 70)
 
   // The band above this bead divides into 22 and 8.
   expect counts_at(hanging, 228.0, 125.0) == [(:left, 22), (:right, 32)]

@@ -1,15 +1,10 @@
 import ./cloth { Design }
+import ./playing { plaited }
 import ./row
 import ./samples
 
-fn finished(seed: u16) -> Hanging {
-  var hanging = Hanging(seed)
-  while not hanging.is_finished() { hanging.plait() }
-  hanging
-}
-
 test "hundreds of cords are hung, in every color, and each ends at its own length" {
-  hanging = finished(each(1, 2))
+  hanging = plaited(Hanging(each(1, 2)))
   hung = hanging.cloth.hung
   expect hung.size == 216 and Set.of(hung.map(cord => cord.dye)).size == 6
 
@@ -22,7 +17,7 @@ test "hundreds of cords are hung, in every color, and each ends at its own lengt
 }
 
 test "bands go on dividing and merging, and never settle into one sheet or into wisps" {
-  hanging = finished(each(1, 2, 3))
+  hanging = plaited(Hanging(each(1, 2, 3)))
   counts = hanging.cloth.rows[..warp.shortest].map(one => row.bands(one.places).size)
   changes = List.filled_by(counts.size - 1, r => counts[r + 1] - counts[r])
   expect changes.count(change => change > 0) >= 15 and changes.count(change => change < 0) >= 15
@@ -64,7 +59,7 @@ fn expect_over_and_under(hanging: Hanging) {
 test "left alone, cords are never crushed or kinked, and get past every stone that was strewn" {
   set_time_limit(120s)
   seed = u16(each(46, 70, 1, 2, 3, 4, 5, 6))
-  hanging = finished(seed)
+  hanging = plaited(Hanging(seed))
   expect_no_crush_or_kink(hanging)
   expect_no_wisp(hanging)
   expect_over_and_under(hanging)
@@ -75,12 +70,12 @@ test "left alone, cords are never crushed or kinked, and get past every stone th
 // Plaiting panics if the cloth refuses the planner's row, and no claim says that it won't.
 test "whatever the seed, the hanging is plaited to its end" (seed: u16) {
   set_time_limit(120s)
-  expect finished(seed).front_row() <= warp.longest
+  expect plaited(Hanging(seed)).front_row() <= warp.longest
 }
 
 test "the rare stone that's strewn where there's no way past it is the only one to go" {
   strewn = Hanging(1597).draft.stones
-  hanging = finished(1597)
+  hanging = plaited(Hanging(1597))
   expect hanging.draft.stones.size == strewn.size - 1
   expect hanging.draft.stones.all(stone => strewn.has(stone) and is_clear_of(hanging, stone))
   expect_no_crush_or_kink(hanging)
@@ -88,7 +83,7 @@ test "the rare stone that's strewn where there's no way past it is the only one 
 
 test "bands that touch are interlaced, unless they're about to pass a stone on its two sides" {
   set_time_limit(120s)
-  var hanging = plaited_to(36, seed: u16(each(1, 46))), merges = 0
+  var hanging = plaited(Hanging(each(1, 46)), to: 36), merges = 0
   while hanging.front_row() + 12 < warp.shortest {
     hanging.plait()
     number = hanging.front_row()
@@ -110,12 +105,6 @@ test "bands that touch are interlaced, unless they're about to pass a stone on i
   expect merges >= 15
 }
 
-fn plaited_to(number: Int, seed: u16 = 1) -> Hanging {
-  var hanging = Hanging(seed)
-  while hanging.front_row() < number { hanging.plait() }
-  hanging
-}
-
 // This looks at the plaited row itself, and not at what the cloth says of it.
 fn has_arrived(hanging: Hanging, request: Request) -> Bool {
   there = hanging.cloth.rows[request.row]
@@ -127,16 +116,16 @@ fn has_arrived(hanging: Hanging, request: Request) -> Bool {
 
 test "a color is brought to a spot where it wouldn't have been" {
   request = Request { dye: 3, row: 130, x: 190.0 }
-  expect not has_arrived(plaited_to(130), request)
+  expect not has_arrived(plaited(Hanging(1), to: 130), request)
 
-  var hanging = plaited_to(70)
+  var hanging = plaited(Hanging(1), to: 70)
   hanging.ask(request)
-  while hanging.front_row() < 130 { hanging.plait() }
+  hanging = plaited(hanging, to: 130)
   expect has_arrived(hanging, request)
 }
 
 test "a band bends to reach a spot that it would have missed" {
-  var hanging = plaited_to(70)
+  var hanging = plaited(Hanging(1), to: 70)
   edge = hanging.cloth.rows[140].places[215].x
   request = Request { dye: hanging.front().cords[215].dye, row: 140, x: edge + 8.0 }
   hanging.ask(request)
@@ -144,7 +133,7 @@ test "a band bends to reach a spot that it would have missed" {
 }
 
 test "each refusal has its reason, and changes nothing" {
-  var hanging = plaited_to(70)
+  var hanging = plaited(Hanging(1), to: 70)
   before = hanging
   stone = hanging.draft.stones.first_where(stone => stone.y > 150.0) else panic("there's no stone")
   expect hanging.ask(Request { dye: 0, row: 70, x: 30.0 }) fails Refusal.plaited
@@ -163,7 +152,7 @@ test "each refusal has its reason, and changes nothing" {
 }
 
 test "the cloth refuses a plan that just puts a cord at the spot, past dozens of others" {
-  hanging = plaited_to(70)
+  hanging = plaited(Hanging(1), to: 70)
   next = hanging.cloth.rows[71]
   var woven = hanging.cloth
   var design = Design { places: next.places, crosses: next.crosses }
@@ -184,7 +173,7 @@ test "under a hail of requests, each one that's accepted arrives" {
     var is_accepted = true
     hanging.ask(request) catch _ { is_accepted = false }
     if is_accepted { accepted.push(request) }
-    for _ in 0..8 { hanging.plait() }
+    hanging = plaited(hanging, to: hanging.front_row() + 8)
   }
 
   expect accepted.size > 25 and accepted.any(request => request.row > warp.shortest + 50)
@@ -207,7 +196,7 @@ fn is_clear_of(hanging: Hanging, stone: Stone) -> Bool {
 }
 
 test "the plan parts around a stone that's dropped, and closes again when it's lifted" {
-  var hanging = plaited_to(70)
+  var hanging = plaited(Hanging(1), to: 70)
   before = hanging
   expect not is_clear_of(hanging, pebble)
   hanging.drop(pebble)
@@ -217,7 +206,7 @@ test "the plan parts around a stone that's dropped, and closes again when it's l
 }
 
 test "a stone can't be moved where it's too late, or dropped on something" {
-  var hanging = plaited_to(70)
+  var hanging = plaited(Hanging(1), to: 70)
   hanging.ask(Request { dye: 3, row: 130, x: 190.0 })
   before = hanging
   passed = hanging.draft.stones.min_by(stone => stone.y) else panic("there's no stone")
@@ -230,7 +219,7 @@ test "a stone can't be moved where it's too late, or dropped on something" {
 }
 
 test "a wall of pebbles is refused before it leaves the cords too little room" {
-  var hanging = plaited_to(70), refusals = List<Refusal>()
+  var hanging = plaited(Hanging(1), to: 70), refusals = List<Refusal>()
   for stone in copy hanging.draft.stones {
     if 120.0 < stone.y < 260.0 { hanging.lift(stone) }
   }
@@ -248,8 +237,8 @@ test "a stone that there's no way past is taken away before the plan runs throug
   var hanging = Hanging(1)
   strewn = hanging.draft.stones
   hanging.draft.stones.push(Stone { kind: :pebble, x: 190.0, y: 420.0, radius: 150.0 })
-  while hanging.front_row() < 70 { hanging.plait() }
-  expect hanging.draft.stones == strewn and hanging == plaited_to(70)
+  hanging = plaited(hanging, to: 70)
+  expect hanging.draft.stones == strewn and hanging == plaited(Hanging(1), to: 70)
 }
 
 test "under a hail of stones and requests, no cord runs through a stone and no promise is broken" {
@@ -268,7 +257,7 @@ test "under a hail of stones and requests, no cord runs through a stone and no p
       }
     } catch _ {}
 
-    for _ in 0..4 { hanging.plait() }
+    hanging = plaited(hanging, to: hanging.front_row() + 4)
   }
 
   expect hanging.draft.stones.size > strewn + 20
@@ -280,7 +269,7 @@ test "under a hail of stones and requests, no cord runs through a stone and no p
 }
 
 test "a bead that's dropped well below the only promise isn't blamed for breaking it" {
-  var hanging = plaited_to(600, seed: 2)
+  var hanging = plaited(Hanging(2), to: 600)
   hanging.ask(Request { dye: 4, row: 693, x: 123.0 })
   expect hanging.drop(Stone { kind: :bead, x: 20.0, y: 940.0, radius: 4.0 }) succeeds
 }
@@ -297,10 +286,10 @@ fn ask_around(edit hanging: Hanging, edit rng: random.Rng) {
 test "a stone that's moved below every promise changes nothing on the way to them" {
   set_time_limit(120s)
   seed = each(1..=4)
-  var hanging = plaited_to(500, seed: u16(seed)), rng = random.new(seed), moved = 0
+  var hanging = plaited(Hanging(u16(seed)), to: 500), rng = random.new(seed), moved = 0
   while hanging.front_row() < 700 {
     ask_around(edit hanging, edit rng)
-    for _ in 0..15 { hanging.plait() }
+    hanging = plaited(hanging, to: hanging.front_row() + 15)
     last = hanging.draft.requests.map(request => request.row).max() else continue
     bead = Stone.random(edit rng, :bead, rng.float() * wall.width, wall.y_of(last) + 40.0)
     var changed = copy hanging
@@ -319,16 +308,10 @@ test "a stone that's moved below every promise changes nothing on the way to the
 }
 
 test "a color can be called to a spot at a band's edge that it was coming to anyway" {
-  var hanging = plaited_to(235, seed: 28)
+  var hanging = plaited(Hanging(28), to: 235)
   request = Request { dye: 5, row: 286, x: 366.4 }
-  expect has_arrived(plaited_to(286, seed: 28), request)
+  expect has_arrived(plaited(Hanging(28), to: 286), request)
   expect hanging.ask(request) succeeds
-}
-
-fn threaded_to_end(seed: u16, threaded: Threading) -> Hanging {
-  var hanging = Hanging.threaded(seed, threaded)
-  while not hanging.is_finished() { hanging.plait() }
-  hanging
 }
 
 // It counts the rows that each cord is in, and reads the bands off the first.
@@ -357,7 +340,7 @@ test "threadings at the limits hang as they were threaded, and plait to their en
     samples.even(12, 4, 820),
     samples.even(12, 20, 200),
   )
-  hanging = threaded_to_end(70, threaded)
+  hanging = plaited(Hanging.threaded(70, threaded))
   expect_hung_as(hanging, threaded)
   expect_no_crush_or_kink(hanging)
   expect_over_and_under(hanging)
@@ -387,7 +370,7 @@ test "any threading is plaited to its end, with stones and requests in its way" 
       }
     } catch _ {}
 
-    for _ in 0..40 { hanging.plait() }
+    hanging = plaited(hanging, to: hanging.front_row() + 40)
   }
 
   expect_hung_as(hanging, threaded)
@@ -396,28 +379,24 @@ test "any threading is plaited to its end, with stones and requests in its way" 
   expect_no_crush_or_kink(hanging)
 }
 
-fn Hanging.plait_to(edit self, number: Int) {
-  while @front_row() < number { @plait() }
-}
-
 test "a promise that's withdrawn sends no cord, and the others still arrive" {
   (kept, withdrawn) =
     (Request { dye: 4, row: 150, x: 262.0 }, Request { dye: 3, row: 130, x: 190.0 })
-  var hanging = plaited_to(70)
+  var hanging = plaited(Hanging(1), to: 70)
   hanging.ask(withdrawn)
   hanging.ask(kept)
-  hanging.plait_to(75)
+  hanging = plaited(hanging, to: 75)
   hanging.withdraw(0)
   expect hanging.cloth.promises == [kept] and hanging.draft.lures == [kept]
   expect hanging.draft.routes.map(route => route.request) == [kept]
-  hanging.plait_to(150)
+  hanging = plaited(hanging, to: 150)
   expect has_arrived(hanging, kept) and not has_arrived(hanging, withdrawn)
 }
 
 test "a promise can be withdrawn until its row is plaited" {
-  var hanging = plaited_to(70)
+  var hanging = plaited(Hanging(1), to: 70)
   hanging.ask(Request { dye: 3, row: 130, x: 190.0 })
-  hanging.plait_to(129)
+  hanging = plaited(hanging, to: 129)
   var in_time = copy hanging
   in_time.withdraw(0)
   hanging.plait()
@@ -426,14 +405,14 @@ test "a promise can be withdrawn until its row is plaited" {
 
 test "a promise is withdrawn even if another has come to depend on its way" {
   kept = Request { dye: 2, row: 139, x: 175.0 }
-  var hanging = plaited_to(70, seed: 15)
+  var hanging = plaited(Hanging(15), to: 70)
   hanging.ask(kept)
   hanging.ask(Request { dye: 0, row: 149, x: 166.0 })
-  hanging.plait_to(95)
+  hanging = plaited(hanging, to: 95)
   before = hanging
   hanging.withdraw(1)
   expect hanging.cloth.promises == [kept] and hanging.cloth.rows == before.cloth.rows
-  hanging.plait_to(139)
+  hanging = plaited(hanging, to: 139)
   expect has_arrived(hanging, kept)
 }
 
@@ -443,20 +422,20 @@ fn stone_at(hanging: Hanging, x: F64, y: F64) -> Stone {
 }
 
 test "a stone goes back for as long as the cords can part, though a new one would be too close" {
-  var hanging = plaited_to(70, seed: 70)
+  var hanging = plaited(Hanging(70), to: 70)
   lifted = stone_at(hanging, 100.0, 172.0)
   hanging.lift(lifted)
-  hanging.plait_to(110)
+  hanging = plaited(hanging, to: 110)
   expect hanging.check_spot(lifted) fails Refusal.too_close
   var in_time = copy hanging
   in_time.put_back(lifted)
-  in_time.plait_to(160)
+  in_time = plaited(in_time, to: 160)
   expect in_time.draft.stones.has(lifted) and is_clear_of(in_time, lifted)
   expect_no_crush_or_kink(in_time)
 
-  hanging.plait_to(120)
+  hanging = plaited(hanging, to: 120)
   expect hanging.put_back(lifted) fails Refusal.too_close
-  hanging.plait_to(125)
+  hanging = plaited(hanging, to: 125)
   expect hanging.put_back(lifted) fails Refusal.plaited
 }
 
@@ -470,7 +449,7 @@ fn Hanging.ask_near(edit self, x: F64, number: Int) {
 }
 
 test "a stone goes back beside a promise that it lay beside, but not onto one" {
-  var beside = plaited_to(70, seed: 70)
+  var beside = plaited(Hanging(70), to: 70)
   lifted = stone_at(beside, 190.0, 209.0)
   var onto = copy beside
   beside.ask_near(lifted.x - lifted.radius - 3.0, 167)
@@ -501,7 +480,7 @@ test "a bookmark gives the plan again, however that was come by" (seed: u16) {
     ask_around(edit hanging, edit rng)
     y = wall.y_of(hanging.front_row() + rng.between(30, 200))
     hanging.drop(Stone.random(edit rng, :pebble, rng.float() * wall.width, y)) catch _ {}
-    hanging.plait_to(hanging.front_row() + rng.between(1, 240))
+    hanging = plaited(hanging, to: hanging.front_row() + rng.between(1, 240))
   }
 }
 
@@ -548,8 +527,8 @@ test "a stone that will go by itself refuses no tap below it, and no other stone
 
 test "a stone that would stay is never taken away to make room for a tap" {
   set_time_limit(120s)
-  var hanging = plaited_to(70, seed: 1597), rng = random.new(1), taken = 0
-  lasting = finished(1597).draft.stones
+  var hanging = plaited(Hanging(1597), to: 70), rng = random.new(1), taken = 0
+  lasting = plaited(Hanging(1597)).draft.stones
   var without = copy hanging
   without.lift(stone_at(hanging, 104.0, 651.0))
   for _ in 0..40 {
@@ -586,9 +565,9 @@ test "any stone that's ahead of the plaiting and clear of the plan is accepted, 
       dropped.push(stone)
     }
 
-    hanging.plait_to(hanging.front_row() + rng.below(6))
+    hanging = plaited(hanging, to: hanging.front_row() + rng.below(6))
   }
 
-  hanging.plait_to(hanging.front_row() + 70)
+  hanging = plaited(hanging, to: hanging.front_row() + 70)
   expect dropped.all(stone => hanging.draft.stones.has(stone) and is_clear_of(hanging, stone))
 }

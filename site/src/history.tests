@@ -1,20 +1,11 @@
 import random
 import ./cloth { Request }
 import ./figures
-import ./hand { Tool }
 import ./hanging { Refusal }
-import ./replay { replayed, tap_at_random, world_at_random }
+import ./playing { bead, gold, plait_rows, replayed, tap_at_random, use }
+import ./samples
 import ./stones { Stone }
 import ./world { World }
-
-fn World.use(edit self, tool: Tool, x: F64, y: F64) {
-  @hand.tool = tool
-  @tap(x, y)
-}
-
-fn World.plait_rows(edit self, count: Int) {
-  for _ in 0..count { @plait_row() }
-}
 
 fn World.figures_at(self, x: F64, y: F64) -> List<Size> {
   figures.of(@hanging, 120)
@@ -26,15 +17,12 @@ fn World.is_same_as(self, other: World) -> Bool {
   @hanging == other.hanging and @moves == other.moves and @record() == other.record()
 }
 
-const gold = Tool.color(2)
-const bead = Tool.stone(:bead)
-
 test "a bead that's undone takes its figures with it, and gives another's back" {
   var world = World(70)
   expect world.figures_at(190.0, 209.0) == [17, 25]
-  world.use(bead, 190.0, 160.0)
+  use(edit world, bead, 190.0, 160.0)
   expect world.figures_at(190.0, 160.0) == [5, 37] and world.figures_at(190.0, 209.0) == [12, 30]
-  world.plait_rows(each(0, 5))
+  plait_rows(edit world, each(0, 5))
   world.undo()
   expect world.figures_at(190.0, 160.0) == [] and world.figures_at(190.0, 209.0) == [17, 25]
   expect world.hanging.draft.stones == World(70).hanging.draft.stones
@@ -43,8 +31,8 @@ test "a bead that's undone takes its figures with it, and gives another's back" 
 test "the very same pebble comes back, with its figures, and the hand and the pace don't change" {
   var world = World(70)
   strewn = world.hanging.draft.stones
-  world.use(bead, 100.0, 172.0)
-  world.plait_rows(each(0, 5))
+  use(edit world, bead, 100.0, 172.0)
+  plait_rows(edit world, each(0, 5))
   world.hand.tool = :color(0)
   world.toggle(:hurried)
   held = world.hand
@@ -59,7 +47,7 @@ test "taps are undone newest first, past a refused one, until the plan is as it 
   var world = World(70), stages = List<Hanging>()
   for (tool, x, y) in [(gold, 20.0, 175.0), (bead, 150.0, 170.0), (bead, 100.0, 172.0)] {
     stages.push(world.hanging)
-    world.use(tool, x, y)
+    use(edit world, tool, x, y)
   }
 
   expect world.tap(100.0, 20.0) fails Refusal.plaited
@@ -73,9 +61,9 @@ test "taps are undone newest first, past a refused one, until the plan is as it 
 
 test "a tap that it's too late for is never skipped, and its refusal changes nothing" {
   var world = World(70)
-  world.use(bead, 190.0, 235.0)
-  world.use(gold, 20.0, 175.0)
-  world.plait_rows(75)
+  use(edit world, bead, 190.0, 235.0)
+  use(edit world, gold, 20.0, 175.0)
+  plait_rows(edit world, 75)
   before = world
   for _ in 0..2 { expect world.undo() fails Refusal.plaited }
   expect world.is_same_as(before)
@@ -83,7 +71,7 @@ test "a tap that it's too late for is never skipped, and its refusal changes not
 
 test "the maker's call stays when an earlier one of mine is undone" {
   var world = World(70)
-  world.use(gold, 20.0, 300.0)
+  use(edit world, gold, 20.0, 300.0)
   while world.hanging.cloth.promises.size < 2 { world.plait_row() }
   hers = world.hanging.cloth.promises[1]
   world.undo()
@@ -92,7 +80,7 @@ test "the maker's call stays when an earlier one of mine is undone" {
 
 test "the next hanging has nothing to undo" {
   var world = World(70)
-  world.use(gold, 20.0, 175.0)
+  use(edit world, gold, 20.0, 175.0)
   world.hang_another()
   expect not world.can_undo()
 }
@@ -142,7 +130,7 @@ fn expect_undo(edit world: World, newest: Seen) -> Bool {
 test "any taps, rows and undos agree with a plain stack of whole hangings, and reopen" (seed: u16) {
   set_time_limit(120s)
   var rng = random.new(seed), stack = List<Seen>()
-  var world = world_at_random(seed, edit rng)
+  var world = samples.world_at_random(seed, edit rng)
   for _ in 0..24 {
     expect world.can_undo() == not stack.is_empty()
     match rng.below(10) {
@@ -152,9 +140,7 @@ test "any taps, rows and undos agree with a plain stack of whole hangings, and r
         if world.hanging != before { stack.push(Seen { before, after: world.hanging }) }
       }
       5..=7 => if expect_undo(edit world, stack.last() else continue) { _ = stack.pop() }
-      else => for _ in 0..[1, 1, 5, 30, 100][rng.below(5)] {
-        if not world.has_run_out() { world.plait_row() }
-      }
+      else => plait_rows(edit world, [1, 1, 5, 30, 100][rng.below(5)])
     }
   }
 

@@ -1,38 +1,27 @@
 import random
-import ./hand { Hand }
-import ./origin { Origin }
-import ./replay { replayed, tap_at_random }
-import ./samples
-import ./threading { Threading }
-import ./world { World }
 import ./cloth
-
-fn threaded(cords: Threading) -> World {
-  World.at(Origin { seed: 70, palette: 0, cords: :threaded(cords) }, Hand())
-}
+import ./playing { bead, opened, plait_rows, tap_at_random, use }
+import ./samples
+import ./world { World }
 
 test "100 taps in 240 cords take under 8,000 characters, and more still open" {
   set_time_limit(120s)
-  var world = threaded(samples.even(12, 20, 820)), rng = random.new(1)
+  var world = samples.hung(samples.even(12, 20, 820)), rng = random.new(1)
   for count in [100, 130] {
     while world.taps.count(tap => tap.used is not none) < count {
       tap_at_random(edit world, edit rng)
-      if rng.chance(0.5) {
-        for _ in 0..4 { world.plait_row() }
-      }
+      if rng.chance(0.5) { plait_rows(edit world, 4) }
     }
 
     expect write(world.record()).size < count * 60
   }
 
-  wanted = read(write(world.record())) else panic("it can't be read")
-  expect replayed(wanted).hanging == world.hanging
+  expect opened(write(world.record())).hanging == world.hanging
 }
 
 test "a link that's cut anywhere, or has any character changed or added, can't be read" {
-  var world = threaded(samples.two_bands)
-  world.hand.tool = :stone(:bead)
-  world.tap(190.0, 100.0)
+  var world = samples.hung(samples.two_bands)
+  use(edit world, bead, 190.0, 100.0)
   text = write(world.record())
   expect read(text) == world.record() and read(text + "A") is none
   for k in 0..text.size {
@@ -41,20 +30,11 @@ test "a link that's cut anywhere, or has any character changed or added, can't b
   }
 }
 
-// A well-formed link with one band of pink cords. It's a band of 40 with its bytes changed.
-pub fn with_a_band_of(count: u8) -> Text {
-  band = threading.Bundle { dyes: List.filled(40, 0), length: 200 }
-  body = bytes.encode(threaded(Threading { bands: [band], is_strewn: false }).record())
-  sealed(body.replace([u8(40)] + List.filled(40, u8(0)), [count] + List.filled(count, u8(0))))
-}
-
 test "a link with a band of 41 can't be read" {
-  expect read(with_a_band_of(39))?.origin.cords is some(:threaded(own))
+  expect read(samples.link_with_a_band_of(39))?.origin.cords is some(:threaded(own))
     and own.bands[0].dyes.size == 39
-  expect read(with_a_band_of(41)) is none
+  expect read(samples.link_with_a_band_of(41)) is none
 }
-
-fn opened(text: Str) -> World { replayed(read(text) else panic("it can't be read")) }
 
 // The program wrote these. If they stop opening, so have the links that people have kept.
 test "links that have been copied still open" {

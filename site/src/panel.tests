@@ -1,7 +1,7 @@
 import test_tabs { BrowserTab, css, open_blank_tab, open_tab, role, wait }
 import ./link
 import ./looking
-import ./replay
+import ./playing
 import ./samples
 import ./wide
 import ./world { World }
@@ -307,7 +307,7 @@ fn thread_two_bands(tab: BrowserTab) {
 }
 
 fn held(tab: BrowserTab) -> World {
-  replay.replayed(link.read(tab.address()[2..]) else panic("the address holds no hanging"))
+  playing.replayed(link.read(tab.address()[2..]) else panic("the address holds no hanging"))
 }
 
 test "two bands hang as they were threaded, fill the window when they're finished, and stay" {

@@ -1,12 +1,12 @@
 import random
 import ./cloth { Request }
 import ./maker { Maker }
+import ./playing { plaited }
 import ./row { Place }
 import ./warp
 
 test "a color's reach holds every cord of that color, and widens by a place in each row at most" {
-  var hanging = Hanging(1)
-  for _ in 0..each(70, 560) { hanging.plait() }
+  hanging = plaited(Hanging(1), to: each(70, 560))
   reach = of(hanging, 3, 100)
   first = hanging.front_row() + 1
   expect reach[0] == hanging.cloth.rows[first].cords.map(cord => cord.dye == 3)
@@ -18,8 +18,7 @@ test "a color's reach holds every cord of that color, and widens by a place in e
 }
 
 test "a request is accepted where the guide says so, and refused far outside it" {
-  var hanging = Hanging(1)
-  for _ in 0..70 { hanging.plait() }
+  var hanging = plaited(Hanging(1), to: 70)
   (can_be, there) = (of(hanging, 3, 70)[69], hanging.cloth.rows[140])
   k = can_be.find(true) else panic("cream reaches nowhere")
   expect k > 40 and there.cords[k + 2].dye != 3
@@ -71,6 +70,6 @@ test "before any cord ends, a first request is granted wherever the guide says s
       .filter(dye => of(hanging, dye, ahead)[ahead - 1][k])
     dye = rng.choice(dyes) else panic("some cord is there")
     expect_granted(hanging, Request { dye, row: number, x: places[k].x })
-    for _ in 0..15 { hanging.plait() }
+    hanging = plaited(hanging, to: hanging.front_row() + 15)
   }
 }

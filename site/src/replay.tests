@@ -1,54 +1,19 @@
 import random
 import ./hand { Tool }
-import ./origin { Origin }
+import ./playing { bead, replayed, run, tap_at_random, use }
 import ./samples
 
-pub fn replayed(wanted: Record) -> World {
-  var replay = Replay(wanted)
-  loop {
-    if replay.advance() is some(world) { return world }
-  }
-}
-
-fn run(edit world: World, seconds: Int) {
-  for _ in 0..seconds * 4 { world.step(0.23) }
-}
-
-// Taps near a cord or a stone that's ahead, with any tool.
-pub fn tap_at_random(edit world: World, edit rng: random.Rng) {
-  number = world.hanging.front_row() + rng.between(0, 130)
-  var x = (rng.choice(world.hanging.cloth.rows[number].places)?.x else 190.0) + rng.float()
-  var y = wall.y_of(number) + rng.float()
-  if rng.chance(0.2) and rng.choice(world.hanging.draft.stones) is some(stone) {
-    (x, y) = (stone.x, stone.y)
-  }
-
-  world.hand.tool = match rng.below(4) {
-    0 => :stone(:pebble)
-    1 => :stone(:bead)
-    else => :color(rng.below(6))
-  }
-
-  world.tap(x, y) catch _ {}
-}
-
-pub fn world_at_random(seed: u16, edit rng: random.Rng) -> World {
-  match seed % 3 {
-    0 => World(seed)
-    1 => World.at(Origin { seed, palette: 1, cords: :later_lot }, Hand(7))
-    else =>
-      World.at(Origin { seed, palette: 3, cords: :threaded(samples.at_random(edit rng)) }, Hand(2))
-  }
-}
+// Frames of this many seconds leave the plaiting partway through a row.
+const uneven = 0.23
 
 test "a record opens the same hanging, which then goes on in the same way" (seed: u16) {
   set_time_limit(120s)
   var rng = random.new(seed)
-  var world = world_at_random(seed, edit rng)
+  var world = samples.world_at_random(seed, edit rng)
   if world.is_waiting { world.toggle(:paused) }
   for _ in 0..rng.below(16) {
     tap_at_random(edit world, edit rng)
-    run(edit world, [0, 0, 1, 5, 25][rng.below(5)])
+    run(edit world, [0, 0, 1, 5, 25][rng.below(5)], frame: uneven)
     if world.has_run_out() { break }
   }
 
@@ -60,8 +25,8 @@ test "a record opens the same hanging, which then goes on in the same way" (seed
 
   opened.toggle(:paused)
   var same_rng = copy rng
-  run(edit world, 20)
-  run(edit opened, 20)
+  run(edit world, 20, frame: uneven)
+  run(edit opened, 20, frame: uneven)
   if world.has_run_out() { return }
   tap_at_random(edit world, edit rng)
   tap_at_random(edit opened, edit same_rng)
@@ -71,19 +36,18 @@ test "a record opens the same hanging, which then goes on in the same way" (seed
 test "a refused tap, which holds the maker back, does so again" {
   var world = World(1), untouched = World(1)
   for _ in 0..3 { expect world.tap(100.0, 20.0) fails _ }
-  run(edit world, 30)
-  run(edit untouched, 30)
+  run(edit world, 30, frame: uneven)
+  run(edit untouched, 30, frame: uneven)
   expect world.taps.size == 1 and world.hanging != untouched.hanging
   expect not world.hanging.cloth.promises.is_empty()
   expect replayed(world.record()).hanging == world.hanging
 }
 
 test "a finished hanging opens finished, with the stones that were dropped afterward" {
-  var world = World.at(Origin { seed: 70, palette: 0, cords: :threaded(samples.two_bands) }, Hand())
+  var world = samples.hung(samples.two_bands)
   world.toggle(:hurried)
-  run(edit world, 20)
-  world.hand.tool = :stone(:bead)
-  world.tap(100.0, 430.0)
+  run(edit world, 20, frame: uneven)
+  use(edit world, bead, 100.0, 430.0)
   opened = replayed(world.record())
   expect opened.hanging == world.hanging and opened.phase is :admiring(_) and opened.fade() == 0.0
 }
@@ -91,7 +55,7 @@ test "a finished hanging opens finished, with the stones that were dropped after
 fn with_a_request() -> Record {
   var world = World(70)
   world.tap(20.0, 175.0)
-  run(edit world, 2)
+  run(edit world, 2, frame: uneven)
   world.record()
 }
 

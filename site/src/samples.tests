@@ -1,9 +1,13 @@
-// Threadings for other tests to hang.
+// Threadings, worlds and links for other tests to start from.
+import bytes
+import codec
+import crc
 import random
-import ./threading { Bundle, Threading }
 import ./cord
 import ./hand { Hand }
 import ./origin { Origin }
+import ./palette { PaletteNumber }
+import ./threading { Bundle, Threading }
 import ./world { World }
 
 // Red, gold and cream, and then blue and teal, on a bare wall. It has no pink.
@@ -53,7 +57,33 @@ pub fn lone_band(dyes: List<cord.Dye>) -> Threading {
   Threading { bands: [Bundle { dyes, length: 600 }], is_strewn: false }
 }
 
-// A threading as the page hangs it in seed 70, with gold in the hand.
-pub fn hung(cords: Threading, seed: u16 = 70) -> World {
-  World.at(Origin { seed, palette: 0, cords: :threaded(cords) }, Hand())
+// A threading as the page hangs it. Unless it's told otherwise, that's in seed 70, with gold in the
+// hand.
+pub fn hung(
+  cords: Threading,
+  seed: u16 = 70,
+  palette: PaletteNumber = 0,
+  hand: Hand = Hand(),
+) -> World {
+  World.at(Origin { seed, palette, cords: :threaded(cords) }, hand)
+}
+
+// It may be the page's first hanging, a later one, or any threading.
+pub fn world_at_random(seed: u16, edit rng: random.Rng) -> World {
+  match seed % 3 {
+    0 => World(seed)
+    1 => World.at(Origin { seed, palette: 1, cords: :later_lot }, Hand(7))
+    else => hung(at_random(edit rng), seed, palette: 3, hand: Hand(2))
+  }
+}
+
+// A well-formed link with one band of pink cords. It's a band of 40 with its bytes changed, and a
+// checksum that's forged to match.
+pub fn link_with_a_band_of(count: u8) -> Text {
+  band = Bundle { dyes: List.filled(40, 0), length: 200 }
+  body = bytes.encode(hung(Threading { bands: [band], is_strewn: false }).record())
+  changed = body.replace([u8(40)] + List.filled(40, u8(0)), [count] + List.filled(count, u8(0)))
+  var forged = List<u8>()
+  forged.put_le32(crc.crc32(0, changed))
+  codec.base64_url(forged + changed)
 }

@@ -3,7 +3,7 @@ import test_tabs { BrowserTab, css, open_blank_tab, role, wait }
 import ./link
 import ./looking { draw }
 import ./palette
-import ./replay
+import ./playing
 import ./wide
 import ./world { World }
 
@@ -21,7 +21,7 @@ fn said(tab: BrowserTab) -> List<Text> { tab.texts(css(".callout")) }
 
 // The hanging that the page's address holds.
 fn held(tab: BrowserTab) -> World {
-  replay.replayed(link.read(tab.address()[2..]) else panic("the address holds no hanging"))
+  playing.replayed(link.read(tab.address()[2..]) else panic("the address holds no hanging"))
 }
 
 // A patch of the wall around a spot, once the ripples have gone and the mouse is off it.
@@ -161,7 +161,7 @@ test "the maker's call can't be undone, and her flower opens" {
   wait(10s)
   tab.click("Copy link")
   copied = link.read(tab.copied()?.cut('#').1 else "") else panic("no link was copied")
-  [hers] = replay.replayed(copied).hanging.draft.requests else panic("she has no call waiting")
+  [hers] = playing.replayed(copied).hanging.draft.requests else panic("she has no call waiting")
   expect hers.dye == 1 and hers.distance_to(133.0, 211.0) < 1.0
 
   expect tab.is_disabled("Undo")

@@ -1,5 +1,6 @@
 import ./cloth { Request }
 import ./cord
+import ./playing { plaited }
 import ./samples
 
 const invitation = "Tap the gold dots to call that color there."
@@ -8,8 +9,7 @@ const used_up = "Gold is used up. Choose another color."
 
 test "to the end of a hanging, the hint goes by the lit dots and then by the cords' lengths" {
   set_time_limit(120s)
-  var hanging = Hanging(u16(each(1, 70))), said = Set<Text>()
-  for _ in 0..780 { hanging.plait() }
+  var hanging = plaited(Hanging(each(1, 70)), to: 780), said = Set<Text>()
   while hanging.front_row() < 825 {
     hanging.plait()
     for dye in 0..cord.dye_count {
@@ -34,7 +34,7 @@ test "a color that was left out is said not to be threaded, and one that has end
   var hanging = Hanging.threaded(70, samples.two_bands)
   expect hanging.ask(Request { dye: 0, row: 100, x: 190.0 }) fails Refusal.not_threaded
   expect hanging.ask(Request { dye: 5, row: 220, x: 190.0 }) fails Refusal.used_up
-  for _ in 0..200 { hanging.plait() }
+  hanging = plaited(hanging, to: 200)
   expect hint(:color(0), "pink", hanging) == "No pink cord is threaded. Choose another color."
   expect hint(:color(5), "blue", hanging) == "Blue is used up. Choose another color."
 }

@@ -1,10 +1,7 @@
 import random
+import ./playing { bead, run, use }
 import ./samples
 import ./threading
-
-fn World.run(edit self, seconds: Int) {
-  for _ in 0..seconds * 5 { @step(0.2) }
-}
 
 fn World.run_to_end(edit self) {
   while @phase == :plaiting { @step(0.2) }
@@ -12,7 +9,7 @@ fn World.run_to_end(edit self) {
 
 test "it plaits five rows a second" {
   var world = World(1)
-  world.run(10)
+  run(edit world, 10)
   expect world.hanging.front_row() == 120 and world.front() == 150.0
 }
 
@@ -20,13 +17,13 @@ test "a finished hanging is shown whole, and then fades into one with other colo
   var world = World(1)
   world.run_to_end()
   expect world.hanging.is_finished()
-  world.run(10)
+  run(edit world, 10)
   expect world.camera.spot_under(0.0, 0.0).1 < -8.0
     and world.camera.spot_under(0.0, 600.0).1 > 1075.0
   expect world.fade() == 0.0
-  world.run(6)
+  run(edit world, 6)
   expect world.fade() > 0.9
-  world.run(2)
+  run(edit world, 2)
   expect world.palette().name == "Orchard" and world.fade() == 0.0
   expect world.hanging.front().cords.size == 216
     and world.hanging.cloth.hung != Hanging(1).cloth.hung
@@ -36,7 +33,7 @@ test "a finished hanging stays while someone is looking it over" {
   var world = World(1)
   world.run_to_end()
   world.pan(Motion { x: 0.0, y: 0.0, dy: 5.0 })
-  world.run(60)
+  run(edit world, 60)
   expect world.number == 0 and world.fade() == 0.0
 }
 
@@ -52,11 +49,10 @@ test "after a request, a drop or a lift, the camera stands back and the hanging 
     (hand.Tool.stone(:pebble), 125.0, 215.0),
     (hand.Tool.stone(:bead), 113.0, 185.0),
   )
-  world.hand.tool = tool
-  world.tap(x, y)
+  use(edit world, tool, x, y)
   world.run_to_end()
   for _ in 0..60 {
-    world.run(1)
+    run(edit world, 1)
     expect world.number == 0 and world.fade() == 0.0
   }
 
@@ -67,19 +63,18 @@ test "a stone that's dropped while a finished hanging is fading brings it back f
   var world = World(1)
   world.run_to_end()
   while world.fade() < 0.5 { world.step(0.2) }
-  world.hand.tool = :stone(:bead)
-  world.tap(190.0, 1150.0)
+  use(edit world, bead, 190.0, 1150.0)
   expect world.fade() == 0.0
-  world.run(60)
+  run(edit world, 60)
   expect world.number == 0 and world.fade() == 0.0 and world.shows_it_all()
 }
 
 test "a refused tap and the maker's flowers don't keep a hanging" {
   var world = World(70)
   expect world.tap(100.0, 20.0) fails Refusal.plaited
-  world.run(160)
+  run(edit world, 160)
   expect world.number == 0 and not world.hanging.cloth.promises.is_empty()
-  world.run(15)
+  run(edit world, 15)
   expect world.number == 1
 }
 
@@ -94,7 +89,7 @@ test "the maker stands aside while a person plays" {
   var world = World(1)
   for _ in 0..4 {
     expect world.tap(100.0, 0.0) fails _
-    world.run(12)
+    run(edit world, 12)
   }
 
   expect world.hanging.cloth.promises.is_empty()
@@ -103,7 +98,7 @@ test "the maker stands aside while a person plays" {
 test "a seed gives the same hanging at any pace and frame rate" {
   var steady = World(3), hurried = World(3)
   hurried.pace = :hurried
-  steady.run(40)
+  run(edit steady, 40)
   for _ in 0..40 { hurried.step(0.25) }
   expect steady.hanging == hurried.hanging and not steady.hanging.cloth.promises.is_empty()
 }
@@ -115,7 +110,7 @@ test "taps anywhere, even off the wall, never stop a hanging from being finished
   while world.phase == :plaiting {
     world.hand.tool = if rng.chance(0.6) { :color(rng.below(6)) } else { :stone(:pebble) }
     world.tap(rng.float() * 500.0 - 60.0, world.front() + rng.float() * 260.0 - 30.0) catch _ {}
-    world.run(2)
+    run(edit world, 2)
   }
 
   expect world.hanging.is_finished() and world.hanging.draft.requests.is_empty()
@@ -127,7 +122,7 @@ test "a pebble that's dropped far ahead is still there after another is dropped 
   world.hand.tool = :stone(:pebble)
   world.tap(120.0, 355.0)
   world.tap(135.0, 250.0) catch _ {}
-  world.run(50)
+  run(edit world, 50)
   expect world.front() > 380.0
   expect world.hanging.draft.stones.any(stone => stone.x == 120.0 and stone.y == 355.0)
 }
@@ -160,30 +155,26 @@ test "a seed and the same taps at the same rows plait the hanging that they alwa
     world.tap(rng.float() * 380.0, world.front() + rng.float() * 140.0) catch _ { count -= 1 }
 
     // The long waits give the maker her turns.
-    world.run(if rng.chance(0.1) { 20 } else { 2 })
+    run(edit world, if rng.chance(0.1) { 20 } else { 2 })
   }
 
   expect (count, fingerprint(world.hanging)) == (accepted, recorded)
 }
 
-fn threaded(cords: threading.Threading) -> World {
-  World.at(Origin { seed: 70, palette: 2, cords: :threaded(cords) }, Hand())
-}
-
 test "a threaded hanging waits near the bar, is left alone by the maker, and stays" {
-  var world = threaded(samples.even(9, 24, 300))
-  world.run(10)
+  var world = samples.hung(samples.even(9, 24, 300), palette: 2)
+  run(edit world, 10)
   expect world.is_worked_on and world.is_waiting and world.hanging.front_row() == 10
   world.toggle(:paused)
   expect not world.is_waiting
   world.run_to_end()
-  world.run(300)
+  run(edit world, 300)
   expect world.number == 0 and world.fade() == 0.0 and world.palette().name == "Harbor"
   expect world.hanging.cloth.promises.is_empty()
 }
 
 test "after a threaded hanging, the next is drawn by lot in the next palette" {
-  var world = threaded(samples.two_bands)
+  var world = samples.hung(samples.two_bands, palette: 2)
   world.hang_another()
   expect world.hanging.cloth.hung == Hanging(71).cloth.hung and world.palette().name == "Dusk"
   expect world.pace == :steady and not world.is_waiting and not world.is_worked_on
@@ -199,6 +190,5 @@ test "threading swaps a color that was left out for the tray's first that wasn't
   )
   var holding = Hand()
   holding.tool = held
-  expect World.at(Origin { seed: 70, palette: 0, cords: :threaded(cords) }, holding).hand.tool
-    == chosen
+  expect samples.hung(cords, hand: holding).hand.tool == chosen
 }

@@ -1,14 +1,8 @@
 import test_tabs { wait }
 import ../cloth
 import ../looking { draw }
+import ../playing { plait_rows, plaited, use }
 import ../wide
-
-// The hanging that the page opens on.
-fn begun() -> Hanging {
-  var hanging = Hanging(70)
-  for _ in 0..70 { hanging.plait() }
-  hanging
-}
 
 fn dots_in(hanging: Hanging, number: Int) -> List<F64> {
   hanging.cloth.rows[number].places.filter(place => place.heads_right).map(place => place.x)
@@ -24,7 +18,7 @@ test "a dot that's too near a pebble isn't lit, and the next one out is" with te
   tab = wide.open()
   tab.click("red")
   draw(tab)
-  xs = dots_in(begun(), 153)
+  xs = dots_in(plaited(Hanging(70), to: 70), 153)
   k = xs.find_where(x => (x - 214.85).abs() < 0.01) else panic("there's no dot there")
   expect redness(tab, xs[k - 1], 191.25) > 30.0
   expect redness(tab, xs[k], 191.25) < 10.0
@@ -39,7 +33,7 @@ test "the dots around a promised spot go out, whichever color is chosen" with te
   wide.tap(tab, 20.0, 175.0)
   tab.hover("Pause")
   wait(1s)
-  var hanging = begun()
+  var hanging = plaited(Hanging(70), to: 70)
   hanging.ask(cloth.Request { dye: 2, row: 140, x: 20.0 })
 
   // This row is just below the ring and its glow.
@@ -87,7 +81,7 @@ test "a pebble's figures are whole, and are gone when the loose ends are over th
 }
 
 test "every figure fades evenly, and none of it is left where a loose end can hang" {
-  hanging = begun()
+  hanging = plaited(Hanging(70), to: 70)
   shown = figures.of(hanging, rows_shown)
   expect shown.size > 10
   for figure in shown {
@@ -106,9 +100,8 @@ test "every figure fades evenly, and none of it is left where a loose end can ha
 test "a route isn't chalked once its call is undone, even if the cord keeps to it" {
   var world = World(15)
   world.tap(175.0, wall.y_of(139))
-  world.hand.tool = :color(0)
-  world.tap(166.0, wall.y_of(149))
-  for _ in 0..25 { world.plait_row() }
+  use(edit world, :color(0), 166.0, wall.y_of(149))
+  plait_rows(edit world, 25)
   expect trails(world).size == 2
   world.undo()
   expect world.hanging.draft.routes.size == 2 and trails(world).size == 1

@@ -1,6 +1,4 @@
-fn run(edit world: World, seconds: Int) {
-  for _ in 0..seconds * 10 { world.step(0.1) }
-}
+import ../playing { run }
 
 test "each loose end starts where its cord leaves the fabric, and no cord is left out" {
   var world = World(1)
@@ -16,7 +14,7 @@ test "each loose end starts where its cord leaves the fabric, and no cord is lef
 
 test "a loose end is never longer than what's left of its cord" {
   var world = World(1)
-  run(edit world, 110)
+  run(edit world, 110, frame: 0.1)
   first = world.hanging.front_row() - 1
   cords = world.hanging.cloth.rows[first].cords
   tips = Fringe(world, first).tips
