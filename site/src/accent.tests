@@ -1,10 +1,10 @@
 // Plays the accent band on the page. calling.tests and clearing.tests have the same cases' rows.
 import test_tabs { BrowserTab, css, wait }
 import ./link
-import ./looking
+import ./looking { wide }
 import ./palette
+import ./reading { said }
 import ./samples
-import ./wide
 
 with test_tabs
 
@@ -13,8 +13,6 @@ fn accent_band() -> BrowserTab {
   wait(1s)
   tab
 }
-
-fn said(tab: BrowserTab) -> List<Text> { tab.texts(css(".callout")) }
 
 test "a line of eight gold flowers is ringed, kept by a reload, and opens" {
   set_time_limit(8m)

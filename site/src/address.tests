@@ -3,26 +3,16 @@ import test_tabs { BrowserTab, becomes_true, css, open_tab, wait }
 import ./copier { Copier }
 import ./hanging
 import ./link
-import ./looking { draw }
+import ./looking { draw, wide }
 import ./palette
 import ./playing { replayed }
+import ./reading { copied_link, question, record_in, tally }
 import ./record { Record, Tap }
 import ./samples
 import ./wall
-import ./wide
 import ./world { World }
 
 with test_tabs
-
-fn held_in(address: Str) -> Record {
-  link.read(address.cut('#').1 else "") else panic("{address} holds no hanging")
-}
-
-fn copied_link(tab: BrowserTab) -> Text {
-  tab.click("Copy link")
-  expect tab.is_visible("Link copied.")
-  tab.copied() else panic("nothing was copied")
-}
 
 test "the address follows a hanging once it's worked on, and adds nothing to Back" {
   set_time_limit(4m)
@@ -31,20 +21,20 @@ test "the address follows a hanging once it's worked on, and adds nothing to Bac
   wait(200ms)
   wide.tap(tab, 100.0, 20.0)
   tab.press("k")
-  expect held_in(copied_link(tab)).origin.seed == 70 and tab.address() == "/?seed=70&again"
+  expect record_in(copied_link(tab)).origin.seed == 70 and tab.address() == "/?seed=70&again"
   wide.tap(tab, 20.0, 175.0)
-  tapped = held_in(tab.address())
+  tapped = record_in(tab.address())
   expect tapped.taps.size == 2
 
   tab.press("f")
   wait(1s)
-  expect held_in(tab.address()) == tapped
+  expect record_in(tab.address()) == tapped
   tab.press("k")
-  expect held_in(tab.address()).row == tapped.row + 20
+  expect record_in(tab.address()).row == tapped.row + 20
   expect copied_link(tab).ends_with(tab.address())
   tab.press("f")
   wait(38s)
-  expect tab.is_visible("Hang another") and held_in(tab.address()).row > 820
+  expect tab.is_visible("Hang another") and record_in(tab.address()).row > 820
   tab.click("Hang another")
   tab.click("Discard")
   expect tab.address() == "/"
@@ -64,10 +54,7 @@ test "the page says so if the browser won't copy" with Copier = Refusing {} {
   expect tab.is_visible("The link couldn't be copied.") and not tab.is_visible("Link copied.")
 }
 
-const question = "Discard this hanging?"
 const refusal = "That link can't be opened."
-
-fn tally(tab: BrowserTab) -> List<Text> { tab.texts(css(".tally li")) }
 
 fn flowers(tab: BrowserTab) -> Int {
   tally(tab).first_where(line => line.contains("flower"))?.cut(' ').0.to_int() else 0
@@ -83,7 +70,7 @@ fn on_a_phone(record: Record, browser: Str) -> BrowserTab {
 fn bright_pixels(tab: BrowserTab, down: F64) -> Int {
   List
     .filled_by(130, k => F64(k) * 3.0)
-    .count(across => looking.pixel(tab, across, down).brightness() > 150.0)
+    .count(across => looking.pixel(tab, across, down).is_bright())
 }
 
 test "a link opens the same hanging in another browser, paused or finished" {
@@ -100,7 +87,7 @@ test "a link opens the same hanging in another browser, paused or finished" {
   wait(60s)
   tab.press("3")
   looking.tap_pixel(tab, 600.0, 600.0)
-  copied = held_in(copied_link(tab))
+  copied = record_in(copied_link(tab))
   expect copied.taps.count(tap => tap.used is not none) == 4
 
   // The link that the browser wrote is plaited here, as native code, to the same fingerprint.
@@ -111,7 +98,7 @@ test "a link opens the same hanging in another browser, paused or finished" {
   phone = on_a_phone(copied, "phone")
   wait(5s)
   expect phone.is_visible("apricot") and flowers(phone) == before
-  expect held_in(copied_link(phone)) == copied
+  expect record_in(copied_link(phone)) == copied
 
   // The plaiting is held 336 pixels down, and the promised spot is ringed below it.
   draw(phone)
@@ -126,7 +113,7 @@ test "a link opens the same hanging in another browser, paused or finished" {
   wait(4s)
   expect flowers(phone) >= promises.size
   expect becomes_true(30s, () => phone.is_visible("Hang another"))
-  finished = held_in(copied_link(phone))
+  finished = record_in(copied_link(phone))
   ending = tally(phone)
   phone.close()
 

@@ -1,5 +1,5 @@
 import test_tabs { BoundingBox, BrowserTab, css, role, wait }
-import ./looking { tap_pixel }
+import ./looking { narrow, tap_pixel }
 
 with test_tabs
 
@@ -18,7 +18,7 @@ fn distance_from(tab: BrowserTab, x: F64, y: F64) -> F64 {
 
 test "on a phone, the reason for a refusal shows beside the latest tap for three seconds" {
   set_time_limit(4m)
-  tab = looking.open(seed: 70, width: 390, height: 800)
+  tab = looking.open_at("/?seed=70", 390, 800)
   tap_pixel(tab, 385.0, 200.0)
   expect tab.texts(role(:status)) == [plaited] and 5.0 < distance_from(tab, 385.0, 200.0) < 20.0
   wait(2s)
@@ -32,13 +32,13 @@ test "on a phone, the reason for a refusal shows beside the latest tap for three
 
 test "a tap goes through the reason, and one that's accepted takes it away" {
   set_time_limit(4m)
-  tab = looking.open()
+  tab = narrow.open(seed: 1)
   tab.click("teal")
   tab.click("Pause")
 
   // The first tap is on a bead, and the second is where its reason shows.
-  looking.tap(tab, 228.0, 125.0)
-  (x, y) = looking.on_screen(252.0, 107.5)
+  narrow.tap(tab, 228.0, 125.0)
+  (x, y) = narrow.on_screen(252.0, 107.5)
   expect distance_from(tab, x, y) == 0.0
   tap_pixel(tab, x, y)
   expect tab.count(css(".callout")) == 0
@@ -50,7 +50,7 @@ test "a tap goes through the reason, and one that's accepted takes it away" {
 test "wherever a tap is refused, the reason is inside the window and clear of the toolbar" {
   set_time_limit(4m)
   (width, height) = each((390, 800), (740, 360), (1200, 750))
-  tab = looking.open(seed: 70, width: width, height: height)
+  tab = looking.open_at("/?seed=70", width, height)
 
   // With the plaiting gone on below the window, every tap is refused.
   tab.click("Hurry")
@@ -72,7 +72,7 @@ test "wherever a tap is refused, the reason is inside the window and clear of th
 
 test "the keys' tap has its reason beside the cross, or above the tray if the cross is behind it" {
   set_time_limit(4m)
-  tab = looking.open()
+  tab = narrow.open(seed: 1)
   tab.click("Hurry")
   wait(16s)
   tab.click("Pause")

@@ -1,15 +1,34 @@
-// Helps a page test to look at spots on the wall.
+// Helps a page test to tap spots on the wall, and to look at them.
 import test_tabs { BrowserTab, css, open_blank_tab, wait }
 import ./palette { Palette }
 
-// The window is 480 by 800 pixels. It starts out with 2.4 pixels for each cord spacing, and shows
-// the wall from x = 90 to 290, and from 26 above the bar to 307 below it. The camera is still for 8
-// seconds.
-pub fn on_screen(x: F64, y: F64) -> (F64, F64) { ((x - 90.0) * 2.4, (y + 26.0) * 2.4) }
+// A window of `width` by `height` pixels, as the page opens in it. It has `scale` pixels for each
+// cord spacing, and shows the wall from x = `left`, and from 26 above the bar.
+pub data Viewport { width: Int, height: Int, scale: F64, left: F64 }
 
-// Drawing in software is slow, so nothing is drawn until `draw` asks for it.
-pub fn open(seed: Int = 1, width: Int = 480, height: Int = 800) -> BrowserTab {
-  open_at("/?seed={seed}", width, height)
+// This shows the wall from x = 90 to 290, down to y = 307. The camera is still for 8 seconds.
+pub const narrow = Viewport { width: 480, height: 800, scale: 2.4, left: 90.0 }
+
+// This shows the whole width of the wall. The camera is still for 2 seconds.
+pub const wide = Viewport { width: 1200, height: 750, scale: 1200.0 / 394.0, left: -7.0 }
+
+pub fn Viewport.open(self, seed: Int = 70) -> BrowserTab {
+  open_at("/?seed={seed}", @width, @height)
+}
+
+// The pixel that shows a spot on the wall, while the camera hasn't moved.
+pub fn Viewport.on_screen(self, x: F64, y: F64) -> (F64, F64) {
+  ((x - @left) * @scale, (y + 26.0) * @scale)
+}
+
+pub fn Viewport.tap(self, tab: BrowserTab, x: F64, y: F64) {
+  (across, down) = @on_screen(x, y)
+  tap_pixel(tab, across, down)
+}
+
+pub fn Viewport.look(self, tab: BrowserTab, x: F64, y: F64) -> Seen {
+  (across, down) = @on_screen(x, y)
+  pixel(tab, across, down)
 }
 
 pub fn open_at(address: Str, width: Int, height: Int, browser: Str = "tab") -> BrowserTab {
@@ -18,6 +37,7 @@ pub fn open_at(address: Str, width: Int, height: Int, browser: Str = "tab") -> B
   tab
 }
 
+// Drawing in software is slow, so nothing is drawn until `draw` asks for it.
 pub fn load(tab: BrowserTab, address: Str, width: Int, height: Int) {
   tab.add_gpu()
   tab.resize(width, height)
@@ -33,12 +53,6 @@ pub fn draw(tab: BrowserTab) {
   tab.set_gpu_drawing(false)
 }
 
-// Taps a spot on the wall, while the camera hasn't moved.
-pub fn tap(tab: BrowserTab, x: F64, y: F64) {
-  (across, down) = on_screen(x, y)
-  tap_pixel(tab, across, down)
-}
-
 pub fn tap_pixel(tab: BrowserTab, across: F64, down: F64) {
   tab.point_at(css("canvas"), across, down)
   tab.pointer_down()
@@ -52,13 +66,10 @@ pub fn pixel(tab: BrowserTab, x: F64, y: F64) -> Seen {
   Seen { r: F64(color.r), g: F64(color.g), b: F64(color.b) }
 }
 
-// The color at a spot on the wall, while the camera hasn't moved.
-pub fn look(tab: BrowserTab, x: F64, y: F64) -> Seen {
-  (across, down) = on_screen(x, y)
-  pixel(tab, across, down)
-}
-
 pub fn Seen.brightness(self) -> F64 { max(max(@r, @g), @b) }
+
+// An unfaded cord is this bright.
+pub fn Seen.is_bright(self) -> Bool { @brightness() > 150.0 }
 
 // The linen is the only thing that's this dark.
 pub fn Seen.is_linen(self) -> Bool { @brightness() < 80.0 }

@@ -1,17 +1,9 @@
 import test_tabs { BrowserTab, css, open_blank_tab, open_tab, role, wait }
-import ./link
-import ./looking
-import ./playing
+import ./looking { wide }
+import ./reading { cutting_list, held, question, tally }
 import ./samples
-import ./wide
-import ./world { World }
 
 with test_tabs
-
-const question = "Discard this hanging?"
-
-fn cutting_list(tab: BrowserTab) -> List<Text> { tab.texts(css(".cuts tbody tr")) }
-fn tally(tab: BrowserTab) -> List<Text> { tab.texts(css(".tally li")) }
 
 test "the plaiting and the shortcuts wait for the panel, and Escape changes nothing" {
   set_time_limit(4m)
@@ -125,7 +117,7 @@ test "a click colors one cord, and a drag colors all that it passes, until it's 
 
 test "a finger colors by sliding sideways, and scrolls by sliding up" {
   set_time_limit(4m)
-  tab = looking.open(seed: 70, width: 390, height: 800)
+  tab = looking.open_at("/?seed=70", 390, 800)
   tab.tap("Thread my own")
   tab.tap("Color with red")
   tab.finger_down(cord_at(1, 2), 14.0, 30.0)
@@ -306,10 +298,6 @@ fn thread_two_bands(tab: BrowserTab) {
   }
 }
 
-fn held(tab: BrowserTab) -> World {
-  playing.replayed(link.read(tab.address()[2..]) else panic("the address holds no hanging"))
-}
-
 test "two bands hang as they were threaded, fill the window when they're finished, and stay" {
   set_time_limit(8m)
   tab = wide.open()
@@ -337,7 +325,7 @@ test "two bands hang as they were threaded, fill the window when they're finishe
   has_cords = [(30.0, true), (620.0, true), (650.0, false)].all(
     ((down, expected)) => List
         .filled_by(100, k => looking.pixel(tab, 500.0 + F64(k) * 2.0, down))
-        .any(seen => seen.brightness() > 150.0)
+        .any(seen => seen.is_bright())
       == expected
   )
   expect has_cords and tally(tab) == ["20 used up"]

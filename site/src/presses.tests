@@ -1,13 +1,12 @@
 // Tests that one press of a button or a key does just one thing.
 import test_tabs { BrowserTab, css, wait }
-import ./wide
+import ./looking { wide }
+import ./reading { cutting_list, question }
 
 with test_tabs
 
-const question = "Discard this hanging?"
-
 // Seed 70's own cords, waiting for "Plait on".
-fn threaded() -> BrowserTab {
+fn waiting() -> BrowserTab {
   tab = wide.open()
   tab.press("t")
   tab.click("Hang it")
@@ -20,7 +19,7 @@ fn has_tapped(tab: BrowserTab) -> Bool { tab.count(css(".callout")) > 0 or tab.i
 
 test "a double click on Plait on only plaits" {
   set_time_limit(4m)
-  tab = threaded()
+  tab = waiting()
   tab.double_click("Plait on")
   expect tab.attribute("Pause", "aria-pressed") == "false" and not has_tapped(tab)
 }
@@ -121,7 +120,7 @@ test "whichever button uncovers the wall, the rest of a double or triple press d
 test "a press in the same place a second after a button's is a tap" {
   set_time_limit(4m)
   is_finger = each(false, true)
-  tab = threaded()
+  tab = waiting()
   (x, y) = press_button(tab, "Plait on", is_finger)
   wait(1s)
   press_at(tab, css("canvas"), x, y, is_finger)
@@ -131,7 +130,7 @@ test "a press in the same place a second after a button's is a tap" {
 test "a press somewhere else right after a button's is a tap, and so is each of two on the wall" {
   set_time_limit(4m)
   is_finger = each(false, true)
-  tab = threaded()
+  tab = waiting()
   (x, y) = press_button(tab, "Plait on", is_finger)
   tab.press("b")
   for _ in 0..2 {
@@ -147,9 +146,9 @@ test "a press somewhere else right after a button's is a tap, and so is each of 
 test "a double press on Keep it doesn't color the cord that it uncovers" {
   set_time_limit(4m)
   is_finger = each(false, true)
-  tab = threaded()
+  tab = waiting()
   tab.press("t")
-  before = tab.texts(css(".cuts tbody tr"))
+  before = cutting_list(tab)
   cord = "Band 1, cord 22 of 24, cream"
   under = tab.bounding_box(cord)
   tab.click("Hang it")
@@ -165,8 +164,8 @@ test "a double press on Keep it doesn't color the cord that it uncovers" {
     tab.double_click("Keep it")
   }
 
-  expect tab.texts(css(".cuts tbody tr")) == before
+  expect cutting_list(tab) == before
   wait(1s)
   press_at(tab, cord, x - under.x, y - under.y, is_finger)
-  expect tab.texts(css(".cuts tbody tr")) != before
+  expect cutting_list(tab) != before
 }

@@ -1,17 +1,14 @@
 import test_tabs { BrowserTab, css, wait }
-import ./looking { draw }
-import ./wide
+import ./looking { draw, wide }
+import ./reading { question, third_color }
 
 with test_tabs
-
-// Each hanging has the next palette, and this is the third color of the one that shows.
-fn third_color(tab: BrowserTab) -> Text { tab.name_of(css(".swatch:nth-child(3)")) }
 
 // How many pixels of one line across the window are as bright as an unfaded cord.
 fn bright_pixels(tab: BrowserTab, down: F64) -> Int {
   List
     .filled_by(120, k => 480.0 + F64(k) * 2.0)
-    .count(across => looking.pixel(tab, across, down).brightness() > 150.0)
+    .count(across => looking.pixel(tab, across, down).is_bright())
 }
 
 test "a hanging that's been worked on stays until another is asked for, and that one doesn't" {
@@ -38,8 +35,6 @@ test "a hanging that's been worked on stays until another is asked for, and that
   wait(60s)
   expect third_color(tab) == "foam"
 }
-
-const question = "Discard this hanging?"
 
 fn worked_on() -> BrowserTab {
   tab = wide.open()

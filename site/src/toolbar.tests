@@ -1,6 +1,5 @@
 import test_tabs { css, wait }
-import ./looking
-import ./wide
+import ./looking { wide }
 
 with test_tabs
 
@@ -41,7 +40,7 @@ test "the button above the tray takes a click after the keys have been used" {
 
 test "no button moves when the hint about the keys comes or goes" {
   set_time_limit(4m)
-  tab = looking.open(width: each(390, 1200))
+  tab = looking.open_at("/?seed=1", each(390, 1200), 800)
   look_ahead(tab)
   tab.click("Pause")
   expect tab.texts(css(".hint")).is_empty()

@@ -1,10 +1,9 @@
-// Tests "Undo" on the page. history.tests has the same cases' rows and figures.
+// Tests "Undo" on the page. What an undo does to the hanging is tested in history.tests.
 import test_tabs { BrowserTab, css, open_blank_tab, role, wait }
-import ./link
-import ./looking { draw }
+import ./looking { draw, wide }
 import ./palette
 import ./playing
-import ./wide
+import ./reading { copied_link, held, record_in, said, tally }
 import ./world { World }
 
 with test_tabs
@@ -15,13 +14,6 @@ fn paused() -> BrowserTab {
   tab = wide.open()
   tab.press("k")
   tab
-}
-
-fn said(tab: BrowserTab) -> List<Text> { tab.texts(css(".callout")) }
-
-// The hanging that the page's address holds.
-fn held(tab: BrowserTab) -> World {
-  playing.replayed(link.read(tab.address()[2..]) else panic("the address holds no hanging"))
 }
 
 // A patch of the wall around a spot, once the ripples have gone and the mouse is off it.
@@ -139,7 +131,7 @@ test "a call that's undone while the plaiting runs opens no flower" {
   tab.press("z")
   expect said(tab) == ["Undone."] and tab.attribute("Pause", "aria-pressed") == "false"
   wait(15s)
-  expect tab.texts(css(".tally li")).size == 1
+  expect tally(tab).size == 1
 }
 
 test "a pebble that the cords can no longer part for stays away, and the page says why" {
@@ -159,8 +151,7 @@ test "the maker's call can't be undone, and her flower opens" {
   set_time_limit(4m)
   tab = wide.open()
   wait(10s)
-  tab.click("Copy link")
-  copied = link.read(tab.copied()?.cut('#').1 else "") else panic("no link was copied")
+  copied = record_in(copied_link(tab))
   [hers] = playing.replayed(copied).hanging.draft.requests else panic("she has no call waiting")
   expect hers.dye == 1 and hers.distance_to(133.0, 211.0) < 1.0
 

@@ -1,8 +1,7 @@
 import test_tabs { wait }
 import ../cloth
-import ../looking { draw }
+import ../looking { draw, wide }
 import ../playing { plait_rows, plaited, use }
-import ../wide
 
 fn dots_in(hanging: Hanging, number: Int) -> List<F64> {
   hanging.cloth.rows[number].places.filter(place => place.heads_right).map(place => place.x)
