@@ -6,7 +6,7 @@ import ./link
 import ./looking { draw, wide }
 import ./palette
 import ./playing { replayed }
-import ./reading { copied_link, question, record_in, tally }
+import ./reading { copied_link, cutting_list, question, record_in, said, tally }
 import ./record { Record, Tap }
 import ./samples
 import ./wall
@@ -40,6 +40,19 @@ test "the address follows a hanging once it's worked on, and adds nothing to Bac
   expect tab.address() == "/"
   tab.back()
   expect tab.address() == "/?seed=70"
+}
+
+test "a seed past the last starts over from 0, in the address or at the next hanging" {
+  tab = open_tab("/?seed=65606")
+  expect replayed(record_in(copied_link(tab))).hanging == World(70).hanging
+
+  tab.visit("/?seed=65535")
+  tab.press("shift+n")
+  next = replayed(record_in(copied_link(tab)))
+  expect next.hanging.cloth.hung == hanging.Hanging(0).cloth.hung
+    and next.palette().name == "Orchard"
+  tab.press("t")
+  expect cutting_list(tab)[0] == "plum 48 28,800"
 }
 
 type Refusing {}
@@ -125,6 +138,18 @@ test "a link opens the same hanging in another browser, paused or finished" {
     expect bright_pixels(third, 30.0) > 30 and bright_pixels(third, 580.0) > 3
     expect bright_pixels(third, 700.0) == 0
   }
+}
+
+test "a link with a call of mine and then the maker's opens finished, and too late to undo" {
+  set_time_limit(4m)
+  tab = open_tab(
+    "/#uFCmyofEFEkzMEN1WbJfToX3_gChA8gEiDd1WWPBJl8C4gAAAAAAADRA4gAAAAAA4GVAABhGg0wW0pDp7ADA5-QYRhk9"
+      + "A8EmXwLiAAAAAAAAAAAbJEybaQ"
+  )
+  wait(2s)
+  expect tally(tab) == ["216 used up", "18 flowers"] and tab.is_visible("Hang another")
+  tab.press("z")
+  expect said(tab) == ["Too late to undo that."]
 }
 
 fn worked_on() -> Record {

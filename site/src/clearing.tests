@@ -33,3 +33,11 @@ test "a bead can be dropped just below the plaiting, but only where no cord has 
   world.undo()
   expect world.hanging.draft == before.draft
 }
+
+test "a call can't take cords through a bead that they didn't part for, until it's picked up" {
+  var world = samples.hung(samples.accent_band)
+  use(edit world, bead, 165.0, 30.0)
+  expect use(edit world, gold, 150.0, 70.0) fails Refusal.no_room
+  use(edit world, bead, 165.0, 30.0)
+  expect world.hanging.draft.stones.is_empty() and use(edit world, gold, 150.0, 70.0) succeeds
+}

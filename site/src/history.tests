@@ -2,7 +2,8 @@ import random
 import ./cloth { Request }
 import ./figures
 import ./hanging { Refusal }
-import ./playing { bead, gold, plait_rows, replayed, tap_at_random, use }
+import ./link
+import ./playing { bead, gold, opened, plait_rows, replayed, tap_at_random, use }
 import ./samples
 import ./stones { Stone }
 import ./world { World }
@@ -76,6 +77,51 @@ test "the maker's call stays when an earlier one of mine is undone" {
   hers = world.hanging.cloth.promises[1]
   world.undo()
   expect world.hanging.cloth.promises == [hers] and not world.can_undo()
+}
+
+test "a bead that the cords go by comes back until the plaiting reaches its top" {
+  var world = samples.hung(samples.accent_band)
+  use(edit world, bead, 30.0, 30.0)
+  dropped = world.hanging.draft.stones
+  use(edit world, bead, 30.0, 30.0)
+  plait_rows(edit world, 10)
+  expect world.hanging.front_row() == 20 and world.hanging.draft.stones.is_empty()
+  var in_time = copy world
+  in_time.undo()
+  expect dropped.size == 1 and in_time.hanging.draft.stones == dropped
+  world.plait_row()
+  expect world.undo() fails Refusal.plaited
+}
+
+test "a strewn bead that a call took away stays away if the call is undone in a later row" {
+  var world = World(1597)
+  expect world.hanging.draft.stones.size == 99
+  use(edit world, gold, 230.0, 750.0)
+  plait_rows(edit world, 5)
+  world.undo()
+  left = world.hanging.draft.stones
+  expect world.hanging.front_row() == 75 and world.hanging.cloth.promises.is_empty()
+  expect left.size == 98 and left.all(stone => stone.distance_to(104.0, 651.0) > 0.0)
+  expect opened(link.write(world.record())).is_same_as(world)
+}
+
+test "a pebble stays away once the maker has called a color to where it lay" {
+  var world = World(1)
+  strewn = world.hanging.draft.stones
+  use(edit world, :stone(:pebble), 277.0, 249.0)
+  [pebble] = less(strewn, world.hanging.draft.stones) else panic("not just one was picked up")
+  plait_rows(edit world, 70)
+  var in_time = copy world
+  in_time.undo()
+  expect in_time.hanging.front_row() == 140 and in_time.hanging.draft.stones.has(pebble)
+
+  plait_rows(edit world, 9)
+  expect world.hanging.cloth.promises.is_empty()
+  world.plait_row()
+  [hers] = world.hanging.cloth.promises else panic("she hasn't called in row 150")
+  expect hers.dye == 1 and hers.distance_to(274.0, 275.0) < 1.0
+  plait_rows(edit world, 10)
+  expect world.undo() fails Refusal.promised
 }
 
 test "the next hanging has nothing to undo" {

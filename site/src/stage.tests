@@ -1,6 +1,6 @@
-import test_tabs { BrowserTab, css, wait }
+import test_tabs { BrowserTab, becomes_true, css, wait }
 import ./looking { draw, wide }
-import ./reading { question, third_color }
+import ./reading { copied_link, question, record_in, third_color }
 
 with test_tabs
 
@@ -34,6 +34,20 @@ test "a hanging that's been worked on stays until another is asked for, and that
   tab.click("Hurry")
   wait(60s)
   expect third_color(tab) == "foam"
+}
+
+test "a hanging that's left alone stays for as long as it's paused at its end" {
+  set_time_limit(8m)
+  tab = wide.open()
+  tab.press("f")
+  expect becomes_true(45s, () => tab.is_visible("Hang another"))
+  tab.press("k")
+  wait(60s)
+  draw(tab)
+  expect third_color(tab) == "gold" and bright_pixels(tab, 30.0) > 30
+  tab.press("k")
+  expect becomes_true(18s, () => third_color(tab) == "apricot")
+  expect record_in(copied_link(tab)).origin.seed == 71
 }
 
 fn worked_on() -> BrowserTab {

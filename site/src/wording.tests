@@ -38,3 +38,8 @@ test "a color that was left out is said not to be threaded, and one that has end
   expect hint(:color(0), "pink", hanging) == "No pink cord is threaded. Choose another color."
   expect hint(:color(5), "blue", hanging) == "Blue is used up. Choose another color."
 }
+
+test "a tap or an undo that would crowd the cords or break a promise is told so" {
+  expect explain(:no_room, "gold") == "That would leave the cords too little room."
+  expect explain_undo(:promised) == "Undoing that would keep a promised color from its spot."
+}

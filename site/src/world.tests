@@ -37,6 +37,17 @@ test "a finished hanging stays while someone is looking it over" {
   expect world.number == 0 and world.fade() == 0.0
 }
 
+test "a finished hanging stays unfaded while it's paused, and then gives way to the next seed" {
+  var world = World(70)
+  world.run_to_end()
+  world.toggle(:paused)
+  run(edit world, 60)
+  expect world.number == 0 and world.fade() == 0.0
+  world.toggle(:paused)
+  run(edit world, 18)
+  expect world.origin.seed == 71 and world.palette().name == "Orchard"
+}
+
 fn World.shows_it_all(self) -> Bool {
   @camera.spot_under(0.0, 0.0).1 < -8.0 and @camera.spot_under(0.0, 600.0).1 > 1075.0
 }
