@@ -1,10 +1,11 @@
 // Works out the rows ahead, for the cloth to accept or refuse.
-import ./cloth { Design, Request }
-import ./maze { Level, Maze }
+import ./cloth { Request }
+import ./maze { Maze }
 import ./pattern
 import ./rota { Round }
-import ./route { Route, Step, Traffic }
+import ./route { Route, Traffic }
 import ./row { Row }
+import ./step { Step }
 import ./stones { Stone }
 
 // What the rows ahead have to allow for. `requests` are those that haven't been met yet, oldest
@@ -42,7 +43,7 @@ pub fn Draft.step_after(self, above: Step) -> Step {
 
   // The oldest request has the last word.
   for route in reverse @routes { route.guide(edit design, course, cords) }
-  Step(course, Row(cords, design.places, design.crosses))
+  Step(Frozen.of(course), Frozen.of(Row(cords, design.places, design.crosses)))
 }
 
 // The steps after `front` that meet every request. They go as far as the last of those.
@@ -74,13 +75,9 @@ pub fn Draft.plan(edit self, front: Step, search: Search) -> List<Step> {
 // Fails if no cord could get to the request even with no promise to keep. That's the usual reason
 // for a refusal, and finding it out first saves planning the rest of the wall for each bend.
 fn check_reach(request: Request, steps: [Step]) {
-  ahead = maze_of(steps)
+  ahead = Maze(steps)
   if ahead.near(request).is_empty() { fail Unmet { request, obstacle: :no_band } }
   if ahead.cords_for([request]).is_empty() { fail Unmet { request, obstacle: :no_cord } }
-}
-
-fn maze_of(steps: [Step]) -> Maze {
-  Maze { levels: steps.map(step => Level { course: step.course, row: step.row }) }
 }
 
 fn Draft.steps_to(self, front: Step, end: Int) -> List<Step> {
@@ -117,7 +114,7 @@ fn Draft.find_routes(edit self, steps: [Step]) {
 
 // Routes in which a cord may serve several requests, and an earlier promise may go another way.
 fn Draft.shared_routes(self, steps: [Step]) -> List<Route>? {
-  ahead = maze_of(steps)
+  ahead = Maze(steps)
   couriers = @requests.map(request => @arrival(request, steps))
   var rounds =
     (try rota.draw_up(ahead, @requests, couriers)).sorted_by(round => not is_made(round, steps))
@@ -244,8 +241,4 @@ pub fn Draft.without_way_to(self, request: Request) -> Draft {
     far_lures: @far_lures.filter(other => other != request),
     routes: @routes.filter(route => route.request != request),
   }
-}
-
-pub fn design_of(step: Step) -> Design {
-  Design { places: step.row.places, crosses: step.row.crosses }
 }

@@ -6,8 +6,8 @@ import ./course { Course }
 import ./draft { Bend, Draft, Search, Unmet }
 import ./parting
 import ./pattern
-import ./route { Step }
 import ./row { Row }
+import ./step { Step }
 import ./stones { Stone }
 import ./threading { Threading }
 import ./wall
@@ -35,7 +35,7 @@ pub type Refusal =
 pub type Hanging {
   pub readonly cloth: Cloth,
   pub readonly draft: Draft,
-  pub readonly courses: List<Course>,
+  pub readonly courses: List<Frozen<Course>>,
 }
   claim @courses.size == @cloth.rows.size - @cloth.plaited + 1
 
@@ -118,7 +118,7 @@ fn Hanging.of(cords: List<Cord>, top: Course, strewn: [Stone]) -> Hanging {
   var hanging = Hanging {
     cloth: hung,
     draft: Draft { stones: strewn.filter(stone => is_passed(stone, hung)) },
-    courses: [top],
+    courses: [Frozen.of(top)],
   }
 
   for _ in 0..horizon { hanging.plan_a_row() }
@@ -157,7 +157,7 @@ fn Hanging.plan_a_row(edit self) {
   claim @keeps_stones_of(old self)
 
   step = @draft.step_after(@step(@courses.size - 1))
-  if not @cloth.extend(draft.design_of(step)) { panic("the planner's row isn't well laid") }
+  if not @cloth.extend(step.design()) { panic("the planner's row isn't well laid") }
   @courses.push(step.course)
   last = @cloth.rows.size - 1
   prove every stone in @draft.stones {
@@ -225,8 +225,13 @@ pub spec fn Hanging.leaves_and_gains(self, lying: [Stone], dropped: Stone) -> Bo
 }
 
 // The step that's this many rows past the front.
-fn Hanging.step(self, ahead: Int) -> Step {
+pub fn Hanging.step(self, ahead: Int) -> Step {
   Step(@courses[ahead], @cloth.rows[@front_row() + ahead])
+}
+
+// The steps of all the planned rows.
+pub fn Hanging.steps_ahead(self) -> List<Step> {
+  List.filled_by(@courses.size - 1, k => @step(k + 1))
 }
 
 // Whether a stone or a promise leaves no room for a flower at this spot.
@@ -532,7 +537,7 @@ pub fn Hanging.return_to(edit self, mark: Bookmark) {
   _ = steps.remove(0)
   var earlier = @cloth
   if earlier.promises.size > mark.promises.size { earlier.withdraw(mark.promises.size) }
-  if not earlier.replan(steps.map(draft.design_of), none)
+  if not earlier.replan(steps.map(Step.design), none)
       or not mark.draft.stones.all(stone => is_passed(stone, earlier)) {
     panic("a draft doesn't give the plan that it gave before")
   }
@@ -575,7 +580,7 @@ fn Hanging.adopt(
   last = max(@cloth.rows.size - 1, through)
   wanted.go_on(edit steps, max(last - @front_row(), horizon))
   var replanned = @cloth
-  if not replanned.replan(steps.map(draft.design_of), request) { fail Refusal.promised }
+  if not replanned.replan(steps.map(Step.design), request) { fail Refusal.promised }
   if not wanted.stones.all(stone => is_passed(stone, replanned)) { fail Refusal.no_room }
 
   prove every stone in @draft.stones {

@@ -2,8 +2,7 @@
 // that's always a run of neighbors, and it's quick to follow up or down the wall.
 import ./cloth { Request }
 import ./cord { Cord }
-import ./course { Course }
-import ./row { Row }
+import ./step { Step }
 
 // The positions from `from` up to `to`, which isn't included. There may be none.
 pub data Span { from: Int, to: Int }
@@ -16,23 +15,23 @@ pub fn Span.within(self, other: Span) -> Span {
   Span { from: max(@from, other.from), to: min(@to, other.to) }
 }
 
-pub data Level { course: read Course, row: read Row }
+// The rows ahead, from the first on. A level is a position among them.
+pub type Maze { steps: [Step] }
 
-// The planned rows, from the first on.
-pub data Maze { levels: List<Level> }
+pub fn Maze.new(steps: [Step]) -> Maze { Maze { steps } }
 
 // The cords as they enter the first level.
-pub fn Maze.cords(self) -> [Cord] { @levels[0].row.cords }
+pub fn Maze.cords(self) -> [Cord] { @steps[0].row.cords }
 
 pub fn Maze.position_of(self, id: Size) -> Size {
   @cords().find_where(cord => cord.id == id) else panic("the cord has ended")
 }
 
-pub fn Maze.level_of(self, request: Request) -> Int { request.row - @levels[0].course.row }
+pub fn Maze.level_of(self, request: Request) -> Int { request.row - @steps[0].course.row }
 
 // The positions in its level at which a cord would meet the request.
 pub fn Maze.near(self, request: Request) -> Span {
-  places = @levels[@level_of(request)].row.places
+  places = @steps[@level_of(request)].row.places
   from = places.find_where(place => request.is_near(place)) else 0
   Span { from, to: from + places.count(place => request.is_near(place)) }
 }
@@ -77,7 +76,7 @@ pub fn Maze.ways_of(self, id: Size, requests: [Request], count: Int) -> List<Spa
 
 // Where a cord that enters level r in this span could enter the next.
 fn Maze.below(self, span: Span, r: Int) -> Span {
-  left_by = @levels[r].across(span)
+  left_by = across(@steps[r], span)
   exits = @lasting_exits(r) else return left_by
   Span { from: exits.count(k => k < left_by.from), to: exits.count(k => k < left_by.to) }
 }
@@ -85,23 +84,21 @@ fn Maze.below(self, span: Span, r: Int) -> Span {
 // Where a cord could enter the level above r, and go on to enter r in this span.
 fn Maze.above(self, span: Span, r: Int) -> Span {
   if span.is_empty() { return span }
-  exits = @lasting_exits(r - 1) else return @levels[r - 1].across(span)
-  @levels[r - 1].across(Span { from: exits[span.from], to: exits[span.to - 1] + 1 })
+  exits = @lasting_exits(r - 1) else return across(@steps[r - 1], span)
+  across(@steps[r - 1], Span { from: exits[span.from], to: exits[span.to - 1] + 1 })
 }
 
-fn Level.across(self, span: Span) -> Span {
+// Where a cord that enters the step in this span could leave it, or the other way around.
+fn across(step: Step, span: Span) -> Span {
   if span.is_empty() { return span }
   Span {
-    from: min(span.from, @course.partner(span.from)),
-    to: max(span.to, @course.partner(span.to - 1) + 1),
+    from: min(span.from, step.course.partner(span.from)),
+    to: max(span.to, step.course.partner(span.to - 1) + 1),
   }
 }
 
 // If any cord ends in level r, these are the positions by which the others leave it.
 fn Maze.lasting_exits(self, r: Int) -> List<Int>? {
-  (here, next) = (@levels[r].row, @levels[r + 1])
-  if next.row.cords.size == here.cords.size { return none }
-  List
-    .filled_by(here.cords.size, k => k)
-    .filter(k => here.cords[here.exit(k)].reaches(next.course.row))
+  if @steps[r + 1].row.cords.size == @steps[r].row.cords.size { return none }
+  @steps[r].carry_down(exit => exit)
 }

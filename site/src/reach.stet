@@ -2,7 +2,7 @@
 // leaves out the bending of bands.
 import ./cord { Dye }
 import ./hanging { Hanging }
-import ./maze { Level, Maze }
+import ./maze { Maze }
 
 // For each of the next `count` planned rows, whether a cord of this dye could be at each position,
 // if it had no promise to keep. The cords with the ids in `left_out` don't count.
@@ -16,15 +16,8 @@ pub fn of(hanging: Hanging, dye: Dye, count: Size, left_out: [Size] = []) -> Lis
   var reach = List<List<Bool>>()
   for number in first..first + count {
     reach.push(longest.map(length => length > number))
-    (course, row) = (hanging.courses[number - first + 1], hanging.cloth.rows[number])
-    var next = List<Int>()
-    for k in 0..longest.size {
-      if row.cords[row.exit(k)].reaches(number + 1) {
-        next.push(max(longest[k], longest[course.partner(k)]))
-      }
-    }
-
-    longest = next
+    step = hanging.step(number - hanging.front_row())
+    longest = step.carry_down(exit => max(longest[exit], longest[step.course.partner(exit)]))
   }
 
   reach
@@ -33,13 +26,8 @@ pub fn of(hanging: Hanging, dye: Dye, count: Size, left_out: [Size] = []) -> Lis
 // The same, for cords that still keep their promises, unless an idle one could take those over.
 pub fn keeping_promises(hanging: Hanging, dye: Dye, count: Size) -> List<List<Bool>> {
   first = hanging.front_row() + 1
-  ahead = Maze {
-    levels: List.filled_by(hanging.courses.size - 1, r => Level {
-      course: hanging.courses[r + 1],
-      row: hanging.cloth.rows[first + r],
-    }),
-  }
-
+  steps = hanging.steps_ahead()
+  ahead = Maze(steps)
   rounds = hanging.draft.rounds().filter(round => round.last().dye == dye)
   couriers = rounds.map(round => round.courier)
   bound = rounds.filter(round => ahead.cords_for(round.requests).all(cord => couriers.has(cord.id)))

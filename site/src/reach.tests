@@ -2,7 +2,9 @@ import random
 import ./cloth { Request }
 import ./maker { Maker }
 import ./playing { plaited }
+import ./route { Traffic }
 import ./row { Place }
+import ./threading { Bundle, Threading }
 import ./warp
 
 test "a color's reach holds every cord of that color, and widens by a place in each row at most" {
@@ -24,6 +26,27 @@ test "a request is accepted where the guide says so, and refused far outside it"
   expect k > 40 and there.cords[k + 2].dye != 3
   expect hanging.ask(Request { dye: 3, row: 140, x: there.places[k - 30].x }) fails _
   expect hanging.ask(Request { dye: 3, row: 140, x: there.places[k + 2].x }) succeeds
+}
+
+test "the guide, the maze and the search for a route agree on where a cord can be, as others end" {
+  set_time_limit(120s)
+  short = Bundle { dyes: List.filled(12, 5), length: 200 }
+  long = Bundle { dyes: [5, 5, 2, 5, 5, 5], length: 400 }
+  cords = Threading { bands: [short, long, Bundle { ..short, length: 215 }], is_strewn: false }
+  hanging = plaited(Hanging.threaded(each(1, 2, 70), cords), to: 192)
+  (steps, can_be) = (hanging.steps_ahead(), of(hanging, 2, 30))
+  expect can_be[0].size == 30 and can_be[29].size == 6
+  for r, here in can_be {
+    for k, place in steps[r].row.places {
+      request = Request { dye: 2, row: steps[r].course.row, x: place.x }
+      near = Maze(steps).near(request)
+      expected = here[near.from..near.to].has(true)
+      var traffic = Traffic(steps)
+      expect (traffic.find(steps, request, none) is not none) == expected
+      expect Maze(steps).cords_for([request]).is_empty() == not expected
+      expect here[k] or steps[r].row.cords[k].dye != 2
+    }
+  }
 }
 
 // Asks in a copy of the hanging. The only excuse for a refusal is that there's no room for a

@@ -5,16 +5,7 @@ import ./cord { Cord }
 import ./course { Course }
 import ./maze { Span }
 import ./row { Row }
-
-// A row as it's proposed, with the course that it follows.
-pub type Step { pub readonly course: Course, pub readonly row: Row }
-  claim @course.is_followed_by(@row.places)
-
-pub fn Step.new(take course: Course, take row: Row) -> Step {
-  proved require course.is_followed_by(row.places)
-
-  Step { course, row }
-}
+import ./step { Step }
 
 // The `courier` is the id of the cord that's sent. `exits` has the x at which it should leave each
 // row from `first_row` on. Those stay right even if other cords end, which would shift positions.
@@ -116,22 +107,23 @@ fn starts(cords: [Cord], request: Request, courier: Size?, taken: [Bool]) -> Lis
 
 // The ways into the next row, from those into this one.
 fn spread(ways: [Way?], step: Step, taken: [Bool]) -> List<Way?> {
-  var next = List<Way?>()
-  for exit in 0..ways.size {
-    // A position is gone from the next row if the cord that leaves by it has ended.
-    if not step.row.cords[step.row.exit(exit)].reaches(step.course.row + 1) { continue }
-
-    partner = step.course.partner(exit)
-    var best = ways[partner].map(way => Way { cost: way.cost, from: partner, exit })
-    if partner != exit and ways[exit] is some(way) {
-      turning_back = Way { cost: way.cost + 1, from: exit, exit }
-      if best is not some(crossing) or turning_back.cost < crossing.cost { best = turning_back }
-    }
-
-    next.push(if taken[next.size] { none } else { best })
+  var next = step.carry_down(exit => best_way_out(ways, exit, step.course.partner(exit)))
+  for k, is_taken in taken {
+    if is_taken { next[k] = none }
   }
 
   next
+}
+
+// A cord gets to an exit by crossing from its partner, or by turning back, which costs a turn.
+fn best_way_out(ways: [Way?], exit: Int, partner: Int) -> Way? {
+  var best = ways[partner].map(way => Way { cost: way.cost, from: partner, exit })
+  if partner != exit and ways[exit] is some(way) {
+    turning_back = Way { cost: way.cost + 1, from: exit, exit }
+    if best is not some(crossing) or turning_back.cost < crossing.cost { best = turning_back }
+  }
+
+  best
 }
 
 fn keep_near(edit ways: List<Way?>, row: Row, stop: Request) {

@@ -7,7 +7,8 @@ fn steps_of(dyes: [Dye], count: Int, length: Size = 99) -> List<Step> {
   course = Course([dyes.size], 1)
   cords = List.filled_by(dyes.size, k => Cord { id: k, dye: dyes[k], length })
   design = pattern.design(course, cords)
-  var steps = [Step { course, row: Row(cords, design.places, design.crosses) }].list()
+  top = Row(cords, design.places, design.crosses)
+  var steps = [Step(Frozen.of(course), Frozen.of(top))].list()
   for _ in 1..50 + count {
     steps.push(Draft { stones: [] }.step_after(steps[steps.size - 1]))
   }
