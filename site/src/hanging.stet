@@ -3,7 +3,8 @@ import random
 import ./cloth { Cloth, Request }
 import ./cord { Cord, Dye }
 import ./course { Course }
-import ./draft { Bend, Draft, Search, Unmet }
+import ./draft { Bend, Draft, Search }
+import ./errand { Unmet }
 import ./parting
 import ./pattern
 import ./row { Row }
@@ -258,7 +259,7 @@ pub fn Crowd.occupies(self, x: F64) -> Bool {
 fn crowds(stone: Stone, x: F64, y: F64) -> Bool { stone.distance_to(x, y) < flower_room / 2.0 }
 
 // Plans to bring a cord to the request, or fails with a Refusal and changes nothing.
-pub fn Hanging.ask(edit self, request: Request, search: Search = :full) {
+pub fn Hanging.ask(edit self, request: Request, search: Search = :sharing) {
   claim if fails { identical(self, old self) }
   claim @carries_on_from(old self) and @cloth.plaited == old @cloth.plaited
   claim (old self).leaves(@draft.stones, request.row) and @keeps_stones_of(old self)
@@ -304,8 +305,8 @@ pub fn Hanging.ask(edit self, request: Request, search: Search = :full) {
 }
 
 fn Hanging.search_fully_for(edit self, request: Request) {
-  @send_for(request, :full, [:toward_it, :as_before, :not_at_all]) catch refusal {
-    @send_for(request, :full, [:from_afar]) catch from_afar {
+  @send_for(request, :sharing, [:toward_it, :as_before, :not_at_all]) catch refusal {
+    @send_for(request, :sharing, [:from_afar]) catch from_afar {
       // A spot isn't too far to bend to until the bands have had all the time that there is.
       fail if refusal == :no_band { from_afar } else { refusal }
     }
@@ -391,7 +392,7 @@ fn Hanging.lay_aside(edit self, stone: Stone) {
 // Adds a stone and plans again, at least as far as the row `through`.
 fn Hanging.part_for(edit self, stone: Stone, through: Int) {
   var wanted = Draft { ..@draft, stones: @draft.stones + [stone] }
-  steps = wanted.plan(@step(0), :full) catch Unmet(_) { fail Refusal.promised }
+  steps = wanted.plan(@step(0), :sharing) catch Unmet(_) { fail Refusal.promised }
   @adopt(wanted, steps, none, through: through)
 }
 
@@ -450,7 +451,7 @@ pub fn Hanging.lift(edit self, stone: Stone) {
     aside: @draft.aside.filter(other => other != stone),
   }
 
-  steps = wanted.plan(@step(0), :full) catch Unmet(_) { fail Refusal.promised }
+  steps = wanted.plan(@step(0), :sharing) catch Unmet(_) { fail Refusal.promised }
   @adopt(wanted, steps, none)
 }
 
@@ -473,11 +474,9 @@ pub fn Hanging.withdraw(edit self, position: Size) {
   @draft.requests.retain(other => other != request)
 
   // If another promise now depends on the way that was made for this one, the rows stay as they
-  // are. Links rely on that, so a plan that only ever needed the plain search gets no other.
+  // are.
   var wanted = @draft.without_way_to(request)
-  steps = wanted.plan(@step(0), if wanted.has_shared { :full } else { :plain }) catch Unmet(_) {
-    return
-  }
+  steps = wanted.plan(@step(0), wanted.search_needed) catch Unmet(_) { return }
 
   @adopt(wanted, steps, none) catch _ {}
 }

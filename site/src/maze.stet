@@ -2,6 +2,7 @@
 // that's always a run of neighbors, and it's quick to follow up or down the wall.
 import ./cloth { Request }
 import ./cord { Cord }
+import ./row { Row }
 import ./step { Step }
 
 // The positions from `from` up to `to`, which isn't included. There may be none.
@@ -29,9 +30,18 @@ pub fn Maze.position_of(self, id: Size) -> Size {
 
 pub fn Maze.level_of(self, request: Request) -> Int { request.row - @steps[0].course.row }
 
+pub fn Maze.row_of(self, request: Request) -> read Row { @steps[@level_of(request)].row }
+
+// Whether the cord with this id meets the request as the rows now are.
+pub fn Maze.brings(self, id: Size, request: Request) -> Bool {
+  there = @row_of(request)
+  k = there.cords.find_where(cord => cord.id == id) else return false
+  request.is_near(there.places[k])
+}
+
 // The positions in its level at which a cord would meet the request.
 pub fn Maze.near(self, request: Request) -> Span {
-  places = @steps[@level_of(request)].row.places
+  places = @row_of(request).places
   from = places.find_where(place => request.is_near(place)) else 0
   Span { from, to: from + places.count(place => request.is_near(place)) }
 }
