@@ -15,7 +15,7 @@ fn gold_at(x: F64, y: F64) -> Request { Request { dye: 2, row: wall.row_at(y), x
 
 // Plaits past the last promise, and gives the id of the cord that's in the middle of each flower.
 fn World.flowers(edit self) -> List<Size> {
-  while not @hanging.draft.requests.is_empty() { @plait_row() }
+  while not @hanging.draft.requests().is_empty() { @plait_row() }
   @hanging.cloth.promises.map(promise => {
     there = @hanging.cloth.rows[promise.row]
     k = List

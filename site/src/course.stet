@@ -1,5 +1,6 @@
 // Where the bands run. A course has a place for each cord of one row, and leads to the next row's.
 // It doesn't depend on which cord is in which place, except that a place goes when its cord ends.
+import ./call { Call }
 import ./cloth { Request }
 import ./lay
 import ./parting { Parting, hardest_push, tightest }
@@ -71,14 +72,8 @@ pub fn Course.partner(self, k: Int) -> Int {
 }
 
 // The course of the next row. `goes_on[k]` is false if the cord that leaves this one at k has
-// ended. Bands make for the `requests`, and for the `far_requests` among them from any distance.
-pub fn Course.next(
-  self,
-  goes_on: [Bool],
-  stones: [Stone],
-  requests: [Request] = [],
-  far_requests: [Request] = [],
-) -> Course {
+// ended. The bands bend as the `calls` pull them.
+pub fn Course.next(self, goes_on: [Bool], stones: [Stone], calls: [Call] = []) -> Course {
   claim result.row == @row + 1
 
   var next = Course { ..self, row: @row + 1, places: @turned() }
@@ -88,7 +83,7 @@ pub fn Course.next(
 
   next.divide(stones)
   next.merge()
-  next.move(requests, far_requests)
+  next.move(call.lures_at(calls, wall.y_of(next.row)))
   next
 }
 
@@ -156,15 +151,14 @@ fn Course.merge(edit self) {
 }
 
 // Each cord eases toward its band's drift and its own spot in the band, and then gives way.
-fn Course.move(edit self, requests: [Request], far_requests: [Request]) {
+fn Course.move(edit self, lures: [Request]) {
   bands = row.bands(@places)
   outlook = Outlook {
     y: wall.y_of(@row),
     places: @places,
     bands,
     partings: @partings,
-    requests,
-    far_requests,
+    lures,
     seed: @seed,
   }
 

@@ -1,4 +1,5 @@
 // Works out the rows ahead, for the cloth to accept or refuse.
+import ./call { Bend, Call }
 import ./cloth { Request }
 import ./errand { Errand, Unmet }
 import ./maze { Maze }
@@ -11,17 +12,14 @@ import ./sharing_search
 import ./step { Step }
 import ./stones { Stone }
 
-// What the rows ahead have to allow for. `requests` are those that haven't been met yet, oldest
-// first, and `routes` are the latest that were found for them. Bands bend toward the `lures`, which
-// are most of the requests, and set out at once for those that are also `far_lures`.
+// What the rows ahead have to allow for. The `calls` are oldest first, and the `routes` are the
+// latest that were found for them.
 pub data Draft {
   stones: List<Stone>,
 
   // No band parts for these of the stones, since the plan already went by them.
   aside: List<Stone> = [],
-  requests: List<Request> = [],
-  lures: List<Request> = [],
-  far_lures: List<Request> = [],
+  calls: List<Call> = [],
   routes: List<Route> = [],
 
   // The fullest search that has ever found its routes. Undoing a call plans again by this one,
@@ -41,7 +39,7 @@ pub fn Draft.step_after(self, above: Step) -> Step {
   number = above.course.row + 1
   leaving = above.row.leaving()
   heeded = @stones.filter(stone => not @aside.has(stone))
-  course = above.course.next(leaving.map(cord => cord.reaches(number)), heeded, @lures, @far_lures)
+  course = above.course.next(leaving.map(cord => cord.reaches(number)), heeded, @calls)
   cords = leaving.filter(cord => cord.reaches(number))
   var design = pattern.design(course, cords)
 
@@ -55,9 +53,10 @@ pub fn Draft.step_after(self, above: Step) -> Step {
 pub fn Draft.plan(edit self, front: Step, search: Search) -> List<Step> {
   claim identical(@stones, old @stones)
 
-  end = @requests.map(request => request.row).max() else 0
-  var steps = @steps_to(front, @requests.last()?.row else 0)
-  if search == :sharing and @requests.last() is some(newest) {
+  requests = @requests()
+  end = requests.map(request => request.row).max() else 0
+  var steps = @steps_to(front, requests.last()?.row else 0)
+  if search == :sharing and requests.last() is some(newest) {
     sharing_search.check_reach(newest, steps)
   }
 
@@ -74,7 +73,7 @@ pub fn Draft.plan(edit self, front: Step, search: Search) -> List<Step> {
 }
 
 fn Draft.errands_in(self, steps: [Step]) -> List<Errand> {
-  @requests.map(request => {
+  @requests().map(request => {
     sent = @routes.first_where(route => route.request == request)?.courier
     Errand(request, sent, Maze(steps))
   })
@@ -103,12 +102,16 @@ pub fn Draft.go_on(self, edit steps: List<Step>, count: Int) {
   while steps.size < count { steps.push(@step_after(steps[steps.size - 1])) }
 }
 
+// The requests that haven't been met yet, oldest first.
+pub fn Draft.requests(self) -> List<Request> { call.requests_of(@calls) }
+
 // What each cord that has been sent is still to do.
 pub fn Draft.rounds(self) -> List<Round> {
+  waiting = @requests()
   var served = Map<Size, List<Request>>()
   for route in @routes.sorted_by(route => route.request.row) {
     // A route can outlast a request that's been undone.
-    if @requests.has(route.request) { served.get_or_insert(route.courier, []).push(route.request) }
+    if waiting.has(route.request) { served.get_or_insert(route.courier, []).push(route.request) }
   }
 
   served.map((courier, requests) => Round { courier, requests })
@@ -116,41 +119,26 @@ pub fn Draft.rounds(self) -> List<Round> {
 
 // Forgets the requests that have been met, now that the plaiting has reached this row.
 pub fn Draft.pass(edit self, row: Int) {
-  @requests.retain(request => request.row > row)
-  @lures.retain(request => request.row > row)
-  @far_lures.retain(request => request.row > row)
+  @calls.retain(call => call.request.row > row)
   @routes.retain(route => route.request.row > row)
 }
 
-// How the bands bend for a new request.
-pub type Bend =
-  | toward_it
-  | as_before
-
-  // A bend for one request may be what keeps them from another.
-  | not_at_all
-
-  // They go from each request straight on to the next, however far that is.
-  | from_afar
-
 pub fn Draft.with_request(self, request: Request, bend: Bend) -> Draft {
-  var wanted = Draft { ..self, requests: @requests + [request] }
-  match bend {
-    :toward_it => wanted.lures.push(request)
-    :as_before => {}
-    :not_at_all => (wanted.lures, wanted.far_lures) = ([], [])
-    :from_afar => (wanted.lures, wanted.far_lures) = (wanted.requests, wanted.requests)
-  }
+  Draft { ..self, calls: call.with_request(@calls, request, bend) }
+}
 
-  wanted
+// The request needs no cord any more, but the draft still gives the same rows.
+pub fn Draft.withdraw(edit self, request: Request) {
+  for edit call in @calls {
+    if call.request == request { call.is_withdrawn = true }
+  }
 }
 
 // No band bends toward the request in the result, and no cord is sent to it.
 pub fn Draft.without_way_to(self, request: Request) -> Draft {
   Draft {
     ..self,
-    lures: @lures.filter(other => other != request),
-    far_lures: @far_lures.filter(other => other != request),
+    calls: @calls.filter(call => call.request != request),
     routes: @routes.filter(route => route.request != request),
   }
 }

@@ -1,9 +1,10 @@
 // One hanging, from its bar to the end of its last cord: the stones, the cloth and the plan.
 import random
+import ./call { Bend }
 import ./cloth { Cloth, Request }
 import ./cord { Cord, Dye }
 import ./course { Course }
-import ./draft { Bend, Draft, Search }
+import ./draft { Draft, Search }
 import ./errand { Unmet }
 import ./parting
 import ./pattern
@@ -471,7 +472,7 @@ pub fn Hanging.withdraw(edit self, position: Size) {
   request = @cloth.promises[position]
   if request.row <= @front_row() { fail Refusal.plaited }
   @cloth.withdraw(position)
-  @draft.requests.retain(other => other != request)
+  @draft.withdraw(request)
 
   // If another promise now depends on the way that was made for this one, the rows stay as they
   // are.

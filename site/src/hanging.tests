@@ -1,3 +1,4 @@
+import ./call { Call }
 import ./cloth { Design }
 import ./playing { plaited }
 import ./row
@@ -290,7 +291,7 @@ test "a stone that's moved below every promise changes nothing on the way to the
   while hanging.front_row() < 700 {
     ask_around(edit hanging, edit rng)
     hanging = plaited(hanging, to: hanging.front_row() + 15)
-    last = hanging.draft.requests.map(request => request.row).max() else continue
+    last = hanging.draft.requests().map(request => request.row).max() else continue
     bead = Stone.random(edit rng, :bead, rng.float() * wall.width, wall.y_of(last) + 40.0)
     var changed = copy hanging
     changed.drop(bead) catch refusal {
@@ -387,7 +388,8 @@ test "a promise that's withdrawn sends no cord, and the others still arrive" {
   hanging.ask(kept)
   hanging = plaited(hanging, to: 75)
   hanging.withdraw(0)
-  expect hanging.cloth.promises == [kept] and hanging.draft.lures == [kept]
+  expect hanging.cloth.promises == [kept]
+    and hanging.draft.calls == [Call { request: kept, pull: :near }]
   expect hanging.draft.routes.map(route => route.request) == [kept]
   hanging = plaited(hanging, to: 150)
   expect has_arrived(hanging, kept) and not has_arrived(hanging, withdrawn)

@@ -69,7 +69,7 @@ test "a link still opens with its pebble as small as the loose ends made it" {
   [pebble] = world.hanging.draft.stones else panic("it hasn't just one stone")
   expect (pebble.kind, pebble.x, pebble.y) == (:pebble, 60.0, 40.0)
   expect pebble.radius.to_fixed(1) == "6.9"
-  expect world.hanging.draft.requests == [cloth.Request { dye: 2, row: 48, x: 190.0 }]
+  expect world.hanging.draft.requests() == [cloth.Request { dye: 2, row: 48, x: 190.0 }]
 }
 
 // The first three were copied when the plain search was the only one.

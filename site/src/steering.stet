@@ -11,24 +11,21 @@ const fastest_drift = 0.7
 // A band is drawn to a neighbor that's closer than this.
 const arms_length = 13.0
 
-// A band starts to make for a request when it's this far above it, unless that's a far one.
-const sight = 110.0
-
-// What a band can see as it steers. `seed` makes each hanging wander in its own way.
+// What a band can see as it steers. `lures` are the spots that the bands make for, from the bottom
+// up, and `seed` makes each hanging wander in its own way.
 pub data Outlook {
   y: F64,
   places: [Place],
   bands: [Band],
   partings: [Parting],
-  requests: [Request],
-  far_requests: [Request],
+  lures: [Request],
   seed: u16,
 }
 
 // How far the band would like to move to the right in each row.
 pub fn Outlook.drift_for(self, band: Band) -> F64 {
   wish = @wander(band) + @toward_neighbor(band, band.to) - @toward_neighbor(band, band.from)
-  @clear_of_stones(band, @toward_requests(band, wish)).clamp(-fastest_drift, fastest_drift)
+  @clear_of_stones(band, @toward_lures(band, wish)).clamp(-fastest_drift, fastest_drift)
 }
 
 pub fn middle(band: Band, places: [Place]) -> F64 {
@@ -55,18 +52,16 @@ fn Outlook.toward_neighbor(self, band: Band, gap: Size) -> F64 {
   closeness * 0.5 * 24.0 / F64(24 + band.size())
 }
 
-// Limits a drift so that the band will pass over each request that no other band is nearer to. The
+// Limits a drift so that the band will pass over each lure that no other band is nearer to. The
 // next one to come has the last word.
-fn Outlook.toward_requests(self, band: Band, wish: F64) -> F64 {
+fn Outlook.toward_lures(self, band: Band, wish: F64) -> F64 {
   var drift = wish
-  for request in @requests.sorted_by(request => -request.row) {
-    to_go = wall.y_of(request.row) - @y
-    if to_go < 0.0 or (to_go > sight and not @far_requests.has(request)) { continue }
-    if @bands.min_by(other => parting.gap_to(other, @places, request.x)) != band { continue }
+  for lure in @lures {
+    if @bands.min_by(other => parting.gap_to(other, @places, lure.x)) != band { continue }
 
     // It aims to be there early, with the spot a few cords in from its edge.
-    rows = max(to_go / wall.row_height * 0.6, 8.0)
-    offset = request.x - middle(band, @places)
+    rows = max((wall.y_of(lure.row) - @y) / wall.row_height * 0.6, 8.0)
+    offset = lure.x - middle(band, @places)
     leeway = max(F64(band.size()) / 2.0 - 5.0, 0.0)
     drift = drift.clamp((offset - leeway) / rows, (offset + leeway) / rows)
   }

@@ -152,7 +152,7 @@ test "the maker's call can't be undone, and her flower opens" {
   tab = wide.open()
   wait(10s)
   copied = record_in(copied_link(tab))
-  [hers] = playing.replayed(copied).hanging.draft.requests else panic("she has no call waiting")
+  [hers] = playing.replayed(copied).hanging.draft.requests() else panic("she has no call waiting")
   expect hers.dye == 1 and hers.distance_to(133.0, 211.0) < 1.0
 
   expect tab.is_disabled("Undo")

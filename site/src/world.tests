@@ -124,7 +124,7 @@ test "taps anywhere, even off the wall, never stop a hanging from being finished
     run(edit world, 2)
   }
 
-  expect world.hanging.is_finished() and world.hanging.draft.requests.is_empty()
+  expect world.hanging.is_finished() and world.hanging.draft.requests().is_empty()
   expect world.hanging.cloth.promises.size >= 5
 }
 
