@@ -91,7 +91,7 @@ test "a link opens the same hanging in another browser, paused or finished" {
   tab = wide.open()
   tab.press("shift+n")
   wait(200ms)
-  strewn = hanging.Hanging(71).draft.stones.first_where(stone => 100.0 < stone.y < 170.0)
+  strewn = hanging.Hanging(71).draft.stones().first_where(stone => 100.0 < stone.y < 170.0)
     else panic("there's no stone")
   wide.tap(tab, 190.0, 125.0)
   tab.press("p")
@@ -106,7 +106,7 @@ test "a link opens the same hanging in another browser, paused or finished" {
   // The link that the browser wrote is plaited here, as native code, to the same fingerprint.
   world = replayed(copied)
   (before, promises) = (flowers(tab), world.hanging.cloth.promises)
-  expect before >= 3 and promises.size > before and not world.hanging.draft.stones.has(strewn)
+  expect before >= 3 and promises.size > before and not world.hanging.draft.stones().has(strewn)
 
   phone = on_a_phone(copied, "phone")
   wait(5s)

@@ -63,7 +63,8 @@ test "the bar, the pebbles and the beads are drawn where they lie" {
   expect narrow.look(tab, 197.0, 232.0).brightness()
     < narrow.look(tab, 181.0, 209.0).brightness() - 8.0
 
-  ahead = hanging.draft.stones.filter(stone => 110.0 < stone.x < 270.0 and 140.0 < stone.y < 260.0)
+  ahead =
+    hanging.draft.stones().filter(stone => 110.0 < stone.x < 270.0 and 140.0 < stone.y < 260.0)
   expect ahead.any(stone => stone.kind == :bead) and ahead.any(stone => stone.kind == :pebble)
   for stone in ahead {
     seen = narrow.look(tab, stone.x + stone.radius * 0.45, stone.y + stone.radius * 0.5)

@@ -189,7 +189,7 @@ test "a stone can be dropped and lifted on the way to a line of flowers" {
   world.hand.tool = :stone(:bead)
   for count in [1, 0] {
     world.tap(190.0, 100.0)
-    expect world.hanging.draft.stones.size == count
+    expect world.hanging.draft.stones().size == count
   }
 
   expect world.flowers() == [11, 11, 11]

@@ -9,7 +9,7 @@ test "a tap below a strewn bead that has no way past takes that away, and an und
   var world = World(1597)
   before = world.hanging
   use(edit world, tool, x, y)
-  [gone] = before.draft.stones.filter(stone => not world.hanging.draft.stones.has(stone))
+  [gone] = before.draft.stones().filter(stone => not world.hanging.draft.stones().has(stone))
     else panic("just one stone should have gone")
   expect gone.kind == :bead and (gone.x.round(), gone.y.round()) == (104.0, 651.0)
   expect replayed(world.record()).hanging == world.hanging
@@ -27,7 +27,7 @@ test "a bead can be dropped just below the plaiting, but only where no cord has 
   before = world.hanging
   expect use(edit world, bead, 190.0, 30.0) fails Refusal.too_close
   use(edit world, bead, 30.0, 30.0)
-  expect world.hanging.draft.stones.size == 1 and world.hanging.cloth == before.cloth
+  expect world.hanging.draft.stones().size == 1 and world.hanging.cloth == before.cloth
   expect replayed(world.record()).hanging == world.hanging
   plait_rows(edit world, each(0, 3))
   world.undo()
@@ -39,5 +39,5 @@ test "a call can't take cords through a bead that they didn't part for, until it
   use(edit world, bead, 165.0, 30.0)
   expect use(edit world, gold, 150.0, 70.0) fails Refusal.no_room
   use(edit world, bead, 165.0, 30.0)
-  expect world.hanging.draft.stones.is_empty() and use(edit world, gold, 150.0, 70.0) succeeds
+  expect world.hanging.draft.stones().is_empty() and use(edit world, gold, 150.0, 70.0) succeeds
 }

@@ -7,7 +7,7 @@ import ./wall
 // How far a spot is from having room for a flower. It's negative if it has none.
 fn leeway(hanging: Hanging, dot: Dot) -> F64 {
   y = wall.y_of(dot.row)
-  gaps = hanging.draft.stones.map(stone => stone.distance_to(dot.x, y) - 2.0)
+  gaps = hanging.draft.stones().map(stone => stone.distance_to(dot.x, y) - 2.0)
     + hanging.cloth.promises.map(promise => promise.distance_to(dot.x, y) - 8.0)
   gaps.min() else panic("there are no stones")
 }

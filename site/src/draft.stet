@@ -12,19 +12,19 @@ import ./sharing_search
 import ./step { Step }
 import ./stones { Stone }
 
+// A stone on the wall. No band parts for one that `is_aside`, since the plan already went by it.
+data Lying { stone: Stone, is_aside: Bool = false }
+
 // What the rows ahead have to allow for. The `calls` are oldest first, and the `routes` are the
 // latest that were found for them.
-pub data Draft {
-  stones: List<Stone>,
-
-  // No band parts for these of the stones, since the plan already went by them.
-  aside: List<Stone> = [],
-  calls: List<Call> = [],
-  routes: List<Route> = [],
+pub type Draft {
+  lying: List<Lying>,
+  pub readonly calls: List<Call> = [],
+  pub readonly routes: List<Route> = [],
 
   // The fullest search that has ever found its routes. Undoing a call plans again by this one,
   // since links rely on a plan that only ever needed the plain search getting no other.
-  search_needed: Search = :plain,
+  pub readonly search_needed: Search = :plain,
 }
 
 // Which searches may find the routes: the `plain` one alone, or the `sharing` one as well, wherever
@@ -35,10 +35,46 @@ pub type Search = plain | sharing
 // the route, and it has to be found again. The routes are found at most this many times.
 const most_passes = 4
 
+pub fn Draft.new(strewn: [Stone]) -> Draft {
+  claim identical(result.stones(), strewn.list())
+
+  Draft { lying: strewn.map(stone => Lying { stone }) }
+}
+
+// The stones on the wall, in the order in which they came there.
+pub fn Draft.stones(self) -> List<Stone> { @lying.map(each => each.stone) }
+
+// Picks some out without listing them all, which the dots would do dozens of times in each frame.
+pub fn Draft.stones_where(self, is_wanted: pure fn(Stone) -> Bool) -> List<Stone> {
+  @lying.filter_map(each => if is_wanted(each.stone) { each.stone } else { none })
+}
+
+pub fn Draft.add_stone(edit self, stone: Stone, is_aside: Bool = false) {
+  claim identical(@stones(), old @stones() + [stone])
+
+  @lying.push(Lying { stone, is_aside })
+}
+
+pub fn Draft.retain_stones(edit self, stays: pure fn(Stone) -> Bool) {
+  claim identical(@stones(), (old @stones()).filter(stays))
+
+  proof filtering_keeps_in_step(@lying, stays)
+  @lying.retain(each => stays(each.stone))
+}
+
+proof fn filtering_keeps_in_step(lying: [Lying], stays: fn(Stone) -> Bool) {
+  claim identical(
+    lying.filter(each => stays(each.stone)).map(each => each.stone),
+    lying.map(each => each.stone).filter(stays),
+  )
+
+  if lying.size > 0 { filtering_keeps_in_step(lying[..lying.size - 1], stays) }
+}
+
 pub fn Draft.step_after(self, above: Step) -> Step {
   number = above.course.row + 1
   leaving = above.row.leaving()
-  heeded = @stones.filter(stone => not @aside.has(stone))
+  heeded = @lying.filter_map(each => if each.is_aside { none } else { each.stone })
   course = above.course.next(leaving.map(cord => cord.reaches(number)), heeded, @calls)
   cords = leaving.filter(cord => cord.reaches(number))
   var design = pattern.design(course, cords)
@@ -51,7 +87,7 @@ pub fn Draft.step_after(self, above: Step) -> Step {
 // The steps after `front` that meet every request, as far as the last of those. It finds the routes
 // for them, or fails with a request that's Unmet.
 pub fn Draft.plan(edit self, front: Step, search: Search) -> List<Step> {
-  claim identical(@stones, old @stones)
+  claim identical(@stones(), old @stones())
 
   requests = @requests()
   end = requests.map(request => request.row).max() else 0

@@ -47,7 +47,7 @@ pub type Hanging {
   }
 
   // No cord lies on a stone, in any row that's plaited or planned.
-  claim every stone in @draft.stones { is_passed(stone, @cloth) }
+  claim every stone in @draft.stones() { is_passed(stone, @cloth) }
 
 // Nothing has been undone since `before`. The cords and the rows that were plaited are the same,
 // the plan is no shorter, and every promise that had been made still stands.
@@ -72,12 +72,12 @@ pub spec fn Hanging.plans_past(self, stone: Stone) -> Bool { stone.is_above(@clo
 
 // The stone is on the wall, and the cords have a way past it.
 pub spec fn Hanging.has_settled(self, stone: Stone) -> Bool {
-  @plans_past(stone) and any kept in @draft.stones { identical(kept, stone) }
+  @plans_past(stone) and any kept in @draft.stones() { identical(kept, stone) }
 }
 
 // Every stone that was settled still is.
 pub spec fn Hanging.keeps_stones_of(self, before: Hanging) -> Bool {
-  every stone in before.draft.stones {
+  every stone in before.draft.stones() {
     if before.plans_past(stone) { @has_settled(stone) }
   }
 }
@@ -93,7 +93,7 @@ pub fn Hanging.new(seed: u16) -> Hanging {
 pub fn Hanging.threaded(seed: u16, threading: Threading) -> Hanging {
   claim result.cloth.hung.map(cord => (Int(cord.dye), Int(cord.length))) == threading.order()
   claim result.cloth.plaited == 1 and result.cloth.promises.is_empty()
-  claim every stone in result.draft.stones {
+  claim every stone in result.draft.stones() {
     threading.is_strewn and any cord in result.cloth.hung { stone.y <= wall.y_of(cord.length) }
   }
 
@@ -112,14 +112,14 @@ fn drawn_by_lot(seed: u16) -> (List<Cord>, List<Stone>) {
 fn Hanging.of(cords: List<Cord>, top: Course, strewn: [Stone]) -> Hanging {
   claim result.cloth.hung == cords and result.cloth.plaited == 1
   claim result.cloth.promises.is_empty()
-  claim every stone in result.draft.stones {
+  claim every stone in result.draft.stones() {
     any given in strewn { identical(given, stone) }
   }
 
   hung = Cloth(cords, pattern.design(top, cords))
   var hanging = Hanging {
     cloth: hung,
-    draft: Draft { stones: strewn.filter(stone => is_passed(stone, hung)) },
+    draft: Draft(strewn.filter(stone => is_passed(stone, hung))),
     courses: [Frozen.of(top)],
   }
 
@@ -162,13 +162,13 @@ fn Hanging.plan_a_row(edit self) {
   if not @cloth.extend(step.design()) { panic("the planner's row isn't well laid") }
   @courses.push(step.course)
   last = @cloth.rows.size - 1
-  prove every stone in @draft.stones {
+  prove every stone in @draft.stones() {
     if stone.is_above(last) { @plans_past(stone) }
   } by {
     stones.stays_above(stone, last, last + 1)
   }
 
-  @draft.stones.retain(stone => stone.is_clear_of(@cloth.rows[last].places, last))
+  @draft.retain_stones(stone => stone.is_clear_of(@cloth.rows[last].places, last))
 }
 
 // The plan has only been added to. No stone is new, and none has gone unless the plan's last row
@@ -179,8 +179,8 @@ spec fn Hanging.plans_on_from(self, before: Hanging) -> Bool {
     and @cloth.rows.size >= before.cloth.rows.size
     and (every r, planned in before.cloth.rows { identical(@cloth.rows[r], planned) })
     and identical(
-      @draft.stones,
-      before.draft.stones.filter(stone => stone.is_clear_of(@cloth.rows[last].places, last)),
+      @draft.stones(),
+      before.draft.stones().filter(stone => stone.is_clear_of(@cloth.rows[last].places, last)),
     )
 }
 
@@ -204,11 +204,11 @@ fn Hanging.planned_through(self, row: Int) -> Hanging {
 
 // No stone is new, and none has gone unless one of the rows that were added would run through it.
 spec fn Hanging.has_lost_only_blockers_of(self, before: Hanging) -> Bool {
-  (every stone in @draft.stones {
-    any was in before.draft.stones { identical(was, stone) }
+  (every stone in @draft.stones() {
+    any was in before.draft.stones() { identical(was, stone) }
   })
-    and every stone in before.draft.stones {
-      (any kept in @draft.stones { identical(kept, stone) })
+    and every stone in before.draft.stones() {
+      (any kept in @draft.stones() { identical(kept, stone) })
         or any r in before.cloth.rows.size..@cloth.rows.size {
           not stone.is_clear_of(@cloth.rows[r].places, r)
         }
@@ -217,13 +217,13 @@ spec fn Hanging.has_lost_only_blockers_of(self, before: Hanging) -> Bool {
 
 // These are the stones that are on the wall, less at most those that would have gone by this row.
 pub spec fn Hanging.leaves(self, lying: [Stone], row: Int) -> Bool {
-  identical(lying, @draft.stones) or identical(lying, @planned_through(row).draft.stones)
+  identical(lying, @draft.stones()) or identical(lying, @planned_through(row).draft.stones())
 }
 
 // The same, with a stone that's been dropped as the last.
 pub spec fn Hanging.leaves_and_gains(self, lying: [Stone], dropped: Stone) -> Bool {
-  identical(lying, @draft.stones + [dropped])
-    or identical(lying, @planned_through(parting.last_row(dropped)).draft.stones + [dropped])
+  identical(lying, @draft.stones() + [dropped])
+    or identical(lying, @planned_through(parting.last_row(dropped)).draft.stones() + [dropped])
 }
 
 // The step that's this many rows past the front.
@@ -246,7 +246,7 @@ pub fn Hanging.crowd_at(self, row: Int) -> Crowd {
   y = wall.y_of(row)
   Crowd {
     y,
-    stones: @draft.stones.filter(stone => crowds(stone, stone.x, y)),
+    stones: @draft.stones_where(stone => crowds(stone, stone.x, y)),
     promises: @cloth.promises.filter(other => other.distance_to(other.x, y) < flower_room * 2.0),
   }
 }
@@ -263,8 +263,8 @@ fn crowds(stone: Stone, x: F64, y: F64) -> Bool { stone.distance_to(x, y) < flow
 pub fn Hanging.ask(edit self, request: Request, search: Search = :sharing) {
   claim if fails { identical(self, old self) }
   claim @carries_on_from(old self) and @cloth.plaited == old @cloth.plaited
-  claim (old self).leaves(@draft.stones, request.row) and @keeps_stones_of(old self)
-  claim if search == :plain { identical(@draft.stones, old @draft.stones) }
+  claim (old self).leaves(@draft.stones(), request.row) and @keeps_stones_of(old self)
+  claim if search == :plain { identical(@draft.stones(), old @draft.stones()) }
   claim if succeeds { identical(@cloth.promises, old @cloth.promises + [request]) }
   claim if succeeds {
     @cloth.plaited <= request.row < @cloth.rows.size
@@ -344,7 +344,7 @@ pub fn Hanging.drop(edit self, stone: Stone) {
   claim if fails { identical(self, old self) }
   claim @carries_on_from(old self) and @cloth.plaited == old @cloth.plaited
   claim identical(@cloth.promises, old @cloth.promises)
-  claim if succeeds { (old self).leaves_and_gains(@draft.stones, stone) }
+  claim if succeeds { (old self).leaves_and_gains(@draft.stones(), stone) }
   claim @keeps_stones_of(old self)
   claim if succeeds and stone.is_sensible() { @has_settled(stone) }
 
@@ -365,7 +365,7 @@ fn Hanging.place(edit self, stone: Stone) {
   claim if fails { identical(self, old self) }
   claim @carries_on_from(old self) and @cloth.plaited == old @cloth.plaited
   claim identical(@cloth.promises, old @cloth.promises) and @keeps_stones_of(old self)
-  claim if succeeds { identical(@draft.stones, old @draft.stones + [stone]) }
+  claim if succeeds { identical(@draft.stones(), old @draft.stones() + [stone]) }
   claim if succeeds and stone.is_sensible() { @has_settled(stone) }
   claim if (old self).goes_by(stone) { succeeds == (old self).has_room_for(stone) }
 
@@ -384,15 +384,15 @@ fn Hanging.place(edit self, stone: Stone) {
 // Adds a stone that the plan already goes by, and leaves the plan as it is.
 fn Hanging.lay_aside(edit self, stone: Stone) {
   proved require @goes_by(stone)
-  claim identical(@cloth, old @cloth) and identical(@draft.stones, old @draft.stones + [stone])
+  claim identical(@cloth, old @cloth) and identical(@draft.stones(), old @draft.stones() + [stone])
 
-  @draft.stones.push(stone)
-  @draft.aside.push(stone)
+  @draft.add_stone(stone, is_aside: true)
 }
 
 // Adds a stone and plans again, at least as far as the row `through`.
 fn Hanging.part_for(edit self, stone: Stone, through: Int) {
-  var wanted = Draft { ..@draft, stones: @draft.stones + [stone] }
+  var wanted = @draft
+  wanted.add_stone(stone)
   steps = wanted.plan(@step(0), :sharing) catch Unmet(_) { fail Refusal.promised }
   @adopt(wanted, steps, none, through: through)
 }
@@ -406,7 +406,7 @@ pub fn Hanging.check_spot(self, stone: Stone) {
 }
 
 pub fn Hanging.has_room_for(self, stone: Stone) -> Bool {
-  stone.fits_among(@draft.stones, 2.0)
+  stone.fits_among(@draft.stones(), 2.0)
     and not @cloth.promises.any(
       request => request.distance_to(stone.x, stone.y) < stone.radius + flower_room
     )
@@ -435,10 +435,10 @@ pub fn Hanging.lift(edit self, stone: Stone) {
   claim @carries_on_from(old self) and @cloth.plaited == old @cloth.plaited
   claim identical(@cloth.promises, old @cloth.promises)
   claim if succeeds {
-    identical(@draft.stones, (old @draft.stones).filter(other => other != stone))
+    identical(@draft.stones(), (old @draft.stones()).filter(other => other != stone))
   }
 
-  claim every other in old @draft.stones {
+  claim every other in old @draft.stones() {
     if other != stone and (old self).plans_past(other) { @has_settled(other) }
   }
 
@@ -446,12 +446,8 @@ pub fn Hanging.lift(edit self, stone: Stone) {
 
   if @has_reached(stone) { fail Refusal.plaited }
 
-  var wanted = Draft {
-    ..@draft,
-    stones: @draft.stones.filter(other => other != stone),
-    aside: @draft.aside.filter(other => other != stone),
-  }
-
+  var wanted = @draft
+  wanted.retain_stones(other => other != stone)
   steps = wanted.plan(@step(0), :sharing) catch Unmet(_) { fail Refusal.promised }
   @adopt(wanted, steps, none)
 }
@@ -466,7 +462,7 @@ pub fn Hanging.withdraw(edit self, position: Size) {
     identical(@cloth.promises, before[..position] + before[position + 1..])
   }
 
-  claim identical(@draft.stones, old @draft.stones) and @keeps_stones_of(old self)
+  claim identical(@draft.stones(), old @draft.stones()) and @keeps_stones_of(old self)
   claim @is_plaited_as(old self)
 
   request = @cloth.promises[position]
@@ -488,7 +484,7 @@ pub fn Hanging.put_back(edit self, stone: Stone) {
   claim if fails { identical(self, old self) }
   claim @carries_on_from(old self) and @cloth.plaited == old @cloth.plaited
   claim identical(@cloth.promises, old @cloth.promises)
-  claim if succeeds { identical(@draft.stones, old @draft.stones + [stone]) }
+  claim if succeeds { identical(@draft.stones(), old @draft.stones() + [stone]) }
   claim @keeps_stones_of(old self)
   claim fails Refusal.plaited == (old self).has_reached(stone)
   claim if (old self).goes_by(stone) { succeeds or fails Refusal.promised }
@@ -538,7 +534,7 @@ pub fn Hanging.return_to(edit self, mark: Bookmark) {
   var earlier = @cloth
   if earlier.promises.size > mark.promises.size { earlier.withdraw(mark.promises.size) }
   if not earlier.replan(steps.map(Step.design), none)
-      or not mark.draft.stones.all(stone => is_passed(stone, earlier)) {
+      or not mark.draft.stones().all(stone => is_passed(stone, earlier)) {
     panic("a draft doesn't give the plan that it gave before")
   }
 
@@ -561,10 +557,10 @@ fn Hanging.adopt(
   claim @carries_on_from(old self) and @cloth.plaited == old @cloth.plaited
   claim succeeds or fails Refusal.promised or fails Refusal.no_room
   claim if succeeds {
-    identical(@draft.stones, wanted.stones) and @cloth.rows.size > through
+    identical(@draft.stones(), wanted.stones()) and @cloth.rows.size > through
   }
 
-  claim every stone in old @draft.stones {
+  claim every stone in old @draft.stones() {
     if (old self).plans_past(stone) { @plans_past(stone) }
   }
 
@@ -581,9 +577,9 @@ fn Hanging.adopt(
   wanted.go_on(edit steps, max(last - @front_row(), horizon))
   var replanned = @cloth
   if not replanned.replan(steps.map(Step.design), request) { fail Refusal.promised }
-  if not wanted.stones.all(stone => is_passed(stone, replanned)) { fail Refusal.no_room }
+  if not wanted.stones().all(stone => is_passed(stone, replanned)) { fail Refusal.no_room }
 
-  prove every stone in @draft.stones {
+  prove every stone in @draft.stones() {
     if @plans_past(stone) { stone.is_above(replanned.rows.size) }
   } by {
     stones.stays_above(stone, @cloth.rows.size, replanned.rows.size)

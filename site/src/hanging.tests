@@ -64,8 +64,8 @@ test "left alone, cords are never crushed or kinked, and get past every stone th
   expect_no_crush_or_kink(hanging)
   expect_no_wisp(hanging)
   expect_over_and_under(hanging)
-  expect hanging.draft.stones == Hanging(seed).draft.stones
-  expect hanging.draft.stones.all(stone => is_clear_of(hanging, stone))
+  expect hanging.draft.stones() == Hanging(seed).draft.stones()
+  expect hanging.draft.stones().all(stone => is_clear_of(hanging, stone))
 }
 
 // Plaiting panics if the cloth refuses the planner's row, and no claim says that it won't.
@@ -75,10 +75,10 @@ test "whatever the seed, the hanging is plaited to its end" (seed: u16) {
 }
 
 test "the rare stone that's strewn where there's no way past it is the only one to go" {
-  strewn = Hanging(1597).draft.stones
+  strewn = Hanging(1597).draft.stones()
   hanging = plaited(Hanging(1597))
-  expect hanging.draft.stones.size == strewn.size - 1
-  expect hanging.draft.stones.all(stone => strewn.has(stone) and is_clear_of(hanging, stone))
+  expect hanging.draft.stones().size == strewn.size - 1
+  expect hanging.draft.stones().all(stone => strewn.has(stone) and is_clear_of(hanging, stone))
   expect_no_crush_or_kink(hanging)
 }
 
@@ -136,7 +136,8 @@ test "a band bends to reach a spot that it would have missed" {
 test "each refusal has its reason, and changes nothing" {
   var hanging = plaited(Hanging(1), to: 70)
   before = hanging
-  stone = hanging.draft.stones.first_where(stone => stone.y > 150.0) else panic("there's no stone")
+  stone =
+    hanging.draft.stones().first_where(stone => stone.y > 150.0) else panic("there's no stone")
   expect hanging.ask(Request { dye: 0, row: 70, x: 30.0 }) fails Refusal.plaited
   expect hanging.ask(Request {
     dye: 0,
@@ -210,7 +211,7 @@ test "a stone can't be moved where it's too late, or dropped on something" {
   var hanging = plaited(Hanging(1), to: 70)
   hanging.ask(Request { dye: 3, row: 130, x: 190.0 })
   before = hanging
-  passed = hanging.draft.stones.min_by(stone => stone.y) else panic("there's no stone")
+  passed = hanging.draft.stones().min_by(stone => stone.y) else panic("there's no stone")
   expect hanging.drop(Stone { ..pebble, y: 80.0 }) fails Refusal.plaited
   expect hanging.drop(Stone { ..pebble, y: 110.0 }) fails Refusal.too_close
   expect hanging.drop(Stone { ..pebble, x: 190.0, y: 160.0 }) fails Refusal.occupied
@@ -221,7 +222,7 @@ test "a stone can't be moved where it's too late, or dropped on something" {
 
 test "a wall of pebbles is refused before it leaves the cords too little room" {
   var hanging = plaited(Hanging(1), to: 70), refusals = List<Refusal>()
-  for stone in copy hanging.draft.stones {
+  for stone in copy hanging.draft.stones() {
     if 120.0 < stone.y < 260.0 { hanging.lift(stone) }
   }
 
@@ -236,23 +237,23 @@ test "a wall of pebbles is refused before it leaves the cords too little room" {
 
 test "a stone that there's no way past is taken away before the plan runs through it" {
   var hanging = Hanging(1)
-  strewn = hanging.draft.stones
-  hanging.draft.stones.push(Stone { kind: :pebble, x: 190.0, y: 420.0, radius: 150.0 })
+  strewn = hanging.draft.stones()
+  hanging.draft.add_stone(Stone { kind: :pebble, x: 190.0, y: 420.0, radius: 150.0 })
   hanging = plaited(hanging, to: 70)
-  expect hanging.draft.stones == strewn and hanging == plaited(Hanging(1), to: 70)
+  expect hanging.draft.stones() == strewn and hanging == plaited(Hanging(1), to: 70)
 }
 
 test "under a hail of stones and requests, no cord runs through a stone and no promise is broken" {
   set_time_limit(120s)
   seed = each(1, 2, 3)
   var hanging = Hanging(u16(seed)), rng = random.new(seed)
-  strewn = hanging.draft.stones.size
+  strewn = hanging.draft.stones().size
   while not hanging.is_finished() {
     (x, number) = (rng.float() * wall.width, hanging.front_row() + rng.between(10, 130))
     {
       match rng.below(6) {
         0 => hanging.ask(Request { dye: rng.below(6), row: number, x })
-        1 => hanging.lift(rng.choice(hanging.draft.stones) else panic("there's no stone"))
+        1 => hanging.lift(rng.choice(hanging.draft.stones()) else panic("there's no stone"))
         2 => hanging.drop(Stone.random(edit rng, :bead, x, wall.y_of(number)))
         else => hanging.drop(Stone.random(edit rng, :pebble, x, wall.y_of(number)))
       }
@@ -261,8 +262,8 @@ test "under a hail of stones and requests, no cord runs through a stone and no p
     hanging = plaited(hanging, to: hanging.front_row() + 4)
   }
 
-  expect hanging.draft.stones.size > strewn + 20
-  expect hanging.draft.stones.all(stone => is_clear_of(hanging, stone))
+  expect hanging.draft.stones().size > strewn + 20
+  expect hanging.draft.stones().all(stone => is_clear_of(hanging, stone))
   expect hanging.cloth.promises.all(request => has_arrived(hanging, request))
   expect_no_crush_or_kink(hanging)
   expect_no_wisp(hanging)
@@ -348,10 +349,10 @@ test "threadings at the limits hang as they were threaded, and plait to their en
 }
 
 test "a threaded wall is bare, or has the seed's stones down to the longest cord's end" {
-  expect Hanging.threaded(70, samples.two_bands).draft.stones.is_empty()
-  strewn = Hanging.threaded(70, Threading { ..samples.two_bands, is_strewn: true }).draft.stones
-  expect strewn == Hanging(70).draft.stones.filter(stone => stone.y <= 375.0)
-  expect strewn.any(stone => stone.y > 250.0) and strewn.size < Hanging(70).draft.stones.size
+  expect Hanging.threaded(70, samples.two_bands).draft.stones().is_empty()
+  strewn = Hanging.threaded(70, Threading { ..samples.two_bands, is_strewn: true }).draft.stones()
+  expect strewn == Hanging(70).draft.stones().filter(stone => stone.y <= 375.0)
+  expect strewn.any(stone => stone.y > 250.0) and strewn.size < Hanging(70).draft.stones().size
 }
 
 // Whole bands end at once here, which never happens among cords that are drawn by lot.
@@ -375,7 +376,7 @@ test "any threading is plaited to its end, with stones and requests in its way" 
   }
 
   expect_hung_as(hanging, threaded)
-  expect hanging.draft.stones.all(stone => is_clear_of(hanging, stone))
+  expect hanging.draft.stones().all(stone => is_clear_of(hanging, stone))
   expect hanging.cloth.promises.all(request => has_arrived(hanging, request))
   expect_no_crush_or_kink(hanging)
 }
@@ -419,7 +420,7 @@ test "a promise is withdrawn even if another has come to depend on its way" {
 }
 
 fn stone_at(hanging: Hanging, x: F64, y: F64) -> Stone {
-  hanging.draft.stones.first_where(stone => stone.distance_to(x, y) < 0.0)
+  hanging.draft.stones().first_where(stone => stone.distance_to(x, y) < 0.0)
     else panic("there's no stone")
 }
 
@@ -432,7 +433,7 @@ test "a stone goes back for as long as the cords can part, though a new one woul
   var in_time = copy hanging
   in_time.put_back(lifted)
   in_time = plaited(in_time, to: 160)
-  expect in_time.draft.stones.has(lifted) and is_clear_of(in_time, lifted)
+  expect in_time.draft.stones().has(lifted) and is_clear_of(in_time, lifted)
   expect_no_crush_or_kink(in_time)
 
   hanging = plaited(hanging, to: 120)
@@ -488,8 +489,8 @@ test "a bookmark gives the plan again, however that was come by" (seed: u16) {
 
 test "a bookmark gives the plan again after a strewn stone has been taken away" {
   var hanging = Hanging(1597)
-  strewn = hanging.draft.stones.size
-  while hanging.draft.stones.size == strewn { hanging.plait() }
+  strewn = hanging.draft.stones().size
+  while hanging.draft.stones().size == strewn { hanging.plait() }
   before = hanging
   hanging.return_to(before.bookmark())
   expect hanging == before
@@ -515,7 +516,7 @@ test "a stone that will go by itself refuses no tap below it, and no other stone
   var without = Hanging.threaded(seed, samples.even(rng.between(2, 6), 24, 820))
   var hanging = copy without
   boulder = Stone { kind: :pebble, x: 190.0, y: 390.0 + rng.float() * 50.0, radius: 185.0 }
-  hanging.draft.stones.push(boulder)
+  hanging.draft.add_stone(boulder)
   (dye, x, number) = (
     if rng.chance(0.5) { some(Dye(rng.below(6))) } else { none },
     100.0 + rng.float() * 180.0,
@@ -524,13 +525,13 @@ test "a stone that will go by itself refuses no tap below it, and no other stone
   before = hanging
   is_taken = hanging.takes(dye, x, number)
   expect is_taken == without.takes(dye, x, number)
-  expect if is_taken { hanging.draft.stones == without.draft.stones } else { hanging == before }
+  expect if is_taken { hanging.draft.stones() == without.draft.stones() } else { hanging == before }
 }
 
 test "a stone that would stay is never taken away to make room for a tap" {
   set_time_limit(120s)
   var hanging = plaited(Hanging(1597), to: 70), rng = random.new(1), taken = 0
-  lasting = plaited(Hanging(1597)).draft.stones
+  lasting = plaited(Hanging(1597)).draft.stones()
   var without = copy hanging
   without.lift(stone_at(hanging, 104.0, 651.0))
   for _ in 0..40 {
@@ -542,7 +543,7 @@ test "a stone that would stay is never taken away to make room for a tap" {
     }
 
     changed.drop(dropped)
-    expect lasting.all(stone => changed.draft.stones.has(stone))
+    expect lasting.all(stone => changed.draft.stones().has(stone))
     taken += 1
   }
 
@@ -571,5 +572,5 @@ test "any stone that's ahead of the plaiting and clear of the plan is accepted, 
   }
 
   hanging = plaited(hanging, to: hanging.front_row() + 70)
-  expect dropped.all(stone => hanging.draft.stones.has(stone) and is_clear_of(hanging, stone))
+  expect dropped.all(stone => hanging.draft.stones().has(stone) and is_clear_of(hanging, stone))
 }

@@ -43,11 +43,11 @@ pub spec fn Move.is_undone_in(self, now: Hanging, was: Hanging) -> Bool {
 }
 
 spec fn Move.has_its_stone_undone_in(self, now: Hanging, was: Hanging) -> Bool {
-  lying = was.draft.stones
+  lying = was.draft.stones()
   (match @deed {
-    :ask(_) => identical(now.draft.stones, lying)
-    :drop(stone) => identical(now.draft.stones, lying.filter(other => other != stone))
-    :lift(stone) => identical(now.draft.stones, lying + [stone])
+    :ask(_) => identical(now.draft.stones(), lying)
+    :drop(stone) => identical(now.draft.stones(), lying.filter(other => other != stone))
+    :lift(stone) => identical(now.draft.stones(), lying + [stone])
       and if stone.is_above(@before.planned()) { now.has_settled(stone) }
   })
     and every stone in lying {

@@ -26,19 +26,19 @@ test "a bead that's undone takes its figures with it, and gives another's back" 
   plait_rows(edit world, each(0, 5))
   world.undo()
   expect world.figures_at(190.0, 160.0) == [] and world.figures_at(190.0, 209.0) == [17, 25]
-  expect world.hanging.draft.stones == World(70).hanging.draft.stones
+  expect world.hanging.draft.stones() == World(70).hanging.draft.stones()
 }
 
 test "the very same pebble comes back, with its figures, and the hand and the pace don't change" {
   var world = World(70)
-  strewn = world.hanging.draft.stones
+  strewn = world.hanging.draft.stones()
   use(edit world, bead, 100.0, 172.0)
   plait_rows(edit world, each(0, 5))
   world.hand.tool = :color(0)
   world.toggle(:hurried)
   held = world.hand
   world.undo()
-  expect world.hanging.draft.stones.sorted_by(stone => stone.y)
+  expect world.hanging.draft.stones().sorted_by(stone => stone.y)
     == strewn.sorted_by(stone => stone.y)
   expect world.figures_at(100.0, 172.0) == [24, 40]
   expect world.hand == held and world.pace == :hurried and world.is_worked_on
@@ -82,24 +82,24 @@ test "the maker's call stays when an earlier one of mine is undone" {
 test "a bead that the cords go by comes back until the plaiting reaches its top" {
   var world = samples.hung(samples.accent_band)
   use(edit world, bead, 30.0, 30.0)
-  dropped = world.hanging.draft.stones
+  dropped = world.hanging.draft.stones()
   use(edit world, bead, 30.0, 30.0)
   plait_rows(edit world, 10)
-  expect world.hanging.front_row() == 20 and world.hanging.draft.stones.is_empty()
+  expect world.hanging.front_row() == 20 and world.hanging.draft.stones().is_empty()
   var in_time = copy world
   in_time.undo()
-  expect dropped.size == 1 and in_time.hanging.draft.stones == dropped
+  expect dropped.size == 1 and in_time.hanging.draft.stones() == dropped
   world.plait_row()
   expect world.undo() fails Refusal.plaited
 }
 
 test "a strewn bead that a call took away stays away if the call is undone in a later row" {
   var world = World(1597)
-  expect world.hanging.draft.stones.size == 99
+  expect world.hanging.draft.stones().size == 99
   use(edit world, gold, 230.0, 750.0)
   plait_rows(edit world, 5)
   world.undo()
-  left = world.hanging.draft.stones
+  left = world.hanging.draft.stones()
   expect world.hanging.front_row() == 75 and world.hanging.cloth.promises.is_empty()
   expect left.size == 98 and left.all(stone => stone.distance_to(104.0, 651.0) > 0.0)
   expect opened(link.write(world.record())).is_same_as(world)
@@ -107,13 +107,13 @@ test "a strewn bead that a call took away stays away if the call is undone in a 
 
 test "a pebble stays away once the maker has called a color to where it lay" {
   var world = World(1)
-  strewn = world.hanging.draft.stones
+  strewn = world.hanging.draft.stones()
   use(edit world, :stone(:pebble), 277.0, 249.0)
-  [pebble] = less(strewn, world.hanging.draft.stones) else panic("not just one was picked up")
+  [pebble] = less(strewn, world.hanging.draft.stones()) else panic("not just one was picked up")
   plait_rows(edit world, 70)
   var in_time = copy world
   in_time.undo()
-  expect in_time.hanging.front_row() == 140 and in_time.hanging.draft.stones.has(pebble)
+  expect in_time.hanging.front_row() == 140 and in_time.hanging.draft.stones().has(pebble)
 
   plait_rows(edit world, 9)
   expect world.hanging.cloth.promises.is_empty()
@@ -139,8 +139,8 @@ fn less<T: Equal + Copy>(items: [T], others: [T]) -> List<T> {
 }
 
 fn Seen.called(self) -> List<Request> { less(@after.cloth.promises, @before.cloth.promises) }
-fn Seen.dropped(self) -> List<Stone> { less(@after.draft.stones, @before.draft.stones) }
-fn Seen.gone(self) -> List<Stone> { less(@before.draft.stones, @after.draft.stones) }
+fn Seen.dropped(self) -> List<Stone> { less(@after.draft.stones(), @before.draft.stones()) }
+fn Seen.gone(self) -> List<Stone> { less(@before.draft.stones(), @after.draft.stones()) }
 
 // A stone that went with a call or a drop would have gone anyway, and only returns in that row.
 fn Seen.lifted(self) -> List<Stone> {
@@ -167,8 +167,8 @@ fn expect_undo(edit world: World, newest: Seen) -> Bool {
   expect row > newest.before.front_row() or world.hanging == newest.before
   expect world.hanging.cloth.rows[..=row] == was.hanging.cloth.rows[..=row]
   expect world.hanging.cloth.promises == less(was.hanging.cloth.promises, newest.called())
-  expect less(was.hanging.draft.stones, world.hanging.draft.stones) == newest.dropped()
-  expect less(world.hanging.draft.stones, was.hanging.draft.stones)
+  expect less(was.hanging.draft.stones(), world.hanging.draft.stones()) == newest.dropped()
+  expect less(world.hanging.draft.stones(), was.hanging.draft.stones())
     == if row > newest.before.front_row() { newest.lifted() } else { newest.gone() }
   true
 }

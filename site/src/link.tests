@@ -48,7 +48,7 @@ test "links that have been copied still open" {
       + "AgEBGSwBSAUFBAQEBAUFGMgAGEYLwSZfAuIAAAAAAAAAABu7UHNO"
   )
   expect own.origin.cords == :threaded(samples.two_bands)
-  expect own.hanging.draft.stones.size == 1 and own.hanging.cloth.promises.size == 2
+  expect own.hanging.draft.stones().size == 1 and own.hanging.cloth.promises.size == 2
 
   // Of two beads, one's drop was undone at once, and the other's lift a row later.
   undone = opened(
@@ -56,7 +56,7 @@ test "links that have been copied still open" {
       + "AAAAWUDiAAAAAAAAXkAACuABCmPB45DAp87iAAAAAADAZ0DiAAAAAAAAWUAACuABC4NMFtKQ6ewAwQA_gtNVEL-i"
       + "AjMrxbVMAQECAgMDAwMCAgEBGSwBSAUFBAQEBAUFGMgAGEYLweOQwKfO4gAAAAAAAAAAG5quBtM"
   )
-  expect undone.hanging.draft.stones.map(stone => stone.x) == [190.0] and undone.moves.size == 1
+  expect undone.hanging.draft.stones().map(stone => stone.x) == [190.0] and undone.moves.size == 1
 }
 
 test "a link still opens with its pebble as small as the loose ends made it" {
@@ -66,7 +66,7 @@ test "a link still opens with its pebble as small as the loose ends made it" {
       + "AuIAAAAAAAAAABvlHUwl"
   )
   expect world.origin.cords == :threaded(samples.accent_band)
-  [pebble] = world.hanging.draft.stones else panic("it hasn't just one stone")
+  [pebble] = world.hanging.draft.stones() else panic("it hasn't just one stone")
   expect (pebble.kind, pebble.x, pebble.y) == (:pebble, 60.0, 40.0)
   expect pebble.radius.to_fixed(1) == "6.9"
   expect world.hanging.draft.requests() == [cloth.Request { dye: 2, row: 48, x: 190.0 }]
@@ -111,5 +111,5 @@ test "links still open that a fuller search would have plaited in another way" {
   expect opened(
     "5dNeoofEFEkzMEN1WbJfToX3_gChA8gEiDd1WWPBJl8C4gAAAAAAwGxA4gAAAAAAcIdAABhGg0wW0pDp7ADA5-QZ"
       + "PQYYRsEmXwLiAAAAAAAAAAAbFU6apA"
-  ).hanging.draft.stones.size == World(1597).hanging.draft.stones.size - 1
+  ).hanging.draft.stones().size == World(1597).hanging.draft.stones().size - 1
 }

@@ -20,7 +20,7 @@ pub fn Maker.stand_aside(edit self, front_row: Int) { @next_row = front_row + ro
 // Takes her turn if it has come. Returns the request, if she made one and it was accepted.
 pub fn Maker.act(edit self, edit hanging: Hanging) -> Request? {
   claim hanging.carries_on_from(old hanging) and hanging.keeps_stones_of(old hanging)
-  claim identical(hanging.draft.stones, old hanging.draft.stones)
+  claim identical(hanging.draft.stones(), old hanging.draft.stones())
   claim if result is some(request) {
     identical(hanging.cloth.promises, old hanging.cloth.promises + [request])
   } else {

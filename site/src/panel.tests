@@ -52,7 +52,7 @@ test "hanging over work asks first, and keeping it returns to the edits" {
   expect tally(tab) == ["216 cords in 9 bands"] and tab.attribute("Pause", "aria-pressed") == "true"
 
   hung = held(tab)
-  expect hung.origin.seed == 70 and hung.taps.is_empty() and hung.hanging.draft.stones.is_empty()
+  expect hung.origin.seed == 70 and hung.taps.is_empty() and hung.hanging.draft.stones().is_empty()
 
   // The gold would have arrived in row 140, and the maker would have had flowers by now.
   tab.click("Plait on")
@@ -367,7 +367,7 @@ test "a waiting hanging says which color isn't threaded, and a reload keeps it w
   expect tally(tab) == ["20 cords in 2 bands"] and tab.is_visible("Plait on")
   tab.click("Copy link")
   expect tab.copied()?.ends_with(address) == true
-  expect held(tab).hanging.front_row() == 10 and held(tab).hanging.draft.stones.size == 1
+  expect held(tab).hanging.front_row() == 10 and held(tab).hanging.draft.stones().size == 1
   looking.draw(tab)
   expect not wide.look(tab, 191.5, 101.5).is_linen()
 }

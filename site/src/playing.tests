@@ -43,7 +43,7 @@ pub fn tap_at_random(edit world: World, edit rng: random.Rng) {
   number = world.hanging.front_row() + rng.between(0, 130)
   var x = (rng.choice(world.hanging.cloth.rows[number].places)?.x else 190.0) + rng.float()
   var y = wall.y_of(number) + rng.float()
-  if rng.chance(0.2) and rng.choice(world.hanging.draft.stones) is some(stone) {
+  if rng.chance(0.2) and rng.choice(world.hanging.draft.stones()) is some(stone) {
     (x, y) = (stone.x, stone.y)
   }
 

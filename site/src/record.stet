@@ -35,7 +35,7 @@ pub fn fingerprint(hanging: Hanging) -> u32 {
     }
   }
 
-  for stone in hanging.draft.stones {
+  for stone in hanging.draft.stones() {
     sum.add(stone.grain)
     for distance in [stone.x, stone.y, stone.radius] { sum.add_distance(distance) }
   }

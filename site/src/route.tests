@@ -9,9 +9,7 @@ fn steps_of(dyes: [Dye], count: Int, length: Size = 99) -> List<Step> {
   design = pattern.design(course, cords)
   top = Row(cords, design.places, design.crosses)
   var steps = [Step(Frozen.of(course), Frozen.of(top))].list()
-  for _ in 1..50 + count {
-    steps.push(Draft { stones: [] }.step_after(steps[steps.size - 1]))
-  }
+  for _ in 1..50 + count { steps.push(Draft([]).step_after(steps[steps.size - 1])) }
 
   steps[50..].list()
 }

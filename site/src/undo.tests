@@ -50,7 +50,7 @@ test "Ctrl+Z and Cmd+Z pick up a bead that I dropped" {
   tab.press("b")
   for keys in ["ctrl+z", "meta+z"] {
     wide.tap(tab, 190.0, 160.0)
-    expect held(tab).hanging.draft.stones.size == World(70).hanging.draft.stones.size + 1
+    expect held(tab).hanging.draft.stones().size == World(70).hanging.draft.stones().size + 1
     tab.press(keys)
     expect said(tab) == ["Undone."] and held(tab).hanging.draft == World(70).hanging.draft
   }
@@ -72,7 +72,7 @@ test "the button brings back the very same pebble, and leaves my color chosen" {
 // How many stones and promises the page's hanging has, beyond those that it began with.
 fn added(tab: BrowserTab) -> (Int, Int) {
   hanging = held(tab).hanging
-  (hanging.draft.stones.size - World(70).hanging.draft.stones.size, hanging.cloth.promises.size)
+  (hanging.draft.stones().size - World(70).hanging.draft.stones().size, hanging.cloth.promises.size)
 }
 
 test "each Z undoes one more tap, even if it's held down or the page is reloaded" {

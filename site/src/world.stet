@@ -302,13 +302,13 @@ pub fn World.tap(edit self, x: F64, y: F64) {
 
   // A color moves no stone. A stone's tool adds one at the spot, or picks up one that's there.
   // But a call or a drop may take away early the strewn stones that would have gone anyway.
-  spec before = old @hanging.draft.stones
+  spec before = old @hanging.draft.stones()
   spec chosen = old @hand.deed_at(x, y, @hanging)
   claim if succeeds {
     match chosen {
-      :ask(request) => (old @hanging).leaves(@hanging.draft.stones, request.row)
-      :drop(stone) => (old @hanging).leaves_and_gains(@hanging.draft.stones, stone)
-      :lift(stone) => identical(@hanging.draft.stones, before.filter(other => other != stone))
+      :ask(request) => (old @hanging).leaves(@hanging.draft.stones(), request.row)
+      :drop(stone) => (old @hanging).leaves_and_gains(@hanging.draft.stones(), stone)
+      :lift(stone) => identical(@hanging.draft.stones(), before.filter(other => other != stone))
     }
   }
 

@@ -135,12 +135,12 @@ test "a pebble that's dropped far ahead is still there after another is dropped 
   world.tap(135.0, 250.0) catch _ {}
   run(edit world, 50)
   expect world.front() > 380.0
-  expect world.hanging.draft.stones.any(stone => stone.x == 120.0 and stone.y == 355.0)
+  expect world.hanging.draft.stones().any(stone => stone.x == 120.0 and stone.y == 355.0)
 }
 
 // A number that changes if any cord of any row has another place or crossing, or a stone has moved.
 fn fingerprint(hanging: Hanging) -> Int {
-  var numbers = hanging.draft.stones.flat_map(stone => [stone.x, stone.y, stone.radius].list())
+  var numbers = hanging.draft.stones().flat_map(stone => [stone.x, stone.y, stone.radius].list())
   for row in hanging.cloth.rows[..hanging.cloth.plaited] {
     for k, cord in row.cords {
       numbers.extend([F64(cord.id), row.places[k].x, F64(row.exit(k))])

@@ -16,7 +16,7 @@ const pebble_colors: [u32; 6] = [0x9aa0a6, 0xc9bfae, 0x77808c, 0xb79c88, 0xdcd7c
 
 // The stones on the wall, and a faint one where a click would drop the next.
 pub fn of(world: World) -> List<Rock> {
-  var rocks = world.hanging.draft.stones.map(stone => Rock(stone, world.palette()))
+  var rocks = world.hanging.draft.stones().map(stone => Rock(stone, world.palette()))
   if world.preview() is some(:drop(stone)) {
     rocks.push(Rock { ..Rock(stone, world.palette()), opacity: 0.3 })
   }
