@@ -131,6 +131,8 @@ fn Hanging.of(cords: List<Cord>, top: Course, strewn: [Stone]) -> Hanging {
 pub fn Hanging.front(self) -> read Row { @cloth.rows[@front_row()] }
 pub fn Hanging.front_row(self) -> Size { @cloth.plaited - 1 }
 
+fn Hanging.last_planned_row(self) -> Size { @cloth.rows.size - 1 }
+
 pub fn Hanging.is_finished(self) -> Bool { @front().cords.is_empty() }
 
 pub fn Hanging.has_threaded(self, dye: Dye) -> Bool { @cloth.hung.any(cord => cord.dye == dye) }
@@ -259,12 +261,32 @@ pub fn Crowd.occupies(self, x: F64) -> Bool {
 // Whether the stone leaves no room for a flower at this spot.
 fn crowds(stone: Stone, x: F64, y: F64) -> Bool { stone.distance_to(x, y) < flower_room / 2.0 }
 
+// One way of planning for a request.
+data Attempt { search: Search, bend: Bend }
+
+// A request is planned by the first of these attempts that works, so links rely on their order. A
+// band that bends toward the spot usually helps, but may carry the color away from it.
+const plain_attempts = [
+  Attempt { search: :plain, bend: :toward_it },
+  Attempt { search: :plain, bend: :as_before },
+]
+
+// If those fail, a person's request gets these, once the plan has been run on to its row.
+const fuller_attempts = [
+  Attempt { search: :sharing, bend: :toward_it },
+  Attempt { search: :sharing, bend: :as_before },
+  Attempt { search: :sharing, bend: :not_at_all },
+  Attempt { search: :sharing, bend: :from_afar },
+]
+
+// If no attempt worked, it has the reason for each.
+type Outcome = granted | refused(List<Refusal>)
+
 // Plans to bring a cord to the request, or fails with a Refusal and changes nothing.
-pub fn Hanging.ask(edit self, request: Request, search: Search = :sharing) {
+pub fn Hanging.ask(edit self, request: Request) {
   claim if fails { identical(self, old self) }
   claim @carries_on_from(old self) and @cloth.plaited == old @cloth.plaited
   claim (old self).leaves(@draft.stones(), request.row) and @keeps_stones_of(old self)
-  claim if search == :plain { identical(@draft.stones(), old @draft.stones()) }
   claim if succeeds { identical(@cloth.promises, old @cloth.promises + [request]) }
   claim if succeeds {
     @cloth.plaited <= request.row < @cloth.rows.size
@@ -288,6 +310,36 @@ pub fn Hanging.ask(edit self, request: Request, search: Search = :sharing) {
     every cord in @cloth.hung { cord.dye != request.dye or cord.length <= request.row }
   }
 
+  @check_request(request)
+  if @try_in_turn(request, plain_attempts) is :granted { return }
+
+  var ahead = @planned_through(request.row)
+  match ahead.try_in_turn(request, fuller_attempts) {
+    :granted => self = ahead
+
+    // A spot isn't too far to bend to until the bands have had all the time that there is.
+    :refused(why) => fail if why[0] == :no_band { why[why.size - 1] } else { why[0] }
+  }
+}
+
+// Asks as the maker does, by the plain attempts alone. Returns whether the request was granted.
+pub fn Hanging.ask_plainly(edit self, request: Request) -> Bool {
+  claim if not result { identical(self, old self) }
+  claim @carries_on_from(old self) and @cloth.plaited == old @cloth.plaited
+  claim identical(@draft.stones(), old @draft.stones()) and @keeps_stones_of(old self)
+  claim if result { identical(@cloth.promises, old @cloth.promises + [request]) }
+  claim if result {
+    @cloth.plaited <= request.row < @cloth.rows.size
+      and request.met_at(@cloth.rows[request.row]) is not none
+      and not old @is_occupied(request.x, request.row)
+  }
+
+  @check_request(request) catch _ { return false }
+  @try_in_turn(request, plain_attempts) is :granted
+}
+
+// Fails with a Refusal if no plan could meet the request.
+fn Hanging.check_request(self, request: Request) {
   proof cloth.every_cord_is_accounted_for(@cloth, @front_row())
   if request.row <= @front_row() { fail Refusal.plaited }
   if @is_occupied(request.x, request.row) { fail Refusal.occupied }
@@ -295,43 +347,25 @@ pub fn Hanging.ask(edit self, request: Request, search: Search = :sharing) {
   if not @front().cords.any(cord => cord.dye == request.dye and cord.reaches(request.row)) {
     fail Refusal.used_up
   }
-
-  // A band that bends toward the spot usually helps, but may carry the color away from it.
-  @send_for(request, :plain, [:toward_it, :as_before]) catch refusal {
-    if search == :plain { fail refusal }
-    var ahead = @planned_through(request.row)
-    ahead.search_fully_for(request)
-    self = ahead
-  }
 }
 
-fn Hanging.search_fully_for(edit self, request: Request) {
-  @send_for(request, :sharing, [:toward_it, :as_before, :not_at_all]) catch refusal {
-    @send_for(request, :sharing, [:from_afar]) catch from_afar {
-      // A spot isn't too far to bend to until the bands have had all the time that there is.
-      fail if refusal == :no_band { from_afar } else { refusal }
-    }
-  }
-}
-
-// Takes the first of these bends that will do, or fails with the reason why the very first won't.
-fn Hanging.send_for(edit self, request: Request, search: Search, bends: [Bend]) {
-  var refusals = List<Refusal>()
-  for bend in bends {
-    @plan_for(request, search, bend) catch refusal {
-      refusals.push(refusal)
+fn Hanging.try_in_turn(edit self, request: Request, attempts: [Attempt]) -> Outcome {
+  var why = List<Refusal>()
+  for attempt in attempts {
+    @plan_for(request, attempt) catch refusal {
+      why.push(refusal)
       continue
     }
 
-    return
+    return :granted
   }
 
-  fail refusals[0]
+  :refused(why)
 }
 
-fn Hanging.plan_for(edit self, request: Request, search: Search, bend: Bend) {
-  var wanted = @draft.with_request(request, bend)
-  steps = wanted.plan(@step(0), search) catch Unmet(unmet) {
+fn Hanging.plan_for(edit self, request: Request, attempt: Attempt) {
+  var wanted = @draft.with_request(request, attempt.bend)
+  steps = wanted.plan(@step(0), attempt.search) catch Unmet(unmet) {
     if unmet.request != request { fail Refusal.promised }
     fail if unmet.obstacle == :no_band { Refusal.no_band } else { Refusal.out_of_reach }
   }
@@ -339,7 +373,13 @@ fn Hanging.plan_for(edit self, request: Request, search: Search, bend: Bend) {
   @adopt(wanted, steps, request)
 }
 
-// Puts a stone in the cords' way, or fails with a Refusal and changes nothing.
+// Puts a stone in the cords' way, or fails with a Refusal and changes nothing. Links rely on the
+// order of what's tried:
+//
+// 1. The cords part for it.
+// 2. It's laid aside, if the plan already goes by it.
+// 3. If the plan doesn't reach that far yet, it's run on past the stone, which may take strewn ones
+//    away, and then 1 and 2 are tried again.
 pub fn Hanging.drop(edit self, stone: Stone) {
   claim if fails { identical(self, old self) }
   claim @carries_on_from(old self) and @cloth.plaited == old @cloth.plaited
@@ -360,7 +400,7 @@ pub fn Hanging.drop(edit self, stone: Stone) {
   }
 }
 
-// Drops a stone among all those that are on the wall.
+// The first two tries of a drop, among all the stones that are on the wall.
 fn Hanging.place(edit self, stone: Stone) {
   claim if fails { identical(self, old self) }
   claim @carries_on_from(old self) and @cloth.plaited == old @cloth.plaited
@@ -369,32 +409,34 @@ fn Hanging.place(edit self, stone: Stone) {
   claim if succeeds and stone.is_sensible() { @has_settled(stone) }
   claim if (old self).goes_by(stone) { succeeds == (old self).has_room_for(stone) }
 
+  if not @has_room_for(stone) and @goes_by(stone) { fail Refusal.occupied }
   {
     @check_spot(stone)
     @part_for(stone, through: parting.last_row(stone))
   } catch refusal {
-    if not @goes_by(stone) { fail refusal }
-    if not @has_room_for(stone) { fail Refusal.occupied }
-    @lay_aside(stone)
+    @lay_aside(stone, otherwise: refusal)
   }
 
   proof parting.wake_ends_below(stone, @cloth.rows.size)
-}
-
-// Adds a stone that the plan already goes by, and leaves the plan as it is.
-fn Hanging.lay_aside(edit self, stone: Stone) {
-  proved require @goes_by(stone)
-  claim identical(@cloth, old @cloth) and identical(@draft.stones(), old @draft.stones() + [stone])
-
-  @draft.add_stone(stone, is_aside: true)
 }
 
 // Adds a stone and plans again, at least as far as the row `through`.
 fn Hanging.part_for(edit self, stone: Stone, through: Int) {
   var wanted = @draft
   wanted.add_stone(stone)
-  steps = wanted.plan(@step(0), :sharing) catch Unmet(_) { fail Refusal.promised }
-  @adopt(wanted, steps, none, through: through)
+  var steps = wanted.plan(@step(0), :sharing) catch Unmet(_) { fail Refusal.promised }
+  wanted.go_on(edit steps, through - @front_row())
+  @adopt(wanted, steps, none)
+}
+
+// Adds a stone that the cords couldn't part for, if the plan already goes by it, and leaves the
+// plan as it is. Otherwise it fails with the reason why they couldn't.
+fn Hanging.lay_aside(edit self, stone: Stone, otherwise: Refusal) {
+  claim succeeds == (old self).goes_by(stone) and identical(@cloth, old @cloth)
+  claim if succeeds { identical(@draft.stones(), old @draft.stones() + [stone]) }
+
+  if not @goes_by(stone) { fail otherwise }
+  @draft.add_stone(stone, is_aside: true)
 }
 
 // Fails with a Refusal if the cords couldn't be asked to part for a stone there. It's quick, and it
@@ -494,12 +536,9 @@ pub fn Hanging.put_back(edit self, stone: Stone) {
     fail Refusal.promised
   }
 
-  @part_for(stone, through: 0) catch refusal {
-    if not @goes_by(stone) {
-      fail if refusal == :no_room and @is_close_to(stone) { Refusal.too_close } else { refusal }
-    }
-
-    @lay_aside(stone)
+  @part_for(stone, through: @last_planned_row()) catch refusal {
+    is_hurried = refusal == :no_room and @is_close_to(stone)
+    @lay_aside(stone, otherwise: if is_hurried { :too_close } else { refusal })
   }
 }
 
@@ -531,33 +570,19 @@ pub fn Hanging.return_to(edit self, mark: Bookmark) {
   var steps = [@step(0)].list()
   mark.draft.go_on(edit steps, mark.rows_ahead + 1)
   _ = steps.remove(0)
-  var earlier = @cloth
-  if earlier.promises.size > mark.promises.size { earlier.withdraw(mark.promises.size) }
-  if not earlier.replan(steps.map(Step.design), none)
-      or not mark.draft.stones().all(stone => is_passed(stone, earlier)) {
+  if @cloth.promises.size > mark.promises.size { @cloth.withdraw(mark.promises.size) }
+  @lay_out(mark.draft, steps, none) catch _ {
     panic("a draft doesn't give the plan that it gave before")
   }
-
-  @cloth = earlier
-  @draft = mark.draft
-  @courses.truncate(1)
-  for step in steps { @courses.push(step.course) }
 }
 
-// Carries the steps on at least as far as the row `through`. The cloth has the last word on any
-// plan.
-fn Hanging.adopt(
-  edit self,
-  take wanted: Draft,
-  take steps: List<Step>,
-  request: Request?,
-  through: Int = 0,
-) {
+// Takes a new plan, whose steps it carries on at least as far as the old one's went.
+fn Hanging.adopt(edit self, take wanted: Draft, take steps: List<Step>, request: Request?) {
   claim if fails { identical(self, old self) }
   claim @carries_on_from(old self) and @cloth.plaited == old @cloth.plaited
   claim succeeds or fails Refusal.promised or fails Refusal.no_room
   claim if succeeds {
-    identical(@draft.stones(), wanted.stones()) and @cloth.rows.size > through
+    identical(@draft.stones(), wanted.stones()) and @cloth.rows.size >= @cloth.plaited + steps.size
   }
 
   claim every stone in old @draft.stones() {
@@ -573,17 +598,22 @@ fn Hanging.adopt(
   }
 
   // The plan is never cut short, or a stone that it had found a way past might be left with none.
-  last = max(@cloth.rows.size - 1, through)
-  wanted.go_on(edit steps, max(last - @front_row(), horizon))
+  wanted.go_on(edit steps, max(@last_planned_row() - @front_row(), horizon))
+  prove every stone in @draft.stones() {
+    if @plans_past(stone) { stone.is_above(@cloth.plaited + steps.size) }
+  } by {
+    stones.stays_above(stone, @cloth.rows.size, @cloth.plaited + steps.size)
+  }
+
+  @lay_out(wanted, steps, request)
+}
+
+// Makes these steps the plan, and this their draft. The cloth has the last word on any plan, so it
+// may fail with a Refusal, and then it changes nothing.
+fn Hanging.lay_out(edit self, take wanted: Draft, steps: [Step], request: Request?) {
   var replanned = @cloth
   if not replanned.replan(steps.map(Step.design), request) { fail Refusal.promised }
   if not wanted.stones().all(stone => is_passed(stone, replanned)) { fail Refusal.no_room }
-
-  prove every stone in @draft.stones() {
-    if @plans_past(stone) { stone.is_above(replanned.rows.size) }
-  } by {
-    stones.stays_above(stone, @cloth.rows.size, replanned.rows.size)
-  }
 
   @cloth = replanned
   @draft = wanted

@@ -32,7 +32,7 @@ pub fn Maker.act(edit self, edit hanging: Hanging) -> Request? {
   // If this try comes to nothing, she has another soon.
   @next_row = hanging.front_row() + 4
   request = try @choose(hanging)
-  hanging.ask(request, search: :plain) catch _ { return none }
+  if not hanging.ask_plainly(request) { return none }
   @next_row = hanging.front_row() + rows_between
   request
 }
