@@ -56,6 +56,21 @@ pub fn tap_at_random(edit world: World, edit rng: random.Rng) {
   use(edit world, tool, x, y) catch _ {}
 }
 
+// Plaits past the last promise, and gives the id of the cord that's in the middle of each flower.
+pub fn flowers(edit world: World) -> List<Size> {
+  while not world.hanging.draft.requests().is_empty() { world.plait_row() }
+  world.hanging.cloth.promises.map(promise => {
+    there = world.hanging.cloth.rows[promise.row]
+    k = List
+        .filled_by(there.cords.size, k => k)
+        .first_where(
+          k => there.cords[k].dye == promise.dye and (there.places[k].x - promise.x).abs() <= 1.0
+        )
+      else panic("no cord of that color has come")
+    there.cords[k].id
+  })
+}
+
 // The world that a record opens. It fails with a Flaw, as a replay does.
 pub fn replayed(wanted: Record) -> World {
   var replay = Replay(wanted)

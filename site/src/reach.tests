@@ -4,6 +4,7 @@ import ./maker { Maker }
 import ./playing { plaited }
 import ./route { Traffic }
 import ./row { Place }
+import ./samples
 import ./threading { Bundle, Threading }
 import ./warp
 
@@ -95,4 +96,10 @@ test "before any cord ends, a first request is granted wherever the guide says s
     expect_granted(hanging, Request { dye, row: number, x: places[k].x })
     hanging = plaited(hanging, to: hanging.front_row() + 15)
   }
+}
+
+test "a promise that an idle cord could take over puts out no dot, but for those around it" {
+  var world = samples.hung(samples.plain_band)
+  world.tap(190.0, 100.0)
+  expect keeping_promises(world.hanging, 2, 120) == of(world.hanging, 2, 120)
 }

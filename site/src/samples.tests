@@ -68,6 +68,16 @@ pub fn hung(
   World.at(Origin { seed, palette, cords: :threaded(cords) }, hand)
 }
 
+// A blue band with up to this many cords of other colors, which may be alike.
+pub fn with_accents(seed: u16, count: Int, edit rng: random.Rng) -> World {
+  var dyes = List.filled(rng.between(8, 40), cord.Dye(5))
+  for _ in 0..count {
+    dyes[rng.below(dyes.size)] = if rng.chance(0.7) { 2 } else { 1 }
+  }
+
+  hung(lone_band(dyes), seed)
+}
+
 // It may be the page's first hanging, a later one, or any threading.
 pub fn world_at_random(seed: u16, edit rng: random.Rng) -> World {
   match seed % 3 {
