@@ -7,7 +7,7 @@ import ./looking { draw, wide }
 import ./palette
 import ./playing { replayed }
 import ./reading { copied_link, cutting_list, question, record_in, said, tally }
-import ./record { Record, Tap }
+import ./record { Entry, Record }
 import ./samples
 import ./wall
 import ./world { World }
@@ -24,7 +24,7 @@ test "the address follows a hanging once it's worked on, and adds nothing to Bac
   expect record_in(copied_link(tab)).origin.seed == 70 and tab.address() == "/?seed=70&again"
   wide.tap(tab, 20.0, 175.0)
   tapped = record_in(tab.address())
-  expect tapped.taps.size == 2
+  expect tapped.log.size == 2
 
   tab.press("f")
   wait(1s)
@@ -101,7 +101,7 @@ test "a link opens the same hanging in another browser, paused or finished" {
   tab.press("3")
   looking.tap_pixel(tab, 600.0, 600.0)
   copied = record_in(copied_link(tab))
-  expect copied.taps.count(tap => tap.used is not none) == 4
+  expect copied.log.count(entry => entry.act() is :accepted_tap(..)) == 4
 
   // The link that the browser wrote is plaited here, as native code, to the same fingerprint.
   world = replayed(copied)
@@ -170,7 +170,7 @@ test "a link that's cut short or couldn't have been made starts a fresh hanging"
     link.write(Record { ..good, row: 1_000_000_000 }),
     link.write(Record {
       ..good,
-      taps: good.taps + [Tap { row: 10, used: (:color(2), 190.0, 125.0) }],
+      log: good.log + [Entry(10, :accepted_tap(:color(2), 190.0, 125.0))],
     }),
   ] {
     tab = open_tab("/#{bad}")

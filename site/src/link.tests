@@ -8,7 +8,7 @@ test "100 taps in 240 cords take under 8,000 characters, and more still open" {
   set_time_limit(120s)
   var world = samples.hung(samples.even(12, 20, 820)), rng = random.new(1)
   for count in [100, 130] {
-    while world.taps.count(tap => tap.used is not none) < count {
+    while world.log.count(entry => entry.act() is :accepted_tap(..)) < count {
       tap_at_random(edit world, edit rng)
       if rng.chance(0.5) { plait_rows(edit world, 4) }
     }

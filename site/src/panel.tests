@@ -52,7 +52,7 @@ test "hanging over work asks first, and keeping it returns to the edits" {
   expect tally(tab) == ["216 cords in 9 bands"] and tab.attribute("Pause", "aria-pressed") == "true"
 
   hung = held(tab)
-  expect hung.origin.seed == 70 and hung.taps.is_empty() and hung.hanging.draft.stones().is_empty()
+  expect hung.origin.seed == 70 and hung.log.is_empty() and hung.hanging.draft.stones().is_empty()
 
   // The gold would have arrived in row 140, and the maker would have had flowers by now.
   tab.click("Plait on")

@@ -1,27 +1,48 @@
-// What it takes to plait a hanging again: how it began, and each tap in its row. The maker needs no
-// record, since her calls follow from those.
+// What it takes to plait a hanging again: how it began, and each thing that a person did, in its
+// row. The maker needs no record, since her calls follow from those.
 import bytes { Bytes }
 import ./hand { Tool }
 import ./hanging { Hanging }
 import ./origin { Origin }
 
-// `used` is the tool and its spot. It's none for an undo, or if the tap was refused and only made
-// the maker stand aside. `row` is the last that had been plaited.
-pub data Tap { row: Size, used: (Tool, F64, F64)?, is_undo: Bool = false }
+// What a person did. A refused tap changes nothing, except that the maker stands aside for it.
+pub type Act = accepted_tap(tool: Tool, x: F64, y: F64) | refused_tap | undo
+
+// An act, and the last row that had been plaited then. The other two fields are how links spell the
+// act, so they can't change, and only `new` and `act` know them.
+pub type Entry { pub readonly row: Size, used: (Tool, F64, F64)?, is_undo: Bool = false }
+
+pub Entry is Bytes
+
+pub fn Entry.new(row: Size, act: Act) -> Entry {
+  claim result.row == row and identical(result.act(), act)
+
+  match act {
+    :accepted_tap(tool, x, y) => Entry { row, used: (tool, x, y) }
+    :refused_tap => Entry { row, used: none }
+    :undo => Entry { row, used: none, is_undo: true }
+  }
+}
+
+pub fn Entry.act(self) -> Act {
+  if @is_undo { return :undo }
+  (tool, x, y) = @used else return :refused_tap
+  :accepted_tap(tool, x, y)
+}
 
 // `first_stone` is the hand's seed as the hanging began. The plaiting has gone `progress` past
 // `row`, and `tool` is in the hand, which settles the dots that are lit.
 pub data Record {
   origin: Origin,
   first_stone: u32,
-  taps: List<Tap>,
+  log: List<Entry>,
   row: Size,
   progress: F64,
   tool: Tool,
   fingerprint: u32,
 }
 
-pub Record is Bytes
+pub Record is Bytes { log as "taps" }
 
 // Sums up the rows that are plaited and planned, the stones and the promises. If another device or
 // a later planner plaits a record in another way, this shows it.

@@ -1,7 +1,7 @@
-// Plaits a record's hanging again, by the same taps, so it can hold nothing that a person couldn't
+// Plaits a record's hanging again, by the same acts, so it can hold nothing that a person couldn't
 // have made. It goes a little at a time, since each tap has to be planned.
 import ./hand { Hand }
-import ./record { Record, Tap }
+import ./record { Entry, Record }
 import ./wall
 import ./world { World }
 
@@ -22,17 +22,17 @@ pub fn Replay.new(wanted: Record) -> Replay {
 
 // How much has been done, from 0.0 to 1.0.
 pub fn Replay.share_done(self) -> F64 {
-  F64(@world.taps.size + @world.hanging.front_row() / rows_at_a_time)
-    / F64(@wanted.taps.size + @wanted.row / rows_at_a_time + 1)
+  F64(@world.log.size + @world.hanging.front_row() / rows_at_a_time)
+    / F64(@wanted.log.size + @wanted.row / rows_at_a_time + 1)
 }
 
-// Makes one tap, or plaits a few rows. Returns the world once it's whole, or fails with a Flaw.
+// Repeats one act, or plaits a few rows. Returns the world once it's whole, or fails with a Flaw.
 pub fn Replay.advance(edit self) -> World? {
   claim if succeeds and result is some(opened) {
     opened.is_worked_on and opened.record() == @wanted
   }
 
-  next = @wanted.taps.get(@world.taps.size)
+  next = @wanted.log.get(@world.log.size)
   rows_left = (next?.row else @wanted.row) - @world.hanging.front_row()
   if rows_left < 0 { fail Flaw.impossible }
   for _ in 0..min(rows_left, rows_at_a_time) {
@@ -41,27 +41,27 @@ pub fn Replay.advance(edit self) -> World? {
   }
 
   if rows_left > 0 { return none }
-  tap = next else return @opened()
-  @repeat(tap)
+  @repeat(next else return @opened())
   none
 }
 
-fn Replay.repeat(edit self, tap: Tap) {
-  if tap.is_undo {
-    if not @world.can_undo() { fail Flaw.impossible }
-    @world.undo() catch _ { fail Flaw.impossible }
-    return
+fn Replay.repeat(edit self, entry: Entry) {
+  match entry.act() {
+    :accepted_tap(tool, x, y) => {
+      is_in_view = -wall.width <= x <= 2.0 * wall.width and 0.0 <= y <= deepest_tap
+      if not is_in_view { fail Flaw.impossible }
+      @world.hand.tool = tool
+      @world.tap(x, y) catch _ { fail Flaw.impossible }
+    }
+    :refused_tap => {
+      if @world.log.last()?.row == entry.row { fail Flaw.impossible }
+      @world.note_refusal()
+    }
+    :undo => {
+      if not @world.can_undo() { fail Flaw.impossible }
+      @world.undo() catch _ { fail Flaw.impossible }
+    }
   }
-
-  (tool, x, y) = tap.used else {
-    if @world.taps.last()?.row == tap.row { fail Flaw.impossible }
-    @world.note_refusal()
-    return
-  }
-
-  if not (-wall.width <= x <= 2.0 * wall.width and 0.0 <= y <= deepest_tap) { fail Flaw.impossible }
-  @world.hand.tool = tool
-  @world.tap(x, y) catch _ { fail Flaw.impossible }
 }
 
 fn Replay.opened(self) -> World {

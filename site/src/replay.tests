@@ -38,7 +38,7 @@ test "a refused tap, which holds the maker back, does so again" {
   for _ in 0..3 { expect world.tap(100.0, 20.0) fails _ }
   run(edit world, 30, frame: uneven)
   run(edit untouched, 30, frame: uneven)
-  expect world.taps.size == 1 and world.hanging != untouched.hanging
+  expect world.log.size == 1 and world.hanging != untouched.hanging
   expect not world.hanging.cloth.promises.is_empty()
   expect replayed(world.record()).hanging == world.hanging
 }
@@ -61,7 +61,7 @@ fn with_a_request() -> Record {
 
 fn tapped(row: Size, tool: Tool, x: F64, y: F64) -> Record {
   good = with_a_request()
-  Record { ..good, taps: good.taps + [Tap { row, used: (tool, x, y) }] }
+  Record { ..good, log: good.log + [Entry(row, :accepted_tap(tool, x, y))] }
 }
 
 test "a record that nobody could have made is refused" {
@@ -73,7 +73,7 @@ test "a record that nobody could have made is refused" {
     Record { ..good, row: 69 },
     Record { ..good, progress: 1.0 },
     Record { ..good, progress: F64.nan() },
-    Record { ..good, taps: good.taps + [Tap { row: 70, used: none }] },
+    Record { ..good, log: good.log + [Entry(70, :refused_tap)] },
 
     // These are out of order, after the record's row, refused, and where no window reaches.
     tapped(69, :stone(:bead), 190.0, 1150.0),
@@ -89,15 +89,15 @@ test "a record that nobody could have made is refused" {
 
 test "a record is refused if it has an undo with no tap left, or one that's too late" {
   good = with_a_request()
-  undo = Tap { row: 70, used: none, is_undo: true }
-  expect replayed(Record { ..good, taps: good.taps + [undo, undo] }) fails Flaw.impossible
-  late = Record { ..good, taps: good.taps + [Tap { ..undo, row: 140 }], row: 140 }
+  undo = Entry(70, :undo)
+  expect replayed(Record { ..good, log: good.log + [undo, undo] }) fails Flaw.impossible
+  late = Record { ..good, log: good.log + [Entry(140, :undo)], row: 140 }
   expect replayed(late) fails Flaw.impossible
 }
 
 test "a record is refused if it's plaited into another hanging than it was" {
   good = with_a_request()
-  expect replayed(Record { ..good, taps: [] }) fails Flaw.differs
+  expect replayed(Record { ..good, log: [] }) fails Flaw.differs
   expect replayed(tapped(70, :stone(:bead), 190.0, 1150.0)) fails Flaw.differs
   expect replayed(Record { ..good, fingerprint: good.fingerprint ^ 1 }) fails Flaw.differs
 }

@@ -9,7 +9,7 @@ import ./history { Move }
 import ./maker { Maker }
 import ./origin { Origin }
 import ./palette { Palette }
-import ./record { Record, Tap }
+import ./record { Act, Entry, Record }
 import ./wall
 
 pub table Pace | rows_a_second: F64 {
@@ -40,11 +40,11 @@ pub type World {
   pub readonly origin: Origin,
   maker: Maker,
 
-  // The hand's seed as this hanging began, and a person's taps in it.
+  // What a link needs: the hand's seed as this hanging began, and all that a person has done since.
   first_stone: u32,
-  pub readonly taps: List<Tap> = [],
+  pub readonly log: List<Entry> = [],
 
-  // The taps that were accepted and haven't been undone, oldest first.
+  // What "Undo" needs: a move for each accepted tap that still stands, oldest first.
   pub readonly moves: List<Move> = [],
 
   // How many hangings came before this one.
@@ -240,7 +240,7 @@ pub fn World.record(self) -> Record {
   Record {
     origin: @origin,
     first_stone: @first_stone,
-    taps: @taps,
+    log: @log,
     row: @hanging.front_row(),
     progress: @progress,
     tool: @hand.tool,
@@ -341,10 +341,9 @@ pub fn World.tap(edit self, x: F64, y: F64) {
     fail refusal
   }
 
-  @maker.stand_aside(@hanging.front_row())
-  @taps.push(Tap { row: @hanging.front_row(), used: (@hand.tool, x, y) })
   @moves.push(move)
   @is_worked_on = true
+  @note(:accepted_tap(@hand.tool, x, y))
   @show(deed)
 }
 
@@ -378,16 +377,19 @@ pub fn World.undo(edit self) {
 
   @moves[@moves.size - 1].take_back(edit @hanging)
   _ = @moves.pop()
-  @maker.stand_aside(@hanging.front_row())
-  @taps.push(Tap { row: @hanging.front_row(), used: none, is_undo: true })
+  @note(:undo)
   @replans += 1
 }
 
-// The maker stands aside for a refused tap too. A second in the same row makes no difference.
+// Logs what a person has done, and has the maker stand aside for it.
+fn World.note(edit self, act: Act) {
+  @maker.stand_aside(@hanging.front_row())
+  @log.push(Entry(@hanging.front_row(), act))
+}
+
+// A refused tap makes no difference in a row in which the maker has stood aside already.
 pub fn World.note_refusal(edit self) {
-  row = @hanging.front_row()
-  @maker.stand_aside(row)
-  if @taps.last()?.row != row { @taps.push(Tap { row, used: none }) }
+  if @log.last()?.row != @hanging.front_row() { @note(:refused_tap) }
 }
 
 fn World.show(edit self, done: Deed) {
