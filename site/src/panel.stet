@@ -45,10 +45,7 @@ pub view Panel() {
         "{@sketch.cord_count().with_noun("cord", "cords")} in {@sketch.strips.size.with_noun("band", "bands")}"
       </p>
     </header>
-    <div
-      class="body"
-      style.--ground="rgb({@colors.ground >> 16} {(@colors.ground >> 8) & 255} {@colors.ground & 255})"
-    >
+    <div class="body" style.--ground="{swatch.css_color(@colors.ground)}">
       <section>
         <fieldset class="palettes">
           <legend>"Palette"</legend>

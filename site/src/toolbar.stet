@@ -2,6 +2,7 @@
 import icons { Icon }
 import ./hand { Tool }
 import ./stage
+import ./swatch
 import ./wording
 import ./world { Pace }
 
@@ -30,7 +31,7 @@ pub view Toolbar() {
             aria-label={color.name}
             data-tip="Ask for {color.name}"
             data-tip-keys="{dye + 1}"
-            style.background-color="rgb({color.hex >> 16} {(color.hex >> 8) & 255} {color.hex & 255})"
+            style.background-color="{swatch.css_color(color.hex)}"
           />
         }
       </div>
