@@ -9,9 +9,11 @@ import widgets/tooltips
 import ./art/painter { Painter }
 import ./callout { Callout }
 import ./copier { BrowserCopier, Copier }
+import ./discarding
 import ./keys
 import ./opening { Opening }
 import ./panel { Panel }
+import ./pointer
 import ./presses
 import ./stage
 import ./tally { Tally }
@@ -34,6 +36,9 @@ const longest_step = 0.25
 var screen: HTMLCanvasElement? = none
 var has_gpu: Bool? = none
 
+// Everything waits for the panel, a link, or the question whether to discard the hanging.
+live is_held = panel.is_open or opening.open_link.running or discarding.start_over.running
+
 // A browser may take its GPU away, as after a long sleep, and then have none for a while.
 task find_gpu {
   loop {
@@ -55,10 +60,11 @@ task play {
   loop {
     now = await Window.next_frame()
     graphics.resize_to_display(canvas)
-    seconds = min((now - last_frame) / 1000.0, longest_step)
-    stage.step(seconds, F64(canvas.client_width), F64(canvas.client_height))
+    seconds = if @is_held { 0.0 } else { min((now - last_frame) / 1000.0, longest_step) }
+    (width, height) = (F64(canvas.client_width), F64(canvas.client_height))
+    stage.step(seconds, width, height, pointer.pixel(width, height))
     last_frame = now
-    if stage.opening is none { painter.draw(stage.world, canvas) }
+    if opening.share_done is none { painter.draw(stage.world, canvas) }
   }
 }
 
@@ -76,7 +82,7 @@ view Page() {
     on.pointerdown={presses.note(event)}
     on.keydown={
       presses.ignore_held_escape(event)
-      if stage.is_held { return }
+      if @is_held { return }
       keys.press(event)
       pan_by_key(event)
     }
@@ -87,23 +93,27 @@ view Page() {
       aria-label="Colored cords plait themselves down from a bar, and divide around pebbles and beads."
       on.mount={@screen = element}
       tabindex="0"
-      on.keydown.enter={if not event.repeat { stage.tap_at_aim() }}
-      on.pointerdown={stage.press(event)}
-      on.pointermove={stage.move(event)}
-      on.pointerleave={stage.leave()}
-      on.pointerup={stage.release(event)}
-      on.pointercancel={stage.cancel(event)}
+      on.keydown.enter={if not event.repeat { pointer.tap_at_aim() }}
+      on.pointerdown={pointer.press(event)}
+      on.pointermove={pointer.move(event)}
+      on.pointerleave={pointer.leave()}
+      on.pointerup={pointer.release(event)}
+      on.pointercancel={pointer.cancel(event)}
       on.wheel.prevent={stage.pan(gestures.wheel(event))}
     ></canvas>
-    if stage.is_aiming {
-      <div class="aim" style.left="{stage.aim.0 * 100.0}%" style.top="{stage.aim.1 * 100.0}%"></div>
+    if pointer.is_aiming {
+      <div
+        class="aim"
+        style.left="{pointer.aim.0 * 100.0}%"
+        style.top="{pointer.aim.1 * 100.0}%"
+      ></div>
     }
     if @has_gpu == false { <p class="notice">"This page needs WebGPU."</p> }
     <Tally/>
     <Toolbar/>
     <Callout/>
-    if stage.is_threading { <Panel/> }
-    if stage.opening is some(share_done) { <Opening share_done={share_done}/> }
+    if panel.is_open { <Panel/> }
+    if opening.share_done is some(share) { <Opening share={share}/> }
     <dialog.ConfirmDialog/>
     <toasts.ToastList/>
     <tooltips.Tooltips/>

@@ -1,7 +1,10 @@
 // The keyboard's shortcuts.
 import widgets/shortcuts { Command }
 import ./cord
+import ./discarding
 import ./hand { Tool }
+import ./panel
+import ./pointer
 import ./stage
 import ./world { Pace }
 
@@ -41,10 +44,10 @@ pub fn press(event: KeyEvent) {
     // There's no redo, so a key that's held too long mustn't undo one tap after another.
     :undo => if not event.repeat { stage.undo() }
     :toggle(pace) => stage.toggle(pace)
-    :start_over => stage.start_over()
-    :thread => stage.open_panel()
+    :start_over => discarding.start_over()
+    :thread => panel.open()
     :nudge(across, down) => {
-      stage.nudge(across, down)
+      pointer.nudge(across, down)
 
       // Enter should now tap the wall, and not press a button.
       Window.focus("wall")

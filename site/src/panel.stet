@@ -2,15 +2,39 @@
 import fields
 import extra/data_table
 import widgets/dialog
+import ./address
 import ./bands { Bands, Brushes }
 import ./cord { Dye }
-import ./palette
+import ./discarding
+import ./origin { Origin }
+import ./palette { PaletteNumber }
+import ./pointer
 import ./presses
 import ./sketch { Limit, Sketch }
 import ./stage
 import ./swatch { Yarn }
-import ./threading
+import ./threading { Threading }
 import ./wording
+import ./world { World }
+
+pub var is_open = false
+
+pub fn open() {
+  pointer.let_go()
+  @is_open = true
+}
+
+fn close() { @is_open = false }
+
+// Hangs a person's own cords. The panel stays open if they keep the old hanging instead.
+action hang(palette: PaletteNumber, threading: Threading) {
+  skip if running
+
+  origin = Origin { seed: stage.world.origin.seed, palette, cords: :threaded(threading) }
+  if not await discarding.offer(World.at(origin, stage.world.hand)) { return }
+  close()
+  address.rewrite(stage.world)
+}
 
 pub view Panel() {
   var sketch = Sketch(stage.world.origin, stage.world.hanging.cloth.hung)
@@ -18,8 +42,8 @@ pub view Panel() {
   live colors = palette.all[@sketch.palette]
   live limit = broken_limit(@sketch)
 
-  fn hang() {
-    stage.hang(@sketch.palette, @sketch.threading() catch _ { return })
+  fn hang_sketch() {
+    hang(@sketch.palette, @sketch.threading() catch _ { return })
   }
 
   fn choose_by_key(event: KeyEvent) {
@@ -33,7 +57,7 @@ pub view Panel() {
     class="panel"
     role="dialog"
     aria-label="Thread my own"
-    on.close={stage.close_panel()}
+    on.close={close()}
     on.keydown={
       presses.ignore_held_escape(event)
       choose_by_key(event)
@@ -87,8 +111,10 @@ pub view Panel() {
       <p role="status">
         if @limit is some(limit) { {wording.explain_limit(limit, @sketch)} }
       </p>
-      <button on.click={stage.close_panel()}>"Cancel"</button>
-      <button class="primary" disabled={@limit is not none} on.click={hang()}>"Hang it"</button>
+      <button on.click={close()}>"Cancel"</button>
+      <button class="primary" disabled={@limit is not none} on.click={hang_sketch()}>
+        "Hang it"
+      </button>
     </footer>
   </dialog.AlertDialog>
 }

@@ -1,10 +1,10 @@
 // Tests taps on the wall, by the mouse and by the keys' aim.
 import test_tabs { BrowserTab, css, wait }
 import ./link
-import ./looking { wide }
+import ./looking { narrow, wide }
 import ./palette
 import ./playing { gold }
-import ./reading { held, said }
+import ./reading { held, said, tally }
 import ./samples
 
 with test_tabs
@@ -61,4 +61,74 @@ test "a bead lies just below the plaiting if it's clear of the cords, and is und
   expect said(tab).is_empty() and tab.is_enabled("Undo")
   tab.press("z")
   expect said(tab) == ["Undone."] and tab.is_disabled("Undo")
+}
+
+fn press_times(tab: BrowserTab, key: Str, times: Int) {
+  for _ in 0..times { tab.press(key) }
+}
+
+test "a color can be called with the keyboard alone" {
+  set_time_limit(4m)
+  tab = narrow.open(seed: 1)
+
+  // That's row 121, and the maker's first flower can't open before row 151.
+  press_times(tab, "w", 17)
+  tab.press("enter")
+  tab.press("f")
+  wait(3s)
+  expect tally(tab).last() == "1 flower"
+}
+
+test "the keys can drop and lift a stone wherever a mouse could, even from a button" {
+  set_time_limit(4m)
+  tab = narrow.open(seed: 1)
+  tab.click("Pause")
+  tab.click("Pebble")
+
+  // That's the open linen at (127, 214), where a tap of the mouse then finds the pebble.
+  press_times(tab, "a", 19)
+  press_times(tab, "s", 2)
+  tab.press("enter")
+  tab.press("3")
+  narrow.tap(tab, 127.0, 214.0)
+  expect tab.is_visible("Something is in the way there.")
+  wait(10s)
+
+  // The keys go on from where they left off, and the second Enter finds the pebble gone.
+  tab.press("p")
+  tab.press("d")
+  tab.press("enter")
+  tab.press("3")
+  tab.press("enter")
+  expect not tab.is_visible("Something is in the way there.")
+}
+
+test "the keys can aim at every corner of the window, and no farther" {
+  set_time_limit(4m)
+  tab = narrow.open(seed: 1)
+  for (key, times, x, y) in [
+    ("w", 75, 240.0, 0.0), ("a", 35, 0.0, 0.0), ("s", 105, 0.0, 800.0), ("d", 65, 480.0, 800.0),
+  ] {
+    press_times(tab, key, times)
+    cross = tab.bounding_box(css(".aim"))
+    expect (cross.x + cross.width / 2.0 - x).hypot(cross.y + cross.height / 2.0 - y) < 1.0
+  }
+}
+
+test "holding a key keeps the cross moving, but holding Enter taps just once" {
+  set_time_limit(4m)
+  tab = narrow.open(seed: 1)
+  tab.click("Pause")
+  tab.key_down("w")
+  for _ in 0..16 { tab.key_repeat("w") }
+  tab.key_up("w")
+  cross = tab.bounding_box(css(".aim"))
+  expect (cross.y + cross.height / 2.0 - 424.0).abs() < 1.0
+
+  tab.key_down("enter")
+  tab.key_repeat("enter")
+  tab.key_up("enter")
+  expect not tab.is_visible("Something is in the way there.")
+  tab.press("enter")
+  expect tab.is_visible("Something is in the way there.")
 }

@@ -1,6 +1,9 @@
 // The tray at the bottom of the window.
 import icons { Icon }
+import ./address
+import ./discarding
 import ./hand { Tool }
+import ./panel
 import ./stage
 import ./swatch
 import ./wording
@@ -16,7 +19,7 @@ pub view Toolbar() {
       <button class="primary plait-on" on.click={stage.toggle(:paused)}>"Plait on"</button>
     }
     if stage.world.phase != :plaiting {
-      <button class="primary" on.click={stage.start_over()}>"Hang another"</button>
+      <button class="primary" on.click={discarding.start_over()}>"Hang another"</button>
     } else if not stage.world.camera.is_following() {
       <button class="primary" on.click={stage.go_back()}>"Back to the plaiting"</button>
     } else {
@@ -74,7 +77,7 @@ pub view Toolbar() {
           aria-label="New hanging"
           data-tip="New hanging"
           data-tip-keys="Shift+N"
-          on.click={stage.start_over()}
+          on.click={discarding.start_over()}
         >
           <Icon name={icons.rotate_ccw}/>
         </button>
@@ -83,7 +86,7 @@ pub view Toolbar() {
           aria-label="Thread my own"
           data-tip="Thread my own"
           data-tip-keys="T"
-          on.click={stage.open_panel()}
+          on.click={panel.open()}
         >
           <Icon name={icons.spool}/>
         </button>
@@ -91,7 +94,7 @@ pub view Toolbar() {
           class="icon ghost"
           aria-label="Copy link"
           data-tip="Copy link"
-          on.click={stage.copy_link()}
+          on.click={address.copy_link(stage.world.record())}
         >
           <Icon name={icons.link}/>
         </button>

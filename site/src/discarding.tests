@@ -1,3 +1,4 @@
+// Tests when one hanging gives way to the next, and the question that's asked first.
 import test_tabs { BrowserTab, becomes_true, css, wait }
 import ./looking { draw, wide }
 import ./reading { copied_link, question, record_in, third_color }
