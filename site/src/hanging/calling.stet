@@ -112,8 +112,3 @@ fn Hanging.plan_for(edit self, request: Request, attempt: Attempt) {
 
   @adopt(wanted, steps, request)
 }
-
-// These are the stones that are on the wall, less at most those that would have gone by this row.
-pub spec fn Hanging.leaves(self, lying: [Stone], row: Int) -> Bool {
-  identical(lying, @draft.stones()) or identical(lying, @planned_through(row).draft.stones())
-}

@@ -28,12 +28,6 @@ pub fn Hanging.drop(edit self, stone: Stone) {
   }
 }
 
-// The same, with a stone that's been dropped as the last.
-pub spec fn Hanging.leaves_and_gains(self, lying: [Stone], dropped: Stone) -> Bool {
-  identical(lying, @draft.stones() + [dropped])
-    or identical(lying, @planned_through(parting.last_row(dropped)).draft.stones() + [dropped])
-}
-
 // The first two tries of a drop, among all the stones that are on the wall.
 fn Hanging.place(edit self, stone: Stone) {
   claim if fails { identical(self, old self) }

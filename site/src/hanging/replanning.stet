@@ -76,3 +76,14 @@ spec fn Hanging.has_lost_only_blockers_of(self, before: Hanging) -> Bool {
         }
     }
 }
+
+// These are the stones that are on the wall, less at most those that would have gone by this row.
+pub spec fn Hanging.leaves(self, lying: [Stone], row: Int) -> Bool {
+  identical(lying, @draft.stones()) or identical(lying, @planned_through(row).draft.stones())
+}
+
+// The same, with a stone that's been dropped as the last.
+pub spec fn Hanging.leaves_and_gains(self, lying: [Stone], dropped: Stone) -> Bool {
+  identical(lying, @draft.stones() + [dropped])
+    or identical(lying, @planned_through(parting.last_row(dropped)).draft.stones() + [dropped])
+}

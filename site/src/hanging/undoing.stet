@@ -19,11 +19,9 @@ pub fn Hanging.withdraw(edit self, position: Size) {
   @cloth.withdraw(position)
   @draft.withdraw(request)
 
-  // If another promise now depends on the way that was made for this one, the rows stay as they
-  // are.
+  // If another promise now depends on the way that was made for this one, the rows are kept.
   var wanted = @draft.without_way_to(request)
   steps = wanted.plan(@step(0), wanted.search_needed) catch Unmet(_) { return }
-
   @adopt(wanted, steps, none) catch _ {}
 }
 
