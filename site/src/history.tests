@@ -1,18 +1,11 @@
 import random
 import ./cloth { Request }
-import ./figures
 import ./hanging { Refusal }
 import ./link
-import ./playing { bead, gold, opened, plait_rows, replayed, tap_at_random, use }
+import ./playing { bead, figures_at, gold, opened, plait_rows, replayed, tap_at_random, use }
 import ./samples
 import ./stones { Stone }
 import ./world { World }
-
-fn World.figures_at(self, x: F64, y: F64) -> List<Size> {
-  figures.of(@hanging, 120)
-    .filter(figure => figure.stone.distance_to(x, y) < 0.0)
-    .map(figure => figure.count)
-}
 
 fn World.is_same_as(self, other: World) -> Bool {
   @hanging == other.hanging and @moves == other.moves and @record() == other.record()
@@ -20,12 +13,12 @@ fn World.is_same_as(self, other: World) -> Bool {
 
 test "a bead that's undone takes its figures with it, and gives another's back" {
   var world = World(70)
-  expect world.figures_at(190.0, 209.0) == [17, 25]
+  expect figures_at(world, 190.0, 209.0) == [17, 25]
   use(edit world, bead, 190.0, 160.0)
-  expect world.figures_at(190.0, 160.0) == [5, 37] and world.figures_at(190.0, 209.0) == [12, 30]
+  expect figures_at(world, 190.0, 160.0) == [5, 37] and figures_at(world, 190.0, 209.0) == [12, 30]
   plait_rows(edit world, each(0, 5))
   world.undo()
-  expect world.figures_at(190.0, 160.0) == [] and world.figures_at(190.0, 209.0) == [17, 25]
+  expect figures_at(world, 190.0, 160.0) == [] and figures_at(world, 190.0, 209.0) == [17, 25]
   expect world.hanging.draft.stones() == World(70).hanging.draft.stones()
 }
 
@@ -40,7 +33,7 @@ test "the very same pebble comes back, with its figures, and the hand and the pa
   world.undo()
   expect world.hanging.draft.stones().sorted_by(stone => stone.y)
     == strewn.sorted_by(stone => stone.y)
-  expect world.figures_at(100.0, 172.0) == [24, 40]
+  expect figures_at(world, 100.0, 172.0) == [24, 40]
   expect world.hand == held and world.pace == :hurried and world.is_worked_on
 }
 

@@ -1,5 +1,6 @@
 // Helps a test to plait a hanging and to play in it, without a page.
 import random
+import ./figures
 import ./hand { Tool }
 import ./hanging { Hanging }
 import ./link
@@ -54,6 +55,13 @@ pub fn tap_at_random(edit world: World, edit rng: random.Rng) {
   }
 
   use(edit world, tool, x, y) catch _ {}
+}
+
+// How many cords the chalk says will pass on each side of the stone that's at this spot.
+pub fn figures_at(world: World, x: F64, y: F64) -> List<Size> {
+  figures.of(world.hanging, 120)
+    .filter(figure => figure.stone.distance_to(x, y) < 0.0)
+    .map(figure => figure.count)
 }
 
 // Plaits past the last promise, and gives the id of the cord that's in the middle of each flower.
