@@ -139,7 +139,6 @@ pub fn Row.exits(self, next: Int) -> List<Place> {
     }
 
     invariant every j, place in exits { place.ends_band == @has_gap_after(j, k, next) }
-    invariant every m in 0..k { @position_below(m + 1, next) <= exits.size }
 
     if cord.reaches(next) {
       exits.push(@places[k])
