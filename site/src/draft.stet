@@ -44,9 +44,13 @@ pub fn Draft.new(strewn: [Stone]) -> Draft {
 // The stones on the wall, in the order in which they came there.
 pub fn Draft.stones(self) -> List<Stone> { @lying.map(each => each.stone) }
 
-// Picks some out without listing them all, which the dots would do dozens of times in each frame.
+// These two pick some out without listing them all, since each frame asks dozens of times.
 pub fn Draft.stones_where(self, is_wanted: pure fn(Stone) -> Bool) -> List<Stone> {
   @lying.filter_map(each => if is_wanted(each.stone) { each.stone } else { none })
+}
+
+pub fn Draft.first_stone_where(self, is_wanted: pure fn(Stone) -> Bool) -> Stone? {
+  @lying.first_where(each => is_wanted(each.stone))?.stone
 }
 
 pub fn Draft.add_stone(edit self, stone: Stone, is_aside: Bool = false) {

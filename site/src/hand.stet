@@ -41,7 +41,7 @@ pub fn Hand.deed_at(self, x: F64, y: F64, hanging: Hanging) -> Deed {
   match @tool {
     :color(dye) => :ask(Request { dye, row: max(wall.row_at(y), 0), x })
     :stone(kind) => {
-      if hanging.draft.stones().first_where(stone => stone.distance_to(x, y) < 1.0) is some(stone) {
+      if hanging.draft.first_stone_where(stone => stone.distance_to(x, y) < 1.0) is some(stone) {
         return :lift(stone)
       }
 

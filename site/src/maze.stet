@@ -109,6 +109,7 @@ fn across(step: Step, span: Span) -> Span {
 
 // If any cord ends in level r, these are the positions by which the others leave it.
 fn Maze.lasting_exits(self, r: Int) -> List<Int>? {
-  if @steps[r + 1].row.cords.size == @steps[r].row.cords.size { return none }
-  @steps[r].carry_down(exit => exit)
+  count = @steps[r].row.cords.size
+  if @steps[r + 1].row.cords.size == count { return none }
+  @steps[r].carry_down(List.filled_by(count, exit => exit))
 }

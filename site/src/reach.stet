@@ -17,7 +17,14 @@ pub fn of(hanging: Hanging, dye: Dye, count: Size, left_out: [Size] = []) -> Lis
   for number in first..first + count {
     reach.push(longest.map(length => length > number))
     step = hanging.step(number - hanging.front_row())
-    longest = step.carry_down(exit => max(longest[exit], longest[step.course.partner(exit)]))
+    course = step.course.value
+    for k in 0..longest.size {
+      if not course.meets(k) { continue }
+      longer = max(longest[k], longest[k + 1])
+      (longest[k], longest[k + 1]) = (longer, longer)
+    }
+
+    longest = step.carry_down(longest)
   }
 
   reach

@@ -107,7 +107,9 @@ fn starts(cords: [Cord], request: Request, courier: Size?, taken: [Bool]) -> Lis
 
 // The ways into the next row, from those into this one.
 fn spread(ways: [Way?], step: Step, taken: [Bool]) -> List<Way?> {
-  var next = step.carry_down(exit => best_way_out(ways, exit, step.course.partner(exit)))
+  course = step.course.value
+  ways_out = List.filled_by(ways.size, exit => best_way_out(ways, exit, course.partner(exit)))
+  var next = step.carry_down(ways_out)
   for k, is_taken in taken {
     if is_taken { next[k] = none }
   }

@@ -16,14 +16,14 @@ pub fn Step.new(take course: Frozen<Course>, take row: Frozen<Row>) -> Step {
 
 pub fn Step.design(self) -> Design { Design { places: @row.places, crosses: @row.crosses } }
 
-// A value for each position of the next row, made from the position by which its cord leaves this
-// one. An exit leads nowhere if the cord that's planned to leave by it has ended. Everything that
-// follows a cord from row to row goes by this.
-pub fn Step.carry_down<T>(self, from_exit: fn(Int) -> T) -> List<T> {
-  var next = List<T>()
-  for exit in 0..@row.cords.size {
-    if @row.cords[@row.exit(exit)].reaches(@course.row + 1) { next.push(from_exit(exit)) }
+// Turns a value for each exit from this row into one for each position of the next. An exit leads
+// nowhere if the cord that's planned to leave by it has ended. Everything that follows a cord from
+// row to row goes by this.
+pub fn Step.carry_down<T>(self, take by_exit: List<T>) -> List<T> {
+  (row, number_below) = (@row.value, @course.row + 1)
+  for exit in reverse 0..row.cords.size {
+    if not row.cords[row.exit(exit)].reaches(number_below) { _ = by_exit.remove(exit) }
   }
 
-  next
+  by_exit
 }

@@ -60,11 +60,15 @@ pub proof fn stays_above(stone: Stone, number: Size, later: Size) {
   claim if number <= later and stone.is_above(number) { stone.is_above(later) }
 }
 
+pub fn Stone.is_on_wall(self) -> Bool { @left() >= 0.0 and @right() <= wall.width }
+
+pub fn Stone.is_apart_from(self, other: Stone, gap: F64) -> Bool {
+  other.distance_to(@x, @y) >= @radius + gap
+}
+
 // Whether it's on the wall, and at least `gap` from each of the others.
-pub fn Stone.fits_among(self, others: [Stone], gap: F64) -> Bool {
-  @left() >= 0.0
-    and @right() <= wall.width
-    and others.all(other => other.distance_to(@x, @y) >= @radius + gap)
+fn Stone.fits_among(self, others: [Stone], gap: F64) -> Bool {
+  @is_on_wall() and others.all(other => @is_apart_from(other, gap))
 }
 
 // Strews stones between two heights. Pebbles go first, since beads can fill in around them.

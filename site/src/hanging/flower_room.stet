@@ -29,7 +29,8 @@ fn crowds(stone: Stone, x: F64, y: F64) -> Bool { stone.distance_to(x, y) < flow
 
 // Whether a new stone would be on the wall, and clear of the other stones and of every flower.
 pub fn Hanging.has_room_for(self, stone: Stone) -> Bool {
-  stone.fits_among(@draft.stones(), 2.0)
+  stone.is_on_wall()
+    and @draft.first_stone_where(other => not stone.is_apart_from(other, 2.0)) is none
     and not @cloth.promises.any(
       request => request.distance_to(stone.x, stone.y) < stone.radius + flower_room
     )
