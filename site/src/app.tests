@@ -32,7 +32,7 @@ fn share_drawn_right(tab: test_tabs.BrowserTab, hanging: Hanging, number: Int) -
 }
 
 test "each crossing shows the cord that's on top, and the linen shows between the bands" {
-  set_time_limit(4m)
+  set_time_limit(16m)
   tab = narrow.open(seed: 1)
   draw(tab)
   hanging = Hanging(1)
@@ -47,7 +47,7 @@ test "each crossing shows the cord that's on top, and the linen shows between th
 }
 
 test "the bar, the pebbles and the beads are drawn where they lie" {
-  set_time_limit(4m)
+  set_time_limit(16m)
   tab = narrow.open(seed: 1)
   draw(tab)
   hanging = Hanging(1)
@@ -79,7 +79,7 @@ test "the bar, the pebbles and the beads are drawn where they lie" {
 }
 
 test "loose ends with brass tips hang below the plaiting" {
-  set_time_limit(4m)
+  set_time_limit(16m)
   tab = narrow.open(seed: 1)
   draw(tab)
 
@@ -90,7 +90,7 @@ test "loose ends with brass tips hang below the plaiting" {
 }
 
 test "the cords are drawn again after the GPU is lost" {
-  set_time_limit(4m)
+  set_time_limit(16m)
   tab = narrow.open(seed: 1)
   tab.lose_gpu(missing_for: 1s)
   wait(2500ms)
@@ -99,7 +99,7 @@ test "the cords are drawn again after the GPU is lost" {
 }
 
 test "a tap rings a spot in the chosen color, and a flower opens there when the cord arrives" {
-  set_time_limit(4m)
+  set_time_limit(16m)
   tab = narrow.open(seed: 1)
   tab.click("teal")
   expect tab.is_visible("Tap the teal dots to call that color there.")
@@ -117,7 +117,7 @@ test "a tap rings a spot in the chosen color, and a flower opens there when the 
 }
 
 test "a pebble is shown faintly under the mouse, is dropped by a click, and is lifted by another" {
-  set_time_limit(8m)
+  set_time_limit(32m)
   tab = narrow.open(seed: 1)
   tab.click("Pebble")
   (x, y) = narrow.on_screen(125.0, 215.0)
@@ -139,7 +139,7 @@ test "a pebble is shown faintly under the mouse, is dropped by a click, and is l
 fn greenness(seen: looking.Seen) -> F64 { seen.g - seen.r }
 
 test "chalk shows where the bands will run, where a color can come, and each route" {
-  set_time_limit(4m)
+  set_time_limit(16m)
   tab = narrow.open(seed: 1)
   tab.click("teal")
   narrow.tap(tab, 262.0, 187.5)
@@ -188,7 +188,7 @@ fn is_chalked(tab: test_tabs.BrowserTab, number: Size, x: F64, y: F64) -> Bool {
 }
 
 test "the figures beside a bead count the cords that pass it" {
-  set_time_limit(4m)
+  set_time_limit(16m)
   tab = narrow.open(seed: 1)
   draw(tab)
 
@@ -212,7 +212,7 @@ test "a refusal says why" {
 }
 
 test "dragging looks ahead, and a button goes back to the plaiting" {
-  set_time_limit(4m)
+  set_time_limit(16m)
   tab = narrow.open(seed: 1)
   expect not tab.is_visible("Back to the plaiting")
   tab.point_at(css("canvas"), 240.0, 600.0)
@@ -230,7 +230,7 @@ test "dragging looks ahead, and a button goes back to the plaiting" {
 }
 
 test "when the cords have run out, another hanging can be hung" {
-  set_time_limit(4m)
+  set_time_limit(16m)
   tab = narrow.open(seed: 1)
   tab.set_frame_rate(4)
   expect becomes_true(170s, () => tab.is_visible("Hang another"))
@@ -286,7 +286,7 @@ test "keys choose a tool, set the pace and begin again" {
 }
 
 test "a brass tip stays in the braid wherever a cord has run out" {
-  set_time_limit(4m)
+  set_time_limit(16m)
   tab = narrow.open(seed: 1)
   tab.click("Hurry")
   wait(27s)

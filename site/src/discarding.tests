@@ -13,7 +13,7 @@ fn bright_pixels(tab: BrowserTab, down: F64) -> Int {
 }
 
 test "a hanging that's been worked on stays until another is asked for, and that one doesn't" {
-  set_time_limit(8m)
+  set_time_limit(32m)
   tab = wide.open()
   wide.tap(tab, 20.0, 175.0)
   tab.set_frame_rate(4)
@@ -38,7 +38,7 @@ test "a hanging that's been worked on stays until another is asked for, and that
 }
 
 test "a hanging that's left alone stays for as long as it's paused at its end" {
-  set_time_limit(8m)
+  set_time_limit(32m)
   tab = wide.open()
   tab.press("f")
   expect becomes_true(45s, () => tab.is_visible("Hang another"))

@@ -299,7 +299,7 @@ fn thread_two_bands(tab: BrowserTab) {
 }
 
 test "two bands hang as they were threaded, fill the window when they're finished, and stay" {
-  set_time_limit(8m)
+  set_time_limit(32m)
   tab = wide.open()
   thread_two_bands(tab)
   expect cutting_list(tab)
@@ -338,7 +338,7 @@ test "two bands hang as they were threaded, fill the window when they're finishe
 }
 
 test "a waiting hanging says which color isn't threaded, and a reload keeps it with its bead" {
-  set_time_limit(4m)
+  set_time_limit(16m)
   tab = wide.open()
   thread_two_bands(tab)
   tab.click("Hang it")

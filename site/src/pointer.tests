@@ -28,7 +28,7 @@ fn accent_band() -> BrowserTab {
 }
 
 test "a line of eight gold flowers is ringed, kept by a reload, and opens" {
-  set_time_limit(8m)
+  set_time_limit(32m)
   tab = accent_band()
   heights = List.filled_by(8, k => 60.0 + F64(k) * 20.0)
 

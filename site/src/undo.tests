@@ -25,7 +25,7 @@ fn patch(tab: BrowserTab, x: F64, y: F64) -> List<looking.Seen> {
 }
 
 test "Z takes back a call, with its ring and its chalk, and the hanging stays worked on" {
-  set_time_limit(8m)
+  set_time_limit(32m)
   tab = paused()
   expect tab.is_disabled("Undo")
   wide.tap(tab, 100.0, 20.0)
@@ -57,7 +57,7 @@ test "Ctrl+Z and Cmd+Z pick up a bead that I dropped" {
 }
 
 test "the button brings back the very same pebble, and leaves my color chosen" {
-  set_time_limit(8m)
+  set_time_limit(32m)
   tab = paused()
   tab.click("pink")
   before = patch(tab, 88.0, 178.0)

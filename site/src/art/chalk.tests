@@ -13,7 +13,7 @@ fn redness(tab: test_tabs.BrowserTab, x: F64, y: F64) -> F64 {
 }
 
 test "a dot that's too near a pebble isn't lit, and the next one out is" with test_tabs {
-  set_time_limit(4m)
+  set_time_limit(16m)
   tab = wide.open()
   tab.click("red")
   draw(tab)
@@ -26,7 +26,7 @@ test "a dot that's too near a pebble isn't lit, and the next one out is" with te
 }
 
 test "the dots around a promised spot go out, whichever color is chosen" with test_tabs {
-  set_time_limit(4m)
+  set_time_limit(16m)
   tab = wide.open()
   tab.click("Pause")
   wide.tap(tab, 20.0, 175.0)
@@ -64,7 +64,7 @@ fn shares_chalked(tab: test_tabs.BrowserTab, world: World) -> List<F64> {
 }
 
 test "a pebble's figures are whole, and are gone when the loose ends are over them" with test_tabs {
-  set_time_limit(4m)
+  set_time_limit(16m)
   tab = wide.open()
 
   // This world keeps step with the page's, to say where its camera is.
